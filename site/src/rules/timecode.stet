@@ -1,0 +1,33 @@
+// Times as an archivist writes them.
+import ./span { Second, Span }
+
+// Writes a time as 1:04:30.
+pub fn write(seconds: Int) -> Text {
+  "{seconds / 3600}:{(seconds / 60 % 60).zero_pad(2)}:{(seconds % 60).zero_pad(2)}"
+}
+
+pub fn write_span(span: Span) -> Text { "{write(span.from)}–{write(span.to)}" }
+
+// Reads 1:04:30, or 64:30 without the hours. A bare number is refused, since it could be meant as
+// minutes or as seconds.
+pub fn read(text: Str) -> Second? {
+  parts = text.trim().split(':').list()
+  if not (2 <= parts.size <= 3) { return none }
+
+  var seconds: Int = try Second.of(try parts[0].parse_digits(10))
+  for part in parts[1..] {
+    count = try part.parse_digits(10)
+    if part.size != 2 or count > 59 { return none }
+    seconds = seconds * 60 + count
+  }
+
+  Second.of(seconds)
+}
+
+// Writes a length of time as "1 h 4 min 30 s", without the parts that are zero.
+pub fn write_length(seconds: Int) -> Text {
+  if seconds == 0 { return "0 min" }
+
+  parts = [(seconds / 3600, "h"), (seconds / 60 % 60, "min"), (seconds % 60, "s")]
+  parts.filter(((count, _)) => count > 0).map(((count, unit)) => "{count} {unit}").join(" ")
+}
