@@ -1,0 +1,51 @@
+// What the archivist says about one stretch of a recording.
+import time { Date }
+import ./policy { Rule }
+
+// A subject that has a `question` starts its clock at an event that the archivist has to date.
+pub table Subject | rule: Rule    | question: Str? {
+  unidentified    | :unidentified | none
+  milestone       | :milestone    | none
+  drill           | :drill        | "Has the procedure in this drill been replaced?"
+  interview       | :interview    | "Has the speaker's release form run out?"
+  incident        | :incident     | "Has the investigation closed?"
+  general         | :general      | none
+  filler          | :filler       | none
+}
+
+// `matters` has the ids of the projects, disputes and films that concern the whole stretch.
+pub data Footage {
+  name: Text = "",
+  subject: Subject = :unidentified,
+  event: Date? = none,
+  matters: List<Int> = [],
+}
+
+pub fn Footage.title(self) -> Text {
+  if @name.is_blank() { @subject.rule.title } else { @name.trim() }
+}
+
+// The date answered the old subject's question, so it mustn't start the new subject's clock.
+pub fn Footage.set_subject(edit self, subject: Subject) {
+  if subject == @subject { return }
+  @subject = subject
+  @event = none
+}
+
+pub fn Footage.link(edit self, matter: Int, is_linked: Bool) {
+  @matters.retain(id => id != matter)
+  if is_linked { @matters.push(matter) }
+}
+
+// Footage that was described in two different ways has to be identified again, since either answer
+// could be wrong for half of it.
+pub fn Footage.joined(self, next: Footage) -> Footage {
+  claim every id in @matters + next.matters { result.matters.has(id) }
+
+  matters = @matters + next.matters.filter(id => not @matters.has(id))
+  if @subject == next.subject and @event == next.event {
+    Footage { ..self, matters }
+  } else {
+    Footage { matters }
+  }
+}

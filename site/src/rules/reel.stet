@@ -1,0 +1,93 @@
+// A recording, cut into stretches that follow each other with no gap or overlap.
+import ./footage { Footage }
+import ./span { Second, Span }
+
+// A stretch starts where the one before it ends.
+pub data Stretch { end: Second, footage: Footage }
+
+pub type Reel { pub readonly stretches: List<Stretch> }
+  claim @stretches.size > 0 and @stretches[0].end > 0
+  claim every later in 0..@stretches.size {
+    every earlier in 0..later { @stretches[earlier].end < @stretches[later].end }
+  }
+
+pub fn Reel.new(length: Second) -> Reel {
+  require length > 0
+
+  Reel { stretches: [Stretch { end: length, footage: Footage {} }] }
+}
+
+pub fn Reel.length(self) -> Second { @stretches[@stretches.size - 1].end }
+
+pub fn Reel.span(self, index: Int) -> Span {
+  require 0 <= index < @stretches.size
+
+  Span { from: if index == 0 { 0 } else { @stretches[index - 1].end }, to: @stretches[index].end }
+}
+
+// Returns the position of the stretch that has this second in it.
+pub fn Reel.index_at(self, second: Int) -> Int {
+  require 0 <= second < @length()
+  claim 0 <= result < @stretches.size and @span(result).has(second)
+
+  @stretches.find_where(stretch => second < stretch.end) else panic("the last stretch ends later")
+}
+
+pub fn Reel.describe(edit self, index: Int, change: fn(edit Footage)) {
+  change(edit @stretches[index].footage)
+}
+
+pub fn Reel.can_cut(self, at: Int) -> Bool {
+  0 < at < @length() and @stretches.all(stretch => stretch.end != at)
+}
+
+// Both halves keep what was said about the whole, apart from its name.
+pub fn Reel.cut(edit self, at: Second) {
+  claim @length() == old @length()
+
+  if not @can_cut(at) { return }
+  index = @index_at(at)
+  @stretches.insert(index, Stretch { end: at, footage: @stretches[index].footage })
+  @stretches[index + 1].footage.name = ""
+}
+
+// Takes out the cut at the end of this stretch.
+pub fn Reel.join(edit self, index: Int) {
+  require 0 <= index < @stretches.size - 1
+  claim @length() == old @length()
+
+  first = @stretches.remove(index)
+  @stretches[index].footage = first.footage.joined(@stretches[index].footage)
+}
+
+// The first and last places for the cut at the end of this stretch, leaving a second on each side.
+pub fn Reel.room_for_cut(self, index: Int) -> (Second, Second) {
+  require 0 <= index < @stretches.size - 1
+
+  (@span(index).from + 1, @stretches[index + 1].end - 1)
+}
+
+// Moves the cut at the end of this stretch as near to `to` as its neighbors allow.
+pub fn Reel.move_cut(edit self, index: Int, to: Int) {
+  require 0 <= index < @stretches.size - 1
+  claim @length() == old @length()
+
+  (first, last) = @room_for_cut(index)
+  @stretches[index].end = to.clamp(first, last)
+}
+
+pub fn Reel.last_cut(self) -> Second { @span(@stretches.size - 1).from }
+
+// Nobody has said what added time shows, so it isn't taken to be more of the last subject.
+pub fn Reel.resize(edit self, length: Second) {
+  require length > @last_cut()
+  claim @length() == length
+
+  last = @stretches.size - 1
+  if length > @length() and @stretches[last].footage.subject is not :unidentified {
+    footage = Footage { matters: @stretches[last].footage.matters }
+    @stretches.push(Stretch { end: length, footage })
+  } else {
+    @stretches[last].end = length
+  }
+}

@@ -1,0 +1,64 @@
+import ./helpers { day }
+
+fn outline(reel: Reel) -> List<Text> {
+  reel.stretches.map(stretch => "{stretch.footage.title()} to {stretch.end}")
+}
+
+fn drill_reel() -> Reel {
+  var reel = Reel(100)
+  reel.describe(0, it => it = Footage { name: "Foam", subject: :drill, matters: [7] })
+  reel
+}
+
+test "both halves of a cut keep the subject and the links" {
+  var reel = drill_reel()
+  reel.cut(40)
+  expect outline(reel) == ["Foam to 40", "Training drill to 100"]
+  expect reel.stretches.all(stretch => stretch.footage.matters == [7])
+  expect reel.index_at(39) == 0 and reel.index_at(40) == 1
+}
+
+test "a cut at either end, or on another cut, does nothing" {
+  var reel = drill_reel()
+  for at in [40, 40, 0, 100, 101] { reel.cut(at) }
+  expect reel.stretches.size == 2
+}
+
+test "a join undoes a cut" {
+  var reel = drill_reel()
+  reel.cut(40)
+  reel.join(0)
+  expect reel == drill_reel()
+}
+
+test "joining different subjects asks again, and loses no link" {
+  var reel = drill_reel()
+  reel.cut(40)
+  reel.describe(0, it => it = Footage { subject: :filler, matters: [8] })
+  reel.join(0)
+  expect reel.stretches == [Stretch { end: 100, footage: Footage { matters: [8, 7] } }]
+}
+
+test "a cut stops a second short of its neighbors" {
+  var reel = drill_reel()
+  for at in [40, 60] { reel.cut(at) }
+  reel.move_cut(0, 500)
+  expect reel.span(1) == Span { from: 59, to: 60 }
+  reel.move_cut(0, -5)
+  expect reel.span(0) == Span { from: 0, to: 1 }
+}
+
+test "added time is not identified" {
+  var reel = drill_reel()
+  reel.resize(120)
+  reel.resize(130)
+  expect outline(reel) == ["Foam to 100", "Not identified to 130"]
+}
+
+test "a new subject forgets the old one's date" {
+  var footage = Footage { subject: :drill, event: day("2020-03-01") }
+  footage.set_subject(:drill)
+  expect footage.event is not none
+  footage.set_subject(:interview)
+  expect footage.event is none
+}
