@@ -1,0 +1,108 @@
+// Everything that the archivist has said about one recording.
+import time { Date }
+import ./policy { Policy, Rule }
+import ./reel { Reel }
+import ./span { Second, Span }
+
+pub table Kind | rule: Rule | plural: Str {
+  project      | :project   | "projects"
+  dispute      | :dispute   | "disputes"
+  film         | :film      | "films"
+}
+
+// A project, a dispute or a finished film. `ended` is the day that it closed, was settled or was
+// withdrawn. It concerns its `clips`, and any whole stretches that are linked to it.
+pub data Matter { kind: Kind, name: Text = "", ended: Date? = none, clips: List<Span> = [] }
+
+pub fn Matter.title(self) -> Text {
+  if @name.is_blank() { "Unnamed {@kind.name}" } else { @name.trim() }
+}
+
+pub type Gigabytes = Int where 1 <= it <= 1_000_000, "Give a whole number from 1 to 1,000,000."
+
+// `answered` has the kinds of matter whose lists the archivist says are complete.
+pub data Dossier {
+  title: Text = "",
+  recorded: Date? = none,
+  gigabytes: Gigabytes? = none,
+  reel: Reel,
+  matters: Map<Int, Matter> = Map(),
+  answered: List<Kind> = [],
+  policy: Policy = Policy {},
+}
+
+pub fn Dossier.name(self) -> Text {
+  if @title.is_blank() { "Untitled recording" } else { @title.trim() }
+}
+
+pub fn Dossier.whole(self) -> Span { Span { from: 0, to: @reel.length() } }
+
+pub fn Dossier.ids_of(self, kind: Kind) -> List<Int> {
+  @matters.keys().filter(id => @matters.get(id)?.kind == kind)
+}
+
+pub fn Dossier.add_matter(edit self, kind: Kind) -> Int {
+  var id = 1
+  while @matters.has(id) { id += 1 }
+  @matters[id] = Matter { kind }
+  id
+}
+
+// The links go too, since a later matter may be given the same id.
+pub fn Dossier.remove_matter(edit self, id: Int) {
+  @matters.retain((other, _) => other != id)
+  for index in 0..@reel.stretches.size { @reel.describe(index, footage => footage.link(id, false)) }
+}
+
+pub fn Dossier.set_answered(edit self, kind: Kind, is_answered: Bool) {
+  @answered = Kind.all.filter(each => if each == kind { is_answered } else { @answered.has(each) })
+}
+
+pub fn Dossier.open_questions(self) -> List<Kind> {
+  Kind.all.filter(kind => not @answered.has(kind))
+}
+
+// The recording can't be shortened past its last cut, or past the end of a clip.
+pub fn Dossier.least_length(self) -> Second {
+  clip_ends = @matters.values().flat_map(matter => matter.clips.map(clip => clip.to))
+  max(@reel.last_cut() + 1, clip_ends.max() else 0)
+}
+
+pub fn Dossier.names_footage(self, id: Int, matter: Matter) -> Bool {
+  matter.clips.size > 0 or @reel.stretches.any(stretch => stretch.footage.matters.has(id))
+}
+
+// Until a matter names some footage, it's taken to concern all of it. Otherwise a dispute that was
+// only half entered would hold nothing.
+pub spec fn concerns(dossier: Dossier, id: Int, matter: Matter, second: Int) -> Bool {
+  reel = dossier.reel
+  is_in_clip = any clip in matter.clips { clip.has(second) }
+  is_in_stretch = any index in 0..reel.stretches.size {
+    reel.stretches[index].footage.matters.has(id) and reel.span(index).has(second)
+  }
+
+  is_unplaced = matter.clips.is_empty()
+    and every stretch in reel.stretches { not stretch.footage.matters.has(id) }
+  is_in_clip or is_in_stretch or (is_unplaced and 0 <= second < reel.length())
+}
+
+pub fn Dossier.spans_of(self, id: Int, matter: Matter) -> List<Span> {
+  claim result.size > 0
+  claim every second: Int {
+    result.any(span => span.has(second)) == concerns(self, id, matter, second)
+  }
+
+  if not @names_footage(id, matter) { return [@whole()] }
+
+  var spans = copy matter.clips
+  for index, stretch in @reel.stretches {
+    invariant spans.size >= matter.clips.size
+    invariant if @reel.stretches[..index].any(seen => seen.footage.matters.has(id)) {
+      spans.size > 0
+    }
+
+    if stretch.footage.matters.has(id) { spans.push(@reel.span(index)) }
+  }
+
+  spans
+}
