@@ -1,0 +1,68 @@
+// The answer to the question: what to keep, what to hold and what may go.
+import time { Date }
+import ./dossier { Dossier, concerns }
+import ./duties { applies, calendar_of, duties_of }
+import ./period { Period, Until }
+import ./schedule { Duty, Range, schedule }
+
+pub table Action | label: Str {
+  keep           | "Keep"
+  hold           | "Hold"
+  delete         | "Delete"
+}
+
+pub fn action_for(until: Until, today: Date) -> Action {
+  claim (result is :hold) == (until is :held)
+  claim (result is :delete) == (until is :day(last_day) and last_day < today)
+
+  if until is :held { :hold } else if until.has_expired(today) { :delete } else { :keep }
+}
+
+pub type Verdict = keep | trim | delete
+
+pub data Advice { today: Date, duties: List<Duty>, ranges: List<Range> }
+
+pub fn advise(dossier: Dossier, today: Date) -> Advice {
+  spec calendar = calendar_of(dossier, today)
+  spec length = dossier.reel.length()
+  claim result.today == today
+
+  // Every second of the recording is in exactly one range, and no range has any other.
+  claim every second: Int {
+    result.ranges.count(range => range.span.has(second)) == if 0 <= second < length { 1 } else { 0 }
+  }
+
+  claim result.seconds(:keep) + result.seconds(:hold) + result.seconds(:delete) == length
+
+  // A range's reason applies to all of it, and no other reason on any of its seconds lasts longer.
+  claim every range in result.ranges {
+    every second in range.span.from..range.span.to {
+      applies(dossier, calendar, range.period, second) and every other: Period {
+        if applies(dossier, calendar, other, second) {
+          not other.until.outlasts(range.period.until)
+        }
+      }
+    }
+  }
+
+  duties = duties_of(dossier, calendar_of(dossier, today))
+  Advice { today, ranges: schedule(dossier.reel.length(), duties), duties }
+}
+
+pub fn Advice.action(self, range: Range) -> Action { action_for(range.period.until, @today) }
+
+pub fn Advice.seconds(self, action: Action) -> Int {
+  @ranges.sum(range => if @action(range) == action { range.span.seconds() } else { 0 })
+}
+
+pub fn Advice.verdict(self) -> Verdict {
+  claim (result is :keep) == @ranges.all(range => @action(range) is not :delete)
+  claim if result is :delete { @ranges.all(range => @action(range) is :delete) }
+
+  deletable = @ranges.count(range => @action(range) is :delete)
+  if deletable == 0 { :keep } else if deletable < @ranges.size { :trim } else { :delete }
+}
+
+pub fn Advice.range_at(self, second: Int) -> Range? {
+  @ranges.first_where(range => range.span.has(second))
+}

@@ -1,0 +1,68 @@
+// The harms that must never happen. Their claims speak only of the archivist's own answers, and
+// not of periods or the policy, so a mistake in those can't hide here too.
+import time { Date }
+import ./advice { Action, advise }
+import ./dossier { Dossier, Kind, Matter, concerns }
+import ./duties { applies, calendar_of, footage_period, matter_period, question_period }
+import ./period { Period }
+
+spec fn has_happened(event: Date?, today: Date) -> Bool { event is some(day) and day <= today }
+
+spec fn is_marked(dossier: Dossier, today: Date, second: Int, action: Action) -> Bool {
+  advice = advise(dossier, today)
+  any range in advice.ranges { range.span.has(second) and advice.action(range) == action }
+}
+
+// Footage isn't deleted while its project is open, its film is in use or its dispute is pending.
+pub proof fn live_matters_are_safe(
+  dossier: Dossier,
+  today: Date,
+  id: Int,
+  matter: Matter,
+  second: Int,
+) {
+  require dossier.matters.get(id) == matter
+  require concerns(dossier, id, matter, second) and not has_happened(matter.ended, today)
+  claim not is_marked(dossier, today, second, :delete)
+  claim if matter.kind is :dispute { not is_marked(dossier, today, second, :keep) }
+
+  is_respected(dossier, today, matter_period(calendar_of(dossier, today), matter), second)
+}
+
+// A stretch isn't deleted while nobody knows what it shows, or while its own event is still to
+// come.
+pub proof fn waiting_stretches_are_safe(dossier: Dossier, today: Date, index: Int, second: Int) {
+  require 0 <= index < dossier.reel.stretches.size and dossier.reel.span(index).has(second)
+
+  spec footage = dossier.reel.stretches[index].footage
+  spec is_waiting =
+    footage.subject is :drill | :interview | :incident and not has_happened(footage.event, today)
+  claim if footage.subject is :unidentified or is_waiting {
+    not is_marked(dossier, today, second, :delete)
+  }
+
+  is_respected(dossier, today, footage_period(calendar_of(dossier, today), footage), second)
+}
+
+// Nothing is deleted until the lists of projects, disputes and films are all said to be complete.
+pub proof fn unfinished_interviews_are_safe(
+  dossier: Dossier,
+  today: Date,
+  kind: Kind,
+  second: Int,
+) {
+  require not dossier.answered.has(kind) and dossier.whole().has(second)
+  claim not is_marked(dossier, today, second, :delete)
+
+  is_respected(dossier, today, question_period(calendar_of(dossier, today), kind), second)
+}
+
+proof fn is_respected(dossier: Dossier, today: Date, period: Period, second: Int) {
+  require applies(dossier, calendar_of(dossier, today), period, second)
+  claim if not period.until.has_expired(today) { not is_marked(dossier, today, second, :delete) }
+  claim if period.until is :held { not is_marked(dossier, today, second, :keep) }
+
+  prove every range in advise(dossier, today).ranges {
+    if range.span.has(second) { not period.until.outlasts(range.period.until) }
+  }
+}
