@@ -1,6 +1,6 @@
 // The answer to the question: what to keep, what to hold and what may go.
 import time { Date }
-import ./dossier { Dossier, concerns }
+import ./dossier { Dossier }
 import ./duties { applies, calendar_of, duties_of }
 import ./period { Period, Until }
 import ./schedule { Duty, Range, schedule }
@@ -25,7 +25,7 @@ pub data Advice { today: Date, duties: List<Duty>, ranges: List<Range> }
 pub fn advise(dossier: Dossier, today: Date) -> Advice {
   spec calendar = calendar_of(dossier, today)
   spec length = dossier.reel.length()
-  claim result.today == today
+  claim result.today == today and result.duties == duties_of(dossier, calendar)
 
   // Every second of the recording is in exactly one range, and no range has any other.
   claim every second: Int {

@@ -1,9 +1,10 @@
 // The harms that must never happen. Their claims speak only of the archivist's own answers, and
 // not of periods or the policy, so a mistake in those can't hide here too.
 import time { Date }
-import ./advice { Action, advise }
+import ./advice { Action, action_for, advise }
 import ./dossier { Dossier, Kind, Matter, concerns }
-import ./duties { applies, calendar_of, footage_period, matter_period, question_period }
+import ./duties { applies, calendar_of, footage_period, lists, matter_period, question_period }
+import ./edits { film_period }
 import ./period { Period }
 
 spec fn has_happened(event: Date?, today: Date) -> Bool { event is some(day) and day <= today }
@@ -55,6 +56,34 @@ pub proof fn unfinished_interviews_are_safe(
   claim not is_marked(dossier, today, second, :delete)
 
   is_respected(dossier, today, question_period(calendar_of(dossier, today), kind), second)
+}
+
+// A film isn't deleted while it's in use, and is held if even a second of it is in a pending
+// dispute.
+pub proof fn films_are_safe(
+  dossier: Dossier,
+  today: Date,
+  id: Int,
+  film: Matter,
+  dispute_id: Int,
+  second: Int,
+) {
+  spec action = action_for(film_period(dossier, advise(dossier, today), id, film).until, today)
+  claim if not has_happened(film.ended, today) { action is not :delete }
+  claim if dossier.matters.get(dispute_id) is some(dispute) and dispute.kind is :dispute {
+    is_shared =
+      concerns(dossier, id, film, second) and concerns(dossier, dispute_id, dispute, second)
+    if is_shared and not has_happened(dispute.ended, today) { action is :hold }
+  }
+
+  if dossier.matters.get(dispute_id) is some(dispute)
+      and concerns(dossier, dispute_id, dispute, second) {
+    prove lists(
+      advise(dossier, today).duties,
+      matter_period(calendar_of(dossier, today), dispute),
+      second,
+    )
+  }
 }
 
 proof fn is_respected(dossier: Dossier, today: Date, period: Period, second: Int) {

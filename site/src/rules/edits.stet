@@ -1,0 +1,30 @@
+// Keep-until dates for the finished films that were edited from the recording.
+import ./advice { Advice }
+import ./dossier { Dossier, Matter, concerns }
+import ./duties { calendar_of, lists, matter_period }
+import ./period { Period }
+import ./schedule { Duty, latest }
+
+// A film is a copy of its footage, so the reasons to keep that footage pass to it. Another film
+// that happens to use the same seconds is no reason to keep this one.
+pub fn film_period(dossier: Dossier, advice: Advice, id: Int, film: Matter) -> Period {
+  claim not matter_period(calendar_of(dossier, advice.today), film).until.outlasts(result.until)
+  claim every other: Period {
+    every second: Int {
+      if concerns(dossier, id, film, second)
+          and lists(advice.duties, other, second)
+          and other.rule is not :film {
+        not other.until.outlasts(result.until)
+      }
+    }
+  }
+
+  spans = dossier.spans_of(id, film)
+  own = Duty { span: spans[0], period: matter_period(calendar_of(dossier, advice.today), film) }
+  inherited = advice.duties.filter(duty => {
+    duty.period.rule is not :film and spans.any(span => span.overlaps(duty.span))
+  })
+
+  winner = latest([own] + inherited) else panic("a film has a duty of its own")
+  winner.period
+}
