@@ -29,8 +29,8 @@ fn Until.rank(self) -> Int {
 pub fn Until.has_expired(self, today: Date) -> Bool { self is :day(last_day) and last_day < today }
 
 // One rule, applied to one thing. `about` names that thing, and `start` is the day on which the
-// clock started or is due to, if that's known.
-pub data Period { rule: Rule, about: Text, start: Date?, until: Until }
+// clock started or is due to, if that's known. It's later than `event` if the recording is.
+pub data Period { rule: Rule, about: Text, event: Date?, start: Date?, until: Until }
 
 // What all the clocks of one recording depend on.
 pub data Calendar { policy: Policy, recorded: Date?, today: Date }
@@ -66,7 +66,7 @@ pub fn Calendar.period(self, rule: Rule, about: Str, event: Date?) -> Period {
     :not_started
   }
 
-  Period { rule, about, start, until }
+  Period { rule, about, event, start, until }
 }
 
 // No clock starts before the footage exists, even if its project closed before the shoot.

@@ -2,7 +2,10 @@ import ./helpers { day }
 import ./period { Until }
 
 fn duty(about: Str, from: Second, to: Second, until: Until) -> Duty {
-  Duty { span: Span { from, to }, period: Period { rule: :project, about, start: none, until } }
+  Duty {
+    span: Span { from, to },
+    period: Period { rule: :project, about, event: none, start: none, until },
+  }
 }
 
 fn in_year(year: Int) -> Until { :day(day("{year}-01-01")) }

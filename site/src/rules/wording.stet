@@ -1,0 +1,71 @@
+// Puts dates and reasons into words.
+import time { Date }
+import ./period { Period, Until }
+import ./policy { Rule }
+
+// The month is spelled out, so that nobody can take it for the day.
+pub fn day(date: Date) -> Text {
+  "{date.day} {time.month_names[date.month - 1].first_bytes(3)} {date.year}"
+}
+
+pub fn keep_until(until: Until) -> Text {
+  match until {
+    :day(last_day) => day(last_day)
+    :not_started => "No end date"
+    :held => "On hold"
+  }
+}
+
+// Names what a period is about.
+pub fn cause(period: Period) -> Text {
+  if period.rule is :unanswered { "Are there any other {period.about}?" } else { period.about }
+}
+
+// Says how a period's clock stands.
+pub fn reason(period: Period) -> Text {
+  match period.until {
+    :day(last_day) => running_reason(period, last_day)
+    :held => "The dispute is pending, so nothing that it touches may go."
+    :not_started => waiting_reason(period)
+  }
+}
+
+fn running_reason(period: Period, last_day: Date) -> Text {
+  start = period.start else panic("a clock that ends has started")
+  years = (last_day.year - start.year).with_noun("year", "years")
+  if period.event == start {
+    "{years} after {happened(period.rule)} on {day(start)}."
+  } else {
+    "{years} after the recording on {day(start)}, since {happened(period.rule)} before that."
+  }
+}
+
+fn waiting_reason(period: Period) -> Text {
+  if period.start is some(due) { return "Its clock isn't due to start until {day(due)}." }
+
+  obstacle = if period.event is none { awaited(period.rule) } else { undated }
+  "{obstacle}, so its clock hasn't started."
+}
+
+const undated = "The recording has no date"
+
+table happened(rule: Rule) -> Str {
+  :drill     => "the procedure was replaced"
+  :interview => "the release form ran out"
+  :incident  => "the investigation closed"
+  :project   => "the project closed"
+  :dispute   => "the dispute was settled"
+  :film      => "the film was withdrawn"
+  else       => "it was recorded"
+}
+
+table awaited(rule: Rule) -> Str {
+  :drill        => "The procedure is still current"
+  :interview    => "The release form is still valid"
+  :incident     => "The investigation is still open"
+  :project      => "The project is still open"
+  :film         => "The film is still in use"
+  :unidentified => "Nobody has said what this shows"
+  :unanswered   => "This hasn't been answered"
+  else          => undated
+}
