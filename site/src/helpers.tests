@@ -1,0 +1,17 @@
+// What the page tests share. The browser's clock starts on 1 March 2027 in each of them, and the
+// figures that they expect were worked out by hand.
+import test_tabs { BrowserTab, css }
+
+// Returns each range's timecodes, advice and keep-until date.
+pub fn ranges(tab: BrowserTab) -> List<Text> {
+  joined(tab, "#ranges", [".place", ".action", ".until"])
+}
+
+pub fn films(tab: BrowserTab) -> List<Text> {
+  joined(tab, "#films", [".name", ".action", ".until"])
+}
+
+fn joined(tab: BrowserTab, section: Str, cells: [Str]) -> List<Text> {
+  columns = cells.map(cell => tab.texts(css("{section} {cell}")))
+  List.filled_by(columns[0].size, row => columns.map(column => column[row]).join(" "))
+}

@@ -1,0 +1,64 @@
+// The advice as rows, for the tables on the page.
+import fields
+import time { Date }
+import ./advice { Action, Advice, action_for }
+import ./dossier { Dossier }
+import ./edits { film_period }
+import ./period { Period }
+import ./span { Span }
+import ./timecode
+import ./wording
+
+// A row is about a range of the recording or about a finished film. `place` has its timecodes.
+pub data Row {
+  id: Int,
+  name: Text,
+  place: Text,
+  action: Action,
+  until: Text,
+  review: Date?,
+  cause: Text,
+  rule: Text,
+  reason: Text,
+}
+
+pub Row is fields.Fields
+
+// A range's id is its first second.
+pub fn range_rows(dossier: Dossier, advice: Advice) -> List<Row> {
+  advice.ranges.map(range => {
+    row(range.span.from, shown_in(dossier, range.span), [range.span], range.period, advice.today)
+  })
+}
+
+pub fn film_rows(dossier: Dossier, advice: Advice) -> List<Row> {
+  var rows = List<Row>()
+  for id, film in dossier.matters {
+    if film.kind is not :film { continue }
+    spans = dossier.spans_of(id, film).sorted_by(span => span.from)
+    rows.push(row(id, film.title(), spans, film_period(dossier, advice, id, film), advice.today))
+  }
+
+  rows
+}
+
+fn row(id: Int, name: Str, spans: [Span], period: Period, today: Date) -> Row {
+  Row {
+    id,
+    name,
+    place: spans.map(timecode.write_span).join(", "),
+    action: action_for(period.until, today),
+    until: wording.keep_until(period.until),
+    review: period.review_day(today),
+    cause: wording.cause(period),
+    rule: period.rule.title,
+    reason: wording.reason(period),
+  }
+}
+
+// Names the stretches that a span runs through.
+pub fn shown_in(dossier: Dossier, span: Span) -> Text {
+  reel = dossier.reel
+  stretches = reel.stretches[reel.index_at(span.from)..reel.index_at(span.to - 1) + 1]
+  stretches.map(stretch => stretch.footage.title()).join(", ")
+}

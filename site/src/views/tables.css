@@ -1,0 +1,21 @@
+section { display: grid; gap: 0.75rem; grid-template-columns: minmax(0, 1fr); scroll-margin-top: 1rem }
+
+.place { font-family: var(--font-timecode); font-size: 0.875rem }
+.until, .review { white-space: nowrap }
+.reason { white-space: normal }
+.reason b { font-weight: 600 }
+.reason small { display: block; color: var(--muted-foreground) }
+
+.action {
+  display: inline-block;
+  min-width: 4.25rem;
+  padding: 0.15rem 0.5rem;
+  border-radius: 4px;
+  background: var(--tone-fill);
+  color: var(--board);
+  font-size: 0.75rem;
+  font-weight: 700;
+  letter-spacing: 0.06em;
+  text-align: center;
+  text-transform: uppercase;
+}

@@ -1,0 +1,68 @@
+// The advice in full, as one table for the recording and one for its films.
+import extra/data_table { Column, Query }
+import ../desk
+import ../rules/advice { Action }
+import ../rules/report { Row }
+import ../rules/span
+import ../rules/wording
+
+// There's at most one range for each second, so they all fit on one page.
+const every_row = span.last_second
+
+pub view RangeTable() {
+  <section id="ranges" aria-labelledby="ranges-title">
+    <hgroup>
+      <h2 id="ranges-title">"The recording, range by range"</h2>
+      <p>"Every second is in exactly one row. A range stops just before its second timecode."</p>
+    </hgroup>
+    <AdviceTable
+      label="Ranges"
+      rows={report.range_rows(desk.dossier, desk.advice)}
+      leading={[column("place", "Range"), column("name", "Shows")]}
+    />
+  </section>
+}
+
+pub view FilmTable() {
+  <section id="films" aria-labelledby="films-title">
+    <hgroup>
+      <h2 id="films-title">"The edits made from it"</h2>
+      <p>"A film has its own clock, and takes on the clocks and holds of the footage in it."</p>
+    </hgroup>
+    <AdviceTable
+      label="Finished films"
+      rows={report.film_rows(desk.dossier, desk.advice)}
+      leading={[column("name", "Film"), column("place", "Uses")]}
+    />
+  </section>
+}
+
+// The rows stay in the recording's order, which shows that none is missing.
+fn column(field: Str, label: Str) -> Column { data_table.column(field, label, sortable: false) }
+
+view AdviceTable(label: Str, rows: List<Row>, leading: List<Column>) {
+  live columns = leading + [
+    column("action", "Advice"), column("until", "Keep until"), column("review", "Review on"),
+    column("reason", "Governing reason"),
+  ]
+  live table = data_table.table(rows, row => "{row.id}", @columns, Query { page_size: every_row })
+
+  <data_table.Table table={@table} label={label} empty="None are listed.">
+    view cell(row, field) {
+      match field {
+        "place" => <span class="place">{row.place}</span>
+        "name" => <span class="name">{row.name}</span>
+        "action" => <ActionBadge action={row.action}/>
+        "until" => <span class="until" class.muted={row.action is :delete}>{row.until}</span>
+        "review" => <span class="review">{row.review.map(wording.day) else "May go now"}</span>
+        else => <div class="reason">
+          <b>{row.cause}</b><small>"{row.rule}: {row.reason}"</small>
+        </div>
+      }
+    }
+  </data_table.Table>
+}
+
+pub view ActionBadge(action: Action) {
+  <span class="action" data-action={action}>{action.label}</span>
+}
