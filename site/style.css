@@ -54,3 +54,15 @@ main {
   margin-inline: auto;
   padding: var(--gutter) var(--gutter) 4rem;
 }
+
+.board {
+  display: grid;
+  grid-template-columns: minmax(0, 1fr);
+  gap: 0.85rem;
+  padding: clamp(0.75rem, 2vw, 1.25rem);
+  border-radius: 12px;
+  background: var(--board);
+  color: var(--foreground);
+  scroll-margin-top: 1rem;
+  print-color-adjust: exact;
+}

@@ -1,4 +1,5 @@
 import icons { Icon }
+import ./views/summary { Summary }
 import ./views/tables { FilmTable, RangeTable }
 
 view Page() {
@@ -7,6 +8,9 @@ view Page() {
       <h1><Icon name={icons.plane_takeoff}/>"May this footage be deleted?"</h1>
     </header>
     <main>
+      <section id="board" class="board dark" aria-label="Advice">
+        <Summary/>
+      </section>
       <RangeTable/>
       <FilmTable/>
     </main>

@@ -15,3 +15,10 @@ fn joined(tab: BrowserTab, section: Str, cells: [Str]) -> List<Text> {
   columns = cells.map(cell => tab.texts(css("{section} {cell}")))
   List.filled_by(columns[0].size, row => columns.map(column => column[row]).join(" "))
 }
+
+pub fn answer(tab: BrowserTab) -> Text {
+  "{tab.texts(css(".flaps span")).join("")}: {tab.texts(css("#answer"))[0]}"
+}
+
+// Returns the time to keep, to hold and to delete, the space that's freed, and the next review.
+pub fn totals(tab: BrowserTab) -> List<Text> { tab.texts(css("#totals dd")) }

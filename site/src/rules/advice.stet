@@ -66,3 +66,13 @@ pub fn Advice.verdict(self) -> Verdict {
 pub fn Advice.range_at(self, second: Int) -> Range? {
   @ranges.first_where(range => range.span.has(second))
 }
+
+// The first day on which any range has to be looked at again.
+pub fn Advice.next_review(self) -> Date? {
+  @ranges.filter_map(range => range.period.review_day(@today)).min()
+}
+
+// The space that deleting would free, if every second takes up as much as any other.
+pub fn Advice.freed_gigabytes(self, gigabytes: Int) -> F64 {
+  F64(gigabytes) * F64(@seconds(:delete)) / F64(@ranges.sum(range => range.span.seconds()))
+}

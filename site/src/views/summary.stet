@@ -1,0 +1,58 @@
+// The short answer, at the top of the board.
+import locale
+import ../desk
+import ../rules/advice { Action, Verdict }
+import ../rules/timecode
+import ../rules/wording
+
+table flap_word(verdict: Verdict) -> Str {
+  :keep   => "KEEP"
+  :trim   => "TRIM"
+  :delete => "DELETE"
+}
+
+live answer: Text = match desk.advice.verdict() {
+  :delete => "Yes, all of it may go."
+  :trim => "Only in part: {timecode.write_length(desk.advice.seconds(:delete))} may go."
+  :keep if desk.dossier.open_questions().is_empty() => "No, all of it has to stay."
+  :keep =>
+    "Not yet. First list its {locale.list(desk.dossier.open_questions().map(kind => kind.plural))}."
+}
+
+pub view Summary() {
+  live verdict = desk.advice.verdict()
+
+  <header>
+    <Flaps key={@verdict} word={flap_word(@verdict)}/>
+    <hgroup>
+      <h2 id="answer" aria-live="polite">{@answer}</h2>
+      <p id="subject">"{desk.dossier.name()}, as of {wording.day(desk.advice.today)}"</p>
+    </hgroup>
+  </header>
+  <dl id="totals">
+    for action in Action.all {
+      <div data-action={action}>
+        <dt>{action.label}</dt>
+        <dd>{timecode.write(desk.advice.seconds(action))}</dd>
+      </div>
+    }
+    if desk.dossier.gigabytes is some(size) {
+      <div>
+        <dt>"Frees about"</dt>
+        <dd>"{locale.number(desk.advice.freed_gigabytes(size), max_decimals: 1)} GB"</dd>
+      </div>
+    }
+    <div>
+      <dt>"Next review"</dt><dd>{desk.advice.next_review().map(wording.day) else "None"}</dd>
+    </div>
+  </dl>
+}
+
+// Letters that flip into place, as on a departure board.
+view Flaps(word: Str) {
+  <div class="flaps" role="img" aria-label="Verdict: {word}">
+    for index in 0..word.size {
+      <span style.animation-delay="{index * 70}ms">"{Char(word[index])}"</span>
+    }
+  </div>
+}
