@@ -1,6 +1,7 @@
 import icons { Icon }
 import ./views/summary { Summary }
 import ./views/tables { FilmTable, RangeTable }
+import ./views/timeline { Timeline }
 
 view Page() {
   <div class="page">
@@ -10,6 +11,7 @@ view Page() {
     <main>
       <section id="board" class="board dark" aria-label="Advice">
         <Summary/>
+        <Timeline/>
       </section>
       <RangeTable/>
       <FilmTable/>

@@ -1,0 +1,23 @@
+import ./advice { advise }
+import ./helpers { day }
+import ./sample { sample_dossier }
+
+test "the sample's calendar runs from its recording to its last period" {
+  years = years_for(advise(sample_dossier(), day("2027-01-08")), day("2016-05-12"))
+  expect years == Years { first: 2016, last: 2037 }
+  expect years.ticks() == [2020, 2025, 2030, 2035]
+}
+
+test "a date's height is in proportion, and below any period that has no end" {
+  years = Years { first: 2020, last: 2030 }
+  expect years.height(:day(day("2025-01-01"))) == 43.0
+  expect years.height(:day(day("2029-12-31"))) < top_of_dates
+  expect years.height(:held) == 100.0 and years.height(:not_started) == 100.0
+}
+
+test "there are a few ticks at any size" {
+  expect time_ticks(5400) == [0, 900, 1800, 2700, 3600, 4500, 5400]
+  expect time_ticks(1) == [0, 1]
+  expect time_ticks(359_999).size == 5
+  expect Years { first: 0, last: 10_000 }.ticks().size == 6
+}

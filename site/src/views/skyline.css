@@ -1,0 +1,59 @@
+.skyline { position: relative; height: clamp(11rem, 27vh, 20rem); cursor: crosshair; touch-action: pan-y }
+
+.sky, .year, .today { position: absolute; inset-inline: 0 }
+.sky { top: 0; border-bottom: 1px dashed #3a4352 }
+.year { border-top: 1px solid #242b37 }
+
+:is(.sky, .year, .today) span {
+  position: absolute;
+  top: 50%;
+  right: calc(100% + 0.4rem);
+  translate: 0 -50%;
+  color: var(--muted-foreground);
+  white-space: nowrap;
+}
+
+.today { border-top: 2px solid var(--sign); box-shadow: 0 0 10px #ffd12e66 }
+
+.today span {
+  padding: 0.1rem 0.35rem;
+  border-radius: 3px;
+  background: var(--sign);
+  color: var(--board);
+  font-weight: 700;
+}
+
+.tower {
+  --shade: color-mix(in srgb, var(--tone-fill) 42%, transparent);
+  bottom: 0;
+  container-type: inline-size;
+  min-width: 2px;
+  border-top: 2px solid var(--tone-fill);
+  background: linear-gradient(var(--shade), color-mix(in srgb, var(--shade) 40%, transparent));
+  box-shadow: inset -1px 0 var(--board);
+  color: #fff;
+  text-align: center;
+}
+
+.tower[data-action="delete"] {
+  background: repeating-linear-gradient(135deg, var(--shade) 0 2px, transparent 2px 7px);
+}
+
+.tower.endless { border-top: 0; mask-image: linear-gradient(#0008, #000 12%) }
+.tower.current { --shade: color-mix(in srgb, var(--tone-fill) 72%, transparent) }
+
+.tower b { position: absolute; inset: 1px 0 auto; font-weight: 600 }
+.tower.endless b { top: 0.3rem }
+
+/* A tower that's too low to hold its year has it on the roof. */
+.tower.low b { top: -1.25rem; color: var(--tone-fill) }
+
+@container (width < 1.6rem) {
+  .tower b { visibility: hidden }
+}
+
+.beaten { border-top: 1px dotted #ffffff99 }
+
+@media (prefers-reduced-motion: no-preference) {
+  .tower { transition: height 250ms }
+}

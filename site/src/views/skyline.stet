@@ -1,0 +1,72 @@
+// Each range is a tower, as tall as the date that it's kept until. The day of the advice is a line
+// across them, and whatever is below that line may go.
+import ../desk
+import ../rules/chart
+import ../rules/schedule { Range }
+import ./timeline { Along, second_at }
+
+live years = chart.years_for(desk.advice, desk.dossier.recorded)
+
+pub view Skyline() {
+  var is_scrubbing = false
+
+  <div
+    class="skyline"
+    role="img"
+    aria-label="A chart of the keep-until dates in the table of ranges"
+    on.pointerdown={
+      @is_scrubbing = event.button == 0
+      if @is_scrubbing { desk.seek(second_at(event)) }
+    }
+    on.pointermove={if @is_scrubbing { desk.seek(second_at(event)) }}
+    on.pointerup={@is_scrubbing = false}
+    on.pointercancel={@is_scrubbing = false}
+  >
+    <div class="sky" style.bottom="{chart.top_of_dates}%"><span>"No end"</span></div>
+    for year in @years.ticks() {
+      <div class="year" style.bottom="{@years.height_of_year(F64(year))}%">
+        <span>"{year}"</span>
+      </div>
+    }
+    for range in desk.advice.ranges key range.span.from { <Tower range={range}/> }
+    <BeatenClocks/>
+    <div class="today" style.bottom="{@years.height_of_day(desk.advice.today)}%">
+      <span>"Today"</span>
+    </div>
+  </div>
+}
+
+view Tower(range: Range) {
+  live height = @years.height(range.period.until)
+
+  <Along
+    span={range.span}
+    class="tower"
+    data-action={desk.advice.action(range)}
+    class.endless={range.period.until is not :day(_)}
+    class.current={range.span.has(desk.playhead)}
+    class.low={@height < 12.0}
+    style.height="{@height}%"
+  >
+    <b>
+      match range.period.until {
+        :day(last_day) => "{last_day.year}"
+        :not_started => "∞"
+        :held => "Hold"
+      }
+    </b>
+  </Along>
+}
+
+// Every dated period leaves a line where it ends. Those that lost show inside the towers.
+view BeatenClocks() {
+  for index, duty in desk.advice.duties key index {
+    if duty.period.until is :day(last_day) {
+      <Along
+        span={duty.span}
+        class="beaten"
+        style.bottom="{@years.height_of_day(last_day)}%"
+      ></Along>
+    }
+  }
+}

@@ -1,0 +1,33 @@
+import test_tabs { css, open_tab }
+
+with test_tabs
+
+test "there's a tower for each range, labeled with the year that it's kept until" {
+  tab = open_tab("/")
+  expect tab.texts(css(".tower")).join(" ")
+    == "2017 2036 ∞ 2036 2024 ∞ 2024 2025 2029 Hold 2025 2032 2017"
+  expect tab.texts(css(".tower[data-action=delete]")).join(" ") == "2017 2024 2024 2025 2025 2017"
+}
+
+test "the towers stand on their seconds, and just the deletable ones are below today's line" {
+  tab = open_tab("/")
+  chart = tab.bounding_box(css(".skyline"))
+  towers = tab.bounding_boxes(css(".tower"))
+  expect towers.map(tower => ((tower.x - chart.x) / chart.width * 90.0).round())
+    == [0.0, 5.0, 8.0, 13.0, 22.0, 27.0, 33.0, 38.0, 42.0, 48.0, 55.0, 66.0, 82.0]
+
+  line = tab.bounding_box(css(".today")).y
+  expect towers.map(tower => if tower.y > line { "below" } else { "above" }).join(" ")
+    == "below above above above below above below below above above below above below"
+}
+
+test "dragging over the chart moves the playhead, and hovering doesn't" {
+  tab = open_tab("/")
+  width = tab.bounding_box(css(".skyline")).width
+  tab.point_at(css(".skyline"), width * 0.1, 40.0)
+  tab.pointer_down()
+  tab.point_at(css(".skyline"), width * 0.8, 40.0)
+  tab.pointer_up()
+  tab.point_at(css(".skyline"), width * 0.3, 40.0)
+  expect tab.texts(css(".tower.current")) == ["2032"]
+}

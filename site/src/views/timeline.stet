@@ -1,0 +1,51 @@
+// The recording from left to right, with a playhead that runs through all of its tracks.
+import ../desk
+import ../rules/chart
+import ../rules/span { Span }
+import ../rules/timecode
+import ./skyline { Skyline }
+
+pub view Timeline() {
+  <div class="timeline">
+    <Skyline/>
+    <Ruler/>
+    <div class="playhead" style.left="{chart.percent(desk.playhead, desk.length)}%"></div>
+  </div>
+}
+
+view Ruler() {
+  <div class="ruler">
+    for second in chart.time_ticks(desk.length) {
+      across = chart.percent(second, desk.length)
+      <span aria-hidden="true" style.left="{across}%" class.at-end={across > 95.0}>
+        {timecode.write(second)}
+      </span>
+    }
+    <input
+      type="range"
+      aria-label="Playhead"
+      aria-valuetext={timecode.write(desk.playhead)}
+      min="0"
+      max={desk.length - 1}
+      value={desk.playhead}
+      on.input={desk.seek(value)}
+    />
+  </div>
+}
+
+// A box that lies along part of a track.
+pub view Along(span: Span, children: view(), ...div) {
+  <div
+    style.position="absolute"
+    style.left="{chart.percent(span.from, desk.length)}%"
+    style.width="{chart.percent(span.seconds(), desk.length)}%"
+    ...
+  >
+    children()
+  </div>
+}
+
+// The second that's under the pointer, for an event on a track.
+pub fn second_at(event: PointerEvent) -> Int {
+  (event.x / event.width * F64(desk.length)).to_int_clamped(0, desk.length - 1)
+}
