@@ -66,3 +66,14 @@ main {
   scroll-margin-top: 1rem;
   print-color-adjust: exact;
 }
+
+/* There's no video here, so a drawing stands in for each subject's footage. */
+[data-subject="unidentified"] { --still: url(./stills/unidentified.svg) }
+[data-subject="milestone"] { --still: url(./stills/milestone.svg) }
+[data-subject="drill"] { --still: url(./stills/drill.svg) }
+[data-subject="interview"] { --still: url(./stills/interview.svg) }
+[data-subject="incident"] { --still: url(./stills/incident.svg) }
+[data-subject="general"] { --still: url(./stills/general.svg) }
+[data-subject="filler"] { --still: url(./stills/filler.svg) }
+
+.still { display: block; aspect-ratio: 16 / 9; border-radius: 4px; background: var(--still) center / cover }

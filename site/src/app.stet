@@ -1,4 +1,5 @@
 import icons { Icon }
+import widgets/tooltips
 import ./views/summary { Summary }
 import ./views/tables { FilmTable, RangeTable }
 import ./views/timeline { Timeline }
@@ -16,5 +17,6 @@ view Page() {
       <RangeTable/>
       <FilmTable/>
     </main>
+    <tooltips.Tooltips/>
   </div>
 }

@@ -36,13 +36,13 @@
 }
 
 .tower[data-action="delete"] {
-  background: repeating-linear-gradient(135deg, var(--shade) 0 2px, transparent 2px 7px);
+  background: repeating-linear-gradient(135deg, var(--shade) 0 1.5px, transparent 1.5px 9px);
 }
 
 .tower.endless { border-top: 0; mask-image: linear-gradient(#0008, #000 12%) }
 .tower.current { --shade: color-mix(in srgb, var(--tone-fill) 72%, transparent) }
 
-.tower b { position: absolute; inset: 1px 0 auto; font-weight: 600 }
+.tower b { position: absolute; inset: 1px 0 auto; font-weight: 600; text-shadow: 0 0 3px var(--board) }
 .tower.endless b { top: 0.3rem }
 
 /* A tower that's too low to hold its year has it on the roof. */
@@ -52,7 +52,7 @@
   .tower b { visibility: hidden }
 }
 
-.beaten { border-top: 1px dotted #ffffff99 }
+.beaten { border-top: 1px dotted #ffffffbb }
 
 @media (prefers-reduced-motion: no-preference) {
   .tower { transition: height 250ms }

@@ -28,8 +28,8 @@ pub view Skyline() {
         <span>"{year}"</span>
       </div>
     }
-    for range in desk.advice.ranges key range.span.from { <Tower range={range}/> }
     <BeatenClocks/>
+    for range in desk.advice.ranges key range.span.from { <Tower range={range}/> }
     <div class="today" style.bottom="{@years.height_of_day(desk.advice.today)}%">
       <span>"Today"</span>
     </div>

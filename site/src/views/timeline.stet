@@ -1,13 +1,17 @@
 // The recording from left to right, with a playhead that runs through all of its tracks.
 import ../desk
 import ../rules/chart
+import ../rules/dossier { Kind }
 import ../rules/span { Span }
 import ../rules/timecode
 import ./skyline { Skyline }
+import ./tracks { Lanes, Strip }
 
 pub view Timeline() {
   <div class="timeline">
     <Skyline/>
+    <Strip/>
+    for kind in Kind.all { <Lanes kind={kind}/> }
     <Ruler/>
     <div class="playhead" style.left="{chart.percent(desk.playhead, desk.length)}%"></div>
   </div>

@@ -1,0 +1,30 @@
+import test_tabs { BrowserTab, css, open_tab }
+
+with test_tabs
+
+// Returns the minutes of the sample at which each box starts and ends.
+fn minutes(tab: BrowserTab, selector: Str) -> Text {
+  strip = tab.bounding_box(css(".strip"))
+  tab.bounding_boxes(css(selector))
+    .map(box => {
+      (from, width) = ((box.x - strip.x) / strip.width * 90.0, box.width / strip.width * 90.0)
+      "{from.to_fixed(0)}-{(from + width).to_fixed(0)}"
+    })
+    .join(" ")
+}
+
+test "the strip shows each stretch, and shades what may go" {
+  tab = open_tab("/")
+  expect minutes(tab, ".stretch") == "0-5 5-22 22-38 38-66 66-82 82-90"
+  expect minutes(tab, ".stretch[data-subject=drill]") == "38-66"
+  expect minutes(tab, ".trimmed") == "0-5 22-27 33-38 38-42 55-66 82-90"
+}
+
+test "each matter lies under its footage, and films that overlap get lanes of their own" {
+  tab = open_tab("/")
+  expect minutes(tab, "[data-kind=project] .bar") == "5-22 22-38 38-66 66-82"
+  expect minutes(tab, "[data-kind=dispute] .bar[data-action=hold]") == "48-55"
+  expect tab.texts(css("[data-kind=film] .lane"))
+    == ["Welcome to Northfield Welcome to Northfield Ninety Seconds to Safety", "First Arrivals"]
+  expect minutes(tab, "[data-kind=film] .bar[data-action=keep]") == "8-13 27-33 42-51"
+}
