@@ -1,5 +1,6 @@
 import icons { Icon }
 import widgets/tooltips
+import ./views/inspector { Inspector }
 import ./views/summary { Summary }
 import ./views/tables { FilmTable, RangeTable }
 import ./views/timeline { Timeline }
@@ -13,6 +14,7 @@ view Page() {
       <section id="board" class="board dark" aria-label="Advice">
         <Summary/>
         <Timeline/>
+        <Inspector/>
       </section>
       <RangeTable/>
       <FilmTable/>

@@ -63,8 +63,19 @@ pub fn Advice.verdict(self) -> Verdict {
   if deletable == 0 { :keep } else if deletable < @ranges.size { :trim } else { :delete }
 }
 
-pub fn Advice.range_at(self, second: Int) -> Range? {
-  @ranges.first_where(range => range.span.has(second))
+pub fn Advice.range_at(self, second: Int) -> Range {
+  @ranges.first_where(range => range.span.has(second)) else panic("that's outside the recording")
+}
+
+// Every period that runs over this second, once each: the governing one, and then the latest first.
+pub fn Advice.periods_at(self, second: Int) -> List<Period> {
+  var periods: List<Period> = [@range_at(second).period]
+  for duty in @duties {
+    if duty.span.has(second) and not periods.has(duty.period) { periods.push(duty.period) }
+  }
+
+  periods.sort_with((one, other) => one.until.outlasts(other.until))
+  periods
 }
 
 // The first day on which any range has to be looked at again.

@@ -14,6 +14,7 @@ pub data Row {
   id: Int,
   name: Text,
   place: Text,
+  first_second: Int,
   action: Action,
   until: Text,
   review: Date?,
@@ -47,6 +48,7 @@ fn row(id: Int, name: Str, spans: [Span], period: Period, today: Date) -> Row {
     id,
     name,
     place: spans.map(timecode.write_span).join(", "),
+    first_second: spans[0].from,
     action: action_for(period.until, today),
     until: wording.keep_until(period.until),
     review: period.review_day(today),

@@ -50,7 +50,9 @@ view AdviceTable(label: Str, rows: List<Row>, leading: List<Column>) {
   <data_table.Table table={@table} label={label} empty="None are listed.">
     view cell(row, field) {
       match field {
-        "place" => <span class="place">{row.place}</span>
+        "place" => <button class="link place" on.click={inspect(row.first_second)}>
+          {row.place}
+        </button>
         "name" => <span class="name">{row.name}</span>
         "action" => <ActionBadge action={row.action}/>
         "until" => <span class="until" class.muted={row.action is :delete}>{row.until}</span>
@@ -61,6 +63,11 @@ view AdviceTable(label: Str, rows: List<Row>, leading: List<Column>) {
       }
     }
   </data_table.Table>
+}
+
+fn inspect(second: Int) {
+  desk.seek(second)
+  Window.scroll_to("board")
 }
 
 pub view ActionBadge(action: Action) {

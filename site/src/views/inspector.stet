@@ -1,0 +1,60 @@
+// Explains the second under the playhead: every clock that runs over it, and which one wins.
+import icons { Icon }
+import ../desk
+import ../rules/advice { action_for }
+import ../rules/period { Period }
+import ../rules/timecode
+import ../rules/wording
+import ./tables { ActionBadge }
+
+live range = desk.advice.range_at(desk.playhead)
+
+pub view Inspector() {
+  <div id="inspector">
+    <Monitor/>
+    <div class="explanation">
+      <header>
+        <ActionBadge action={desk.advice.action(@range)}/>
+        <h3>{timecode.write_span(@range.span)}</h3>
+        <button
+          class="ghost icon small"
+          aria-label="Previous range"
+          disabled={@range.span.from == 0}
+          on.click={desk.seek(desk.advice.range_at(@range.span.from - 1).span.from)}
+        >
+          <Icon name={icons.chevron_left}/>
+        </button>
+        <button
+          class="ghost icon small"
+          aria-label="Next range"
+          disabled={@range.span.to == desk.length}
+          on.click={desk.seek(@range.span.to)}
+        >
+          <Icon name={icons.chevron_right}/>
+        </button>
+      </header>
+      <ol aria-label="Clocks on this second, starting with the one that governs">
+        for place, period in desk.advice.periods_at(desk.playhead) key place {
+          <ClockLine period={period} governs={place == 0}/>
+        }
+      </ol>
+    </div>
+  </div>
+}
+
+view Monitor() {
+  live footage = desk.dossier.reel.stretches[desk.dossier.reel.index_at(desk.playhead)].footage
+
+  <figure class="still" data-subject={@footage.subject}>
+    <figcaption>{timecode.write(desk.playhead)}</figcaption>
+  </figure>
+}
+
+view ClockLine(period: Period, governs: Bool) {
+  <li class.governs={governs} data-action={action_for(period.until, desk.advice.today)}>
+    <span class="until">{wording.keep_until(period.until)}</span>
+    <span>
+      <b>{wording.cause(period)}</b> " " <span class="why">{wording.reason(period)}</span>
+    </span>
+  </li>
+}
