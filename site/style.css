@@ -77,3 +77,21 @@ main {
 [data-subject="filler"] { --still: url(./stills/filler.svg) }
 
 .still { display: block; aspect-ratio: 16 / 9; border-radius: 4px; background: var(--still) center / cover }
+
+.workbench { display: grid; grid-template-columns: minmax(0, 1fr); align-items: start; gap: 1.25rem }
+
+/* The board stays beside the interview, so that each answer can be seen to change it. */
+@media (width >= 66rem) {
+  .workbench { grid-template-columns: clamp(23rem, 31vw, 28rem) minmax(0, 1fr) }
+}
+
+@media (width >= 66rem) and (height >= 46rem) {
+  .board { position: sticky; top: 0.5rem }
+}
+
+@media (width < 66rem) {
+  .board { order: -1 }
+}
+
+.pair { display: grid; grid-template-columns: repeat(2, minmax(0, 1fr)); align-items: start; gap: 0.75rem }
+input.timecode { font-family: var(--font-timecode) }

@@ -1,6 +1,7 @@
 import icons { Icon }
 import widgets/tooltips
 import ./views/inspector { Inspector }
+import ./views/interview { Interview }
 import ./views/summary { Summary }
 import ./views/tables { FilmTable, RangeTable }
 import ./views/timeline { Timeline }
@@ -11,14 +12,21 @@ view Page() {
       <h1><Icon name={icons.plane_takeoff}/>"May this footage be deleted?"</h1>
     </header>
     <main>
-      <section id="board" class="board dark" aria-label="Advice">
-        <Summary/>
-        <Timeline/>
-        <Inspector/>
-      </section>
+      <div class="workbench">
+        <Interview/>
+        <Board/>
+      </div>
       <RangeTable/>
       <FilmTable/>
     </main>
     <tooltips.Tooltips/>
   </div>
+}
+
+view Board() {
+  <section id="board" class="board dark" aria-label="Advice">
+    <Summary/>
+    <Timeline/>
+    <Inspector/>
+  </section>
 }

@@ -1,12 +1,16 @@
-// The dossier that's open, and the advice on it.
+// The dossier that's open, which is saved in the browser, and the advice on it.
 import locale
+import storage
 import time { Date }
 import ./rules/advice { advise }
+import ./rules/dossier { Dossier }
 import ./rules/sample { sample_dossier }
 
-pub var today = current_day()
-pub var dossier = sample_dossier()
+live store = storage.slot("dossier", sample_dossier())
 
+pub var today = current_day()
+
+pub live dossier = @store.value
 pub live advice = advise(@dossier, @today)
 pub live length = @dossier.reel.length()
 
@@ -15,6 +19,8 @@ var wanted_second = 49 * 60
 
 // The second that's being looked at. It stays inside the recording, even if that gets shorter.
 pub live playhead = @wanted_second.clamp(0, @length - 1)
+
+pub fn change(make_change: pure fn(edit Dossier)) { @store.change(make_change) }
 
 pub fn seek(second: Int) { @wanted_second = second }
 

@@ -22,3 +22,8 @@ pub fn answer(tab: BrowserTab) -> Text {
 
 // Returns the time to keep, to hold and to delete, the space that's freed, and the next review.
 pub fn totals(tab: BrowserTab) -> List<Text> { tab.texts(css("#totals dd")) }
+
+pub fn enter(tab: BrowserTab, field: Str, text: Str) {
+  tab.type(field, text)
+  tab.press("enter")
+}

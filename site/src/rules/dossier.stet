@@ -1,4 +1,5 @@
 // Everything that the archivist has said about one recording.
+import json { Json }
 import time { Date }
 import ./policy { Policy, Rule }
 import ./reel { Reel }
@@ -30,6 +31,8 @@ pub data Dossier {
   answered: List<Kind> = [],
   policy: Policy = Policy {},
 }
+
+pub Dossier is Json
 
 pub fn Dossier.name(self) -> Text {
   if @title.is_blank() { "Untitled recording" } else { @title.trim() }

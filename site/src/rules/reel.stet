@@ -1,4 +1,5 @@
 // A recording, cut into stretches that follow each other with no gap or overlap.
+import json { Json }
 import ./footage { Footage }
 import ./span { Second, Span }
 
@@ -7,9 +8,12 @@ pub data Stretch { end: Second, footage: Footage }
 
 pub type Reel { pub readonly stretches: List<Stretch> }
   claim @stretches.size > 0 and @stretches[0].end > 0
+  // allow(slow-guard): Stretches are cut by hand, so there are dozens of them at most.
   claim every later in 0..@stretches.size {
     every earlier in 0..later { @stretches[earlier].end < @stretches[later].end }
   }
+
+pub Reel is Json
 
 pub fn Reel.new(length: Second) -> Reel {
   require length > 0

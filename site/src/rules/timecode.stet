@@ -31,3 +31,12 @@ pub fn write_length(seconds: Int) -> Text {
   parts = [(seconds / 3600, "h"), (seconds / 60 % 60, "min"), (seconds % 60, "s")]
   parts.filter(((count, _)) => count > 0).map(((count, unit)) => "{count} {unit}").join(" ")
 }
+
+pub fn read_between(text: Str, least: Int, most: Int) -> Second? {
+  second = try read(text)
+  if least <= second <= most { second } else { none }
+}
+
+pub fn ask_between(least: Int, most: Int) -> Text {
+  "Give a time from {write(least)} to {write(most)}."
+}

@@ -1,0 +1,50 @@
+import test_tabs { css, open_tab, role }
+import ../helpers { answer, enter, ranges, totals }
+
+with test_tabs
+
+test "the answers are still there after a reload" {
+  tab = open_tab("/")
+  tab.type("Title", "Tape 9")
+  enter(tab, "Size in GB, if known", "45")
+  tab.reload()
+  expect tab.texts(css("#subject")) == ["Tape 9, as of 1 Mar 2027"]
+  expect totals(tab)[3] == "19 GB"
+}
+
+test "the day of the recording moves the clocks that start from it" {
+  tab = open_tab("/")
+  tab.type("Recorded on", "2026-03-01")
+  expect ranges(tab)[0] == "0:00:00–0:05:00 Keep 1 Mar 2027"
+  tab.type("Recorded on", "2026-02-28")
+  expect ranges(tab)[0] == "0:00:00–0:05:00 Delete 28 Feb 2027"
+}
+
+test "a blank, half-typed or mistyped date lets nothing go" {
+  typed = each("", "0020-05-12", "1016-05-12")
+  tab = open_tab("/")
+  tab.type("Recorded on", typed)
+  expect tab.value("Recorded on") == typed
+  expect answer(tab) == "KEEP: No, all of it has to stay."
+  expect tab.is_visible("A year before 1900 counts as no date.") == (typed == "1016-05-12")
+}
+
+test "added time is kept until someone says what it shows" {
+  tab = open_tab("/")
+  enter(tab, "Length (h:mm:ss)", "100:00")
+  expect tab.value("Length (h:mm:ss)") == "1:40:00"
+  expect ranges(tab).last() == "1:30:00–1:40:00 Keep No end date"
+}
+
+test "a length that can't be read, or that would lose a stretch, is refused" {
+  tab = open_tab("/")
+  for typed in ["ninety", "1:22:00", ""] {
+    enter(tab, "Length (h:mm:ss)", typed)
+    expect tab.texts(role(:alert)).has("Give a time from 1:22:01 to 99:59:59. It's still 1:30:00.")
+  }
+
+  tab.type("Playhead", "5399")
+  enter(tab, "Length (h:mm:ss)", "1:22:01")
+  expect ranges(tab).last() == "1:22:00–1:22:01 Delete 12 May 2017"
+  expect tab.texts(css("figcaption")) == ["1:22:00"]
+}
