@@ -95,3 +95,22 @@ main {
 
 .pair { display: grid; grid-template-columns: repeat(2, minmax(0, 1fr)); align-items: start; gap: 0.75rem }
 input.timecode { font-family: var(--font-timecode) }
+
+.event { display: grid; grid-template-columns: auto minmax(0, 1fr); align-items: start; gap: 0.25rem 0.75rem }
+.event .segmented { margin-top: 1.6rem }
+.event:not(:has(label)) .segmented { margin-top: 0 }
+
+/* A list in the interview, of which one entry is open for editing. */
+.entries { margin: 0; padding: 0; border: 1px solid var(--border); border-radius: 8px; overflow: clip; list-style: none }
+.entries > li { margin: 0 }
+.entries > li + li { border-top: 1px solid var(--border) }
+.entries > li:has(.editor) { background: var(--muted) }
+
+.entry { display: flex; align-items: center; gap: 0.6rem; width: 100%; padding: 0.4rem 0.6rem; border-radius: 0; text-align: left }
+.entry:hover { background: var(--secondary) }
+.entry b { flex: 1; min-width: 0; font-weight: 600; overflow-wrap: anywhere }
+.entry small { color: var(--muted-foreground); white-space: nowrap }
+
+.editor { display: grid; grid-template-columns: minmax(0, 1fr); gap: 0.75rem; padding: 0.5rem 0.75rem 0.9rem }
+.editor button:not(.ghost, .segmented *) { border: 1px solid var(--border); background: var(--card) }
+.editor button:not(.ghost, .segmented *):hover { border-color: var(--input) }

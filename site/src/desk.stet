@@ -20,7 +20,13 @@ var wanted_second = 49 * 60
 // The second that's being looked at. It stays inside the recording, even if that gets shorter.
 pub live playhead = @wanted_second.clamp(0, @length - 1)
 
-pub fn change(make_change: pure fn(edit Dossier)) { @store.change(make_change) }
+pub fn change(make_change: fn(edit Dossier)) {
+  // Another tab may have saved a moment ago.
+  @store.read_again()
+  var changed = copy @store.value
+  make_change(edit changed)
+  @store.set(changed)
+}
 
 pub fn seek(second: Int) { @wanted_second = second }
 

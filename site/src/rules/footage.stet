@@ -2,15 +2,14 @@
 import time { Date }
 import ./policy { Rule }
 
-// A subject that has a `question` starts its clock at an event that the archivist has to date.
-pub table Subject | rule: Rule    | question: Str? {
-  unidentified    | :unidentified | none
-  milestone       | :milestone    | none
-  drill           | :drill        | "Has the procedure in this drill been replaced?"
-  interview       | :interview    | "Has the speaker's release form run out?"
-  incident        | :incident     | "Has the investigation closed?"
-  general         | :general      | none
-  filler          | :filler       | none
+pub table Subject | rule: Rule    | examples: Str {
+  milestone       | :milestone    | "An opening, a first flight or a royal visit"
+  drill           | :drill        | "An exercise or a rehearsal of a procedure"
+  interview       | :interview    | "Someone speaking to camera, under a release form"
+  incident        | :incident     | "A real accident, emergency or near miss"
+  general         | :general      | "Aircraft, halls and crowds on an ordinary day"
+  filler          | :filler       | "Bars, black, or a camera left running"
+  unidentified    | :unidentified | "Kept until someone has watched it"
 }
 
 // `matters` has the ids of the projects, disputes and films that concern the whole stretch.

@@ -45,14 +45,15 @@ pub fn Reel.can_cut(self, at: Int) -> Bool {
   0 < at < @length() and @stretches.all(stretch => stretch.end != at)
 }
 
-// Both halves keep what was said about the whole, apart from its name.
+// A cut marks where the footage changes, so what follows it has to be identified afresh. Both
+// halves keep their links.
 pub fn Reel.cut(edit self, at: Second) {
   claim @length() == old @length()
 
   if not @can_cut(at) { return }
   index = @index_at(at)
   @stretches.insert(index, Stretch { end: at, footage: @stretches[index].footage })
-  @stretches[index + 1].footage.name = ""
+  @stretches[index + 1].footage = Footage { matters: @stretches[index].footage.matters }
 }
 
 // Takes out the cut at the end of this stretch.

@@ -10,10 +10,10 @@ fn drill_reel() -> Reel {
   reel
 }
 
-test "both halves of a cut keep the subject and the links" {
+test "what follows a cut is asked about again, and keeps its links" {
   var reel = drill_reel()
   reel.cut(40)
-  expect outline(reel) == ["Foam to 40", "Training drill to 100"]
+  expect outline(reel) == ["Foam to 40", "Not identified to 100"]
   expect reel.stretches.all(stretch => stretch.footage.matters == [7])
   expect reel.index_at(39) == 0 and reel.index_at(40) == 1
 }
@@ -24,9 +24,10 @@ test "a cut at either end, or on another cut, does nothing" {
   expect reel.stretches.size == 2
 }
 
-test "a join undoes a cut" {
+test "stretches that show the same thing join as they are" {
   var reel = drill_reel()
   reel.cut(40)
+  reel.describe(1, it => it.set_subject(:drill))
   reel.join(0)
   expect reel == drill_reel()
 }

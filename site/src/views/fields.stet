@@ -1,5 +1,7 @@
 // Fields for dates and timecodes. Each keeps what's half typed to itself.
 import time { Date }
+import ../desk
+import ../rules/questions { EventQuestion }
 import ../rules/span { Second }
 import ../rules/timecode
 
@@ -33,6 +35,39 @@ pub view DateField(label: Str, date: Date?, hint: Str = "", on.commit: Date?) {
       <small>{hint}</small>
     }
   </label>
+}
+
+// Asks whether something has ended, and if so, when.
+pub view EventField(question: EventQuestion, date: Date?, on.commit: Date?) {
+  var is_yes = date is not none
+
+  task follow_date {
+    restart on date
+
+    if date is not none { @is_yes = true }
+  }
+
+  fn say_no() {
+    @is_yes = false
+    on.commit(none)
+  }
+
+  live hint = match date {
+    none => "Until it has a date, this counts as “{question.no}”."
+    some(day) if day > desk.today => "Until that day comes, this counts as “{question.no}”."
+    some(_) => ""
+  }
+
+  <fieldset class="event">
+    <legend>{question.text}</legend>
+    <div class="segmented">
+      <button type="button" aria-pressed={not @is_yes} on.click={say_no()}>{question.no}</button>
+      <button type="button" aria-pressed={@is_yes} on.click={@is_yes = true}>{question.yes}</button>
+    </div>
+    if @is_yes {
+      <DateField label="{question.yes} on" date={date} hint={@hint} on.commit={on.commit(value)}/>
+    }
+  </fieldset>
 }
 
 pub view TimecodeField(label: Str, seconds: Second, least: Int, most: Int, on.commit: Second) {

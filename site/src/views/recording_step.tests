@@ -25,7 +25,7 @@ test "a blank, half-typed or mistyped date lets nothing go" {
   tab = open_tab("/")
   tab.type("Recorded on", typed)
   expect tab.value("Recorded on") == typed
-  expect answer(tab) == "KEEP: No, all of it has to stay."
+  expect answer(tab) == "KEEP: Not yet. First say when it was recorded."
   expect tab.is_visible("A year before 1900 counts as no date.") == (typed == "1016-05-12")
 }
 

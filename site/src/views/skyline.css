@@ -52,7 +52,7 @@
   .tower b { visibility: hidden }
 }
 
-.beaten { border-top: 1px dotted #ffffffbb }
+.beaten { margin-bottom: -1px; border-top: 1px dotted #ffffffbb }
 
 @media (prefers-reduced-motion: no-preference) {
   .tower { transition: height 250ms }

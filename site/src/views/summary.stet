@@ -2,6 +2,7 @@
 import locale
 import ../desk
 import ../rules/advice { Action, Verdict }
+import ../rules/questions { first_unfinished }
 import ../rules/timecode
 import ../rules/wording
 
@@ -14,9 +15,10 @@ table flap_word(verdict: Verdict) -> Str {
 live answer: Text = match desk.advice.verdict() {
   :delete => "Yes, all of it may go."
   :trim => "Only in part: {timecode.write_length(desk.advice.seconds(:delete))} may go."
-  :keep if desk.dossier.open_questions().is_empty() => "No, all of it has to stay."
-  :keep =>
-    "Not yet. First list its {locale.list(desk.dossier.open_questions().map(kind => kind.plural))}."
+  :keep => match first_unfinished(desk.dossier) {
+    some(step) => "Not yet. First {step.reminder}."
+    none => "No, all of it has to stay."
+  }
 }
 
 pub view Summary() {

@@ -1,0 +1,132 @@
+// The second question: what each stretch shows. The stretch under the playhead is the open one.
+import icons { Icon }
+import ../desk
+import ../rules/footage { Footage, Subject }
+import ../rules/questions { event_question }
+import ../rules/span { Span }
+import ../rules/timecode
+import ./fields { EventField, TimecodeField }
+
+pub view StretchesStep() {
+  <hgroup>
+    <h2>"What does each stretch show?"</h2>
+    <p>"Cut the recording wherever its subject changes."</p>
+  </hgroup>
+  <ol class="entries">
+    for index, stretch in desk.dossier.reel.stretches key index {
+      span = desk.dossier.reel.span(index)
+      is_open = span.has(desk.playhead)
+      <li>
+        <button class="plain entry" aria-expanded={is_open} on.click={desk.seek(span.from)}>
+          <span class="still" data-subject={stretch.footage.subject}></span>
+          <b>{stretch.footage.title()}</b>
+          <small>{timecode.write_span(span)}</small>
+        </button>
+        if is_open {
+          <StretchEditor index={index} span={span} footage={stretch.footage}/>
+        }
+      </li>
+    }
+  </ol>
+}
+
+view StretchEditor(index: Int, span: Span, footage: Footage) {
+  <div class="editor">
+    <SubjectPicker
+      chosen={footage.subject}
+      on.pick={desk.change(it => it.reel.describe(index, shown => shown.set_subject(value)))}
+    />
+    if event_question(footage.subject.rule) is some(question) {
+      <EventField
+        key={footage.subject}
+        question={question}
+        date={footage.event}
+        on.commit={desk.change(it => it.reel.describe(index, shown => shown.event = value))}
+      />
+    }
+    <label>
+      "Name"
+      <input
+        placeholder={footage.subject.rule.title}
+        value={footage.name}
+        on.input={desk.change(it => it.reel.describe(index, shown => shown.name = copy value))}
+      />
+    </label>
+    if span.seconds() > 1 { <CutForm span={span}/> }
+    if span.to < desk.length { <Ending index={index} span={span}/> }
+  </div>
+}
+
+view SubjectPicker(chosen: Subject, on.pick: Subject) {
+  <fieldset class="subjects">
+    <legend class="sr-only">"It shows"</legend>
+    for subject in Subject.all {
+      <label data-tip={subject.examples}>
+        <input
+          type="radio"
+          name="subject"
+          checked={subject == chosen}
+          on.change={on.pick(subject)}
+        />
+        <span class="still" data-subject={subject}></span>
+        {subject.rule.title}
+      </label>
+    }
+  </fieldset>
+}
+
+// The cut is offered at the playhead, or halfway if that's at the start of the stretch.
+view CutForm(span: Span) {
+  live offered = if desk.playhead > span.from { desk.playhead } else { (span.from + span.to) / 2 }
+  var typed = timecode.write(@offered)
+  var is_refused = false
+
+  task follow_playhead {
+    restart on @offered
+
+    (@typed, @is_refused) = (timecode.write(@offered), false)
+  }
+
+  fn cut() {
+    at = timecode.read_between(@typed, span.from + 1, span.to - 1) else {
+      @is_refused = true
+      return
+    }
+
+    desk.change(it => it.reel.cut(at))
+    desk.seek(at)
+  }
+
+  <form class="pair with-button" on.submit={cut()}>
+    <label>
+      "Subject changes at"
+      <input class="timecode" aria-invalid={@is_refused} autocomplete="off" value={edit @typed}/>
+    </label>
+    <button><Icon name={icons.scissors}/> "Cut there"</button>
+    if @is_refused {
+      <small class="danger" role="alert">{timecode.ask_between(span.from + 1, span.to - 1)}</small>
+    }
+  </form>
+}
+
+view Ending(index: Int, span: Span) {
+  live room = desk.dossier.reel.room_for_cut(index)
+
+  fn move_end(to: Int) {
+    desk.seek(span.from)
+    desk.change(it => it.reel.move_cut(index, to))
+  }
+
+  <div class="pair with-button">
+    <TimecodeField
+      label="Ends at"
+      seconds={span.to}
+      least={@room.0}
+      most={@room.1}
+      on.commit={move_end(value)}
+    />
+    <button on.click={if event.click_count < 2 { desk.change(it => it.reel.join(index)) }}>
+      <Icon name={icons.merge}/> "Join to the next"
+    </button>
+  </div>
+}
