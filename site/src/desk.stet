@@ -3,7 +3,7 @@ import locale
 import storage
 import time { Date }
 import ./rules/advice { advise }
-import ./rules/dossier { Dossier }
+import ./rules/dossier { Dossier, Matter }
 import ./rules/sample { sample_dossier }
 
 live store = storage.slot("dossier", sample_dossier())
@@ -26,6 +26,10 @@ pub fn change(make_change: fn(edit Dossier)) {
   var changed = copy @store.value
   make_change(edit changed)
   @store.set(changed)
+}
+
+pub fn change_matter(id: Int, make_change: fn(edit Matter)) {
+  change(it => if edit it.matters.get(id) is some(matter) { make_change(edit matter) })
 }
 
 pub fn seek(second: Int) { @wanted_second = second }

@@ -1,6 +1,6 @@
 // What the page tests share. The browser's clock starts on 1 March 2027 in each of them, and the
 // figures that they expect were worked out by hand.
-import test_tabs { BrowserTab, css }
+import test_tabs { BrowserTab, css, open_tab }
 
 // Returns each range's timecodes, advice and keep-until date.
 pub fn ranges(tab: BrowserTab) -> List<Text> {
@@ -26,4 +26,14 @@ pub fn totals(tab: BrowserTab) -> List<Text> { tab.texts(css("#totals dd")) }
 pub fn enter(tab: BrowserTab, field: Str, text: Str) {
   tab.type(field, text)
   tab.press("enter")
+}
+
+pub fn go_to(tab: BrowserTab, step: Str) { tab.click(css(".step", text: step)) }
+
+// Opens the page at one stretch, project, dispute or film.
+pub fn open_entry(step: Str, name: Str) -> BrowserTab {
+  tab = open_tab("/")
+  go_to(tab, step)
+  tab.click(css(".entry b", text: name))
+  tab
 }

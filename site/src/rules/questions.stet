@@ -1,18 +1,19 @@
 // The interview's steps, and what it asks about the event that starts each clock.
-import ./dossier { Dossier }
+import ./dossier { Dossier, Kind }
 import ./policy { Rule }
 
-pub table Step | label: Str  | reminder: Str {
-  recording    | "Tape"      | "say when it was recorded"
-  stretches    | "Stretches" | "say what each stretch shows"
+pub table Step | label: Str  | kind: Kind? | reminder: Str {
+  recording    | "Recording" | none        | "say when it was recorded"
+  stretches    | "Stretches" | none        | "say what each stretch shows"
+  projects     | "Projects"  | :project    | "say which projects it served"
+  disputes     | "Disputes"  | :dispute    | "say whether it's in a dispute"
+  films        | "Films"     | :film       | "say which films use it"
 }
 
 pub fn Step.is_done(self, dossier: Dossier) -> Bool {
-  match self {
-    :recording => dossier.recorded is not none
-    :stretches =>
-      dossier.reel.stretches.all(stretch => stretch.footage.subject is not :unidentified)
-  }
+  if @kind is some(kind) { return dossier.answered.has(kind) }
+  if self is :recording { return dossier.recorded is not none }
+  dossier.reel.stretches.all(stretch => stretch.footage.subject is not :unidentified)
 }
 
 pub fn first_unfinished(dossier: Dossier) -> Step? {

@@ -28,3 +28,4 @@
 .mark.done { border-color: var(--sign); background: var(--sign); color: var(--board) }
 
 footer { display: flex; flex-wrap: wrap; justify-content: end; gap: 0.5rem }
+footer p { flex-basis: 100%; margin: 0; font-size: 0.85rem }

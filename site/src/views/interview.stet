@@ -2,7 +2,9 @@
 import icons { Icon }
 import widgets/tabs
 import ../desk
+import ../rules/dossier { Kind }
 import ../rules/questions { Step }
+import ./matters_step { MattersStep }
 import ./recording_step { RecordingStep }
 import ./stretches_step { StretchesStep }
 
@@ -22,14 +24,21 @@ pub view Interview() {
       view label(item) { <StepLabel step={item}/> }
     </tabs.Tabs>
     <tabs.Panel id="steps" class="question">
-      match @step {
-        :recording => <RecordingStep/>
-        :stretches => <StretchesStep/>
+      if @step.kind is some(kind) {
+        <MattersStep key={kind} kind={kind}/>
+      } else if @step is :recording {
+        <RecordingStep/>
+      } else {
+        <StretchesStep/>
       }
       <footer>
-        <button class="primary" on.click={advance()}>
-          "Next" <Icon name={icons.arrow_right}/>
-        </button>
+        if @step.kind is some(kind) {
+          <ListAnswers kind={kind}/>
+        } else {
+          <button class="primary" on.click={if event.click_count < 2 { advance() }}>
+            "Next" <Icon name={icons.arrow_right}/>
+          </button>
+        }
       </footer>
     </tabs.Panel>
   </section>
@@ -41,6 +50,25 @@ view StepLabel(step: Step) {
   </span>
   <span class="step">{step.label}</span>
   if not step.is_done(desk.dossier) { <span class="sr-only">", to do"</span> }
+}
+
+// An empty list doesn't mean that there's nothing to list, until the archivist says so.
+view ListAnswers(kind: Kind) {
+  fn answer(click: PointerEvent, is_complete: Bool) {
+    // The second half of a double click would answer the next question unread.
+    if click.click_count > 1 { return }
+    desk.change(it => it.set_answered(kind, is_complete))
+    advance()
+  }
+
+  if not desk.dossier.answered.has(kind) {
+    <p class="muted">"Nothing may go until you say that this list is complete."</p>
+  }
+  <button class="ghost" on.click={answer(event, false)}>"I'm not sure"</button>
+  <button class="primary" on.click={answer(event, true)}>
+    if desk.dossier.ids_of(kind).is_empty() { "There are none" } else { "That's all of them" }
+    <Icon name={icons.arrow_right}/>
+  </button>
 }
 
 // After the last question comes the advice.

@@ -1,14 +1,9 @@
-import test_tabs { BrowserTab, css, open_tab, role }
-import ../helpers { enter, ranges }
+import test_tabs { BrowserTab, css, role }
+import ../helpers { enter, open_entry, ranges }
 
 with test_tabs
 
-fn open_stretch(name: Str) -> BrowserTab {
-  tab = open_tab("/")
-  tab.click(css(".step", text: "Stretches"))
-  tab.click(css(".entry b", text: name))
-  tab
-}
+fn open_stretch(name: Str) -> BrowserTab { open_entry("Stretches", name) }
 
 fn places(tab: BrowserTab) -> List<Text> { tab.texts(css(".entry small")) }
 

@@ -1,0 +1,72 @@
+import test_tabs { css, open_tab, role }
+import ../helpers { answer, films, go_to, open_entry, ranges, totals }
+
+with test_tabs
+
+test "each list says how its entries stand" {
+  tab = open_tab("/")
+  go_to(tab, "Films")
+  expect tab.texts(css(".entry small"))
+    == ["In use", "Withdrawn 30 Jun 2025", "Withdrawn 31 Jan 2017"]
+  go_to(tab, "Disputes")
+  expect tab.texts(css(".entry")) == ["Slide injury claim Pending"]
+}
+
+test "reopening a project keeps its footage, and the film that was made from it" {
+  tab = open_entry("Projects", "Terminal 2 works")
+  tab.click("Open")
+  expect ranges(tab)[1..3]
+    == ["0:05:00–0:22:00 Keep No end date", "0:22:00–0:38:00 Keep No end date"]
+  expect films(tab)[2] == "First Arrivals Keep No end date"
+  expect totals(tab)[..3] == ["0:55:00", "0:07:00", "0:28:00"]
+}
+
+test "a hold lasts until the dispute's settlement has a date that has come" {
+  tab = open_entry("Disputes", "Slide injury claim")
+  tab.click("Settled")
+  expect totals(tab)[1] == "0:07:00"
+  tab.type("Settled on", "2027-03-02")
+  expect totals(tab)[1] == "0:07:00"
+  expect tab.texts(css(".entry small")) == ["Pending until 2 Mar 2027"]
+  tab.type("Settled on", "2027-03-01")
+  expect ranges(tab)[8..10]
+    == ["0:42:00–0:51:00 Keep 30 Jun 2029", "0:51:00–0:55:00 Keep 1 Mar 2029"]
+  expect films(tab)[1] == "Ninety Seconds to Safety Keep 30 Jun 2029"
+}
+
+test "a new dispute holds everything until it's narrowed down" {
+  tab = open_tab("/")
+  go_to(tab, "Disputes")
+  tab.click("Add a dispute")
+  expect tab.is_focused("Name")
+  expect tab.is_visible("Until you choose some footage, this covers the whole recording.")
+  expect ranges(tab) == ["0:00:00–1:30:00 Hold On hold"]
+  expect answer(tab) == "KEEP: No, all of it has to stay."
+
+  tab.click(role(:checkbox, "Camera left running"))
+  expect ranges(tab).last() == "1:22:00–1:30:00 Hold On hold"
+  expect totals(tab)[..3] == ["0:45:00", "0:15:00", "0:30:00"]
+  tab.click("Remove this dispute")
+  expect totals(tab)[..3] == ["0:45:00", "0:07:00", "0:38:00"]
+}
+
+test "nothing may go while the archivist isn't sure that a list is complete" {
+  tab = open_tab("/")
+  go_to(tab, "Disputes")
+  tab.click("I'm not sure")
+  expect answer(tab) == "KEEP: Not yet. First say whether it's in a dispute."
+  expect totals(tab)[..3] == ["1:23:00", "0:07:00", "0:00:00"]
+  tab.click("That's all of them")
+  expect totals(tab)[2] == "0:00:00"
+  go_to(tab, "Disputes")
+  tab.click("That's all of them")
+  expect totals(tab)[2] == "0:38:00"
+}
+
+test "a double click answers only one question" {
+  tab = open_tab("/")
+  go_to(tab, "Projects")
+  tab.double_click("I'm not sure")
+  expect tab.is_visible("Is a dispute pending?")
+  expect tab.count(css(".mark.done")) == 4
+}
