@@ -21,6 +21,13 @@ pub fn Span.overlaps(self, other: Span) -> Bool {
   @from < other.to and other.from < @to
 }
 
+// Moves the start. If that passes the end, the whole span slides along, as far as `length` allows.
+pub fn Span.starting_at(self, from: Second, length: Second) -> Span {
+  require from < length
+
+  Span { from, to: if from < @to { @to } else { min(from + @seconds(), length) } }
+}
+
 test "spans that only touch don't overlap" {
   first = Span { from: 0, to: 10 }
   expect not first.overlaps(Span { from: 10, to: 20 })

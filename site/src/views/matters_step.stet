@@ -5,6 +5,7 @@ import ../rules/dossier { Kind, Matter }
 import ../rules/questions { EventQuestion, event_question }
 import ../rules/timecode
 import ../rules/wording
+import ./clips { Clips }
 import ./fields { EventField }
 
 table heading(kind: Kind) -> Str {
@@ -83,6 +84,7 @@ view MatterEditor(id: Int, matter: Matter) {
       on.commit={desk.change_matter(id, it => it.ended = value)}
     />
     <StretchTicks id={id}/>
+    <Clips id={id} clips={matter.clips}/>
     if not desk.dossier.names_footage(id, matter) {
       <p class="alert warning">"Until you choose some footage, this covers the whole recording."</p>
     }
