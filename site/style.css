@@ -16,36 +16,6 @@
 [data-action="hold"] { --tone-fill: #c9a2ff }
 [data-action="delete"] { --tone-fill: #ff8a73 }
 
-.masthead {
-  display: flex;
-  align-items: center;
-  gap: 0.25rem;
-  padding: 0.5rem var(--gutter);
-  background: #07090d;
-  color: var(--foreground);
-}
-
-.masthead h1 {
-  display: flex;
-  flex: 1;
-  align-items: center;
-  gap: 0.65rem;
-  margin: 0;
-  color: var(--sign);
-  font-size: clamp(1rem, 3.6vw, 1.3rem);
-  line-height: 1.15;
-}
-
-.masthead h1 svg {
-  flex: none;
-  width: 2.1rem;
-  height: 2.1rem;
-  padding: 0.35rem;
-  border-radius: 5px;
-  background: var(--sign);
-  color: #07090d;
-}
-
 main {
   display: grid;
   grid-template-columns: minmax(0, 1fr);

@@ -1,16 +1,19 @@
-import icons { Icon }
 import widgets/tooltips
+import ./desk
 import ./views/inspector { Inspector }
 import ./views/interview { Interview }
+import ./views/masthead
 import ./views/summary { Summary }
 import ./views/tables { FilmTable, RangeTable }
 import ./views/timeline { Timeline }
 
 view Page() {
-  <div class="page">
-    <header class="masthead dark">
-      <h1><Icon name={icons.plane_takeoff}/>"May this footage be deleted?"</h1>
-    </header>
+  <div
+    on.keydown={masthead.press(event)}
+    on.pointerdown={desk.end_step()}
+    on.focusout={desk.end_step()}
+  >
+    <masthead.Masthead/>
     <main>
       <div class="workbench">
         <Interview/>

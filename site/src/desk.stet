@@ -2,11 +2,17 @@
 import locale
 import storage
 import time { Date }
+import extra/undo { History }
 import ./rules/advice { advise }
 import ./rules/dossier { Dossier, Matter }
 import ./rules/sample { sample_dossier }
 
-live store = storage.slot("dossier", sample_dossier())
+live store = storage.slot("dossier", sample_dossier(), on.outside_change: forget_history())
+var history = History<Dossier>.new(max_steps: 200)
+var is_step_open = false
+
+pub live can_undo = @history.can_undo()
+pub live can_redo = @history.can_redo()
 
 pub var today = current_day()
 
@@ -20,16 +26,43 @@ var wanted_second = 49 * 60
 // The second that's being looked at. It stays inside the recording, even if that gets shorter.
 pub live playhead = @wanted_second.clamp(0, @length - 1)
 
-pub fn change(make_change: fn(edit Dossier)) {
+// Changes that are ongoing, as in typing or dragging, make one step of Undo until `end_step`.
+pub fn change(make_change: fn(edit Dossier), is_ongoing: Bool = false) {
   // Another tab may have saved a moment ago.
   @store.read_again()
   var changed = copy @store.value
   make_change(edit changed)
+  if changed == @store.value { return }
+
+  if not (is_ongoing and @is_step_open) { @history.record(@store.value) }
+  @is_step_open = is_ongoing
   @store.set(changed)
 }
 
-pub fn change_matter(id: Int, make_change: fn(edit Matter)) {
-  change(it => if edit it.matters.get(id) is some(matter) { make_change(edit matter) })
+pub fn change_matter(id: Int, make_change: fn(edit Matter), is_ongoing: Bool = false) {
+  change(
+    it => if edit it.matters.get(id) is some(matter) { make_change(edit matter) },
+    is_ongoing: is_ongoing,
+  )
+}
+
+pub fn end_step() { @is_step_open = false }
+
+pub fn undo() { travel((steps, it) => steps.undo(edit it)) }
+
+pub fn redo() { travel((steps, it) => steps.redo(edit it)) }
+
+fn travel(step: fn(edit History<Dossier>, edit Dossier) -> Bool) {
+  end_step()
+  @store.read_again()
+  var changed = copy @store.value
+  if step(edit @history, edit changed) { @store.set(changed) }
+}
+
+// Undoing past another tab's change would erase it, even if it was a new hold.
+fn forget_history() {
+  @history.clear()
+  end_step()
 }
 
 pub fn seek(second: Int) { @wanted_second = second }

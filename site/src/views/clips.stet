@@ -16,7 +16,7 @@ pub view Clips(id: Int, clips: List<Span>) {
     <Clip
       number={index + 1}
       clip={clip}
-      on.change={desk.change_matter(id, it => it.clips[index] = value)}
+      on.change={desk.change_matter(id, it => it.clips[index] = value, is_ongoing: true)}
       on.remove={desk.change_matter(id, it => _ = it.clips.remove(index))}
     />
   }

@@ -75,13 +75,13 @@ view MatterEditor(id: Int, matter: Matter) {
       <input
         id="matter-name"
         value={matter.name}
-        on.input={desk.change_matter(id, it => it.name = copy value)}
+        on.input={desk.change_matter(id, it => it.name = copy value, is_ongoing: true)}
       />
     </label>
     <EventField
       question={question_for(matter)}
       date={matter.ended}
-      on.commit={desk.change_matter(id, it => it.ended = value)}
+      on.commit={desk.change_matter(id, it => it.ended = value, is_ongoing: true)}
     />
     <StretchTicks id={id}/>
     <Clips id={id} clips={matter.clips}/>

@@ -12,13 +12,16 @@ pub view RecordingStep() {
   </hgroup>
   <label>
     "Title"
-    <input value={desk.dossier.title} on.input={desk.change(it => it.title = copy value)}/>
+    <input
+      value={desk.dossier.title}
+      on.input={desk.change(it => it.title = copy value, is_ongoing: true)}
+    />
   </label>
   <DateField
     label="Recorded on"
     date={desk.dossier.recorded}
     hint="No clock starts before this day, or while it's blank."
-    on.commit={desk.change(it => it.recorded = value)}
+    on.commit={desk.change(it => it.recorded = value, is_ongoing: true)}
   />
   <div class="pair">
     <TimecodeField

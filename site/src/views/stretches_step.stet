@@ -41,7 +41,10 @@ view StretchEditor(index: Int, span: Span, footage: Footage) {
         key={footage.subject}
         question={question}
         date={footage.event}
-        on.commit={desk.change(it => it.reel.describe(index, shown => shown.event = value))}
+        on.commit={desk.change(
+          it => it.reel.describe(index, shown => shown.event = value),
+          is_ongoing: true,
+        )}
       />
     }
     <label>
@@ -49,7 +52,10 @@ view StretchEditor(index: Int, span: Span, footage: Footage) {
       <input
         placeholder={footage.subject.rule.title}
         value={footage.name}
-        on.input={desk.change(it => it.reel.describe(index, shown => shown.name = copy value))}
+        on.input={desk.change(
+          it => it.reel.describe(index, shown => shown.name = copy value),
+          is_ongoing: true,
+        )}
       />
     </label>
     if span.seconds() > 1 { <CutForm span={span}/> }

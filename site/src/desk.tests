@@ -1,0 +1,57 @@
+import test_tabs { css, open_tab }
+import ./helpers { enter, go_to, open_entry, totals }
+
+with test_tabs
+
+test "a removed dispute comes back by Undo, and goes again by Redo" {
+  tab = open_entry("Disputes", "Slide injury claim")
+  expect tab.is_disabled("Undo")
+  tab.click("Remove this dispute")
+  expect totals(tab)[1] == "0:00:00"
+  tab.press("ctrl+z")
+  expect totals(tab)[1] == "0:07:00"
+  tab.click("Redo")
+  expect totals(tab)[1] == "0:00:00" and tab.is_disabled("Redo")
+}
+
+test "a visit to a field is one step, and Undo puts the field back" {
+  tab = open_tab("/")
+  for title in ["T", "Ta", "Tape"] { tab.type("Title", title) }
+  for day in ["2019-01-01", "", "2020-01-01"] { tab.type("Recorded on", day) }
+  enter(tab, "Length (h:mm:ss)", "2:00:00")
+  tab.click("Undo")
+  expect tab.value("Length (h:mm:ss)") == "1:30:00" and tab.value("Recorded on") == "2020-01-01"
+  tab.click("Undo")
+  expect tab.value("Recorded on") == "2016-05-12" and tab.value("Title") == "Tape"
+  tab.click("Undo")
+  expect tab.value("Title") == "Tape 0417: Terminal 2 opening day" and tab.is_disabled("Undo")
+}
+
+test "Undo brings back a date that was taken away" {
+  tab = open_entry("Projects", "Oral history")
+  tab.click("Open")
+  tab.click("Undo")
+  expect tab.value("Closed on") == "2026-02-27"
+}
+
+test "two tabs share their answers, and neither can undo the other's hold" {
+  (first, second) = (open_tab("/"), open_tab("/"))
+  first.type("Title", "Shared")
+  go_to(second, "Disputes")
+  second.click("Add a dispute")
+  expect totals(first)[1] == "1:30:00" and first.is_disabled("Undo")
+  first.type("Title", "Shared tape")
+  expect totals(second)[1] == "1:30:00"
+  expect second.texts(css("#subject")) == ["Shared tape, as of 1 Mar 2027"]
+}
+
+test "a hold that another tab has only just saved isn't overwritten" {
+  other = open_tab("/", browser: "other")
+  go_to(other, "Disputes")
+  other.click("Add a dispute")
+
+  tab = open_tab("/")
+  tab.store(:local, "dossier", other.stored(:local, "dossier"), is_heard: false)
+  tab.type("Title", "Mine")
+  expect totals(tab)[1] == "1:30:00"
+}

@@ -1,0 +1,45 @@
+// The bar along the top, and its keyboard shortcuts.
+import icons { Icon }
+import widgets/shortcuts { Command }
+import ../desk
+
+type Shortcut = undo | redo
+
+const commands: List<Command<Shortcut>> = [
+  Command { id: :undo, label: "Undo", keys: "mod+z" },
+  Command { id: :redo, label: "Redo", keys: "mod+shift+z" },
+]
+
+var listener = shortcuts.Listener()
+
+pub fn press(key: KeyEvent) {
+  match @listener.press(key, commands) {
+    some(:undo) => desk.undo()
+    some(:redo) => desk.redo()
+    none => {}
+  }
+}
+
+pub view Masthead() {
+  <header class="dark">
+    <h1><Icon name={icons.plane_takeoff}/> "May this footage be deleted?"</h1>
+    <button
+      class="ghost icon"
+      aria-label="Undo"
+      data-tip="Undo"
+      disabled={not desk.can_undo}
+      on.click={desk.undo()}
+    >
+      <Icon name={icons.undo_2}/>
+    </button>
+    <button
+      class="ghost icon"
+      aria-label="Redo"
+      data-tip="Redo"
+      disabled={not desk.can_redo}
+      on.click={desk.redo()}
+    >
+      <Icon name={icons.redo_2}/>
+    </button>
+  </header>
+}
