@@ -84,3 +84,5 @@ input.timecode { font-family: var(--font-timecode) }
 .editor { display: grid; grid-template-columns: minmax(0, 1fr); gap: 0.75rem; padding: 0.5rem 0.75rem 0.9rem }
 .editor button:not(.ghost, .segmented *) { border: 1px solid var(--border); background: var(--card) }
 .editor button:not(.ghost, .segmented *):hover { border-color: var(--input) }
+
+.board.forecast { outline: 3px dashed var(--sign); outline-offset: -3px }

@@ -2,6 +2,7 @@ import widgets/tooltips
 import ./desk
 import ./views/inspector { Inspector }
 import ./views/interview { Interview }
+import ./views/look_ahead { LookAhead }
 import ./views/masthead
 import ./views/summary { Summary }
 import ./views/tables { FilmTable, RangeTable }
@@ -27,8 +28,9 @@ view Page() {
 }
 
 view Board() {
-  <section id="board" class="board dark" aria-label="Advice">
+  <section id="board" class="board dark" class.forecast={desk.is_forecast} aria-label="Advice">
     <Summary/>
+    <LookAhead/>
     <Timeline/>
     <Inspector/>
   </section>

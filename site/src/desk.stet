@@ -20,6 +20,13 @@ pub live dossier = @store.value
 pub live advice = advise(@dossier, @today)
 pub live length = @dossier.reel.length()
 
+var forecast_day: Date? = none
+
+// The board can look ahead to a later day. The tables and downloads, which someone might act on,
+// always give today's advice.
+pub live outlook = advise(@dossier, max(@forecast_day else @today, @today))
+pub live is_forecast = @outlook.today > @today
+
 // This starts inside the sample's hold, where the most clocks overlap.
 var wanted_second = 49 * 60
 
@@ -64,6 +71,8 @@ fn forget_history() {
   @history.clear()
   end_step()
 }
+
+pub fn look_ahead(day: Date?) { @forecast_day = day }
 
 pub fn seek(second: Int) { @wanted_second = second }
 

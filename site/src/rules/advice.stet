@@ -83,6 +83,12 @@ pub fn Advice.next_review(self) -> Date? {
   @ranges.filter_map(range => range.period.review_day(@today)).min()
 }
 
+// The first day on which a clock that's now running lets more footage go.
+pub fn Advice.next_expiry(self) -> Date? {
+  running = @ranges.filter(range => range.period.until is :day(_))
+  running.filter_map(range => range.period.review_day(@today)).min()
+}
+
 // The space that deleting would free, if every second takes up as much as any other.
 pub fn Advice.freed_gigabytes(self, gigabytes: Int) -> F64 {
   F64(gigabytes) * F64(@seconds(:delete)) / F64(@ranges.sum(range => range.span.seconds()))

@@ -9,7 +9,8 @@ pub const top_of_dates = 86.0
 // The calendar runs up the side, from the start of the first year to the start of the last.
 pub data Years { first: Int, last: Int } where first < last
 
-// Chooses years that take in the recording, the day of the advice and the end of every period.
+// Chooses years that take in the recording, the day of the advice and the end of every period,
+// with a year to spare.
 pub fn years_for(advice: Advice, recorded: Date?) -> Years {
   var days =
     advice.duties.filter_map(duty => if duty.period.until is :day(day) { day } else { none })
@@ -17,7 +18,7 @@ pub fn years_for(advice: Advice, recorded: Date?) -> Years {
   years = days.map(day => Int(day.year))
   first = years.min() else panic("today is one of them")
   last = years.max() else panic("today is one of them")
-  Years { first, last: max(last + 1, first + 5) }
+  Years { first, last: max(last + 2, first + 5) }
 }
 
 pub fn Years.height_of_year(self, year: F64) -> F64 {

@@ -7,20 +7,20 @@ import ../rules/timecode
 import ../rules/wording
 import ./tables { ActionBadge }
 
-live range = desk.advice.range_at(desk.playhead)
+live range = desk.outlook.range_at(desk.playhead)
 
 pub view Inspector() {
   <div id="inspector">
     <Monitor/>
     <div class="explanation">
       <header>
-        <ActionBadge action={desk.advice.action(@range)}/>
+        <ActionBadge action={desk.outlook.action(@range)}/>
         <h3>{timecode.write_span(@range.span)}</h3>
         <button
           class="ghost icon small"
           aria-label="Previous range"
           disabled={@range.span.from == 0}
-          on.click={desk.seek(desk.advice.range_at(@range.span.from - 1).span.from)}
+          on.click={desk.seek(desk.outlook.range_at(@range.span.from - 1).span.from)}
         >
           <Icon name={icons.chevron_left}/>
         </button>
@@ -34,7 +34,7 @@ pub view Inspector() {
         </button>
       </header>
       <ol aria-label="Clocks on this second, starting with the one that governs">
-        for place, period in desk.advice.periods_at(desk.playhead) key place {
+        for place, period in desk.outlook.periods_at(desk.playhead) key place {
           <ClockLine period={period} governs={place == 0}/>
         }
       </ol>
@@ -51,7 +51,7 @@ view Monitor() {
 }
 
 view ClockLine(period: Period, governs: Bool) {
-  <li class.governs={governs} data-action={action_for(period.until, desk.advice.today)}>
+  <li class.governs={governs} data-action={action_for(period.until, desk.outlook.today)}>
     <span class="until">{wording.keep_until(period.until)}</span>
     <span>
       <b>{wording.cause(period)}</b> " " <span class="why">{wording.reason(period)}</span>

@@ -5,7 +5,7 @@ import ../rules/chart
 import ../rules/schedule { Range }
 import ./timeline { Along, second_at }
 
-live years = chart.years_for(desk.advice, desk.dossier.recorded)
+live years = chart.years_for(desk.outlook, desk.dossier.recorded)
 
 pub view Skyline() {
   var is_scrubbing = false
@@ -29,9 +29,11 @@ pub view Skyline() {
       </div>
     }
     <BeatenClocks/>
-    for range in desk.advice.ranges key range.span.from { <Tower range={range}/> }
-    <div class="today" style.bottom="{@years.height_of_day(desk.advice.today)}%">
-      <span>"Today"</span>
+    for range in desk.outlook.ranges key range.span.from { <Tower range={range}/> }
+    <div class="today" style.bottom="{@years.height_of_day(desk.outlook.today)}%">
+      <span>
+        if desk.is_forecast { "{desk.outlook.today.year}" } else { "Today" }
+      </span>
     </div>
   </div>
 }
@@ -42,7 +44,7 @@ view Tower(range: Range) {
   <Along
     span={range.span}
     class="tower"
-    data-action={desk.advice.action(range)}
+    data-action={desk.outlook.action(range)}
     class.endless={range.period.until is not :day(_)}
     class.current={range.span.has(desk.playhead)}
     class.low={@height < 12.0}
@@ -60,7 +62,7 @@ view Tower(range: Range) {
 
 // Every dated period leaves a line where it ends. Those that lost show inside the towers.
 view BeatenClocks() {
-  for index, duty in desk.advice.duties key index {
+  for index, duty in desk.outlook.duties key index {
     if duty.period.until is :day(last_day) {
       <Along
         span={duty.span}

@@ -12,40 +12,45 @@ table flap_word(verdict: Verdict) -> Str {
   :delete => "DELETE"
 }
 
-live answer: Text = match desk.advice.verdict() {
+live freed = timecode.write_length(desk.outlook.seconds(:delete))
+
+live answer: Text = match desk.outlook.verdict() {
+  :delete if desk.is_forecast => "Forecast: by then, all of it could go."
   :delete => "Yes, all of it may go."
-  :trim => "Only in part: {timecode.write_length(desk.advice.seconds(:delete))} may go."
+  :trim if desk.is_forecast => "Forecast: by then, {@freed} could go."
+  :trim => "Only in part: {@freed} may go."
   :keep => match first_unfinished(desk.dossier) {
     some(step) => "Not yet. First {step.reminder}."
+    none if desk.is_forecast => "Forecast: all of it would still stay."
     none => "No, all of it has to stay."
   }
 }
 
 pub view Summary() {
-  live verdict = desk.advice.verdict()
+  live verdict = desk.outlook.verdict()
 
   <header>
     <Flaps key={@verdict} word={flap_word(@verdict)}/>
     <hgroup>
       <h2 id="answer" aria-live="polite">{@answer}</h2>
-      <p id="subject">"{desk.dossier.name()}, as of {wording.day(desk.advice.today)}"</p>
+      <p id="subject">"{desk.dossier.name()}, as of {wording.day(desk.outlook.today)}"</p>
     </hgroup>
   </header>
   <dl id="totals">
     for action in Action.all {
       <div data-action={action}>
         <dt>{action.label}</dt>
-        <dd>{timecode.write(desk.advice.seconds(action))}</dd>
+        <dd>{timecode.write(desk.outlook.seconds(action))}</dd>
       </div>
     }
     if desk.dossier.gigabytes is some(size) {
       <div>
         <dt>"Frees about"</dt>
-        <dd>"{locale.number(desk.advice.freed_gigabytes(size), max_decimals: 1)} GB"</dd>
+        <dd>"{locale.number(desk.outlook.freed_gigabytes(size), max_decimals: 1)} GB"</dd>
       </div>
     }
     <div>
-      <dt>"Next review"</dt><dd>{desk.advice.next_review().map(wording.day) else "None"}</dd>
+      <dt>"Next review"</dt><dd>{desk.outlook.next_review().map(wording.day) else "None"}</dd>
     </div>
   </dl>
 }

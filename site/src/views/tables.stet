@@ -13,7 +13,9 @@ pub view RangeTable() {
   <section id="ranges" aria-labelledby="ranges-title">
     <hgroup>
       <h2 id="ranges-title">"The recording, range by range"</h2>
-      <p>"Every second is in exactly one row. A range stops just before its second timecode."</p>
+      <p>
+        "As of today, {wording.day(desk.today)}. Every second is in exactly one row. A range stops just before its second timecode."
+      </p>
     </hgroup>
     <AdviceTable
       label="Ranges"

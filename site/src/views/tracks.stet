@@ -22,8 +22,8 @@ pub view Strip() {
         </button>
       </Along>
     }
-    for range in desk.advice.ranges key range.span.from {
-      if desk.advice.action(range) is :delete { <Along span={range.span} class="trimmed"></Along> }
+    for range in desk.outlook.ranges key range.span.from {
+      if desk.outlook.action(range) is :delete { <Along span={range.span} class="trimmed"></Along> }
     }
   </div>
 }
@@ -31,7 +31,7 @@ pub view Strip() {
 pub view Lanes(kind: Kind) {
   <div class="track" data-kind={kind}>
     <span class="heading">{kind.plural}</span>
-    for number, lane in lanes_for(desk.advice, kind) key number {
+    for number, lane in lanes_for(desk.outlook, kind) key number {
       <div class="lane">
         for duty in lane key duty.span.from { <Bar duty={duty}/> }
       </div>
@@ -43,7 +43,7 @@ view Bar(duty: Duty) {
   <Along
     span={duty.span}
     class="bar"
-    data-action={action_for(duty.period.until, desk.advice.today)}
+    data-action={action_for(duty.period.until, desk.outlook.today)}
   >
     <button
       class="plain"

@@ -1,0 +1,50 @@
+// Raises the line across the chart, to show what could go on a later day.
+import icons { Icon }
+import ../desk
+import ../rules/chart
+import ../rules/wording
+
+// The slider reaches the chart's last December, by when every running clock has run out.
+live most_months = (chart.years_for(desk.advice, desk.dossier.recorded).last - desk.today.year) * 12
+  - desk.today.month
+
+live months = desk.today.year_month().months_until(desk.outlook.today.year_month())
+
+pub view LookAhead() {
+  <div class="look-ahead">
+    <p>
+      "Each tower is as tall as its keep-until date. " <b>"What's under the yellow line may go."</b>
+    </p>
+    <div class="controls">
+      <label>
+        "Look ahead"
+        <input
+          type="range"
+          min="0"
+          max={@most_months}
+          aria-valuetext={wording.day(desk.outlook.today)}
+          value={@months}
+          on.input={desk.look_ahead(if value == 0 { none } else { desk.today.plus_months(value) })}
+        />
+      </label>
+      <button
+        class="ghost icon small"
+        aria-label="Back to today"
+        data-tip="Back to today"
+        disabled={not desk.is_forecast}
+        on.click={desk.look_ahead(none)}
+      >
+        <Icon name={icons.rotate_ccw}/>
+      </button>
+      <button
+        class="ghost icon small"
+        aria-label="Skip to the next expiry"
+        data-tip="Skip to the next expiry"
+        disabled={desk.outlook.next_expiry() is none}
+        on.click={desk.look_ahead(desk.outlook.next_expiry())}
+      >
+        <Icon name={icons.skip_forward}/>
+      </button>
+    </div>
+  </div>
+}
