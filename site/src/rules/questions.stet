@@ -10,6 +10,10 @@ pub table Step | label: Str  | kind: Kind? | reminder: Str {
   films        | "Films"     | :film       | "say which films use it"
 }
 
+pub fn Step.asking_about(kind: Kind) -> Step {
+  Step.all.first_where(step => step.kind == kind) else panic("every kind has a step")
+}
+
 pub fn Step.is_done(self, dossier: Dossier) -> Bool {
   if @kind is some(kind) { return dossier.answered.has(kind) }
   if self is :recording { return dossier.recorded is not none }

@@ -32,6 +32,25 @@ button span { min-width: 0; padding-inline: 0.3rem; overflow: hidden; text-overf
   pointer-events: none;
 }
 
+.cut { position: absolute; inset-block: 0; z-index: 2; width: 13px; translate: -50%; cursor: col-resize; touch-action: none }
+.cut::before { content: ""; position: absolute; inset: 32% 4px; border-radius: 3px; background: #fff; box-shadow: 0 0 0 1px #000 }
+.cut:is(:hover, .held)::before { inset-block: 0; background: var(--sign) }
+
+.cut span {
+  display: none;
+  position: absolute;
+  bottom: 100%;
+  left: 50%;
+  padding: 0.1rem 0.3rem;
+  translate: -50%;
+  border-radius: 3px;
+  background: var(--sign);
+  color: var(--board);
+  font: 700 0.75rem var(--font-timecode);
+}
+
+.cut:is(:hover, .held) span { display: block }
+
 .lane { position: relative; height: 1.15rem; margin-bottom: 2px; background: #181e28 }
 .bar { height: 100%; min-width: 2px; border-radius: 3px; overflow: hidden; background: var(--tone-fill); box-shadow: inset -1px 0 var(--board) }
 .bar button { align-items: center; color: var(--board); font-weight: 600 }

@@ -1,14 +1,19 @@
 // The film strip, and the lanes of projects, disputes and films that run under it.
+import page
 import ../desk
 import ../rules/advice { action_for }
+import ../rules/chart
 import ../rules/dossier { Kind }
 import ../rules/lanes { lanes_for }
+import ../rules/questions { Step }
 import ../rules/schedule { Duty }
+import ../rules/span { Span }
 import ../rules/timecode
+import ./interview
 import ./timeline { Along }
 
 pub view Strip() {
-  <div class="strip track">
+  <div id="strip" class="strip track">
     <span class="heading">"Shows"</span>
     for index, stretch in desk.dossier.reel.stretches key index {
       span = desk.dossier.reel.span(index)
@@ -16,7 +21,7 @@ pub view Strip() {
         <button
           class="plain"
           data-tip="{stretch.footage.title()}, {timecode.write_span(span)}"
-          on.click={desk.seek(span.from)}
+          on.click={open(:stretches, span)}
         >
           <span>{stretch.footage.title()}</span>
         </button>
@@ -25,6 +30,48 @@ pub view Strip() {
     for range in desk.outlook.ranges key range.span.from {
       if desk.outlook.action(range) is :delete { <Along span={range.span} class="trimmed"></Along> }
     }
+    for index in 0..desk.dossier.reel.stretches.size - 1 { <CutHandle index={index}/> }
+  </div>
+}
+
+fn open(step: Step, span: Span) {
+  desk.seek(span.from)
+  interview.show(step)
+}
+
+// Where the pointer and the cut were when a drag began.
+data Grab { client_x: F64, second: Int }
+
+// Drags the cut at the end of a stretch. The interview's "Ends at" does the same from the keyboard.
+view CutHandle(index: Int) {
+  live span = desk.dossier.reel.span(index)
+  var grab: Grab? = none
+
+  fn move_to(second: Int) {
+    desk.seek(@span.from)
+    desk.change(it => it.reel.move_cut(index, second), is_ongoing: true)
+  }
+
+  fn drag(client_x: F64) {
+    start = @grab else return
+    strip = page.rect("#strip") else return
+    seconds = (client_x - start.client_x) / strip.width * F64(desk.length)
+    move_to(start.second + seconds.round().to_int_clamped(-desk.length, desk.length))
+  }
+
+  <div
+    class="cut"
+    class.held={@grab is not none}
+    aria-hidden="true"
+    style.left="{chart.percent(@span.to, desk.length)}%"
+    on.pointerdown={
+      if event.button == 0 { @grab = Grab { client_x: event.client_x, second: @span.to } }
+    }
+    on.pointermove={drag(event.client_x)}
+    on.pointerup={@grab = none}
+    on.pointercancel={if @grab.take() is some(start) { move_to(start.second) }}
+  >
+    <span>{timecode.write(@span.to)}</span>
   </div>
 }
 
@@ -33,13 +80,13 @@ pub view Lanes(kind: Kind) {
     <span class="heading">{kind.plural}</span>
     for number, lane in lanes_for(desk.outlook, kind) key number {
       <div class="lane">
-        for duty in lane key duty.span.from { <Bar duty={duty}/> }
+        for duty in lane key duty.span.from { <Bar duty={duty} step={Step.asking_about(kind)}/> }
       </div>
     }
   </div>
 }
 
-view Bar(duty: Duty) {
+view Bar(duty: Duty, step: Step) {
   <Along
     span={duty.span}
     class="bar"
@@ -48,7 +95,7 @@ view Bar(duty: Duty) {
     <button
       class="plain"
       data-tip="{duty.period.about}, {timecode.write_span(duty.span)}"
-      on.click={desk.seek(duty.span.from)}
+      on.click={open(step, duty.span)}
     >
       <span>{duty.period.about}</span>
     </button>

@@ -1,4 +1,4 @@
-import test_tabs { BrowserTab, css, open_tab }
+import test_tabs { BrowserTab, css, open_blank_tab, open_tab }
 
 with test_tabs
 
@@ -27,4 +27,40 @@ test "each matter lies under its footage, and films that overlap get lanes of th
   expect tab.texts(css("[data-kind=film] .lane"))
     == ["Welcome to Northfield Welcome to Northfield Ninety Seconds to Safety", "First Arrivals"]
   expect minutes(tab, "[data-kind=film] .bar[data-action=keep]") == "8-13 27-33 42-51"
+}
+
+test "a stretch or a bar opens its question in the interview" {
+  tab = open_tab("/")
+  tab.click(css(".stretch[data-subject=interview] button"))
+  expect tab.value("Ran out on") == "2023-05-12"
+  tab.click(css("[data-kind=dispute] button"))
+  expect tab.is_visible("Is a dispute pending?")
+}
+
+fn across(tab: BrowserTab, minute: F64) -> F64 {
+  tab.bounding_box(css(".strip")).width * minute / 90.0
+}
+
+test "a dragged cut takes its project along, and is one step of Undo" {
+  tab = open_tab("/")
+  tab.point_at(css(".strip"), across(tab, 66.0), 30.0)
+  tab.pointer_down()
+  for minute in [64.0, 62.0, 60.0] { tab.point_at(css(".strip"), across(tab, minute), 30.0) }
+  tab.pointer_up()
+  tab.point_at(css(".strip"), across(tab, 60.5), 30.0)
+  expect minutes(tab, ".stretch") == "0-5 5-22 22-38 38-60 60-82 82-90"
+  expect minutes(tab, "[data-kind=project] .bar") == "5-22 22-38 38-60 60-82"
+  tab.click("Undo")
+  expect minutes(tab, ".stretch") == "0-5 5-22 22-38 38-66 66-82 82-90"
+}
+
+test "a drag that's interrupted puts the cut back" {
+  tab = open_blank_tab()
+  tab.add_touch_screen()
+  tab.visit("/")
+  tab.finger_down(css(".strip"), across(tab, 66.0), 30.0)
+  tab.finger_move(css(".strip"), across(tab, 10.0), 30.0)
+  expect minutes(tab, ".stretch") == "0-5 5-22 22-38 38-38 38-82 82-90"
+  tab.cancel_touch()
+  expect minutes(tab, ".stretch") == "0-5 5-22 22-38 38-66 66-82 82-90"
 }
