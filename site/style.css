@@ -86,3 +86,6 @@ input.timecode { font-family: var(--font-timecode) }
 .editor button:not(.ghost, .segmented *):hover { border-color: var(--input) }
 
 .board.forecast { outline: 3px dashed var(--sign); outline-offset: -3px }
+
+.report { display: grid; grid-template-columns: minmax(0, 1fr); gap: 0.75rem }
+.report h2 { font-size: 1.25rem }

@@ -4,6 +4,7 @@ import ./views/inspector { Inspector }
 import ./views/interview { Interview }
 import ./views/look_ahead { LookAhead }
 import ./views/masthead
+import ./views/policy_table { PolicyTable }
 import ./views/summary { Summary }
 import ./views/tables { FilmTable, RangeTable }
 import ./views/timeline { Timeline }
@@ -22,6 +23,7 @@ view Page() {
       </div>
       <RangeTable/>
       <FilmTable/>
+      <PolicyTable/>
     </main>
     <tooltips.Tooltips/>
   </div>

@@ -9,7 +9,7 @@ pub table Subject | rule: Rule    | examples: Str {
   incident        | :incident     | "A real accident, emergency or near miss"
   general         | :general      | "Aircraft, halls and crowds on an ordinary day"
   filler          | :filler       | "Bars, black, or a camera left running"
-  unidentified    | :unidentified | "Kept until someone has watched it"
+  unidentified    | :unidentified | "Footage that nobody has watched yet"
 }
 
 // `matters` has the ids of the projects, disputes and films that concern the whole stretch.

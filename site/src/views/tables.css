@@ -1,5 +1,3 @@
-section { display: grid; gap: 0.75rem; grid-template-columns: minmax(0, 1fr); scroll-margin-top: 1rem }
-
 .place { font-family: var(--font-timecode); font-size: 0.875rem }
 .until, .review { white-space: nowrap }
 .reason { white-space: normal }

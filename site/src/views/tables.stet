@@ -10,7 +10,7 @@ import ../rules/wording
 const every_row = span.last_second
 
 pub view RangeTable() {
-  <section id="ranges" aria-labelledby="ranges-title">
+  <section id="ranges" class="report" aria-labelledby="ranges-title">
     <hgroup>
       <h2 id="ranges-title">"The recording, range by range"</h2>
       <p>
@@ -26,7 +26,7 @@ pub view RangeTable() {
 }
 
 pub view FilmTable() {
-  <section id="films" aria-labelledby="films-title">
+  <section id="films" class="report" aria-labelledby="films-title">
     <hgroup>
       <h2 id="films-title">"The edits made from it"</h2>
       <p>"A film has its own clock, and takes on the clocks and holds of the footage in it."</p>
@@ -40,7 +40,7 @@ pub view FilmTable() {
 }
 
 // The rows stay in the recording's order, which shows that none is missing.
-fn column(field: Str, label: Str) -> Column { data_table.column(field, label, sortable: false) }
+pub fn column(field: Str, label: Str) -> Column { data_table.column(field, label, sortable: false) }
 
 view AdviceTable(label: Str, rows: List<Row>, leading: List<Column>) {
   live columns = leading + [

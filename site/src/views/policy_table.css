@@ -1,0 +1,8 @@
+header { display: flex; flex-wrap: wrap; align-items: center; justify-content: space-between; gap: 0.5rem }
+b { font-weight: 600 }
+
+.words { display: block; white-space: normal }
+.words::first-letter { text-transform: uppercase }
+
+.years { display: inline-flex; align-items: center; gap: 0.5rem }
+.years input { width: 3.75rem; text-align: right }
