@@ -50,6 +50,8 @@ main {
 
 .workbench { display: grid; grid-template-columns: minmax(0, 1fr); align-items: start; gap: 1.25rem }
 
+.sidebar { display: grid; grid-template-columns: minmax(0, 1fr); gap: 0.75rem }
+
 /* The board stays beside the interview, so that each answer can be seen to change it. */
 @media (width >= 66rem) {
   .workbench { grid-template-columns: clamp(23rem, 31vw, 28rem) minmax(0, 1fr) }

@@ -1,3 +1,5 @@
+import widgets/dialog
+import widgets/toasts
 import widgets/tooltips
 import ./desk
 import ./views/inspector { Inspector }
@@ -5,6 +7,7 @@ import ./views/interview { Interview }
 import ./views/look_ahead { LookAhead }
 import ./views/masthead
 import ./views/policy_table { PolicyTable }
+import ./views/shelf { Shelf }
 import ./views/summary { Summary }
 import ./views/tables { FilmTable, RangeTable }
 import ./views/timeline { Timeline }
@@ -18,13 +21,15 @@ view Page() {
     <masthead.Masthead/>
     <main>
       <div class="workbench">
-        <Interview/>
+        <div class="sidebar"><Interview/><Shelf/></div>
         <Board/>
       </div>
       <RangeTable/>
       <FilmTable/>
       <PolicyTable/>
     </main>
+    <dialog.ConfirmDialog/>
+    <toasts.ToastList/>
     <tooltips.Tooltips/>
   </div>
 }

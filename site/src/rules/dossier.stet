@@ -34,6 +34,12 @@ pub data Dossier {
 
 pub Dossier is Json
 
+// Reads saved answers. A clip past the end means that the file was edited, and may hold too little.
+pub fn Dossier.read(text: Str) -> Dossier? {
+  dossier = try json.try_decode<Dossier>(text)
+  if dossier.least_length() <= dossier.reel.length() { dossier } else { none }
+}
+
 pub fn Dossier.name(self) -> Text {
   if @title.is_blank() { "Untitled recording" } else { @title.trim() }
 }

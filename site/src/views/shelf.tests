@@ -1,0 +1,83 @@
+import test_tabs { BrowserTab, css, open_blank_tab, open_tab, role }
+import ../helpers { answer, enter, ranges, totals }
+
+with test_tabs
+
+test "a new recording can't be deleted until the whole interview is answered" {
+  tab = open_tab("/")
+  tab.click("New recording")
+  expect answer(tab) == "KEEP: Not yet. First say when it was recorded."
+  expect tab.has_text(css("#films"), "None are listed.")
+  tab.type("Recorded on", "2019-07-04")
+  enter(tab, "Length (h:mm:ss)", "20:00")
+  tab.click("Next")
+  expect answer(tab) == "KEEP: Not yet. First say what each stretch shows."
+  tab.click(role(:radio, "General views"))
+  tab.click("Next")
+  for reminder in ["which projects it served", "whether it's in a dispute", "which films use it"] {
+    expect answer(tab) == "KEEP: Not yet. First say {reminder}."
+    tab.click("There are none")
+  }
+
+  expect answer(tab) == "DELETE: Yes, all of it may go."
+  expect ranges(tab) == ["0:00:00–0:20:00 Delete 4 Jul 2022"]
+  expect totals(tab) == ["0:00:00", "0:00:00", "0:20:00", "None"]
+}
+
+test "answers are replaced only after asking, and the policy carries over" {
+  tab = open_tab("/")
+  enter(tab, "Years for Filler", "9")
+  tab.click("New recording")
+  tab.click("Cancel")
+  expect ranges(tab).size == 13
+  tab.click("New recording")
+  tab.click("Replace them")
+  expect ranges(tab).size == 1 and tab.value("Years for Filler") == "9"
+  tab.click("Undo")
+  expect ranges(tab).size == 13
+}
+
+fn open_file(tab: BrowserTab, text: Str) {
+  tab.add_file("answers.json", "application/json", text.bytes)
+  tab.type(css("input[type=file]"), "answers.json")
+}
+
+test "saved answers give the same advice in another browser" {
+  tab = open_tab("/")
+  enter(tab, "Years for Project", "9")
+  tab.click("Save answers")
+  other = open_tab("/", browser: "other")
+  open_file(other, tab.downloads()[0].text())
+  expect ranges(other) == ranges(tab)
+  expect ranges(other)[4] == "0:22:00–0:27:00 Keep 30 Sep 2027"
+}
+
+test "a file that's damaged changes nothing" {
+  tab = open_tab("/")
+  saved = json.encode(sample_dossier())
+  out_of_order = saved.replace(`"end":300`, `"end":4000`)
+  past_the_end = saved.replace(`"to":3300`, `"to":9000`)
+  for text in ["not json", `{}`, `{"reel":{"stretches":[]}}`, out_of_order, past_the_end] {
+    open_file(tab, text)
+    expect tab.has_text(
+      css(".toasts"),
+      "“answers.json” isn't a file of saved answers, or it's damaged.",
+    )
+    expect tab.is_disabled("Undo")
+  }
+}
+
+test "the page says so if what it saved can't be read" {
+  tab = open_tab("/")
+  tab.store(:local, "dossier", "garbled")
+  tab.reload()
+  expect tab.is_visible("The answers that were saved here couldn't be read, so this is the sample.")
+}
+
+test "every range is listed, however many there are" {
+  var dossier = Dossier { reel: Reel(600) }
+  for at in 1..60 { dossier.reel.cut(at * 10) }
+  tab = open_tab("/")
+  open_file(tab, json.encode(dossier))
+  expect ranges(tab).size == 60
+}
