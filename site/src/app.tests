@@ -1,5 +1,6 @@
+import csv
 import test_tabs { css, open_tab }
-import ./helpers { films, ranges }
+import ./helpers { answer, films, ranges }
 
 with test_tabs
 
@@ -36,4 +37,36 @@ test "each film has its own advice" {
   ]
   expect tab.texts(css("#films .place"))[0] == "0:08:00–0:13:00, 0:27:00–0:33:00"
   expect tab.texts(css("#films .review")) == ["1 Jan 2028", "1 Apr 2027", "May go now"]
+}
+
+test "the spreadsheet has today's advice, even during a forecast" {
+  tab = open_tab("/")
+  tab.type("Title", "=Tape, 9")
+  tab.type("Look ahead", "120")
+  tab.click("Download CSV")
+  [file] = tab.downloads() else panic("there's one download")
+  rows = csv.rows(file.text(), ',')
+  expect rows.size == 1 + 13 + 3
+  expect rows[9] == [
+    "'=Tape, 9",
+    "1 Mar 2027",
+    "Range",
+    "Evacuation drill",
+    "0:42:00–0:48:00",
+    "Keep",
+    "30 Jun 2029",
+    "1 Jul 2029",
+    "Ninety Seconds to Safety",
+    "Finished film",
+    "4 years after the film was withdrawn on 30 Jun 2025.",
+  ]
+  expect rows[15][2..8]
+    == ["Film", "Ninety Seconds to Safety", "0:42:00–0:51:00", "Hold", "On hold", "1 Apr 2027"]
+}
+
+test "printing goes back to today" {
+  tab = open_tab("/")
+  tab.type("Look ahead", "120")
+  tab.click("Print")
+  expect answer(tab) == "TRIM: Only in part: 38 min may go."
 }

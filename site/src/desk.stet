@@ -7,7 +7,13 @@ import ./rules/advice { advise }
 import ./rules/dossier { Dossier, Matter }
 import ./rules/sample { sample_dossier }
 
-live store = storage.slot("dossier", sample_dossier(), from_text: Dossier.read, on.outside_change: forget_history())
+live store = storage.slot(
+  "dossier",
+  sample_dossier(),
+  from_text: Dossier.read,
+  on.outside_change: forget_history(),
+)
+
 var history = History<Dossier>.new(max_steps: 200)
 var is_step_open = false
 

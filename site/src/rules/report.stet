@@ -1,4 +1,5 @@
-// The advice as rows, for the tables on the page.
+// The advice as rows, for the tables on the page and for a spreadsheet.
+import csv
 import fields
 import time { Date }
 import ./advice { Action, Advice, action_for }
@@ -63,4 +64,37 @@ pub fn shown_in(dossier: Dossier, span: Span) -> Text {
   reel = dossier.reel
   stretches = reel.stretches[reel.index_at(span.from)..reel.index_at(span.to - 1) + 1]
   stretches.map(stretch => stretch.footage.title()).join(", ")
+}
+
+// Each line names its recording and its day, so that sheets for several tapes can be put together.
+pub fn spreadsheet(dossier: Dossier, advice: Advice) -> Text {
+  var sheet = csv.Writer.for_people(',')
+  sheet.write_row([
+    "Recording", "As of", "Item", "Name", "Timecodes", "Advice", "Keep until", "Review on",
+    "Governed by", "Rule", "Reason",
+  ])
+  for (item, rows) in [
+    ("Range", range_rows(dossier, advice)),
+    ("Film", film_rows(dossier, advice)),
+  ] {
+    for line in rows {
+      review = line.review.map(wording.day) else ""
+      sheet.write_row([
+        dossier.name(),
+        wording.day(advice.today),
+        item,
+        line.name,
+        line.place,
+        line.action.label,
+        line.until,
+        review,
+        line.cause,
+        line.rule,
+        line.reason,
+      ])
+    }
+  }
+
+  // Without this mark, Excel garbles the dash between two timecodes.
+  "\u{feff}{sheet.take_text()}"
 }

@@ -45,3 +45,7 @@ li.governs .until { color: var(--tone-fill); font-weight: 700 }
   #inspector { grid-template-columns: minmax(0, 1fr) }
   figure.still { display: none }
 }
+
+@media print {
+  #inspector { display: none }
+}

@@ -27,3 +27,7 @@ label {
 }
 
 input { flex: 1; min-width: 0 }
+
+@media print {
+  .controls { display: none }
+}

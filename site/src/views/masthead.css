@@ -27,3 +27,8 @@ h1 :global(svg) {
   background: var(--sign);
   color: #07090d;
 }
+
+@media print {
+  header { print-color-adjust: exact }
+  button { display: none }
+}

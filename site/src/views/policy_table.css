@@ -1,4 +1,3 @@
-header { display: flex; flex-wrap: wrap; align-items: center; justify-content: space-between; gap: 0.5rem }
 b { font-weight: 600 }
 
 .words { display: block; white-space: normal }

@@ -1,4 +1,6 @@
 // The advice in full, as one table for the recording and one for its films.
+import browser
+import icons { Icon }
 import extra/data_table { Column, Query }
 import ../desk
 import ../rules/advice { Action }
@@ -11,18 +13,38 @@ const every_row = span.last_second
 
 pub view RangeTable() {
   <section id="ranges" class="report" aria-labelledby="ranges-title">
-    <hgroup>
-      <h2 id="ranges-title">"The recording, range by range"</h2>
-      <p>
-        "As of today, {wording.day(desk.today)}. Every second is in exactly one row. A range stops just before its second timecode."
-      </p>
-    </hgroup>
+    <header>
+      <hgroup>
+        <h2 id="ranges-title">"The recording, range by range"</h2>
+        <p>
+          "As of today, {wording.day(desk.today)}. Every second is in exactly one row. A range stops just before its second timecode."
+        </p>
+      </hgroup>
+      <div class="row">
+        <button on.click={download()}><Icon name={icons.download}/> "Download CSV"</button>
+        <button on.click={print()}><Icon name={icons.printer}/> "Print"</button>
+      </div>
+    </header>
     <AdviceTable
       label="Ranges"
       rows={report.range_rows(desk.dossier, desk.advice)}
       leading={[column("place", "Range"), column("name", "Shows")]}
     />
   </section>
+}
+
+fn download() {
+  sheet = report.spreadsheet(desk.dossier, desk.advice)
+  Files.download(File([sheet], "{desk.dossier.name()} {desk.today}.csv"))
+}
+
+// A forecast on paper could be taken for permission.
+action print() {
+  skip if running
+
+  desk.look_ahead(none)
+  await next_draw()
+  Window.print()
 }
 
 pub view FilmTable() {
