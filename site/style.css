@@ -30,6 +30,7 @@ main {
   grid-template-columns: minmax(0, 1fr);
   gap: 0.85rem;
   padding: clamp(0.75rem, 2vw, 1.25rem);
+  border: 1px solid #2a3240;
   border-radius: 12px;
   background: var(--board);
   color: var(--foreground);
@@ -57,7 +58,7 @@ main {
   .workbench { grid-template-columns: clamp(23rem, 31vw, 28rem) minmax(0, 1fr) }
 }
 
-@media (width >= 66rem) and (height >= 46rem) {
+@media (width >= 66rem) and (height >= 48rem) {
   .board { position: sticky; top: 0.5rem }
 }
 

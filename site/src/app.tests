@@ -1,6 +1,6 @@
 import csv
 import test_tabs { css, open_tab }
-import ./helpers { answer, films, ranges }
+import ./helpers { answer, films, go_to, ranges }
 
 with test_tabs
 
@@ -69,4 +69,15 @@ test "printing goes back to today" {
   tab.type("Look ahead", "120")
   tab.click("Print")
   expect answer(tab) == "TRIM: Only in part: 38 min may go."
+}
+
+test "every question fits on a phone" {
+  set_time_limit(120s)
+  tab = open_tab("/")
+  tab.resize(360, 740)
+  for step in ["Stretches", "Projects", "Disputes", "Films"] {
+    go_to(tab, step)
+    tab.click(css(".entries li:first-child .entry"))
+    expect not tab.overflows_horizontally(css("html"))
+  }
 }

@@ -41,6 +41,7 @@ fn running_reason(period: Period, last_day: Date) -> Text {
 }
 
 fn waiting_reason(period: Period) -> Text {
+  if period.rule is :unanswered { return "Nothing may go until this is answered." }
   if period.start is some(due) { return "Its clock isn't due to start until {day(due)}." }
 
   obstacle = if period.event is none { awaited(period.rule) } else { undated }
@@ -66,6 +67,5 @@ table awaited(rule: Rule) -> Str {
   :project      => "The project is still open"
   :film         => "The film is still in use"
   :unidentified => "Nobody has said what this shows"
-  :unanswered   => "This hasn't been answered"
   else          => undated
 }

@@ -71,12 +71,14 @@ view ListAnswers(kind: Kind) {
   </button>
 }
 
+// The focus goes to the new question, so that it's read out, and a held key can't answer it.
+pub fn begin(step: Step) {
+  @step = step
+  Window.focus("question")
+  Window.scroll_into_view("steps")
+}
+
 // After the last question comes the advice.
 fn advance() {
-  if Step.all.get(Int(@step) + 1) is some(next) {
-    @step = next
-    Window.scroll_into_view("steps")
-  } else {
-    Window.scroll_to("board")
-  }
+  if Step.all.get(Int(@step) + 1) is some(next) { begin(next) } else { Window.scroll_to("board") }
 }

@@ -9,7 +9,7 @@
   font-size: 0.75rem;
 }
 
-p { flex: 1 1 15rem; margin: 0; color: var(--muted-foreground) }
+p { flex: 2 1 20rem; margin: 0; color: var(--muted-foreground) }
 p b { display: inline-block; color: var(--foreground); font-weight: 400 }
 
 .controls { display: flex; flex: 1 1 16rem; align-items: center; gap: 0.1rem }

@@ -13,7 +13,8 @@ live months = desk.today.year_month().months_until(desk.outlook.today.year_month
 pub view LookAhead() {
   <div class="look-ahead">
     <p>
-      "Each tower is as tall as its keep-until date. " <b>"What's under the yellow line may go."</b>
+      "Towers rise to their keep-until dates, past any shorter clocks (dotted). "
+      <b>"One that ends below the yellow line may go."</b>
     </p>
     <div class="controls">
       <label>

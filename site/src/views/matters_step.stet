@@ -30,7 +30,7 @@ pub view MattersStep(kind: Kind) {
     Window.focus("matter-name")
   }
 
-  <hgroup><h2>{heading(kind)}</h2><p>{guidance(kind)}</p></hgroup>
+  <hgroup><h2 id="question" tabindex="-1">{heading(kind)}</h2><p>{guidance(kind)}</p></hgroup>
   if desk.dossier.ids_of(kind).size > 0 {
     <ol class="entries" tabindex="-1">
       for id in desk.dossier.ids_of(kind) {

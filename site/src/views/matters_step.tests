@@ -70,3 +70,12 @@ test "a double click answers only one question" {
   expect tab.is_visible("Is a dispute pending?")
   expect tab.count(css(".mark.done")) == 4
 }
+
+test "pressing Enter twice answers only one question" {
+  tab = open_tab("/")
+  go_to(tab, "Projects")
+  tab.press_in("I'm not sure", "enter")
+  tab.press("enter")
+  expect tab.is_focused(css("h2", text: "Is a dispute pending?"))
+  expect tab.count(css(".mark.done")) == 4
+}

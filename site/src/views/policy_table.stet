@@ -16,7 +16,7 @@ fn covers(rule: Rule) -> Str {
 
   match rule {
     :project => "Footage that a project commissioned or used"
-    :dispute => "Footage in a claim or an inquiry, which is on hold until then"
+    :dispute => "Footage in a claim or an inquiry. It's on hold while that's pending"
     :film => "A finished film, and the footage that's in it"
     else => "Everything, while a list may be incomplete"
   }
@@ -72,6 +72,8 @@ view YearsField(rule: Rule, years: Years) {
       value={years}
       on.change={desk.change(it => it.policy.set_years(rule, value))}
     />
-    if years == 1 { "year" } else { "years" }
+    <span>
+      if years == 1 { "year" } else { "years" }
+    </span>
   </span>
 }

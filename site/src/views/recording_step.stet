@@ -5,7 +5,7 @@ import ./fields { DateField, TimecodeField }
 
 pub view RecordingStep() {
   <hgroup>
-    <h2>"Which recording is it?"</h2>
+    <h2 id="question" tabindex="-1">"Which recording is it?"</h2>
     <p>
       "Answer five questions about it, and the board works out what has to stay, for how long, and why."
     </p>

@@ -65,7 +65,7 @@ action switch_to(next: Dossier) {
   desk.change(it => it = next)
   desk.seek(0)
   desk.look_ahead(none)
-  interview.show(:recording)
+  interview.begin(:recording)
 }
 
 fn save() {

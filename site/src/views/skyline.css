@@ -1,4 +1,4 @@
-.skyline { position: relative; height: clamp(11rem, 27vh, 20rem); cursor: crosshair; touch-action: pan-y }
+.skyline { position: relative; height: clamp(12rem, 23vh, 20rem); cursor: crosshair; touch-action: pan-y }
 
 .sky, .year, .today { position: absolute; inset-inline: 0 }
 .sky { top: 0; border-bottom: 1px dashed #3a4352 }
@@ -13,6 +13,7 @@
   white-space: nowrap;
 }
 
+.year.crowded span { display: none }
 .today { border-top: 2px solid var(--sign); box-shadow: 0 0 10px #ffd12e66 }
 
 .today span {
@@ -42,11 +43,28 @@
 .tower.endless { border-top: 0; mask-image: linear-gradient(#0008, #000 12%) }
 .tower.current { --shade: color-mix(in srgb, var(--tone-fill) 72%, transparent) }
 
-.tower b { position: absolute; inset: 1px 0 auto; font-weight: 600; text-shadow: 0 0 3px var(--board) }
-.tower.endless b { top: 0.3rem }
+.tower b {
+  position: absolute;
+  top: 2px;
+  z-index: 1;
+  left: 50%;
+  padding-inline: 1px;
+  translate: -50%;
+  border-radius: 2px;
+  background: #11151caa;
+  font-weight: 600;
+  line-height: 1.25;
+}
+
+.tower.endless b { top: 0.3rem; background: none }
+.tower small { display: block; padding: 2rem 0.5rem 0; font-size: 0.8rem; overflow-wrap: anywhere }
 
 /* A tower that's too low to hold its year has it on the roof. */
 .tower.low b { top: -1.25rem; color: var(--tone-fill) }
+
+@container (width < 6rem) {
+  .tower small { display: none }
+}
 
 @container (width < 1.6rem) {
   .tower b { visibility: hidden }

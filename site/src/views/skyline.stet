@@ -3,9 +3,11 @@
 import ../desk
 import ../rules/chart
 import ../rules/schedule { Range }
+import ../rules/wording
 import ./timeline { Along, second_at }
 
 live years = chart.years_for(desk.outlook, desk.dossier.recorded)
+live line_height = @years.height_of_day(desk.outlook.today)
 
 pub view Skyline() {
   var is_scrubbing = false
@@ -24,13 +26,18 @@ pub view Skyline() {
   >
     <div class="sky" style.bottom="{chart.top_of_dates}%"><span>"No end"</span></div>
     for year in @years.ticks() {
-      <div class="year" style.bottom="{@years.height_of_year(F64(year))}%">
+      height = @years.height_of_year(F64(year))
+      <div
+        class="year"
+        class.crowded={(height - @line_height).abs() < 8.0}
+        style.bottom="{height}%"
+      >
         <span>"{year}"</span>
       </div>
     }
     <BeatenClocks/>
     for range in desk.outlook.ranges key range.span.from { <Tower range={range}/> }
-    <div class="today" style.bottom="{@years.height_of_day(desk.outlook.today)}%">
+    <div class="today" style.bottom="{@line_height}%">
       <span>
         if desk.is_forecast { "{desk.outlook.today.year}" } else { "Today" }
       </span>
@@ -57,6 +64,7 @@ view Tower(range: Range) {
         :held => "Hold"
       }
     </b>
+    if range.period.until is not :day(_) { <small>{wording.cause(range.period)}</small> }
   </Along>
 }
 

@@ -5,7 +5,7 @@ with test_tabs
 test "there's a tower for each range, labeled with the year that it's kept until" {
   tab = open_tab("/")
   tab.resize(1600, 900)  // A tower that's too narrow for its label goes without.
-  expect tab.texts(css(".tower")).join(" ")
+  expect tab.texts(css(".tower b")).join(" ")
     == "2017 2036 ∞ 2036 2024 ∞ 2024 2025 2029 Hold 2025 2032 2017"
   expect tab.texts(css(".tower[data-action=delete]")).join(" ") == "2017 2024 2024 2025 2025 2017"
 }

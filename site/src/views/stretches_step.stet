@@ -9,7 +9,7 @@ import ./fields { EventField, TimecodeField }
 
 pub view StretchesStep() {
   <hgroup>
-    <h2>"What does each stretch show?"</h2>
+    <h2 id="question" tabindex="-1">"What does each stretch show?"</h2>
     <p>"Cut the recording wherever its subject changes."</p>
   </hgroup>
   <ol class="entries">

@@ -50,9 +50,11 @@ test "a cut opens the new stretch, which is kept until it's identified" {
 
 test "a cut has to be inside its stretch" {
   tab = open_stretch("Terminal 2 opening")
-  enter(tab, "Subject changes at", each("0:05:00", "0:22:00", "0:30:00", "soon"))
-  expect tab.is_visible("Give a time from 0:05:01 to 0:21:59.")
-  expect places(tab).size == 6
+  for typed in ["0:05:00", "0:22:00", "0:30:00", "soon"] {
+    enter(tab, "Subject changes at", typed)
+    expect tab.is_visible("Give a time from 0:05:01 to 0:21:59.")
+    expect places(tab).size == 6
+  }
 }
 
 test "a stretch stays open when its end is moved back past the playhead" {

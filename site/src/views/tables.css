@@ -1,4 +1,5 @@
-.place { font-family: var(--font-timecode); font-size: 0.875rem }
+.place { color: inherit; font-family: var(--font-timecode); font-size: 0.875rem; text-align: left; text-decoration-color: var(--input); white-space: pre }
+.name { white-space: normal; overflow-wrap: break-word }
 .until, .review { white-space: nowrap }
 .reason { white-space: normal }
 .reason b { font-weight: 600 }

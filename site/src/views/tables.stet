@@ -75,7 +75,7 @@ view AdviceTable(label: Str, rows: List<Row>, leading: List<Column>) {
     view cell(row, field) {
       match field {
         "place" => <button class="link place" on.click={inspect(row.first_second)}>
-          {row.place}
+          {row.place.replace(", ", ",\n")}
         </button>
         "name" => <span class="name">{row.name}</span>
         "action" => <ActionBadge action={row.action}/>
