@@ -1,5 +1,5 @@
 import csv
-import test_tabs { css, open_tab }
+import test_tabs { BrowserTab, css, open_tab }
 import ./helpers { answer, films, go_to, ranges }
 
 with test_tabs
@@ -80,4 +80,25 @@ test "every question fits on a phone" {
     tab.click(css(".entries li:first-child .entry"))
     expect not tab.overflows_horizontally(css("html"))
   }
+}
+
+// Checks, from what's on the page alone, that the rows run on from each other to the very end.
+fn expect_whole_recording(tab: BrowserTab) {
+  var reached = "0:00:00"
+  for place in tab.texts(css("#ranges .place")) {
+    (from, some(to)) = place.cut_text("–") else panic("a range has two timecodes")
+    expect from == reached
+    reached = to
+  }
+
+  expect reached == tab.value("Length (h:mm:ss)")
+}
+
+test "random use never breaks the page, or loses a second" {
+  set_time_limit(180s)
+  tab = open_tab("/")
+  go_to(tab, each("Recording", "Stretches", "Disputes", "Films"))
+  tab.run_random_steps(60)
+  tab.reload()
+  expect_whole_recording(tab)
 }

@@ -48,3 +48,9 @@ test "a length that can't be read, or that would lose a stretch, is refused" {
   expect ranges(tab).last() == "1:22:00–1:22:01 Delete 12 May 2017"
   expect tab.texts(css("figcaption")) == ["1:22:00"]
 }
+
+test "the space that's freed isn't guessed without a size" {
+  tab = open_tab("/")
+  enter(tab, "Size in GB, if known", "")
+  expect totals(tab) == ["0:45:00", "0:07:00", "0:38:00", "1 Apr 2027"]
+}
