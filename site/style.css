@@ -69,10 +69,6 @@ main {
 .pair { display: grid; grid-template-columns: repeat(2, minmax(0, 1fr)); align-items: start; gap: 0.75rem }
 input.timecode { font-family: var(--font-timecode) }
 
-.event { display: grid; grid-template-columns: auto minmax(0, 1fr); align-items: start; gap: 0.25rem 0.75rem }
-.event .segmented { margin-top: 1.6rem }
-.event:not(:has(label)) .segmented { margin-top: 0 }
-
 /* A list in the interview, of which one entry is open for editing. */
 .entries { margin: 0; padding: 0; border: 1px solid var(--border); border-radius: 8px; overflow: clip; list-style: none }
 .entries > li { margin: 0 }

@@ -1,6 +1,5 @@
 import ./advice { advise }
 import ./chart
-import ./helpers { day }
 import ./sample { sample_dossier }
 
 test "a range that crosses a cut names both stretches, and one that ends there doesn't" {

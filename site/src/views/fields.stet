@@ -70,37 +70,34 @@ pub view EventField(question: EventQuestion, date: Date?, on.commit: Date?) {
   </fieldset>
 }
 
+// A time that's refused is put back at once, so the field never shows one that isn't in use.
 pub view TimecodeField(label: Str, seconds: Second, least: Int, most: Int, on.commit: Second) {
-  var typed = timecode.write(seconds)
-  var is_refused = false
+  action complain() {
+    restart if running
 
-  task follow_seconds {
-    restart on seconds
-
-    (@typed, @is_refused) = (timecode.write(seconds), false)
+    await sleep(6s)
   }
 
-  fn commit() {
-    entered = timecode.read_between(@typed, least, most)
-    @is_refused = entered is none
-    if entered is some(second) {
-      @typed = timecode.write(second)
+  fn commit(typed: Str) {
+    complain.stop()
+    if timecode.read_between(typed, least, most) is some(second) {
       on.commit(second)
+    } else {
+      complain()
     }
   }
 
-  <label>
+  <label class="timecode-field">
     {label}
     <input
       class="timecode"
       aria-label={label}
-      aria-invalid={@is_refused}
       autocomplete="off"
-      value={edit @typed}
-      on.change={commit()}
+      value={timecode.write(seconds)}
+      on.change={commit(value)}
     />
-    if @is_refused {
-      <small class="danger" role="alert">
+    if complain.running {
+      <small role="alert">
         "{timecode.ask_between(least, most)} It's still {timecode.write(seconds)}."
       </small>
     }

@@ -43,11 +43,12 @@ pub view PolicyTable() {
           "It's a made-up sample, and isn't legal advice. Change its periods to match your own."
         </p>
       </hgroup>
-      if desk.dossier.policy != (Policy {}) {
-        <button on.click={desk.change(it => it.policy = Policy {})}>
-          "Restore the sample periods"
-        </button>
-      }
+      <button
+        disabled={desk.dossier.policy == Policy {}}
+        on.click={desk.change(it => it.policy = Policy {})}
+      >
+        "Restore the sample periods"
+      </button>
     </header>
     <data_table.Table table={@table} label="Retention policy">
       view cell(row, field) {

@@ -1,4 +1,4 @@
-import test_tabs { css, open_tab, role }
+import test_tabs { css, open_tab, role, wait }
 import ../helpers { answer, enter, ranges, totals }
 
 with test_tabs
@@ -53,4 +53,15 @@ test "the space that's freed isn't guessed without a size" {
   tab = open_tab("/")
   enter(tab, "Size in GB, if known", "")
   expect totals(tab) == ["0:45:00", "0:07:00", "0:38:00", "1 Apr 2027"]
+}
+
+test "a refusal that appears in the middle of a click doesn't make it miss" {
+  tab = open_tab("/")
+  before = tab.bounding_box("Save answers")
+  tab.type("Length (h:mm:ss)", "ninety")
+  tab.click("Save answers")
+  expect tab.downloads().size == 1 and tab.bounding_box("Save answers") == before
+  expect tab.value("Length (h:mm:ss)") == "1:30:00" and tab.is_visible(css("label [role=alert]"))
+  wait(7s)
+  expect not tab.is_visible(css("label [role=alert]"))
 }

@@ -27,13 +27,12 @@ button span { min-width: 0; padding-inline: 0.3rem; overflow: hidden; text-overf
 .stretch span { position: relative; z-index: 1; background: #000c; color: #fff }
 
 .trimmed {
-  background: repeating-linear-gradient(135deg, #ff8a7355 0 1.5px, #11151c88 1.5px 9px);
-  backdrop-filter: grayscale(0.6);
+  background: repeating-linear-gradient(135deg, #ff8a7355 0 1.5px, #11151caa 1.5px 9px);
   pointer-events: none;
 }
 
 .cut { position: absolute; inset-block: 0; z-index: 2; width: 13px; translate: -50%; cursor: col-resize; touch-action: none }
-.cut::before { content: ""; position: absolute; inset: 32% 4px; border-radius: 3px; background: #fff; box-shadow: 0 0 0 1px #000 }
+.cut::before { content: ""; position: absolute; inset: 32% 5px; border-radius: 3px; background: #fff; box-shadow: 0 0 0 1px #000 }
 .cut:is(:hover, .held)::before { inset-block: 0; background: var(--sign) }
 
 .cut span {
@@ -50,6 +49,13 @@ button span { min-width: 0; padding-inline: 0.3rem; overflow: hidden; text-overf
 }
 
 .cut:is(:hover, .held) span { display: block }
+
+/* Where there's room for only a letter, the name is left to the tooltip. */
+.stretch, .bar { container-type: inline-size }
+
+@container (width < 1.75rem) {
+  button span { opacity: 0 }
+}
 
 .lane { position: relative; height: 1.15rem; margin-bottom: 2px; background: #181e28 }
 .bar { height: 100%; min-width: 2px; border-radius: 3px; overflow: hidden; background: var(--tone-fill); box-shadow: inset -1px 0 var(--board) }
