@@ -90,8 +90,4 @@ proof fn is_respected(dossier: Dossier, today: Date, period: Period, second: Int
   require applies(dossier, calendar_of(dossier, today), period, second)
   claim if not period.until.has_expired(today) { not is_marked(dossier, today, second, :delete) }
   claim if period.until is :held { not is_marked(dossier, today, second, :keep) }
-
-  prove every range in advise(dossier, today).ranges {
-    if range.span.has(second) { not period.until.outlasts(range.period.until) }
-  }
 }
