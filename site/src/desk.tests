@@ -55,3 +55,26 @@ test "a hold that another tab has only just saved isn't overwritten" {
   tab.type("Title", "Mine")
   expect totals(tab)[1] == "1:30:00"
 }
+
+test "Undo doesn't erase a hold that another tab has only just saved" {
+  other = open_tab("/", browser: "other")
+  go_to(other, "Disputes")
+  other.click("Add a dispute")
+
+  tab = open_tab("/")
+  tab.type("Title", "Mine")
+  tab.store(:local, "dossier", other.stored(:local, "dossier"), is_heard: false)
+  tab.click("Undo")
+  expect totals(tab)[1] == "1:30:00"
+}
+
+test "answers still add up when the browser can't save them" {
+  tab = open_tab("/")
+  tab.set_storage_full(true)
+  go_to(tab, "Disputes")
+  tab.click("Add a dispute")
+  tab.type("Name", "Noise")
+  go_to(tab, "Recording")
+  tab.type("Title", "Unsaved")
+  expect totals(tab)[1] == "1:30:00" and tab.value("Title") == "Unsaved"
+}

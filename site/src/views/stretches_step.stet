@@ -71,6 +71,7 @@ view SubjectPicker(chosen: Subject, on.pick: Subject) {
         <input
           type="radio"
           name="subject"
+          id={if subject == chosen { "chosen-subject" } else { none }}
           checked={subject == chosen}
           on.change={on.pick(subject)}
         />
@@ -101,6 +102,7 @@ view CutForm(span: Span) {
 
     desk.change(it => it.reel.cut(at))
     desk.seek(at)
+    Window.focus("chosen-subject")
   }
 
   <form class="pair with-button" on.submit={cut()}>
@@ -108,7 +110,9 @@ view CutForm(span: Span) {
       "Subject changes at"
       <input class="timecode" aria-invalid={@is_refused} autocomplete="off" value={edit @typed}/>
     </label>
-    <button><Icon name={icons.scissors}/> "Cut there"</button>
+    <button on.click={if event.click_count > 1 { event.prevent_default() }}>
+      <Icon name={icons.scissors}/> "Cut there"
+    </button>
     if @is_refused {
       <small class="danger" role="alert">{timecode.ask_between(span.from + 1, span.to - 1)}</small>
     }

@@ -73,3 +73,11 @@ test "joining filler to the opening doesn't make the opening deletable, even by 
   expect places(tab)[..2] == ["0:00:00–0:22:00", "0:22:00–0:38:00"]
   expect ranges(tab)[0] == "0:00:00–0:22:00 Keep No end date"
 }
+
+test "a double click makes one cut, and the next subject can be picked from the keyboard" {
+  tab = open_stretch("Camera left running")
+  tab.double_click("Cut there")
+  expect places(tab)[5..] == ["1:22:00–1:26:00", "1:26:00–1:30:00"]
+  enter(tab, "Subject changes at", "1:29:00")
+  expect tab.is_focused(role(:radio, "Not identified"))
+}
