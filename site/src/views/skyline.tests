@@ -1,4 +1,4 @@
-import test_tabs { css, open_tab }
+import test_tabs { BrowserTab, css, open_tab, wait }
 
 with test_tabs
 
@@ -31,4 +31,37 @@ test "dragging over the chart moves the playhead, and hovering doesn't" {
   tab.pointer_up()
   tab.point_at(css(".skyline"), width * 0.3, 40.0)
   expect tab.texts(css(".tower.current")) == ["2032"]
+}
+
+// Reads the year off the chart at the top of each box. The sample's chart runs from 2016 to 2038.
+fn years_at(tab: BrowserTab, selector: Str) -> Text {
+  bottom = tab.bounding_box(css(".skyline")).y + tab.bounding_box(css(".skyline")).height
+  top = tab.bounding_box(css(".sky")).y + tab.bounding_box(css(".sky")).height
+  boxes = tab.bounding_boxes(css(selector))
+  boxes
+    .map(box => (2016.0 + 22.0 * (bottom - box.y) / (bottom - top)).floor().to_fixed(0))
+    .join(" ")
+}
+
+test "the axis, the towers, the beaten clocks and the line all share one calendar" {
+  tab = open_tab("/")
+  tab.resize(1280, 1200)
+  wait(1s)
+  expect years_at(tab, ".year") == "2020 2025 2030 2035"
+  expect years_at(tab, ".tower[data-action=keep]:not(.endless)") == "2036 2036 2029 2032"
+  expect years_at(tab, ".beaten") == "2017 2036 2019 2025 2030 2017 2024 2024 2025 2032 2029 2021"
+  expect years_at(tab, ".today") == "2027"
+  tab.type("Look ahead", "63")
+  expect years_at(tab, ".today") == "2032" and tab.texts(css(".today")) == ["2032"]
+  expect tab.count(css(".tower[data-action=delete]")) == 8
+}
+
+test "the ruler and the playhead are drawn at their seconds" {
+  tab = open_tab("/")
+  chart = tab.bounding_box(css(".skyline"))
+  tab.type("Playhead", "1800")
+  label = tab.bounding_box(css(".ruler span", text: "0:30:00"))
+  for x in [tab.bounding_box(css(".playhead")).x, label.x + label.width / 2.0] {
+    expect ((x - chart.x) / chart.width * 90.0).round() == 30.0
+  }
 }
