@@ -1,5 +1,5 @@
 import test_tabs { css, open_tab }
-import ../helpers { answer, ranges, totals }
+import ../helpers { answer, films, open_entry, ranges, totals }
 
 with test_tabs
 
@@ -34,4 +34,16 @@ test "the end of the slider is past the last date" {
   tab.type("Look ahead", tab.attribute("Look ahead", "max") else "")
   expect tab.texts(css("#subject"))[0].ends_with("as of 1 Dec 2037")
   expect totals(tab)[2] == "1:12:00"
+}
+
+test "the whole board looks ahead together, and the table of films stays behind" {
+  tab = open_entry("Disputes", "Slide injury claim")
+  tab.click("Settled")
+  tab.type("Settled on", "2026-01-01")
+  tab.type("Look ahead", "28")
+  expect tab.texts(css("#inspector header")) == ["Delete 0:42:00–0:51:00"]
+  expect tab.texts(css(".bar[data-action=keep]"))
+    == ["Oral history", "Welcome to Northfield", "Welcome to Northfield"]
+  expect tab.count(css(".trimmed")) == 8
+  expect films(tab)[1] == "Ninety Seconds to Safety Keep 30 Jun 2029"
 }

@@ -79,3 +79,9 @@ test "pressing Enter twice answers only one question" {
   expect tab.is_focused(css("h2", text: "Is a dispute pending?"))
   expect tab.count(css(".mark.done")) == 4
 }
+
+test "a stretch that's unticked goes back to its own clock" {
+  tab = open_entry("Projects", "Terminal 2 works")
+  tab.click(role(:checkbox, "Apron and arrivals"))
+  expect ranges(tab)[4] == "0:22:00–0:27:00 Delete 12 May 2019"
+}
