@@ -49,7 +49,11 @@ pub fn advise(dossier: Dossier, today: Date) -> Advice {
   Advice { today, ranges: schedule(dossier.reel.length(), duties), duties }
 }
 
-pub fn Advice.action(self, range: Range) -> Action { action_for(range.period.until, @today) }
+pub fn Advice.action(self, range: Range) -> Action {
+  claim (result is :delete) == (range.period.until is :day(last_day) and last_day < @today)
+
+  action_for(range.period.until, @today)
+}
 
 pub fn Advice.seconds(self, action: Action) -> Int {
   @ranges.sum(range => if @action(range) == action { range.span.seconds() } else { 0 })

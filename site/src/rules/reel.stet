@@ -33,6 +33,7 @@ pub fn Reel.span(self, index: Int) -> Span {
 pub fn Reel.index_at(self, second: Int) -> Int {
   require 0 <= second < @length()
   claim 0 <= result < @stretches.size and @span(result).has(second)
+  claim every other in 0..@stretches.size { @span(other).has(second) == (other == result) }
 
   @stretches.find_where(stretch => second < stretch.end) else panic("the last stretch ends later")
 }
