@@ -70,12 +70,14 @@ main {
 input.timecode { font-family: var(--font-timecode) }
 
 /* A list in the interview, of which one entry is open for editing. */
-.entries { margin: 0; padding: 0; border: 1px solid var(--border); border-radius: 8px; overflow: clip; list-style: none }
+.entries { margin: 0; padding: 0; border: 1px solid var(--border); border-radius: 8px; list-style: none }
 .entries > li { margin: 0 }
+.entries > li:first-child { border-start-start-radius: 7px; border-start-end-radius: 7px }
+.entries > li:last-child { border-end-start-radius: 7px; border-end-end-radius: 7px }
 .entries > li + li { border-top: 1px solid var(--border) }
 .entries > li:has(.editor) { background: var(--muted) }
 
-.entry { display: flex; align-items: center; gap: 0.6rem; width: 100%; padding: 0.4rem 0.6rem; border-radius: 0; text-align: left }
+.entry { display: flex; align-items: center; gap: 0.6rem; width: 100%; padding: 0.4rem 0.6rem; border-radius: inherit; text-align: left }
 .entry:hover { background: var(--secondary) }
 .entry b { flex: 1; min-width: 0; font-weight: 600; overflow-wrap: anywhere }
 .entry small { color: var(--muted-foreground); white-space: nowrap }
