@@ -50,9 +50,16 @@ pub fn Dossier.ids_of(self, kind: Kind) -> List<Int> {
   @matters.keys().filter(id => @matters.get(id)?.kind == kind)
 }
 
+// An opened file may have a tick that names no matter. Its id is passed over, or the new matter
+// would concern that stretch alone.
 pub fn Dossier.add_matter(edit self, kind: Kind) -> Int {
+  claim not (old @matters).has(result) and @matters.get(result) == Matter { kind }
+  claim every second in 0..@reel.length() { concerns(self, result, Matter { kind }, second) }
+  claim every id, matter in old @matters { @matters.get(id) == matter }
+  claim identical(self, Dossier { ..old self, matters: @matters })
+
   var id = 1
-  while @matters.has(id) { id += 1 }
+  while @matters.has(id) or @reel.has_tick(id) { id += 1 }
   @matters[id] = Matter { kind }
   id
 }
@@ -78,7 +85,7 @@ pub fn Dossier.least_length(self) -> Second {
 }
 
 pub fn Dossier.names_footage(self, id: Int, matter: Matter) -> Bool {
-  matter.clips.size > 0 or @reel.stretches.any(stretch => stretch.footage.matters.has(id))
+  matter.clips.size > 0 or @reel.has_tick(id)
 }
 
 // Until a matter names some footage, it's taken to concern all of it. Otherwise a dispute that was

@@ -49,3 +49,10 @@ test "a question can be answered, and opened again" {
   dossier.set_answered(:film, false)
   expect dossier.open_questions() == [:dispute, :film]
 }
+
+test "a new matter doesn't take over a tick that names no matter" {
+  var dossier = three_stretches()
+  dossier.reel.describe(1, footage => footage.link(1, true))
+  added = dossier.add_matter(:dispute)
+  expect spans(dossier, added) == [(0, 100)]
+}

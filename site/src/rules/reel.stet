@@ -38,6 +38,10 @@ pub fn Reel.index_at(self, second: Int) -> Int {
   @stretches.find_where(stretch => second < stretch.end) else panic("the last stretch ends later")
 }
 
+pub fn Reel.has_tick(self, matter: Int) -> Bool {
+  @stretches.any(stretch => stretch.footage.matters.has(matter))
+}
+
 pub fn Reel.describe(edit self, index: Int, change: fn(edit Footage)) {
   change(edit @stretches[index].footage)
 }

@@ -1,5 +1,8 @@
 import test_tabs { BrowserTab, css, open_blank_tab, open_tab, role }
-import ../helpers { answer, enter, ranges, totals }
+import time { Date }
+import ../helpers { answer, enter, go_to, ranges, totals }
+import ../rules/dossier { Kind }
+import ../rules/footage { Footage }
 
 with test_tabs
 
@@ -65,6 +68,18 @@ test "a file that's damaged changes nothing" {
     )
     expect tab.is_disabled("Undo")
   }
+}
+
+test "a new dispute holds everything, even if the file has a tick that names no matter" {
+  tab = open_tab("/")
+  var dossier = Dossier { reel: Reel(120), recorded: Date.of(2010, 1, 1), answered: Kind.all }
+  dossier.reel.cut(60)
+  dossier.reel.describe(0, it => it = Footage { subject: :filler, matters: [1] })
+  dossier.reel.describe(1, it => it = Footage { subject: :filler })
+  open_file(tab, json.encode(dossier))
+  go_to(tab, "Disputes")
+  tab.click("Add a dispute")
+  expect ranges(tab) == ["0:00:00–0:02:00 Hold On hold"]
 }
 
 test "the page says so if what it saved can't be read" {
