@@ -1,5 +1,6 @@
 // A recording, cut into stretches that follow each other with no gap or overlap.
 import json { Json }
+import ./dates { plausible }
 import ./footage { Footage }
 import ./span { Second, Span }
 
@@ -44,6 +45,15 @@ pub fn Reel.has_tick(self, matter: Int) -> Bool {
 
 pub fn Reel.describe(edit self, index: Int, change: fn(edit Footage)) {
   change(edit @stretches[index].footage)
+}
+
+pub fn Reel.forget_early_dates(edit self) {
+  claim @stretches.size == old @stretches.size and every index, before in old @stretches {
+    footage = Footage { ..before.footage, event: plausible(before.footage.event) }
+    @stretches[index] == Stretch { ..before, footage }
+  }
+
+  for edit stretch in @stretches { stretch.footage.event = plausible(stretch.footage.event) }
 }
 
 pub fn Reel.can_cut(self, at: Int) -> Bool {

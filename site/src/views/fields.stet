@@ -1,14 +1,10 @@
 // Fields for dates and timecodes. Each keeps what's half typed to itself.
 import time { Date }
 import ../desk
+import ../rules/dates { plausible }
 import ../rules/questions { EventQuestion }
 import ../rules/span { Second }
 import ../rules/timecode
-
-// A slip such as 1021 for 2021 would expire anything.
-fn plausible(typed: Date?) -> Date? {
-  if typed is some(day) and day.year >= 1900 { day } else { none }
-}
 
 // A date that's blank or unfinished counts as no date, which never lets footage go.
 pub view DateField(label: Str, date: Date?, hint: Str = "", on.commit: Date?) {

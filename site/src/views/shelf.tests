@@ -60,7 +60,15 @@ test "a file that's damaged changes nothing" {
   saved = json.encode(sample_dossier())
   out_of_order = saved.replace(`"end":300`, `"end":4000`)
   past_the_end = saved.replace(`"to":3300`, `"to":9000`)
-  for text in ["not json", `{}`, `{"reel":{"stretches":[]}}`, out_of_order, past_the_end] {
+  misspelled = saved.replace(`"matters":[[`, `"maters":[[`)
+  for text in [
+    "not json",
+    `{}`,
+    `{"reel":{"stretches":[]}}`,
+    out_of_order,
+    past_the_end,
+    misspelled,
+  ] {
     open_file(tab, text)
     expect tab.has_text(
       css(".toasts"),
@@ -80,6 +88,32 @@ test "a new dispute holds everything, even if the file has a tick that names no 
   go_to(tab, "Disputes")
   tab.click("Add a dispute")
   expect ranges(tab) == ["0:00:00–0:02:00 Hold On hold"]
+}
+
+test "a date before 1900 in a file counts as no date, as it does when it's typed" {
+  tab = open_tab("/")
+  var dossier = Dossier { reel: Reel(60), recorded: Date.of(1021, 5, 12), answered: Kind.all }
+  dossier.reel.describe(0, it => it.set_subject(:filler))
+  open_file(tab, json.encode(dossier))
+  expect answer(tab) == "KEEP: Not yet. First say when it was recorded."
+  expect ranges(tab) == ["0:00:00–0:01:00 Keep No end date"]
+}
+
+test "a date before 1900 that the browser has kept settles no dispute, and ends no drill" {
+  var dossier = sample_dossier()
+  dossier.reel.describe(3, it => it.event = Date.of(1899, 12, 31))
+  for _, edit matter in dossier.matters {
+    if matter.kind is :dispute { matter.ended = Date.of(1021, 5, 12) }
+  }
+
+  tab = open_tab("/")
+  tab.store(:local, "dossier", json.encode(dossier))
+  tab.reload()
+  expect ranges(tab)[7..10] == [
+    "0:38:00–0:48:00 Keep No end date",
+    "0:48:00–0:55:00 Hold On hold",
+    "0:55:00–1:06:00 Keep No end date",
+  ]
 }
 
 test "the page says so if what it saved can't be read" {
