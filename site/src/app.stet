@@ -12,6 +12,9 @@ import ./views/summary { Summary }
 import ./views/tables { FilmTable, RangeTable }
 import ./views/timeline { Timeline }
 
+// No handler can save answers that haven't been vetted.
+claim never uses Storage.set except [desk.save]
+
 view Page() {
   <div
     on.keydown={masthead.press(event)}

@@ -3,8 +3,9 @@ import locale
 import storage
 import time { Date }
 import extra/undo { History }
+import widgets/toasts
 import ./rules/advice { advise }
-import ./rules/dossier { Dossier, Matter }
+import ./rules/dossier { Dossier, Matter, clips_fit, has_no_early_date }
 import ./rules/sample { sample_dossier }
 
 live store = storage.slot(
@@ -44,13 +45,27 @@ pub live playhead = @wanted_second.clamp(0, @length - 1)
 pub fn change(make_change: fn(edit Dossier), is_ongoing: Bool = false) {
   // Another tab may have saved a moment ago.
   @store.read_again()
-  var changed = copy @store.value
-  make_change(edit changed)
+  var draft = copy @store.value
+  make_change(edit draft)
+
+  // The fields' limits come from what was last drawn, which that tab's save may have overtaken.
+  changed = draft.vetted() else {
+    toasts.show("Another tab has changed these answers, so that wasn't done.", kind: :error)
+    return
+  }
+
   if changed == @store.value { return }
 
   if not (is_ongoing and @is_step_open) { @history.record(@store.value) }
   @is_step_open = is_ongoing
-  @store.set(changed)
+  save(changed)
+}
+
+// Answers that `Dossier.read` would refuse would all be lost at the next reload.
+fn save(dossier: Dossier) {
+  proved require clips_fit(dossier) and has_no_early_date(dossier)
+
+  @store.set(dossier)
 }
 
 pub fn change_matter(id: Int, make_change: fn(edit Matter), is_ongoing: Bool = false) {
@@ -70,7 +85,9 @@ fn travel(step: fn(edit History<Dossier>, edit Dossier) -> Bool) {
   end_step()
   @store.read_again()
   var changed = copy @store.value
-  if step(edit @history, edit changed) { @store.set(changed) }
+  if step(edit @history, edit changed) {
+    save(changed.vetted() else panic("the history has only answers that were in use"))
+  }
 }
 
 // Undoing past another tab's change would erase it, even if it was a new hold.

@@ -68,6 +68,21 @@ test "Undo doesn't erase a hold that another tab has only just saved" {
   expect totals(tab)[1] == "1:30:00"
 }
 
+test "a length that would cut off another tab's new hold is refused, and nothing is lost" {
+  other = open_tab("/", browser: "other")
+  go_to(other, "Disputes")
+  other.click("Add a dispute")
+  other.click("Add an exact range")
+
+  tab = open_tab("/")
+  tab.store(:local, "dossier", other.stored(:local, "dossier"), is_heard: false)
+  enter(tab, "Length (h:mm:ss)", "1:25:00")
+  expect totals(tab)[1] == "1:30:00"
+  expect tab.has_text(css(".toasts"), "Another tab has changed these answers, so that wasn't done.")
+  tab.reload()
+  expect totals(tab)[1] == "1:30:00"
+}
+
 test "answers still add up when the browser can't save them" {
   tab = open_tab("/")
   tab.set_storage_full(true)
