@@ -32,6 +32,7 @@ pub fn advise(dossier: Dossier, today: Date) -> Advice {
     result.ranges.count(range => range.span.has(second)) == if 0 <= second < length { 1 } else { 0 }
   }
 
+  claim every range in result.ranges { range.span.to <= length }
   claim result.seconds(:keep) + result.seconds(:hold) + result.seconds(:delete) == length
 
   // A range's reason applies to all of it, and no other reason on any of its seconds lasts longer.

@@ -39,6 +39,7 @@ pub data Calendar { policy: Policy, recorded: Date?, today: Date }
 pub fn Calendar.period(self, rule: Rule, about: Str, event: Date?) -> Period {
   spec has_happened = event is some(day) and day <= @today
   claim result.rule == rule
+  claim if not (@recorded is some(recorded) and recorded <= @today) { result.until is not :day(_) }
   claim if not has_happened { result.until is not :day(_) }
   claim (result.until is :held) == (rule is :dispute and not has_happened)
   claim if result.until is :day(last_day) {
@@ -51,9 +52,9 @@ pub fn Calendar.period(self, rule: Rule, about: Str, event: Date?) -> Period {
   claim if event is some(day)
       and @recorded is some(recorded)
       and @policy.years(rule) is some(years) {
-    if day <= @today and recorded <= @today and @today.year + years <= 9999 {
-      result.until is :day(_)
-    }
+    is_in_calendar =
+      @today.year + years <= 9999 or max(day, recorded).plus_months(12 * years) is not none
+    if day <= @today and recorded <= @today and is_in_calendar { result.until is :day(_) }
   }
 
   is_pending = not (event is some(day) and day <= @today)

@@ -23,6 +23,8 @@ pub data Policy { changed: Map<Rule, Years> = Map() }
 
 pub fn Policy.years(self, rule: Rule) -> Years? {
   claim (result is none) == (rule is :unidentified | :unanswered)
+  claim if result is some(years) { years == @changed.get(rule) or not @changed.has(rule) }
+  claim if not @changed.has(rule) { result == rule.usual_years }
 
   usual = try rule.usual_years
   @changed.get(rule) else usual

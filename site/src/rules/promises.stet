@@ -58,8 +58,14 @@ pub proof fn unfinished_interviews_are_safe(
   is_respected(dossier, today, question_period(calendar_of(dossier, today), kind), second)
 }
 
-// A film isn't deleted while it's in use, and is held if even a second of it is in a pending
-// dispute.
+// Nothing is deleted while the recording has no date, or has one that's still to come.
+pub proof fn undated_recordings_are_safe(dossier: Dossier, today: Date, second: Int) {
+  require not has_happened(dossier.recorded, today)
+  claim not is_marked(dossier, today, second, :delete)
+}
+
+// A film isn't deleted while it's in use or the recording has no date, and is held if even a second
+// of it is in a pending dispute.
 pub proof fn films_are_safe(
   dossier: Dossier,
   today: Date,
@@ -70,6 +76,7 @@ pub proof fn films_are_safe(
 ) {
   spec action = action_for(film_period(dossier, advise(dossier, today), id, film).until, today)
   claim if not has_happened(film.ended, today) { action is not :delete }
+  claim if not has_happened(dossier.recorded, today) { action is not :delete }
   claim if dossier.matters.get(dispute_id) is some(dispute) and dispute.kind is :dispute {
     is_shared =
       concerns(dossier, id, film, second) and concerns(dossier, dispute_id, dispute, second)

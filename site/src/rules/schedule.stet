@@ -37,7 +37,7 @@ pub fn schedule(length: Second, duties: [Duty]) -> List<Range> {
 
   claim result.sum(range => range.span.seconds()) == length
   claim every i in 1..result.size { result[i - 1].span.to == result[i].span.from }
-  claim every range in result { is_governed(range, duties) }
+  claim every range in result { range.span.to <= length and is_governed(range, duties) }
 
   var ranges = List<Range>(), at: Second = 0
   while at < length {

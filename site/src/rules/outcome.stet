@@ -1,0 +1,144 @@
+// What the advice on each second has to be, worked out from the answers alone. These definitions
+// are written from README.md, apart from the code, so that a slip in one doesn't change the other.
+import time { Date }
+import ./advice { Action, advise }
+import ./dossier { Dossier, Kind, Matter, concerns }
+import ./duties { applies, calendar_of, footage_period, matter_period, question_period }
+import ./footage { Footage }
+import ./period { Period, Until }
+import ./policy { Rule }
+
+// The rule's years have passed since both the event and the recording.
+spec fn has_run_out(dossier: Dossier, today: Date, rule: Rule, event: Date?) -> Bool {
+  event is some(day)
+    and dossier.recorded is some(recorded)
+    and max(day, recorded) <= today
+    and dossier.policy.years(rule) is some(years)
+    and max(day, recorded).plus_months(12 * years) is some(last_day)
+    and last_day < today
+}
+
+pub spec fn footage_has_run_out(dossier: Dossier, today: Date, footage: Footage) -> Bool {
+  match footage.subject {
+    :milestone => has_run_out(dossier, today, :milestone, dossier.recorded)
+    :general => has_run_out(dossier, today, :general, dossier.recorded)
+    :filler => has_run_out(dossier, today, :filler, dossier.recorded)
+    :drill => has_run_out(dossier, today, :drill, footage.event)
+    :interview => has_run_out(dossier, today, :interview, footage.event)
+    :incident => has_run_out(dossier, today, :incident, footage.event)
+    :unidentified => false
+  }
+}
+
+pub spec fn matter_has_run_out(dossier: Dossier, today: Date, matter: Matter) -> Bool {
+  match matter.kind {
+    :project => has_run_out(dossier, today, :project, matter.ended)
+    :dispute => has_run_out(dossier, today, :dispute, matter.ended)
+    :film => has_run_out(dossier, today, :film, matter.ended)
+  }
+}
+
+pub spec fn is_pending_dispute(matter: Matter, today: Date) -> Bool {
+  matter.kind is :dispute and not (matter.ended is some(day) and day <= today)
+}
+
+pub spec fn is_held(dossier: Dossier, today: Date, second: Int) -> Bool {
+  any id, matter in dossier.matters {
+    is_pending_dispute(matter, today) and concerns(dossier, id, matter, second)
+  }
+}
+
+// Nothing keeps this second, unless a film does.
+pub spec fn is_free_but_for_films(dossier: Dossier, today: Date, second: Int) -> Bool {
+  reel = dossier.reel
+  is_answered = every kind: Kind { dossier.answered.has(kind) }
+  is_old = every index in 0..reel.stretches.size {
+    if reel.span(index).has(second) {
+      footage_has_run_out(dossier, today, reel.stretches[index].footage)
+    }
+  }
+
+  is_answered and is_old and every id, matter in dossier.matters {
+    if matter.kind is not :film and concerns(dossier, id, matter, second) {
+      matter_has_run_out(dossier, today, matter)
+    }
+  }
+}
+
+pub spec fn may_go(dossier: Dossier, today: Date, second: Int) -> Bool {
+  is_free_but_for_films(dossier, today, second) and every id, matter in dossier.matters {
+    if matter.kind is :film and concerns(dossier, id, matter, second) {
+      matter_has_run_out(dossier, today, matter)
+    }
+  }
+}
+
+// The action says to hold exactly if the second is held, and to delete exactly if it may go.
+pub spec fn suits(action: Action, dossier: Dossier, today: Date, second: Int) -> Bool {
+  (action is :hold) == is_held(dossier, today, second)
+    and (action is :delete) == may_go(dossier, today, second)
+}
+
+pub proof fn ranges_get_their_due(dossier: Dossier, today: Date) {
+  spec advice = advise(dossier, today)
+  claim every range in advice.ranges {
+    every second in range.span.from..range.span.to {
+      suits(advice.action(range), dossier, today, second)
+    }
+  }
+
+  prove every range in advice.ranges {
+    every second in range.span.from..range.span.to {
+      suits(advice.action(range), dossier, today, second)
+    }
+  } by {
+    reason_has_a_cause(dossier, today, range.period, second)
+    latest_misses_nothing(dossier, today, range.period.until, second, true)
+  }
+}
+
+proof fn reason_has_a_cause(dossier: Dossier, today: Date, period: Period, second: Int) {
+  require applies(dossier, calendar_of(dossier, today), period, second)
+  claim if period.until is :held { is_held(dossier, today, second) }
+  claim if may_go(dossier, today, second) { period.until.has_expired(today) }
+  claim if is_free_but_for_films(dossier, today, second) and period.rule is not :film {
+    period.until.has_expired(today)
+  }
+}
+
+// A date that no reason outlasts respects every answer.
+proof fn latest_misses_nothing(
+  dossier: Dossier,
+  today: Date,
+  until: Until,
+  second: Int,
+  counts_films: Bool,
+) {
+  spec calendar = calendar_of(dossier, today)
+
+  require dossier.whole().has(second)
+  require every other: Period {
+    if applies(dossier, calendar, other, second) and (counts_films or other.rule is not :film) {
+      not other.until.outlasts(until)
+    }
+  }
+
+  claim if is_held(dossier, today, second) { until is :held }
+  claim if until.has_expired(today) { is_free_but_for_films(dossier, today, second) }
+  claim if until.has_expired(today) and counts_films { may_go(dossier, today, second) }
+
+  prove every kind in dossier.open_questions() {
+    applies(dossier, calendar, question_period(calendar, kind), second)
+  }
+
+  prove every index in 0..dossier.reel.stretches.size {
+    period = footage_period(calendar, dossier.reel.stretches[index].footage)
+    if dossier.reel.span(index).has(second) { applies(dossier, calendar, period, second) }
+  }
+
+  prove every id, matter in dossier.matters {
+    if concerns(dossier, id, matter, second) {
+      applies(dossier, calendar, matter_period(calendar, matter), second)
+    }
+  }
+}
