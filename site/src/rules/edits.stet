@@ -8,7 +8,16 @@ import ./schedule { Duty, latest }
 // A film is a copy of its footage, so the reasons to keep that footage pass to it. Another film
 // that happens to use the same seconds is no reason to keep this one.
 pub fn film_period(dossier: Dossier, advice: Advice, id: Int, film: Matter) -> Period {
-  claim not matter_period(calendar_of(dossier, advice.today), film).until.outlasts(result.until)
+  spec own_period = matter_period(calendar_of(dossier, advice.today), film)
+
+  // The reason is the film's own, or is one on a second that the film uses.
+  claim result == own_period
+    or result.rule is not :film and any second: Int {
+      concerns(dossier, id, film, second) and lists(advice.duties, result, second)
+    }
+
+  // No such reason lasts longer.
+  claim not own_period.until.outlasts(result.until)
   claim every other: Period {
     every second: Int {
       if concerns(dossier, id, film, second)
@@ -26,5 +35,12 @@ pub fn film_period(dossier: Dossier, advice: Advice, id: Int, film: Matter) -> P
   })
 
   winner = latest([own] + inherited) else panic("a film has a duty of its own")
+  spec shared = spans.first_where(span => span.overlaps(winner.span))
+  prove if winner.period != own_period {
+    shared is some(span)
+      and concerns(dossier, id, film, max(span.from, winner.span.from))
+      and lists(advice.duties, winner.period, max(span.from, winner.span.from))
+  }
+
   winner.period
 }

@@ -1,9 +1,10 @@
 // What the advice on each second has to be, worked out from the answers alone. These definitions
 // are written from README.md, apart from the code, so that a slip in one doesn't change the other.
 import time { Date }
-import ./advice { Action, advise }
-import ./dossier { Dossier, Kind, Matter, concerns }
+import ./advice { Action, action_for, advise }
+import ./dossier { Dossier, Kind, Matter, clips_fit, concerns }
 import ./duties { applies, calendar_of, footage_period, matter_period, question_period }
+import ./edits { film_period }
 import ./footage { Footage }
 import ./period { Period, Until }
 import ./policy { Rule }
@@ -79,6 +80,27 @@ pub spec fn suits(action: Action, dossier: Dossier, today: Date, second: Int) ->
     and (action is :delete) == may_go(dossier, today, second)
 }
 
+// A film is held exactly if one of its seconds is. It may go exactly if its own clock has run out,
+// and nothing but a film keeps any of its seconds.
+pub spec fn suits_film(
+  action: Action,
+  dossier: Dossier,
+  today: Date,
+  id: Int,
+  film: Matter,
+) -> Bool {
+  has_held_second = any second in 0..dossier.reel.length() {
+    concerns(dossier, id, film, second) and is_held(dossier, today, second)
+  }
+
+  is_free = every second in 0..dossier.reel.length() {
+    if concerns(dossier, id, film, second) { is_free_but_for_films(dossier, today, second) }
+  }
+
+  (action is :hold) == has_held_second
+    and (action is :delete) == (is_free and matter_has_run_out(dossier, today, film))
+}
+
 pub proof fn ranges_get_their_due(dossier: Dossier, today: Date) {
   spec advice = advise(dossier, today)
   claim every range in advice.ranges {
@@ -94,6 +116,35 @@ pub proof fn ranges_get_their_due(dossier: Dossier, today: Date) {
   } by {
     reason_has_a_cause(dossier, today, range.period, second)
     latest_misses_nothing(dossier, today, range.period.until, second, true)
+  }
+}
+
+pub proof fn films_get_their_due(dossier: Dossier, today: Date, id: Int, film: Matter) {
+  require dossier.matters.get(id) == film and film.kind is :film and clips_fit(dossier)
+
+  spec period = film_period(dossier, advise(dossier, today), id, film)
+  claim suits_film(action_for(period.until, today), dossier, today, id, film)
+
+  prove every second in 0..dossier.reel.length() {
+    if concerns(dossier, id, film, second) {
+      (if is_held(dossier, today, second) { period.until is :held })
+        and if period.until.has_expired(today) { is_free_but_for_films(dossier, today, second) }
+    }
+  } by {
+    latest_misses_nothing(dossier, today, period.until, second, false)
+  }
+
+  prove every second: Int {
+    if concerns(dossier, id, film, second)
+        and applies(dossier, calendar_of(dossier, today), period, second) {
+      dossier.whole().has(second)
+        and (if period.until is :held { is_held(dossier, today, second) })
+        and if is_free_but_for_films(dossier, today, second) and period.rule is not :film {
+          period.until.has_expired(today)
+        }
+    }
+  } by {
+    reason_has_a_cause(dossier, today, period, second)
   }
 }
 
