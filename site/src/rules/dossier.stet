@@ -112,6 +112,14 @@ pub fn Dossier.add_matter(edit self, kind: Kind) -> Int {
 
 // The links go too, since a later matter may be given the same id.
 pub fn Dossier.remove_matter(edit self, id: Int) {
+  claim not @matters.has(id)
+  claim every other, matter in old @matters {
+    other == id
+      or @matters.get(other) == matter and every second: Int {
+        concerns(self, other, matter, second) == concerns(old self, other, matter, second)
+      }
+  }
+
   @matters.retain((other, _) => other != id)
   for index in 0..@reel.stretches.size { @reel.describe(index, footage => footage.link(id, false)) }
 }

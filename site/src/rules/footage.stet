@@ -32,14 +32,29 @@ pub fn Footage.set_subject(edit self, subject: Subject) {
 }
 
 pub fn Footage.link(edit self, matter: Int, is_linked: Bool) {
+  claim every id: Int {
+    @matters.has(id) == if id == matter { is_linked } else { (old @matters).has(id) }
+  }
+
+  claim identical(self, Footage { ..old self, matters: @matters })
+
   @matters.retain(id => id != matter)
   if is_linked { @matters.push(matter) }
+}
+
+// Every tick is still there, and the subject and its date are either the same or asked for again.
+pub spec fn Footage.is_as_careful_as(self, before: Footage) -> Bool {
+  is_unchanged = @subject == before.subject and @event == before.event
+  (is_unchanged or @subject is :unidentified) and every id in before.matters { @matters.has(id) }
 }
 
 // Footage that was described in two different ways has to be identified again, since either answer
 // could be wrong for half of it.
 pub fn Footage.joined(self, next: Footage) -> Footage {
-  claim every id in @matters + next.matters { result.matters.has(id) }
+  claim result.is_as_careful_as(self) and result.is_as_careful_as(next)
+  claim every id: Int {
+    result.matters.has(id) == (@matters.has(id) or next.matters.has(id))
+  }
 
   matters = @matters + next.matters.filter(id => not @matters.has(id))
   if @subject == next.subject and @event == next.event {

@@ -43,6 +43,28 @@ pub fn Reel.has_tick(self, matter: Int) -> Bool {
   @stretches.any(stretch => stretch.footage.matters.has(matter))
 }
 
+// No second has lost a tick or been given another clock, and added time isn't identified. Nor does
+// a matter gain its first tick, which would stop it from covering the whole recording.
+pub spec fn Reel.is_as_careful_as(self, before: Reel) -> Bool {
+  keeps_answers = every index in 0..@stretches.size {
+    every earlier in 0..before.stretches.size {
+      if @span(index).overlaps(before.span(earlier)) {
+        @stretches[index].footage.is_as_careful_as(before.stretches[earlier].footage)
+      }
+    }
+  }
+
+  asks_about_more = every stretch in @stretches {
+    stretch.end <= before.length() or stretch.footage.subject is :unidentified
+  }
+
+  adds_no_tick = every id: Int {
+    if @has_tick(id) { before.has_tick(id) }
+  }
+
+  @length() >= before.length() and keeps_answers and asks_about_more and adds_no_tick
+}
+
 pub fn Reel.describe(edit self, index: Int, change: fn(edit Footage)) {
   change(edit @stretches[index].footage)
 }
@@ -63,7 +85,7 @@ pub fn Reel.can_cut(self, at: Int) -> Bool {
 // A cut marks where the footage changes, so what follows it has to be identified afresh. Both
 // halves keep their links.
 pub fn Reel.cut(edit self, at: Second) {
-  claim @length() == old @length()
+  claim @length() == old @length() and @is_as_careful_as(old self)
 
   if not @can_cut(at) { return }
   index = @index_at(at)
@@ -74,7 +96,7 @@ pub fn Reel.cut(edit self, at: Second) {
 // Takes out the cut at the end of this stretch.
 pub fn Reel.join(edit self, index: Int) {
   require 0 <= index < @stretches.size - 1
-  claim @length() == old @length()
+  claim @length() == old @length() and @is_as_careful_as(old self)
 
   first = @stretches.remove(index)
   @stretches[index].footage = first.footage.joined(@stretches[index].footage)
@@ -91,6 +113,10 @@ pub fn Reel.room_for_cut(self, index: Int) -> (Second, Second) {
 pub fn Reel.move_cut(edit self, index: Int, to: Int) {
   require 0 <= index < @stretches.size - 1
   claim @length() == old @length()
+  claim @stretches.size == old @stretches.size and every other, before in old @stretches {
+    @stretches[other].footage == before.footage
+      and (other == index or @stretches[other].end == before.end)
+  }
 
   (first, last) = @room_for_cut(index)
   @stretches[index].end = to.clamp(first, last)
@@ -102,6 +128,7 @@ pub fn Reel.last_cut(self) -> Second { @span(@stretches.size - 1).from }
 pub fn Reel.resize(edit self, length: Second) {
   require length > @last_cut()
   claim @length() == length
+  claim if length >= old @length() { @is_as_careful_as(old self) }
 
   last = @stretches.size - 1
   if length > @length() and @stretches[last].footage.subject is not :unidentified {

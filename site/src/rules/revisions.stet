@@ -1,0 +1,69 @@
+// Cutting, joining and lengthening only rearrange the answers, so they must let nothing go.
+// `Reel.cut`, `Reel.join` and `Reel.resize` each claim what these lemmas require of the new reel.
+import time { Date }
+import ./advice { Action }
+import ./dossier { Dossier, Matter, concerns }
+import ./outcome { is_free_but_for_films, is_held, may_go, suits_film }
+import ./reel { Reel }
+
+pub proof fn rearranging_lets_no_second_go(before: Dossier, reel: Reel, today: Date, second: Int) {
+  require reel.is_as_careful_as(before.reel) and 0 <= second < reel.length()
+
+  spec after = Dossier { ..before, reel }
+  claim if is_held(before, today, second) { is_held(after, today, second) }
+  claim if may_go(after, today, second) {
+    before.whole().has(second) and may_go(before, today, second)
+  }
+
+  loses_no_reason(before, reel, today, second)
+}
+
+pub proof fn rearranging_lets_no_film_go(
+  before: Dossier,
+  reel: Reel,
+  today: Date,
+  id: Int,
+  film: Matter,
+  was: Action,
+  now: Action,
+) {
+  spec after = Dossier { ..before, reel }
+
+  require reel.is_as_careful_as(before.reel)
+  require suits_film(was, before, today, id, film) and suits_film(now, after, today, id, film)
+
+  claim if was is :hold { now is :hold }
+  claim if now is :delete { was is :delete }
+
+  prove every second in 0..before.reel.length() {
+    (if concerns(before, id, film, second) { concerns(after, id, film, second) })
+      and (if is_held(before, today, second) { is_held(after, today, second) })
+      and if is_free_but_for_films(after, today, second) {
+        is_free_but_for_films(before, today, second)
+      }
+  } by {
+    loses_no_reason(before, reel, today, second)
+  }
+}
+
+proof fn loses_no_reason(before: Dossier, reel: Reel, today: Date, second: Int) {
+  require reel.is_as_careful_as(before.reel) and 0 <= second < reel.length()
+
+  spec after = Dossier { ..before, reel }
+  claim every id: Int {
+    every matter: Matter {
+      if concerns(before, id, matter, second) { concerns(after, id, matter, second) }
+    }
+  }
+
+  claim if is_free_but_for_films(after, today, second) {
+    before.whole().has(second) and is_free_but_for_films(before, today, second)
+  }
+
+  prove reel.span(reel.index_at(second)).has(second)
+  if second < before.reel.length() {
+    prove reel.stretches[reel.index_at(second)].footage.is_as_careful_as(
+      before.reel.stretches[before.reel.index_at(second)].footage
+    )
+  }
+}
