@@ -38,7 +38,14 @@ pub data Calendar { policy: Policy, recorded: Date?, today: Date }
 // Works out the period of a rule whose event falls on `event`, which is none if it hasn't happened.
 pub fn Calendar.period(self, rule: Rule, about: Str, event: Date?) -> Period {
   spec has_happened = event is some(day) and day <= @today
-  claim result.rule == rule
+  claim result.rule == rule and result.about == about and result.event == event
+  claim result.start
+    == if event is some(day) and @recorded is some(recorded) {
+      some(max(day, recorded))
+    } else {
+      none
+    }
+
   claim if not (@recorded is some(recorded) and recorded <= @today) { result.until is not :day(_) }
   claim if not has_happened { result.until is not :day(_) }
   claim (result.until is :held) == (rule is :dispute and not has_happened)
@@ -90,12 +97,29 @@ pub fn Period.review_day(self, today: Date) -> Date? {
     (result is none) == @until.has_expired(today)
   }
 
+  claim if @until is :day(last_day) and result is some(day) {
+    day.day_number() == last_day.day_number() + 1
+  }
+
+  // Any other period is reviewed on the first day that's a regular one or its event's.
+  claim if @until is not :day(_) and result is some(day) {
+    @is_review_day(day) and every sooner: Date {
+      if today < sooner < day { not @is_review_day(sooner) }
+    }
+  }
+
   if @until is :day(last_day) {
     return if last_day < today { none } else { last_day.plus_days(1) }
   }
 
   regular = try if @until is :held { next_quarter(today) } else { Date.of(today.year + 1, 1, 1) }
-  if @start is some(due) and due > today { min(due, regular) } else { regular }
+  planned = if @start is none { @event } else { @start }
+  if planned is some(due) and due > today { min(due, regular) } else { regular }
+}
+
+spec fn Period.is_review_day(self, day: Date) -> Bool {
+  is_regular = day.day == 1 and (day.month == 1 or @until is :held and day.month is 4 | 7 | 10)
+  is_regular or @start == day or (@start is none and @event == day)
 }
 
 fn next_quarter(today: Date) -> Date? { today.with_day(1).plus_months(3 - (today.month - 1) % 3) }

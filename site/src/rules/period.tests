@@ -63,3 +63,9 @@ test "a planned event brings the review forward, and never puts it back" {
   expect review(:project, day("2027-06-30"), "2027-01-08") == day("2027-06-30")
   expect review(:project, day("2040-06-30"), "2027-01-08") == day("2028-01-01")
 }
+
+test "a planned event brings the review forward, even while the recording has no date" {
+  undated = Calendar { ..calendar("2027-01-08"), recorded: none }
+  period = undated.period(each(Rule.project, :dispute), "", day("2027-02-01"))
+  expect period.review_day(undated.today) == day("2027-02-01")
+}
