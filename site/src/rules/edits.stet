@@ -10,6 +10,8 @@ import ./schedule { Duty, latest }
 pub fn film_period(dossier: Dossier, advice: Advice, id: Int, film: Matter) -> Period {
   spec own_period = matter_period(calendar_of(dossier, advice.today), film)
 
+  claim never panics
+
   // The reason is the film's own, or is one on a second that the film uses.
   claim result == own_period
     or result.rule is not :film and any second: Int {

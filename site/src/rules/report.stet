@@ -3,7 +3,7 @@ import csv
 import fields
 import time { Date }
 import ./advice { Action, Advice, action_for }
-import ./dossier { Dossier }
+import ./dossier { Dossier, Kind }
 import ./edits { film_period }
 import ./period { Period }
 import ./span { Span }
@@ -26,14 +26,49 @@ pub data Row {
 
 pub Row is fields.Fields
 
+// The row's dates and reason are all this period's.
+pub spec fn Row.explains(self, period: Period, today: Date) -> Bool {
+  @until == wording.keep_until(period.until)
+    and @review == period.review_day(today)
+    and @cause == wording.cause(period)
+    and @rule == period.rule.title
+    and @reason == wording.reason(period)
+}
+
 // A range's id is its first second.
 pub fn range_rows(dossier: Dossier, advice: Advice) -> List<Row> {
+  claim result.size == advice.ranges.size and every index, range in advice.ranges {
+    result[index].place == timecode.write_span(range.span)
+      and result[index].action == action_for(range.period.until, advice.today)
+  }
+
+  claim every index, range in advice.ranges { result[index].explains(range.period, advice.today) }
+
   advice.ranges.map(range => {
     row(range.span.from, shown_in(dossier, range.span), [range.span], range.period, advice.today)
   })
 }
 
 pub fn film_rows(dossier: Dossier, advice: Advice) -> List<Row> {
+  // Every film has one row, and nothing else has any.
+  claim every id: Int {
+    result.count(line => line.id == id)
+      == if dossier.matters.get(id)?.kind == Kind.film { 1 } else { 0 }
+  }
+
+  claim every line in result {
+    dossier.matters.get(line.id) is some(film)
+      and film.kind is :film
+      and film_period(dossier, advice, line.id, film) returns _
+      and line.action == action_for(film_period(dossier, advice, line.id, film).until, advice.today)
+  }
+
+  claim every line in result {
+    dossier.matters.get(line.id) is some(film)
+      and line.name == film.title()
+      and line.explains(film_period(dossier, advice, line.id, film), advice.today)
+  }
+
   var rows = List<Row>()
   for id, film in dossier.matters {
     if film.kind is not :film { continue }
@@ -45,6 +80,10 @@ pub fn film_rows(dossier: Dossier, advice: Advice) -> List<Row> {
 }
 
 fn row(id: Int, name: Str, spans: [Span], period: Period, today: Date) -> Row {
+  claim result.id == id and result.name == name and result.action == action_for(period.until, today)
+  claim result.explains(period, today)
+  claim if spans.size == 1 { result.place == timecode.write_span(spans[0]) }
+
   Row {
     id,
     name,

@@ -8,6 +8,30 @@ pub fn write(seconds: Int) -> Text {
 
 pub fn write_span(span: Span) -> Text { "{write(span.from)}–{write(span.to)}" }
 
+// A row's timecodes name just one span, so a claim can speak of the seconds that a row shows.
+pub proof fn spans_are_written_apart(one: Span, other: Span) {
+  claim if write_span(one) == write_span(other) { one == other }
+
+  splits_at_dash(one)
+  splits_at_dash(other)
+  times_are_written_apart(one.from, other.from)
+  times_are_written_apart(one.to, other.to)
+}
+
+// 0xe2 is the first of the dash's three bytes.
+proof fn splits_at_dash(span: Span) {
+  spec parts = write_span(span).parts(0xe2)
+  claim parts.size == 2 and parts[0] == write(span.from) and parts[1][2..] == write(span.to)
+
+  prove not write(span.from).bytes.has(0xe2) and not write(span.to).bytes.has(0xe2)
+  parts_join(write(span.from), 0xe2, "–".bytes[1..] + write(span.to).bytes)
+}
+
+proof fn times_are_written_apart(one: Second, other: Second) {
+  claim write(one).parts(':').size == 3
+  claim if write(one) == write(other) { one == other }
+}
+
 // Reads 1:04:30, or 64:30 without the hours. A bare number is refused, since it could be meant as
 // minutes or as seconds.
 pub fn read(text: Str) -> Second? {
