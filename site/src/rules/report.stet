@@ -105,35 +105,66 @@ pub fn shown_in(dossier: Dossier, span: Span) -> Text {
   stretches.map(stretch => stretch.footage.title()).join(", ")
 }
 
-// Each line names its recording and its day, so that sheets for several tapes can be put together.
 pub fn spreadsheet(dossier: Dossier, advice: Advice) -> Text {
+  claim result.starts_with(byte_order_mark)
+    and csv.is_written_table(
+      result.bytes[byte_order_mark.size..],
+      sheet_lines(dossier, advice),
+      ',',
+      true,
+    )
+
+  byte_order_mark + written(sheet_lines(dossier, advice))
+}
+
+// Without this mark, Excel garbles the dash between two timecodes.
+const byte_order_mark = "\u{feff}"
+
+fn written(lines: [List<Text>]) -> Text {
+  proved require every line in lines { line.size > 0 }
+  claim csv.is_written_table(result, lines, ',', true)
+
   var sheet = csv.Writer.for_people(',')
-  sheet.write_row([
-    "Recording", "As of", "Item", "Name", "Timecodes", "Advice", "Keep until", "Review on",
-    "Governed by", "Rule", "Reason",
-  ])
-  for (item, rows) in [
-    ("Range", range_rows(dossier, advice)),
-    ("Film", film_rows(dossier, advice)),
-  ] {
-    for line in rows {
-      review = line.review.map(wording.day) else ""
-      sheet.write_row([
-        dossier.name(),
-        wording.day(advice.today),
-        item,
-        line.name,
-        line.place,
-        line.action.label,
-        line.until,
-        review,
-        line.cause,
-        line.rule,
-        line.reason,
-      ])
-    }
+  for index, line in lines {
+    invariant csv.is_written_table(sheet.pending_text(), lines[..index], ',', true)
+    invariant sheet.escapes_formulas() and sheet.separator_byte() == ','
+
+    spec before = sheet.pending_text()
+    sheet.write_row(line)
+    proof csv.written_table_grows(sheet.pending_text(), before, lines, index, sheet)
   }
 
-  // Without this mark, Excel garbles the dash between two timecodes.
-  "\u{feff}{sheet.take_text()}"
+  sheet.take_text()
+}
+
+const headings: List<Text> = [
+  "Recording", "As of", "Item", "Name", "Timecodes", "Advice", "Keep until", "Review on",
+  "Governed by", "Rule", "Reason",
+]
+
+// After its headings, the sheet has a line for each row of the two tables, and no other.
+fn sheet_lines(dossier: Dossier, advice: Advice) -> List<List<Text>> {
+  spec rows = range_rows(dossier, advice) + film_rows(dossier, advice)
+  claim result.size == 1 + rows.size and every line in result { line.size == headings.size }
+  claim every index, shown in rows {
+    line = result[1 + index]
+    line[2] == (if index < advice.ranges.size { "Range" } else { "Film" })
+      and line[3] == shown.name
+      and line[4] == shown.place
+      and line[5] == shown.action.label
+      and line[6] == shown.until
+  }
+
+  ranges = range_rows(dossier, advice).map(it => it.cells(dossier, advice.today, "Range"))
+  films = film_rows(dossier, advice).map(it => it.cells(dossier, advice.today, "Film"))
+  [headings] + ranges + films
+}
+
+// Each line names its recording and its day, so that sheets for several tapes can be put together.
+fn Row.cells(self, dossier: Dossier, today: Date, item: Str) -> List<Text> {
+  review = @review.map(wording.day) else ""
+  [
+    dossier.name(), wording.day(today), item, @name, @place, @action.label, @until, review, @cause,
+    @rule, @reason,
+  ]
 }
