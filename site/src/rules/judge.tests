@@ -1,0 +1,174 @@
+// Judges the lines that an archivist reads, by the model's answers. It has its own copy of the
+// policy, and its own sums on dates and timecodes.
+import csv
+import time { Date }
+import ./advice { advise }
+import ./model { Day, Entry, Model, Steps, Twins, twins_after }
+import ./policy { Rule }
+import ./report { spreadsheet }
+
+// A row of either table, as it's written.
+pub data Line { name: Text, place: Text, advice: Text, until: Text, review: Text, cause: Text }
+
+// A reason to keep something. One that lasts longer has a higher `rank`.
+data Reason { rule: Rule, cause: Text, rank: Int, last_day: Date? = none, review: Date? }
+
+const open_ended = 100_000_000
+const on_hold = open_ended + 1
+
+table usual_years(rule: Rule) -> Int {
+  :milestone => 20
+  :drill     => 5
+  :interview => 7
+  :incident  => 10
+  :general   => 3
+  :filler    => 1
+  :project   => 6
+  :dispute   => 2
+  :film      => 4
+  else       => 0
+}
+
+fn date(year: Int, month: Int, day: Int) -> Date {
+  Date.of(year, month, day) else panic("that's a date")
+}
+
+fn clock(model: Model, today: Date, rule: Rule, cause: Str, event: Date?) -> Reason {
+  var start = event
+  if event is some(day) and model.recorded is some(recorded) and recorded > day { start = recorded }
+
+  if model.recorded is not none and start is some(day) and day <= today {
+    year = day.year + (model.years.get(rule) else usual_years(rule))
+    last_day = Date.of(year, day.month, day.day) else date(year, 2, 28)
+    rank = year * 10_000 + last_day.month * 100 + last_day.day
+    review = if last_day < today { none } else { last_day.plus_days(1) }
+    return Reason { rule, cause, rank, last_day, review }
+  }
+
+  is_held = rule is :dispute and not (event is some(day) and day <= today)
+  var days: List<Date> = [date(today.year + 1, 1, 1)]
+  if is_held { days += [4, 7, 10].map(month => date(today.year, month, 1)) }
+  if start is some(day) { days.push(day) }
+  review = days.filter(day => day > today).min()
+  Reason { rule, cause, rank: if is_held { on_hold } else { open_ended }, review }
+}
+
+fn entry_clock(model: Model, today: Date, entry: Entry) -> Reason {
+  rule = Rule.from_name(entry.kind.name) else panic("each kind has a rule of its name")
+  clock(model, today, rule, entry.name, entry.ended)
+}
+
+fn reasons_on(model: Model, today: Date, second: Int) -> List<Reason> {
+  frame = model.frames[second]
+  rule = Rule.from_name(frame.subject.name) else panic("each subject has a rule of its name")
+  event = match rule {
+    :unidentified => none
+    :drill | :interview | :incident => frame.event
+    else => model.recorded
+  }
+
+  entries = model.entries.filter(entry => model.covers(entry, second))
+  questions = model.unanswered.map(kind => "Are there any other {kind.name}s?")
+  [clock(model, today, rule, rule.title, event)]
+    + entries.map(entry => entry_clock(model, today, entry))
+    + questions.map(question => clock(model, today, :unanswered, question, none))
+}
+
+fn film_reasons(model: Model, today: Date, film: Entry) -> List<Reason> {
+  inherited = seconds_of(model, film).flat_map(second => reasons_on(model, today, second))
+  [entry_clock(model, today, film)] + inherited.filter(reason => reason.rule is not :film)
+}
+
+fn seconds_of(model: Model, entry: Entry) -> List<Int> {
+  List.filled_by(model.frames.size, second => second).filter(second => model.covers(entry, second))
+}
+
+fn written(day: Date) -> Text {
+  months = "JanFebMarAprMayJunJulAugSepOctNovDec"
+  "{day.day} {months[day.month * 3 - 3..day.month * 3]} {day.year}"
+}
+
+// The recordings are under a minute long, so each timecode is 0:00:ss.
+fn seconds_in(place: Str) -> List<Int> {
+  var seconds = List<Int>()
+  for span in place.split(',') {
+    [from, to] = span.trim().split_text("–").list().map(timecode => {
+      (timecode.strip_prefix("0:00:") else "").to_int() else panic("that's a timecode")
+    }) else panic("a span has two ends")
+
+    for second in from..to { seconds.push(second) }
+  }
+
+  seconds
+}
+
+// The line has to give the latest reason. Of several that tie, it may name any.
+fn expect_governed(line: Line, reasons: [Reason], today: Date, no_review: Str) {
+  latest = reasons.max_by(reason => reason.rank) else panic("everything has a reason")
+  expect (line.advice, line.until) == match latest.last_day {
+    some(day) => (if day < today { "Delete" } else { "Keep" }, written(day))
+    none if latest.rank == on_hold => ("Hold", "On hold")
+    none => ("Keep", "No end date")
+  }
+
+  tied = reasons.filter(reason => reason.rank == latest.rank)
+  expect tied
+    .map(reason => (reason.cause, reason.review.map(written) else no_review))
+    .has((line.cause, line.review))
+}
+
+// `no_review` is what's written for the review of something that may go.
+pub fn expect_agreement(model: Model, today: Date, ranges: [Line], films: [Line], no_review: Str) {
+  expect ranges.flat_map(line => seconds_in(line.place))
+    == List.filled_by(model.frames.size, second => second)
+  for line in ranges {
+    for second in seconds_in(line.place) {
+      expect_governed(line, reasons_on(model, today, second), today, no_review)
+    }
+  }
+
+  entries = model.entries.filter(entry => entry.kind is :film)
+  expect films.map(line => line.name) == entries.map(entry => entry.name)
+  for index, film in entries {
+    expect Set.of(seconds_in(films[index].place)) == Set.of(seconds_of(model, film))
+    expect_governed(films[index], film_reasons(model, today, film), today, no_review)
+  }
+}
+
+pub fn expect_sheet_agrees(model: Model, today: Date, sheet: Str) {
+  table = csv.rows(sheet, ',')
+  expect table[0] == [
+    "Recording", "As of", "Item", "Name", "Timecodes", "Advice", "Keep until", "Review on",
+    "Governed by", "Rule", "Reason",
+  ]
+
+  var ranges = List<Line>(), films = List<Line>()
+  for cells in table[1..] {
+    [_, as_of, item, name, place, advice, until, review, cause, _, _] =
+      cells else panic("a line has a cell for each heading")
+    expect as_of == written(today) and item is "Range" | "Film"
+    line = Line { name, place, advice, until, review, cause }
+    if item == "Range" { ranges.push(line) } else { films.push(line) }
+  }
+
+  expect_agreement(model, today, ranges, films, "")
+}
+
+// A day that's picked at random is seldom one on which the advice turns, so those are tried too.
+fn days_to_try(model: Model, picked: Date) -> Set<Date> {
+  var turns = model.entries.filter_map(entry => entry.ended)
+  turns += model.frames.filter_map(frame => frame.event) + [model.recorded else picked]
+  for second in 0..model.frames.size {
+    turns += reasons_on(model, date(2200, 1, 1), second).filter_map(reason => reason.last_day)
+  }
+
+  Set.of([picked] + turns.flat_map(day => [-1, 0, 1].filter_map(days => day.plus_days(days))))
+}
+
+test "the spreadsheet has the model's advice, dates and reasons" (steps: Steps, picked: Day) {
+  set_time_limit(120s)
+  Twins { model, dossier } = twins_after(steps)
+  for today in days_to_try(model, picked.date()) {
+    expect_sheet_agrees(model, today, spreadsheet(dossier, advise(dossier, today)))
+  }
+}
