@@ -62,7 +62,8 @@ pub fn Advice.seconds(self, action: Action) -> Int {
 
 pub fn Advice.verdict(self) -> Verdict {
   claim (result is :keep) == @ranges.all(range => @action(range) is not :delete)
-  claim if result is :delete { @ranges.all(range => @action(range) is :delete) }
+  claim (result is :delete)
+    == (@ranges.size > 0 and @ranges.all(range => @action(range) is :delete))
 
   deletable = @ranges.count(range => @action(range) is :delete)
   if deletable == 0 { :keep } else if deletable < @ranges.size { :trim } else { :delete }
