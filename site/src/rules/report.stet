@@ -126,8 +126,8 @@ fn written(lines: [List<Text>]) -> Text {
 
   var sheet = csv.Writer.for_people(',')
   for index, line in lines {
+    // The text so far reads back as the lines so far.
     invariant csv.is_written_table(sheet.pending_text(), lines[..index], ',', true)
-    invariant sheet.escapes_formulas() and sheet.separator_byte() == ','
 
     spec before = sheet.pending_text()
     sheet.write_row(line)

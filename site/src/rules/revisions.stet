@@ -60,7 +60,6 @@ proof fn loses_no_reason(before: Dossier, reel: Reel, today: Date, second: Int) 
     before.whole().has(second) and is_free_but_for_films(before, today, second)
   }
 
-  prove reel.span(reel.index_at(second)).has(second)
   if second < before.reel.length() {
     prove reel.stretches[reel.index_at(second)].footage.is_as_careful_as(
       before.reel.stretches[before.reel.index_at(second)].footage

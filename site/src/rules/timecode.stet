@@ -14,6 +14,8 @@ pub proof fn spans_are_written_apart(one: Span, other: Span) {
 
   splits_at_dash(one)
   splits_at_dash(other)
+
+  // Each side of the dash gives back its own time.
   times_are_written_apart(one.from, other.from)
   times_are_written_apart(one.to, other.to)
 }
