@@ -116,6 +116,23 @@ test "a date before 1900 that the browser has kept settles no dispute, and ends 
   ]
 }
 
+test "a file can't hide a dispute behind a repeated id or field" {
+  reel = `"reel":{"stretches":[{"end":60,"footage":{}}]}`
+  matters = each(
+    `"matters":[[1,{"kind":"dispute"}],[1,{"kind":"project"}]]`,
+    `"matters":[[1,{"kind":"dispute"}]],"matters":[]`,
+    `"matters":[[9007199254740993,{"kind":"dispute"}],[9007199254740993,{"kind":"film"}]]`,
+  )
+  tab = open_tab("/")
+  open_file(tab, "\{{reel},{matters}}")
+  expect tab.has_text(css(".toasts"), "isn't a file of saved answers")
+  expect tab.is_disabled("Undo")
+
+  dispute_alone = `"matters":[[1,{"kind":"dispute"}]]`
+  open_file(tab, "\{{reel},{dispute_alone}}")
+  expect ranges(tab) == ["0:00:00–0:01:00 Hold On hold"]
+}
+
 test "the page says so if what it saved can't be read" {
   tab = open_tab("/")
   tab.store(:local, "dossier", "garbled")
