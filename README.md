@@ -46,44 +46,83 @@ Where the brief is silent, the page leans toward keeping:
   although their subjects or dates differ.
 - A project, dispute or film covers the whole recording until it names some footage. A ticked
   stretch follows its cuts when they're moved, and an exact range stays where it is.
+- Cutting, joining and lengthening let nothing go. Moving a cut can, since it says that some seconds
+  belong to the other stretch, with its subject and its ticks.
 - An event in the future starts no clock until its day. One from before the recording counts from
-  the recording. A date that's typed with a year before 1900 counts as no date.
+  the recording. A date with a year before 1900 counts as no date, whether it's typed or in a file.
 - The keep-until day is itself kept. A clock that starts on 29 February ends on the 28th, unless it
   ends in a leap year.
 - A film is kept by its own clock, and by every clock and hold on the footage in it, apart from those
   of other films. One held second holds the whole film.
 - A running clock is reviewed the day after it ends. A hold is reviewed on the first day of each
-  quarter, and an unstarted clock on 1 January, or on its event's day if that comes sooner.
+  quarter, and an unstarted clock on 1 January. Either is reviewed on its event's day if that comes
+  sooner. The board's next review is that of the ranges, and leaves out the films'.
+- A file is refused if it has a range past the end of the recording, or a field that's unknown or
+  repeated. A tick in it that names no project, dispute or film counts for nothing.
 
 ## What's proved
 
 These hold for any answers, any periods in the policy and any day. The claims are in
-site/src/rules/, and promises.stet has the ones about harm.
+site/src/rules/. outcome.stet says what the advice has to be, and promises.stet, revisions.stet and
+report_promises.stet have the claims about harm. Few of them rule out a panic, which would show no
+advice.
+
+**The advice**
 
 - Every second of the recording is in exactly one range, and the times to keep, hold and delete add
   up to its length.
+- A second is on hold exactly when a pending dispute covers it. It's marked for deletion exactly when
+  all three lists are complete, and its subject's clock and those of all its projects, disputes and
+  films have run out, each counted from its own event.
+- So footage isn't marked for deletion while the recording has no date, its project is open, its
+  film is in use, its subject is unknown or its own event is still to come.
 - A range's governing reason is one that the answers give for all of it, and no reason on any of its
-  seconds lasts longer. The range is marked for deletion exactly when that reason has a last day
-  that has passed.
+  seconds lasts longer.
 - A period's last day is the policy's number of years after its event, or after the recording if
   that's later. It has no last day until that event has happened.
-- Footage in a pending dispute is on hold. Footage isn't marked for deletion while its project is
-  open, its film is in use, its subject is unknown or its own event is still to come, or while one
-  of the three lists hasn't been called complete.
-- A film isn't marked for deletion while it's in use, and is on hold if any second of it is in a
-  pending dispute. It's kept at least as long as any reason on its footage that isn't another film.
-- The verdict is to keep exactly when no range may go, and is to delete only if all of them may.
-- A review date is always after the day of the advice.
+- A film is on hold exactly when one of its seconds is. It's marked for deletion exactly when its
+  own clock has run out, and nothing but a film keeps any of its seconds. Its date is the latest of
+  those reasons. This takes every exact range to be inside the recording, which is proved below.
+- A review falls on the day that the rules above give, which is always after the day of the advice.
+- The verdict is to keep exactly when no range may go, and to delete exactly when all of them may.
+
+**The rows and the CSV**
+
+- Going by the timecodes that are written in them, the rows of ranges cover every second exactly
+  once. Each row's advice is right for every second in it, so one marked Delete has no held second.
+- Every film has exactly one row, with that film's advice.
+- Each row of either table has the keep-until date and the review date of its governing reason.
+- The CSV has a line for each of those rows and no other, with the row's name, timecodes, advice and
+  keep-until date.
+
+**Changing the answers**
+
 - Stretches never overlap or leave a gap, however they're cut, joined or moved.
+- After cutting, joining or lengthening, every held second and film is still held, and nothing may
+  go that had to stay before.
+- A project, dispute or film that's added covers the whole recording, whatever ticks there were.
+  Removing one doesn't change what the others cover.
+- Answers that are read, from a file or from the browser, have no date before 1900 and no range past
+  the end. Answers that have neither read back from the browser as they were saved.
+- Nothing on the page can save answers that have either. That's checked on every change: an early
+  date is cleared, and a change that leaves a range past the end is refused. What's proved is that
+  nothing goes around the check.
 
 ## What's only tested
 
-- The policy's numbers, and which rule and event go with each subject, project, dispute and film.
-  They're compared, second by second, with a separate model on generated recordings.
-- That a film is kept no longer than it has to be, and which day a review falls on.
-- What cutting, joining and ticking do to the answers, and how timecodes and dates are read.
-- All that the page shows and does: the wording, the tables, the chart, the CSV, Undo, files, saving
-  and two tabs at once. Page tests compare these with answers that were worked out by hand.
+- The policy's usual numbers of years.
+- That cutting, joining, moving and ticking make the change that was asked for, and how timecodes
+  and dates are read.
+- How a date, a timecode or a reason is worded, the timecodes in a film's row, and the CSV's other
+  columns. The claims also take on trust a few one-line helpers, such as where a stretch begins.
+- That the page passes today's answers to these rules, and draws and downloads the rows unchanged.
+- The rest of what the page shows and does: the board, the chart, Undo, files, and two tabs at once.
+  Page tests compare these with answers that were worked out by hand.
+
+A separate model keeps the answers second by second (model.tests), and judges the advice, dates and
+reason on every row (judge.tests). It's run on generated recordings of up to 16 seconds, with or
+without a date, complete lists and the usual periods. It reads the CSV on the days around each event
+and expiry, and the page's own tables and download on one day.
 
 The space that's freed is an estimate, which takes every second to be the same size.
 
