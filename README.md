@@ -71,9 +71,9 @@ advice.
 
 - Every second of the recording is in exactly one range, and the times to keep, hold and delete add
   up to its length.
-- A second is on hold exactly when a pending dispute covers it. It's marked for deletion exactly when
-  all three lists are complete, and its subject's clock and those of all its projects, disputes and
-  films have run out, each counted from its own event.
+- A second is on hold exactly when a pending dispute covers it. It's marked for deletion exactly
+  when all three lists are complete, and its subject's clock and those of all its projects, disputes
+  and films have run out, each counted from its own event.
 - So footage isn't marked for deletion while the recording has no date, its project is open, its
   film is in use, its subject is unknown or its own event is still to come.
 - A range's governing reason is one that the answers give for all of it, and no reason on any of its
