@@ -62,6 +62,12 @@ pub proof fn unfinished_interviews_are_safe(
 pub proof fn undated_recordings_are_safe(dossier: Dossier, today: Date, second: Int) {
   require not has_happened(dossier.recorded, today)
   claim not is_marked(dossier, today, second, :delete)
+
+  // The second's own stretch is reason enough, since its clock hasn't started.
+  if dossier.whole().has(second) {
+    spec footage = dossier.reel.stretches[dossier.reel.index_at(second)].footage
+    is_respected(dossier, today, footage_period(calendar_of(dossier, today), footage), second)
+  }
 }
 
 // A film isn't deleted while it's in use or the recording has no date, and is held if even a second
