@@ -1,5 +1,5 @@
 import test_tabs { BrowserTab, css, role }
-import ../helpers { enter, open_entry, ranges }
+import ../helpers { enter, films, go_to, open_entry, ranges }
 
 with test_tabs
 
@@ -80,4 +80,28 @@ test "a double click makes one cut, and the next subject can be picked from the 
   expect places(tab)[5..] == ["1:22:00–1:26:00", "1:26:00–1:30:00"]
   enter(tab, "Subject changes at", "1:29:00")
   expect tab.is_focused(role(:radio, "Not identified"))
+}
+
+test "moving a cut doesn't mark a pending dispute's footage for deletion" {
+  tab = open_entry("Disputes", "Slide injury claim")
+  tab.click(role(:checkbox, "The fire chief's interview"))
+  go_to(tab, "Stretches")
+  tab.click(css(".entry b", text: "The fire chief's interview"))
+  enter(tab, "Ends at", "1:10:00")
+  expect places(tab)[4..] == ["1:06:00–1:10:00", "1:10:00–1:30:00"]
+  expect ranges(tab)[11..] == [
+    "1:06:00–1:10:00 Hold On hold",
+    "1:10:00–1:22:00 Hold On hold",
+    "1:22:00–1:30:00 Delete 12 May 2017",
+  ]
+}
+
+test "moving a cut doesn't mark a held film for deletion" {
+  tab = open_entry("Films", "First Arrivals")
+  tab.click(role(:checkbox, "Evacuation drill"))
+  expect films(tab)[2] == "First Arrivals Hold On hold"
+  go_to(tab, "Stretches")
+  tab.click(css(".entry b", text: "Evacuation drill"))
+  enter(tab, "Ends at", "0:45:00")
+  expect films(tab)[2] == "First Arrivals Hold On hold"
 }
