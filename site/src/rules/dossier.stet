@@ -124,6 +124,27 @@ pub fn Dossier.remove_matter(edit self, id: Int) {
   for index in 0..@reel.stretches.size { @reel.describe(index, footage => footage.link(id, false)) }
 }
 
+// Every matter is still listed as it was, and no dispute or film has lost a second.
+pub spec fn Dossier.holds_as_much_as(self, before: Dossier) -> Bool {
+  @reel.length() == before.reel.length() and every id, was in before.matters {
+    @matters.get(id) is some(now)
+      and now == Matter { ..was, clips: now.clips }
+      and every second: Int {
+        if was.kind is not :project and concerns(before, id, was, second) {
+          concerns(self, id, now, second)
+        }
+      }
+  }
+}
+
+// Moves the cut at the end of this stretch.
+pub fn Dossier.move_cut(edit self, index: Int, to: Int) {
+  require 0 <= index < @reel.stretches.size - 1
+  claim @holds_as_much_as(old self)
+
+  @reel.move_cut(index, to)
+}
+
 pub fn Dossier.set_answered(edit self, kind: Kind, is_answered: Bool) {
   @answered = Kind.all.filter(each => if each == kind { is_answered } else { @answered.has(each) })
 }

@@ -203,7 +203,7 @@ fn Twins.join(edit self, at: Int) {
 fn Twins.move_cut(edit self, at: Int, wanted: Int) {
   (from, cut) = @model.around(at)
   if cut == @model.frames.size { return }
-  @dossier.reel.move_cut(@dossier.reel.index_at(at), wanted)
+  @dossier.move_cut(@dossier.reel.index_at(at), wanted)
 
   (first, next, to) = (copy @model.frames[at], copy @model.frames[cut], @model.around(cut).1)
   moved = min(max(wanted, from + 1), to - 1)

@@ -109,8 +109,9 @@ pub fn Reel.room_for_cut(self, index: Int) -> (Second, Second) {
   (@span(index).from + 1, @stretches[index + 1].end - 1)
 }
 
-// Moves the cut at the end of this stretch as near to `to` as its neighbors allow.
-pub fn Reel.move_cut(edit self, index: Int, to: Int) {
+// Moves the cut at the end of this stretch as near to `to` as its neighbors allow. It knows
+// nothing of holds, so the page has to go through `Dossier.move_cut`.
+internal fn Reel.move_cut(edit self, index: Int, to: Int) {
   require 0 <= index < @stretches.size - 1
   claim @length() == old @length()
   claim @stretches.size == old @stretches.size and every other, before in old @stretches {

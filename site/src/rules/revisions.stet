@@ -1,5 +1,7 @@
 // Cutting, joining and lengthening only rearrange the answers, so they must let nothing go.
 // `Reel.cut`, `Reel.join` and `Reel.resize` each claim what these lemmas require of the new reel.
+// Moving a cut gives some seconds another subject, so it may let them go, but never from a hold.
+// `Dossier.move_cut` claims what the lemmas about that require.
 import time { Date }
 import ./advice { Action }
 import ./dossier { Dossier, Matter, concerns }
@@ -44,6 +46,32 @@ pub proof fn rearranging_lets_no_film_go(
   } by {
     loses_no_reason(before, reel, today, second)
   }
+}
+
+pub proof fn moving_a_cut_frees_no_held_second(
+  before: Dossier,
+  after: Dossier,
+  today: Date,
+  second: Int,
+) {
+  require after.holds_as_much_as(before)
+  claim if is_held(before, today, second) { is_held(after, today, second) }
+}
+
+pub proof fn moving_a_cut_frees_no_held_film(
+  before: Dossier,
+  after: Dossier,
+  today: Date,
+  id: Int,
+  action: Action,
+) {
+  require after.holds_as_much_as(before)
+  require before.matters.get(id) is some(film)
+    and film.kind is :film
+    and suits_film(:hold, before, today, id, film)
+  require after.matters.get(id) is some(film) and suits_film(action, after, today, id, film)
+
+  claim action is :hold
 }
 
 proof fn loses_no_reason(before: Dossier, reel: Reel, today: Date, second: Int) {

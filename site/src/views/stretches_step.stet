@@ -124,7 +124,7 @@ view Ending(index: Int, span: Span) {
 
   fn move_end(to: Int) {
     desk.seek(span.from)
-    desk.change(it => it.reel.move_cut(index, to))
+    desk.change(it => it.move_cut(index, to))
   }
 
   <div class="pair with-button">
