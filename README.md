@@ -47,7 +47,8 @@ Where the brief is silent, the page leans toward keeping:
 - A project, dispute or film covers the whole recording until it names some footage. A ticked
   stretch follows its cuts when they're moved, and an exact range stays where it is.
 - Cutting, joining and lengthening let nothing go. Moving a cut can, since it says that some seconds
-  belong to the other stretch, with its subject and its ticks.
+  belong to the other stretch, with its subject and its projects. But a dispute or a film that was
+  ticked on those seconds keeps them, as an exact range, so a hold is never lifted that way.
 - An event in the future starts no clock until its day. One from before the recording counts from
   the recording. A date with a year before 1900 counts as no date, whether it's typed or in a file.
 - The keep-until day is itself kept. A clock that starts on 29 February ends on the 28th, unless it
@@ -100,6 +101,8 @@ advice.
 - Stretches never overlap or leave a gap, however they're cut, joined or moved.
 - After cutting, joining or lengthening, every held second and film is still held, and nothing may
   go that had to stay before.
+- After a cut is moved, every dispute and film still covers all that it did, and every held second
+  and film is still held.
 - A project, dispute or film that's added covers the whole recording, whatever ticks there were.
   Removing one doesn't change what the others cover.
 - Answers that are read, from a file or from the browser, have no date before 1900 and no range past

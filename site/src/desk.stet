@@ -16,7 +16,9 @@ live store = storage.slot(
 )
 
 var history = History<Dossier>.new(max_steps: 200)
-var is_step_open = false
+
+// The answers from before the step of Undo that's still open, if there is one.
+var step_start: Dossier? = none
 
 pub live is_unreadable = @store.is_unreadable
 pub live can_undo = @history.can_undo()
@@ -56,9 +58,20 @@ pub fn change(make_change: fn(edit Dossier), is_ongoing: Bool = false) {
 
   if changed == @store.value { return }
 
-  if not (is_ongoing and @is_step_open) { @history.record(@store.value) }
-  @is_step_open = is_ongoing
+  if not is_ongoing or @step_start is none {
+    @history.record(@store.value)
+    @step_start = if is_ongoing { @store.value } else { none }
+  }
+
   save(changed)
+}
+
+// An ongoing change that replaces the others in its step, so that only where a drag ends counts.
+pub fn change_afresh(make_change: fn(edit Dossier)) {
+  change(it => {
+    if @step_start is some(start) { it = copy start }
+    make_change(edit it)
+  }, is_ongoing: true)
 }
 
 // Answers that `Dossier.read` would refuse would all be lost at the next reload.
@@ -75,7 +88,7 @@ pub fn change_matter(id: Int, make_change: fn(edit Matter), is_ongoing: Bool = f
   )
 }
 
-pub fn end_step() { @is_step_open = false }
+pub fn end_step() { @step_start = none }
 
 pub fn undo() { travel((steps, it) => steps.undo(edit it)) }
 

@@ -137,12 +137,46 @@ pub spec fn Dossier.holds_as_much_as(self, before: Dossier) -> Bool {
   }
 }
 
-// Moves the cut at the end of this stretch.
+// Moves the cut at the end of this stretch. Ticks move with it, so a dispute or a film is given an
+// exact range for any seconds that it would lose.
 pub fn Dossier.move_cut(edit self, index: Int, to: Int) {
   require 0 <= index < @reel.stretches.size - 1
   claim @holds_as_much_as(old self)
+  claim if old @reel.span(index).from < to < old @reel.span(index + 1).to {
+    @reel.span(index).to == to
+  }
 
+  was = @reel.span(index).to
   @reel.move_cut(index, to)
+  now = @reel.span(index).to
+  if now == was { return }
+
+  moved = Span { from: min(was, now), to: max(was, now) }
+  (shrunk, grown) = if now < was { (index, index + 1) } else { (index + 1, index) }
+  lost = @reel.stretches[shrunk].footage.matters
+  gained = @reel.stretches[grown].footage.matters
+  for id, edit matter in @matters {
+    if matter.kind is not :project and lost.has(id) and not gained.has(id) {
+      matter.clips.push(moved)
+    }
+  }
+
+  // A ticked second is still in its stretch, unless it's one of those that moved.
+  prove every other in 0..@reel.stretches.size {
+    every second: Int {
+      if (old @reel).span(other).has(second) {
+        @reel.span(other).has(second)
+          or other == shrunk and moved.has(second) and @reel.span(grown).has(second)
+      }
+    }
+  }
+
+  prove every id, before in old @matters {
+    is_lost = before.kind is not :project and lost.has(id) and not gained.has(id)
+    @matters.get(id) is some(after)
+      and after == Matter { ..before, clips: after.clips }
+      and if is_lost { after.clips == before.clips + [moved] } else { after.clips == before.clips }
+  }
 }
 
 pub fn Dossier.set_answered(edit self, kind: Kind, is_answered: Bool) {

@@ -207,9 +207,20 @@ fn Twins.move_cut(edit self, at: Int, wanted: Int) {
 
   (first, next, to) = (copy @model.frames[at], copy @model.frames[cut], @model.around(cut).1)
   moved = min(max(wanted, from + 1), to - 1)
+  before = copy @model
   @model.fill(from, moved, first)
   @model.fill(moved, to, next)
   @model.cuts = @model.cuts.filter(other => other != cut) + [moved]
+
+  for edit entry in @model.entries {
+    if entry.kind is :project { continue }
+    for second in from..to {
+      was_ticked = before.frames[second].ticks.has(entry.name)
+      if was_ticked and not @model.frames[second].ticks.has(entry.name) {
+        entry.clipped.push(second)
+      }
+    }
+  }
 }
 
 fn Twins.resize(edit self, length: Int) {

@@ -49,7 +49,7 @@ view CutHandle(index: Int) {
 
   fn move_to(second: Int) {
     desk.seek(@span.from)
-    desk.change(it => it.move_cut(index, second), is_ongoing: true)
+    desk.change_afresh(it => it.move_cut(index, second))
   }
 
   fn drag(client_x: F64) {

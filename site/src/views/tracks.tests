@@ -1,4 +1,5 @@
-import test_tabs { BrowserTab, css, open_blank_tab, open_tab }
+import test_tabs { BrowserTab, css, open_blank_tab, open_tab, role }
+import ../helpers { open_entry }
 
 with test_tabs
 
@@ -63,4 +64,16 @@ test "a drag that's interrupted puts the cut back" {
   expect minutes(tab, ".stretch") == "0-5 5-22 22-38 38-38 38-82 82-90"
   tab.cancel_touch()
   expect minutes(tab, ".stretch") == "0-5 5-22 22-38 38-66 66-82 82-90"
+}
+
+test "a drag leaves a ticked hold the seconds that it began with, and none that it passed over" {
+  tab = open_entry("Disputes", "Slide injury claim")
+  tab.click(role(:checkbox, "The fire chief's interview"))
+  tab.point_at(css(".strip"), across(tab, 82.0), 30.0)
+  tab.pointer_down()
+  for minute in [88.0, 70.0, 78.0] { tab.point_at(css(".strip"), across(tab, minute), 30.0) }
+  tab.pointer_up()
+  expect minutes(tab, "[data-kind=dispute] .bar") == "48-55 78-82 66-78"
+  tab.click("Undo")
+  expect minutes(tab, "[data-kind=dispute] .bar") == "48-55 66-82"
 }
