@@ -1,5 +1,5 @@
-import test_tabs { css, open_tab }
-import ./helpers { enter, go_to, open_entry, totals }
+import test_tabs { css, open_tab, role }
+import ./helpers { enter, go_to, open_entry, ranges, totals }
 
 with test_tabs
 
@@ -81,6 +81,27 @@ test "a length that would cut off another tab's new hold is refused, and nothing
   expect tab.has_text(css(".toasts"), "Another tab has changed these answers, so that wasn't done.")
   tab.reload()
   expect totals(tab)[1] == "1:30:00"
+}
+
+test "an answer doesn't land on the wrong stretch, when another tab has only just made a cut" {
+  other = open_tab("/", browser: "other")
+  go_to(other, "Stretches")
+  other.click(css(".entry b", text: "Bars and tone"))
+  other.click("Cut there")
+
+  tab = open_entry("Stretches", "Apron and arrivals")
+  tab.store(:local, "dossier", other.stored(:local, "dossier"), is_heard: false)
+  tab.click(role(:radio, "Filler"))
+  expect ranges(tab)[2] == "0:05:00–0:08:00 Keep 12 May 2036"
+}
+
+test "a yes to replacing one recording doesn't replace what another tab has saved since" {
+  (first, second) = (open_tab("/"), open_tab("/"))
+  first.type("Title", "Old tape")
+  first.click("New recording")
+  second.type("Title", "Next tape")
+  first.click("Replace them")
+  expect second.value("Title") == "Next tape"
 }
 
 test "answers still add up when the browser can't save them" {
