@@ -1,4 +1,5 @@
-import test_tabs { css, open_tab, role }
+import json
+import test_tabs { BrowserTab, css, open_tab, role }
 import ./helpers { enter, go_to, open_entry, ranges, totals }
 
 with test_tabs
@@ -93,6 +94,73 @@ test "an answer doesn't land on the wrong stretch, when another tab has only jus
   tab.store(:local, "dossier", other.stored(:local, "dossier"), is_heard: false)
   tab.click(role(:radio, "Filler"))
   expect ranges(tab)[2] == "0:05:00–0:08:00 Keep 12 May 2036"
+}
+
+type Use = click(Text) | paste(Text) | enter(Text, Text)
+
+// Each control that changes the answers, with the step and the entry that it's under.
+fn controls() -> List<(Text, Text, Use)> {
+  (drill, film) = ("Evacuation drill", "First Arrivals")
+  [
+    ("Recording", "", :paste("Title")),
+    ("Recording", "", :enter("Recorded on", "2001-01-01")),
+    ("Recording", "", :enter("Length (h:mm:ss)", "1:25:00")),
+    ("Recording", "", :enter("Size in GB, if known", "7")),
+    ("Recording", "", :enter("Years for Milestone", "1")),
+    ("Recording", "", :click("New recording")),
+    ("Stretches", drill, :click(role(:radio, "Filler"))),
+    ("Stretches", drill, :click("Current")),
+    ("Stretches", drill, :enter("Replaced on", "2001-01-01")),
+    ("Stretches", drill, :paste("Name")),
+    ("Stretches", drill, :click("Cut there")),
+    ("Stretches", drill, :enter("Ends at", "1:00:00")),
+    ("Stretches", drill, :click("Join to the next")),
+    ("Films", film, :paste("Name")),
+    ("Films", film, :click("In use")),
+    ("Films", film, :enter("Withdrawn on", "2001-01-01")),
+    ("Films", film, :click(role(:checkbox, drill))),
+    ("Films", film, :enter("Range 1 from", "0:32:00")),
+    ("Films", film, :enter("Range 1 to", "0:32:00")),
+    ("Films", film, :enter("End of range 1", "2000")),
+    ("Films", film, :click("Remove range 1")),
+    ("Films", film, :click("Add an exact range")),
+    ("Films", film, :click("Remove this film")),
+    ("Films", film, :click("Add a film")),
+    ("Projects", "", :click("I'm not sure")),
+  ]
+}
+
+fn shown(tab: BrowserTab, use: Use) -> List<Text> {
+  typed: Text = match use {
+    :paste(field) | :enter(field, _) => tab.value(field)
+    :click(_) => ""
+  }
+
+  [typed]
+    + tab.texts(css("#interview"))
+    + tab.texts(css("[aria-pressed=true], label:has(:checked)"))
+}
+
+test "no control changes answers that its tab hasn't shown, or looks as if it had" {
+  set_time_limit(120s)
+  (step, entry, use) = controls()[each(0..controls().size)]
+  tab = open_tab("/")
+  go_to(tab, step)
+  if not entry.is_empty() { tab.click(css(".entry b", text: entry)) }
+  before = shown(tab, use)
+
+  var theirs = sample_dossier()
+  theirs.policy.set_years(:incident, 11)
+  tab.store(:local, "dossier", json.encode(theirs), is_heard: false)
+  match use {
+    :click(target) => tab.click(target)
+    :paste(field) => tab.paste(field, "x")
+    :enter(field, text) => enter(tab, field, text)
+  }
+
+  expect Dossier.read(tab.stored(:local, "dossier") else "") == theirs
+  expect tab.has_text(css(".toasts"), "Another tab has changed these answers, so that wasn't done.")
+  expect shown(tab, use) == before and tab.value("Years for Incident") == "11"
 }
 
 test "a yes to replacing one recording doesn't replace what another tab has saved since" {
