@@ -27,7 +27,9 @@ It opens on a sample tape. Change any answer, or press **New recording**.
 - **The tables** give each range's advice, review date and governing reason, to download or print.
   The policy is under them, and its periods can be changed.
 
-The browser keeps one recording's answers. **Save answers** puts them in a file, with their policy.
+The browser keeps one recording's answers, which all its tabs share. A change is refused, with a
+notice, if another tab has saved answers that this one hasn't yet shown. **Save answers** puts them
+in a file, with their policy.
 
 ## The rules
 

@@ -44,19 +44,14 @@ var wanted_second = 49 * 60
 pub live playhead = @wanted_second.clamp(0, @length - 1)
 
 // Changes that are ongoing, as in typing or dragging, make one step of Undo until `end_step`.
-pub fn change(make_change: fn(edit Dossier), is_ongoing: Bool = false) {
-  // Another tab may have saved a moment ago.
-  @store.read_again()
+// Returns false if the change was refused.
+pub fn change(make_change: fn(edit Dossier), is_ongoing: Bool = false) -> ignorable Bool {
   var draft = copy @store.value
+  if not is_current(draft) { return false }
+
   make_change(edit draft)
-
-  // The fields' limits come from what was last drawn, which that tab's save may have overtaken.
-  changed = draft.vetted() else {
-    toasts.show("Another tab has changed these answers, so that wasn't done.", kind: :error)
-    return
-  }
-
-  if changed == @store.value { return }
+  changed = draft.vetted() else panic("the fields keep every range inside the recording")
+  if changed == @store.value { return true }
 
   if not is_ongoing or @step_start is none {
     @history.record(@store.value)
@@ -64,6 +59,17 @@ pub fn change(make_change: fn(edit Dossier), is_ongoing: Bool = false) {
   }
 
   save(changed)
+  true
+}
+
+// A change is meant for the answers that were shown. If another tab has saved others since, it
+// could land on the wrong stretch or recording, so this tells the archivist that it's refused.
+pub fn is_current(take shown: Dossier) -> Bool {
+  @store.read_again()
+  if @store.value == shown { return true }
+
+  toasts.show("Another tab has changed these answers, so that wasn't done.", kind: :error)
+  false
 }
 
 // An ongoing change that replaces the others in its step, so that only where a drag ends counts.

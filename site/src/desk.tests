@@ -96,32 +96,33 @@ test "an answer doesn't land on the wrong stretch, when another tab has only jus
   expect ranges(tab)[2] == "0:05:00–0:08:00 Keep 12 May 2036"
 }
 
-type Use = click(Text) | paste(Text) | enter(Text, Text)
+type Use = click(Text) | paste(Text) | nudge(Text) | enter(Text, Text)
 
 // Each control that changes the answers, with the step and the entry that it's under.
+// Each use is one event, since by a second keystroke the tab has caught up.
 fn controls() -> List<(Text, Text, Use)> {
   (drill, film) = ("Evacuation drill", "First Arrivals")
   [
     ("Recording", "", :paste("Title")),
-    ("Recording", "", :enter("Recorded on", "2001-01-01")),
+    ("Recording", "", :nudge("Recorded on")),
     ("Recording", "", :enter("Length (h:mm:ss)", "1:25:00")),
     ("Recording", "", :enter("Size in GB, if known", "7")),
     ("Recording", "", :enter("Years for Milestone", "1")),
     ("Recording", "", :click("New recording")),
     ("Stretches", drill, :click(role(:radio, "Filler"))),
     ("Stretches", drill, :click("Current")),
-    ("Stretches", drill, :enter("Replaced on", "2001-01-01")),
+    ("Stretches", drill, :nudge("Replaced on")),
     ("Stretches", drill, :paste("Name")),
     ("Stretches", drill, :click("Cut there")),
     ("Stretches", drill, :enter("Ends at", "1:00:00")),
     ("Stretches", drill, :click("Join to the next")),
     ("Films", film, :paste("Name")),
     ("Films", film, :click("In use")),
-    ("Films", film, :enter("Withdrawn on", "2001-01-01")),
+    ("Films", film, :nudge("Withdrawn on")),
     ("Films", film, :click(role(:checkbox, drill))),
     ("Films", film, :enter("Range 1 from", "0:32:00")),
     ("Films", film, :enter("Range 1 to", "0:32:00")),
-    ("Films", film, :enter("End of range 1", "2000")),
+    ("Films", film, :nudge("End of range 1")),
     ("Films", film, :click("Remove range 1")),
     ("Films", film, :click("Add an exact range")),
     ("Films", film, :click("Remove this film")),
@@ -132,7 +133,7 @@ fn controls() -> List<(Text, Text, Use)> {
 
 fn shown(tab: BrowserTab, use: Use) -> List<Text> {
   typed: Text = match use {
-    :paste(field) | :enter(field, _) => tab.value(field)
+    :paste(field) | :nudge(field) | :enter(field, _) => tab.value(field)
     :click(_) => ""
   }
 
@@ -155,9 +156,11 @@ test "no control changes answers that its tab hasn't shown, or looks as if it ha
   match use {
     :click(target) => tab.click(target)
     :paste(field) => tab.paste(field, "x")
+    :nudge(field) => tab.press_in(field, "up")
     :enter(field, text) => enter(tab, field, text)
   }
 
+  tab.focus("Playhead")  // A date field isn't redrawn while it's being typed in.
   expect Dossier.read(tab.stored(:local, "dossier") else "") == theirs
   expect tab.has_text(css(".toasts"), "Another tab has changed these answers, so that wasn't done.")
   expect shown(tab, use) == before and tab.value("Years for Incident") == "11"

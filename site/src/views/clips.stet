@@ -57,7 +57,7 @@ view ClipSlider(number: Int, clip: Span, on.change: Span) {
   var thumbs = @settled
 
   task follow_clip {
-    restart on clip
+    restart on clip, @thumbs
 
     @thumbs = @settled
   }

@@ -10,10 +10,13 @@ import ../rules/timecode
 pub view DateField(label: Str, date: Date?, hint: Str = "", on.commit: Date?) {
   var typed = date
 
+  // This also puts back a date whose change was refused.
   task follow_date {
-    restart on date
+    restart on date, @typed
 
-    if date != plausible(@typed) { @typed = date }
+    if date == plausible(@typed) { return }
+    await next_draw()  // An impossible day stays in the field unless its value is seen to change.
+    @typed = date
   }
 
   <label>
@@ -38,7 +41,7 @@ pub view EventField(question: EventQuestion, date: Date?, on.commit: Date?) {
   var is_yes = date is not none
 
   task follow_date {
-    restart on date
+    restart on date, @is_yes
 
     if date is not none { @is_yes = true }
   }

@@ -57,8 +57,7 @@ view ListAnswers(kind: Kind) {
   fn answer(click: PointerEvent, is_complete: Bool) {
     // The second half of a double click would answer the next question unread.
     if click.click_count > 1 { return }
-    desk.change(it => it.set_answered(kind, is_complete))
-    advance()
+    if desk.change(it => it.set_answered(kind, is_complete)) { advance() }
   }
 
   if not desk.dossier.answered.has(kind) {

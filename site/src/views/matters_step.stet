@@ -25,7 +25,7 @@ pub view MattersStep(kind: Kind) {
 
   fn add() {
     var added = 0
-    desk.change(it => added = it.add_matter(kind))
+    if not desk.change(it => added = it.add_matter(kind)) { return }
     @open_id = added
     Window.focus("matter-name")
   }

@@ -53,16 +53,17 @@ fn blank() -> Dossier { Dossier { reel: Reel(60 * 60), policy: desk.dossier.poli
 action switch_to(next: Dossier) {
   skip if running
 
-  if not @is_sample and desk.dossier != blank() {
+  shown = copy desk.dossier
+  if not @is_sample and shown != blank() {
     is_sure = await dialog.confirm(
-      "Put away “{desk.dossier.name()}”?",
+      "Put away “{shown.name()}”?",
       detail: "Its answers will be replaced. To keep them, save them to a file first.",
       accept: "Replace them",
     )
-    if not is_sure { return }
+    if not (is_sure and desk.is_current(shown)) { return }
   }
 
-  desk.change(it => it = next)
+  if not desk.change(it => it = next) { return }
   desk.seek(0)
   desk.look_ahead(none)
   interview.begin(:recording)

@@ -100,7 +100,7 @@ view CutForm(span: Span) {
       return
     }
 
-    desk.change(it => it.reel.cut(at))
+    if not desk.change(it => it.reel.cut(at)) { return }
     desk.seek(at)
     Window.focus("chosen-subject")
   }
