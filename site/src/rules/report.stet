@@ -98,6 +98,18 @@ fn row(id: Int, name: Str, spans: [Span], period: Period, today: Date) -> Row {
   }
 }
 
+// The first day on which any range or film has to be looked at again.
+pub fn next_review(dossier: Dossier, advice: Advice) -> Date? {
+  spec rows = range_rows(dossier, advice) + film_rows(dossier, advice)
+  claim every line in rows {
+    if line.review is some(day) { result is some(first) and first <= day }
+  }
+
+  claim result is none or any line in rows { line.review == result }
+
+  advice.next_review()
+}
+
 // Names the stretches that a span runs through.
 pub fn shown_in(dossier: Dossier, span: Span) -> Text {
   reel = dossier.reel

@@ -3,6 +3,7 @@ import locale
 import ../desk
 import ../rules/advice { Action, Verdict }
 import ../rules/questions { first_unfinished }
+import ../rules/report
 import ../rules/timecode
 import ../rules/wording
 
@@ -13,6 +14,7 @@ table flap_word(verdict: Verdict) -> Str {
 }
 
 live freed = timecode.write_length(desk.outlook.seconds(:delete))
+live next_review = report.next_review(desk.dossier, desk.outlook)
 
 live answer: Text = match desk.outlook.verdict() {
   :delete if desk.is_forecast => "Forecast: by then, all of it could go."
@@ -50,7 +52,7 @@ pub view Summary() {
       </div>
     }
     <div>
-      <dt>"Next review"</dt><dd>{desk.outlook.next_review().map(wording.day) else "None"}</dd>
+      <dt>"Next review"</dt><dd>{@next_review.map(wording.day) else "None"}</dd>
     </div>
   </dl>
 }
