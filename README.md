@@ -59,7 +59,7 @@ Where the brief is silent, the page leans toward keeping:
   of other films. One held second holds the whole film.
 - A running clock is reviewed the day after it ends. A hold is reviewed on the first day of each
   quarter, and an unstarted clock on 1 January. Either is reviewed on its event's day if that comes
-  sooner. The board's next review is that of the ranges, and leaves out the films'.
+  sooner. The board's next review is the first of any range or film.
 - A file is refused if it has a range past the end of the recording, or a field that's unknown or
   repeated. A tick in it that names no project, dispute or film counts for nothing.
 
@@ -95,6 +95,7 @@ advice.
   once. Each row's advice is right for every second in it, so one marked Delete has no held second.
 - Every film has exactly one row, with that film's advice.
 - Each row of either table has the keep-until date and the review date of its governing reason.
+- The next review is the earliest review date in either table.
 - The CSV has a line for each of those rows and no other, with the row's name, timecodes, advice and
   keep-until date.
 

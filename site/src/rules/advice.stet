@@ -84,17 +84,6 @@ pub fn Advice.periods_at(self, second: Int) -> List<Period> {
   periods
 }
 
-// The first day on which any range has to be looked at again.
-pub fn Advice.next_review(self) -> Date? {
-  claim every range in @ranges {
-    if range.period.review_day(@today) is some(day) { result is some(first) and first <= day }
-  }
-
-  claim result is none or any range in @ranges { range.period.review_day(@today) == result }
-
-  @ranges.filter_map(range => range.period.review_day(@today)).min()
-}
-
 // The first day on which a clock that's now running lets more footage go.
 pub fn Advice.next_expiry(self) -> Date? {
   running = @ranges.filter(range => range.period.until is :day(_))

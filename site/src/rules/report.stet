@@ -107,7 +107,7 @@ pub fn next_review(dossier: Dossier, advice: Advice) -> Date? {
 
   claim result is none or any line in rows { line.review == result }
 
-  advice.next_review()
+  (range_rows(dossier, advice) + film_rows(dossier, advice)).filter_map(line => line.review).min()
 }
 
 // Names the stretches that a span runs through.
