@@ -40,6 +40,15 @@ test "answers are replaced only after asking, and the policy carries over" {
   expect ranges(tab).size == 13
 }
 
+test "the archive's own periods aren't lost to the sample without asking" {
+  tab = open_tab("/")
+  tab.click("New recording")
+  enter(tab, "Years for Filler", "30")
+  tab.click("Load the sample")
+  expect tab.value("Years for Filler") == "30"
+  expect tab.has_text(role(:dialog), "Filler from 30 years to 1")
+}
+
 fn open_file(tab: BrowserTab, text: Str) {
   tab.add_file("answers.json", "application/json", text.bytes)
   tab.type(css("input[type=file]"), "answers.json")
