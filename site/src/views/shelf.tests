@@ -64,6 +64,34 @@ test "saved answers give the same advice in another browser" {
   expect ranges(other)[4] == "0:22:00–0:27:00 Keep 30 Sep 2027"
 }
 
+test "no period changes with the recording, unless the archivist is told and agrees" {
+  (start, periods, way) = (
+    each(sample_dossier(), Dossier { reel: Reel(3600) }, Dossier { reel: Reel(60) }),
+    each((7, 7), (30, 7), (7, 2), (30, 2), (30, 30)),
+    each("New recording", "Load the sample", "Open answers"),
+  )
+  (own, filed) = periods
+  var current = copy start, file = Dossier { reel: Reel(120) }
+  current.policy.set_years(:interview, own)
+  file.policy.set_years(:interview, filed)
+  tab = open_tab("/")
+  tab.store(:local, "dossier", json.encode(current))
+  if way == "Load the sample" and current == sample_dossier() { return }
+
+  if way == "Open answers" { open_file(tab, json.encode(file)) } else { tab.click(way) }
+  question = tab.texts(role(:dialog)).join("")
+  if not question.is_empty() { tab.click("Replace them") }
+
+  now = tab.value("Years for Interview")
+  expect now == match way {
+    "New recording" => "{own}"
+    "Load the sample" => "7"
+    else => "{filed}"
+  }
+
+  expect question.contains("Interview from {own} years to {now}") == (now != "{own}")
+}
+
 test "a file that's damaged changes nothing" {
   tab = open_tab("/")
   saved = json.encode(sample_dossier())
