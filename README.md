@@ -29,7 +29,8 @@ It opens on a sample tape. Change any answer, or press **New recording**.
 
 The browser keeps one recording's answers, which all its tabs share. A change is refused, with a
 notice, if another tab has saved answers that this one hasn't yet shown. **Save answers** puts them
-in a file, with their policy.
+in a file, with their policy. The policy carries over to each new recording, so if a file or the
+sample has other periods, the page lists them and asks first.
 
 ## The rules
 

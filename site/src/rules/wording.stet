@@ -1,7 +1,7 @@
 // Puts dates and reasons into words.
 import time { Date }
 import ./period { Period, Until }
-import ./policy { Rule }
+import ./policy { Policy, Rule }
 
 // The month is spelled out, so that nobody can take it for the day.
 pub fn day(date: Date) -> Text {
@@ -14,6 +14,20 @@ pub fn keep_until(until: Until) -> Text {
     :not_started => "No end date"
     :held => "On hold"
   }
+}
+
+// Lists the periods that differ, each as in "Filler from 3 years to 1".
+pub fn policy_changes(before: Policy, after: Policy) -> List<Text> {
+  claim result.is_empty() == every rule: Rule { before.years(rule) == after.years(rule) }
+
+  Rule.all.filter_map(rule => {
+    (was, now) = (try before.years(rule), try after.years(rule))
+    if was == now {
+      none
+    } else {
+      "{rule.title} from {was.with_noun("year", "years")} to {now}"
+    }
+  })
 }
 
 // Names what a period is about.

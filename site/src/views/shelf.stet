@@ -9,6 +9,7 @@ import ../desk
 import ../rules/dossier { Dossier }
 import ../rules/reel { Reel }
 import ../rules/sample { sample_dossier }
+import ../rules/wording
 import ./interview
 
 // A real dossier is a few kilobytes. This stops the recording itself from being read by mistake.
@@ -54,12 +55,15 @@ action switch_to(next: Dossier) {
   skip if running
 
   shown = copy desk.dossier
-  if not @is_sample and shown != blank() {
-    is_sure = await dialog.confirm(
-      "Put away “{shown.name()}”?",
-      detail: "Its answers will be replaced. To keep them, save them to a file first.",
-      accept: "Replace them",
-    )
+  changes = wording.policy_changes(shown.policy, next.policy)
+  if changes.size > 0 or (not @is_sample and shown != blank()) {
+    var detail = "Its answers will be replaced. To keep them, save them to a file first."
+    if changes.size > 0 {
+      detail += " The policy will change too, for later recordings as well: {changes.join(", ")}."
+    }
+
+    is_sure =
+      await dialog.confirm("Put away “{shown.name()}”?", detail: detail, accept: "Replace them")
     if not (is_sure and desk.is_current(shown)) { return }
   }
 

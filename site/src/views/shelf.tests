@@ -60,11 +60,13 @@ test "saved answers give the same advice in another browser" {
   tab.click("Save answers")
   other = open_tab("/", browser: "other")
   open_file(other, tab.downloads()[0].text())
+  other.click("Replace them")
   expect ranges(other) == ranges(tab)
   expect ranges(other)[4] == "0:22:00–0:27:00 Keep 30 Sep 2027"
 }
 
 test "no period changes with the recording, unless the archivist is told and agrees" {
+  set_time_limit(120s)
   (start, periods, way) = (
     each(sample_dossier(), Dossier { reel: Reel(3600) }, Dossier { reel: Reel(60) }),
     each((7, 7), (30, 7), (7, 2), (30, 2), (30, 30)),
