@@ -1,5 +1,9 @@
+import json
 import test_tabs { css, open_tab }
+import time { Date }
 import ../helpers { answer, films, open_entry, ranges, totals }
+import ../rules/dossier { Dossier, Kind, Matter }
+import ../rules/reel { Reel }
 
 with test_tabs
 
@@ -46,4 +50,21 @@ test "the whole board looks ahead together, and the table of films stays behind"
     == ["Oral history", "Welcome to Northfield", "Welcome to Northfield"]
   expect tab.count(css(".trimmed")) == 8
   expect films(tab)[1] == "Ninety Seconds to Safety Keep 30 Jun 2029"
+}
+
+test "looking ahead reaches the end of a clock whose event is only planned" {
+  var dossier = Dossier { reel: Reel(60), recorded: Date.of(2020, 1, 1), answered: Kind.all }
+  dossier.reel.describe(0, it => it.set_subject(:filler))
+  dossier.matters[1] = Matter { kind: :project, ended: Date.of(2027, 6, 1) }
+  tab = open_tab("/")
+  tab.store(:local, "dossier", json.encode(dossier))
+  if each("skip", "slide") == "skip" {
+    expect tab.is_enabled("Skip to the next expiry")
+    tab.click("Skip to the next expiry")
+    expect tab.texts(css("#subject"))[0].ends_with("as of 2 Jun 2033")
+  } else {
+    tab.type("Look ahead", tab.attribute("Look ahead", "max") else "")
+  }
+
+  expect answer(tab) == "DELETE: Forecast: by then, all of it could go."
 }
