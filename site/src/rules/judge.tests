@@ -172,3 +172,21 @@ test "the spreadsheet has the model's advice, dates and reasons" (steps: Steps, 
     expect_sheet_agrees(model, today, spreadsheet(dossier, advise(dossier, today)))
   }
 }
+
+fn seconds_that_may_go(model: Model, today: Date) -> Int {
+  List
+    .filled_by(model.frames.size, second => reasons_on(model, today, second))
+    .count(reasons => reasons.all(reason => reason.last_day is some(day) and day < today))
+}
+
+test "the next expiry is the first day on which more may go" (steps: Steps, picked: Day) {
+  set_time_limit(120s)
+  Twins { model, dossier } = twins_after(steps)
+  today = picked.date()
+  already = seconds_that_may_go(model, today)
+  expect advise(dossier, today).next_expiry()
+    == days_to_try(model, today)
+      .keys()
+      .filter(day => seconds_that_may_go(model, day) > already)
+      .min()
+}
