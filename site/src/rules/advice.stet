@@ -84,10 +84,16 @@ pub fn Advice.periods_at(self, second: Int) -> List<Period> {
   periods
 }
 
-// The first day on which a clock that's now running lets more footage go.
-pub fn Advice.next_expiry(self) -> Date? {
-  running = @ranges.filter(range => range.period.until is :day(_))
-  running.filter_map(range => range.period.review_day(@today)).min()
+// The advice once every event that's planned has happened, so that all their clocks have an end.
+pub fn advise_as_planned(dossier: Dossier, today: Date) -> Advice {
+  starts = duties_of(dossier, calendar_of(dossier, today)).filter_map(duty => duty.period.start)
+  advise(dossier, max(starts.max() else today, today))
+}
+
+// The first day after this one on which more footage may go, if planned events happen on time.
+pub fn next_expiry(dossier: Dossier, today: Date) -> Date? {
+  dated = advise_as_planned(dossier, today).ranges.filter(range => range.period.until is :day(_))
+  dated.filter_map(range => range.period.review_day(today)).min()
 }
 
 // The space that deleting would free, if every second takes up as much as any other.

@@ -2,7 +2,7 @@
 // policy, and its own sums on dates and timecodes.
 import csv
 import time { Date }
-import ./advice { advise }
+import ./advice { advise, next_expiry }
 import ./model { Day, Entry, Model, Steps, Twins, twins_after }
 import ./policy { Rule }
 import ./report { spreadsheet }
@@ -184,7 +184,7 @@ test "the next expiry is the first day on which more may go" (steps: Steps, pick
   Twins { model, dossier } = twins_after(steps)
   today = picked.date()
   already = seconds_that_may_go(model, today)
-  expect advise(dossier, today).next_expiry()
+  expect next_expiry(dossier, today)
     == days_to_try(model, today)
       .keys()
       .filter(day => seconds_that_may_go(model, day) > already)

@@ -1,12 +1,15 @@
 // Raises the line across the chart, to show what could go on a later day.
 import icons { Icon }
 import ../desk
+import ../rules/advice { advise_as_planned, next_expiry }
 import ../rules/chart
 import ../rules/wording
 
-// The slider reaches the chart's last December, by when every running clock has run out.
-live most_months = (chart.years_for(desk.advice, desk.dossier.recorded).last - desk.today.year) * 12
-  - desk.today.month
+// The slider reaches the chart's last December, by when every running or planned clock has run out.
+live years = chart.years_for(advise_as_planned(desk.dossier, desk.today), desk.dossier.recorded)
+live most_months = (@years.last - desk.today.year) * 12 - desk.today.month
+
+live expiry = next_expiry(desk.dossier, desk.outlook.today)
 
 live months = desk.today.year_month().months_until(desk.outlook.today.year_month())
 
@@ -41,8 +44,8 @@ pub view LookAhead() {
         class="ghost icon small"
         aria-label="Skip to the next expiry"
         data-tip="Skip to the next expiry"
-        disabled={desk.outlook.next_expiry() is none}
-        on.click={desk.look_ahead(desk.outlook.next_expiry())}
+        disabled={@expiry is none}
+        on.click={desk.look_ahead(@expiry)}
       >
         <Icon name={icons.skip_forward}/>
       </button>
