@@ -71,6 +71,20 @@ test "printing goes back to today" {
   expect answer(tab) == "TRIM: Only in part: 38 min may go."
 }
 
+test "a forecast isn't put on paper by the browser's own Print, and the recording is still named" {
+  tab = open_tab("/")
+  tab.set_printing(true)
+  expect tab.is_visible(css("#answer"))
+  today = tab.texts(css("#ranges"))
+  tab.set_printing(false)
+
+  tab.type("Look ahead", "120")
+  tab.set_printing(true)
+  expect not tab.is_visible(css("#answer")) and not tab.screen().contains("2037")
+  expect tab.texts(css("#ranges")) == today
+  expect tab.screen().contains("Tape 0417: Terminal 2 opening day")
+}
+
 test "every question fits on a phone" {
   set_time_limit(120s)
   tab = open_tab("/")
