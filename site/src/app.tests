@@ -85,6 +85,17 @@ test "a forecast isn't put on paper by the browser's own Print, and the recordin
   expect tab.screen().contains("Tape 0417: Terminal 2 opening day")
 }
 
+test "whatever the board is showing, nothing is printed that isn't printed today" {
+  tab = open_tab("/")
+  tab.set_printing(true)
+  today = tab.screen().lines().map(line => Text(line))
+  tab.set_printing(false)
+
+  tab.type("Look ahead", each("1", "28", "129"))
+  tab.set_printing(true)
+  expect tab.screen().lines().filter(line => not today.has(line)) == []
+}
+
 test "every question fits on a phone" {
   set_time_limit(120s)
   tab = open_tab("/")
