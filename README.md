@@ -23,7 +23,7 @@ It opens on a sample tape. Change any answer, or press **New recording**.
   today's line may go. Drag across the chart to see every clock on one second, and drag the handles
   on the film strip to move a cut.
 - **Look ahead** moves the board to a later day. It assumes that planned events happen on time. The
-  tables and the CSV always give today's advice.
+  tables and the CSV always give today's advice, and a forecast is never printed.
 - **The tables** give each range's advice, review date and governing reason, to download or print.
   The policy is under them, and its periods can be changed.
 

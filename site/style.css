@@ -90,12 +90,17 @@ input.timecode { font-family: var(--font-timecode) }
 
 .report { display: grid; grid-template-columns: minmax(0, 1fr); gap: 0.75rem }
 .report h2 { font-size: 1.25rem }
+.report hgroup { overflow-wrap: anywhere }
 .report > header { display: flex; flex-wrap: wrap; align-items: center; justify-content: space-between; gap: 0.5rem }
 
 @media print {
   .sidebar, .report > header :is(button, .row) { display: none }
   .workbench { display: block }
   .board { position: static; break-inside: avoid }
+
+  /* The browser's own Print doesn't go back to today, as the page's button does. */
+  .board.forecast { display: none }
+
   .report { display: block; print-color-adjust: exact }
   main { gap: 1.25rem; padding: 0.5rem 0.75rem 0 }
 }

@@ -17,7 +17,7 @@ pub view RangeTable() {
       <hgroup>
         <h2 id="ranges-title">"The recording, range by range"</h2>
         <p>
-          "As of today, {wording.day(desk.today)}. Every second is in exactly one row. A range stops just before its second timecode."
+          "{desk.dossier.name()}, as of today, {wording.day(desk.today)}. Every second is in exactly one row. A range stops just before its second timecode."
         </p>
       </hgroup>
       <div class="row">
