@@ -97,8 +97,8 @@ advice.
 - Every film has exactly one row, with that film's advice.
 - Each row of either table has the keep-until date and the review date of its governing reason.
 - The next review is the earliest review date in either table.
-- The CSV has a line for each of those rows and no other, with the row's name, timecodes, advice and
-  keep-until date.
+- The CSV has a line for each of those rows and no other, with the row's name, timecodes, advice,
+  dates and reason.
 
 **Changing the answers**
 
@@ -110,7 +110,8 @@ advice.
 - A project, dispute or film that's added covers the whole recording, whatever ticks there were.
   Removing one doesn't change what the others cover.
 - Answers that are read, from a file or from the browser, have no date before 1900 and no range past
-  the end. Answers that have neither read back from the browser as they were saved.
+  the end. Answers that have neither read back from the browser as they were saved. Clearing an
+  early date loses no dispute, tick, cut or period.
 - Nothing on the page can save answers that have either. That's checked on every change: an early
   date is cleared, and a change that leaves a range past the end is refused. What's proved is that
   nothing goes around the check.
@@ -120,8 +121,9 @@ advice.
 - The policy's usual numbers of years.
 - That cutting, joining, moving and ticking make the change that was asked for, and how timecodes
   and dates are read.
-- How a date, a timecode or a reason is worded, the timecodes in a film's row, and the CSV's other
-  columns. The claims also take on trust a few one-line helpers, such as where a stretch begins.
+- How a date, a timecode or a reason is worded, the timecodes in a film's row, and the CSV's first
+  two columns. The claims also take on trust a few one-line helpers, such as where a stretch begins.
+- The day of the next expiry, and that the page asks before a file or the sample changes a period.
 - That the page passes today's answers to these rules, and draws and downloads the rows unchanged.
 - The rest of what the page shows and does: the board, the chart, Undo, files, and two tabs at once.
   Page tests compare these with answers that were worked out by hand.

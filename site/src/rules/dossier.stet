@@ -2,8 +2,9 @@
 import json { Json }
 import time { Date }
 import ./dates { plausible }
+import ./footage { Footage }
 import ./policy { Policy, Rule }
-import ./reel { Reel }
+import ./reel { Reel, Stretch }
 import ./span { Second, Span }
 
 pub table Kind | rule: Rule | plural: Str {
@@ -69,6 +70,18 @@ pub fn Dossier.vetted(self) -> Dossier? {
     every id, matter in @matters {
       vetted.matters.get(id) == Matter { ..matter, ended: plausible(matter.ended) }
     }
+  }
+
+  // Nor is a period, a cut or a tick, and no list becomes complete.
+  claim if result is some(vetted) {
+    vetted.policy == @policy
+      and vetted.answered == @answered
+      and vetted.recorded == plausible(@recorded)
+      and vetted.reel.stretches.size == @reel.stretches.size
+      and every index, before in @reel.stretches {
+        footage = Footage { ..before.footage, event: plausible(before.footage.event) }
+        vetted.reel.stretches[index] == Stretch { ..before, footage }
+      }
   }
 
   if @least_length() > @reel.length() { return none }

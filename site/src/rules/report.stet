@@ -165,6 +165,10 @@ fn sheet_lines(dossier: Dossier, advice: Advice) -> List<List<Text>> {
       and line[4] == shown.place
       and line[5] == shown.action.label
       and line[6] == shown.until
+      and (if shown.review is some(day) { line[7] == wording.day(day) } else { line[7].is_empty() })
+      and line[8] == shown.cause
+      and line[9] == shown.rule
+      and line[10] == shown.reason
   }
 
   ranges = range_rows(dossier, advice).map(it => it.cells(dossier, advice.today, "Range"))
