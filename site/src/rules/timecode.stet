@@ -12,6 +12,7 @@ pub fn write_span(span: Span) -> Text { "{write(span.from)}–{write(span.to)}" 
 pub proof fn spans_are_written_apart(one: Span, other: Span) {
   claim if write_span(one) == write_span(other) { one == other }
 
+  // Both texts split in the same way.
   splits_at_dash(one)
   splits_at_dash(other)
 
