@@ -13,6 +13,22 @@ advice. The page never opens or deletes any footage.
     stet test           # runs the tests, some of them in Chromium
     stet release        # writes the site to site/dist
 
+## Open questions
+
+The brief doesn't settle these, so each gives what the page does now.
+
+- **Should a held film hold all of its source footage?** One disputed second holds the whole film,
+  but the film's other seconds on the recording go by their own clocks, and may be marked Delete.
+- **Should a project keep the seconds that leave its stretch when a cut is moved?** Disputes and
+  films do. A project's tick follows the cut, so those seconds may go while it's still open.
+- **Should an old file be judged by its own policy, or by the archive's latest?** It's judged by its
+  own, which then carries over to new recordings. The page asks first.
+- **Should a file be refused for a tick that names no matter?** The tick is ignored. The page never
+  writes one, but in a file that was edited by hand it could be a dispute's, with a mistyped id.
+- **Should the page offer answers that it can't read as a download?** After a rollback past a new
+  field, it says so and shows the sample. The next change moves the old text to the browser's
+  `dossier.unread` key, which only the developer tools can reach.
+
 ## Using it
 
 It opens on a sample tape. Change any answer, or press **New recording**.
