@@ -13,22 +13,6 @@ advice. The page never opens or deletes any footage.
     stet test           # runs the tests, some of them in Chromium
     stet release        # writes the site to site/dist
 
-## Open questions
-
-The brief doesn't settle these, so each gives what the page does now.
-
-- **Should a held film hold all of its source footage?** One disputed second holds the whole film,
-  but the film's other seconds on the recording go by their own clocks, and may be marked Delete.
-- **Should a project keep the seconds that leave its stretch when a cut is moved?** Disputes and
-  films do. A project's tick follows the cut, so those seconds may go while it's still open.
-- **Should an old file be judged by its own policy, or by the archive's latest?** It's judged by its
-  own, which then carries over to new recordings. The page asks first.
-- **Should a file be refused for a tick that names no matter?** The tick is ignored. The page never
-  writes one, but in a file that was edited by hand it could be a dispute's, with a mistyped id.
-- **Should the page offer answers that it can't read as a download?** After a rollback past a new
-  field, it says so and shows the sample. The next change moves the old text to the browser's
-  `dossier.unread` key, which only the developer tools can reach.
-
 ## Using it
 
 It opens on a sample tape. Change any answer, or press **New recording**.
@@ -45,8 +29,8 @@ It opens on a sample tape. Change any answer, or press **New recording**.
 
 The browser keeps one recording's answers, which all its tabs share. A change is refused, with a
 notice, if another tab has saved answers that this one hasn't yet shown. **Save answers** puts them
-in a file, with their policy. The policy carries over to each new recording, so if a file or the
-sample has other periods, the page lists them and asks first.
+in a file, with their periods. A browser that's killed may lose its last saves, up to a minute of
+them, so check the latest answers after a crash.
 
 ## The rules
 
@@ -57,7 +41,24 @@ From the brief:
 3. Nothing under a hold is marked for deletion.
 4. Kept and deletable ranges account for every second exactly once. Held ranges count as kept.
 
-Where the brief is silent, the page leans toward keeping:
+From the owner, since deleting can't be undone:
+
+5. **A held film keeps its source.** No second that it uses is marked for deletion. One that no
+   pending dispute covers says Keep, No end date, is reviewed when the film's hold is, and has a
+   reason that names the film and the dispute. If another reason has no end date, either may govern.
+   This isn't itself a hold, and doesn't pass to another film that uses those seconds. It ends on
+   the day that the film's hold ends, also when looking ahead.
+6. **Moving a cut takes no second from any project, dispute or film,** whether or not it has ended.
+   The seconds that leave a ticked stretch become an exact range, which the archivist can remove.
+7. **The periods are the archive's.** None changes unless the archivist edits it, restores it or
+   chooses a file's, or undoes or redoes one of those. If a file's periods differ, the page lists the
+   differences and offers Keep my periods, Use the file's periods and Cancel. The first two both
+   open the file, as one step of Undo. The sample is still the sample, whatever the periods are.
+8. **A file is refused if a tick in it names no project, dispute or film,** as any damaged file is.
+9. **Answers in the browser that can't be read are offered as a download,** exactly as it had them.
+   The offer stays through changes and reloads, until the archivist discards them and confirms it.
+
+Where both are silent, the page leans toward keeping:
 
 - Nothing may go until the recording has a date, and the lists of projects, disputes and films have
   each been called complete. A stretch is kept until someone says what it shows.
@@ -66,8 +67,7 @@ Where the brief is silent, the page leans toward keeping:
 - A project, dispute or film covers the whole recording until it names some footage. A ticked
   stretch follows its cuts when they're moved, and an exact range stays where it is.
 - Cutting, joining and lengthening let nothing go. Moving a cut can, since it says that some seconds
-  belong to the other stretch, with its subject and its projects. But a dispute or a film that was
-  ticked on those seconds keeps them, as an exact range, so a hold is never lifted that way.
+  have the other stretch's subject.
 - An event in the future starts no clock until its day. One from before the recording counts from
   the recording. A date with a year before 1900 counts as no date, whether it's typed or in a file.
 - The keep-until day is itself kept. A clock that starts on 29 February ends on the 28th, unless it
@@ -78,7 +78,7 @@ Where the brief is silent, the page leans toward keeping:
   quarter, and an unstarted clock on 1 January. Either is reviewed on its event's day if that comes
   sooner. The board's next review is the first of any range or film.
 - A file is refused if it has a range past the end of the recording, or a field that's unknown or
-  repeated. A tick in it that names no project, dispute or film counts for nothing.
+  repeated.
 
 ## What's proved
 
