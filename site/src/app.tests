@@ -1,6 +1,9 @@
 import csv
 import test_tabs { BrowserTab, css, open_tab }
-import ./helpers { answer, films, go_to, ranges }
+import time { Date }
+import ./helpers { answer, films, go_to, old_filler, open_with, ranges }
+import ./rules/dossier { Dossier, Matter }
+import ./rules/span { Span }
 
 with test_tabs
 
@@ -15,14 +18,14 @@ test "the sample's ranges are listed with their advice, dates and reasons" {
     "0:27:00–0:33:00 Keep No end date",
     "0:33:00–0:38:00 Delete 30 Sep 2024",
     "0:38:00–0:42:00 Delete 15 Nov 2025",
-    "0:42:00–0:48:00 Keep 30 Jun 2029",
+    "0:42:00–0:48:00 Keep No end date",
     "0:48:00–0:55:00 Hold On hold",
     "0:55:00–1:06:00 Delete 15 Nov 2025",
     "1:06:00–1:22:00 Keep 27 Feb 2032",
     "1:22:00–1:30:00 Delete 12 May 2017",
   ]
   expect tab.texts(css("#ranges .review"))[7..12]
-    == ["May go now", "1 Jul 2029", "1 Apr 2027", "May go now", "28 Feb 2032"]
+    == ["May go now", "1 Apr 2027", "1 Apr 2027", "May go now", "28 Feb 2032"]
   expect tab.texts(css("#ranges .name"))[11] == "The fire chief's interview"
   expect tab.texts(css("#ranges .reason"))[11]
     == "Oral history Project: 6 years after the project closed on 27 Feb 2026."
@@ -54,11 +57,20 @@ test "the spreadsheet has today's advice, even during a forecast" {
     "Evacuation drill",
     "0:42:00–0:48:00",
     "Keep",
-    "30 Jun 2029",
-    "1 Jul 2029",
+    "No end date",
+    "1 Apr 2027",
     "Ninety Seconds to Safety",
     "Finished film",
-    "4 years after the film was withdrawn on 30 Jun 2025.",
+    "“Ninety Seconds to Safety” is on hold for “Slide injury claim”, so all the footage that it uses is kept.",
+  ]
+  expect rows[12][4..] == [
+    "1:06:00–1:22:00",
+    "Keep",
+    "27 Feb 2032",
+    "28 Feb 2032",
+    "Oral history",
+    "Project",
+    "6 years after the project closed on 27 Feb 2026.",
   ]
   expect rows[15][2..8]
     == ["Film", "Ninety Seconds to Safety", "0:42:00–0:51:00", "Hold", "On hold", "1 Apr 2027"]
@@ -126,4 +138,86 @@ test "random use never breaks the page, or loses a second" {
   tab.run_random_steps(60)
   tab.reload()
   expect_whole_recording(tab)
+}
+
+// A dispute over four seconds of film A, which shares a minute with film B.
+fn two_films(settled: Date?) -> Dossier {
+  var dossier = old_filler(600)
+  dossier.matters[1] = Matter {
+    kind: :dispute,
+    name: "Noise",
+    ended: settled,
+    clips: [Span { from: 120, to: 124 }],
+  }
+
+  for (id, name, from, to) in [(2, "Film A", 60, 300), (3, "Film B", 240, 420)] {
+    dossier.matters[id] = Matter {
+      kind: :film,
+      name,
+      ended: Date.of(2018, 1, 1),
+      clips: [Span { from, to }],
+    }
+  }
+
+  dossier
+}
+
+test "a held film keeps its source, which holds nothing more and doesn't keep another film" {
+  (settled, review) = each((none, "1 Apr 2027"), (Date.of(2027, 3, 15), "15 Mar 2027"))
+  tab = open_with(two_films(settled))
+  expect answer(tab) == "TRIM: Only in part: 6 min may go."
+  expect ranges(tab) == [
+    "0:00:00–0:01:00 Delete 1 Jan 2011",
+    "0:01:00–0:02:00 Keep No end date",
+    "0:02:00–0:02:04 Hold On hold",
+    "0:02:04–0:05:00 Keep No end date",
+    "0:05:00–0:07:00 Delete 1 Jan 2022",
+    "0:07:00–0:10:00 Delete 1 Jan 2011",
+  ]
+  expect tab.texts(css("#ranges .review"))[1..4] == [review, review, review]
+  expect films(tab) == ["Film A Hold On hold", "Film B Delete 1 Jan 2022"]
+  expect tab.texts(css("[data-kind=film] .bar")) == ["Film A", "Film B"]
+}
+
+test "the board, the table and the spreadsheet name the held film and its dispute" {
+  reason = "“Film A” is on hold for “Noise”, so all the footage that it uses is kept."
+  tab = open_with(two_films(none))
+  tab.click("Download CSV")
+  lines = csv.rows(tab.downloads()[0].text(), ',')
+  for (row, place) in [(1, "0:01:00–0:02:00"), (3, "0:02:04–0:05:00")] {
+    tab.click(place)
+    expect tab.texts(css("#inspector .governs")) == ["No end date Film A {reason}"]
+    expect tab.texts(css("#ranges .reason"))[row] == "Film A Finished film: {reason}"
+    expect lines[1 + row][4..]
+      == [place, "Keep", "No end date", "1 Apr 2027", "Film A", "Finished film", reason]
+  }
+}
+
+test "a settled dispute keeps the film, but only its own seconds of the source" {
+  tab = open_with(two_films(Date.of(2027, 2, 1)))
+  expect answer(tab) == "TRIM: Only in part: 9 min 56 s may go."
+  expect ranges(tab).filter(row => not row.contains("Delete"))
+    == ["0:02:00–0:02:04 Keep 1 Feb 2029"]
+  expect films(tab) == ["Film A Keep 1 Feb 2029", "Film B Delete 1 Jan 2022"]
+}
+
+test "looking ahead lets a held film's source go on the day that its hold ends" {
+  tab = open_with(two_films(Date.of(2027, 3, 15)))
+  tab.click("Skip to the next expiry")
+  expect tab.texts(css("#subject"))[0].ends_with("as of 15 Mar 2027")
+  expect answer(tab) == "TRIM: Forecast: by then, 9 min 56 s could go."
+}
+
+test "a film with two holds keeps its source until the later one ends" {
+  var dossier = two_films(Date.of(2027, 3, 15))
+  dossier.matters[4] = Matter {
+    kind: :dispute,
+    ended: Date.of(2028, 6, 1),
+    clips: [Span { from: 60, to: 61 }],
+  }
+
+  tab = open_with(dossier)
+  tab.click("Skip to the next expiry")
+  expect tab.texts(css("#subject"))[0].ends_with("as of 1 Jun 2028")
+  expect answer(tab) == "TRIM: Forecast: by then, 9 min 55 s could go."
 }

@@ -1,6 +1,10 @@
 // What the page tests share. The browser's clock starts on 1 March 2027 in each of them, and the
 // figures that they expect were worked out by hand.
+import json
 import test_tabs { BrowserTab, css, open_tab }
+import time { Date }
+import ./rules/dossier { Dossier, Kind }
+import ./rules/reel { Reel }
 
 // Returns each range's timecodes, advice and keep-until date.
 pub fn ranges(tab: BrowserTab) -> List<Text> {
@@ -35,5 +39,19 @@ pub fn open_entry(step: Str, name: Str) -> BrowserTab {
   tab = open_tab("/")
   go_to(tab, step)
   tab.click(css(".entry b", text: name))
+  tab
+}
+
+// Filler that was recorded on 1 January 2010, with all three lists complete, so all of it may go.
+pub fn old_filler(seconds: Int) -> Dossier {
+  var dossier = Dossier { reel: Reel(seconds), recorded: Date.of(2010, 1, 1), answered: Kind.all }
+  dossier.reel.describe(0, it => it.set_subject(:filler))
+  dossier
+}
+
+// Opens the page in a browser that has these answers.
+pub fn open_with(dossier: Dossier) -> BrowserTab {
+  tab = open_tab("/")
+  tab.store(:local, "dossier", json.encode(dossier))
   tab
 }

@@ -93,7 +93,15 @@ pub fn advise_as_planned(dossier: Dossier, today: Date) -> Advice {
 // The first day after this one on which more footage may go, if planned events happen on time.
 pub fn next_expiry(dossier: Dossier, today: Date) -> Date? {
   dated = advise_as_planned(dossier, today).ranges.filter(range => range.period.until is :day(_))
-  dated.filter_map(range => range.period.review_day(today)).min()
+  expiries = dated.filter_map(range => range.period.review_day(today))
+
+  // A held film keeps its source past those days, and lets it go when its last hold ends.
+  now = advise(dossier, today)
+  holds = now.duties.filter(duty => duty.period.until is :held)
+  days = (expiries + holds.filter_map(duty => duty.period.event)).sorted()
+  days.get(
+    days.partition_point(day => advise(dossier, day).seconds(:delete) == now.seconds(:delete))
+  )
 }
 
 // The space that deleting would free, if every second takes up as much as any other.

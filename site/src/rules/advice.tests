@@ -34,9 +34,9 @@ test "nothing may go while the recording is new" {
   expect advise(sample_dossier(), day("2017-05-13")).verdict() == :trim
 }
 
-test "a hold and a film in use outlast any wait" {
+test "a hold, a held film's source and a film in use outlast any wait" {
   advice = advise(sample_dossier(), day("9999-12-31"))
-  expect Action.all.map(action => advice.seconds(action) / 60) == [11, 7, 72]
+  expect Action.all.map(action => advice.seconds(action) / 60) == [17, 7, 66]
 }
 
 test "it may all go once the last clock has run out" {

@@ -4,6 +4,7 @@ import ./dossier { Dossier, Kind, Matter, concerns }
 import ./footage { Footage }
 import ./period { Calendar, Period }
 import ./schedule { Duty, is_covered }
+import ./span { Span, share_a_second }
 
 pub fn calendar_of(dossier: Dossier, today: Date) -> Calendar {
   Calendar { policy: dossier.policy, recorded: dossier.recorded, today }
@@ -23,6 +24,10 @@ pub fn matter_period(calendar: Calendar, matter: Matter) -> Period {
   calendar.period(matter.kind.rule, matter.title(), matter.ended)
 }
 
+pub fn source_period(calendar: Calendar, film: Matter, dispute: Matter) -> Period {
+  matter_period(calendar, dispute).for_source_of(film.title())
+}
+
 // Any second could turn out to be in a project, a dispute or a film that hasn't been listed yet.
 pub fn question_period(calendar: Calendar, kind: Kind) -> Period {
   calendar.period(:unanswered, kind.plural, none)
@@ -32,6 +37,7 @@ pub fn question_period(calendar: Calendar, kind: Kind) -> Period {
 pub spec fn applies(dossier: Dossier, calendar: Calendar, period: Period, second: Int) -> Bool {
   comes_from_stretch(dossier, calendar, period, second)
     or comes_from_matter(dossier, calendar, period, second)
+    or comes_from_held_film(dossier, calendar, period, second)
     or comes_from_question(dossier, calendar, period, second)
 }
 
@@ -39,8 +45,8 @@ pub spec fn lists(duties: [Duty], period: Period, second: Int) -> Bool {
   any duty in duties { duty.period == period and duty.span.has(second) }
 }
 
-// Lists every reason that the dossier gives, and no other. Open questions come last, so that a more
-// definite reason wins a tie.
+// Lists every reason that the dossier gives, and no other. The first listed wins a tie, so a held
+// film comes before the matters, which are reviewed less often, and open questions come last.
 pub fn duties_of(dossier: Dossier, calendar: Calendar) -> List<Duty> {
   claim every second in 0..dossier.reel.length() { is_covered(second, result) }
   claim every period: Period {
@@ -50,6 +56,7 @@ pub fn duties_of(dossier: Dossier, calendar: Calendar) -> List<Duty> {
   }
 
   stretch_duties(dossier, calendar)
+    + source_duties(dossier, calendar)
     + matter_duties(dossier, calendar)
     + question_duties(dossier, calendar)
 }
@@ -113,6 +120,109 @@ fn matter_duties(dossier: Dossier, calendar: Calendar) -> List<Duty> {
 
     duties += dossier.spans_of(id, matter)
       .map(span => Duty { span, period: matter_period(calendar, matter) })
+  }
+
+  duties
+}
+
+// The matter with this id is a pending dispute, which shares a second with the film.
+pub spec fn holds(
+  dossier: Dossier,
+  calendar: Calendar,
+  id: Int,
+  film_id: Int,
+  film: Matter,
+) -> Bool {
+  dossier.matters.get(id) is some(dispute)
+    and matter_period(calendar, dispute).until is :held
+    and any second: Int {
+      concerns(dossier, id, dispute, second) and concerns(dossier, film_id, film, second)
+    }
+}
+
+// Of several disputes that hold a film, the first is the one that its own row gives.
+pub spec fn first_hold(dossier: Dossier, calendar: Calendar, id: Int, film: Matter) -> Int? {
+  opaque
+
+  claim if result is some(found) { holds(dossier, calendar, found, id, film) }
+  claim every other: Int {
+    if holds(dossier, calendar, other, id, film) { result is not none }
+  }
+
+  dossier.matters.keys().first_where(other => holds(dossier, calendar, other, id, film))
+}
+
+fn hold_on(dossier: Dossier, calendar: Calendar, id: Int, film: Matter) -> Int? {
+  claim result == first_hold(dossier, calendar, id, film)
+
+  used = dossier.spans_of(id, film)
+  dossier.matters.keys().first_where(other => is_hold_on(dossier, calendar, other, used))
+}
+
+fn is_hold_on(dossier: Dossier, calendar: Calendar, id: Int, spans: [Span]) -> Bool {
+  claim result
+    == (dossier.matters.get(id) is some(dispute)
+      and matter_period(calendar, dispute).until is :held
+      and any second: Int {
+        concerns(dossier, id, dispute, second) and spans.any(span => span.has(second))
+      })
+
+  dossier.matters.get(id) is some(dispute)
+    and dispute.kind is :dispute
+    and matter_period(calendar, dispute).until is :held
+    and share_a_second(dossier.spans_of(id, dispute), spans)
+}
+
+// The matter is a film on hold, and this is the period that keeps all the footage in it.
+spec fn keeps_source(
+  dossier: Dossier,
+  calendar: Calendar,
+  period: Period,
+  id: Int,
+  film: Matter,
+) -> Bool {
+  film.kind is :film
+    and first_hold(dossier, calendar, id, film) is some(hold)
+    and dossier.matters.get(hold) is some(dispute)
+    and period == source_period(calendar, film, dispute)
+}
+
+spec fn comes_from_held_film(
+  dossier: Dossier,
+  calendar: Calendar,
+  period: Period,
+  second: Int,
+) -> Bool {
+  any id, film in dossier.matters {
+    concerns(dossier, id, film, second) and keeps_source(dossier, calendar, period, id, film)
+  }
+}
+
+fn source_duties(dossier: Dossier, calendar: Calendar) -> List<Duty> {
+  claim every period: Period {
+    every second: Int {
+      lists(result, period, second) == comes_from_held_film(dossier, calendar, period, second)
+    }
+  }
+
+  var duties = List<Duty>()
+  for id, film in dossier.matters {
+    invariant every period: Period {
+      every second: Int {
+        lists(duties, period, second) == any done, other in dossier.matters {
+          not _rest.has(done)
+            and concerns(dossier, done, other, second)
+            and keeps_source(dossier, calendar, period, done, other)
+        }
+      }
+    }
+
+    if film.kind is :film
+        and hold_on(dossier, calendar, id, film) is some(hold)
+        and dossier.matters.get(hold) is some(dispute) {
+      duties += dossier.spans_of(id, film)
+        .map(span => Duty { span, period: source_period(calendar, film, dispute) })
+    }
   }
 
   duties

@@ -8,7 +8,15 @@ import ./policy { Rule }
 import ./report { spreadsheet }
 
 // A row of either table, as it's written.
-pub data Line { name: Text, place: Text, advice: Text, until: Text, review: Text, cause: Text }
+pub data Line {
+  name: Text,
+  place: Text,
+  advice: Text,
+  until: Text,
+  review: Text,
+  cause: Text,
+  reason: Text,
+}
 
 // A reason to keep something. One that lasts longer has a higher `rank`.
 data Reason { rule: Rule, cause: Text, rank: Int, last_day: Date? = none, review: Date? }
@@ -58,6 +66,22 @@ fn entry_clock(model: Model, today: Date, entry: Entry) -> Reason {
   clock(model, today, rule, entry.name, entry.ended)
 }
 
+// A held film keeps each of its seconds with no end date, to be reviewed when its hold is.
+fn source_reasons(model: Model, today: Date, film: Entry) -> List<Reason> {
+  if film.kind is not :film { return [] }
+  holds = model.entries.filter(entry => {
+    entry_clock(model, today, entry).rank == on_hold
+      and seconds_of(model, entry).any(second => model.covers(film, second))
+  })
+
+  holds.map(dispute => Reason {
+    rule: :film,
+    cause: film.name,
+    rank: open_ended,
+    review: entry_clock(model, today, dispute).review,
+  })
+}
+
 fn reasons_on(model: Model, today: Date, second: Int) -> List<Reason> {
   frame = model.frames[second]
   rule = Rule.from_name(frame.subject.name) else panic("each subject has a rule of its name")
@@ -71,6 +95,7 @@ fn reasons_on(model: Model, today: Date, second: Int) -> List<Reason> {
   questions = model.unanswered.map(kind => "Are there any other {kind.name}s?")
   [clock(model, today, rule, rule.title, event)]
     + entries.map(entry => entry_clock(model, today, entry))
+    + entries.flat_map(entry => source_reasons(model, today, entry))
     + questions.map(question => clock(model, today, :unanswered, question, none))
 }
 
@@ -133,6 +158,14 @@ pub fn expect_agreement(model: Model, today: Date, ranges: [Line], films: [Line]
     expect Set.of(seconds_in(films[index].place)) == Set.of(seconds_of(model, film))
     expect_governed(films[index], film_reasons(model, today, film), today, no_review)
   }
+
+  // A range that's kept for a held film gives the same dispute and review as that film's own row.
+  for line in ranges {
+    film =
+      films.first_where(film => film.name == line.cause and film.advice == "Hold") else continue
+    expect line.review == film.review
+    expect line.reason.contains("“{film.name}”") and line.reason.contains("“{film.cause}”")
+  }
 }
 
 pub fn expect_sheet_agrees(model: Model, today: Date, sheet: Str) {
@@ -144,10 +177,10 @@ pub fn expect_sheet_agrees(model: Model, today: Date, sheet: Str) {
 
   var ranges = List<Line>(), films = List<Line>()
   for cells in table[1..] {
-    [_, as_of, item, name, place, advice, until, review, cause, _, _] =
+    [_, as_of, item, name, place, advice, until, review, cause, _, reason] =
       cells else panic("a line has a cell for each heading")
     expect as_of == written(today) and item is "Range" | "Film"
-    line = Line { name, place, advice, until, review, cause }
+    line = Line { name, place, advice, until, review, cause, reason }
     if item == "Range" { ranges.push(line) } else { films.push(line) }
   }
 

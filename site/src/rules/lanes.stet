@@ -7,7 +7,8 @@ import ./schedule { Duty }
 pub fn lanes_for(advice: Advice, kind: Kind) -> List<List<Duty>> {
   var lanes: List<List<Duty>> = [[]]
   for duty in advice.duties {
-    if duty.period.rule != kind.rule { continue }
+    // A held film has a second duty on the same footage, and needs only one bar.
+    if duty.period.rule != kind.rule or duty.period.held_by is not none { continue }
     match lanes.find_where(lane => lane.all(other => not other.span.overlaps(duty.span))) {
       some(index) => lanes[index].push(duty)
       none => lanes.push([duty])

@@ -3,7 +3,10 @@
 import time { Date }
 import ./advice { Action, action_for, advise }
 import ./dossier { Dossier, Kind, Matter, clips_fit, concerns }
-import ./duties { applies, calendar_of, footage_period, matter_period, question_period }
+import ./duties {
+  applies, calendar_of, first_hold, footage_period, holds, matter_period, question_period,
+  source_period,
+}
 import ./edits { film_period }
 import ./footage { Footage }
 import ./period { Period, Until }
@@ -49,6 +52,13 @@ pub spec fn is_held(dossier: Dossier, today: Date, second: Int) -> Bool {
   }
 }
 
+pub spec fn is_held_film(dossier: Dossier, today: Date, id: Int, film: Matter) -> Bool {
+  opaque
+  film.kind is :film and any second: Int {
+    concerns(dossier, id, film, second) and is_held(dossier, today, second)
+  }
+}
+
 // Nothing keeps this second, unless a film does.
 pub spec fn is_free_but_for_films(dossier: Dossier, today: Date, second: Int) -> Bool {
   reel = dossier.reel
@@ -69,7 +79,7 @@ pub spec fn is_free_but_for_films(dossier: Dossier, today: Date, second: Int) ->
 pub spec fn may_go(dossier: Dossier, today: Date, second: Int) -> Bool {
   is_free_but_for_films(dossier, today, second) and every id, matter in dossier.matters {
     if matter.kind is :film and concerns(dossier, id, matter, second) {
-      matter_has_run_out(dossier, today, matter)
+      matter_has_run_out(dossier, today, matter) and not is_held_film(dossier, today, id, matter)
     }
   }
 }
@@ -119,6 +129,24 @@ pub proof fn ranges_get_their_due(dossier: Dossier, today: Date) {
   }
 }
 
+// A range with any of a held film's footage in it has no keep-until date, however far off.
+pub proof fn sources_get_no_end_date(
+  dossier: Dossier,
+  today: Date,
+  id: Int,
+  film: Matter,
+  second: Int,
+) {
+  require dossier.matters.get(id) == film and is_held_film(dossier, today, id, film)
+  require concerns(dossier, id, film, second)
+
+  claim every range in advise(dossier, today).ranges {
+    if range.span.has(second) { range.period.until is not :day(_) }
+  }
+
+  held_film_keeps_its_source(dossier, today, id, film, second)
+}
+
 pub proof fn films_get_their_due(dossier: Dossier, today: Date, id: Int, film: Matter) {
   require dossier.matters.get(id) == film and film.kind is :film and clips_fit(dossier)
 
@@ -154,6 +182,52 @@ proof fn reason_has_a_cause(dossier: Dossier, today: Date, period: Period, secon
   claim if may_go(dossier, today, second) { period.until.has_expired(today) }
   claim if is_free_but_for_films(dossier, today, second) and period.rule is not :film {
     period.until.has_expired(today)
+  }
+
+  prove every id, film in dossier.matters {
+    if film.kind is :film
+        and first_hold(dossier, calendar_of(dossier, today), id, film) is not none {
+      is_held_film(dossier, today, id, film)
+    }
+  } by {
+    held_film_keeps_its_source(dossier, today, id, film, second)
+  }
+}
+
+proof fn held_film_keeps_its_source(
+  dossier: Dossier,
+  today: Date,
+  id: Int,
+  film: Matter,
+  second: Int,
+) {
+  spec calendar = calendar_of(dossier, today)
+  spec hold = first_hold(dossier, calendar, id, film)
+
+  require dossier.matters.get(id) == film
+
+  claim is_held_film(dossier, today, id, film) == (film.kind is :film and hold is not none)
+  claim if is_held_film(dossier, today, id, film) and concerns(dossier, id, film, second) {
+    any period: Period {
+      period.until is :not_started and applies(dossier, calendar, period, second)
+    }
+  }
+
+  prove every other, dispute in dossier.matters {
+    every at: Int {
+      if is_pending_dispute(dispute, today)
+          and concerns(dossier, other, dispute, at)
+          and concerns(dossier, id, film, at) {
+        holds(dossier, calendar, other, id, film)
+      }
+    }
+  }
+
+  if film.kind is :film
+      and concerns(dossier, id, film, second)
+      and hold is some(found)
+      and dossier.matters.get(found) is some(dispute) {
+    prove applies(dossier, calendar, source_period(calendar, film, dispute), second)
   }
 }
 
@@ -191,5 +265,13 @@ proof fn latest_misses_nothing(
     if concerns(dossier, id, matter, second) {
       applies(dossier, calendar, matter_period(calendar, matter), second)
     }
+  }
+
+  prove every id, film in dossier.matters {
+    if counts_films and until.has_expired(today) and concerns(dossier, id, film, second) {
+      not is_held_film(dossier, today, id, film)
+    }
+  } by {
+    held_film_keeps_its_source(dossier, today, id, film, second)
   }
 }

@@ -30,7 +30,28 @@ pub fn Until.has_expired(self, today: Date) -> Bool { self is :day(last_day) and
 
 // One rule, applied to one thing. `about` names that thing, and `start` is the day on which the
 // clock started or is due to, if that's known. It's later than `event` if the recording is.
-pub data Period { rule: Rule, about: Text, event: Date?, start: Date?, until: Until }
+// If it keeps a held film's source, `held_by` names the dispute, and the two dates are the
+// dispute's.
+pub data Period {
+  rule: Rule,
+  about: Text,
+  event: Date?,
+  start: Date?,
+  until: Until,
+  held_by: Text? = none,
+}
+
+// The period that keeps a film's source while this hold is on the film. It isn't a hold itself, and
+// like the film's own period, it doesn't pass to another film.
+pub fn Period.for_source_of(self, film: Str) -> Period {
+  claim result.rule is :film and result.until is :not_started
+  claim result.about == film and result.held_by == @about
+  claim every today: Date {
+    if @until is :held { result.review_day(today) == @review_day(today) }
+  }
+
+  Period { ..self, rule: :film, about: film, until: :not_started, held_by: @about }
+}
 
 // What all the clocks of one recording depend on.
 pub data Calendar { policy: Policy, recorded: Date?, today: Date }
@@ -39,6 +60,7 @@ pub data Calendar { policy: Policy, recorded: Date?, today: Date }
 pub fn Calendar.period(self, rule: Rule, about: Str, event: Date?) -> Period {
   spec has_happened = event is some(day) and day <= @today
   claim result.rule == rule and result.about == about and result.event == event
+  claim result.held_by is none
   claim result.start
     == if event is some(day) and @recorded is some(recorded) {
       some(max(day, recorded))
@@ -87,9 +109,10 @@ fn Calendar.last_day(self, rule: Rule, start: Date?) -> Date? {
   day.plus_months(12 * try @policy.years(rule))
 }
 
-// The day to look at a period again, or none if it has expired. Holds come up each quarter, and
-// clocks that haven't started each new year, unless their event is due sooner. Those days are fixed
-// in the calendar, so that a review doesn't slip away each time that the page is opened.
+// The day to look at a period again, or none if it has expired. Holds and the sources of held films
+// come up each quarter, and clocks that haven't started each new year, unless their event is due
+// sooner. Those days are fixed in the calendar, so that a review doesn't slip away each time that
+// the page is opened.
 pub fn Period.review_day(self, today: Date) -> Date? {
   claim if result is some(day) { day > today }
   claim if today.year < 9999 and @until is not :day(_) { result is not none }
@@ -112,13 +135,15 @@ pub fn Period.review_day(self, today: Date) -> Date? {
     return if last_day < today { none } else { last_day.plus_days(1) }
   }
 
-  regular = try if @until is :held { next_quarter(today) } else { Date.of(today.year + 1, 1, 1) }
+  is_quarterly = @until is :held or @held_by is not none
+  regular = try if is_quarterly { next_quarter(today) } else { Date.of(today.year + 1, 1, 1) }
   planned = if @start is none { @event } else { @start }
   if planned is some(due) and due > today { min(due, regular) } else { regular }
 }
 
 spec fn Period.is_review_day(self, day: Date) -> Bool {
-  is_regular = day.day == 1 and (day.month == 1 or @until is :held and day.month is 4 | 7 | 10)
+  follows_a_hold = @until is :held or @held_by is not none
+  is_regular = day.day == 1 and (day.month == 1 or follows_a_hold and day.month is 4 | 7 | 10)
   is_regular or @start == day or (@start is none and @event == day)
 }
 

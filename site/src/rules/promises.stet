@@ -5,6 +5,7 @@ import ./advice { Action, action_for, advise }
 import ./dossier { Dossier, Kind, Matter, concerns }
 import ./duties { applies, calendar_of, footage_period, lists, matter_period, question_period }
 import ./edits { film_period }
+import ./outcome { is_held, is_held_film, ranges_get_their_due }
 import ./period { Period }
 
 spec fn has_happened(event: Date?, today: Date) -> Bool { event is some(day) and day <= today }
@@ -97,6 +98,30 @@ pub proof fn films_are_safe(
       second,
     )
   }
+}
+
+// No second of a film is deleted while a pending dispute covers any other second of it.
+pub proof fn sources_of_held_films_are_safe(
+  dossier: Dossier,
+  today: Date,
+  id: Int,
+  film: Matter,
+  dispute_id: Int,
+  disputed: Int,
+  second: Int,
+) {
+  require dossier.matters.get(id) == film and film.kind is :film
+  require concerns(dossier, id, film, disputed) and concerns(dossier, id, film, second)
+  require dossier.matters.get(dispute_id) is some(dispute)
+    and dispute.kind is :dispute
+    and concerns(dossier, dispute_id, dispute, disputed)
+    and not has_happened(dispute.ended, today)
+
+  claim not is_marked(dossier, today, second, :delete)
+
+  prove is_held(dossier, today, disputed) and is_held_film(dossier, today, id, film)
+
+  ranges_get_their_due(dossier, today)
 }
 
 proof fn is_respected(dossier: Dossier, today: Date, period: Period, second: Int) {

@@ -64,6 +64,23 @@ fn model_clock(event: Date?, years: Int, now: Int, if_pending: Int = open_ended)
   }
 }
 
+fn model_covers(dossier: Dossier, id: Int, matter: Matter, second: Int) -> Bool {
+  stretches = dossier.reel.stretches
+  footage = stretches[stretches.count(stretch => stretch.end <= second)].footage
+  is_placed = matter.clips.size > 0 or stretches.any(stretch => stretch.footage.matters.has(id))
+  is_here = footage.matters.has(id) or matter.clips.any(clip => clip.from <= second < clip.to)
+  is_here or not is_placed
+}
+
+fn model_is_held(dossier: Dossier, now: Int, id: Int, film: Matter) -> Bool {
+  used = List.filled_by(length, second => second).filter(at => model_covers(dossier, id, film, at))
+  dossier.matters.any((other, matter) => {
+    matter.kind is :dispute
+      and model_clock(matter.ended, 2, now, if_pending: on_hold) == on_hold
+      and used.any(second => model_covers(dossier, other, matter, second))
+  })
+}
+
 fn model_second(dossier: Dossier, now: Int, second: Int) -> Int {
   stretches = dossier.reel.stretches
   footage = stretches[stretches.count(stretch => stretch.end <= second)].footage
@@ -78,11 +95,10 @@ fn model_second(dossier: Dossier, now: Int, second: Int) -> Int {
   }
 
   for id, matter in dossier.matters {
-    is_placed = matter.clips.size > 0 or stretches.any(stretch => stretch.footage.matters.has(id))
-    is_here = footage.matters.has(id) or matter.clips.any(clip => clip.from <= second < clip.to)
-    if is_placed and not is_here { continue }
+    if not model_covers(dossier, id, matter, second) { continue }
     last_year = max(last_year, match matter.kind {
       :project => model_clock(matter.ended, 6, now)
+      :film if model_is_held(dossier, now, id, matter) => open_ended
       :film => model_clock(matter.ended, 4, now)
       :dispute => model_clock(matter.ended, 2, now, if_pending: on_hold)
     })

@@ -5,7 +5,7 @@
 import time { Date }
 import ./advice { Action }
 import ./dossier { Dossier, Matter, concerns }
-import ./outcome { is_free_but_for_films, is_held, may_go, suits_film }
+import ./outcome { is_free_but_for_films, is_held, is_held_film, may_go, suits_film }
 import ./reel { Reel }
 
 pub proof fn rearranging_lets_no_second_go(before: Dossier, reel: Reel, today: Date, second: Int) {
@@ -18,6 +18,11 @@ pub proof fn rearranging_lets_no_second_go(before: Dossier, reel: Reel, today: D
   }
 
   loses_no_reason(before, reel, today, second)
+  prove every id, film in before.matters {
+    if is_held_film(before, today, id, film) { is_held_film(after, today, id, film) }
+  } by {
+    loses_no_held_film(before, reel, today, id, film)
+  }
 }
 
 pub proof fn rearranging_lets_no_film_go(
@@ -72,6 +77,21 @@ pub proof fn moving_a_cut_frees_no_held_film(
   require after.matters.get(id) is some(film) and suits_film(action, after, today, id, film)
 
   claim action is :hold
+}
+
+proof fn loses_no_held_film(before: Dossier, reel: Reel, today: Date, id: Int, film: Matter) {
+  require reel.is_as_careful_as(before.reel)
+
+  spec after = Dossier { ..before, reel }
+  claim if is_held_film(before, today, id, film) { is_held_film(after, today, id, film) }
+
+  prove every second: Int {
+    if concerns(before, id, film, second) and is_held(before, today, second) {
+      concerns(after, id, film, second) and is_held(after, today, second)
+    }
+  } by {
+    if 0 <= second < reel.length() { loses_no_reason(before, reel, today, second) }
+  }
 }
 
 proof fn loses_no_reason(before: Dossier, reel: Reel, today: Date, second: Int) {

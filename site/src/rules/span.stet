@@ -21,6 +21,14 @@ pub fn Span.overlaps(self, other: Span) -> Bool {
   @from < other.to and other.from < @to
 }
 
+pub fn share_a_second(spans: [Span], others: [Span]) -> Bool {
+  claim result == any second: Int {
+    spans.any(span => span.has(second)) and others.any(other => other.has(second))
+  }
+
+  spans.any(span => others.any(other => span.overlaps(other)))
+}
+
 // Moves the start. If that passes the end, the whole span slides along, as far as `length` allows.
 pub fn Span.starting_at(self, from: Second, length: Second) -> Span {
   require from < length

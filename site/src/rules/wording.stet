@@ -56,6 +56,10 @@ fn running_reason(period: Period, last_day: Date) -> Text {
 
 fn waiting_reason(period: Period) -> Text {
   if period.rule is :unanswered { return "Nothing may go until this is answered." }
+  if period.held_by is some(dispute) {
+    return "“{period.about}” is on hold for “{dispute}”, so all the footage that it uses is kept."
+  }
+
   if period.start is some(due) { return "Its clock isn't due to start until {day(due)}." }
 
   obstacle = if period.event is none { awaited(period.rule) } else { undated }

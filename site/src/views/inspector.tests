@@ -9,6 +9,7 @@ test "every clock on the playhead's second is listed, with the winner first" {
   expect heading(tab) == "Hold 0:48:00–0:55:00"
   expect tab.texts(css("#inspector li")) == [
     "On hold Slide injury claim The dispute is pending, so nothing that it touches may go.",
+    "No end date Ninety Seconds to Safety “Ninety Seconds to Safety” is on hold for “Slide injury claim”, so all the footage that it uses is kept.",
     "30 Jun 2029 Ninety Seconds to Safety 4 years after the film was withdrawn on 30 Jun 2025.",
     "15 Nov 2025 Fire safety course 6 years after the project closed on 15 Nov 2019.",
     "1 Mar 2025 Evacuation drill 5 years after the procedure was replaced on 1 Mar 2020.",

@@ -7,18 +7,16 @@ import ../rules/reel { Reel }
 
 with test_tabs
 
-test "each expiry lets more go, until only the hold and the film in use are left" {
+test "each expiry lets more go, until only the hold, the held film and the film in use are left" {
   tab = open_tab("/")
-  for (day, minutes) in [
-    ("1 Jul 2029", "44 min"), ("28 Feb 2032", "1 h"), ("13 May 2036", "1 h 12 min"),
-  ] {
+  for (day, minutes) in [("28 Feb 2032", "54 min"), ("13 May 2036", "1 h 6 min")] {
     tab.click("Skip to the next expiry")
     expect tab.texts(css("#subject"))[0].ends_with("as of {day}")
     expect answer(tab) == "TRIM: Forecast: by then, {minutes} could go."
   }
 
   expect tab.is_disabled("Skip to the next expiry")
-  expect totals(tab)[..3] == ["0:11:00", "0:07:00", "1:12:00"]
+  expect totals(tab)[..3] == ["0:17:00", "0:07:00", "1:06:00"]
   tab.click("Back to today")
   expect answer(tab) == "TRIM: Only in part: 38 min may go."
 }
@@ -26,10 +24,10 @@ test "each expiry lets more go, until only the hold and the film in use are left
 test "a forecast doesn't change the table that someone would act on" {
   tab = open_tab("/")
   before = ranges(tab)
-  tab.type("Look ahead", "28")
-  expect totals(tab)[2] == "0:44:00"
+  tab.type("Look ahead", "60")
+  expect totals(tab)[2] == "0:54:00"
   expect ranges(tab) == before
-  tab.type("Look ahead", "27")
+  tab.type("Look ahead", "59")
   expect totals(tab)[2] == "0:38:00"
 }
 
@@ -37,7 +35,7 @@ test "the end of the slider is past the last date" {
   tab = open_tab("/")
   tab.type("Look ahead", tab.attribute("Look ahead", "max") else "")
   expect tab.texts(css("#subject"))[0].ends_with("as of 1 Dec 2037")
-  expect totals(tab)[2] == "1:12:00"
+  expect totals(tab)[2] == "1:06:00"
 }
 
 test "the whole board looks ahead together, and the table of films stays behind" {

@@ -6,7 +6,7 @@ test "there's a tower for each range, labeled with the year that it's kept until
   tab = open_tab("/")
   tab.resize(1600, 900)  // A tower that's too narrow for its label goes without.
   expect tab.texts(css(".tower b")).join(" ")
-    == "2017 2036 ∞ 2036 2024 ∞ 2024 2025 2029 Hold 2025 2032 2017"
+    == "2017 2036 ∞ 2036 2024 ∞ 2024 2025 ∞ Hold 2025 2032 2017"
   expect tab.texts(css(".tower[data-action=delete]")).join(" ") == "2017 2024 2024 2025 2025 2017"
 }
 
@@ -48,12 +48,12 @@ test "the axis, the towers, the beaten clocks and the line all share one calenda
   tab.resize(1280, 1200)
   wait(1s)
   expect years_at(tab, ".year") == "2020 2025 2030 2035"
-  expect years_at(tab, ".tower[data-action=keep]:not(.endless)") == "2036 2036 2029 2032"
+  expect years_at(tab, ".tower[data-action=keep]:not(.endless)") == "2036 2036 2032"
   expect years_at(tab, ".beaten") == "2017 2036 2019 2025 2030 2017 2024 2024 2025 2032 2029 2021"
   expect years_at(tab, ".today") == "2027"
   tab.type("Look ahead", "63")
   expect years_at(tab, ".today") == "2032" and tab.texts(css(".today")) == ["2032"]
-  expect tab.count(css(".tower[data-action=delete]")) == 8
+  expect tab.count(css(".tower[data-action=delete]")) == 7
 }
 
 test "the ruler and the playhead are drawn at their seconds" {

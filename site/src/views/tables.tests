@@ -7,9 +7,9 @@ import ../rules/model { Steps, Twins, twins_after }
 with test_tabs
 
 fn lines(tab: BrowserTab, section: Str) -> List<Line> {
-  [names, places, advice, until, reviews, causes] = [
-    ".name", ".place", ".action", ".until", ".review", ".reason b",
-  ].map(cell => tab.texts(css("{section} {cell}"))) else panic("there are six columns")
+  [names, places, advice, until, reviews, causes, reasons] = [
+    ".name", ".place", ".action", ".until", ".review", ".reason b", ".reason small",
+  ].map(cell => tab.texts(css("{section} {cell}"))) else panic("there are seven cells")
   List.filled_by(places.size, row => Line {
     name: names[row],
     place: places[row],
@@ -17,6 +17,7 @@ fn lines(tab: BrowserTab, section: Str) -> List<Line> {
     until: until[row],
     review: reviews[row],
     cause: causes[row],
+    reason: reasons[row],
   })
 }
 
