@@ -137,21 +137,19 @@ pub fn Dossier.remove_matter(edit self, id: Int) {
   for index in 0..@reel.stretches.size { @reel.describe(index, footage => footage.link(id, false)) }
 }
 
-// Every matter is still listed as it was, and no dispute or film has lost a second.
+// Every matter is still listed as it was, and none has lost a second.
 pub spec fn Dossier.holds_as_much_as(self, before: Dossier) -> Bool {
   @reel.length() == before.reel.length() and every id, was in before.matters {
     @matters.get(id) is some(now)
       and now == Matter { ..was, clips: now.clips }
       and every second: Int {
-        if was.kind is not :project and concerns(before, id, was, second) {
-          concerns(self, id, now, second)
-        }
+        if concerns(before, id, was, second) { concerns(self, id, now, second) }
       }
   }
 }
 
-// Moves the cut at the end of this stretch. Ticks move with it, so a dispute or a film is given an
-// exact range for any seconds that it would lose.
+// Moves the cut at the end of this stretch. Ticks move with it, so a matter is given an exact range
+// for any seconds that it would lose.
 pub fn Dossier.move_cut(edit self, index: Int, to: Int) {
   require 0 <= index < @reel.stretches.size - 1
   claim @holds_as_much_as(old self)
@@ -169,9 +167,7 @@ pub fn Dossier.move_cut(edit self, index: Int, to: Int) {
   lost = @reel.stretches[shrunk].footage.matters
   gained = @reel.stretches[grown].footage.matters
   for id, edit matter in @matters {
-    if matter.kind is not :project and lost.has(id) and not gained.has(id) {
-      matter.clips.push(moved)
-    }
+    if lost.has(id) and not gained.has(id) { matter.clips.push(moved) }
   }
 
   // A ticked second is still in its stretch, unless it's one of those that moved.
@@ -185,7 +181,7 @@ pub fn Dossier.move_cut(edit self, index: Int, to: Int) {
   }
 
   prove every id, before in old @matters {
-    is_lost = before.kind is not :project and lost.has(id) and not gained.has(id)
+    is_lost = lost.has(id) and not gained.has(id)
     @matters.get(id) is some(after)
       and after == Matter { ..before, clips: after.clips }
       and if is_lost { after.clips == before.clips + [moved] } else { after.clips == before.clips }

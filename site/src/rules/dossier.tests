@@ -25,15 +25,15 @@ test "a linked stretch follows its cuts, and a clip stays where it is" {
   expect spans(dossier, 1) == [(5, 30), (20, 60)]
 }
 
-test "the seconds that leave a ticked stretch stay with a dispute or a film, but not a project" {
+test "the seconds that leave a ticked stretch stay with its project, dispute or film" {
   var dossier = three_stretches()
   kind = each(Kind.project, Kind.dispute, Kind.film)
   id = dossier.add_matter(kind)
+  dossier.matters[id] = Matter { kind, ended: each(none, Date.of(2020, 1, 1)) }
   dossier.reel.describe(1, footage => footage.link(id, true))
   dossier.move_cut(0, 35)
   dossier.move_cut(1, 50)
-  expect spans(dossier, id)
-    == if kind is :project { [(35, 50)] } else { [(30, 35), (50, 60), (35, 50)] }
+  expect spans(dossier, id) == [(30, 35), (50, 60), (35, 50)]
 }
 
 test "a new matter doesn't inherit the links of a removed one" {

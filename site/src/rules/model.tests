@@ -213,7 +213,6 @@ fn Twins.move_cut(edit self, at: Int, wanted: Int) {
   @model.cuts = @model.cuts.filter(other => other != cut) + [moved]
 
   for edit entry in @model.entries {
-    if entry.kind is :project { continue }
     for second in from..to {
       was_ticked = before.frames[second].ticks.has(entry.name)
       if was_ticked and not @model.frames[second].ticks.has(entry.name) {

@@ -1,7 +1,7 @@
 // Cutting, joining and lengthening only rearrange the answers, so they must let nothing go.
 // `Reel.cut`, `Reel.join` and `Reel.resize` each claim what these lemmas require of the new reel.
-// Moving a cut gives some seconds another subject, so it may let them go, but never from a hold.
-// `Dossier.move_cut` claims what the lemmas about that require.
+// Moving a cut gives some seconds another subject, so it may let them go, but never from a
+// project, a dispute or a film. `Dossier.move_cut` claims what the lemmas about that require.
 import time { Date }
 import ./advice { Action }
 import ./dossier { Dossier, Matter, concerns }

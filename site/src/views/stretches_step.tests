@@ -105,3 +105,18 @@ test "moving a cut doesn't mark a held film for deletion" {
   enter(tab, "Ends at", "0:45:00")
   expect films(tab)[2] == "First Arrivals Hold On hold"
 }
+
+test "a project keeps the seconds that leave its stretch, until that range is removed" {
+  tab = open_stretch("The fire chief's interview")
+  enter(tab, "Ends at", "1:10:00")
+  expect ranges(tab)[11..] == [
+    "1:06:00–1:10:00 Keep 27 Feb 2032",
+    "1:10:00–1:22:00 Keep 27 Feb 2032",
+    "1:22:00–1:30:00 Delete 12 May 2017",
+  ]
+  go_to(tab, "Projects")
+  tab.click(css(".entry b", text: "Oral history"))
+  expect (tab.value("Range 1 from"), tab.value("Range 1 to")) == ("1:10:00", "1:22:00")
+  tab.click("Remove range 1")
+  expect ranges(tab)[12..] == ["1:10:00–1:30:00 Delete 12 May 2017"]
+}

@@ -42,7 +42,7 @@ fn across(tab: BrowserTab, minute: F64) -> F64 {
   tab.bounding_box(css(".strip")).width * minute / 90.0
 }
 
-test "a dragged cut takes its project along, and is one step of Undo" {
+test "a dragged cut takes one project along, leaves the other its seconds, and is one step of Undo" {
   tab = open_tab("/")
   tab.point_at(css(".strip"), across(tab, 66.0), 30.0)
   tab.pointer_down()
@@ -50,9 +50,10 @@ test "a dragged cut takes its project along, and is one step of Undo" {
   tab.pointer_up()
   tab.point_at(css(".strip"), across(tab, 60.5), 30.0)
   expect minutes(tab, ".stretch") == "0-5 5-22 22-38 38-60 60-82 82-90"
-  expect minutes(tab, "[data-kind=project] .bar") == "5-22 22-38 38-60 60-82"
+  expect minutes(tab, "[data-kind=project] .bar") == "5-22 22-38 60-66 38-60 60-82"
   tab.click("Undo")
   expect minutes(tab, ".stretch") == "0-5 5-22 22-38 38-66 66-82 82-90"
+  expect minutes(tab, "[data-kind=project] .bar") == "5-22 22-38 38-66 66-82"
 }
 
 test "a drag that's interrupted puts the cut back" {
