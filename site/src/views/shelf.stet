@@ -7,6 +7,7 @@ import widgets/dialog
 import widgets/toasts
 import ../desk
 import ../rules/dossier { Dossier }
+import ../rules/policy { Policy }
 import ../rules/reel { Reel }
 import ../rules/sample { sample_dossier }
 import ../rules/wording
@@ -15,7 +16,12 @@ import ./interview
 // A real dossier is a few kilobytes. This stops the recording itself from being read by mistake.
 const most_bytes = 1_000_000
 
-live is_sample = desk.dossier == sample_dossier()
+live is_sample = desk.dossier == with_periods_of(desk.dossier, sample_dossier())
+
+// A file that's waiting to be opened, since its periods differ from those that were `shown`.
+data Clash { shown: Dossier, file: Dossier }
+
+var clash: Clash? = none
 
 pub view Shelf() {
   <section class="shelf" aria-label="Recordings">
@@ -46,28 +52,61 @@ pub view Shelf() {
       </uploads.FileButton>
     </div>
   </section>
+  if @clash is some(clash) { <WhichPeriods clash={clash}/> }
 }
 
-// The policy is the archive's, so it carries over from one recording to the next.
-fn blank() -> Dossier { Dossier { reel: Reel(60 * 60), policy: desk.dossier.policy } }
+view WhichPeriods(clash: Clash) {
+  fn open_under(policy: Policy) {
+    @clash = none
+    replace_answers(clash.shown, Dossier { ..clash.file, policy })
+  }
+
+  <dialog.AlertDialog aria-labelledby="periods-title" class="stack" on.close={@clash = none}>
+    <h2 id="periods-title">"This file has other periods"</h2>
+    <p>"Using them would change yours, for later recordings as well:"</p>
+    <ul>
+      for change in wording.policy_changes(clash.shown.policy, clash.file.policy) {
+        <li>{change}</li>
+      }
+    </ul>
+    if has_own_answers(clash.shown) {
+      <p>"Either way, “{clash.shown.name()}” is put away. {answers_go}"</p>
+    }
+    <footer class="row">
+      <button class="primary" on.click={open_under(clash.shown.policy)}>"Keep my periods"</button>
+      <button on.click={open_under(clash.file.policy)}>"Use the file's periods"</button>
+      <button class="ghost" on.click={@clash = none}>"Cancel"</button>
+    </footer>
+  </dialog.AlertDialog>
+}
+
+fn blank() -> Dossier { Dossier { reel: Reel(60 * 60) } }
+
+// The periods are the archive's, so they carry over from one recording to the next.
+fn with_periods_of(shown: Dossier, answers: Dossier) -> Dossier {
+  Dossier { ..answers, policy: shown.policy }
+}
+
+fn has_own_answers(shown: Dossier) -> Bool {
+  shown != with_periods_of(shown, sample_dossier()) and shown != with_periods_of(shown, blank())
+}
+
+const answers_go = "Its answers will be replaced. To keep them, save them to a file first."
 
 action switch_to(next: Dossier) {
   skip if running
 
   shown = copy desk.dossier
-  changes = wording.policy_changes(shown.policy, next.policy)
-  if changes.size > 0 or (not @is_sample and shown != blank()) {
-    var detail = "Its answers will be replaced. To keep them, save them to a file first."
-    if changes.size > 0 {
-      detail += " The policy will change too, for later recordings as well: {changes.join(", ")}."
-    }
-
-    is_sure =
-      await dialog.confirm("Put away “{shown.name()}”?", detail: detail, accept: "Replace them")
-    if not (is_sure and desk.is_current(shown)) { return }
+  if has_own_answers(shown) {
+    question = "Put away “{shown.name()}”?"
+    if not await dialog.confirm(question, detail: answers_go, accept: "Replace them") { return }
   }
 
-  if not desk.change(it => it = next) { return }
+  replace_answers(shown, with_periods_of(shown, next))
+}
+
+fn replace_answers(shown: Dossier, next: Dossier) {
+  if not (desk.is_current(shown) and desk.change(it => it = next)) { return }
   desk.seek(0)
   desk.look_ahead(none)
   interview.begin(:recording)
@@ -81,12 +120,17 @@ action open(file: File) {
   restart if running
 
   text = if Files.size(file) <= most_bytes { await Files.read_text(file) } else { none }
-  if Dossier.read(text else "") is some(opened) {
-    switch_to(opened)
-  } else {
+  opened = Dossier.read(text else "") else {
     toasts.show(
       "“{Files.name(file)}” isn't a file of saved answers, or it's damaged.",
       kind: :error,
     )
+    return
+  }
+
+  if wording.policy_changes(desk.dossier.policy, opened.policy).is_empty() {
+    switch_to(opened)
+  } else {
+    @clash = Clash { shown: desk.dossier, file: opened }
   }
 }

@@ -1,6 +1,6 @@
 import test_tabs { BrowserTab, css, open_blank_tab, open_tab, role }
 import time { Date }
-import ../helpers { answer, enter, go_to, ranges, totals }
+import ../helpers { answer, enter, go_to, old_filler, open_with, ranges, totals }
 import ../rules/dossier { Kind }
 import ../rules/footage { Footage }
 
@@ -30,6 +30,7 @@ test "a new recording can't be deleted until the whole interview is answered" {
 test "answers are replaced only after asking, and the policy carries over" {
   tab = open_tab("/")
   enter(tab, "Years for Filler", "9")
+  tab.type("Title", "My tape")
   tab.click("New recording")
   tab.click("Cancel")
   expect ranges(tab).size == 13
@@ -40,13 +41,14 @@ test "answers are replaced only after asking, and the policy carries over" {
   expect ranges(tab).size == 13
 }
 
-test "the archive's own periods aren't lost to the sample without asking" {
+test "the archive's own periods aren't lost to the sample, which is still called the sample" {
   tab = open_tab("/")
   tab.click("New recording")
   enter(tab, "Years for Filler", "30")
   tab.click("Load the sample")
   expect tab.value("Years for Filler") == "30"
-  expect tab.has_text(role(:dialog), "Filler from 30 years to 1")
+  expect ranges(tab)[0] == "0:00:00–0:05:00 Keep 12 May 2046"
+  expect tab.is_visible("This is a sample tape.") and tab.is_disabled("Load the sample")
 }
 
 fn open_file(tab: BrowserTab, text: Str) {
@@ -60,38 +62,93 @@ test "saved answers give the same advice in another browser" {
   tab.click("Save answers")
   other = open_tab("/", browser: "other")
   open_file(other, tab.downloads()[0].text())
-  other.click("Replace them")
+  other.click("Use the file's periods")
   expect ranges(other) == ranges(tab)
   expect ranges(other)[4] == "0:22:00–0:27:00 Keep 30 Sep 2027"
 }
 
-test "no period changes with the recording, unless the archivist is told and agrees" {
+test "no period changes with the recording, unless the archivist chooses a file's" {
   set_time_limit(120s)
   (start, periods, way) = (
     each(sample_dossier(), Dossier { reel: Reel(3600) }, Dossier { reel: Reel(60) }),
     each((7, 7), (30, 7), (7, 2), (30, 2), (30, 30)),
-    each("New recording", "Load the sample", "Open answers"),
+    each("New recording", "Load the sample", "Keep my periods", "Use the file's periods"),
   )
   (own, filed) = periods
   var current = copy start, file = Dossier { reel: Reel(120) }
   current.policy.set_years(:interview, own)
   file.policy.set_years(:interview, filed)
-  tab = open_tab("/")
-  tab.store(:local, "dossier", json.encode(current))
-  if way == "Load the sample" and current == sample_dossier() { return }
+  tab = open_with(current)
+  if way == "Load the sample" and start == sample_dossier() { return }
 
-  if way == "Open answers" { open_file(tab, json.encode(file)) } else { tab.click(way) }
+  is_file = way.ends_with("periods")
+  if is_file { open_file(tab, json.encode(file)) } else { tab.click(way) }
   question = tab.texts(role(:dialog)).join("")
-  if not question.is_empty() { tab.click("Replace them") }
+  is_clash = is_file and own != filed
+  expect question.contains("Interview from {own} years to {filed}") == is_clash
+  expect question.contains("Its answers will be replaced.") == (start.reel.length() == 60)
+  if is_clash { tab.click(way) } else if not question.is_empty() { tab.click("Replace them") }
 
-  now = tab.value("Years for Interview")
-  expect now == match way {
-    "New recording" => "{own}"
-    "Load the sample" => "7"
-    else => "{filed}"
+  expect tab.value("Years for Interview")
+    == if way == "Use the file's periods" { "{filed}" } else { "{own}" }
+  expect tab.value("Length (h:mm:ss)") == match way {
+    "New recording" => "1:00:00"
+    "Load the sample" => "1:30:00"
+    else => "0:02:00"
   }
 
-  expect question.contains("Interview from {own} years to {now}") == (now != "{own}")
+  tab.press("ctrl+z")
+  expect Dossier.read(tab.stored(:local, "dossier") else "") == current and tab.is_disabled("Undo")
+}
+
+// With Filler at 30 years, chooses a file of old filler that was saved with the usual periods.
+fn offer_old_file() -> BrowserTab {
+  tab = open_tab("/")
+  enter(tab, "Years for Filler", "30")
+  open_file(tab, json.encode(old_filler(600)))
+  tab
+}
+
+test "an old file can be opened under the archive's periods" {
+  tab = offer_old_file()
+  tab.click("Keep my periods")
+  expect ranges(tab) == ["0:00:00–0:10:00 Keep 1 Jan 2040"]
+  expect tab.is_focused(css("#question"))
+  tab.click("Load the sample")
+  tab.click("Replace them")
+  expect ranges(tab)[0] == "0:00:00–0:05:00 Keep 12 May 2046"
+}
+
+test "one Undo takes back a file and its periods" {
+  tab = offer_old_file()
+  tab.click("Use the file's periods")
+  expect ranges(tab) == ["0:00:00–0:10:00 Delete 1 Jan 2011"]
+  tab.click("Undo")
+  expect ranges(tab).size == 13 and tab.value("Years for Filler") == "30"
+}
+
+test "every difference is listed, and canceling changes nothing" {
+  tab = open_tab("/")
+  enter(tab, "Years for Filler", "30")
+  before = tab.stored(:local, "dossier")
+  var file = old_filler(600)
+  file.policy.set_years(:film, 9)
+  open_file(tab, json.encode(file))
+  expect tab.texts(css("dialog li"))
+    == ["Filler from 30 years to 1", "Finished film from 4 years to 9"]
+  if each(true, false) { tab.click("Cancel") } else { tab.press("escape") }
+  expect tab.count(role(:dialog)) == 0 and tab.stored(:local, "dossier") == before
+  tab.click("Undo")
+  expect tab.value("Years for Filler") == "1" and tab.is_disabled("Undo")
+}
+
+test "neither choice undoes a period that another tab has set since the question was asked" {
+  tab = offer_old_file()
+  other = open_tab("/")
+  enter(other, "Years for Incident", "50")
+  tab.click(each("Keep my periods", "Use the file's periods"))
+  expect tab.has_text(css(".toasts"), "Another tab has changed these answers, so that wasn't done.")
+  expect tab.value("Years for Incident") == "50" and ranges(tab).size == 13
 }
 
 test "a file that's damaged changes nothing" {
