@@ -109,8 +109,8 @@ pub fn Dossier.ids_of(self, kind: Kind) -> List<Int> {
   @matters.keys().filter(id => @matters.get(id)?.kind == kind)
 }
 
-// An opened file may have a tick that names no matter. Its id is passed over, or the new matter
-// would concern that stretch alone.
+// Answers that the browser has kept may have a tick that names no matter. Its id is passed over, or
+// the new matter would concern that stretch alone.
 pub fn Dossier.add_matter(edit self, kind: Kind) -> Int {
   claim not (old @matters).has(result) and @matters.get(result) == Matter { kind }
   claim every second in 0..@reel.length() { concerns(self, result, Matter { kind }, second) }

@@ -78,6 +78,10 @@ pub fn Reel.forget_early_dates(edit self) {
   for edit stretch in @stretches { stretch.footage.event = plausible(stretch.footage.event) }
 }
 
+pub fn Reel.keep_only_ticks(edit self, ids: [Int]) {
+  for edit stretch in @stretches { stretch.footage.matters.retain(id => ids.has(id)) }
+}
+
 pub fn Reel.can_cut(self, at: Int) -> Bool {
   0 < at < @length() and @stretches.all(stretch => stretch.end != at)
 }

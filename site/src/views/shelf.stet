@@ -1,11 +1,11 @@
 // Starting another recording, and keeping a recording's answers in a file.
 import browser
 import icons { Icon }
-import json
 import uploads
 import widgets/dialog
 import widgets/toasts
 import ../desk
+import ../rules/answer_file
 import ../rules/dossier { Dossier }
 import ../rules/policy { Policy }
 import ../rules/reel { Reel }
@@ -113,14 +113,14 @@ fn replace_answers(shown: Dossier, next: Dossier) {
 }
 
 fn save() {
-  Files.download(File([json.pretty(json.encode(desk.dossier))], "{desk.dossier.name()}.json"))
+  Files.download(File([answer_file.write(desk.dossier)], "{desk.dossier.name()}.json"))
 }
 
 action open(file: File) {
   restart if running
 
   text = if Files.size(file) <= most_bytes { await Files.read_text(file) } else { none }
-  opened = Dossier.read(text else "") else {
+  opened = answer_file.read(text else "") else {
     toasts.show(
       "“{Files.name(file)}” isn't a file of saved answers, or it's damaged.",
       kind: :error,

@@ -1,7 +1,8 @@
+import json
 import test_tabs { BrowserTab, css, open_blank_tab, open_tab, role }
 import time { Date }
 import ../helpers { answer, enter, go_to, old_filler, open_with, ranges, totals }
-import ../rules/dossier { Kind }
+import ../rules/dossier { Kind, Matter }
 import ../rules/footage { Footage }
 
 with test_tabs
@@ -174,13 +175,47 @@ test "a file that's damaged changes nothing" {
   }
 }
 
-test "a new dispute holds everything, even if the file has a tick that names no matter" {
-  tab = open_tab("/")
-  var dossier = Dossier { reel: Reel(120), recorded: Date.of(2010, 1, 1), answered: Kind.all }
+// Two minutes of old filler, cut in half, with one tick on each half.
+fn ticked(first: Int, second: Int) -> Dossier {
+  var dossier = old_filler(120)
   dossier.reel.cut(60)
-  dossier.reel.describe(0, it => it = Footage { subject: :filler, matters: [1] })
-  dossier.reel.describe(1, it => it = Footage { subject: :filler })
-  open_file(tab, json.encode(dossier))
+  dossier.reel.describe(0, it => it = Footage { subject: :filler, matters: [first] })
+  dossier.reel.describe(1, it => it = Footage { subject: :filler, matters: [second] })
+  dossier
+}
+
+fn disputed(first: Int, second: Int) -> Dossier {
+  var dossier = ticked(first, second)
+  dossier.matters[1] = Matter { kind: :dispute }
+  dossier
+}
+
+test "a file with a tick that names no matter is refused" {
+  tab = open_tab("/")
+  before = ranges(tab)
+  open_file(tab, json.encode(disputed(1, 11)))
+  expect tab.has_text(
+    css(".toasts"),
+    "“answers.json” isn't a file of saved answers, or it's damaged.",
+  )
+  expect ranges(tab) == before and tab.is_disabled("Undo")
+
+  open_file(tab, json.encode(disputed(1, 1)))
+  expect totals(tab)[1] == "0:02:00"
+}
+
+test "answers in the browser with such a tick are still read, and their file opens" {
+  tab = open_with(disputed(1, 11))
+  tab.reload()
+  expect ranges(tab) == ["0:00:00–0:01:00 Hold On hold", "0:01:00–0:02:00 Delete 1 Jan 2011"]
+  tab.click("Save answers")
+  other = open_tab("/", browser: "other")
+  open_file(other, tab.downloads()[0].text())
+  expect ranges(other) == ranges(tab)
+}
+
+test "a new dispute holds everything, even if the browser has a tick that names no matter" {
+  tab = open_with(ticked(1, 2))
   go_to(tab, "Disputes")
   tab.click("Add a dispute")
   expect ranges(tab) == ["0:00:00–0:02:00 Hold On hold"]
