@@ -13,7 +13,10 @@ import ./views/tables { FilmTable, RangeTable }
 import ./views/timeline { Timeline }
 
 // No handler can save answers that haven't been vetted.
-claim never uses Storage.set except [desk.save]
+claim never uses Storage.set except [desk.save, desk.erase]
+
+// Nor can one erase anything from the browser without a yes.
+claim before desk.erase(_) { dialog.confirm returned true }
 
 view Page() {
   <div

@@ -8,12 +8,19 @@ import ./rules/advice { advise }
 import ./rules/dossier { Dossier, Matter, clips_fit, has_no_early_date }
 import ./rules/sample { sample_dossier }
 
+const store_key = "dossier"
+
 live store = storage.slot(
-  "dossier",
+  store_key,
   sample_dossier(),
   from_text: Dossier.read,
   on.outside_change: forget_history(),
 )
+
+// Each text that the browser has in place of answers, but that can't be read.
+pub var unread = find_unread()
+
+live other_tabs = storage.watch(store_key, on.outside_change: @unread = find_unread())
 
 var history = History<Dossier>.new(max_steps: 200)
 
@@ -84,6 +91,8 @@ pub fn change_afresh(make_change: fn(edit Dossier)) {
 fn save(dossier: Dossier) {
   proved require clips_fit(dossier) and has_no_early_date(dossier)
 
+  // A tab that was asleep may not have heard of an unreadable text.
+  if @store.is_unreadable { @unread = find_unread() }
   @store.set(dossier)
 }
 
@@ -114,6 +123,30 @@ fn forget_history() {
   @history.clear()
   end_step()
 }
+
+// An unreadable text stays under the store's key until the next save, when the store copies it to
+// "dossier.unread", or to "dossier.unread.2" and so on if that's taken.
+fn unread_keys() -> List<Text> {
+  copies = Storage.keys(:local).filter(key => key.starts_with("{store_key}.unread"))
+  is_unmoved = Storage.get(:local, store_key) is some(text) and Dossier.read(text) is none
+  if is_unmoved { copies + [store_key] } else { copies }
+}
+
+fn find_unread() -> List<Text> {
+  Set.of(unread_keys().filter_map(key => Storage.get(:local, key))).keys()
+}
+
+pub fn discard_unread(text: Str) {
+  shown = copy @store.value
+  keys = unread_keys().filter(key => Storage.get(:local, key) == text)
+  for key in keys { erase(key) }
+
+  // Changes that had no room to be saved beside that text would otherwise go with it.
+  if keys.has(store_key) { save(shown.vetted() else panic("those answers were in use")) }
+  @unread = find_unread()
+}
+
+fn erase(key: Str) { _ = Storage.set(:local, key, none) }
 
 pub fn look_ahead(day: Date?) { @forecast_day = day }
 

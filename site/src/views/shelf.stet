@@ -12,6 +12,7 @@ import ../rules/reel { Reel }
 import ../rules/sample { sample_dossier }
 import ../rules/wording
 import ./interview
+import ./unread { UnreadAnswers }
 
 // A real dossier is a few kilobytes. This stops the recording itself from being read by mistake.
 const most_bytes = 1_000_000
@@ -37,6 +38,7 @@ pub view Shelf() {
     } else {
       <p>"Your answers stay in this browser, which keeps one recording at a time."</p>
     }
+    <UnreadAnswers/>
     <div class="buttons">
       <button on.click={switch_to(blank())}><Icon name={icons.file_plus}/> "New recording"</button>
       <button disabled={@is_sample} on.click={switch_to(sample_dossier())}>
