@@ -1,7 +1,7 @@
 import json
 import test_tabs { BrowserTab, css, open_blank_tab, open_tab, role }
 import time { Date }
-import ../helpers { answer, enter, go_to, old_filler, open_with, ranges, totals }
+import ../helpers { answer, enter, go_to, old_filler, open_entry, open_with, ranges, totals }
 import ../rules/dossier { Kind, Matter }
 import ../rules/footage { Footage }
 
@@ -277,4 +277,16 @@ test "every range is listed, however many there are" {
   tab = open_tab("/")
   open_file(tab, json.encode(dossier))
   expect ranges(tab).size == 60
+}
+
+test "answers with a megabyte in a project's name are saved to a file that opens" {
+  set_time_limit(120s)
+  tab = open_entry("Projects", "Oral history")
+  tab.paste("Name", "x".repeat(1_020_000))
+  tab.click("Open")
+  tab.click("Save answers")
+  other = open_tab("/", browser: "other")
+  open_file(other, tab.downloads()[0].text())
+  expect ranges(other)[11] == "1:06:00–1:22:00 Keep No end date" and ranges(other) == ranges(tab)
+  expect other.stored(:local, "dossier") == tab.stored(:local, "dossier")
 }
