@@ -4,6 +4,11 @@ import ./dossier { Dossier }
 import ./footage { Footage }
 import ./reel { Stretch }
 
+// A real dossier is a few kilobytes. This stops the recording itself from being read by mistake.
+const most_bytes = 1_000_000
+
+pub fn fits(bytes: Int) -> Bool { bytes <= most_bytes }
+
 spec fn has_no_stray_tick(dossier: Dossier) -> Bool {
   every stretch in dossier.reel.stretches {
     every id in stretch.footage.matters { dossier.matters.has(id) }
@@ -26,7 +31,11 @@ pub fn read(text: Str) -> Dossier? {
   if is_sound { dossier } else { none }
 }
 
-pub fn write(dossier: Dossier) -> Text { json.pretty(json.encode(without_stray_ticks(dossier))) }
+pub fn write(dossier: Dossier) -> Text {
+  claim fits(result.size)  // Whatever is saved is small enough to open.
+
+  json.pretty(json.encode(without_stray_ticks(dossier)))
+}
 
 // The browser may still have such ticks, from a file that was opened before they were refused.
 // They count for nothing there, and would stop its file from opening.

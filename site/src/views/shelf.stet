@@ -14,9 +14,6 @@ import ../rules/wording
 import ./interview
 import ./unread { UnreadAnswers }
 
-// A real dossier is a few kilobytes. This stops the recording itself from being read by mistake.
-const most_bytes = 1_000_000
-
 live is_sample = desk.dossier == with_periods_of(desk.dossier, sample_dossier())
 
 // A file that's waiting to be opened, since its periods differ from those that were `shown`.
@@ -121,7 +118,7 @@ fn save() {
 action open(file: File) {
   restart if running
 
-  text = if Files.size(file) <= most_bytes { await Files.read_text(file) } else { none }
+  text = if answer_file.fits(Files.size(file)) { await Files.read_text(file) } else { none }
   opened = answer_file.read(text else "") else {
     toasts.show(
       "“{Files.name(file)}” isn't a file of saved answers, or it's damaged.",
