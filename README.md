@@ -32,6 +32,9 @@ notice, if another tab has saved answers that this one hasn't yet shown. **Save 
 in a file, with their periods. A browser that's killed may lose its last saves, up to a minute of
 them, so check the latest answers after a crash.
 
+A file of answers can have up to 50 MB, which is more than a browser can keep. Longer answers get a
+notice in place of a file, so whatever is saved opens.
+
 ## The rules
 
 From the brief:

@@ -4,10 +4,11 @@ import ./dossier { Dossier }
 import ./footage { Footage }
 import ./reel { Stretch }
 
-// A real dossier is a few kilobytes. This stops the recording itself from being read by mistake.
-const most_bytes = 1_000_000
+// This stops the recording itself from being read by mistake. It leaves room for any answers that a
+// browser can keep, which are at most some 5 million characters before they're indented.
+pub const most_megabytes = 50
 
-pub fn fits(bytes: Int) -> Bool { bytes <= most_bytes }
+pub fn fits(bytes: Int) -> Bool { bytes <= most_megabytes * 1_000_000 }
 
 spec fn has_no_stray_tick(dossier: Dossier) -> Bool {
   every stretch in dossier.reel.stretches {
@@ -31,10 +32,12 @@ pub fn read(text: Str) -> Dossier? {
   if is_sound { dossier } else { none }
 }
 
-pub fn write(dossier: Dossier) -> Text {
-  claim fits(result.size)  // Whatever is saved is small enough to open.
+// Returns none if the file would be too big to open.
+pub fn write(dossier: Dossier) -> Text? {
+  claim if result is some(text) { fits(text.size) }
 
-  json.pretty(json.encode(without_stray_ticks(dossier)))
+  text = json.pretty(json.encode(without_stray_ticks(dossier)))
+  if fits(text.size) { text } else { none }
 }
 
 // The browser may still have such ticks, from a file that was opened before they were refused.

@@ -112,7 +112,14 @@ fn replace_answers(shown: Dossier, next: Dossier) {
 }
 
 fn save() {
-  Files.download(File([answer_file.write(desk.dossier)], "{desk.dossier.name()}.json"))
+  if answer_file.write(desk.dossier) is some(text) {
+    Files.download(File([text], "{desk.dossier.name()}.json"))
+  } else {
+    toasts.show(
+      "These answers are too long to save, since a file can have {answer_file.most_megabytes} MB at most. Shorten the longest names.",
+      kind: :error,
+    )
+  }
 }
 
 action open(file: File) {

@@ -290,3 +290,12 @@ test "answers with a megabyte in a project's name are saved to a file that opens
   expect ranges(other)[11] == "1:06:00–1:22:00 Keep No end date" and ranges(other) == ranges(tab)
   expect other.stored(:local, "dossier") == tab.stored(:local, "dossier")
 }
+
+test "answers that are too long for a file get a notice, and no file" {
+  set_time_limit(180s)
+  tab = open_entry("Projects", "Fire safety course")
+  tab.paste("Name", "\u{1}".repeat(8_400_000))  // Each of these takes six bytes in a file.
+  tab.click("Save answers")
+  expect tab.has_text(css(".toasts"), "too long to save, since a file can have 50 MB at most")
+  expect tab.downloads().is_empty()
+}
