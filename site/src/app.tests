@@ -1,7 +1,7 @@
 import csv
 import test_tabs { BrowserTab, css, open_tab }
 import time { Date }
-import ./helpers { answer, films, go_to, old_filler, open_with, ranges }
+import ./helpers { answer, films, go_to, old_filler, one_held_second, open_with, ranges }
 import ./rules/dossier { Dossier, Matter }
 import ./rules/span { Span }
 
@@ -74,6 +74,17 @@ test "the spreadsheet has today's advice, even during a forecast" {
   ]
   expect rows[15][2..8]
     == ["Film", "Ninety Seconds to Safety", "0:42:00–0:51:00", "Hold", "On hold", "1 Apr 2027"]
+}
+
+test "the spreadsheet says that a range stops before its second timecode" {
+  tab = open_with(one_held_second(1200))
+  tab.click("Download CSV")
+  expect csv.rows(tab.downloads()[0].text(), ',').map(line => "{line[4]} {line[5]}") == [
+    "Timecodes (end not included) Advice",
+    "0:00:00–0:20:00 Delete",
+    "0:20:00–0:20:01 Hold",
+    "0:20:01–1:00:00 Delete",
+  ]
 }
 
 test "printing goes back to today" {

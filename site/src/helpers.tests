@@ -3,8 +3,9 @@
 import json
 import test_tabs { BrowserTab, css, open_tab }
 import time { Date }
-import ./rules/dossier { Dossier, Kind }
+import ./rules/dossier { Dossier, Kind, Matter }
 import ./rules/reel { Reel }
+import ./rules/span { Span }
 
 // Returns each range's timecodes, advice and keep-until date.
 pub fn ranges(tab: BrowserTab) -> List<Text> {
@@ -46,6 +47,13 @@ pub fn open_entry(step: Str, name: Str) -> BrowserTab {
 pub fn old_filler(seconds: Int) -> Dossier {
   var dossier = Dossier { reel: Reel(seconds), recorded: Date.of(2010, 1, 1), answered: Kind.all }
   dossier.reel.describe(0, it => it.set_subject(:filler))
+  dossier
+}
+
+// An hour of old filler, with a pending dispute over this second alone.
+pub fn one_held_second(second: Int) -> Dossier {
+  var dossier = old_filler(3600)
+  dossier.matters[1] = Matter { kind: :dispute, clips: [Span { from: second, to: second + 1 }] }
   dossier
 }
 
