@@ -206,10 +206,32 @@ test "the spreadsheet has the model's advice, dates and reasons" (steps: Steps, 
   }
 }
 
+// This editor has only the sheet, and cuts through each range's last timecode unless told not to.
+test "an editor who goes by the spreadsheet alone cuts just the seconds that may go" (
+  steps: Steps,
+  picked: Day,
+) {
+  Twins { model, dossier } = twins_after(steps)
+  today = picked.date()
+  table = csv.rows(spreadsheet(dossier, advise(dossier, today)), ',')
+  var cut = Set<Int>()
+  for cells in table[1..] {
+    if cells[2] != "Range" or cells[5] != "Delete" { continue }
+    for second in seconds_in(cells[4]) {
+      cut.add(second)
+      if not table[0][4].contains("end not included") { cut.add(second + 1) }
+    }
+  }
+
+  for second in 0..model.frames.size { expect cut.has(second) == may_go(model, today, second) }
+}
+
+fn may_go(model: Model, today: Date, second: Int) -> Bool {
+  reasons_on(model, today, second).all(reason => reason.last_day is some(day) and day < today)
+}
+
 fn seconds_that_may_go(model: Model, today: Date) -> Int {
-  List
-    .filled_by(model.frames.size, second => reasons_on(model, today, second))
-    .count(reasons => reasons.all(reason => reason.last_day is some(day) and day < today))
+  List.filled_by(model.frames.size, second => second).count(second => may_go(model, today, second))
 }
 
 test "the next expiry is the first day on which more may go" (steps: Steps, picked: Day) {
