@@ -171,8 +171,17 @@ pub fn expect_agreement(model: Model, today: Date, ranges: [Line], films: [Line]
 pub fn expect_sheet_agrees(model: Model, today: Date, sheet: Str) {
   table = csv.rows(sheet, ',')
   expect table[0] == [
-    "Recording", "As of", "Item", "Name", "Timecodes", "Advice", "Keep until", "Review on",
-    "Governed by", "Rule", "Reason",
+    "Recording",
+    "As of",
+    "Item",
+    "Name",
+    "Timecodes (end not included)",
+    "Advice",
+    "Keep until",
+    "Review on",
+    "Governed by",
+    "Rule",
+    "Reason",
   ]
 
   var ranges = List<Line>(), films = List<Line>()

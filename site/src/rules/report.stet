@@ -150,7 +150,7 @@ fn written(lines: [List<Text>]) -> Text {
 }
 
 const headings: List<Text> = [
-  "Recording", "As of", "Item", "Name", "Timecodes", "Advice", "Keep until", "Review on",
+  "Recording", "As of", "Item", "Name", "Timecodes (end not included)", "Advice", "Keep until", "Review on",
   "Governed by", "Rule", "Reason",
 ]
 
