@@ -1,7 +1,8 @@
 // Where things go on the timeline. Positions are percentages of its width or height.
 import time { Date }
-import ./advice { Advice }
+import ./advice { Action, Advice }
 import ./period { Until }
+import ./schedule { Range }
 
 // Dates stop at this height. The sky above it is for periods that have no end.
 pub const top_of_dates = 86.0
@@ -56,3 +57,17 @@ fn multiples(from: Int, to: Int, steps: [Int]) -> List<Int> {
 }
 
 pub fn percent(seconds: Int, length: Int) -> F64 { 100.0 * F64(seconds) / F64(length) }
+
+// However short a range is, it's drawn this wide. A kept one still shows on both sides of a hold.
+pub table least_pixels(action: Action) -> Int {
+  :hold   => 6
+  :keep   => 14
+  :delete => 2
+}
+
+// Widened ranges overlap, so holds are drawn over kept ranges, and those over deletable ones.
+pub fn back_to_front(advice: Advice) -> List<Range> {
+  [Action.delete, :keep, :hold].flat_map(
+    action => advice.ranges.filter(range => advice.action(range) == action)
+  )
+}

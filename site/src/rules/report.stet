@@ -150,8 +150,17 @@ fn written(lines: [List<Text>]) -> Text {
 }
 
 const headings: List<Text> = [
-  "Recording", "As of", "Item", "Name", "Timecodes (end not included)", "Advice", "Keep until", "Review on",
-  "Governed by", "Rule", "Reason",
+  "Recording",
+  "As of",
+  "Item",
+  "Name",
+  "Timecodes (end not included)",
+  "Advice",
+  "Keep until",
+  "Review on",
+  "Governed by",
+  "Rule",
+  "Reason",
 ]
 
 // After its headings, the sheet has a line for each row of the two tables, and no other.

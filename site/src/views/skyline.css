@@ -28,7 +28,6 @@
   --shade: color-mix(in srgb, var(--tone-fill) 42%, transparent);
   bottom: 0;
   container-type: inline-size;
-  min-width: 2px;
   border-top: 2px solid var(--tone-fill);
   background: linear-gradient(var(--shade), color-mix(in srgb, var(--shade) 40%, transparent));
   box-shadow: inset -1px 0 var(--board);
@@ -61,6 +60,13 @@
 
 /* A tower that's too low to hold its year has it on the roof. */
 .tower.low b { top: -1.25rem; color: var(--tone-fill) }
+
+/* A narrow tower would be lost among its neighbors, so one that has to stay is filled in. */
+.tower:not([data-action="delete"]) { min-height: 6px }
+
+@container (width < 1rem) {
+  .tower:not([data-action="delete"])::before { content: ""; position: absolute; inset: 0; background: var(--tone-fill) }
+}
 
 @container (width < 6rem) {
   .tower small { display: none }

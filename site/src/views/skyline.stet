@@ -36,7 +36,7 @@ pub view Skyline() {
       </div>
     }
     <BeatenClocks/>
-    for range in desk.outlook.ranges key range.span.from { <Tower range={range}/> }
+    for range in chart.back_to_front(desk.outlook) key range.span.from { <Tower range={range}/> }
     <div class="today" style.bottom="{@line_height}%">
       <span>
         if desk.is_forecast { "{desk.outlook.today.year}" } else { "Today" }
@@ -50,6 +50,7 @@ view Tower(range: Range) {
 
   <Along
     span={range.span}
+    least_pixels={chart.least_pixels(desk.outlook.action(range))}
     class="tower"
     data-action={desk.outlook.action(range)}
     class.endless={range.period.until is not :day(_)}

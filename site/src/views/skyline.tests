@@ -5,7 +5,10 @@ with test_tabs
 test "there's a tower for each range, labeled with the year that it's kept until" {
   tab = open_tab("/")
   tab.resize(1600, 900)  // A tower that's too narrow for its label goes without.
-  expect tab.texts(css(".tower b")).join(" ")
+  labels = tab.texts(css(".tower b"))
+  boxes = tab.bounding_boxes(css(".tower b"))
+  left_to_right = List.filled_by(labels.size, index => index).sorted_by(index => boxes[index].x)
+  expect left_to_right.map(index => labels[index]).join(" ")
     == "2017 2036 ∞ 2036 2024 ∞ 2024 2025 ∞ Hold 2025 2032 2017"
   expect tab.texts(css(".tower[data-action=delete]")).join(" ") == "2017 2024 2024 2025 2025 2017"
 }
@@ -13,7 +16,7 @@ test "there's a tower for each range, labeled with the year that it's kept until
 test "the towers stand on their seconds, and just the deletable ones are below today's line" {
   tab = open_tab("/")
   chart = tab.bounding_box(css(".skyline"))
-  towers = tab.bounding_boxes(css(".tower"))
+  towers = tab.bounding_boxes(css(".tower")).sorted_by(tower => tower.x)
   expect towers.map(tower => ((tower.x - chart.x) / chart.width * 90.0).round())
     == [0.0, 5.0, 8.0, 13.0, 22.0, 27.0, 33.0, 38.0, 42.0, 48.0, 55.0, 66.0, 82.0]
 

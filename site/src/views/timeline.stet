@@ -37,12 +37,16 @@ view Ruler() {
   </div>
 }
 
-// A box that lies along part of a track.
-pub view Along(span: Span, children: view(), ...div) {
+// A box that lies along part of a track. One that's too narrow is widened on both sides, as far as
+// the track's ends allow.
+pub view Along(span: Span, least_pixels: Int = 0, children: view(), ...div) {
+  live middle = chart.percent(span.from + span.to, 2 * desk.length)
+
   <div
     style.position="absolute"
-    style.left="{chart.percent(span.from, desk.length)}%"
-    style.width="{chart.percent(span.seconds(), desk.length)}%"
+    style.--width="max({chart.percent(span.seconds(), desk.length)}%, {least_pixels}px)"
+    style.left="clamp(0%, {@middle}% - var(--width) / 2, 100% - var(--width))"
+    style.width="var(--width)"
     ...
   >
     children()

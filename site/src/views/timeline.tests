@@ -14,35 +14,40 @@ test "one held second in an hour is 4 pixels wide or more, on the chart and on t
   }
 }
 
-// Ranges of a few seconds, which crowd together at the start, the middle and the end of an hour.
-data Short { kind: Kind, has_ended: Bool, third: Few, offset: Few, extra: Few }
-type Few = Int where 0 <= it <= 2
-type Shorts = List<Short> where 1 <= it.size <= 6
+// One second of each: nothing, a hold, a clock that's running and one that hasn't started.
+fn short_matter(pick: Int, second: Int) -> Matter? {
+  clips: List<Span> = [Span { from: second, to: second + 1 }]
+  match pick {
+    0 => none
+    1 => Matter { kind: :dispute, clips }
+    2 => Matter { kind: :project, ended: Date.of(2026, 1, 1), clips }
+    else => Matter { kind: :project, clips }
+  }
+}
 
-fn with_shorts(shorts: [Short]) -> Dossier {
-  var dossier = old_filler(3600)
-  for id, short in shorts {
-    from = short.third * 1797 + short.offset * 2
-    dossier.matters[id] = Matter {
-      kind: short.kind,
-      ended: if short.has_ended { Date.of(2026, 1, 1) } else { none },
-      clips: [Span { from, to: min(from + 1 + short.extra, 3600) }],
+// An hour with all 64 runs of three such seconds spread along it, and `edge` at both of its ends.
+fn crowded_hour(edge: Int) -> Dossier {
+  var picks: List<(Int, Int)> = [(edge, 0), (edge, 3599)]
+  for run in 0..64 {
+    for place in 0..3 {
+      picks.push((run / Int(4).pow(place) % 4, 1 + run * 57 + place))
     }
+  }
+
+  var dossier = old_filler(3600)
+  for (pick, second) in picks {
+    if short_matter(pick, second) is some(matter) { dossier.matters[second] = matter }
   }
 
   dossier
 }
 
 // The boxes are in the page's order, so each is drawn over those before it.
-fn boxes(tab: BrowserTab, selector: Str) -> List<BoundingBox> {
-  if tab.count(css(selector)) == 0 { [] } else { tab.bounding_boxes(css(selector)) }
-}
+fn boxes(tab: BrowserTab, selector: Str) -> List<BoundingBox> { tab.bounding_boxes(css(selector)) }
 
-test "every held or kept range is drawn on its seconds, wide enough, and over what counts for less" (
-  shorts: Shorts,
-) {
-  set_time_limit(180s)
-  dossier = with_shorts(shorts)
+test "every held or kept range is drawn on its seconds, wide enough, and over what counts for less" {
+  set_time_limit(120s)
+  dossier = crowded_hour(each(0..4))
   advice = advise(dossier, Date.of(2027, 3, 1) else panic("that's a date"))
   tab = open_with(dossier)
   for width in [1600, 360] {
@@ -70,7 +75,21 @@ test "every held or kept range is drawn on its seconds, wide enough, and over wh
 fn expect_plain(box: BoundingBox, span: Span, track: BoundingBox) {
   from = track.x + track.width * F64(span.from) / 3600.0
   to = track.x + track.width * F64(span.to) / 3600.0
-  expect 4.0 <= box.width <= max(to - from, 12.0) + 0.1 and box.height >= 4.0
+  expect 4.0 <= box.width <= max(to - from, 14.0) + 0.1 and box.height >= 4.0
   expect track.x - 0.1 <= box.x <= from + 0.1
   expect to - 0.1 <= box.x + box.width <= track.x + track.width + 0.1
+}
+
+test "a range that's kept only until the foot of the chart still has a tower to see" {
+  var dossier = Dossier { ..old_filler(3600), recorded: Date.of(2027, 3, 1) }
+  dossier.policy.set_years(:filler, 0)
+  dossier.matters[1] = Matter {
+    kind: :project,
+    ended: Date.of(2027, 3, 1),
+    clips: [Span { from: 0, to: 1 }],
+  }
+
+  dossier.policy.set_years(:project, 100)
+  tab = open_with(dossier)
+  expect boxes(tab, ".tower[data-action=keep]").map(box => box.height >= 4.0) == [true, true]
 }

@@ -27,8 +27,18 @@ pub view Strip() {
         </button>
       </Along>
     }
-    for range in desk.outlook.ranges key range.span.from {
-      if desk.outlook.action(range) is :delete { <Along span={range.span} class="trimmed"></Along> }
+    for range in chart.back_to_front(desk.outlook) key range.span.from {
+      action = desk.outlook.action(range)
+      if action is :delete {
+        <Along span={range.span} class="trimmed"></Along>
+      } else {
+        <Along
+          span={range.span}
+          least_pixels={chart.least_pixels(action)}
+          class="staying"
+          data-action={action}
+        ></Along>
+      }
     }
     for index in 0..desk.dossier.reel.stretches.size - 1 { <CutHandle index={index}/> }
   </div>

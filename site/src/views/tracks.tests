@@ -19,6 +19,8 @@ test "the strip shows each stretch, and shades what may go" {
   expect minutes(tab, ".stretch") == "0-5 5-22 22-38 38-66 66-82 82-90"
   expect minutes(tab, ".stretch[data-subject=drill]") == "38-66"
   expect minutes(tab, ".trimmed") == "0-5 22-27 33-38 38-42 55-66 82-90"
+  expect minutes(tab, ".staying[data-action=keep]") == "5-8 8-13 13-22 27-33 42-48 66-82"
+  expect minutes(tab, ".staying[data-action=hold]") == "48-55"
 }
 
 test "each matter lies under its footage, and films that overlap get lanes of their own" {
