@@ -1,9 +1,10 @@
 // The answer to the question: what to keep, what to hold and what may go.
 import time { Date }
 import ./dossier { Dossier }
-import ./duties { applies, calendar_of, duties_of }
+import ./duties { applies, calendar_of, duties_of, matter_period }
 import ./period { Period, Until }
 import ./schedule { Duty, Range, schedule }
+import ./span { share_a_second }
 
 pub table Action | label: Str {
   keep           | "Keep"
@@ -92,16 +93,27 @@ pub fn advise_as_planned(dossier: Dossier, today: Date) -> Advice {
 
 // The first day after this one on which more footage may go, if planned events happen on time.
 pub fn next_expiry(dossier: Dossier, today: Date) -> Date? {
-  dated = advise_as_planned(dossier, today).ranges.filter(range => range.period.until is :day(_))
-  expiries = dated.filter_map(range => range.period.review_day(today))
+  duties = advise_as_planned(dossier, today).duties + sources_as_planned(dossier, today)
+  dated = schedule(dossier.reel.length(), duties).filter(range => range.period.until is :day(_))
+  dated.filter_map(range => range.period.review_day(today)).min()
+}
 
-  // A held film keeps its source past those days, and lets it go when its last hold ends.
-  now = advise(dossier, today)
-  holds = now.duties.filter(duty => duty.period.until is :held)
-  days = (expiries + holds.filter_map(duty => duty.period.event)).sorted()
-  days.get(
-    days.partition_point(day => advise(dossier, day).seconds(:delete) == now.seconds(:delete))
-  )
+// Keeps each held film's source until the day before the last of its holds is due to end.
+fn sources_as_planned(dossier: Dossier, today: Date) -> List<Duty> {
+  calendar = calendar_of(dossier, today)
+  holds = duties_of(dossier, calendar).filter(duty => duty.period.until is :held)
+  var duties = List<Duty>()
+  for id, film in dossier.matters {
+    if film.kind is not :film { continue }
+    spans = dossier.spans_of(id, film)
+    ends =
+      holds.filter(hold => share_a_second([hold.span], spans)).filter_map(hold => hold.period.event)
+    last_day = ends.max()?.plus_days(-1) else continue
+    period = Period { ..matter_period(calendar, film), until: :day(last_day) }
+    duties += spans.map(span => Duty { span, period })
+  }
+
+  duties
 }
 
 // The space that deleting would free, if every second takes up as much as any other.

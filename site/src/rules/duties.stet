@@ -152,25 +152,43 @@ pub spec fn first_hold(dossier: Dossier, calendar: Calendar, id: Int, film: Matt
   dossier.matters.keys().first_where(other => holds(dossier, calendar, other, id, film))
 }
 
-fn hold_on(dossier: Dossier, calendar: Calendar, id: Int, film: Matter) -> Int? {
+// The footage that a matter holds, which is none unless it's a pending dispute.
+fn held_spans(dossier: Dossier, calendar: Calendar, id: Int) -> List<Span> {
+  claim is_held_by(result, dossier, calendar, id)
+
+  matter = dossier.matters.get(id) else return []
+  if matter_period(calendar, matter).until is :held { dossier.spans_of(id, matter) } else { [] }
+}
+
+spec fn is_held_by(spans: [Span], dossier: Dossier, calendar: Calendar, id: Int) -> Bool {
+  every second: Int {
+    spans.any(span => span.has(second))
+      == (dossier.matters.get(id) is some(dispute)
+        and matter_period(calendar, dispute).until is :held
+        and concerns(dossier, id, dispute, second))
+  }
+}
+
+// `held` has the footage that each of the dossier's matters holds, in their order.
+fn hold_on(
+  dossier: Dossier,
+  calendar: Calendar,
+  held: [List<Span>],
+  id: Int,
+  film: Matter,
+) -> Int? {
+  spec ids = dossier.matters.keys()
+  proved require held.size == ids.size
+    and every index, spans in held { is_held_by(spans, dossier, calendar, ids[index]) }
   claim result == first_hold(dossier, calendar, id, film)
 
   used = dossier.spans_of(id, film)
-  dossier.matters.keys().first_where(other => is_hold_on(dossier, calendar, other, used))
-}
+  prove every index, spans in held {
+    share_a_second(spans, used) == holds(dossier, calendar, ids[index], id, film)
+  }
 
-fn is_hold_on(dossier: Dossier, calendar: Calendar, id: Int, spans: [Span]) -> Bool {
-  claim result
-    == (dossier.matters.get(id) is some(dispute)
-      and matter_period(calendar, dispute).until is :held
-      and any second: Int {
-        concerns(dossier, id, dispute, second) and spans.any(span => span.has(second))
-      })
-
-  dossier.matters.get(id) is some(dispute)
-    and dispute.kind is :dispute
-    and matter_period(calendar, dispute).until is :held
-    and share_a_second(dossier.spans_of(id, dispute), spans)
+  index = try held.find_where(spans => share_a_second(spans, used))
+  dossier.matters.keys()[index]
 }
 
 // The matter is a film on hold, and this is the period that keeps all the footage in it.
@@ -205,6 +223,7 @@ fn source_duties(dossier: Dossier, calendar: Calendar) -> List<Duty> {
     }
   }
 
+  held = dossier.matters.keys().map(id => held_spans(dossier, calendar, id))
   var duties = List<Duty>()
   for id, film in dossier.matters {
     invariant every period: Period {
@@ -218,7 +237,7 @@ fn source_duties(dossier: Dossier, calendar: Calendar) -> List<Duty> {
     }
 
     if film.kind is :film
-        and hold_on(dossier, calendar, id, film) is some(hold)
+        and hold_on(dossier, calendar, held, id, film) is some(hold)
         and dossier.matters.get(hold) is some(dispute) {
       duties += dossier.spans_of(id, film)
         .map(span => Duty { span, period: source_period(calendar, film, dispute) })
