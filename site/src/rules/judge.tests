@@ -3,7 +3,7 @@
 import csv
 import time { Date }
 import ./advice { advise, next_expiry }
-import ./model { Day, Entry, Model, Steps, Twins, twins_after }
+import ./model { Day, Entry, Model, Place, Step, Steps, Twins, twins_after }
 import ./policy { Rule }
 import ./report { spreadsheet }
 
@@ -243,14 +243,37 @@ fn seconds_that_may_go(model: Model, today: Date) -> Int {
   List.filled_by(model.frames.size, second => second).count(second => may_go(model, today, second))
 }
 
+fn expect_next_expiry(twins: Twins, today: Date) {
+  already = seconds_that_may_go(twins.model, today)
+  expect next_expiry(twins.dossier, today)
+    == days_to_try(twins.model, today)
+      .keys()
+      .filter(day => seconds_that_may_go(twins.model, day) > already)
+      .min()
+}
+
 test "the next expiry is the first day on which more may go" (steps: Steps, picked: Day) {
   set_time_limit(120s)
-  Twins { model, dossier } = twins_after(steps)
-  today = picked.date()
-  already = seconds_that_may_go(model, today)
-  expect next_expiry(dossier, today)
-    == days_to_try(model, today)
-      .keys()
-      .filter(day => seconds_that_may_go(model, day) > already)
-      .min()
+  expect_next_expiry(twins_after(steps), picked.date())
+}
+
+// Steps of every kind seldom leave a hold as the only thing that keeps a film's source.
+test "old films with holds on them get the model's advice and next expiry" (
+  films: [(Place, Place); 2],
+  disputes: [(Day?, Place, Place); 2],
+) {
+  set_time_limit(120s)
+  withdrawn = Day { year: 2008, spot: :new_year }
+  twins = twins_after(
+    films.map(((from, to)) => Step.add_with_clip(:film, withdrawn, from, to))
+      + disputes.map(((settled, from, to)) => Step.add_with_clip(:dispute, settled, from, to))
+  )
+  for today in days_to_try(twins.model, date(2015, 1, 1)) {
+    expect_sheet_agrees(
+      twins.model,
+      today,
+      spreadsheet(twins.dossier, advise(twins.dossier, today)),
+    )
+    expect_next_expiry(twins, today)
+  }
 }

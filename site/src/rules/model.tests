@@ -11,22 +11,22 @@ import ./span { Span }
 const first_length = 12
 const most_seconds = 16
 
-type Place = Int where 0 <= it < most_seconds
+pub type Place = Int where 0 <= it < most_seconds
 type Pick = Int where 0 <= it < 6
 type Year = Int where 2008 <= it <= 2034
 type Term = Int where 0 <= it <= 12 or it == 100
 
 // The days on which a year, a quarter or a February turns, and one ordinary day.
-table Spot    | month: Int | day: Int {
-  midsummer   | 6          | 24
-  new_year    | 1          | 1
-  february_28 | 2          | 28
-  leap_day    | 2          | 29
-  march_1     | 3          | 1
-  march_31    | 3          | 31
-  april_1     | 4          | 1
-  october_1   | 10         | 1
-  year_end    | 12         | 31
+pub table Spot | month: Int | day: Int {
+  midsummer    | 6          | 24
+  new_year     | 1          | 1
+  february_28  | 2          | 28
+  leap_day     | 2          | 29
+  march_1      | 3          | 1
+  march_31     | 3          | 31
+  april_1      | 4          | 1
+  october_1    | 10         | 1
+  year_end     | 12         | 31
 }
 
 pub data Day { year: Year, spot: Spot }
