@@ -24,7 +24,14 @@ pub fn matter_period(calendar: Calendar, matter: Matter) -> Period {
   calendar.period(matter.kind.rule, matter.title(), matter.ended)
 }
 
+// What keeps a film's footage while this dispute holds the film.
 pub fn source_period(calendar: Calendar, film: Matter, dispute: Matter) -> Period {
+  spec hold = matter_period(calendar, dispute)
+  claim result.about == film.title() and result.held_by == dispute.title()
+  claim if hold.until is :held {
+    result.review_day(calendar.today) == hold.review_day(calendar.today)
+  }
+
   matter_period(calendar, dispute).for_source_of(film.title())
 }
 
