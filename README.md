@@ -13,6 +13,12 @@ advice. The page never opens or deletes any footage.
     stet test           # runs the tests, some of them in Chromium
     stet release        # writes the site to site/dist
 
+## Open questions
+
+- **Should the periods be saved apart from the answers?** They're saved together, so if the
+  browser's answers can't be read, the sample comes with the usual periods. That's the one known gap
+  in rule 7. The page warns that the unreadable answers may have periods of the archivist's own.
+
 ## Using it
 
 It opens on a sample tape. Change any answer, or press **New recording**.
@@ -21,11 +27,14 @@ It opens on a sample tape. Change any answer, or press **New recording**.
   closed, whether a dispute is pending, and which finished films use it.
 - **The board** draws each range as a tower, as tall as its keep-until date. A tower that ends below
   today's line may go. Drag across the chart to see every clock on one second, and drag the handles
-  on the film strip to move a cut.
+  on the film strip to move a cut. On both, a hold is drawn at least 6 pixels wide and a kept range
+  14, so a short one looks longer than its timecodes say. Holds are drawn over kept ranges, and
+  those over deletable ones.
 - **Look ahead** moves the board to a later day. It assumes that planned events happen on time. The
   tables and the CSV always give today's advice, and a forecast is never printed.
 - **The tables** give each range's advice, review date and governing reason, to download or print.
-  The policy is under them, and its periods can be changed.
+  A range stops just before its second timecode, as the page and the CSV's heading say. The policy
+  is under them, and its periods can be changed.
 
 The browser keeps one recording's answers, which all its tabs share. A change is refused, with a
 notice, if another tab has saved answers that this one hasn't yet shown. **Save answers** puts them
@@ -54,8 +63,8 @@ From the owner, since deleting can't be undone:
 6. **Moving a cut takes no second from any project, dispute or film,** whether or not it has ended.
    The seconds that leave a ticked stretch become an exact range, which the archivist can remove.
 7. **The periods are the archive's.** None changes unless the archivist edits it, restores it or
-   chooses a file's, or undoes or redoes one of those. If a file's periods differ, the page lists the
-   differences and offers Keep my periods, Use the file's periods and Cancel. The first two both
+   chooses a file's, or undoes or redoes one of those. If a file's periods differ, the page lists
+   the differences and offers Keep my periods, Use the file's periods and Cancel. The first two both
    open the file, as one step of Undo. The sample is still the sample, whatever the periods are.
 8. **A file is refused if a tick in it names no project, dispute or film,** as any damaged file is.
 9. **Answers in the browser that can't be read are offered as a download,** exactly as it had them.
@@ -80,8 +89,12 @@ Where both are silent, the page leans toward keeping:
 - A running clock is reviewed the day after it ends. A hold is reviewed on the first day of each
   quarter, and an unstarted clock on 1 January. Either is reviewed on its event's day if that comes
   sooner. The board's next review is the first of any range or film.
+- If several disputes hold a film, its row and its source both go by the first that's listed. The
+  source is kept until the last of them ends.
 - A file is refused if it has a range past the end of the recording, or a field that's unknown or
   repeated.
+- Answers that are already in the browser are still read if they have a tick that names nothing. It
+  counts for nothing, and is left out of their file.
 
 ## What's proved
 
@@ -95,8 +108,10 @@ advice.
 - Every second of the recording is in exactly one range, and the times to keep, hold and delete add
   up to its length.
 - A second is on hold exactly when a pending dispute covers it. It's marked for deletion exactly
-  when all three lists are complete, and its subject's clock and those of all its projects, disputes
-  and films have run out, each counted from its own event.
+  when all three lists are complete, no held film uses it, and its subject's clock and those of all
+  its projects, disputes and films have run out, each counted from its own event.
+- A second that a held film uses has no keep-until date. The reason that the film gives for it has
+  the names of the film and of a pending dispute on it, and that dispute's review date.
 - So footage isn't marked for deletion while the recording has no date, its project is open, its
   film is in use, its subject is unknown or its own event is still to come.
 - A range's governing reason is one that the answers give for all of it, and no reason on any of its
@@ -124,8 +139,8 @@ advice.
 - Stretches never overlap or leave a gap, however they're cut, joined or moved.
 - After cutting, joining or lengthening, every held second and film is still held, and nothing may
   go that had to stay before.
-- After a cut is moved, every dispute and film still covers all that it did, and every held second
-  and film is still held.
+- After a cut is moved, every project, dispute and film still covers all that it did, and every held
+  second and film is still held.
 - A project, dispute or film that's added covers the whole recording, whatever ticks there were.
   Removing one doesn't change what the others cover.
 - Answers that are read, from a file or from the browser, have no date before 1900 and no range past
@@ -135,6 +150,12 @@ advice.
   date is cleared, and a change that leaves a range past the end is refused. What's proved is that
   nothing goes around the check.
 
+**Files and the browser**
+
+- Of the files that are otherwise sound, just those with a tick that names nothing are refused.
+- A file that's saved is within the limit on opening. Leaving out stray ticks changes nothing else.
+- Discarding unreadable answers takes a yes to a question.
+
 ## What's only tested
 
 - The policy's usual numbers of years.
@@ -142,7 +163,10 @@ advice.
   and dates are read.
 - How a date, a timecode or a reason is worded, the timecodes in a film's row, and the CSV's first
   two columns. The claims also take on trust a few one-line helpers, such as where a stretch begins.
-- The day of the next expiry, and that the page asks before a file or the sample changes a period.
+- The day of the next expiry, and that a film's row and its source go by the same dispute.
+- That no period changes unasked, that a saved file reads back as the same answers, and that any
+  answers that a browser can keep are within the limit.
+- That unreadable answers outlast later saves and download unchanged, and that only the chosen go.
 - That the page passes today's answers to these rules, and draws and downloads the rows unchanged.
 - The rest of what the page shows and does: the board, the chart, Undo, files, and two tabs at once.
   Page tests compare these with answers that were worked out by hand.
@@ -158,7 +182,7 @@ The space that's freed is an estimate, which takes every second to be the same s
 
 site/src/rules/ has no vars or views. A `dossier` holds the answers, `duties` applies the `policy`
 to it, `schedule` settles the overlaps, and `advice` gives the result. site/src/desk.stet has the
-state, and site/src/views/ draws it.
+state, and site/src/views/ draws it. `answer_file` writes and reads the files.
 
 The page uses Stet's look, data tables, tabs, dialog, toasts, tooltips, shortcuts, range slider, file
 button, undo and icons. It leaves out three parts that might have fitted:
