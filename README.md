@@ -13,12 +13,6 @@ advice. The page never opens or deletes any footage.
     stet test           # runs the tests, some of them in Chromium
     stet release        # writes the site to site/dist
 
-## Open questions
-
-- **Should the periods be saved apart from the answers?** They're saved together, so if the
-  browser's answers can't be read, the sample comes with the usual periods. That's the one known gap
-  in rule 7. The page warns that the unreadable answers may have periods of the archivist's own.
-
 ## Using it
 
 It opens on a sample tape. Change any answer, or press **New recording**.
@@ -95,6 +89,8 @@ Where both are silent, the page leans toward keeping:
   repeated.
 - Answers that are already in the browser are still read if they have a tick that names nothing. It
   counts for nothing, and is left out of their file.
+- The browser keeps a spare copy of the periods at each change. If its answers can't be read, the
+  sample is shown with those.
 
 ## What's proved
 

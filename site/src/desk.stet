@@ -6,13 +6,17 @@ import extra/undo { History }
 import widgets/toasts
 import ./rules/advice { advise }
 import ./rules/dossier { Dossier, Matter, clips_fit, has_no_early_date }
+import ./rules/policy { Policy }
 import ./rules/sample { sample_dossier }
 
 const store_key = "dossier"
 
+// A copy of the archive's periods, so that they don't change if the answers can't be read.
+live spare_policy = storage.slot("periods", Policy {}, shows_notice: false)
+
 live store = storage.slot(
   store_key,
-  sample_dossier(),
+  Dossier { ..sample_dossier(), policy: @spare_policy.value },
   from_text: Dossier.read,
   on.outside_change: forget_history(),
 )
@@ -94,6 +98,7 @@ fn save(dossier: Dossier) {
   // A tab that was asleep may not have heard of an unreadable text.
   if @store.is_unreadable { @unread = find_unread() }
   @store.set(dossier)
+  @spare_policy.set(dossier.policy)
 }
 
 pub fn change_matter(id: Int, make_change: fn(edit Matter), is_ongoing: Bool = false) {

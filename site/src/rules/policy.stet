@@ -1,4 +1,5 @@
 // The sample retention policy. It was made up for this page.
+import json { Json }
 
 pub type Years = Int where 0 <= it <= 100, "Give a whole number of years from 0 to 100."
 
@@ -20,6 +21,8 @@ pub table Rule | title: Str       | usual_years: Years? | event: Str {
 
 // The periods that the archivist has changed. The other rules keep their usual ones.
 pub data Policy { changed: Map<Rule, Years> = Map() }
+
+pub Policy is Json
 
 pub fn Policy.years(self, rule: Rule) -> Years? {
   claim (result is none) == (rule is :unidentified | :unanswered)

@@ -9,9 +9,7 @@ pub view UnreadAnswers() {
   for index, text in desk.unread key text {
     number = if desk.unread.size > 1 { " {index + 1}" } else { "" }
     <div class="unread alert warning">
-      <p>
-        "This browser has answers that the page can't read. They may have holds, and periods of your own."
-      </p>
+      <p>"This browser has answers that the page can't read. They may have holds in them."</p>
       <div class="row">
         <button
           class="small"

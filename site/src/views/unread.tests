@@ -85,3 +85,25 @@ test "changes that had no room beside the unreadable answers are saved once thos
   tab.reload()
   expect tab.value("Years for Filler") == "30" and not tab.is_visible(download)
 }
+
+test "the archive's periods outlast answers that can't be read" {
+  tab = open_tab("/")
+  enter(tab, "Years for Filler", "30")
+  enter(tab, "Years for Project", "9")
+  tab.click("Undo")
+  tab.store(:local, "dossier", "garbled")
+  tab.reload()
+  expect ranges(tab)[0] == "0:00:00–0:05:00 Keep 12 May 2046"
+  expect tab.value("Years for Project") == "6" and downloaded(tab, download) == "garbled".bytes
+  discard(tab, "Discard")
+  tab.reload()
+  expect tab.value("Years for Filler") == "30" and tab.is_visible("This is a sample tape.")
+}
+
+test "the periods in answers that can be read come before the spare copy's" {
+  tab = open_tab("/")
+  enter(tab, "Years for Filler", "30")
+  tab.store(:local, "dossier", json.encode(sample_dossier()))
+  tab.reload()
+  expect tab.value("Years for Filler") == "1"
+}
