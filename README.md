@@ -64,7 +64,33 @@ From the owner, since deleting can't be undone:
 9. **Answers in the browser that can't be read are offered as a download,** exactly as it had them.
    The offer stays through changes and reloads, until the archivist discards them and confirms it.
 
-Where both are silent, the page leans toward keeping:
+From the owner, for a shelf of recordings:
+
+10. **The shelf has one set of periods, and at least one recording.** Answers from before there was a
+    shelf are its first. New recording and Load the sample add one and open it. An untouched sample
+    or blank that's alone gives way to whatever is added.
+11. **An entry is shared only by picking it,** never because names or ids match. It has one name and
+    one date everywhere. Each recording has its own ticks and ranges, and is covered whole until the
+    entry names footage there. No clock on a recording starts before that recording was made.
+    Removing an entry takes it off that recording only.
+12. **A film is kept by its footage on all its recordings,** and has the same advice and keep-until
+    date on each. One held second anywhere holds it, and rule 5 then keeps its source on all of them.
+    Its source is also kept while another of its recordings has an incomplete list of disputes: Keep,
+    No end date, reviewed on 1 January. Neither is a hold, or passes to another film. A reason that
+    comes from another recording names it.
+13. **Adding or removing a recording changes no other's advice,** unless a file's periods are chosen.
+    Removing takes a yes, and is refused, naming the film, while the recording shares one. Removing
+    the last leaves a blank.
+14. **A file has the whole shelf,** and gives the same advice under the same periods. An old file is
+    one recording. Over answers of the archivist's own, opening asks whether to add or replace, and
+    then about the periods, all as one step of Undo. Added recordings share only with each other.
+15. **The shelf's table is always as of today.** The most space freed comes first and unknown sizes
+    last, or else the soonest review first. Ties go in the order added. Equal titles are told apart
+    wherever they appear.
+16. **Undo covers the whole shelf,** and opens the recording that it changes. Opening one isn't a
+    step. No tab erases another's changes. A full browser gets a notice, and loses nothing saved.
+
+Where they're silent, the page leans toward keeping:
 
 - Nothing may go until the recording has a date, and the lists of projects, disputes and films have
   each been called complete. A stretch is kept until someone says what it shows.
@@ -91,6 +117,18 @@ Where both are silent, the page leans toward keeping:
   counts for nothing, and is left out of their file.
 - The browser keeps a spare copy of the periods at each change. If its answers can't be read, the
   sample is shown with those.
+
+And on the shelf:
+
+- Each recording has a number, which shows only after a title that another has too, as in
+  "Tape 12 (#3)". Titles that differ only in capitals or spacing count as equal.
+- If reasons on several recordings keep a film equally long, each recording gives its own, or else
+  the one from the recording that was added first.
+- A recording with no review to come is last when sorting by review. The shelf's CSV is in the order
+  added. The shelf isn't printed.
+- Undoing a change of periods leaves the same recording open.
+- A file is refused if a recording lists an entry that's missing or lists one twice, or if an entry
+  is on no recording.
 
 ## What's proved
 
