@@ -50,7 +50,7 @@ pub spec fn clips_fit(dossier: Dossier) -> Bool {
   }
 }
 
-spec fn is_early(date: Date?) -> Bool { date is some(day) and day.year < 1900 }
+pub spec fn is_early(date: Date?) -> Bool { date is some(day) and day.year < 1900 }
 
 pub spec fn has_no_early_date(dossier: Dossier) -> Bool {
   not is_early(dossier.recorded)
@@ -99,8 +99,10 @@ pub proof fn saved_answers_read_back(dossier: Dossier) {
   claim Dossier.read(json.encode(dossier)) == dossier
 }
 
-pub fn Dossier.name(self) -> Text {
-  if @title.is_blank() { "Untitled recording" } else { @title.trim() }
+pub fn Dossier.name(self) -> Text { Dossier.name_for(@title) }
+
+pub fn Dossier.name_for(title: Str) -> Text {
+  if title.is_blank() { "Untitled recording" } else { title.trim() }
 }
 
 pub fn Dossier.whole(self) -> Span { Span { from: 0, to: @reel.length() } }

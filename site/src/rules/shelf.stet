@@ -1,0 +1,223 @@
+// Every recording that the archivist keeps, and what they have in common. A name, a date or a
+// period is written down once, so no two recordings can disagree about it.
+import json { Json }
+import time { Date }
+import unicode
+import ./dates { plausible }
+import ./dossier { Dossier, Gigabytes, Kind, Matter, is_early }
+import ./policy { Policy }
+import ./reel { Reel }
+import ./sample { sample_dossier }
+import ./span { Span }
+
+// A project, a dispute or a film, as it is on every recording that lists it.
+pub data Entry { kind: Kind, name: Text = "", ended: Date? = none }
+
+// An entry's place on one recording. `entry` is its key on the shelf.
+pub data Listing { entry: Int, clips: List<Span> = [] }
+
+// The ids of `listings` are the ones that the reel's ticks have, and mean nothing outside it.
+pub data Recording {
+  number: Int,
+  title: Text = "",
+  recorded: Date? = none,
+  gigabytes: Gigabytes? = none,
+  reel: Reel,
+  listings: Map<Int, Listing> = Map(),
+  answered: List<Kind> = [],
+}
+
+pub fn Recording.lists(self, entry: Int) -> Bool {
+  @listings.any((_, listing) => listing.entry == entry)
+}
+
+// The recordings are in the order that they were added.
+pub data Shelf {
+  policy: Policy = Policy {},
+  entries: Map<Int, Entry> = Map(),
+  recordings: List<Recording>,
+}
+
+pub Shelf is Json
+
+pub fn blank() -> Dossier { Dossier { reel: Reel(60 * 60) } }
+
+// A shelf with just this recording on it.
+pub fn Shelf.of(dossier: Dossier) -> Shelf {
+  var shelf = Shelf { recordings: [Recording { number: 1, reel: dossier.reel }] }
+  shelf.put(0, dossier)
+  shelf
+}
+
+pub fn Shelf.matter(self, listing: Listing) -> Matter {
+  entry = @entries.get(listing.entry) else panic("a listing names an entry")
+  Matter { kind: entry.kind, name: entry.name, ended: entry.ended, clips: listing.clips }
+}
+
+// All the answers about one recording, as the rules and the interview take them.
+pub fn Shelf.dossier(self, index: Int) -> Dossier {
+  recording = @recordings[index]
+  var matters = Map<Int, Matter>()
+  for id, listing in recording.listings { matters[id] = @matter(listing) }
+
+  Dossier {
+    title: recording.title,
+    recorded: recording.recorded,
+    gigabytes: recording.gigabytes,
+    reel: recording.reel,
+    matters,
+    answered: recording.answered,
+    policy: @policy,
+  }
+}
+
+// Takes back a recording's answers after a change. A matter that it listed before is still the
+// same entry, and any other is a new one.
+pub fn Shelf.put(edit self, index: Int, dossier: Dossier) {
+  var listings = Map<Int, Listing>()
+  for id, matter in dossier.matters {
+    entry = @recordings[index].listings.get(id)?.entry else @unused_key()
+    @entries[entry] = Entry { kind: matter.kind, name: matter.name, ended: matter.ended }
+    listings[id] = Listing { entry, clips: matter.clips }
+  }
+
+  @policy = dossier.policy
+  @recordings[index] = Recording {
+    number: @recordings[index].number,
+    title: dossier.title,
+    recorded: dossier.recorded,
+    gigabytes: dossier.gigabytes,
+    reel: dossier.reel,
+    listings,
+    answered: dossier.answered,
+  }
+
+  @drop_unlisted()
+}
+
+fn Shelf.unused_key(self) -> Int {
+  var key: Int = @entries.size + 1
+  while @entries.has(key) { key += 1 }
+  key
+}
+
+fn Shelf.listed_keys(self) -> Set<Int> {
+  Set.of(@recordings.flat_map(recording => recording.listings.map((_, listing) => listing.entry)))
+}
+
+fn Shelf.drop_unlisted(edit self) {
+  listed = @listed_keys()
+  @entries.retain((key, _) => listed.has(key))
+}
+
+pub fn Shelf.index_of(self, number: Int) -> Int? {
+  @recordings.find_where(recording => recording.number == number)
+}
+
+// The sample is still the sample, whatever the periods are.
+pub fn is_sample(dossier: Dossier) -> Bool {
+  dossier == Dossier { ..sample_dossier(), policy: dossier.policy }
+}
+
+// There's more on the shelf than one untouched sample or blank.
+pub fn Shelf.has_own_answers(self) -> Bool {
+  first = @dossier(0)
+  @recordings.size > 1 or not (is_sample(first) or first == Dossier { ..blank(), policy: @policy })
+}
+
+// Adds the other shelf's recordings, under this one's periods, and returns the first one's number.
+// Their entries get new keys, so they share only with each other.
+pub fn Shelf.add(edit self, other: Shelf) -> Int {
+  if @has_own_answers() { @append(other) } else { self = Shelf { ..other, policy: @policy } }
+  @recordings[@recordings.size - other.recordings.size].number
+}
+
+fn Shelf.append(edit self, other: Shelf) {
+  var keys = Map<Int, Int>()
+  for theirs, entry in other.entries {
+    key = @unused_key()
+    @entries[key] = entry
+    keys[theirs] = key
+  }
+
+  for recording in other.recordings {
+    var added = Recording { ..recording, number: @recordings.size + 1 }
+    while @index_of(added.number) is not none { added.number += 1 }
+    for _, edit listing in added.listings {
+      listing.entry = keys.get(listing.entry) else panic("a listing names an entry")
+    }
+
+    @recordings.push(added)
+  }
+}
+
+// What each recording is called. Equal titles are followed by their recordings' numbers.
+pub fn Shelf.names(self) -> List<Text> {
+  titles = @recordings.map(recording => Dossier.name_for(recording.title))
+  keys = titles.map(likeness)
+  var counts = Map<Text, Int>()
+  for key in keys { counts.get_or_insert(key, 0) += 1 }
+
+  List.filled_by(titles.size, index => {
+    var name = copy titles[index]
+    if counts.get(keys[index]) != 1 {
+      // Once may not be enough, since another title could look like a numbered one.
+      while counts.has(likeness(name)) { name += " (#{@recordings[index].number})" }
+    }
+
+    name
+  })
+}
+
+// A page draws any run of spaces as one.
+fn likeness(title: Str) -> Text { unicode.name_key(title.words().list().join(" ")) }
+
+// Reads a saved shelf, or the answers for one recording that were saved before there was one.
+pub fn Shelf.read(text: Str) -> Shelf? {
+  claim if result is some(shelf) { shelf.is_sound() }
+
+  shelf = json.decode_strict<Shelf>(text) catch _ { Shelf.of(try Dossier.read(text)) }
+  shelf.vetted()
+}
+
+// Every entry is on some recording, and none lists one that's missing or lists one twice.
+fn Shelf.hangs_together(self) -> Bool {
+  listed = @listed_keys()
+  @recordings.size > 0
+    and Set.of(@recordings.map(recording => recording.number)).size == @recordings.size
+    and @entries.all((key, _) => listed.has(key))
+    and @recordings.all(recording => {
+      Set.of(recording.listings.map((_, listing) => listing.entry)).size == recording.listings.size
+        and recording.listings.all((_, listing) => {
+          @entries.has(listing.entry)
+            and listing.clips.all(clip => clip.to <= recording.reel.length())
+        })
+    })
+}
+
+pub spec fn Shelf.is_sound(self) -> Bool {
+  @hangs_together()
+    and (every _, entry in @entries { not is_early(entry.ended) })
+    and every recording in @recordings {
+      not is_early(recording.recorded)
+        and every stretch in recording.reel.stretches { not is_early(stretch.footage.event) }
+    }
+}
+
+// Clears any date before 1900, as `Dossier.vetted` does. Nothing else can be mended.
+pub fn Shelf.vetted(self) -> Shelf? {
+  claim (result is none) == not @hangs_together()
+  claim if result is some(vetted) { vetted.is_sound() }
+  claim if @is_sound() { result == self }
+
+  if not @hangs_together() { return none }
+
+  var vetted = copy self
+  for _, edit entry in vetted.entries { entry.ended = plausible(entry.ended) }
+  for edit recording in vetted.recordings {
+    recording.recorded = plausible(recording.recorded)
+    recording.reel.forget_early_dates()
+  }
+
+  vetted
+}
