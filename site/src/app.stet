@@ -7,7 +7,7 @@ import ./views/interview { Interview }
 import ./views/look_ahead { LookAhead }
 import ./views/masthead
 import ./views/policy_table { PolicyTable }
-import ./views/shelf { Shelf }
+import ./views/shelf { ShelfActions }
 import ./views/summary { Summary }
 import ./views/tables { FilmTable, RangeTable }
 import ./views/timeline { Timeline }
@@ -27,7 +27,7 @@ view Page() {
     <masthead.Masthead/>
     <main>
       <div class="workbench">
-        <div class="sidebar"><Interview/><Shelf/></div>
+        <div class="sidebar"><Interview/><ShelfActions/></div>
         <Board/>
       </div>
       <RangeTable/>

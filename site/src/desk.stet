@@ -1,14 +1,16 @@
-// The dossier that's open, which is saved in the browser, and the advice on it.
+// The shelf, which is saved in the browser, the recording that's open, and the advice on it.
 import locale
 import storage
 import time { Date }
 import extra/undo { History }
 import widgets/toasts
 import ./rules/advice { advise }
-import ./rules/dossier { Dossier, Matter, clips_fit, has_no_early_date }
+import ./rules/dossier { Dossier, Matter }
 import ./rules/policy { Policy }
 import ./rules/sample { sample_dossier }
+import ./rules/shelf { Shelf }
 
+// The key is older than the shelf, and may still have the answers for one recording.
 const store_key = "dossier"
 
 // A copy of the archive's periods, so that they don't change if the answers can't be read.
@@ -16,8 +18,8 @@ live spare_policy = storage.slot("periods", Policy {}, shows_notice: false)
 
 live store = storage.slot(
   store_key,
-  Dossier { ..sample_dossier(), policy: @spare_policy.value },
-  from_text: Dossier.read,
+  Shelf.of(Dossier { ..sample_dossier(), policy: @spare_policy.value }),
+  from_text: Shelf.read,
   on.outside_change: forget_history(),
 )
 
@@ -26,7 +28,7 @@ pub var unread = find_unread()
 
 live other_tabs = storage.watch(store_key, on.outside_change: @unread = find_unread())
 
-var history = History<Dossier>.new(max_steps: 200)
+var history = History<Shelf>.new(max_steps: 200)
 
 // The answers from before the step of Undo that's still open, if there is one.
 var step_start: Dossier? = none
@@ -37,7 +39,8 @@ pub live can_redo = @history.can_redo()
 
 pub var today = current_day()
 
-pub live dossier = @store.value
+pub live shelf = @store.value
+pub live dossier = @shelf.dossier(0)
 pub live advice = advise(@dossier, @today)
 pub live length = @dossier.reel.length()
 
@@ -57,27 +60,46 @@ pub live playhead = @wanted_second.clamp(0, @length - 1)
 // Changes that are ongoing, as in typing or dragging, make one step of Undo until `end_step`.
 // Returns false if the change was refused.
 pub fn change(make_change: fn(edit Dossier), is_ongoing: Bool = false) -> ignorable Bool {
-  var draft = copy @store.value
-  if not is_current(draft) { return false }
+  before = copy @dossier
+  if not is_current(@shelf) { return false }
 
+  var draft = copy before, changed = copy @shelf
   make_change(edit draft)
-  changed = draft.vetted() else panic("the fields keep every range inside the recording")
-  if changed == @store.value { return true }
-
-  if not is_ongoing or @step_start is none {
-    @history.record(@store.value)
-    @step_start = if is_ongoing { @store.value } else { none }
+  changed.put(0, draft)
+  is_same_step = is_ongoing and @step_start is not none
+  if commit(changed, is_new_step: not is_same_step) and not is_same_step {
+    @step_start = if is_ongoing { before } else { none }
   }
 
+  true
+}
+
+// Changes the shelf as one step, unless it's no longer the one that was shown.
+pub fn change_shelf(shown: Shelf, make_change: fn(edit Shelf)) -> Bool {
+  if not is_current(shown) { return false }
+
+  var changed = copy shown
+  make_change(edit changed)
+  end_step()
+  _ = commit(changed)
+  true
+}
+
+// Returns false if there was nothing to save.
+fn commit(draft: Shelf, is_new_step: Bool = true) -> Bool {
+  changed = draft.vetted() else panic("the fields keep every range inside the recording")
+  if changed == @shelf { return false }
+
+  if is_new_step { @history.record(@shelf) }
   save(changed)
   true
 }
 
 // A change is meant for the answers that were shown. If another tab has saved others since, it
 // could land on the wrong stretch or recording, so this tells the archivist that it's refused.
-pub fn is_current(take shown: Dossier) -> Bool {
+fn is_current(take shown: Shelf) -> Bool {
   @store.read_again()
-  if @store.value == shown { return true }
+  if @shelf == shown { return true }
 
   toasts.show("Another tab has changed these answers, so that wasn't done.", kind: :error)
   false
@@ -91,14 +113,14 @@ pub fn change_afresh(make_change: fn(edit Dossier)) {
   }, is_ongoing: true)
 }
 
-// Answers that `Dossier.read` would refuse would all be lost at the next reload.
-fn save(dossier: Dossier) {
-  proved require clips_fit(dossier) and has_no_early_date(dossier)
+// Answers that `Shelf.read` would refuse would all be lost at the next reload.
+fn save(shelf: Shelf) {
+  proved require shelf.is_sound()
 
   // A tab that was asleep may not have heard of an unreadable text.
   if @store.is_unreadable { @unread = find_unread() }
-  @store.set(dossier)
-  @spare_policy.set(dossier.policy)
+  @store.set(shelf)
+  @spare_policy.set(shelf.policy)
 }
 
 pub fn change_matter(id: Int, make_change: fn(edit Matter), is_ongoing: Bool = false) {
@@ -114,7 +136,7 @@ pub fn undo() { travel((steps, it) => steps.undo(edit it)) }
 
 pub fn redo() { travel((steps, it) => steps.redo(edit it)) }
 
-fn travel(step: fn(edit History<Dossier>, edit Dossier) -> Bool) {
+fn travel(step: fn(edit History<Shelf>, edit Shelf) -> Bool) {
   end_step()
   @store.read_again()
   var changed = copy @store.value
@@ -133,7 +155,7 @@ fn forget_history() {
 // "dossier.unread", or to "dossier.unread.2" and so on if that's taken.
 fn unread_keys() -> List<Text> {
   copies = Storage.keys(:local).filter(key => key.starts_with("{store_key}.unread"))
-  is_unmoved = Storage.get(:local, store_key) is some(text) and Dossier.read(text) is none
+  is_unmoved = Storage.get(:local, store_key) is some(text) and Shelf.read(text) is none
   if is_unmoved { copies + [store_key] } else { copies }
 }
 

@@ -1,6 +1,6 @@
 import json
 import test_tabs { BrowserTab, css, open_tab, role }
-import ./helpers { enter, go_to, open_entry, ranges, totals }
+import ./helpers { enter, go_to, open_entry, ranges, stored, totals }
 
 with test_tabs
 
@@ -161,7 +161,7 @@ test "no control changes answers that its tab hasn't shown, or looks as if it ha
   }
 
   tab.focus("Playhead")  // A date field isn't redrawn while it's being typed in.
-  expect Dossier.read(tab.stored(:local, "dossier") else "") == theirs
+  expect stored(tab) == Shelf.of(theirs)
   expect tab.has_text(css(".toasts"), "Another tab has changed these answers, so that wasn't done.")
   expect shown(tab, use) == before and tab.value("Years for Incident") == "11"
 }
@@ -184,4 +184,19 @@ test "answers still add up when the browser can't save them" {
   go_to(tab, "Recording")
   tab.type("Title", "Unsaved")
   expect totals(tab)[1] == "1:30:00" and tab.value("Title") == "Unsaved"
+}
+
+test "answers from before the shelf are read, and are saved as a shelf at the next change" {
+  tab = open_tab("/")
+  tab.store(
+    :local,
+    "dossier",
+    `{"recorded":"2010-01-01","reel":{"stretches":[{"end":600,"footage":{"subject":"filler"}}]},"answered":["project","dispute","film"],"policy":{"changed":[["filler",30]]}}`,
+  )
+  tab.reload()
+  expect ranges(tab) == ["0:00:00–0:10:00 Keep 1 Jan 2040"]
+  tab.type("Title", "Mine")
+  tab.reload()
+  expect ranges(tab) == ["0:00:00–0:10:00 Keep 1 Jan 2040"] and tab.value("Title") == "Mine"
+  expect (tab.stored(:local, "dossier") else "").contains(`"recordings"`)
 }

@@ -5,6 +5,7 @@ import test_tabs { BrowserTab, css, open_tab }
 import time { Date }
 import ./rules/dossier { Dossier, Kind, Matter }
 import ./rules/reel { Reel }
+import ./rules/shelf { Shelf }
 import ./rules/span { Span }
 
 // Returns each range's timecodes, advice and keep-until date.
@@ -63,3 +64,5 @@ pub fn open_with(dossier: Dossier) -> BrowserTab {
   tab.store(:local, "dossier", json.encode(dossier))
   tab
 }
+
+pub fn stored(tab: BrowserTab) -> Shelf? { Shelf.read(try tab.stored(:local, "dossier")) }

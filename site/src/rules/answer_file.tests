@@ -1,12 +1,16 @@
-import ./dossier { Matter }
+import ./dossier { Dossier, Matter }
 import ./reel { Reel }
 
-test "whatever is saved opens, with the same answers" (drawn: Dossier) {
-  dossier = drawn.vetted() else return
-  expect read(write(dossier) else panic("those answers are small")) == without_stray_ticks(dossier)
+test "whatever is saved opens, with the same answers" (first: Dossier, second: Dossier?) {
+  var shelf = Shelf.of(first.vetted() else return)
+  if second?.vetted() is some(dossier) { _ = shelf.add(Shelf.of(dossier)) }
+  expect read(write(shelf) else panic("those answers are small"))
+    == Shelf { ..shelf, recordings: shelf.recordings.map(without_stray_ticks) }
 }
 
-fn titled(size: Int) -> Dossier { Dossier { title: "x".repeat(size), reel: Reel(60) } }
+fn titled(size: Int) -> Shelf {
+  Shelf.of(Dossier { title: "x".repeat(size), reel: Reel(60) })
+}
 
 test "a file of just 50 MB is written and read, and one with a byte more is neither" {
   set_time_limit(120s)
@@ -19,11 +23,11 @@ test "a file of just 50 MB is written and read, and one with a byte more is neit
 test "answers that fill a browser's storage can still be saved" {
   set_time_limit(120s)
   characters = 5 * 1024 * 1024
-  expect write(Dossier { title: "✈".repeat(characters), reel: Reel(60) }) is not none
+  expect write(Shelf.of(Dossier { title: "✈".repeat(characters), reel: Reel(60) })) is not none
 
   // Nothing grows more than a tick does when it's indented.
   var ticked = Dossier { reel: Reel(60) }
   ticked.matters[1] = Matter { kind: :project }
   ticked.reel.describe(0, it => it.matters = List.filled(characters / 2, 1))
-  expect write(ticked) is not none
+  expect write(Shelf.of(ticked)) is not none
 }

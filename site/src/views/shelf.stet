@@ -6,22 +6,21 @@ import widgets/dialog
 import widgets/toasts
 import ../desk
 import ../rules/answer_file
-import ../rules/dossier { Dossier }
 import ../rules/policy { Policy }
-import ../rules/reel { Reel }
 import ../rules/sample { sample_dossier }
+import ../rules/shelf { Shelf, blank }
 import ../rules/wording
 import ./interview
 import ./unread { UnreadAnswers }
 
-live is_sample = desk.dossier == with_periods_of(desk.dossier, sample_dossier())
+live is_sample = shelf.is_sample(desk.dossier)
 
 // A file that's waiting to be opened, since its periods differ from those that were `shown`.
-data Clash { shown: Dossier, file: Dossier }
+data Clash { shown: Shelf, file: Shelf }
 
 var clash: Clash? = none
 
-pub view Shelf() {
+pub view ShelfActions() {
   <section class="shelf" aria-label="Recordings">
     if desk.is_unreadable {
       <p class="alert warning" role="alert">
@@ -37,8 +36,10 @@ pub view Shelf() {
     }
     <UnreadAnswers/>
     <div class="buttons">
-      <button on.click={switch_to(blank())}><Icon name={icons.file_plus}/> "New recording"</button>
-      <button disabled={@is_sample} on.click={switch_to(sample_dossier())}>
+      <button on.click={switch_to(Shelf.of(blank()))}>
+        <Icon name={icons.file_plus}/> "New recording"
+      </button>
+      <button disabled={@is_sample} on.click={switch_to(Shelf.of(sample_dossier()))}>
         <Icon name={icons.film}/> "Load the sample"
       </button>
       <button on.click={save()}><Icon name={icons.save}/> "Save answers"</button>
@@ -57,7 +58,7 @@ pub view Shelf() {
 view WhichPeriods(clash: Clash) {
   fn open_under(policy: Policy) {
     @clash = none
-    replace_answers(clash.shown, Dossier { ..clash.file, policy })
+    replace_answers(clash.shown, Shelf { ..clash.file, policy })
   }
 
   <dialog.AlertDialog aria-labelledby="periods-title" class="stack" on.close={@clash = none}>
@@ -68,8 +69,8 @@ view WhichPeriods(clash: Clash) {
         <li>{change}</li>
       }
     </ul>
-    if has_own_answers(clash.shown) {
-      <p>"Either way, “{clash.shown.name()}” is put away. {answers_go}"</p>
+    if clash.shown.has_own_answers() {
+      <p>"Either way, “{desk.dossier.name()}” is put away. {answers_go}"</p>
     }
     <footer class="row">
       <button class="primary" on.click={open_under(clash.shown.policy)}>"Keep my periods"</button>
@@ -79,40 +80,29 @@ view WhichPeriods(clash: Clash) {
   </dialog.AlertDialog>
 }
 
-fn blank() -> Dossier { Dossier { reel: Reel(60 * 60) } }
-
-// The periods are the archive's, so they carry over from one recording to the next.
-fn with_periods_of(shown: Dossier, answers: Dossier) -> Dossier {
-  Dossier { ..answers, policy: shown.policy }
-}
-
-fn has_own_answers(shown: Dossier) -> Bool {
-  shown != with_periods_of(shown, sample_dossier()) and shown != with_periods_of(shown, blank())
-}
-
 const answers_go = "Its answers will be replaced. To keep them, save them to a file first."
 
-action switch_to(next: Dossier) {
+action switch_to(next: Shelf) {
   skip if running
 
-  shown = copy desk.dossier
-  if has_own_answers(shown) {
-    question = "Put away “{shown.name()}”?"
+  shown = copy desk.shelf
+  if shown.has_own_answers() {
+    question = "Put away “{desk.dossier.name()}”?"
     if not await dialog.confirm(question, detail: answers_go, accept: "Replace them") { return }
   }
 
-  replace_answers(shown, with_periods_of(shown, next))
+  replace_answers(shown, Shelf { ..next, policy: shown.policy })
 }
 
-fn replace_answers(shown: Dossier, next: Dossier) {
-  if not (desk.is_current(shown) and desk.change(it => it = next)) { return }
+fn replace_answers(shown: Shelf, next: Shelf) {
+  if not desk.change_shelf(shown, it => it = next) { return }
   desk.seek(0)
   desk.look_ahead(none)
   interview.begin(:recording)
 }
 
 fn save() {
-  if answer_file.write(desk.dossier) is some(text) {
+  if answer_file.write(desk.shelf) is some(text) {
     Files.download(File([text], "{desk.dossier.name()}.json"))
   } else {
     toasts.show(
@@ -137,6 +127,6 @@ action open(file: File) {
   if wording.policy_changes(desk.dossier.policy, opened.policy).is_empty() {
     switch_to(opened)
   } else {
-    @clash = Clash { shown: desk.dossier, file: opened }
+    @clash = Clash { shown: desk.shelf, file: opened }
   }
 }

@@ -1,9 +1,12 @@
 import json
 import test_tabs { BrowserTab, css, open_blank_tab, open_tab, role }
 import time { Date }
-import ../helpers { answer, enter, go_to, old_filler, open_entry, open_with, ranges, totals }
-import ../rules/dossier { Kind, Matter }
+import ../helpers {
+  answer, enter, go_to, old_filler, open_entry, open_with, ranges, stored, totals,
+}
+import ../rules/dossier { Dossier, Kind, Matter }
 import ../rules/footage { Footage }
+import ../rules/reel { Reel }
 
 with test_tabs
 
@@ -99,7 +102,7 @@ test "no period changes with the recording, unless the archivist chooses a file'
   }
 
   tab.press("ctrl+z")
-  expect Dossier.read(tab.stored(:local, "dossier") else "") == current and tab.is_disabled("Undo")
+  expect stored(tab) == Shelf.of(current) and tab.is_disabled("Undo")
 }
 
 // With Filler at 30 years, chooses a file of old filler that was saved with the usual periods.
