@@ -4,11 +4,11 @@ import storage
 import time { Date }
 import extra/undo { History }
 import widgets/toasts
-import ./rules/advice { advise }
 import ./rules/dossier { Dossier, Matter }
 import ./rules/policy { Policy }
 import ./rules/sample { sample_dossier }
 import ./rules/shelf { Shelf }
+import ./rules/shelf_advice { advise_on }
 
 // The key is older than the shelf, and may still have the answers for one recording.
 const store_key = "dossier"
@@ -40,15 +40,16 @@ pub live can_redo = @history.can_redo()
 pub var today = current_day()
 
 pub live shelf = @store.value
-pub live dossier = @shelf.dossier(0)
-pub live advice = advise(@dossier, @today)
+pub live index = 0
+pub live dossier = @shelf.dossier(@index)
+pub live advice = advise_on(@shelf, @index, @today)
 pub live length = @dossier.reel.length()
 
 var forecast_day: Date? = none
 
 // The board can look ahead to a later day. The tables and downloads, which someone might act on,
 // always give today's advice.
-pub live outlook = advise(@dossier, max(@forecast_day else @today, @today))
+pub live outlook = advise_on(@shelf, @index, max(@forecast_day else @today, @today))
 pub live is_forecast = @outlook.today > @today
 
 // This starts inside the sample's hold, where the most clocks overlap.
@@ -65,7 +66,7 @@ pub fn change(make_change: fn(edit Dossier), is_ongoing: Bool = false) -> ignora
 
   var draft = copy before, changed = copy @shelf
   make_change(edit draft)
-  changed.put(0, draft)
+  changed.put(@index, draft)
   is_same_step = is_ongoing and @step_start is not none
   if commit(changed, is_new_step: not is_same_step) and not is_same_step {
     @step_start = if is_ongoing { before } else { none }

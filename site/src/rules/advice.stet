@@ -1,10 +1,10 @@
 // The answer to the question: what to keep, what to hold and what may go.
 import time { Date }
 import ./dossier { Dossier }
-import ./duties { applies, calendar_of, duties_of, matter_period }
+import ./duties { calendar_of, duties_of, is_reason }
+import ./elsewhere { Elsewhere }
 import ./period { Period, Until }
 import ./schedule { Duty, Range, schedule }
-import ./span { share_a_second }
 
 pub table Action | label: Str {
   keep           | "Keep"
@@ -21,12 +21,13 @@ pub fn action_for(until: Until, today: Date) -> Action {
 
 pub type Verdict = keep | trim | delete
 
-pub data Advice { today: Date, duties: List<Duty>, ranges: List<Range> }
+pub data Advice { today: Date, elsewhere: Elsewhere, duties: List<Duty>, ranges: List<Range> }
 
-pub fn advise(dossier: Dossier, today: Date) -> Advice {
+pub fn advise(dossier: Dossier, elsewhere: Elsewhere, today: Date) -> Advice {
   spec calendar = calendar_of(dossier, today)
   spec length = dossier.reel.length()
-  claim result.today == today and result.duties == duties_of(dossier, calendar)
+  claim result.today == today and identical(result.elsewhere, elsewhere)
+  claim result.duties == duties_of(dossier, elsewhere, calendar)
 
   // Every second of the recording is in exactly one range, and no range has any other.
   claim every second: Int {
@@ -39,16 +40,16 @@ pub fn advise(dossier: Dossier, today: Date) -> Advice {
   // A range's reason applies to all of it, and no other reason on any of its seconds lasts longer.
   claim every range in result.ranges {
     every second in range.span.from..range.span.to {
-      applies(dossier, calendar, range.period, second) and every other: Period {
-        if applies(dossier, calendar, other, second) {
+      is_reason(dossier, elsewhere, calendar, range.period, second) and every other: Period {
+        if is_reason(dossier, elsewhere, calendar, other, second) {
           not other.until.outlasts(range.period.until)
         }
       }
     }
   }
 
-  duties = duties_of(dossier, calendar_of(dossier, today))
-  Advice { today, ranges: schedule(dossier.reel.length(), duties), duties }
+  duties = duties_of(dossier, elsewhere, calendar_of(dossier, today))
+  Advice { today, elsewhere, ranges: schedule(dossier.reel.length(), duties), duties }
 }
 
 pub fn Advice.action(self, range: Range) -> Action {
@@ -83,37 +84,6 @@ pub fn Advice.periods_at(self, second: Int) -> List<Period> {
 
   periods.sort_with((one, other) => one.until.outlasts(other.until))
   periods
-}
-
-// The advice once every event that's planned has happened, so that all their clocks have an end.
-pub fn advise_as_planned(dossier: Dossier, today: Date) -> Advice {
-  starts = duties_of(dossier, calendar_of(dossier, today)).filter_map(duty => duty.period.start)
-  advise(dossier, max(starts.max() else today, today))
-}
-
-// The first day after this one on which more footage may go, if planned events happen on time.
-pub fn next_expiry(dossier: Dossier, today: Date) -> Date? {
-  duties = advise_as_planned(dossier, today).duties + sources_as_planned(dossier, today)
-  dated = schedule(dossier.reel.length(), duties).filter(range => range.period.until is :day(_))
-  dated.filter_map(range => range.period.review_day(today)).min()
-}
-
-// Keeps each held film's source until the day before the last of its holds is due to end.
-fn sources_as_planned(dossier: Dossier, today: Date) -> List<Duty> {
-  calendar = calendar_of(dossier, today)
-  holds = duties_of(dossier, calendar).filter(duty => duty.period.until is :held)
-  var duties = List<Duty>()
-  for id, film in dossier.matters {
-    if film.kind is not :film { continue }
-    spans = dossier.spans_of(id, film)
-    ends =
-      holds.filter(hold => share_a_second([hold.span], spans)).filter_map(hold => hold.period.event)
-    last_day = ends.max()?.plus_days(-1) else continue
-    period = Period { ..matter_period(calendar, film), until: :day(last_day) }
-    duties += spans.map(span => Duty { span, period })
-  }
-
-  duties
 }
 
 // The space that deleting would free, if every second takes up as much as any other.

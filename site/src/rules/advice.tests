@@ -9,7 +9,7 @@ fn outline(advice: Advice) -> List<Text> {
 }
 
 test "the sample is trimmed, as worked out by hand" {
-  advice = advise(sample_dossier(), day("2027-01-08"))
+  advice = advise(sample_dossier(), Map(), day("2027-01-08"))
   expect outline(advice) == [
     "0:00:00–0:05:00 delete Bars and tone",
     "0:05:00–0:08:00 keep Terminal 2 opening",
@@ -30,18 +30,18 @@ test "the sample is trimmed, as worked out by hand" {
 }
 
 test "nothing may go while the recording is new" {
-  expect advise(sample_dossier(), day("2017-05-12")).verdict() == :keep
-  expect advise(sample_dossier(), day("2017-05-13")).verdict() == :trim
+  expect advise(sample_dossier(), Map(), day("2017-05-12")).verdict() == :keep
+  expect advise(sample_dossier(), Map(), day("2017-05-13")).verdict() == :trim
 }
 
 test "a hold, a held film's source and a film in use outlast any wait" {
-  advice = advise(sample_dossier(), day("9999-12-31"))
+  advice = advise(sample_dossier(), Map(), day("9999-12-31"))
   expect Action.all.map(action => advice.seconds(action) / 60) == [17, 7, 66]
 }
 
 test "it may all go once the last clock has run out" {
   var dossier = sample_dossier()
   for _, edit matter in dossier.matters { matter.ended = day("2026-01-01") }
-  expect advise(dossier, day("2036-05-12")).verdict() == :trim
-  expect advise(dossier, day("2036-05-13")).verdict() == :delete
+  expect advise(dossier, Map(), day("2036-05-12")).verdict() == :trim
+  expect advise(dossier, Map(), day("2036-05-13")).verdict() == :delete
 }

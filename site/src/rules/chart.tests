@@ -3,7 +3,7 @@ import ./helpers { day }
 import ./sample { sample_dossier }
 
 test "the sample's calendar runs from its recording to past its last period" {
-  years = years_for(advise(sample_dossier(), day("2027-01-08")), day("2016-05-12"))
+  years = years_for(advise(sample_dossier(), Map(), day("2027-01-08")), day("2016-05-12"))
   expect years == Years { first: 2016, last: 2038 }
   expect years.ticks() == [2020, 2025, 2030, 2035]
 }

@@ -1,6 +1,7 @@
 // Applies the policy to a dossier, to find every reason to keep each part of the recording.
 import time { Date }
 import ./dossier { Dossier, Kind, Matter, concerns }
+import ./elsewhere { Elsewhere, source_periods }
 import ./footage { Footage }
 import ./period { Calendar, Period }
 import ./schedule { Duty, is_covered }
@@ -48,22 +49,35 @@ pub spec fn applies(dossier: Dossier, calendar: Calendar, period: Period, second
     or comes_from_question(dossier, calendar, period, second)
 }
 
+// Either the dossier or the rest of the shelf does.
+pub spec fn is_reason(
+  dossier: Dossier,
+  elsewhere: Elsewhere,
+  calendar: Calendar,
+  period: Period,
+  second: Int,
+) -> Bool {
+  applies(dossier, calendar, period, second)
+    or comes_from_elsewhere(dossier, elsewhere, period, second)
+}
+
 pub spec fn lists(duties: [Duty], period: Period, second: Int) -> Bool {
   any duty in duties { duty.period == period and duty.span.has(second) }
 }
 
-// Lists every reason that the dossier gives, and no other. The first listed wins a tie, so a held
-// film comes before the matters, which are reviewed less often, and open questions come last.
-pub fn duties_of(dossier: Dossier, calendar: Calendar) -> List<Duty> {
+// Lists every reason, and no other. The first listed wins a tie, so a film that keeps its source
+// comes before the matters, which are reviewed less often, and open questions come last.
+pub fn duties_of(dossier: Dossier, elsewhere: Elsewhere, calendar: Calendar) -> List<Duty> {
   claim every second in 0..dossier.reel.length() { is_covered(second, result) }
   claim every period: Period {
     every second: Int {
-      lists(result, period, second) == applies(dossier, calendar, period, second)
+      lists(result, period, second) == is_reason(dossier, elsewhere, calendar, period, second)
     }
   }
 
   stretch_duties(dossier, calendar)
     + source_duties(dossier, calendar)
+    + elsewhere_duties(dossier, elsewhere)
     + matter_duties(dossier, calendar)
     + question_duties(dossier, calendar)
 }
@@ -252,6 +266,35 @@ fn source_duties(dossier: Dossier, calendar: Calendar) -> List<Duty> {
   }
 
   duties
+}
+
+pub spec fn comes_from_elsewhere(
+  dossier: Dossier,
+  elsewhere: Elsewhere,
+  period: Period,
+  second: Int,
+) -> Bool {
+  any id, film in dossier.matters {
+    concerns(dossier, id, film, second) and source_periods(elsewhere, id, film).has(period)
+  }
+}
+
+fn elsewhere_duties(dossier: Dossier, elsewhere: Elsewhere) -> List<Duty> {
+  claim every period: Period {
+    every second: Int {
+      lists(result, period, second) == comes_from_elsewhere(dossier, elsewhere, period, second)
+    }
+  }
+
+  var duties = List<Duty>()
+  for id, film in dossier.matters {
+    duties += source_periods(elsewhere, id, film)
+      .flat_map(period => dossier.spans_of(id, film).map(span => Duty { span, period }))
+  }
+
+  // A hold is reviewed sooner than an incomplete list is.
+  duties.filter(duty => not duty.period.awaits_disputes)
+    + duties.filter(duty => duty.period.awaits_disputes)
 }
 
 spec fn comes_from_question(

@@ -24,7 +24,7 @@ test "every stretch, clip and open question is a duty" {
   dossier.reel.cut(20)
   clips: List<Span> = [Span { from: 5, to: 10 }, Span { from: 15, to: 30 }]
   dossier.matters[1] = Matter { kind: :film, name: "Reel one", clips }
-  duties = duties_of(dossier, calendar_of(dossier, day("2027-01-08")))
+  duties = duties_of(dossier, Map(), calendar_of(dossier, day("2027-01-08")))
   expect duties.map(duty => "{duty.span.from}-{duty.span.to} {duty.period.about}") == [
     "0-20 Not identified",
     "20-60 Not identified",

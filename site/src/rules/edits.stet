@@ -1,13 +1,24 @@
 // Keep-until dates for the finished films that were edited from the recording.
+import time { Date }
 import ./advice { Advice }
 import ./dossier { Dossier, Matter, concerns }
 import ./duties { calendar_of, lists, matter_period }
 import ./period { Period }
 import ./schedule { Duty, latest }
+import ./span { share_a_second }
+
+// A film is kept by its footage on all its recordings. In a tie, this one gives the reason.
+pub fn film_period(dossier: Dossier, advice: Advice, id: Int, film: Matter) -> Period {
+  claim never panics
+
+  here = film_period_here(dossier, advice, id, film)
+  there = advice.elsewhere.get(id)?.period else return here
+  if there.until.outlasts(here.until) { there } else { here }
+}
 
 // A film is a copy of its footage, so the reasons to keep that footage pass to it. Another film
 // that happens to use the same seconds is no reason to keep this one.
-pub fn film_period(dossier: Dossier, advice: Advice, id: Int, film: Matter) -> Period {
+pub fn film_period_here(dossier: Dossier, advice: Advice, id: Int, film: Matter) -> Period {
   spec own_period = matter_period(calendar_of(dossier, advice.today), film)
 
   claim never panics
@@ -45,4 +56,12 @@ pub fn film_period(dossier: Dossier, advice: Advice, id: Int, film: Matter) -> P
   }
 
   winner.period
+}
+
+// The latest day on which a hold on the film's footage here is due to end.
+pub fn release_day(dossier: Dossier, advice: Advice, id: Int, film: Matter) -> Date? {
+  spans = dossier.spans_of(id, film)
+  holds =
+    advice.duties.filter(duty => duty.period.until is :held and share_a_second([duty.span], spans))
+  holds.filter_map(hold => hold.period.event).max()
 }

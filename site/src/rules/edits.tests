@@ -4,7 +4,7 @@ import ./sample { sample_dossier }
 import ./span { Span }
 
 fn outline(dossier: Dossier) -> List<Text> {
-  advice = advise(dossier, day("2027-01-08"))
+  advice = advise(dossier, Map(), day("2027-01-08"))
   dossier.ids_of(:film).map(id => {
     period = film_period(dossier, advice, id, dossier.matters.get(id) else panic("it's listed"))
     "{action_for(period.until, advice.today).name}: {period.about}"

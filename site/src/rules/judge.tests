@@ -2,10 +2,12 @@
 // policy, and its own sums on dates and timecodes.
 import csv
 import time { Date }
-import ./advice { advise, next_expiry }
+import ./advice { advise }
+import ./forecast { next_expiry }
 import ./model { Day, Entry, Model, Place, Step, Steps, Twins, twins_after }
 import ./policy { Rule }
 import ./report { spreadsheet }
+import ./shelf { Shelf }
 
 // A row of either table, as it's written.
 pub data Line {
@@ -19,7 +21,14 @@ pub data Line {
 }
 
 // A reason to keep something. One that lasts longer has a higher `rank`.
-data Reason { rule: Rule, cause: Text, rank: Int, last_day: Date? = none, review: Date? }
+data Reason {
+  rule: Rule,
+  cause: Text,
+  rank: Int,
+  last_day: Date? = none,
+  review: Date?,
+  other_title: Text? = none,
+}
 
 const open_ended = 100_000_000
 const on_hold = open_ended + 1
@@ -82,6 +91,30 @@ fn source_reasons(model: Model, today: Date, film: Entry) -> List<Reason> {
   })
 }
 
+// The same film on each of its other recordings.
+fn other_parts(model: Model, film: Entry) -> List<(Model, Entry)> {
+  if film.kind is not :film { return [] }
+  model.others.filter_map(other => {
+    (copy other, copy try other.entries.first_where(entry => entry.name == film.name))
+  })
+}
+
+// So does one that's held on another recording, or whose disputes there aren't all known.
+fn shared_source_reasons(model: Model, today: Date, film: Entry) -> List<Reason> {
+  var reasons = List<Reason>()
+  for (other, part) in other_parts(model, film) {
+    var found = source_reasons(other, today, part)
+    if other.unanswered.has(:dispute) {
+      review = date(today.year + 1, 1, 1)
+      found.push(Reason { rule: :film, cause: film.name, rank: open_ended, review })
+    }
+
+    reasons += found.map(reason => Reason { ..reason, other_title: other.title })
+  }
+
+  reasons
+}
+
 fn reasons_on(model: Model, today: Date, second: Int) -> List<Reason> {
   frame = model.frames[second]
   rule = Rule.from_name(frame.subject.name) else panic("each subject has a rule of its name")
@@ -96,10 +129,17 @@ fn reasons_on(model: Model, today: Date, second: Int) -> List<Reason> {
   [clock(model, today, rule, rule.title, event)]
     + entries.map(entry => entry_clock(model, today, entry))
     + entries.flat_map(entry => source_reasons(model, today, entry))
+    + entries.flat_map(entry => shared_source_reasons(model, today, entry))
     + questions.map(question => clock(model, today, :unanswered, question, none))
 }
 
 fn film_reasons(model: Model, today: Date, film: Entry) -> List<Reason> {
+  part_reasons(model, today, film) + other_parts(model, film).flat_map(((other, part)) => {
+    part_reasons(other, today, part).map(reason => Reason { ..reason, other_title: other.title })
+  })
+}
+
+fn part_reasons(model: Model, today: Date, film: Entry) -> List<Reason> {
   inherited = seconds_of(model, film).flat_map(second => reasons_on(model, today, second))
   [entry_clock(model, today, film)] + inherited.filter(reason => reason.rule is not :film)
 }
@@ -137,9 +177,10 @@ fn expect_governed(line: Line, reasons: [Reason], today: Date, no_review: Str) {
   }
 
   tied = reasons.filter(reason => reason.rank == latest.rank)
+  named = ["Tape 0", "Tape 1", "Tape 2"].first_where(title => line.reason.contains("“{title}”"))
   expect tied
-    .map(reason => (reason.cause, reason.review.map(written) else no_review))
-    .has((line.cause, line.review))
+    .map(reason => (reason.cause, reason.review.map(written) else no_review, reason.other_title))
+    .has((line.cause, line.review, named.map(title => Text(title))))
 }
 
 // `no_review` is what's written for the review of something that may go.
@@ -197,8 +238,9 @@ pub fn expect_sheet_agrees(model: Model, today: Date, sheet: Str) {
 }
 
 // A day that's picked at random is seldom one on which the advice turns, so those are tried too.
-fn days_to_try(model: Model, picked: Date) -> Set<Date> {
+pub fn days_to_try(model: Model, picked: Date) -> Set<Date> {
   var turns = model.entries.filter_map(entry => entry.ended)
+  turns += model.others.flat_map(other => other.entries.filter_map(entry => entry.ended))
   turns += model.frames.filter_map(frame => frame.event) + [model.recorded else picked]
   for second in 0..model.frames.size {
     turns += reasons_on(model, date(2200, 1, 1), second).filter_map(reason => reason.last_day)
@@ -211,7 +253,7 @@ test "the spreadsheet has the model's advice, dates and reasons" (steps: Steps, 
   set_time_limit(120s)
   Twins { model, dossier } = twins_after(steps)
   for today in days_to_try(model, picked.date()) {
-    expect_sheet_agrees(model, today, spreadsheet(dossier, advise(dossier, today)))
+    expect_sheet_agrees(model, today, spreadsheet(dossier, advise(dossier, Map(), today)))
   }
 }
 
@@ -222,7 +264,7 @@ test "an editor who goes by the spreadsheet alone cuts just the seconds that may
 ) {
   Twins { model, dossier } = twins_after(steps)
   today = picked.date()
-  table = csv.rows(spreadsheet(dossier, advise(dossier, today)), ',')
+  table = csv.rows(spreadsheet(dossier, advise(dossier, Map(), today)), ',')
   var cut = Set<Int>()
   for cells in table[1..] {
     if cells[2] != "Range" or cells[5] != "Delete" { continue }
@@ -243,13 +285,14 @@ fn seconds_that_may_go(model: Model, today: Date) -> Int {
   List.filled_by(model.frames.size, second => second).count(second => may_go(model, today, second))
 }
 
+pub fn first_day_that_frees_more(model: Model, today: Date) -> Date? {
+  already = seconds_that_may_go(model, today)
+  days_to_try(model, today).keys().filter(day => seconds_that_may_go(model, day) > already).min()
+}
+
 fn expect_next_expiry(twins: Twins, today: Date) {
-  already = seconds_that_may_go(twins.model, today)
-  expect next_expiry(twins.dossier, today)
-    == days_to_try(twins.model, today)
-      .keys()
-      .filter(day => seconds_that_may_go(twins.model, day) > already)
-      .min()
+  expect next_expiry(Shelf.of(twins.dossier), 0, advise(twins.dossier, Map(), today))
+    == first_day_that_frees_more(twins.model, today)
 }
 
 test "the next expiry is the first day on which more may go" (steps: Steps, picked: Day) {
@@ -272,7 +315,7 @@ test "old films with holds on them get the model's advice and next expiry" (
     expect_sheet_agrees(
       twins.model,
       today,
-      spreadsheet(twins.dossier, advise(twins.dossier, today)),
+      spreadsheet(twins.dossier, advise(twins.dossier, Map(), today)),
     )
     expect_next_expiry(twins, today)
   }

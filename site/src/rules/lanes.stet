@@ -7,8 +7,8 @@ import ./schedule { Duty }
 pub fn lanes_for(advice: Advice, kind: Kind) -> List<List<Duty>> {
   var lanes: List<List<Duty>> = [[]]
   for duty in advice.duties {
-    // A held film has a second duty on the same footage, and needs only one bar.
-    if duty.period.rule != kind.rule or duty.period.held_by is not none { continue }
+    // A film that keeps its source has more duties on the same footage, and needs only one bar.
+    if duty.period.rule != kind.rule or duty.period.is_for_source() { continue }
     match lanes.find_where(lane => lane.all(other => not other.span.overlaps(duty.span))) {
       some(index) => lanes[index].push(duty)
       none => lanes.push([duty])

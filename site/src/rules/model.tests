@@ -12,7 +12,7 @@ const first_length = 12
 const most_seconds = 16
 
 pub type Place = Int where 0 <= it < most_seconds
-type Pick = Int where 0 <= it < 6
+pub type Pick = Int where 0 <= it < 6
 type Year = Int where 2008 <= it <= 2034
 type Term = Int where 0 <= it <= 12 or it == 100
 
@@ -62,7 +62,10 @@ pub data Frame { subject: Subject, event: Date?, ticks: List<Text> }
 
 pub data Entry { name: Text, id: Int, kind: Kind, ended: Date?, clipped: List<Int> = [] }
 
+// `others` are the shelf's other recordings. An entry with the same name there is the same entry.
 pub data Model {
+  title: Text = "",
+  others: List<Model> = [],
   frames: List<Frame>,
   cuts: List<Int> = [],
   entries: List<Entry> = [],
@@ -106,7 +109,7 @@ pub fn twins_after(steps: [Step]) -> Twins {
   twins
 }
 
-fn Twins.take_step(edit self, step: Step) {
+pub fn Twins.take_step(edit self, step: Step) {
   (length, count) = (@model.frames.size, @model.entries.size)
   match step {
     :describe(at, subject, event) => @describe(at % length, subject, date(event))

@@ -8,6 +8,7 @@ import ./duties {
   source_period,
 }
 import ./edits { film_period }
+import ./elsewhere { Elsewhere, keeps_source_from }
 import ./footage { Footage }
 import ./period { Period, Until }
 import ./policy { Rule }
@@ -84,17 +85,26 @@ pub spec fn may_go(dossier: Dossier, today: Date, second: Int) -> Bool {
   }
 }
 
-// The action says to hold exactly if the second is held, and to delete exactly if it may go.
-pub spec fn suits(action: Action, dossier: Dossier, today: Date, second: Int) -> Bool {
+// A film that uses this second is held on another recording, or may yet turn out to be.
+pub spec fn is_kept_from_elsewhere(dossier: Dossier, elsewhere: Elsewhere, second: Int) -> Bool {
+  any id, film in dossier.matters {
+    concerns(dossier, id, film, second) and keeps_source_from(elsewhere, id)
+  }
+}
+
+// The action says to hold exactly if the second is held, and to delete exactly if it may go and no
+// other recording keeps it.
+pub spec fn suits(action: Action, dossier: Dossier, elsewhere: Elsewhere, today: Date, second: Int) -> Bool {
   (action is :hold) == is_held(dossier, today, second)
-    and (action is :delete) == may_go(dossier, today, second)
+    and (action is :delete) == (may_go(dossier, today, second) and not is_kept_from_elsewhere(dossier, elsewhere, second))
 }
 
 // A film is held exactly if one of its seconds is. It may go exactly if its own clock has run out,
-// and nothing but a film keeps any of its seconds.
+// and nothing but a film keeps any of its seconds, here or on its other recordings.
 pub spec fn suits_film(
   action: Action,
   dossier: Dossier,
+  elsewhere: Elsewhere,
   today: Date,
   id: Int,
   film: Matter,
@@ -107,21 +117,23 @@ pub spec fn suits_film(
     if concerns(dossier, id, film, second) { is_free_but_for_films(dossier, today, second) }
   }
 
-  (action is :hold) == has_held_second
-    and (action is :delete) == (is_free and matter_has_run_out(dossier, today, film))
+  there = elsewhere.get(id)?.period.until
+  is_free_there = if there is some(until) { until.has_expired(today) }
+  (action is :hold) == (has_held_second or there == Until.held)
+    and (action is :delete) == (is_free and is_free_there and matter_has_run_out(dossier, today, film))
 }
 
-pub proof fn ranges_get_their_due(dossier: Dossier, today: Date) {
-  spec advice = advise(dossier, today)
+pub proof fn ranges_get_their_due(dossier: Dossier, elsewhere: Elsewhere, today: Date) {
+  spec advice = advise(dossier, elsewhere, today)
   claim every range in advice.ranges {
     every second in range.span.from..range.span.to {
-      suits(advice.action(range), dossier, today, second)
+      suits(advice.action(range), dossier, elsewhere, today, second)
     }
   }
 
   prove every range in advice.ranges {
     every second in range.span.from..range.span.to {
-      suits(advice.action(range), dossier, today, second)
+      suits(advice.action(range), dossier, elsewhere, today, second)
     }
   } by {
     reason_has_a_cause(dossier, today, range.period, second)
@@ -132,6 +144,7 @@ pub proof fn ranges_get_their_due(dossier: Dossier, today: Date) {
 // A range with any of a held film's footage in it has no keep-until date, however far off.
 pub proof fn sources_get_no_end_date(
   dossier: Dossier,
+  elsewhere: Elsewhere,
   today: Date,
   id: Int,
   film: Matter,
@@ -140,18 +153,18 @@ pub proof fn sources_get_no_end_date(
   require dossier.matters.get(id) == film and is_held_film(dossier, today, id, film)
   require concerns(dossier, id, film, second)
 
-  claim every range in advise(dossier, today).ranges {
+  claim every range in advise(dossier, elsewhere, today).ranges {
     if range.span.has(second) { range.period.until is not :day(_) }
   }
 
   held_film_keeps_its_source(dossier, today, id, film, second)
 }
 
-pub proof fn films_get_their_due(dossier: Dossier, today: Date, id: Int, film: Matter) {
+pub proof fn films_get_their_due(dossier: Dossier, elsewhere: Elsewhere, today: Date, id: Int, film: Matter) {
   require dossier.matters.get(id) == film and film.kind is :film and clips_fit(dossier)
 
-  spec period = film_period(dossier, advise(dossier, today), id, film)
-  claim suits_film(action_for(period.until, today), dossier, today, id, film)
+  spec period = film_period(dossier, advise(dossier, elsewhere, today), id, film)
+  claim suits_film(action_for(period.until, today), dossier, elsewhere, today, id, film)
 
   prove every second in 0..dossier.reel.length() {
     if concerns(dossier, id, film, second) {

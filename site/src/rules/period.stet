@@ -31,7 +31,8 @@ pub fn Until.has_expired(self, today: Date) -> Bool { self is :day(last_day) and
 // One rule, applied to one thing. `about` names that thing, and `start` is the day on which the
 // clock started or is due to, if that's known. It's later than `event` if the recording is.
 // If it keeps a held film's source, `held_by` names the dispute, and the two dates are the
-// dispute's.
+// dispute's. `awaits_disputes` says that it keeps a film's source until a list of disputes is
+// complete. `recording` names the recording that it comes from, if that's another one.
 pub data Period {
   rule: Rule,
   about: Text,
@@ -39,18 +40,38 @@ pub data Period {
   start: Date?,
   until: Until,
   held_by: Text? = none,
+  awaits_disputes: Bool = false,
+  recording: Text? = none,
 }
+
+pub fn Period.is_for_source(self) -> Bool { @held_by is not none or @awaits_disputes }
 
 // The period that keeps a film's source while this hold is on the film. It isn't a hold itself, and
 // like the film's own period, it doesn't pass to another film.
 pub fn Period.for_source_of(self, film: Str) -> Period {
   claim result.rule is :film and result.until is :not_started
-  claim result.about == film and result.held_by == @about
+  claim result.about == film and result.held_by == @about and result.recording == @recording
   claim every today: Date {
     if @until is :held { result.review_day(today) == @review_day(today) }
   }
 
   Period { ..self, rule: :film, about: film, until: :not_started, held_by: @about }
+}
+
+// The period that keeps a film's source while that recording's list of disputes is incomplete.
+pub fn Period.for_unsure_source(film: Str, recording: Str) -> Period {
+  claim result.about == film and result.recording == recording
+  claim every today: Date { result.review_day(today) == Date.of(today.year + 1, 1, 1) }
+
+  Period {
+    rule: :film,
+    about: film,
+    event: none,
+    start: none,
+    until: :not_started,
+    awaits_disputes: true,
+    recording,
+  }
 }
 
 // What all the clocks of one recording depend on.
@@ -60,7 +81,7 @@ pub data Calendar { policy: Policy, recorded: Date?, today: Date }
 pub fn Calendar.period(self, rule: Rule, about: Str, event: Date?) -> Period {
   spec has_happened = event is some(day) and day <= @today
   claim result.rule == rule and result.about == about and result.event == event
-  claim result.held_by is none
+  claim not result.is_for_source() and result.recording is none
   claim result.start
     == if event is some(day) and @recorded is some(recorded) {
       some(max(day, recorded))

@@ -5,19 +5,27 @@ import ./advice { Action, action_for, advise }
 import ./dossier { Dossier, Kind, Matter, concerns }
 import ./duties { applies, calendar_of, footage_period, lists, matter_period, question_period }
 import ./edits { film_period }
+import ./elsewhere { Elsewhere }
 import ./outcome { is_held, is_held_film, ranges_get_their_due }
 import ./period { Period }
 
 spec fn has_happened(event: Date?, today: Date) -> Bool { event is some(day) and day <= today }
 
-spec fn is_marked(dossier: Dossier, today: Date, second: Int, action: Action) -> Bool {
-  advice = advise(dossier, today)
+spec fn is_marked(
+  dossier: Dossier,
+  elsewhere: Elsewhere,
+  today: Date,
+  second: Int,
+  action: Action,
+) -> Bool {
+  advice = advise(dossier, elsewhere, today)
   any range in advice.ranges { range.span.has(second) and advice.action(range) == action }
 }
 
 // Footage isn't deleted while its project is open, its film is in use or its dispute is pending.
 pub proof fn live_matters_are_safe(
   dossier: Dossier,
+  elsewhere: Elsewhere,
   today: Date,
   id: Int,
   matter: Matter,
@@ -25,49 +33,85 @@ pub proof fn live_matters_are_safe(
 ) {
   require dossier.matters.get(id) == matter
   require concerns(dossier, id, matter, second) and not has_happened(matter.ended, today)
-  claim not is_marked(dossier, today, second, :delete)
-  claim if matter.kind is :dispute { not is_marked(dossier, today, second, :keep) }
+  claim not is_marked(dossier, elsewhere, today, second, :delete)
+  claim if matter.kind is :dispute { not is_marked(dossier, elsewhere, today, second, :keep) }
 
-  is_respected(dossier, today, matter_period(calendar_of(dossier, today), matter), second)
+  is_respected(
+    dossier,
+    elsewhere,
+    today,
+    matter_period(calendar_of(dossier, today), matter),
+    second,
+  )
 }
 
 // A stretch isn't deleted while nobody knows what it shows, or while its own event is still to
 // come.
-pub proof fn waiting_stretches_are_safe(dossier: Dossier, today: Date, index: Int, second: Int) {
+pub proof fn waiting_stretches_are_safe(
+  dossier: Dossier,
+  elsewhere: Elsewhere,
+  today: Date,
+  index: Int,
+  second: Int,
+) {
   require 0 <= index < dossier.reel.stretches.size and dossier.reel.span(index).has(second)
 
   spec footage = dossier.reel.stretches[index].footage
   spec is_waiting =
     footage.subject is :drill | :interview | :incident and not has_happened(footage.event, today)
   claim if footage.subject is :unidentified or is_waiting {
-    not is_marked(dossier, today, second, :delete)
+    not is_marked(dossier, elsewhere, today, second, :delete)
   }
 
-  is_respected(dossier, today, footage_period(calendar_of(dossier, today), footage), second)
+  is_respected(
+    dossier,
+    elsewhere,
+    today,
+    footage_period(calendar_of(dossier, today), footage),
+    second,
+  )
 }
 
 // Nothing is deleted until the lists of projects, disputes and films are all said to be complete.
 pub proof fn unfinished_interviews_are_safe(
   dossier: Dossier,
+  elsewhere: Elsewhere,
   today: Date,
   kind: Kind,
   second: Int,
 ) {
   require not dossier.answered.has(kind) and dossier.whole().has(second)
-  claim not is_marked(dossier, today, second, :delete)
+  claim not is_marked(dossier, elsewhere, today, second, :delete)
 
-  is_respected(dossier, today, question_period(calendar_of(dossier, today), kind), second)
+  is_respected(
+    dossier,
+    elsewhere,
+    today,
+    question_period(calendar_of(dossier, today), kind),
+    second,
+  )
 }
 
 // Nothing is deleted while the recording has no date, or has one that's still to come.
-pub proof fn undated_recordings_are_safe(dossier: Dossier, today: Date, second: Int) {
+pub proof fn undated_recordings_are_safe(
+  dossier: Dossier,
+  elsewhere: Elsewhere,
+  today: Date,
+  second: Int,
+) {
   require not has_happened(dossier.recorded, today)
-  claim not is_marked(dossier, today, second, :delete)
+  claim not is_marked(dossier, elsewhere, today, second, :delete)
 
   // The second's own stretch is reason enough, since its clock hasn't started.
   if dossier.whole().has(second) {
     spec footage = dossier.reel.stretches[dossier.reel.index_at(second)].footage
-    is_respected(dossier, today, footage_period(calendar_of(dossier, today), footage), second)
+    is_respected(
+      dossier,
+      elsewhere,
+      today,
+      footage_period(calendar_of(dossier, today), footage),
+      second,
+    )
   }
 }
 
@@ -75,13 +119,15 @@ pub proof fn undated_recordings_are_safe(dossier: Dossier, today: Date, second: 
 // of it is in a pending dispute.
 pub proof fn films_are_safe(
   dossier: Dossier,
+  elsewhere: Elsewhere,
   today: Date,
   id: Int,
   film: Matter,
   dispute_id: Int,
   second: Int,
 ) {
-  spec action = action_for(film_period(dossier, advise(dossier, today), id, film).until, today)
+  spec action =
+    action_for(film_period(dossier, advise(dossier, elsewhere, today), id, film).until, today)
   claim if not has_happened(film.ended, today) { action is not :delete }
   claim if not has_happened(dossier.recorded, today) { action is not :delete }
   claim if dossier.matters.get(dispute_id) is some(dispute) and dispute.kind is :dispute {
@@ -93,7 +139,7 @@ pub proof fn films_are_safe(
   if dossier.matters.get(dispute_id) is some(dispute)
       and concerns(dossier, dispute_id, dispute, second) {
     prove lists(
-      advise(dossier, today).duties,
+      advise(dossier, elsewhere, today).duties,
       matter_period(calendar_of(dossier, today), dispute),
       second,
     )
@@ -103,6 +149,7 @@ pub proof fn films_are_safe(
 // No second of a film is deleted while a pending dispute covers any other second of it.
 pub proof fn sources_of_held_films_are_safe(
   dossier: Dossier,
+  elsewhere: Elsewhere,
   today: Date,
   id: Int,
   film: Matter,
@@ -117,15 +164,24 @@ pub proof fn sources_of_held_films_are_safe(
     and concerns(dossier, dispute_id, dispute, disputed)
     and not has_happened(dispute.ended, today)
 
-  claim not is_marked(dossier, today, second, :delete)
+  claim not is_marked(dossier, elsewhere, today, second, :delete)
 
   prove is_held(dossier, today, disputed) and is_held_film(dossier, today, id, film)
 
-  ranges_get_their_due(dossier, today)
+  ranges_get_their_due(dossier, elsewhere, today)
 }
 
-proof fn is_respected(dossier: Dossier, today: Date, period: Period, second: Int) {
+proof fn is_respected(
+  dossier: Dossier,
+  elsewhere: Elsewhere,
+  today: Date,
+  period: Period,
+  second: Int,
+) {
   require applies(dossier, calendar_of(dossier, today), period, second)
-  claim if not period.until.has_expired(today) { not is_marked(dossier, today, second, :delete) }
-  claim if period.until is :held { not is_marked(dossier, today, second, :keep) }
+  claim if not period.until.has_expired(today) {
+    not is_marked(dossier, elsewhere, today, second, :delete)
+  }
+
+  claim if period.until is :held { not is_marked(dossier, elsewhere, today, second, :keep) }
 }

@@ -109,7 +109,7 @@ fn model_second(dossier: Dossier, now: Int, second: Int) -> Int {
 
 test "every second gets the model's date and advice" (answers: List<Answer>, now: Year) {
   dossier = dossier_from(answers)
-  advice = advise(dossier, midsummer(now) else panic("that's a date"))
+  advice = advise(dossier, Map(), midsummer(now) else panic("that's a date"))
   for second in 0..length {
     [range] = advice.ranges.filter(range => range.span.has(second)) else panic("one range has it")
     expected = model_second(dossier, now, second)

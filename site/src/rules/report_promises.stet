@@ -2,6 +2,7 @@
 import time { Date }
 import ./advice { advise }
 import ./dossier { Dossier, clips_fit }
+import ./elsewhere { Elsewhere }
 import ./outcome { films_get_their_due, is_held, ranges_get_their_due, suits, suits_film }
 import ./report { Row, film_rows, range_rows }
 import ./schedule { Range }
@@ -13,35 +14,35 @@ spec fn shows(row: Row, second: Int) -> Bool {
   any span: Span { row.place == timecode.write_span(span) and span.has(second) }
 }
 
-pub proof fn every_second_has_one_row(dossier: Dossier, today: Date, second: Int) {
-  claim if range_rows(dossier, advise(dossier, today)) returns rows {
+pub proof fn every_second_has_one_row(dossier: Dossier, elsewhere: Elsewhere, today: Date, second: Int) {
+  claim if range_rows(dossier, advise(dossier, elsewhere, today)) returns rows {
     rows.count(row => shows(row, second)) == if dossier.whole().has(second) { 1 } else { 0 }
   }
 
-  if advise(dossier, today) returns advice and range_rows(dossier, advice) returns rows {
+  if advise(dossier, elsewhere, today) returns advice and range_rows(dossier, advice) returns rows {
     counts_agree(rows, advice.ranges, second)
   }
 }
 
-pub proof fn range_rows_can_be_acted_on(dossier: Dossier, today: Date, index: Int, second: Int) {
-  spec advice = advise(dossier, today)
+pub proof fn range_rows_can_be_acted_on(dossier: Dossier, elsewhere: Elsewhere, today: Date, index: Int, second: Int) {
+  spec advice = advise(dossier, elsewhere, today)
   spec rows = range_rows(dossier, advice)
 
   require 0 <= index < rows.size and shows(rows[index], second)
 
   claim if rows[index].action is :delete { not is_held(dossier, today, second) }
-  claim suits(rows[index].action, dossier, today, second)
+  claim suits(rows[index].action, dossier, elsewhere, today, second)
 
   shows_its_span(rows[index], advice.ranges[index].span, second)
-  ranges_get_their_due(dossier, today)
+  ranges_get_their_due(dossier, elsewhere, today)
 }
 
-pub proof fn film_rows_can_be_acted_on(dossier: Dossier, today: Date, row: Row) {
-  require clips_fit(dossier) and film_rows(dossier, advise(dossier, today)).has(row)
+pub proof fn film_rows_can_be_acted_on(dossier: Dossier, elsewhere: Elsewhere, today: Date, row: Row) {
+  require clips_fit(dossier) and film_rows(dossier, advise(dossier, elsewhere, today)).has(row)
   claim dossier.matters.get(row.id) is some(film)
-    and suits_film(row.action, dossier, today, row.id, film)
+    and suits_film(row.action, dossier, elsewhere, today, row.id, film)
 
-  if dossier.matters.get(row.id) is some(film) { films_get_their_due(dossier, today, row.id, film) }
+  if dossier.matters.get(row.id) is some(film) { films_get_their_due(dossier, elsewhere, today, row.id, film) }
 }
 
 proof fn shows_its_span(row: Row, span: Span, second: Int) {

@@ -5,6 +5,7 @@
 import time { Date }
 import ./advice { Action }
 import ./dossier { Dossier, Matter, concerns }
+import ./elsewhere { Elsewhere }
 import ./outcome { is_free_but_for_films, is_held, is_held_film, may_go, suits_film }
 import ./reel { Reel }
 
@@ -28,6 +29,7 @@ pub proof fn rearranging_lets_no_second_go(before: Dossier, reel: Reel, today: D
 pub proof fn rearranging_lets_no_film_go(
   before: Dossier,
   reel: Reel,
+  elsewhere: Elsewhere,
   today: Date,
   id: Int,
   film: Matter,
@@ -37,7 +39,7 @@ pub proof fn rearranging_lets_no_film_go(
   spec after = Dossier { ..before, reel }
 
   require reel.is_as_careful_as(before.reel)
-  require suits_film(was, before, today, id, film) and suits_film(now, after, today, id, film)
+  require suits_film(was, before, elsewhere, today, id, film) and suits_film(now, after, elsewhere, today, id, film)
 
   claim if was is :hold { now is :hold }
   claim if now is :delete { was is :delete }
@@ -66,6 +68,7 @@ pub proof fn moving_a_cut_frees_no_held_second(
 pub proof fn moving_a_cut_frees_no_held_film(
   before: Dossier,
   after: Dossier,
+  elsewhere: Elsewhere,
   today: Date,
   id: Int,
   action: Action,
@@ -73,8 +76,8 @@ pub proof fn moving_a_cut_frees_no_held_film(
   require after.holds_as_much_as(before)
   require before.matters.get(id) is some(film)
     and film.kind is :film
-    and suits_film(:hold, before, today, id, film)
-  require after.matters.get(id) is some(film) and suits_film(action, after, today, id, film)
+    and suits_film(:hold, before, elsewhere, today, id, film)
+  require after.matters.get(id) is some(film) and suits_film(action, after, elsewhere, today, id, film)
 
   claim action is :hold
 }

@@ -95,6 +95,17 @@ pub fn Shelf.put(edit self, index: Int, dossier: Dossier) {
   @drop_unlisted()
 }
 
+// Lists an entry on one more recording, all of which it covers for now. Returns its id there.
+pub fn Shelf.pick(edit self, index: Int, entry: Int) -> Int {
+  require @entries.has(entry) and not @recordings[index].lists(entry)
+
+  edit recording = @recordings[index]
+  var id = 1
+  while recording.listings.has(id) or recording.reel.has_tick(id) { id += 1 }
+  recording.listings[id] = Listing { entry }
+  id
+}
+
 fn Shelf.unused_key(self) -> Int {
   var key: Int = @entries.size + 1
   while @entries.has(key) { key += 1 }

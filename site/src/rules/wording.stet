@@ -37,11 +37,25 @@ pub fn cause(period: Period) -> Text {
 
 // Says how a period's clock stands.
 pub fn reason(period: Period) -> Text {
-  match period.until {
+  if period.is_for_source() { return source_reason(period) }
+
+  standing: Text = match period.until {
     :day(last_day) => running_reason(period, last_day)
     :held => "The dispute is pending, so nothing that it touches may go."
     :not_started => waiting_reason(period)
   }
+
+  if period.recording is some(name) { "{standing} This comes from “{name}”." } else { standing }
+}
+
+fn source_reason(period: Period) -> Text {
+  place = period.recording.map(name => " on “{name}”") else ""
+  obstacle = match period.held_by {
+    some(dispute) => "is on hold for “{dispute}”{place}"
+    none => "may be in a dispute{place}, whose list of disputes is incomplete"
+  }
+
+  "“{period.about}” {obstacle}, so all the footage that it uses is kept."
 }
 
 fn running_reason(period: Period, last_day: Date) -> Text {
@@ -56,10 +70,6 @@ fn running_reason(period: Period, last_day: Date) -> Text {
 
 fn waiting_reason(period: Period) -> Text {
   if period.rule is :unanswered { return "Nothing may go until this is answered." }
-  if period.held_by is some(dispute) {
-    return "“{period.about}” is on hold for “{dispute}”, so all the footage that it uses is kept."
-  }
-
   if period.start is some(due) { return "Its clock isn't due to start until {day(due)}." }
 
   obstacle = if period.event is none { awaited(period.rule) } else { undated }

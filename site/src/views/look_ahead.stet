@@ -1,15 +1,17 @@
 // Raises the line across the chart, to show what could go on a later day.
 import icons { Icon }
 import ../desk
-import ../rules/advice { advise_as_planned, next_expiry }
 import ../rules/chart
+import ../rules/forecast { advise_as_planned, next_expiry }
 import ../rules/wording
 
 // The slider reaches the chart's last December, by when every running or planned clock has run out.
-live years = chart.years_for(advise_as_planned(desk.dossier, desk.today), desk.dossier.recorded)
+live years =
+  chart.years_for(advise_as_planned(desk.shelf, desk.index, desk.advice), desk.dossier.recorded)
+
 live most_months = (@years.last - desk.today.year) * 12 - desk.today.month
 
-live expiry = next_expiry(desk.dossier, desk.outlook.today)
+live expiry = next_expiry(desk.shelf, desk.index, desk.outlook)
 
 live months = desk.today.year_month().months_until(desk.outlook.today.year_month())
 

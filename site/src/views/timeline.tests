@@ -48,7 +48,7 @@ fn boxes(tab: BrowserTab, selector: Str) -> List<BoundingBox> { tab.bounding_box
 test "every held or kept range is drawn on its seconds, wide enough, and over what counts for less" {
   set_time_limit(120s)
   dossier = crowded_hour(each(0..4))
-  advice = advise(dossier, Date.of(2027, 3, 1) else panic("that's a date"))
+  advice = advise(dossier, Map(), Date.of(2027, 3, 1) else panic("that's a date"))
   tab = open_with(dossier)
   for width in [1600, 360] {
     tab.resize(width, 800)
