@@ -8,7 +8,7 @@ import ./rules/dossier { Dossier, Matter }
 import ./rules/policy { Policy }
 import ./rules/sample { sample_dossier }
 import ./rules/shelf { Shelf }
-import ./rules/shelf_advice { advise_on }
+import ./rules/shelf_advice { advise_all, advise_on }
 
 // The key is older than the shelf, and may still have the answers for one recording.
 const store_key = "dossier"
@@ -42,7 +42,9 @@ pub var today = current_day()
 pub live shelf = @store.value
 pub live index = 0
 pub live dossier = @shelf.dossier(@index)
-pub live advice = advise_on(@shelf, @index, @today)
+pub live advised = advise_all(@shelf, @today)
+pub live name = @advised[@index].name
+pub live advice = @advised[@index].advice
 pub live length = @dossier.reel.length()
 
 var forecast_day: Date? = none

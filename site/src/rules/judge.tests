@@ -3,11 +3,13 @@
 import csv
 import time { Date }
 import ./advice { advise }
+import ./dossier { Dossier }
 import ./forecast { next_expiry }
 import ./model { Day, Entry, Model, Place, Step, Steps, Twins, twins_after }
 import ./policy { Rule }
 import ./report { spreadsheet }
 import ./shelf { Shelf }
+import ./shelf_advice { advise_all }
 
 // A row of either table, as it's written.
 pub data Line {
@@ -249,11 +251,15 @@ pub fn days_to_try(model: Model, picked: Date) -> Set<Date> {
   Set.of([picked] + turns.flat_map(day => [-1, 0, 1].filter_map(days => day.plus_days(days))))
 }
 
+fn sheet_for(dossier: Dossier, today: Date) -> Text {
+  spreadsheet(advise_all(Shelf.of(dossier), today))
+}
+
 test "the spreadsheet has the model's advice, dates and reasons" (steps: Steps, picked: Day) {
   set_time_limit(120s)
   Twins { model, dossier } = twins_after(steps)
   for today in days_to_try(model, picked.date()) {
-    expect_sheet_agrees(model, today, spreadsheet(dossier, advise(dossier, Map(), today)))
+    expect_sheet_agrees(model, today, sheet_for(dossier, today))
   }
 }
 
@@ -264,7 +270,7 @@ test "an editor who goes by the spreadsheet alone cuts just the seconds that may
 ) {
   Twins { model, dossier } = twins_after(steps)
   today = picked.date()
-  table = csv.rows(spreadsheet(dossier, advise(dossier, Map(), today)), ',')
+  table = csv.rows(sheet_for(dossier, today), ',')
   var cut = Set<Int>()
   for cells in table[1..] {
     if cells[2] != "Range" or cells[5] != "Delete" { continue }
@@ -312,11 +318,7 @@ test "old films with holds on them get the model's advice and next expiry" (
       + disputes.map(((settled, from, to)) => Step.add_with_clip(:dispute, settled, from, to))
   )
   for today in days_to_try(twins.model, date(2015, 1, 1)) {
-    expect_sheet_agrees(
-      twins.model,
-      today,
-      spreadsheet(twins.dossier, advise(twins.dossier, Map(), today)),
-    )
+    expect_sheet_agrees(twins.model, today, sheet_for(twins.dossier, today))
     expect_next_expiry(twins, today)
   }
 }

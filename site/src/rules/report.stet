@@ -6,6 +6,7 @@ import ./advice { Action, Advice, action_for }
 import ./dossier { Dossier, Kind }
 import ./edits { film_period }
 import ./period { Period }
+import ./shelf_advice { Advised }
 import ./span { Span }
 import ./timecode
 import ./wording
@@ -117,16 +118,16 @@ pub fn shown_in(dossier: Dossier, span: Span) -> Text {
   stretches.map(stretch => stretch.footage.title()).join(", ")
 }
 
-pub fn spreadsheet(dossier: Dossier, advice: Advice) -> Text {
+pub fn spreadsheet(recordings: [Advised]) -> Text {
   claim result.starts_with(byte_order_mark)
     and csv.is_written_table(
       result.bytes[byte_order_mark.size..],
-      sheet_lines(dossier, advice),
+      sheet_lines(recordings),
       ',',
       true,
     )
 
-  byte_order_mark + written(sheet_lines(dossier, advice))
+  byte_order_mark + written(sheet_lines(recordings))
 }
 
 // Without this mark, Excel garbles the dash between two timecodes.
@@ -163,13 +164,22 @@ const headings: List<Text> = [
   "Reason",
 ]
 
-// After its headings, the sheet has a line for each row of the two tables, and no other.
-fn sheet_lines(dossier: Dossier, advice: Advice) -> List<List<Text>> {
-  spec rows = range_rows(dossier, advice) + film_rows(dossier, advice)
-  claim result.size == 1 + rows.size and every line in result { line.size == headings.size }
+fn sheet_lines(recordings: [Advised]) -> List<List<Text>> {
+  claim result == [headings] + recordings.flat_map(lines_for)
+  claim every line in result { line.size == headings.size }
+
+  [headings] + recordings.flat_map(lines_for)
+}
+
+// A recording has a line for each row of its two tables, and no other.
+fn lines_for(recording: Advised) -> List<List<Text>> {
+  spec advice = recording.advice
+  spec rows = range_rows(recording.dossier, advice) + film_rows(recording.dossier, advice)
+  claim result.size == rows.size and every line in result { line.size == headings.size }
   claim every index, shown in rows {
-    line = result[1 + index]
-    line[2] == (if index < advice.ranges.size { "Range" } else { "Film" })
+    line = result[index]
+    line[0] == recording.name
+      and line[2] == (if index < advice.ranges.size { "Range" } else { "Film" })
       and line[3] == shown.name
       and line[4] == shown.place
       and line[5] == shown.action.label
@@ -180,16 +190,24 @@ fn sheet_lines(dossier: Dossier, advice: Advice) -> List<List<Text>> {
       and line[10] == shown.reason
   }
 
-  ranges = range_rows(dossier, advice).map(it => it.cells(dossier, advice.today, "Range"))
-  films = film_rows(dossier, advice).map(it => it.cells(dossier, advice.today, "Film"))
-  [headings] + ranges + films
+  ranges = range_rows(recording.dossier, recording.advice).map(it => it.cells(recording, "Range"))
+  ranges + film_rows(recording.dossier, recording.advice).map(it => it.cells(recording, "Film"))
 }
 
 // Each line names its recording and its day, so that sheets for several tapes can be put together.
-fn Row.cells(self, dossier: Dossier, today: Date, item: Str) -> List<Text> {
+fn Row.cells(self, recording: Advised, item: Str) -> List<Text> {
   review = @review.map(wording.day) else ""
   [
-    dossier.name(), wording.day(today), item, @name, @place, @action.label, @until, review, @cause,
-    @rule, @reason,
+    recording.name,
+    wording.day(recording.advice.today),
+    item,
+    @name,
+    @place,
+    @action.label,
+    @until,
+    review,
+    @cause,
+    @rule,
+    @reason,
   ]
 }

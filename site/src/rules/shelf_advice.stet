@@ -5,7 +5,7 @@ import ./dossier { Dossier }
 import ./edits { film_period_here, release_day }
 import ./elsewhere { Elsewhere, Standing }
 import ./period { Period }
-import ./shelf { Recording, Shelf }
+import ./shelf { Shelf }
 
 // How a film stands by the answers for one recording alone, so nothing passes on through a third.
 data Part { index: Int, standing: Standing }
@@ -16,6 +16,18 @@ type Parts = Map<Int, List<Part>>
 pub fn advise_on(shelf: Shelf, index: Int, today: Date) -> Advice {
   wanted = Set.of(shelf.recordings[index].listings.map((_, listing) => listing.entry))
   advise(shelf.dossier(index), elsewhere_for(shelf, index, parts_of(shelf, wanted, today)), today)
+}
+
+pub data Advised { number: Int, name: Text, dossier: Dossier, advice: Advice }
+
+// Gives the same advice as `advise_on`, but works out each film's parts only once.
+pub fn advise_all(shelf: Shelf, today: Date) -> List<Advised> {
+  (names, parts) = (shelf.names(), parts_of(shelf, Set.of(shelf.entries.keys()), today))
+  List.filled_by(shelf.recordings.size, index => {
+    dossier = shelf.dossier(index)
+    advice = advise(dossier, elsewhere_for(shelf, index, parts), today)
+    Advised { number: shelf.recordings[index].number, name: names[index], dossier, advice }
+  })
 }
 
 fn parts_of(shelf: Shelf, wanted: Set<Int>, today: Date) -> Parts {

@@ -103,11 +103,9 @@ test "every recording has the model's advice, dates and reasons" (
   (shelf, whole) = (shelves.shelf, shelves.model_of(tape))
   expect shelf.vetted() == shelf
   for today in days_to_try(whole, picked.date()) {
-    expect_sheet_agrees(
-      whole,
-      today,
-      spreadsheet(shelf.dossier(tape), advise_on(shelf, tape, today)),
-    )
+    advised = advise_all(shelf, today)[tape]
+    expect_sheet_agrees(whole, today, spreadsheet([advised]))
+    expect advise_on(shelf, tape, today) == advised.advice
   }
 }
 

@@ -70,7 +70,7 @@ view WhichPeriods(clash: Clash) {
       }
     </ul>
     if clash.shown.has_own_answers() {
-      <p>"Either way, “{desk.dossier.name()}” is put away. {answers_go}"</p>
+      <p>"Either way, “{desk.name}” is put away. {answers_go}"</p>
     }
     <footer class="row">
       <button class="primary" on.click={open_under(clash.shown.policy)}>"Keep my periods"</button>
@@ -87,7 +87,7 @@ action switch_to(next: Shelf) {
 
   shown = copy desk.shelf
   if shown.has_own_answers() {
-    question = "Put away “{desk.dossier.name()}”?"
+    question = "Put away “{desk.name}”?"
     if not await dialog.confirm(question, detail: answers_go, accept: "Replace them") { return }
   }
 
@@ -103,7 +103,7 @@ fn replace_answers(shown: Shelf, next: Shelf) {
 
 fn save() {
   if answer_file.write(desk.shelf) is some(text) {
-    Files.download(File([text], "{desk.dossier.name()}.json"))
+    Files.download(File([text], "{desk.name}.json"))
   } else {
     toasts.show(
       "These answers are too long to save, since a file can have {answer_file.most_megabytes} MB at most. Shorten the longest names.",

@@ -35,7 +35,7 @@ pub view Summary() {
     <Flaps key={@verdict} word={flap_word(@verdict)}/>
     <hgroup>
       <h2 id="answer" aria-live="polite">{@answer}</h2>
-      <p id="subject">"{desk.dossier.name()}, as of {wording.day(desk.outlook.today)}"</p>
+      <p id="subject">"{desk.name}, as of {wording.day(desk.outlook.today)}"</p>
     </hgroup>
   </header>
   <dl id="totals">

@@ -17,7 +17,7 @@ pub view RangeTable() {
       <hgroup>
         <h2 id="ranges-title">"The recording, range by range"</h2>
         <p>
-          "{desk.dossier.name()}, as of today, {wording.day(desk.today)}. Every second is in exactly one row. A range stops just before its second timecode."
+          "{desk.name}, as of today, {wording.day(desk.today)}. Every second is in exactly one row. A range stops just before its second timecode."
         </p>
       </hgroup>
       <div class="row">
@@ -34,8 +34,8 @@ pub view RangeTable() {
 }
 
 fn download() {
-  sheet = report.spreadsheet(desk.dossier, desk.advice)
-  Files.download(File([sheet], "{desk.dossier.name()} {desk.today}.csv"))
+  sheet = report.spreadsheet([desk.advised[desk.index]])
+  Files.download(File([sheet], "{desk.name} {desk.today}.csv"))
 }
 
 // A forecast on paper could be taken for permission.
