@@ -38,6 +38,18 @@ main {
   print-color-adjust: exact;
 }
 
+.figures { display: flex; flex-wrap: wrap; gap: 0.5rem 1.75rem; margin: 0 }
+.figures div { display: block }
+.figures dd { margin: 0; font: 600 1.05rem var(--font-timecode) }
+
+.figures dt {
+  color: var(--tone-fill, var(--muted-foreground));
+  font-size: 0.7rem;
+  font-weight: 700;
+  letter-spacing: 0.08em;
+  text-transform: uppercase;
+}
+
 /* There's no video here, so a drawing stands in for each subject's footage. */
 [data-subject="unidentified"] { --still: url(./stills/unidentified.svg) }
 [data-subject="milestone"] { --still: url(./stills/milestone.svg) }
@@ -59,11 +71,11 @@ main {
 }
 
 @media (width >= 66rem) and (height >= 48rem) {
-  .board { position: sticky; top: 0.5rem }
+  #board { position: sticky; top: 0.5rem }
 }
 
 @media (width < 66rem) {
-  .board { order: -1 }
+  #board { order: -1 }
 }
 
 .pair { display: grid; grid-template-columns: repeat(2, minmax(0, 1fr)); align-items: start; gap: 0.75rem }
@@ -96,7 +108,7 @@ input.timecode { font-family: var(--font-timecode) }
 @media print {
   .sidebar, .report > header :is(button, .row) { display: none }
   .workbench { display: block }
-  .board { position: static; break-inside: avoid }
+  #board { position: static; break-inside: avoid }
 
   /* The browser's own Print doesn't go back to today, as the page's button does. */
   .board.forecast { display: none }

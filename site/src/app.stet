@@ -8,12 +8,13 @@ import ./views/look_ahead { LookAhead }
 import ./views/masthead
 import ./views/policy_table { PolicyTable }
 import ./views/shelf { ShelfActions }
+import ./views/shelf_table { ShelfTable }
 import ./views/summary { Summary }
 import ./views/tables { FilmTable, RangeTable }
 import ./views/timeline { Timeline }
 
 // No handler can save answers that haven't been vetted.
-claim never uses Storage.set except [desk.save, desk.erase]
+claim never uses Storage.set except [desk.save, desk.erase, desk.choose]
 
 // Nor can one erase anything from the browser without a yes.
 claim before desk.erase(_) { dialog.confirm returned true }
@@ -26,8 +27,9 @@ view Page() {
   >
     <masthead.Masthead/>
     <main>
+      <ShelfTable/>
       <div class="workbench">
-        <div class="sidebar"><Interview/><ShelfActions/></div>
+        <div class="sidebar"><Interview key={desk.number}/><ShelfActions/></div>
         <Board/>
       </div>
       <RangeTable/>
@@ -44,7 +46,7 @@ view Board() {
   <section id="board" class="board dark" class.forecast={desk.is_forecast} aria-label="Advice">
     <Summary/>
     <LookAhead/>
-    <Timeline/>
+    <Timeline key={desk.number}/>
     <Inspector/>
   </section>
 }

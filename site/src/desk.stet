@@ -40,7 +40,12 @@ pub live can_redo = @history.can_redo()
 pub var today = current_day()
 
 pub live shelf = @store.value
-pub live index = 0
+
+// Each tab has its own recording open, which it keeps through a reload.
+live chosen = storage.slot("open", 0, area: :session, shows_notice: false)
+
+pub live index = @shelf.index_of(@chosen.value) else 0
+pub live number = @shelf.recordings[@index].number
 pub live dossier = @shelf.dossier(@index)
 pub live advised = advise_all(@shelf, @today)
 pub live name = @advised[@index].name
@@ -131,6 +136,23 @@ pub fn change_matter(id: Int, make_change: fn(edit Matter), is_ongoing: Bool = f
     it => if edit it.matters.get(id) is some(matter) { make_change(edit matter) },
     is_ongoing: is_ongoing,
   )
+}
+
+pub fn open(number: Int) {
+  if number == @number { return }
+  choose(number)
+  end_step()
+  seek(0)
+  look_ahead(none)
+}
+
+fn choose(number: Int) { @chosen.set(number) }
+
+// A tab that has fallen back on the first recording stays there, whatever other tabs do next.
+task stay_on_recording {
+  restart on @number, @chosen.value
+
+  if @chosen.value != @number { choose(@number) }
 }
 
 pub fn end_step() { @step_start = none }

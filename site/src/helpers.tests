@@ -17,6 +17,15 @@ pub fn films(tab: BrowserTab) -> List<Text> {
   joined(tab, "#films", [".name", ".action", ".until"])
 }
 
+// Returns each line of the shelf's table, with its cells and any mark.
+pub fn shelf_lines(tab: BrowserTab) -> List<Text> { tab.texts(css("#shelf tbody tr:has(.name)")) }
+
+pub fn shelf_names(tab: BrowserTab) -> List<Text> { tab.texts(css("#shelf .name")) }
+
+pub fn shelf_totals(tab: BrowserTab) -> List<Text> { tab.texts(css("#shelf-totals dd")) }
+
+pub fn open_recording(tab: BrowserTab, name: Str) { tab.click(css("#shelf .name", text: name)) }
+
 fn joined(tab: BrowserTab, section: Str, cells: [Str]) -> List<Text> {
   columns = cells.map(cell => tab.texts(css("{section} {cell}")))
   List.filled_by(columns[0].size, row => columns.map(column => column[row]).join(" "))
@@ -66,3 +75,36 @@ pub fn open_with(dossier: Dossier) -> BrowserTab {
 }
 
 pub fn stored(tab: BrowserTab) -> Shelf? { Shelf.read(try tab.stored(:local, "dossier")) }
+
+pub fn open_shelf(shelf: Shelf) -> BrowserTab {
+  tab = open_tab("/")
+  tab.store(:local, "dossier", json.encode(shelf))
+  tab
+}
+
+pub fn tape_a() -> Dossier {
+  var dossier = Dossier { ..old_filler(600), title: "Tape A", gigabytes: 20 }
+  dossier.matters[1] = Matter {
+    kind: :film,
+    name: "Safety film",
+    ended: Date.of(2018, 1, 1),
+    clips: [Span { from: 60, to: 300 }],
+  }
+
+  dossier.matters[2] = Matter { kind: :dispute, name: "Ankle claim", clips: [Span { from: 120, to: 124 }] }
+  dossier
+}
+
+pub fn tape_b() -> Dossier {
+  Dossier { ..old_filler(1200), title: "Tape B", recorded: Date.of(2012, 6, 1), gigabytes: 60 }
+}
+
+// Two tapes that share a film, which a dispute holds on the first.
+pub fn pair(first: Dossier = tape_a()) -> Shelf {
+  var shelf = Shelf.of(first)
+  _ = shelf.add(Shelf.of(tape_b()))
+  id = shelf.pick(1, 1)
+  edit film = shelf.recordings[1].listings.get(id) else panic("it was just picked")
+  film.clips = [Span { from: 600, to: 900 }]
+  shelf
+}

@@ -19,16 +19,3 @@ hgroup p { margin: 0; font-size: 0.875rem; overflow-wrap: anywhere }
 }
 
 @keyframes flip { from { transform: rotateX(90deg) } }
-
-dl { display: flex; flex-wrap: wrap; gap: 0.5rem 1.75rem; margin: 0 }
-dl div { display: block }
-
-dt {
-  color: var(--tone-fill, var(--muted-foreground));
-  font-size: 0.7rem;
-  font-weight: 700;
-  letter-spacing: 0.08em;
-  text-transform: uppercase;
-}
-
-dd { margin: 0; font: 600 1.05rem var(--font-timecode) }

@@ -7,7 +7,7 @@ import ../rules/report
 import ../rules/timecode
 import ../rules/wording
 
-table flap_word(verdict: Verdict) -> Str {
+pub table flap_word(verdict: Verdict) -> Str {
   :keep   => "KEEP"
   :trim   => "TRIM"
   :delete => "DELETE"
@@ -38,7 +38,7 @@ pub view Summary() {
       <p id="subject">"{desk.name}, as of {wording.day(desk.outlook.today)}"</p>
     </hgroup>
   </header>
-  <dl id="totals">
+  <dl id="totals" class="figures">
     for action in Action.all {
       <div data-action={action}>
         <dt>{action.label}</dt>
