@@ -28,7 +28,14 @@ pub var unread = find_unread()
 
 live other_tabs = storage.watch(store_key, on.outside_change: @unread = find_unread())
 
-var history = History<Shelf>.new(max_steps: 200)
+// The recordings that were open before and after a step of Undo, by their numbers.
+data Trip { from: Int, to: Int }
+
+// A shelf, and the step that led to it.
+data Version { shelf: Shelf, trip: Trip }
+
+var history = History<Version>.new(max_steps: 200)
+var last_trip = Trip { from: 0, to: 0 }
 
 // The answers from before the step of Undo that's still open, if there is one.
 var step_start: Dossier? = none
@@ -75,30 +82,36 @@ pub fn change(make_change: fn(edit Dossier), is_ongoing: Bool = false) -> ignora
   make_change(edit draft)
   changed.put(@index, draft)
   is_same_step = is_ongoing and @step_start is not none
-  if commit(changed, is_new_step: not is_same_step) and not is_same_step {
+  if commit(changed, @number, is_new_step: not is_same_step) and not is_same_step {
     @step_start = if is_ongoing { before } else { none }
   }
 
   true
 }
 
-// Changes the shelf as one step, unless it's no longer the one that was shown.
-pub fn change_shelf(shown: Shelf, make_change: fn(edit Shelf)) -> Bool {
+// Changes the shelf as one step, unless it's no longer the one that was shown. The change returns
+// the number of the recording to open.
+pub fn change_shelf(shown: Shelf, make_change: fn(edit Shelf) -> Int) -> Bool {
   if not is_current(shown) { return false }
 
   var changed = copy shown
-  make_change(edit changed)
+  to = make_change(edit changed)
   end_step()
-  _ = commit(changed)
+  _ = commit(changed, to)
   true
 }
 
 // Returns false if there was nothing to save.
-fn commit(draft: Shelf, is_new_step: Bool = true) -> Bool {
+fn commit(draft: Shelf, to: Int, is_new_step: Bool = true) -> Bool {
   changed = draft.vetted() else panic("the fields keep every range inside the recording")
   if changed == @shelf { return false }
 
-  if is_new_step { @history.record(@shelf) }
+  if is_new_step {
+    @history.record(Version { shelf: @shelf, trip: @last_trip })
+    @last_trip = Trip { from: @number, to }
+  }
+
+  open(to)
   save(changed)
   true
 }
@@ -157,17 +170,27 @@ task stay_on_recording {
 
 pub fn end_step() { @step_start = none }
 
-pub fn undo() { travel((steps, it) => steps.undo(edit it)) }
+pub fn undo() { travel(:back) }
 
-pub fn redo() { travel((steps, it) => steps.redo(edit it)) }
+pub fn redo() { travel(:forward) }
 
-fn travel(step: fn(edit History<Shelf>, edit Shelf) -> Bool) {
+type Direction = back | forward
+
+fn travel(direction: Direction) {
+  is_back = direction is :back
   end_step()
   @store.read_again()
-  var changed = copy @store.value
-  if step(edit @history, edit changed) {
-    save(changed.vetted() else panic("the history has only answers that were in use"))
+  var version = Version { shelf: @shelf, trip: @last_trip }
+  has_moved = if is_back { @history.undo(edit version) } else { @history.redo(edit version) }
+  if not has_moved { return }
+
+  // The periods are no one recording's.
+  if Shelf { ..version.shelf, policy: @shelf.policy } != @shelf {
+    open(if is_back { @last_trip.from } else { version.trip.to })
   }
+
+  @last_trip = version.trip
+  save(version.shelf.vetted() else panic("the history has only answers that were in use"))
 }
 
 // Undoing past another tab's change would erase it, even if it was a new hold.

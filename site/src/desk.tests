@@ -1,6 +1,9 @@
 import json
 import test_tabs { BrowserTab, css, open_tab, role }
-import ./helpers { enter, go_to, open_entry, ranges, stored, totals }
+import ./helpers {
+  enter, go_to, open_entry, open_file, open_recording, open_shelf, pair, ranges, shelf_names,
+  stored, tape_a, totals,
+}
 
 with test_tabs
 
@@ -166,13 +169,36 @@ test "no control changes answers that its tab hasn't shown, or looks as if it ha
   expect shown(tab, use) == before and tab.value("Years for Incident") == "11"
 }
 
-test "a yes to replacing one recording doesn't replace what another tab has saved since" {
+test "a yes to replacing the shelf doesn't replace what another tab has saved since" {
   (first, second) = (open_tab("/"), open_tab("/"))
   first.type("Title", "Old tape")
-  first.click("New recording")
+  open_file(first, json.encode(tape_a()))
   second.type("Title", "Next tape")
-  first.click("Replace them")
+  first.click("Replace my shelf")
   expect second.value("Title") == "Next tape"
+}
+
+test "Undo and Redo open the recording that they change, unless it's the periods" {
+  tab = open_shelf(pair())
+  tab.type("Title", "First")
+  open_recording(tab, "Tape B")
+  tab.type("Title", "Second")
+  enter(tab, "Years for Filler", "2")
+  tab.click("New recording")
+  open_recording(tab, "First")
+  for (button, title) in [
+    ("Undo", "Second"), ("Undo", "Second"), ("Undo", "Tape B"), ("Undo", "Tape A"),
+    ("Redo", "First"), ("Redo", "Second"),
+  ] {
+    tab.click(button)
+    expect tab.value("Title") == title
+  }
+
+  open_recording(tab, "First")
+  tab.click("Redo")
+  expect tab.value("Title") == "First" and tab.value("Years for Filler") == "2"
+  tab.click("Redo")
+  expect tab.value("Title") == "" and tab.is_disabled("Redo")
 }
 
 test "answers still add up when the browser can't save them" {

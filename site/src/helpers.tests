@@ -108,3 +108,8 @@ pub fn pair(first: Dossier = tape_a()) -> Shelf {
   film.clips = [Span { from: 600, to: 900 }]
   shelf
 }
+
+pub fn open_file(tab: BrowserTab, text: Str) {
+  tab.add_file("answers.json", "application/json", text.bytes)
+  tab.type(css("input[type=file]"), "answers.json")
+}

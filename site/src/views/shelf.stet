@@ -1,4 +1,4 @@
-// Starting another recording, and keeping a recording's answers in a file.
+// Adding recordings to the shelf, and keeping it in a file.
 import browser
 import icons { Icon }
 import uploads
@@ -6,6 +6,7 @@ import widgets/dialog
 import widgets/toasts
 import ../desk
 import ../rules/answer_file
+import ../rules/dossier { Dossier }
 import ../rules/policy { Policy }
 import ../rules/sample { sample_dossier }
 import ../rules/shelf { Shelf, blank }
@@ -15,10 +16,13 @@ import ./unread { UnreadAnswers }
 
 live is_sample = shelf.is_sample(desk.dossier)
 
-// A file that's waiting to be opened, since its periods differ from those that were `shown`.
-data Clash { shown: Shelf, file: Shelf }
+type Way = add | replace
 
-var clash: Clash? = none
+// A file that's waiting to be opened over the shelf that was `shown`. It waits first for a way,
+// if there are answers to lose, and then for a choice of periods, if they differ.
+data Opening { shown: Shelf, file: Shelf, way: Way? }
+
+var opening: Opening? = none
 
 pub view ShelfActions() {
   <section class="shelf" aria-label="Recordings">
@@ -32,14 +36,17 @@ pub view ShelfActions() {
         " Change any answer to see what happens, or start on one of your own."
       </p>
     } else {
-      <p>"Your answers stay in this browser, which keeps one recording at a time."</p>
+      <p>"Your answers stay in this browser, which keeps the whole shelf."</p>
     }
     <UnreadAnswers/>
     <div class="buttons">
-      <button on.click={switch_to(Shelf.of(blank()))}>
+      <button on.click={if event.click_count < 2 { add(blank()) }}>
         <Icon name={icons.file_plus}/> "New recording"
       </button>
-      <button disabled={@is_sample} on.click={switch_to(Shelf.of(sample_dossier()))}>
+      <button
+        disabled={@is_sample and desk.shelf.recordings.size == 1}
+        on.click={if event.click_count < 2 { add(sample_dossier()) }}
+      >
         <Icon name={icons.film}/> "Load the sample"
       </button>
       <button on.click={save()}><Icon name={icons.save}/> "Save answers"</button>
@@ -52,50 +59,76 @@ pub view ShelfActions() {
       </uploads.FileButton>
     </div>
   </section>
-  if @clash is some(clash) { <WhichPeriods clash={clash}/> }
+  if @opening is some(opening) {
+    if opening.way is some(way) {
+      <WhichPeriods opening={opening} way={way}/>
+    } else {
+      <WhichWay opening={opening}/>
+    }
+  }
 }
 
-view WhichPeriods(clash: Clash) {
-  fn open_under(policy: Policy) {
-    @clash = none
-    replace_answers(clash.shown, Shelf { ..clash.file, policy })
-  }
+view WhichWay(opening: Opening) {
+  fn count(shelf: Shelf) -> Text { shelf.recordings.size.with_noun("recording", "recordings") }
 
-  <dialog.AlertDialog aria-labelledby="periods-title" class="stack" on.close={@clash = none}>
-    <h2 id="periods-title">"This file has other periods"</h2>
-    <p>"Using them would change yours, for later recordings as well:"</p>
-    <ul>
-      for change in wording.policy_changes(clash.shown.policy, clash.file.policy) {
-        <li>{change}</li>
-      }
-    </ul>
-    if clash.shown.has_own_answers() {
-      <p>"Either way, “{desk.name}” is put away. {answers_go}"</p>
-    }
+  <dialog.AlertDialog aria-labelledby="way-title" class="stack" on.close={@opening = none}>
+    <h2 id="way-title">"Add this file to your shelf?"</h2>
+    <p>
+      "It has {count(opening.file)}. Replacing your shelf takes away the {count(opening.shown)} on it now."
+    </p>
     <footer class="row">
-      <button class="primary" on.click={open_under(clash.shown.policy)}>"Keep my periods"</button>
-      <button on.click={open_under(clash.file.policy)}>"Use the file's periods"</button>
-      <button class="ghost" on.click={@clash = none}>"Cancel"</button>
+      <button class="primary" on.click={go_on(opening, :add)}>"Add to my shelf"</button>
+      <button on.click={go_on(opening, :replace)}>"Replace my shelf"</button>
+      <button class="ghost" on.click={@opening = none}>"Cancel"</button>
     </footer>
   </dialog.AlertDialog>
 }
 
-const answers_go = "Its answers will be replaced. To keep them, save them to a file first."
-
-action switch_to(next: Shelf) {
-  skip if running
-
-  shown = copy desk.shelf
-  if shown.has_own_answers() {
-    question = "Put away “{desk.name}”?"
-    if not await dialog.confirm(question, detail: answers_go, accept: "Replace them") { return }
+view WhichPeriods(opening: Opening, way: Way) {
+  // The second half of a double click on the last question would answer this one unread.
+  fn open_under(click: PointerEvent, policy: Policy) {
+    if click.click_count < 2 { finish(opening, way, policy) }
   }
 
-  replace_answers(shown, Shelf { ..next, policy: shown.policy })
+  <dialog.AlertDialog aria-labelledby="periods-title" class="stack" on.close={@opening = none}>
+    <h2 id="periods-title">"This file has other periods"</h2>
+    <p>"Using them would change yours, for every recording on the shelf:"</p>
+    <ul>
+      for change in wording.policy_changes(opening.shown.policy, opening.file.policy) {
+        <li>{change}</li>
+      }
+    </ul>
+    <footer class="row">
+      <button class="primary" on.click={open_under(event, opening.shown.policy)}>
+        "Keep my periods"
+      </button>
+      <button on.click={open_under(event, opening.file.policy)}>"Use the file's periods"</button>
+      <button class="ghost" on.click={@opening = none}>"Cancel"</button>
+    </footer>
+  </dialog.AlertDialog>
 }
 
-fn replace_answers(shown: Shelf, next: Shelf) {
-  if not desk.change_shelf(shown, it => it = next) { return }
+fn go_on(take asked: Opening, way: Way) {
+  if wording.policy_changes(asked.shown.policy, asked.file.policy).is_empty() {
+    finish(asked, way, asked.shown.policy)
+  } else {
+    @opening = Opening { ..asked, way }
+  }
+}
+
+fn finish(asked: Opening, way: Way, policy: Policy) {
+  @opening = none
+  start_on(asked.shown, it => {
+    if way is :replace { it = Shelf.of(blank()) }
+    it.policy = policy
+    it.add(asked.file)
+  })
+}
+
+fn add(dossier: Dossier) { start_on(copy desk.shelf, it => it.add(Shelf.of(dossier))) }
+
+fn start_on(shown: Shelf, make_change: fn(edit Shelf) -> Int) {
+  if not desk.change_shelf(shown, make_change) { return }
   desk.seek(0)
   desk.look_ahead(none)
   interview.begin(:recording)
@@ -103,7 +136,8 @@ fn replace_answers(shown: Shelf, next: Shelf) {
 
 fn save() {
   if answer_file.write(desk.shelf) is some(text) {
-    Files.download(File([text], "{desk.name}.json"))
+    name: Text = if desk.shelf.recordings.size == 1 { desk.name } else { "Shelf" }
+    Files.download(File([text], "{name}.json"))
   } else {
     toasts.show(
       "These answers are too long to save, since a file can have {answer_file.most_megabytes} MB at most. Shorten the longest names.",
@@ -124,9 +158,6 @@ action open(file: File) {
     return
   }
 
-  if wording.policy_changes(desk.dossier.policy, opened.policy).is_empty() {
-    switch_to(opened)
-  } else {
-    @clash = Clash { shown: desk.shelf, file: opened }
-  }
+  asked = Opening { shown: desk.shelf, file: opened, way: none }
+  if desk.shelf.has_own_answers() { @opening = asked } else { go_on(asked, :add) }
 }

@@ -1,8 +1,10 @@
+import csv
 import json
 import test_tabs { BrowserTab, css, open_blank_tab, open_tab, role }
 import time { Date }
 import ../helpers {
-  answer, enter, go_to, old_filler, open_entry, open_with, ranges, stored, totals,
+  answer, enter, go_to, old_filler, open_entry, open_file, open_recording, open_shelf, open_with,
+  pair, ranges, shelf_lines, shelf_names, shelf_totals, stored, totals,
 }
 import ../rules/dossier { Dossier, Kind, Matter }
 import ../rules/footage { Footage }
@@ -31,18 +33,22 @@ test "a new recording can't be deleted until the whole interview is answered" {
   expect totals(tab) == ["0:00:00", "0:00:00", "0:20:00", "None"]
 }
 
-test "answers are replaced only after asking, and the policy carries over" {
+test "a new recording is added beside the archivist's own, and the policy carries over" {
   tab = open_tab("/")
   enter(tab, "Years for Filler", "9")
   tab.type("Title", "My tape")
   tab.click("New recording")
-  tab.click("Cancel")
-  expect ranges(tab).size == 13
-  tab.click("New recording")
-  tab.click("Replace them")
+  expect shelf_names(tab) == ["My tape", "Untitled recording"]
   expect ranges(tab).size == 1 and tab.value("Years for Filler") == "9"
+  expect tab.is_focused(css("#question"))
   tab.click("Undo")
-  expect ranges(tab).size == 13
+  expect ranges(tab).size == 13 and shelf_names(tab) == ["My tape"]
+}
+
+test "a double click adds only one recording" {
+  tab = open_shelf(pair())
+  tab.double_click(each("New recording", "Load the sample"))
+  expect shelf_names(tab).size == 3
 }
 
 test "the archive's own periods aren't lost to the sample, which is still called the sample" {
@@ -53,11 +59,6 @@ test "the archive's own periods aren't lost to the sample, which is still called
   expect tab.value("Years for Filler") == "30"
   expect ranges(tab)[0] == "0:00:00–0:05:00 Keep 12 May 2046"
   expect tab.is_visible("This is a sample tape.") and tab.is_disabled("Load the sample")
-}
-
-fn open_file(tab: BrowserTab, text: Str) {
-  tab.add_file("answers.json", "application/json", text.bytes)
-  tab.type(css("input[type=file]"), "answers.json")
 }
 
 test "saved answers give the same advice in another browser" {
@@ -87,11 +88,18 @@ test "no period changes with the recording, unless the archivist chooses a file'
 
   is_file = way.ends_with("periods")
   if is_file { open_file(tab, json.encode(file)) } else { tab.click(way) }
+  is_own = start.reel.length() == 60
+  is_asked = tab.is_visible("Add this file to your shelf?")
+  expect is_asked == (is_file and is_own)
+  if is_asked {
+    tab.click(if own == 7 { "Add to my shelf" } else { "Replace my shelf" })
+  }
+
   question = tab.texts(role(:dialog)).join("")
   is_clash = is_file and own != filed
   expect question.contains("Interview from {own} years to {filed}") == is_clash
-  expect question.contains("Its answers will be replaced.") == (start.reel.length() == 60)
-  if is_clash { tab.click(way) } else if not question.is_empty() { tab.click("Replace them") }
+  if is_clash { tab.click(way) }
+  expect shelf_names(tab).size == if is_own and (own == 7 or not is_file) { 2 } else { 1 }
 
   expect tab.value("Years for Interview")
     == if way == "Use the file's periods" { "{filed}" } else { "{own}" }
@@ -119,7 +127,6 @@ test "an old file can be opened under the archive's periods" {
   expect ranges(tab) == ["0:00:00–0:10:00 Keep 1 Jan 2040"]
   expect tab.is_focused(css("#question"))
   tab.click("Load the sample")
-  tab.click("Replace them")
   expect ranges(tab)[0] == "0:00:00–0:05:00 Keep 12 May 2046"
 }
 
@@ -301,4 +308,67 @@ test "answers that are too long for a file get a notice, and no file" {
   tab.click("Save answers")
   expect tab.has_text(css(".toasts"), "too long to save, since a file can have 50 MB at most")
   expect tab.downloads().is_empty()
+}
+
+test "old files with the same title, dispute and id are told apart, and share nothing" {
+  tab = open_shelf(pair())
+  for ended in [none, Date.of(2015, 1, 1)] {
+    var old = Dossier { ..old_filler(600), title: "Tape 12" }
+    old.matters[1] = Matter { kind: :dispute, name: "Claim", ended }
+    open_file(tab, json.encode(old))
+    tab.click("Add to my shelf")
+  }
+
+  expect ranges(tab) == ["0:00:00–0:10:00 Delete 1 Jan 2017"]
+  expect tab.texts(css("#subject")) == ["Tape 12 (#4), as of 1 Mar 2027"]
+  expect shelf_names(tab) == ["Tape B", "Tape A", "Tape 12 (#3)", "Tape 12 (#4)"]
+  expect shelf_totals(tab)[3..] == ["57 GB", "2 recordings"]
+  open_recording(tab, "Tape 12 (#3)")
+  expect ranges(tab) == ["0:00:00–0:10:00 Hold On hold"]
+  tab.click("Download the shelf's CSV")
+  expect csv.rows(tab.downloads()[0].text(), ',')[11..].map(line => "{line[0]} {line[5]}")
+    == ["Tape 12 (#3) Hold", "Tape 12 (#4) Delete"]
+}
+
+test "a saved shelf can be added to itself, or replace it, each as one step of Undo" {
+  saver = open_shelf(pair())
+  saver.click("Save answers")
+  file = saver.downloads()[0].text()
+  tab = open_tab("/", browser: "other")
+  open_file(tab, file)
+  expect shelf_lines(tab) == shelf_lines(saver) and ranges(tab) == ranges(saver)
+
+  open_file(tab, file)
+  tab.click("Add to my shelf")
+  expect tab.texts(css("#shelf [aria-current]")) == ["Tape A (#3)"]
+  go_to(tab, "Disputes")
+  tab.click(css(".entry b", text: "Ankle claim"))
+  tab.click("Settled")
+  tab.type("Settled on", "2027-02-01")
+  open_recording(tab, "Tape B (#4)")
+  expect answer(tab) == "DELETE: Yes, all of it may go."
+  open_recording(tab, "Tape B (#2)")
+  expect ranges(tab)[1] == "0:10:00–0:15:00 Keep No end date"
+  expect tab.has_text(css("#ranges"), "on “Tape A (#1)”")
+
+  four = shelf_lines(tab)
+  open_file(tab, file)
+  tab.click("Replace my shelf")
+  expect shelf_lines(tab) == shelf_lines(saver)
+  tab.click("Undo")
+  expect shelf_lines(tab) == four and four.size == 4
+}
+
+test "canceling either question leaves the shelf alone" {
+  tab = open_shelf(pair())
+  var file = old_filler(600)
+  file.policy.set_years(:film, 9)
+  open_file(tab, json.encode(file))
+  if each(true, false) {
+    tab.double_click("Replace my shelf")
+    expect tab.is_visible("This file has other periods")
+  }
+
+  if each(true, false) { tab.click("Cancel") } else { tab.press("escape") }
+  expect tab.count(role(:dialog)) == 0 and stored(tab) == pair()
 }
