@@ -83,3 +83,15 @@ test "a date before 1900 on a saved shelf counts as no date" {
   expect dossier.recorded is none and dossier.matters.all((_, matter) => matter.ended is none)
   expect dossier.reel.stretches.all(stretch => stretch.footage.event is none)
 }
+
+test "a picked entry covers the whole recording, even if a tick there names nothing" {
+  var stray = Dossier { title: "Mine", reel: Reel(60) }
+  stray.reel.cut(30)
+  stray.reel.describe(0, footage => footage.link(1, true))
+  var shelf = Shelf.of(stray)
+  _ = shelf.add(Shelf.of(sample_dossier()))
+  id = shelf.pick(0, 4)
+  dossier = shelf.dossier(0)
+  expect dossier.spans_of(id, dossier.matters.get(id) else panic("it's listed"))
+    == [dossier.whole()]
+}

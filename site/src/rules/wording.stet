@@ -16,6 +16,8 @@ pub fn keep_until(until: Until) -> Text {
   }
 }
 
+pub fn quoted(names: [Text]) -> Text { names.map(name => "“{name}”").join(", ") }
+
 // Lists the periods that differ, each as in "Filler from 3 years to 1".
 pub fn policy_changes(before: Policy, after: Policy) -> List<Text> {
   claim result.is_empty() == every rule: Rule { before.years(rule) == after.years(rule) }

@@ -1,8 +1,11 @@
 // The last three questions: the projects, disputes and films that concern the recording.
 import icons { Icon }
+import text_search
+import widgets/combobox
 import ../desk
 import ../rules/dossier { Kind, Matter }
 import ../rules/questions { EventQuestion, event_question }
+import ../rules/sharing { Offer }
 import ../rules/timecode
 import ../rules/wording
 import ./clips { Clips }
@@ -30,6 +33,19 @@ pub view MattersStep(kind: Kind) {
     Window.focus("matter-name")
   }
 
+  fn pick(entry: Int) {
+    (index, number) = (desk.index, desk.number)
+    var picked = 0
+    is_done = desk.change_shelf(copy desk.shelf, it => {
+      picked = it.pick(index, entry)
+      number
+    })
+
+    if not is_done { return }
+    @open_id = picked
+    Window.focus("matter-name")
+  }
+
   <hgroup><h2 id="question" tabindex="-1">{heading(kind)}</h2><p>{guidance(kind)}</p></hgroup>
   if desk.dossier.ids_of(kind).size > 0 {
     <ol class="entries" tabindex="-1">
@@ -53,6 +69,51 @@ pub view MattersStep(kind: Kind) {
   <button class="add" on.click={if event.click_count < 2 { add() }}>
     <Icon name={icons.plus}/> "Add a {kind.name}"
   </button>
+  <Picker kind={kind} on.pick={pick(value)}/>
+}
+
+// The list draws every option that it's given. Typing finds the rest.
+const most_offers = 100
+
+view Picker(kind: Kind, on.pick: Int) {
+  var typed = ""
+  live offers = sharing.offers(desk.shelf, desk.index, kind)
+  live matches = @offers.filter(offer => {
+    [offer.matter.title(), offer.recordings.join(", ")].any(
+      text => text_search.contains(text, @typed)
+    )
+  })
+
+  fn pick(offer: Offer) {
+    @typed = ""
+    on.pick(offer.entry)
+  }
+
+  if @offers.size > 0 {
+    <label>
+      "Or pick one from another recording"
+      <combobox.Combobox
+        aria-label="Or pick one from another recording"
+        placeholder="Search by {kind.name} or recording"
+        text={@typed}
+        options={@matches[..min(@matches.size, most_offers)]}
+        on.input={@typed = value}
+        on.pick={pick(value)}
+      >
+        view row(offer) {
+          <span class="offer">
+            <b>{offer.matter.title()}</b>
+            <small>"{standing(offer.matter)}, on {offer.recordings.join(", ")}"</small>
+          </span>
+        }
+      </combobox.Combobox>
+      if @matches.size > most_offers {
+        <small>
+          "The first {most_offers} of {@matches.size} are listed. Type to find the rest."
+        </small>
+      }
+    </label>
+  }
 }
 
 fn question_for(matter: Matter) -> EventQuestion {
@@ -70,6 +131,7 @@ fn standing(matter: Matter) -> Text {
 
 view MatterEditor(id: Int, matter: Matter) {
   <div class="editor">
+    <OtherRecordings id={id}/>
     <label>
       "Name"
       <input
@@ -95,6 +157,20 @@ view MatterEditor(id: Int, matter: Matter) {
       <Icon name={icons.trash_2}/> "Remove this {matter.kind.name}"
     </button>
   </div>
+}
+
+view OtherRecordings(id: Int) {
+  live names =
+    sharing.others_with(desk.shelf, desk.index, id).map(other => desk.advised[other].name)
+
+  if @names.size > 0 {
+    <p class="shared">
+      <Icon name={icons.link}/>
+      <span>
+        "Also on {wording.quoted(@names)}. Its name and date are shared. Its footage, and removing it, are for this recording only."
+      </span>
+    </p>
+  }
 }
 
 view StretchTicks(id: Int) {

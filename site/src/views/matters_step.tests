@@ -1,5 +1,8 @@
-import test_tabs { css, open_tab, role }
-import ../helpers { answer, films, go_to, open_entry, ranges, totals }
+import test_tabs { BrowserTab, css, open_tab, role }
+import ../helpers {
+  answer, enter, films, go_to, open_entry, open_recording, open_shelf, pair, ranges, tape_a, totals,
+}
+import ../rules/shelf { Shelf }
 
 with test_tabs
 
@@ -84,4 +87,62 @@ test "a stretch that's unticked goes back to its own clock" {
   tab = open_entry("Projects", "Terminal 2 works")
   tab.click(role(:checkbox, "Apron and arrivals"))
   expect ranges(tab)[4] == "0:22:00–0:27:00 Delete 12 May 2019"
+}
+
+const picker = "Or pick one from another recording"
+
+fn offered(tab: BrowserTab, typed: Str) -> List<Text> {
+  tab.type(picker, typed)
+  tab.texts(css(".offer"))
+}
+
+test "a picked dispute covers the whole recording at first, and is settled on all of them" {
+  tab = open_shelf(pair())
+  open_recording(tab, "Tape B")
+  go_to(tab, "Disputes")
+  tab.click(picker)
+  tab.click(css(".offer b", text: "Ankle claim"))
+  expect ranges(tab) == ["0:00:00–0:20:00 Hold On hold"]
+  expect tab.has_text(css(".shared"), "Also on “Tape A”.") and not tab.is_visible(picker)
+
+  tab.click("Add an exact range")
+  enter(tab, "Range 1 to", "0:01:00")
+  tab.click("Settled")
+  tab.type("Settled on", "2027-02-01")
+  expect ranges(tab)[0] == "0:00:00–0:01:00 Keep 1 Feb 2029"
+  expect answer(tab) == "TRIM: Only in part: 19 min may go."
+  expect films(tab) == ["Safety film Keep 1 Feb 2029"]
+  tab.type("Name", "Knee claim")
+
+  open_recording(tab, "Tape A")
+  expect ranges(tab).filter(row => not row.contains("Delete"))
+    == ["0:02:00–0:02:04 Keep 1 Feb 2029"]
+  expect answer(tab) == "TRIM: Only in part: 9 min 56 s may go."
+  expect films(tab) == ["Safety film Keep 1 Feb 2029"]
+  expect tab.texts(css(".entry")) == ["Knee claim Settled 1 Feb 2027"]
+}
+
+test "each entry of the kind is offered once, with its recordings, unless it's listed here" {
+  var shelf = pair()
+  _ = shelf.add(Shelf.of(tape_a()))
+  tab = open_shelf(shelf)
+  go_to(tab, "Films")
+  expect offered(tab, "safety") == ["Safety film Withdrawn 1 Jan 2018, on Tape A (#3)"]
+  tab.press("escape")
+  tab.click("New recording")
+  go_to(tab, "Films")
+  expect offered(tab, "safety").size == 2
+  expect offered(tab, "tape b") == ["Safety film Withdrawn 1 Jan 2018, on Tape A (#1), Tape B"]
+  expect offered(tab, "ankle") == []
+}
+
+test "an entry with the same name as another's isn't shared" {
+  tab = open_shelf(pair())
+  open_recording(tab, "Tape B")
+  go_to(tab, "Disputes")
+  tab.click("Add a dispute")
+  tab.type("Name", "Ankle claim")
+  tab.click("Settled")
+  tab.type("Settled on", "2015-01-01")
+  expect tab.count(css(".shared")) == 0 and films(tab) == ["Safety film Hold On hold"]
 }
