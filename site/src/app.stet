@@ -2,6 +2,7 @@ import widgets/dialog
 import widgets/toasts
 import widgets/tooltips
 import ./desk
+import ./rules/shelf as shelf_rules { Shelf }
 import ./views/inspector { Inspector }
 import ./views/interview { Interview }
 import ./views/look_ahead { LookAhead }
@@ -18,6 +19,9 @@ claim never uses Storage.set except [desk.save, desk.erase, desk.choose]
 
 // Nor can one erase anything from the browser without a yes.
 claim before desk.erase(_) { dialog.confirm returned true }
+
+// Nor remove a recording.
+claim before Shelf.remove { dialog.confirm returned true }
 
 view Page() {
   <div

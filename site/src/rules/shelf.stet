@@ -162,6 +162,26 @@ fn Shelf.append(edit self, other: Shelf) {
   }
 }
 
+// The titles of the films that this recording shares with another.
+pub fn Shelf.shared_films(self, index: Int) -> List<Text> {
+  @recordings[index].listings.values().filter_map(listing => {
+    is_shared = @recordings.count(recording => recording.lists(listing.entry)) > 1
+    matter = @matter(listing)
+    if is_shared and matter.kind is :film { matter.title() } else { none }
+  })
+}
+
+// Returns the number of the recording that takes its place. It mustn't share a film, whose holds
+// and clocks would go with it.
+pub fn Shelf.remove(edit self, index: Int) -> Int {
+  require @shared_films(index).is_empty()
+
+  _ = @recordings.remove(index)
+  @drop_unlisted()
+  if @recordings.is_empty() { self = Shelf.of(Dossier { ..blank(), policy: @policy }) }
+  @recordings[min(index, @recordings.size - 1)].number
+}
+
 // What each recording is called. Equal titles are followed by their recordings' numbers.
 pub fn Shelf.names(self) -> List<Text> {
   titles = @recordings.map(recording => Dossier.name_for(recording.title))

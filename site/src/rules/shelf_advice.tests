@@ -1,10 +1,10 @@
 // Judges three recordings that share entries, by the model of each.
-import ./dossier { Kind }
+import ./answer_file
 import ./forecast { next_expiry }
 import ./helpers { day }
 import ./judge { days_to_try, expect_sheet_agrees, first_day_that_frees_more }
 import ./model { Day, Model, Pick, Place, Step, Twins, twins_after }
-import ./report { spreadsheet }
+import ./report { film_rows, spreadsheet }
 
 type Tape = Int where 0 <= it < 3
 
@@ -120,6 +120,48 @@ test "the next expiry waits for the holds on other recordings" (
     expect next_expiry(shelves.shelf, tape, advise_on(shelves.shelf, tape, today))
       == first_day_that_frees_more(shelves.model_of(tape), today)
   }
+}
+
+fn sheets(shelf: Shelf, today: Date) -> List<Text> {
+  advise_all(shelf, today).map(recording => spreadsheet([recording]))
+}
+
+test "a film has the same advice and date on every recording, and in a saved file" (
+  moves: Moves,
+  picked: Day,
+) {
+  (shelf, today) = (shelves_after(moves).shelf, picked.date())
+  rows = advise_all(shelf, today).flat_map(it => film_rows(it.dossier, it.advice))
+  for one in rows {
+    for other in rows.filter(row => row.name == one.name) {
+      expect (one.action, one.until) == (other.action, other.until)
+    }
+  }
+
+  opened = answer_file.read(answer_file.write(shelf) else "") else panic("what's saved opens")
+  expect sheets(opened, today) == sheets(shelf, today)
+}
+
+test "adding recordings changes nobody's advice, and nor does removing one" (
+  own: Moves,
+  theirs: Moves,
+  picked: Day,
+) {
+  set_time_limit(120s)
+  var shelf = shelves_after(own).shelf, file = shelves_after(theirs).shelf
+  for edit recording in file.recordings { recording.title += " again" }
+  today = picked.date()
+  expected = sheets(shelf, today) + sheets(Shelf { ..file, policy: shelf.policy }, today)
+  _ = shelf.add(file)
+  expect sheets(shelf, today) == expected and shelf.vetted() == shelf
+
+  // Without its films, a recording may still share projects and disputes.
+  var first = shelf.dossier(0)
+  for id in first.ids_of(:film) { first.remove_matter(id) }
+  shelf.put(0, first)
+  before = sheets(shelf, today)
+  _ = shelf.remove(0)
+  expect sheets(shelf, today) == before[1..] and shelf.vetted() == shelf
 }
 
 test "a hold or a doubt keeps one film's source, and doesn't pass along a chain of films" {

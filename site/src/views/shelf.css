@@ -4,3 +4,4 @@ p, h2, ul { margin: 0 }
 .buttons { display: grid; grid-template-columns: repeat(2, minmax(0, 1fr)); gap: 0.5rem }
 .buttons :global(button) { border: 1px solid var(--border); background: var(--card) }
 .buttons :global(button:hover:enabled) { border-color: var(--input) }
+.remove { justify-self: end; color: var(--destructive) }

@@ -1,4 +1,4 @@
-// Adding recordings to the shelf, and keeping it in a file.
+// Adding recordings to the shelf, removing them, and keeping it in a file.
 import browser
 import icons { Icon }
 import uploads
@@ -58,6 +58,9 @@ pub view ShelfActions() {
         <Icon name={icons.folder_open}/> "Open answers"
       </uploads.FileButton>
     </div>
+    <button class="ghost small remove" on.click={ask_to_remove()}>
+      <Icon name={icons.trash_2}/> "Remove this recording"
+    </button>
   </section>
   if @opening is some(opening) {
     if opening.way is some(way) {
@@ -132,6 +135,28 @@ fn start_on(shown: Shelf, make_change: fn(edit Shelf) -> Int) {
   desk.seek(0)
   desk.look_ahead(none)
   interview.begin(:recording)
+}
+
+action ask_to_remove() {
+  skip if running
+
+  (shown, index) = (copy desk.shelf, desk.index)
+  films = shown.shared_films(index)
+  if films.size > 0 {
+    toasts.show(
+      "“{desk.name}” can't be removed while it shares {wording.quoted(films)} with another recording.",
+      kind: :error,
+    )
+    return
+  }
+
+  is_sure = await dialog.confirm(
+    "Remove “{desk.name}” from the shelf?",
+    detail: "Its answers go with it, including any holds. No footage is deleted.",
+    accept: "Remove it",
+    is_destructive: true,
+  )
+  if is_sure { _ = desk.change_shelf(shown, it => it.remove(index)) }
 }
 
 fn save() {

@@ -3,8 +3,8 @@ import json
 import test_tabs { BrowserTab, css, open_blank_tab, open_tab, role }
 import time { Date }
 import ../helpers {
-  answer, enter, go_to, old_filler, open_entry, open_file, open_recording, open_shelf, open_with,
-  pair, ranges, shelf_lines, shelf_names, shelf_totals, stored, totals,
+  answer, enter, films, go_to, old_filler, open_entry, open_file, open_recording, open_shelf,
+  open_with, pair, ranges, shelf_lines, shelf_names, shelf_totals, stored, tape_a, totals,
 }
 import ../rules/dossier { Dossier, Kind, Matter }
 import ../rules/footage { Footage }
@@ -371,4 +371,54 @@ test "canceling either question leaves the shelf alone" {
 
   if each(true, false) { tab.click("Cancel") } else { tab.press("escape") }
   expect tab.count(role(:dialog)) == 0 and stored(tab) == pair()
+}
+
+test "a recording is removed after a yes, but not while it shares a film" {
+  tab = open_shelf(pair())
+  tab.click("Remove this recording")
+  expect tab.has_text(
+    css(".toasts"),
+    "“Tape A” can't be removed while it shares “Safety film” with another recording.",
+  )
+  expect tab.count(role(:dialog)) == 0 and stored(tab) == pair()
+
+  go_to(tab, "Films")
+  tab.click(css(".entry b", text: "Safety film"))
+  tab.click("Remove this film")
+  open_recording(tab, "Tape B")
+  expect films(tab) == ["Safety film Delete 1 Jan 2022"]
+  expect answer(tab) == "DELETE: Yes, all of it may go."
+  before = ranges(tab)
+
+  open_recording(tab, "Tape A")
+  tab.click("Remove this recording")
+  tab.click("Cancel")
+  expect shelf_names(tab).size == 2
+  tab.click("Remove this recording")
+  tab.click("Remove it")
+  expect shelf_names(tab) == ["Tape B"] and ranges(tab) == before
+  tab.click("Undo")
+  expect tab.texts(css("#shelf [aria-current]")) == ["Tape A"] and totals(tab)[1] == "0:00:04"
+}
+
+test "removing the last recording leaves a blank, under the same periods" {
+  tab = open_tab("/")
+  enter(tab, "Years for Filler", "30")
+  tab.click("Remove this recording")
+  tab.click("Remove it")
+  expect shelf_names(tab) == ["Untitled recording"] and tab.value("Years for Filler") == "30"
+  tab.click("Load the sample")
+  expect shelf_names(tab) == ["Tape 0417: Terminal 2 opening day"]
+}
+
+test "a yes doesn't remove a recording whose film another tab has picked since" {
+  var shelf = pair()
+  _ = shelf.add(Shelf.of(tape_a()))
+  tab = open_shelf(shelf)
+  open_recording(tab, "Tape A (#3)")
+  tab.click("Remove this recording")
+  _ = shelf.pick(1, 3)
+  tab.store(:local, "dossier", json.encode(shelf), is_heard: each(true, false))
+  tab.click("Remove it")
+  expect stored(tab) == shelf
 }
