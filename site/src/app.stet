@@ -8,7 +8,7 @@ import ./views/interview { Interview }
 import ./views/look_ahead { LookAhead }
 import ./views/masthead
 import ./views/policy_table { PolicyTable }
-import ./views/shelf { ShelfActions }
+import ./views/shelf { ShelfActions, Unsaved }
 import ./views/shelf_table { ShelfTable }
 import ./views/summary { Summary }
 import ./views/tables { FilmTable, RangeTable }
@@ -31,6 +31,7 @@ view Page() {
   >
     <masthead.Masthead/>
     <main>
+      <Unsaved/>
       <ShelfTable/>
       <div class="workbench">
         <div class="sidebar"><Interview key={desk.number}/><ShelfActions/></div>

@@ -41,6 +41,7 @@ var last_trip = Trip { from: 0, to: 0 }
 var step_start: Dossier? = none
 
 pub live is_unreadable = @store.is_unreadable
+pub live is_unsaved = @store.has_failed
 pub live can_undo = @history.can_undo()
 pub live can_redo = @history.can_redo()
 
@@ -75,8 +76,10 @@ pub live playhead = @wanted_second.clamp(0, @length - 1)
 // Changes that are ongoing, as in typing or dragging, make one step of Undo until `end_step`.
 // Returns false if the change was refused.
 pub fn change(make_change: fn(edit Dossier), is_ongoing: Bool = false) -> ignorable Bool {
-  before = copy @dossier
-  if not is_current(@shelf) { return false }
+  // Another tab's change to another recording is no obstacle.
+  (shown, before) = (@number, copy @dossier)
+  @store.read_again()
+  if @number != shown or @dossier != before { return refuse() }
 
   var draft = copy before, changed = copy @shelf
   make_change(edit draft)
@@ -91,8 +94,9 @@ pub fn change(make_change: fn(edit Dossier), is_ongoing: Bool = false) -> ignora
 
 // Changes the shelf as one step, unless it's no longer the one that was shown. The change returns
 // the number of the recording to open.
-pub fn change_shelf(shown: Shelf, make_change: fn(edit Shelf) -> Int) -> Bool {
-  if not is_current(shown) { return false }
+pub fn change_shelf(take shown: Shelf, make_change: fn(edit Shelf) -> Int) -> Bool {
+  @store.read_again()
+  if @shelf != shown { return refuse() }
 
   var changed = copy shown
   to = make_change(edit changed)
@@ -118,10 +122,7 @@ fn commit(draft: Shelf, to: Int, is_new_step: Bool = true) -> Bool {
 
 // A change is meant for the answers that were shown. If another tab has saved others since, it
 // could land on the wrong stretch or recording, so this tells the archivist that it's refused.
-fn is_current(take shown: Shelf) -> Bool {
-  @store.read_again()
-  if @shelf == shown { return true }
-
+fn refuse() -> Bool {
   toasts.show("Another tab has changed these answers, so that wasn't done.", kind: :error)
   false
 }
@@ -140,7 +141,15 @@ fn save(shelf: Shelf) {
 
   // A tab that was asleep may not have heard of an unreadable text.
   if @store.is_unreadable { @unread = find_unread() }
-  @store.set(shelf)
+
+  // After a failed save the store stops following other tabs, and `set` would erase their changes.
+  // With nothing there to erase, `set` is right, since `change` would put back a discarded text.
+  if Storage.get(:local, store_key) is none {
+    @store.set(shelf)
+  } else {
+    @store.change(it => it = copy shelf)
+  }
+
   @spare_policy.set(shelf.policy)
 }
 

@@ -1,8 +1,8 @@
 import json
 import test_tabs { BrowserTab, css, open_tab, role }
 import ./helpers {
-  enter, go_to, open_entry, open_file, open_recording, open_shelf, pair, ranges, shelf_names,
-  stored, tape_a, totals,
+  enter, go_to, old_filler, open_entry, open_file, open_recording, open_shelf, open_with, pair,
+  ranges, shelf_names, stored, tape_a, totals,
 }
 
 with test_tabs
@@ -225,4 +225,82 @@ test "answers from before the shelf are read, and are saved as a shelf at the ne
   tab.reload()
   expect ranges(tab) == ["0:00:00–0:10:00 Keep 1 Jan 2040"] and tab.value("Title") == "Mine"
   expect (tab.stored(:local, "dossier") else "").contains(`"recordings"`)
+}
+
+test "two tabs keep their own recordings open, and both their changes" {
+  var old = old_filler(600)
+  old.policy.set_years(:filler, 30)
+  first = open_with(old)
+  expect shelf_names(first).size == 1 and ranges(first) == ["0:00:00–0:10:00 Keep 1 Jan 2040"]
+  second = open_tab("/")
+  second.click("Load the sample")
+  expect ranges(second)[0] == "0:00:00–0:05:00 Keep 12 May 2046"
+
+  first.type("Title", "One")
+  second.type("Title", "Two")
+  for _ in 0..2 {
+    for (tab, title) in [(first, "One"), (second, "Two")] {
+      expect tab.value("Title") == title and shelf_names(tab) == ["Two", "One"]
+      tab.reload()
+    }
+  }
+}
+
+test "a change goes beside one that another tab has only just made to another recording" {
+  tab = open_shelf(pair())
+  var theirs = pair()
+  theirs.recordings[1].title = "Theirs"
+  tab.store(:local, "dossier", json.encode(theirs), is_heard: false)
+  tab.paste("Title", "!")
+  expect shelf_names(tab) == ["Theirs", tab.value("Title")] and tab.value("Title").contains("!")
+  tab.click("Undo")
+  expect stored(tab) == theirs
+}
+
+test "a change doesn't land on a twin, when another tab has only just removed its recording" {
+  var theirs = Shelf.of(tape_a())
+  _ = theirs.add(Shelf.of(tape_a()))
+  tab = open_shelf(theirs)
+  _ = theirs.remove(0)
+  tab.store(:local, "dossier", json.encode(theirs), is_heard: false)
+  tab.paste("Title", "!")
+  expect stored(tab) == theirs
+}
+
+test "a tab stays on its recording while another removes an earlier one, and undoes that" {
+  var theirs = Shelf.of(Dossier { ..tape_a(), title: "Early" })
+  _ = theirs.add(pair())
+  (first, second) = (open_shelf(theirs), open_tab("/"))
+  open_recording(second, "Tape B")
+  first.click("Remove this recording")
+  first.click("Remove it")
+  expect second.value("Title") == "Tape B"
+  first.click("Undo")
+  expect second.value("Title") == "Tape B" and first.value("Title") == "Early"
+}
+
+test "a full browser is reported until there's room, and keeps what it had" {
+  tab = open_shelf(pair())
+  tab.set_storage_full(true)
+  tab.click("Load the sample")
+  expect tab.has_text(css("#unsaved"), "This browser is full") and stored(tab) == pair()
+  tab.click("Save answers")
+  expect Shelf.read(tab.downloads()[0].text())?.recordings.size == 3
+  tab.set_storage_full(false)
+  tab.type("Title", "Saved at last")
+  expect tab.count(css("#unsaved")) == 0 and stored(tab)?.recordings.size == 3
+}
+
+test "changes that had no room neither erase another tab's later ones, nor are erased by them" {
+  (first, second) = (open_shelf(pair()), open_tab("/"))
+  first.set_storage_full(true)
+  first.type("Title", "Unsaved")
+  first.set_storage_full(false)
+  open_recording(second, "Tape B")
+  second.type("Title", "Theirs")
+  enter(first, "Size in GB, if known", "7")
+  expect first.value("Title") == "Unsaved" and first.is_visible(css("#unsaved"))
+  first.click("Undo")
+  first.reload()
+  expect shelf_names(first) == ["Theirs", "Tape A"]
 }

@@ -36,7 +36,7 @@ pub view MattersStep(kind: Kind) {
   fn pick(entry: Int) {
     (index, number) = (desk.index, desk.number)
     var picked = 0
-    is_done = desk.change_shelf(copy desk.shelf, it => {
+    is_done = desk.change_shelf(desk.shelf, it => {
       picked = it.pick(index, entry)
       number
     })

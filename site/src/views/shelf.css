@@ -5,3 +5,9 @@ p, h2, ul { margin: 0 }
 .buttons :global(button) { border: 1px solid var(--border); background: var(--card) }
 .buttons :global(button:hover:enabled) { border-color: var(--input) }
 .remove { justify-self: end; color: var(--destructive) }
+
+#unsaved { position: sticky; top: 0.5rem; z-index: 20; margin-bottom: -1.25rem }
+
+@media print {
+  #unsaved { display: none }
+}

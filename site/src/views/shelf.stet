@@ -71,6 +71,18 @@ pub view ShelfActions() {
   }
 }
 
+// A toast would be gone before the tab was closed.
+pub view Unsaved() {
+  if desk.is_unsaved {
+    <div id="unsaved" class="alert danger" role="alert">
+      <p>
+        <b>"This browser is full, or couldn't save for another reason."</b>
+        " What it had is safe, but your latest changes are only in this tab. Use Save answers to keep them in a file. If another tab has saved since, reload after that."
+      </p>
+    </div>
+  }
+}
+
 view WhichWay(opening: Opening) {
   fn count(shelf: Shelf) -> Text { shelf.recordings.size.with_noun("recording", "recordings") }
 
@@ -128,9 +140,9 @@ fn finish(asked: Opening, way: Way, policy: Policy) {
   })
 }
 
-fn add(dossier: Dossier) { start_on(copy desk.shelf, it => it.add(Shelf.of(dossier))) }
+fn add(dossier: Dossier) { start_on(desk.shelf, it => it.add(Shelf.of(dossier))) }
 
-fn start_on(shown: Shelf, make_change: fn(edit Shelf) -> Int) {
+fn start_on(take shown: Shelf, make_change: fn(edit Shelf) -> Int) {
   if not desk.change_shelf(shown, make_change) { return }
   desk.seek(0)
   desk.look_ahead(none)
