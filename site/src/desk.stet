@@ -54,9 +54,10 @@ live chosen = storage.slot("open", 0, area: :session, shows_notice: false)
 
 pub live index = @shelf.index_of(@chosen.value) else 0
 pub live number = @shelf.recordings[@index].number
-pub live dossier = @shelf.dossier(@index)
-pub live advised = advise_all(@shelf, @today)
-pub live name = @advised[@index].name
+pub live shelved = @shelf.spread()
+pub live dossier = @shelved[@index].dossier
+pub live advised = advise_all(@shelved, @today)
+pub live name = @shelved[@index].name
 pub live advice = @advised[@index].advice
 pub live length = @dossier.reel.length()
 
@@ -64,7 +65,7 @@ var forecast_day: Date? = none
 
 // The board can look ahead to a later day. The tables and downloads, which someone might act on,
 // always give today's advice.
-pub live outlook = advise_on(@shelf, @index, max(@forecast_day else @today, @today))
+pub live outlook = advise_on(@shelved, @index, max(@forecast_day else @today, @today))
 pub live is_forecast = @outlook.today > @today
 
 // This starts inside the sample's hold, where the most clocks overlap.

@@ -91,7 +91,12 @@ pub fn tape_a() -> Dossier {
     clips: [Span { from: 60, to: 300 }],
   }
 
-  dossier.matters[2] = Matter { kind: :dispute, name: "Ankle claim", clips: [Span { from: 120, to: 124 }] }
+  dossier.matters[2] = Matter {
+    kind: :dispute,
+    name: "Ankle claim",
+    clips: [Span { from: 120, to: 124 }],
+  }
+
   dossier
 }
 

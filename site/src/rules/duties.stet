@@ -288,13 +288,32 @@ fn elsewhere_duties(dossier: Dossier, elsewhere: Elsewhere) -> List<Duty> {
 
   var duties = List<Duty>()
   for id, film in dossier.matters {
-    duties += source_periods(elsewhere, id, film)
-      .flat_map(period => dossier.spans_of(id, film).map(span => Duty { span, period }))
+    invariant every period: Period {
+      every second: Int {
+        lists(duties, period, second) == any done, other in dossier.matters {
+          not _rest.has(done)
+            and concerns(dossier, done, other, second)
+            and source_periods(elsewhere, done, other).has(period)
+        }
+      }
+    }
+
+    duties += film_duties(dossier, id, film, source_periods(elsewhere, id, film))
   }
 
   // A hold is reviewed sooner than an incomplete list is.
   duties.filter(duty => not duty.period.awaits_disputes)
     + duties.filter(duty => duty.period.awaits_disputes)
+}
+
+fn film_duties(dossier: Dossier, id: Int, film: Matter, periods: [Period]) -> List<Duty> {
+  claim every period: Period {
+    every second: Int {
+      lists(result, period, second) == (periods.has(period) and concerns(dossier, id, film, second))
+    }
+  }
+
+  periods.flat_map(period => dossier.spans_of(id, film).map(span => Duty { span, period }))
 }
 
 spec fn comes_from_question(

@@ -1,9 +1,10 @@
 // Keep-until dates for the finished films that were edited from the recording.
 import time { Date }
-import ./advice { Advice }
+import ./advice { Advice, advise }
 import ./dossier { Dossier, Matter, concerns }
-import ./duties { calendar_of, lists, matter_period }
-import ./period { Period }
+import ./duties { applies, calendar_of, lists, matter_period }
+import ./elsewhere { Elsewhere }
+import ./period { Period, Until }
 import ./schedule { Duty, latest }
 import ./span { share_a_second }
 
@@ -64,4 +65,52 @@ pub fn release_day(dossier: Dossier, advice: Advice, id: Int, film: Matter) -> D
   holds =
     advice.duties.filter(duty => duty.period.until is :held and share_a_second([duty.span], spans))
   holds.filter_map(hold => hold.period.event).max()
+}
+
+// The answers give this as a reason to keep the film: its own clock, or one on a second that it
+// uses.
+pub spec fn is_reason_for_film(period: Period, dossier: Dossier, today: Date, id: Int) -> Bool {
+  calendar = calendar_of(dossier, today)
+  film = dossier.matters.get(id) else return false
+  period == matter_period(calendar, film)
+    or period.rule is not :film and any second: Int {
+      concerns(dossier, id, film, second) and applies(dossier, calendar, period, second)
+    }
+}
+
+// Some such reason lasts just this long.
+pub spec fn keeps_film(until: Until, dossier: Dossier, today: Date, id: Int) -> Bool {
+  opaque
+  any period: Period {
+    is_reason_for_film(period, dossier, today, id) and period.until == until
+  }
+}
+
+// None lasts longer.
+pub spec fn is_longest_on_film(until: Until, dossier: Dossier, today: Date, id: Int) -> Bool {
+  opaque
+  every period: Period {
+    if is_reason_for_film(period, dossier, today, id) { not period.until.outlasts(until) }
+  }
+}
+
+// What other recordings keep of a film's source makes no difference to the film.
+pub proof fn longest_reason_here(
+  dossier: Dossier,
+  elsewhere: Elsewhere,
+  today: Date,
+  id: Int,
+  film: Matter,
+) {
+  require dossier.matters.get(id) == film
+
+  spec until = film_period_here(dossier, advise(dossier, elsewhere, today), id, film).until
+  claim keeps_film(until, dossier, today, id) and is_longest_on_film(until, dossier, today, id)
+
+  prove is_reason_for_film(
+    film_period_here(dossier, advise(dossier, elsewhere, today), id, film),
+    dossier,
+    today,
+    id,
+  )
 }

@@ -5,20 +5,23 @@ import ./dossier { Dossier }
 import ./duties { calendar_of, matter_period }
 import ./edits { release_day }
 import ./period { Period }
-import ./schedule { Duty, schedule }
-import ./shelf { Shelf }
+import ./schedule { Duty, is_covered, schedule }
+import ./shelf { Shelved }
 import ./shelf_advice { advise_on }
 
 // The advice once every event that's planned has happened, so that all their clocks have an end.
-pub fn advise_as_planned(shelf: Shelf, index: Int, advice: Advice) -> Advice {
+pub fn advise_as_planned(shelf: [Shelved], index: Int, advice: Advice) -> Advice {
+  require 0 <= index < shelf.size
+  claim every second in 0..shelf[index].dossier.reel.length() { is_covered(second, result.duties) }
+
   days = advice.duties.filter_map(duty => duty.period.start)
     + advice.elsewhere.values().filter_map(standing => standing.release)
   advise_on(shelf, index, max(days.max() else advice.today, advice.today))
 }
 
 // The first day after that of the advice on which more footage may go.
-pub fn next_expiry(shelf: Shelf, index: Int, advice: Advice) -> Date? {
-  dossier = shelf.dossier(index)
+pub fn next_expiry(shelf: [Shelved], index: Int, advice: Advice) -> Date? {
+  dossier = shelf[index].dossier
   duties = advise_as_planned(shelf, index, advice).duties + sources_as_planned(dossier, advice)
   dated = schedule(dossier.reel.length(), duties).filter(range => range.period.until is :day(_))
   dated.filter_map(range => range.period.review_day(advice.today)).min()

@@ -252,7 +252,7 @@ pub fn days_to_try(model: Model, picked: Date) -> Set<Date> {
 }
 
 fn sheet_for(dossier: Dossier, today: Date) -> Text {
-  spreadsheet(advise_all(Shelf.of(dossier), today))
+  spreadsheet(advise_all(Shelf.of(dossier).spread(), today))
 }
 
 test "the spreadsheet has the model's advice, dates and reasons" (steps: Steps, picked: Day) {
@@ -297,7 +297,7 @@ pub fn first_day_that_frees_more(model: Model, today: Date) -> Date? {
 }
 
 fn expect_next_expiry(twins: Twins, today: Date) {
-  expect next_expiry(Shelf.of(twins.dossier), 0, advise(twins.dossier, Map(), today))
+  expect next_expiry(Shelf.of(twins.dossier).spread(), 0, advise(twins.dossier, Map(), today))
     == first_day_that_frees_more(twins.model, today)
 }
 

@@ -4,11 +4,11 @@ import time { Date }
 import ./advice { Action, action_for, advise }
 import ./dossier { Dossier, Kind, Matter, clips_fit, concerns }
 import ./duties {
-  applies, calendar_of, first_hold, footage_period, holds, matter_period, question_period,
-  source_period,
+  applies, calendar_of, comes_from_elsewhere, first_hold, footage_period, holds, matter_period,
+  question_period, source_period,
 }
 import ./edits { film_period }
-import ./elsewhere { Elsewhere, keeps_source_from }
+import ./elsewhere { Elsewhere, keeps_source_from, source_periods }
 import ./footage { Footage }
 import ./period { Period, Until }
 import ./policy { Rule }
@@ -94,9 +94,16 @@ pub spec fn is_kept_from_elsewhere(dossier: Dossier, elsewhere: Elsewhere, secon
 
 // The action says to hold exactly if the second is held, and to delete exactly if it may go and no
 // other recording keeps it.
-pub spec fn suits(action: Action, dossier: Dossier, elsewhere: Elsewhere, today: Date, second: Int) -> Bool {
+pub spec fn suits(
+  action: Action,
+  dossier: Dossier,
+  elsewhere: Elsewhere,
+  today: Date,
+  second: Int,
+) -> Bool {
   (action is :hold) == is_held(dossier, today, second)
-    and (action is :delete) == (may_go(dossier, today, second) and not is_kept_from_elsewhere(dossier, elsewhere, second))
+    and (action is :delete)
+      == (may_go(dossier, today, second) and not is_kept_from_elsewhere(dossier, elsewhere, second))
 }
 
 // A film is held exactly if one of its seconds is. It may go exactly if its own clock has run out,
@@ -120,7 +127,8 @@ pub spec fn suits_film(
   there = elsewhere.get(id)?.period.until
   is_free_there = if there is some(until) { until.has_expired(today) }
   (action is :hold) == (has_held_second or there == Until.held)
-    and (action is :delete) == (is_free and is_free_there and matter_has_run_out(dossier, today, film))
+    and (action is :delete)
+      == (is_free and is_free_there and matter_has_run_out(dossier, today, film))
 }
 
 pub proof fn ranges_get_their_due(dossier: Dossier, elsewhere: Elsewhere, today: Date) {
@@ -136,7 +144,20 @@ pub proof fn ranges_get_their_due(dossier: Dossier, elsewhere: Elsewhere, today:
       suits(advice.action(range), dossier, elsewhere, today, second)
     }
   } by {
-    reason_has_a_cause(dossier, today, range.period, second)
+    if applies(dossier, calendar_of(dossier, today), range.period, second) {
+      reason_has_a_cause(dossier, today, range.period, second)
+    }
+
+    prove every id, film in dossier.matters {
+      if concerns(dossier, id, film, second) and keeps_source_from(elsewhere, id) {
+        range.period.until is not :day(_)
+      }
+    } by {
+      if concerns(dossier, id, film, second) and keeps_source_from(elsewhere, id) {
+        source_is_kept_from_elsewhere(dossier, elsewhere, today, id, film, second)
+      }
+    }
+
     latest_misses_nothing(dossier, today, range.period.until, second, true)
   }
 }
@@ -160,7 +181,13 @@ pub proof fn sources_get_no_end_date(
   held_film_keeps_its_source(dossier, today, id, film, second)
 }
 
-pub proof fn films_get_their_due(dossier: Dossier, elsewhere: Elsewhere, today: Date, id: Int, film: Matter) {
+pub proof fn films_get_their_due(
+  dossier: Dossier,
+  elsewhere: Elsewhere,
+  today: Date,
+  id: Int,
+  film: Matter,
+) {
   require dossier.matters.get(id) == film and film.kind is :film and clips_fit(dossier)
 
   spec period = film_period(dossier, advise(dossier, elsewhere, today), id, film)
@@ -189,7 +216,25 @@ pub proof fn films_get_their_due(dossier: Dossier, elsewhere: Elsewhere, today: 
   }
 }
 
-proof fn reason_has_a_cause(dossier: Dossier, today: Date, period: Period, second: Int) {
+// A range has no keep-until date if it has footage whose film another recording keeps.
+pub proof fn source_is_kept_from_elsewhere(
+  dossier: Dossier,
+  elsewhere: Elsewhere,
+  today: Date,
+  id: Int,
+  film: Matter,
+  second: Int,
+) {
+  require dossier.matters.get(id) == film and concerns(dossier, id, film, second)
+  require keeps_source_from(elsewhere, id)
+  claim every range in advise(dossier, elsewhere, today).ranges {
+    if range.span.has(second) { range.period.until is not :day(_) }
+  }
+
+  prove comes_from_elsewhere(dossier, elsewhere, source_periods(elsewhere, id, film)[0], second)
+}
+
+pub proof fn reason_has_a_cause(dossier: Dossier, today: Date, period: Period, second: Int) {
   require applies(dossier, calendar_of(dossier, today), period, second)
   claim if period.until is :held { is_held(dossier, today, second) }
   claim if may_go(dossier, today, second) { period.until.has_expired(today) }

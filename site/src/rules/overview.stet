@@ -22,6 +22,10 @@ pub data Line {
 pub Line is fields.Fields
 
 pub fn line_for(recording: Advised) -> Line {
+  claim result.verdict == recording.advice.verdict() and result.name == recording.name
+  claim every action: Action { result.seconds(action) == recording.advice.seconds(action) }
+  claim (result.freed is none) == (recording.dossier.gigabytes is none)
+
   (dossier, advice) = (recording.dossier, recording.advice)
   Line {
     number: recording.number,

@@ -21,7 +21,7 @@ fn tape(title: Str, recorded: Str, gigabytes: Gigabytes?) -> Dossier {
 fn lines_for(dossiers: [Dossier]) -> List<Line> {
   var shelf = Shelf.of(dossiers[0])
   for dossier in dossiers[1..] { _ = shelf.add(Shelf.of(dossier)) }
-  advise_all(shelf, day("2027-03-01")).map(line_for)
+  advise_all(shelf.spread(), day("2027-03-01")).map(line_for)
 }
 
 test "unknown sizes and finished reviews go last, and ties stay in the order added" {

@@ -14,7 +14,12 @@ spec fn shows(row: Row, second: Int) -> Bool {
   any span: Span { row.place == timecode.write_span(span) and span.has(second) }
 }
 
-pub proof fn every_second_has_one_row(dossier: Dossier, elsewhere: Elsewhere, today: Date, second: Int) {
+pub proof fn every_second_has_one_row(
+  dossier: Dossier,
+  elsewhere: Elsewhere,
+  today: Date,
+  second: Int,
+) {
   claim if range_rows(dossier, advise(dossier, elsewhere, today)) returns rows {
     rows.count(row => shows(row, second)) == if dossier.whole().has(second) { 1 } else { 0 }
   }
@@ -24,7 +29,13 @@ pub proof fn every_second_has_one_row(dossier: Dossier, elsewhere: Elsewhere, to
   }
 }
 
-pub proof fn range_rows_can_be_acted_on(dossier: Dossier, elsewhere: Elsewhere, today: Date, index: Int, second: Int) {
+pub proof fn range_rows_can_be_acted_on(
+  dossier: Dossier,
+  elsewhere: Elsewhere,
+  today: Date,
+  index: Int,
+  second: Int,
+) {
   spec advice = advise(dossier, elsewhere, today)
   spec rows = range_rows(dossier, advice)
 
@@ -37,12 +48,19 @@ pub proof fn range_rows_can_be_acted_on(dossier: Dossier, elsewhere: Elsewhere, 
   ranges_get_their_due(dossier, elsewhere, today)
 }
 
-pub proof fn film_rows_can_be_acted_on(dossier: Dossier, elsewhere: Elsewhere, today: Date, row: Row) {
+pub proof fn film_rows_can_be_acted_on(
+  dossier: Dossier,
+  elsewhere: Elsewhere,
+  today: Date,
+  row: Row,
+) {
   require clips_fit(dossier) and film_rows(dossier, advise(dossier, elsewhere, today)).has(row)
   claim dossier.matters.get(row.id) is some(film)
     and suits_film(row.action, dossier, elsewhere, today, row.id, film)
 
-  if dossier.matters.get(row.id) is some(film) { films_get_their_due(dossier, elsewhere, today, row.id, film) }
+  if dossier.matters.get(row.id) is some(film) {
+    films_get_their_due(dossier, elsewhere, today, row.id, film)
+  }
 }
 
 proof fn shows_its_span(row: Row, span: Span, second: Int) {

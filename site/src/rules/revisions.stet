@@ -39,7 +39,8 @@ pub proof fn rearranging_lets_no_film_go(
   spec after = Dossier { ..before, reel }
 
   require reel.is_as_careful_as(before.reel)
-  require suits_film(was, before, elsewhere, today, id, film) and suits_film(now, after, elsewhere, today, id, film)
+  require suits_film(was, before, elsewhere, today, id, film)
+    and suits_film(now, after, elsewhere, today, id, film)
 
   claim if was is :hold { now is :hold }
   claim if now is :delete { was is :delete }
@@ -77,7 +78,8 @@ pub proof fn moving_a_cut_frees_no_held_film(
   require before.matters.get(id) is some(film)
     and film.kind is :film
     and suits_film(:hold, before, elsewhere, today, id, film)
-  require after.matters.get(id) is some(film) and suits_film(action, after, elsewhere, today, id, film)
+  require after.matters.get(id) is some(film)
+    and suits_film(action, after, elsewhere, today, id, film)
 
   claim action is :hold
 }

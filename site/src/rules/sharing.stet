@@ -13,7 +13,8 @@ pub fn offers(shelf: Shelf, index: Int, kind: Kind) -> List<Offer> {
       entry = listing.entry
       matter = shelf.matter(Listing { entry })
       if matter.kind != kind or shelf.recordings[index].lists(entry) { continue }
-      found.get_or_insert(entry, Offer { entry, matter, recordings: [] }).recordings.push(names[other])
+      found.get_or_insert(entry, Offer { entry, matter, recordings: [] }).recordings
+        .push(names[other])
     }
   }
 
@@ -23,6 +24,7 @@ pub fn offers(shelf: Shelf, index: Int, kind: Kind) -> List<Offer> {
 // The positions of the other recordings that list what this one has under this id.
 pub fn others_with(shelf: Shelf, index: Int, id: Int) -> List<Int> {
   entry = shelf.recordings[index].listings.get(id)?.entry else return []
-  List.filled_by(shelf.recordings.size, other => other)
+  List
+    .filled_by(shelf.recordings.size, other => other)
     .filter(other => other != index and shelf.recordings[other].lists(entry))
 }

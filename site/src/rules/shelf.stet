@@ -5,8 +5,9 @@ import time { Date }
 import unicode
 import ./dates { plausible }
 import ./dossier { Dossier, Gigabytes, Kind, Matter, is_early }
+import ./footage { Footage }
 import ./policy { Policy }
-import ./reel { Reel }
+import ./reel { Reel, Stretch }
 import ./sample { sample_dossier }
 import ./span { Span }
 
@@ -54,8 +55,25 @@ pub fn Shelf.matter(self, listing: Listing) -> Matter {
   Matter { kind: entry.kind, name: entry.name, ended: entry.ended, clips: listing.clips }
 }
 
+// The dossier has the recording's own answers, with the shelf's periods, names and dates.
+pub spec fn Shelf.is_source_of(self, dossier: Dossier, recording: Recording) -> Bool {
+  dossier.policy == @policy
+    and dossier.recorded == recording.recorded
+    and dossier.gigabytes == recording.gigabytes
+    and dossier.reel == recording.reel
+    and dossier.answered == recording.answered
+    and (every id, _ in dossier.matters { recording.listings.has(id) })
+    and every id, listing in recording.listings {
+      @entries.get(listing.entry) is some(entry)
+        and dossier.matters.get(id)
+          == Matter { kind: entry.kind, name: entry.name, ended: entry.ended, clips: listing.clips }
+    }
+}
+
 // All the answers about one recording, as the rules and the interview take them.
 pub fn Shelf.dossier(self, index: Int) -> Dossier {
+  claim @is_source_of(result, @recordings[index])
+
   recording = @recordings[index]
   var matters = Map<Int, Matter>()
   for id, listing in recording.listings { matters[id] = @matter(listing) }
@@ -71,9 +89,36 @@ pub fn Shelf.dossier(self, index: Int) -> Dossier {
   }
 }
 
+// A recording as the rules take it. Its `listings` say which of its matters are shared.
+pub data Shelved { number: Int, name: Text, dossier: Dossier, listings: Map<Int, Listing> }
+
+pub fn Shelf.spread(self) -> List<Shelved> {
+  claim result.size == @recordings.size and every index, one in result {
+    one.number == @recordings[index].number
+      and identical(one.listings, @recordings[index].listings)
+      and @is_source_of(one.dossier, @recordings[index])
+  }
+
+  names = @names()
+  List.filled_by(@recordings.size, index => Shelved {
+    number: @recordings[index].number,
+    name: names[index],
+    dossier: @dossier(index),
+    listings: @recordings[index].listings,
+  })
+}
+
 // Takes back a recording's answers after a change. A matter that it listed before is still the
 // same entry, and any other is a new one.
 pub fn Shelf.put(edit self, index: Int, dossier: Dossier) {
+  // No other recording loses an entry, a tick or a range.
+  claim @recordings.size == old @recordings.size and every other, before in old @recordings {
+    other == index
+      or @recordings[other] == before and every _, listing in before.listings {
+        if (old @entries).has(listing.entry) { @entries.has(listing.entry) }
+      }
+  }
+
   var listings = Map<Int, Listing>()
   for id, matter in dossier.matters {
     entry = @recordings[index].listings.get(id)?.entry else @unused_key()
@@ -98,6 +143,11 @@ pub fn Shelf.put(edit self, index: Int, dossier: Dossier) {
 // Lists an entry on one more recording, all of which it covers for now. Returns its id there.
 pub fn Shelf.pick(edit self, index: Int, entry: Int) -> Int {
   require @entries.has(entry) and not @recordings[index].lists(entry)
+  claim @recordings[index].listings.get(result) == Listing { entry }
+  claim not @recordings[index].reel.has_tick(result)
+  claim every id, listing in (old @recordings)[index].listings {
+    @recordings[index].listings.get(id) == listing
+  }
 
   edit recording = @recordings[index]
   var id = 1
@@ -144,28 +194,59 @@ pub fn Shelf.add(edit self, other: Shelf) -> Int {
 }
 
 fn Shelf.append(edit self, other: Shelf) {
+  claim @recordings.size == old @recordings.size + other.recordings.size and @policy == old @policy
+  claim @recordings[..old @recordings.size] == old @recordings
+  claim every key, entry in old @entries { @entries.get(key) == entry }
+  claim every added in @recordings[old @recordings.size..] {
+    every _, listing in added.listings { not (old @entries).has(listing.entry) }
+  }
+
   var keys = Map<Int, Int>()
   for theirs, entry in other.entries {
+    invariant every _, given in keys { not (old @entries).has(given) }
+    invariant every before, kept in old @entries { @entries.get(before) == kept }
+
     key = @unused_key()
     @entries[key] = entry
     keys[theirs] = key
   }
 
   for recording in other.recordings {
-    var added = Recording { ..recording, number: @recordings.size + 1 }
-    while @index_of(added.number) is not none { added.number += 1 }
-    for _, edit listing in added.listings {
-      listing.entry = keys.get(listing.entry) else panic("a listing names an entry")
+    invariant every added in @recordings[old @recordings.size..] {
+      every _, listing in added.listings { not (old @entries).has(listing.entry) }
     }
 
-    @recordings.push(added)
+    var number: Int = @recordings.size + 1
+    while @index_of(number) is not none { number += 1 }
+    @recordings.push(Recording { ..recording, number, listings: rekeyed(recording.listings, keys) })
   }
+}
+
+fn rekeyed(listings: Map<Int, Listing>, keys: Map<Int, Int>) -> Map<Int, Listing> {
+  claim every id, listing in result {
+    listings.get(id) is some(before) and keys.get(before.entry) == listing.entry
+  }
+
+  var moved = Map<Int, Listing>()
+  for id, listing in listings {
+    entry = keys.get(listing.entry) else panic("a listing names an entry")
+    moved[id] = Listing { ..listing, entry }
+  }
+
+  moved
 }
 
 // The titles of the films that this recording shares with another.
 pub fn Shelf.shared_films(self, index: Int) -> List<Text> {
+  claim result.is_empty() == every _, listing in @recordings[index].listings {
+    @entries.get(listing.entry)?.kind != Kind.film or every other, recording in @recordings {
+      other == index or not recording.lists(listing.entry)
+    }
+  }
+
   @recordings[index].listings.values().filter_map(listing => {
-    is_shared = @recordings.count(recording => recording.lists(listing.entry)) > 1
+    is_shared = @recordings[..index].any(recording => recording.lists(listing.entry))
+      or @recordings[index + 1..].any(recording => recording.lists(listing.entry))
     matter = @matter(listing)
     if is_shared and matter.kind is :film { matter.title() } else { none }
   })
@@ -175,6 +256,15 @@ pub fn Shelf.shared_films(self, index: Int) -> List<Text> {
 // and clocks would go with it.
 pub fn Shelf.remove(edit self, index: Int) -> Int {
   require @shared_films(index).is_empty()
+  claim @policy == old @policy
+  claim if old @recordings.size > 1 {
+    @recordings == old @recordings[..index] + old @recordings[index + 1..]
+      and every recording in @recordings {
+        every _, listing in recording.listings {
+          @entries.get(listing.entry) == (old @entries).get(listing.entry)
+        }
+      }
+  }
 
   _ = @recordings.remove(index)
   @drop_unlisted()
@@ -237,18 +327,45 @@ pub spec fn Shelf.is_sound(self) -> Bool {
 
 // Clears any date before 1900, as `Dossier.vetted` does. Nothing else can be mended.
 pub fn Shelf.vetted(self) -> Shelf? {
-  claim (result is none) == not @hangs_together()
   claim if result is some(vetted) { vetted.is_sound() }
   claim if @is_sound() { result == self }
 
-  if not @hangs_together() { return none }
-
-  var vetted = copy self
-  for _, edit entry in vetted.entries { entry.ended = plausible(entry.ended) }
-  for edit recording in vetted.recordings {
-    recording.recorded = plausible(recording.recorded)
-    recording.reel.forget_early_dates()
+  // No recording, entry, range or period is lost on the way.
+  claim if result is some(vetted) {
+    vetted.policy == @policy
+      and vetted.recordings == @recordings.map(without_early_dates)
+      and every key, entry in @entries {
+        vetted.entries.get(key) == Entry { ..entry, ended: plausible(entry.ended) }
+      }
   }
 
-  vetted
+  var vetted = Shelf { ..self, recordings: @recordings.map(without_early_dates) }
+  for _, edit entry in vetted.entries { entry.ended = plausible(entry.ended) }
+  if vetted.hangs_together() { vetted } else { none }
+}
+
+fn without_early_dates(recording: Recording) -> Recording {
+  claim identical(result, Recording {
+    ..recording,
+    recorded: plausible(recording.recorded),
+    reel: result.reel,
+  })
+
+  claim result.reel.stretches.size == recording.reel.stretches.size
+    and every index, before in recording.reel.stretches {
+      footage = Footage { ..before.footage, event: plausible(before.footage.event) }
+      result.reel.stretches[index] == Stretch { ..before, footage }
+    }
+
+  var tidy = Recording { ..recording, recorded: plausible(recording.recorded) }
+  tidy.reel.forget_early_dates()
+  tidy
+}
+
+// A reader that refused everything would meet the claims above.
+pub proof fn saved_shelves_read_back(shelf: Shelf) {
+  require shelf.is_sound()
+  claim Shelf.read(json.encode(shelf)) == shelf
+
+  maps_go_by_entries()
 }

@@ -5,6 +5,7 @@ import ./helpers { day }
 import ./judge { days_to_try, expect_sheet_agrees, first_day_that_frees_more }
 import ./model { Day, Model, Pick, Place, Step, Twins, twins_after }
 import ./report { film_rows, spreadsheet }
+import ./shelf { Shelf }
 
 type Tape = Int where 0 <= it < 3
 
@@ -103,9 +104,9 @@ test "every recording has the model's advice, dates and reasons" (
   (shelf, whole) = (shelves.shelf, shelves.model_of(tape))
   expect shelf.vetted() == shelf
   for today in days_to_try(whole, picked.date()) {
-    advised = advise_all(shelf, today)[tape]
+    advised = advise_all(shelf.spread(), today)[tape]
     expect_sheet_agrees(whole, today, spreadsheet([advised]))
-    expect advise_on(shelf, tape, today) == advised.advice
+    expect advise_on(shelf.spread(), tape, today) == advised.advice
   }
 }
 
@@ -117,13 +118,13 @@ test "the next expiry waits for the holds on other recordings" (
   set_time_limit(120s)
   shelves = shelves_after(moves)
   for today in [picked.date(), day("2015-01-01")] {
-    expect next_expiry(shelves.shelf, tape, advise_on(shelves.shelf, tape, today))
+    expect next_expiry(shelves.shelf.spread(), tape, advise_on(shelves.shelf.spread(), tape, today))
       == first_day_that_frees_more(shelves.model_of(tape), today)
   }
 }
 
 fn sheets(shelf: Shelf, today: Date) -> List<Text> {
-  advise_all(shelf, today).map(recording => spreadsheet([recording]))
+  advise_all(shelf.spread(), today).map(recording => spreadsheet([recording]))
 }
 
 test "a film has the same advice and date on every recording, and in a saved file" (
@@ -131,7 +132,7 @@ test "a film has the same advice and date on every recording, and in a saved fil
   picked: Day,
 ) {
   (shelf, today) = (shelves_after(moves).shelf, picked.date())
-  rows = advise_all(shelf, today).flat_map(it => film_rows(it.dossier, it.advice))
+  rows = advise_all(shelf.spread(), today).flat_map(it => film_rows(it.dossier, it.advice))
   for one in rows {
     for other in rows.filter(row => row.name == one.name) {
       expect (one.action, one.until) == (other.action, other.until)
@@ -166,5 +167,6 @@ test "adding recordings changes nobody's advice, and nor does removing one" (
 
 test "a hold or a doubt keeps one film's source, and doesn't pass along a chain of films" {
   shelf = shelves_after([each(Move.dispute(0, none, 3), :doubt_disputes(0))]).shelf
-  expect [1, 2].map(tape => advise_on(shelf, tape, day("2027-03-01")).seconds(:keep)) == [6, 0]
+  expect [1, 2].map(tape => advise_on(shelf.spread(), tape, day("2027-03-01")).seconds(:keep))
+    == [6, 0]
 }

@@ -7,11 +7,11 @@ import ../rules/wording
 
 // The slider reaches the chart's last December, by when every running or planned clock has run out.
 live years =
-  chart.years_for(advise_as_planned(desk.shelf, desk.index, desk.advice), desk.dossier.recorded)
+  chart.years_for(advise_as_planned(desk.shelved, desk.index, desk.advice), desk.dossier.recorded)
 
 live most_months = (@years.last - desk.today.year) * 12 - desk.today.month
 
-live expiry = next_expiry(desk.shelf, desk.index, desk.outlook)
+live expiry = next_expiry(desk.shelved, desk.index, desk.outlook)
 
 live months = desk.today.year_month().months_until(desk.outlook.today.year_month())
 
