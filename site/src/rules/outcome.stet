@@ -234,7 +234,7 @@ pub proof fn source_is_kept_from_elsewhere(
   prove comes_from_elsewhere(dossier, elsewhere, source_periods(elsewhere, id, film)[0], second)
 }
 
-pub proof fn reason_has_a_cause(dossier: Dossier, today: Date, period: Period, second: Int) {
+proof fn reason_has_a_cause(dossier: Dossier, today: Date, period: Period, second: Int) {
   require applies(dossier, calendar_of(dossier, today), period, second)
   claim if period.until is :held { is_held(dossier, today, second) }
   claim if may_go(dossier, today, second) { period.until.has_expired(today) }

@@ -3,13 +3,13 @@
 import time { Date }
 import ./advice { advise }
 import ./dossier { Matter, concerns }
-import ./duties { applies, calendar_of, matter_period }
+import ./duties { calendar_of, matter_period }
 import ./edits {
   film_period, is_longest_on_film, is_reason_for_film, keeps_film, longest_reason_here,
 }
 import ./elsewhere { Elsewhere, keeps_source_from }
-import ./outcome { is_held, is_held_film, reason_has_a_cause }
-import ./period { Period, Until }
+import ./outcome { is_held_film }
+import ./period { Until }
 import ./shelf { Shelved }
 import ./shelf_advice { is_same_film, is_the_rest, is_unsure, sums_up }
 
@@ -76,7 +76,6 @@ pub proof fn only_holds_and_doubts_cross_over(
   claim (elsewhere.get(id)?.period.until == Until.held) == is_held_there
   claim keeps_source_from(elsewhere, id) == (is_held_there or is_in_doubt)
 
-  prove sums_up(elsewhere.get(id), shelf, index, id, today)
   if elsewhere.get(id) is some(standing) {
     until = standing.period.until
     prove every other in 0..shelf.size {
@@ -114,18 +113,6 @@ proof fn holds_are_reasons(one: Shelved, today: Date, id: Int, until: Until) {
             and concerns(dossier, dispute_id, dispute, second) {
           is_reason_for_film(matter_period(calendar, dispute), dossier, today, id)
         }
-      }
-    }
-
-    prove every period: Period {
-      every second: Int {
-        if period.until is :held and applies(dossier, calendar, period, second) {
-          is_held(dossier, today, second)
-        }
-      }
-    } by {
-      if applies(dossier, calendar, period, second) {
-        reason_has_a_cause(dossier, today, period, second)
       }
     }
   }
