@@ -99,12 +99,6 @@ pub proof fn saved_answers_read_back(dossier: Dossier) {
   claim Dossier.read(json.encode(dossier)) == dossier
 }
 
-pub fn Dossier.name(self) -> Text { Dossier.name_for(@title) }
-
-pub fn Dossier.name_for(title: Str) -> Text {
-  if title.is_blank() { "Untitled recording" } else { title.trim() }
-}
-
 pub fn Dossier.whole(self) -> Span { Span { from: 0, to: @reel.length() } }
 
 pub fn Dossier.ids_of(self, kind: Kind) -> List<Int> {

@@ -10,7 +10,7 @@ test "a range that crosses a cut names both stretches, and one that ends there d
 
 test "whatever a file holds can be reported and charted" (dossier: Dossier, today: Date) {
   advice = advise(dossier, Map(), today)
-  lines = csv.rows(spreadsheet([Advised { number: 1, name: dossier.name(), dossier, advice }]), ',')
+  lines = csv.rows(spreadsheet([Advised { number: 1, name: dossier.title, dossier, advice }]), ',')
   expect lines.size == 1 + advice.ranges.size + dossier.ids_of(:film).size
 
   years = chart.years_for(advice, dossier.recorded)

@@ -28,6 +28,10 @@ pub data Recording {
   answered: List<Kind> = [],
 }
 
+fn Recording.name(self) -> Text {
+  if @title.is_blank() { "Untitled recording" } else { @title.trim() }
+}
+
 pub fn Recording.lists(self, entry: Int) -> Bool {
   @listings.any((_, listing) => listing.entry == entry)
 }
@@ -274,7 +278,7 @@ pub fn Shelf.remove(edit self, index: Int) -> Int {
 
 // What each recording is called. Equal titles are followed by their recordings' numbers.
 pub fn Shelf.names(self) -> List<Text> {
-  titles = @recordings.map(recording => Dossier.name_for(recording.title))
+  titles = @recordings.map(recording => recording.name())
   keys = titles.map(likeness)
   var counts = Map<Text, Int>()
   for key in keys { counts.get_or_insert(key, 0) += 1 }

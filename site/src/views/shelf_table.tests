@@ -1,9 +1,13 @@
 import csv
+import json
 import test_tabs { css }
 import ../helpers {
   answer, films, go_to, open_recording, open_shelf, pair, ranges, shelf_lines, shelf_names,
-  shelf_totals, tape_a, totals,
+  shelf_totals, stored, tape_a, totals,
 }
+import ../rules/dossier { Dossier }
+import ../rules/sample { sample_dossier }
+import ../rules/shelf { Shelf }
 
 with test_tabs
 
@@ -120,4 +124,30 @@ test "a long shelf is shown a page at a time, and its totals and CSV have all of
   expect shelf_names(tab) == ["Tape A (#9)", "Tape A (#11)"]
   tab.click("Download the shelf's CSV")
   expect csv.rows(tab.downloads()[0].text(), ',').size == 1 + 6 * 10
+
+  // The second page goes, along with the buttons for leaving it.
+  tab.store(:local, "dossier", json.encode(pair()))
+  expect shelf_names(tab) == ["Tape B", "Tape A"]
+}
+
+test "a change to one of 300 samples shows in the totals, and in no other recording" {
+  set_time_limit(120s)
+  var many = Shelf.of(Dossier { ..sample_dossier(), title: "Mine" })
+  for _ in 1..300 { _ = many.add(Shelf.of(sample_dossier())) }
+  tab = open_shelf(many)
+  expect shelf_totals(tab) == ["225:00:00", "35:00:00", "190:00:00", "22,800 GB"]
+  go_to(tab, "Disputes")
+  expect tab.is_visible("The first 100 of 299 are listed. Type to find the rest.")
+  tab.click("Add a dispute")
+  expect shelf_totals(tab) == ["224:15:00", "36:23:00", "189:22:00", "22,724 GB"]
+}
+
+test "random use of a shelf never breaks the page, or what it saves" {
+  set_time_limit(180s)
+  tab = open_shelf(pair())
+  open_recording(tab, "Tape B")
+  go_to(tab, "Disputes")
+  tab.run_random_steps(60)
+  tab.reload()
+  expect stored(tab)?.recordings.size == shelf_names(tab).size
 }
