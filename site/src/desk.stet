@@ -20,6 +20,7 @@ live store = storage.slot(
   store_key,
   Shelf.of(Dossier { ..sample_dossier(), policy: @spare_policy.value }),
   from_text: Shelf.read,
+  shows_notice: false,
   on.outside_change: forget_history(),
 )
 

@@ -13,6 +13,6 @@
 .shared { display: flex; gap: 0.5rem; margin: 0; font-size: 0.85rem; overflow-wrap: anywhere }
 .shared :global(svg) { flex: none; margin-top: 0.15rem }
 
-.offer { display: grid; min-width: 0; overflow-wrap: anywhere }
+.offer { display: grid; min-width: 0; padding-block: 0.3rem; overflow-wrap: anywhere }
 .offer b { font-weight: 600 }
 .offer small { display: -webkit-box; overflow: hidden; color: var(--muted-foreground); -webkit-box-orient: vertical; -webkit-line-clamp: 2 }

@@ -71,7 +71,7 @@ pub view ShelfActions() {
   }
 }
 
-// A toast would be gone before the tab was closed.
+// This stays in view until a save works.
 pub view Unsaved() {
   if desk.is_unsaved {
     <div id="unsaved" class="alert danger" role="alert">

@@ -1,4 +1,4 @@
-#shelf { --background: var(--board); margin-bottom: -1.25rem }
+#shelf { margin-bottom: -1.25rem }
 
 header { display: flex; flex-wrap: wrap; align-items: center; gap: 0.75rem 2rem }
 hgroup { flex: 1 1 12rem }
@@ -6,7 +6,9 @@ h2 { font-size: 1.35rem; line-height: 1.2 }
 hgroup p { margin: 0; font-size: 0.875rem }
 .tools { display: flex; flex-wrap: wrap; align-items: center; gap: 0.5rem }
 
-#shelf :global(tr:has([aria-current])) { --row-background: #1b2029 }
+#shelf :global(tr:not(:hover)) { --row-background: var(--board) }
+#shelf :global(thead th) { background: var(--board) }
+#shelf :global(tbody tr:has([aria-current])) { --row-background: #1b2029 }
 
 .title { display: flex; flex-wrap: wrap; align-items: center; gap: 0.3rem 0.5rem; min-width: 0 }
 .name { min-width: 0; font-weight: 600; text-align: left; white-space: normal; overflow-wrap: anywhere }

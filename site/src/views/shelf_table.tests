@@ -151,3 +151,13 @@ test "random use of a shelf never breaks the page, or what it saves" {
   tab.reload()
   expect stored(tab)?.recordings.size == shelf_names(tab).size
 }
+
+test "a press anywhere on a row opens its recording, on a phone too" {
+  tab = open_shelf(pair())
+  (width, x, y) = each((1200, 1000.0, 20.0), (360, 280.0, 100.0))
+  tab.resize(width, 800)
+  tab.point_at(css("#shelf tbody tr:first-child"), x, y)
+  tab.pointer_down()
+  tab.pointer_up()
+  expect tab.value("Title") == "Tape B"
+}
