@@ -2,7 +2,8 @@
 
 A retention interview for an airport's media archive. Answer five questions about a recording, and
 the page says which stretches to keep, hold or delete, until when, when to look again, and why. It
-does the same for the finished films that were edited from it.
+does the same for the finished films that were edited from it, and adds up a whole shelf of
+recordings that share projects, disputes and films.
 
 It's a web page with no server, written in Stet. Stet's pages are experimental, and this one has
 been tried only in Chromium. The policy and the sample tape are made up, and nothing here is legal
@@ -17,8 +18,11 @@ advice. The page never opens or deletes any footage.
 
 It opens on a sample tape. Change any answer, or press **New recording**.
 
+- **The shelf** lists every recording, ten to a page, with its verdict, times, space freed and next
+  review. A row opens its recording. The totals and the shelf's CSV cover every page.
 - **The interview** asks when it was recorded, what each stretch shows, when related projects
-  closed, whether a dispute is pending, and which finished films use it.
+  closed, whether a dispute is pending, and which finished films use it. Each of those three lists
+  can also pick an entry from another recording.
 - **The board** draws each range as a tower, as tall as its keep-until date. A tower that ends below
   today's line may go. Drag across the chart to see every clock on one second, and drag the handles
   on the film strip to move a cut. On both, a hold is drawn at least 6 pixels wide and a kept range
@@ -30,13 +34,35 @@ It opens on a sample tape. Change any answer, or press **New recording**.
   A range stops just before its second timecode, as the page and the CSV's heading say. The policy
   is under them, and its periods can be changed.
 
-The browser keeps one recording's answers, which all its tabs share. A change is refused, with a
-notice, if another tab has saved answers that this one hasn't yet shown. **Save answers** puts them
-in a file, with their periods. A browser that's killed may lose its last saves, up to a minute of
-them, so check the latest answers after a crash.
+The browser keeps the shelf, which all its tabs share. Each tab has its own recording open, also
+after a reload, and moves to the first if another tab removes that one. A change is refused, with a
+notice, if another tab has saved answers for it that this one hasn't yet shown. Another tab's save
+also ends this one's Undo. **Save answers** puts the shelf in a file, with its periods. A browser
+that's killed may lose its last saves, up to a minute of them, so check the latest answers after a
+crash.
+
+Chromium has room for some 3,400 recordings like the sample. When it's full, a notice stays up, and
+changes are kept in the tab until a save works. If another tab saves meanwhile, this one can't save
+again until it's reloaded, so use Save answers first.
 
 A file of answers can have up to 50 MB, which is more than a browser can keep. Longer answers get a
 notice in place of a file, so whatever is saved opens.
+
+## Speed
+
+`stet build && python3 slow/time_shelf.py` times each kind of change seven times in headless
+Chromium, from the event to the next frame. These are from a 4-core Linux machine, and no phone was
+timed. Each cell has the median and then the worst, in milliseconds.
+
+| Copies of the sample | A title | A period | A date | Adding one | Undo | Opening one |
+|-|-|-|-|-|-|-|
+| 300, sharing nothing | 36, 95 | 49, 76 | 53, 88 | 45, 74 | 41, 59 | 25, 29 |
+| 300, sharing every entry | 51, 64 | 59, 79 | 45, 100 | 45, 61 | 42, 62 | 26, 32 |
+| 3,000, sharing nothing | 244, 459 | 262, 542 | 271, 392 | 289, 403 | 244, 339 | 27, 30 |
+| 3,000, sharing every entry | 682, 918 | 628, 985 | 710, 788 | 585, 699 | 600, 676 | 111, 116 |
+
+With 300, the page loads in 0.3 s and keeps 448 KB in the browser. Saving a file, opening it or
+making the CSV takes under 0.2 s, and all 200 steps of Undo bring its memory to 90 MB.
 
 ## The rules
 
@@ -133,17 +159,18 @@ And on the shelf:
 ## What's proved
 
 These hold for any answers, any periods in the policy and any day. The claims are in
-site/src/rules/. outcome.stet says what the advice has to be, and promises.stet, revisions.stet and
-report_promises.stet have the claims about harm. Few of them rule out a panic, which would show no
-advice.
+site/src/rules/. outcome.stet says what the advice has to be, and promises.stet, revisions.stet,
+report_promises.stet and shelf_promises.stet have the claims about harm. Few of them rule out a
+panic, which would show no advice.
 
 **The advice**
 
 - Every second of the recording is in exactly one range, and the times to keep, hold and delete add
   up to its length.
 - A second is on hold exactly when a pending dispute covers it. It's marked for deletion exactly
-  when all three lists are complete, no held film uses it, and its subject's clock and those of all
-  its projects, disputes and films have run out, each counted from its own event.
+  when all three lists are complete, no held film uses it, no other recording keeps it (see below),
+  and its subject's clock and those of all its projects, disputes and films have run out, each
+  counted from its own event.
 - A second that a held film uses has no keep-until date. The reason that the film gives for it has
   the names of the film and of a pending dispute on it, and that dispute's review date.
 - So footage isn't marked for deletion while the recording has no date, its project is open, its
@@ -152,11 +179,28 @@ advice.
   seconds lasts longer.
 - A period's last day is the policy's number of years after its event, or after the recording if
   that's later. It has no last day until that event has happened.
-- A film is on hold exactly when one of its seconds is. It's marked for deletion exactly when its
-  own clock has run out, and nothing but a film keeps any of its seconds. Its date is the latest of
-  those reasons. This takes every exact range to be inside the recording, which is proved below.
+- A film is on hold exactly when one of its seconds is, on any recording. It's marked for deletion
+  exactly when its own clock has run out, and nothing but a film keeps any of its seconds. Its date
+  is the latest of those reasons on all its recordings. This takes every exact range to be inside
+  its recording, which is proved below.
 - A review falls on the day that the rules above give, which is always after the day of the advice.
 - The verdict is to keep exactly when no range may go, and to delete exactly when all of them may.
+
+**Across the shelf**
+
+- Another recording keeps a film's source exactly when it has a pending dispute on that film, or an
+  incomplete list of disputes. That source has no keep-until date, so it isn't marked for deletion.
+  Nothing else on another recording keeps a second.
+- A film has the same keep-until date, and so the same advice, on every recording. This takes no
+  recording to list it twice, which is checked on every read and change.
+- Each recording is judged by the shelf's one set of periods, and by each entry's one name and date.
+- Adding recordings beside others leaves those, their entries and the periods as they were, and the
+  added ones list none of those entries. Removing one leaves the rest as they were too.
+- The films that stand in the way of removing a recording are none exactly when it shares none.
+  That there are none is checked on every removal, and a removal takes a yes to a question.
+- Changing one recording takes no entry, tick or range from another. A picked entry starts with no
+  tick or range.
+- The shelf's lines have their recordings' verdicts and times, and sorting loses or repeats none.
 
 **The rows and the CSV**
 
@@ -165,8 +209,8 @@ advice.
 - Every film has exactly one row, with that film's advice.
 - Each row of either table has the keep-until date and the review date of its governing reason.
 - The next review is the earliest review date in either table.
-- The CSV has a line for each of those rows and no other, with the row's name, timecodes, advice,
-  dates and reason.
+- A CSV has one heading, and then a line for each of its recordings' rows and no other, with the
+  recording's name and the row's name, timecodes, advice, dates and reason.
 
 **Changing the answers**
 
@@ -178,8 +222,9 @@ advice.
 - A project, dispute or film that's added covers the whole recording, whatever ticks there were.
   Removing one doesn't change what the others cover.
 - Answers that are read, from a file or from the browser, have no date before 1900 and no range past
-  the end. Answers that have neither read back from the browser as they were saved. Clearing an
-  early date loses no dispute, tick, cut or period.
+  the end. A shelf that has neither, and whose entries and recordings fit together, reads back from
+  the browser as it was saved. Clearing an early date loses no recording, dispute, tick, cut or
+  period.
 - Nothing on the page can save answers that have either. That's checked on every change: an early
   date is cleared, and a change that leaves a range past the end is refused. What's proved is that
   nothing goes around the check.
@@ -195,31 +240,41 @@ advice.
 - The policy's usual numbers of years.
 - That cutting, joining, moving and ticking make the change that was asked for, and how timecodes
   and dates are read.
-- How a date, a timecode or a reason is worded, the timecodes in a film's row, and the CSV's first
-  two columns. The claims also take on trust a few one-line helpers, such as where a stretch begins.
+- How a date, a timecode or a reason is worded, the timecodes in a film's row, and the CSV's second
+  column. The claims also take on trust a few one-line helpers, such as where a stretch begins.
 - The day of the next expiry, and that a film's row and its source go by the same dispute.
+- That a reason from another recording names the right one, and has the right dispute and review.
+- That adding or removing a recording leaves every other's rows word for word, apart from telling
+  titles apart, and that added recordings have their file's advice.
+- That an edit reaches the shelf as it was made, that old answers become its first recording, and
+  that a lone sample or blank gives way.
+- That equal titles are told apart, and the shelf's order, totals, space freed and unfinished marks.
 - That no period changes unasked, that a saved file reads back as the same answers, and that any
   answers that a browser can keep are within the limit.
 - That unreadable answers outlast later saves and download unchanged, and that only the chosen go.
 - That the page passes today's answers to these rules, and draws and downloads the rows unchanged.
-- The rest of what the page shows and does: the board, the chart, Undo, files, and two tabs at once.
-  Page tests compare these with answers that were worked out by hand.
+- The rest of what the page shows and does: the board, the chart, Undo, files, picking, a full
+  browser and two tabs at once. Page tests compare these with answers that were worked out by hand.
 
 A separate model keeps the answers second by second (model.tests), and judges the advice, dates and
 reason on every row (judge.tests). It's run on generated recordings of up to 16 seconds, with or
 without a date, complete lists and the usual periods. It reads the CSV on the days around each event
-and expiry, and the page's own tables and download on one day.
+and expiry, and the page's own tables and download on one day. shelf_advice.tests runs it on three
+recordings that share entries, and reads their CSVs and next expiries.
 
 The space that's freed is an estimate, which takes every second to be the same size.
 
 ## The code
 
-site/src/rules/ has no vars or views. A `dossier` holds the answers, `duties` applies the `policy`
-to it, `schedule` settles the overlaps, and `advice` gives the result. site/src/desk.stet has the
-state, and site/src/views/ draws it. `answer_file` writes and reads the files.
+site/src/rules/ has no vars or views. A `dossier` holds one recording's answers, `duties` applies
+the `policy` to it, `schedule` settles the overlaps, and `advice` gives the result. The `shelf` is
+what's saved. It makes each recording's dossier, and `shelf_advice` works out what the others say
+about its films. site/src/desk.stet has the state, and site/src/views/ draws it. `answer_file`
+writes and reads the files.
 
-The page uses Stet's look, data tables, tabs, dialog, toasts, tooltips, shortcuts, range slider, file
-button, undo and icons. It leaves out three parts that might have fitted:
+The page uses Stet's look, data tables, tabs, dialog, toasts, tooltips, shortcuts, combobox, range
+slider, file button, undo and icons. On a phone, the shelf restyles its table in place of the usual
+cards, which take seven lines each. It leaves out three parts that might have fitted:
 
 - **MultiSelect,** since a tape has few stretches, and checkboxes show them all with their pictures.
 - **extra/panes,** since a cut is a second on a timeline, and not a width in pixels.
