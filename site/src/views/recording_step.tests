@@ -57,6 +57,7 @@ test "the space that's freed isn't guessed without a size" {
 
 test "a refusal that appears in the middle of a click doesn't make it miss" {
   tab = open_tab("/")
+  tab.resize(1280, 1100)  // Tall enough that the click needn't scroll, which would move the box.
   before = tab.bounding_box("Save answers")
   tab.type("Length (h:mm:ss)", "ninety")
   tab.click("Save answers")
@@ -64,4 +65,17 @@ test "a refusal that appears in the middle of a click doesn't make it miss" {
   expect tab.value("Length (h:mm:ss)") == "1:30:00" and tab.is_visible(css("label [role=alert]"))
   wait(7s)
   expect not tab.is_visible(css("label [role=alert]"))
+}
+
+test "nor does the shelf above, when leaving a field changes its totals or its marks" {
+  set_time_limit(120s)
+  tab = open_tab("/")
+  for width in [360, 700, 900, 1100, 1200, 1400] {
+    tab.resize(width, 900)
+    before = tab.bounding_box(css("#shelf")).height
+    enter(tab, "Size in GB, if known", "")
+    enter(tab, "Length (h:mm:ss)", "2:00:00")
+    expect tab.is_visible("Unfinished") and tab.bounding_box(css("#shelf")).height == before
+    for _ in 0..2 { tab.click("Undo") }
+  }
 }

@@ -1,7 +1,20 @@
 #shelf { margin-bottom: -1.25rem }
 
-header { display: flex; flex-wrap: wrap; align-items: center; gap: 0.75rem 2rem }
-hgroup { flex: 1 1 12rem }
+/* A field can change the figures in the middle of a click below, so they mustn't change the height. */
+header { display: grid; grid-template-columns: minmax(0, 1fr) auto; align-items: center; gap: 0.75rem 2rem }
+dl { grid-column: 1 / -1; order: 1 }
+
+@media (width >= 80rem) {
+  header { grid-template-columns: minmax(0, 1fr) auto auto }
+  dl { grid-column: auto; order: 0 }
+}
+
+@media (width < 42rem) {
+  header { grid-template-columns: minmax(0, 1fr) }
+  #shelf dl { display: grid; grid-template-columns: repeat(3, auto); column-gap: 0.75rem; order: 0 }
+  dl div:nth-child(5) { grid-column: span 2 }
+}
+
 h2 { font-size: 1.35rem; line-height: 1.2 }
 hgroup p { margin: 0; font-size: 0.875rem }
 .tools { display: flex; flex-wrap: wrap; align-items: center; gap: 0.5rem }
@@ -10,11 +23,12 @@ hgroup p { margin: 0; font-size: 0.875rem }
 #shelf :global(thead th) { background: var(--board) }
 #shelf :global(tbody tr:has([aria-current])) { --row-background: #1b2029 }
 
-.title { display: flex; flex-wrap: wrap; align-items: center; gap: 0.3rem 0.5rem; min-width: 0 }
-.name { min-width: 0; font-weight: 600; text-align: left; white-space: normal; overflow-wrap: anywhere }
+.title { display: grid; grid-template: auto 1rem / minmax(0, 1fr) auto; align-items: center; justify-items: start }
+.unfinished { order: 1; min-height: 0; height: 1rem; margin-left: 0.5rem; padding-block: 0; font-size: 0.7rem; line-height: 1 }
+.name { grid-column: 1 / -1; min-width: 0; font-weight: 600; text-align: left; white-space: normal; overflow-wrap: anywhere }
 .name[aria-current] { color: var(--sign) }
 
-.shares { display: flex; flex-basis: 100%; gap: 2px; height: 4px }
+.shares { display: flex; width: 100%; gap: 2px; height: 4px }
 .shares span { min-width: 4px; border-radius: 2px; background: var(--tone-fill) }
 
 .figure { font-family: var(--font-timecode); font-size: 0.9rem; white-space: nowrap }
