@@ -51,7 +51,9 @@ pub view FilmTable() {
   <section id="films" class="report" aria-labelledby="films-title">
     <hgroup>
       <h2 id="films-title">"The edits made from it"</h2>
-      <p>"A film has its own clock, and takes on the clocks and holds of the footage in it, on all its recordings."</p>
+      <p>
+        "A film has its own clock, and takes on the clocks and holds of the footage in it, on all its recordings."
+      </p>
     </hgroup>
     <AdviceTable
       label="Finished films"
