@@ -14,6 +14,14 @@ advice. The page never opens or deletes any footage.
     stet test           # runs the tests, some of them in Chromium
     stet release        # writes the site to site/dist
 
+## A question for the owner
+
+**Should a cut ever take footage that has to stay?** The cut list was asked for with each end at the
+nearest mark. With a hold on 0:02:07–0:04:13, that would cut 0:00:00–0:02:10 and 0:04:10–0:10:00,
+and destroy six held seconds. Beside a Keep row, it would destroy footage whose clock is still
+running or hasn't started. Rules 1 to 5 and 12 forbid that, so such an end goes to the next mark
+inside the cut, here 0:02:00 and 0:04:20. Up to nine seconds that could go then stay at that end.
+
 ## Using it
 
 It opens on a sample tape. Change any answer, or press **New recording**.
@@ -115,6 +123,18 @@ From the owner, for a shelf of recordings:
     wherever they appear.
 16. **Undo covers the whole shelf,** and opens the recording that it changes. Opening one isn't a
     step. No tab erases another's changes. A full browser gets a notice, and loses nothing saved.
+
+From the owner, for the cut list:
+
+17. **Delete rows that touch make one cut,** whatever their dates and reasons. Cuts are numbered from
+    1 in the recording's order, never overlap, and stop just before their ends.
+18. **Every cut starts and ends on a mark.** There's one every ten seconds, and one at the
+    recording's end. Each end goes to the nearest mark, and halfway to the later, unless the cut
+    would then take a kept or held second (see the question above). Whatever is just outside a cut
+    is kept or held, so an end never moves outward. A cut that's left with no length is dropped.
+19. **The cut list is always as of today,** and is the same on the page, on paper and in its CSV. It
+    gives its own total and space freed. With no cuts, it says so and offers no download. Everything
+    else keeps its exact timecodes and totals.
 
 Where they're silent, the page leans toward keeping:
 
