@@ -3,6 +3,7 @@ import widgets/toasts
 import widgets/tooltips
 import ./desk
 import ./rules/shelf as shelf_rules { Shelf }
+import ./views/cut_list { CutList }
 import ./views/inspector { Inspector }
 import ./views/interview { Interview }
 import ./views/look_ahead { LookAhead }
@@ -38,6 +39,7 @@ view Page() {
         <Board/>
       </div>
       <RangeTable/>
+      <CutList/>
       <FilmTable/>
       <PolicyTable/>
     </main>

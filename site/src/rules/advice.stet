@@ -86,7 +86,11 @@ pub fn Advice.periods_at(self, second: Int) -> List<Period> {
   periods
 }
 
-// The space that deleting would free, if every second takes up as much as any other.
 pub fn Advice.freed_gigabytes(self, gigabytes: Int) -> F64 {
-  F64(gigabytes) * F64(@seconds(:delete)) / F64(@ranges.sum(range => range.span.seconds()))
+  @space_for(@seconds(:delete), gigabytes)
+}
+
+// The space that these seconds take up, if every second takes as much as any other.
+pub fn Advice.space_for(self, seconds: Int, gigabytes: Int) -> F64 {
+  F64(gigabytes) * F64(seconds) / F64(@ranges.sum(range => range.span.seconds()))
 }

@@ -99,6 +99,20 @@ fn row(id: Int, name: Str, spans: [Span], period: Period, today: Date) -> Row {
   }
 }
 
+// A line of the cut list, on the page and in its spreadsheet.
+pub data CutRow { number: Int, from: Text, to: Text, length: Text }
+
+pub CutRow is fields.Fields
+
+pub fn cut_rows(cuts: [Span]) -> List<CutRow> {
+  List.filled_by(cuts.size, index => CutRow {
+    number: index + 1,
+    from: timecode.write(cuts[index].from),
+    to: timecode.write(cuts[index].to),
+    length: timecode.write(cuts[index].seconds()),
+  })
+}
+
 // The first day on which any range or film has to be looked at again.
 pub fn next_review(dossier: Dossier, advice: Advice) -> Date? {
   spec rows = range_rows(dossier, advice) + film_rows(dossier, advice)
@@ -210,4 +224,18 @@ fn Row.cells(self, recording: Advised, item: Str) -> List<Text> {
     @rule,
     @reason,
   ]
+}
+
+pub fn cut_sheet(name: Str, today: Date, rows: [CutRow]) -> Text {
+  byte_order_mark + written(cut_lines(name, today, rows))
+}
+
+const cut_headings: List<Text> = ["Recording", "As of", "Cut", "From", "To (not included)", "Length"]
+
+fn cut_lines(name: Str, today: Date, rows: [CutRow]) -> List<List<Text>> {
+  [cut_headings] + rows.map(cut => cut.cells(name, today))
+}
+
+fn CutRow.cells(self, name: Str, today: Date) -> List<Text> {
+  [name, wording.day(today), "{@number}", @from, @to, @length]
 }

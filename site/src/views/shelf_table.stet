@@ -57,7 +57,7 @@ fn download() {
   Files.download(File([report.spreadsheet(desk.advised)], "Shelf {desk.today}.csv"))
 }
 
-fn gigabytes(size: F64) -> Text { "{locale.number(size, max_decimals: 1)} GB" }
+pub fn gigabytes(size: F64) -> Text { "{locale.number(size, max_decimals: 1)} GB" }
 
 view Totals() {
   <dl id="shelf-totals" class="figures">

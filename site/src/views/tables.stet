@@ -9,7 +9,7 @@ import ../rules/span
 import ../rules/wording
 
 // There's at most one range for each second, so they all fit on one page.
-const every_row = span.last_second
+pub const every_row = span.last_second
 
 pub view RangeTable() {
   <section id="ranges" class="report" aria-labelledby="ranges-title">
