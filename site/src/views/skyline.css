@@ -39,7 +39,18 @@
   background: repeating-linear-gradient(135deg, var(--shade) 0 1.5px, transparent 1.5px 9px);
 }
 
-.tower.endless { border-top: 0; mask-image: linear-gradient(#0008, #000 12%) }
+/* An endless tower fades at the top. A mask on the whole tower would keep its name under the line. */
+.tower.endless {
+  overflow: clip;
+  border-top: 0;
+  background: linear-gradient(
+    color-mix(in srgb, var(--shade) 53%, transparent),
+    color-mix(in srgb, var(--shade) 93%, transparent) 12%,
+    color-mix(in srgb, var(--shade) 40%, transparent)
+  );
+}
+
+.tower.endless::before { mask-image: linear-gradient(#0008, #000 12%) }
 .tower.current { --shade: color-mix(in srgb, var(--tone-fill) 72%, transparent) }
 
 .tower b {
@@ -56,7 +67,21 @@
 }
 
 .tower.endless b { top: 0.3rem; background: none }
-.tower small { display: block; padding: 2rem 0.5rem 0; font-size: 0.8rem; overflow-wrap: anywhere }
+
+/* The name is on a solid plate, and today's line passes behind it. */
+.tower small {
+  position: relative;
+  z-index: 1;
+  display: block;
+  width: fit-content;
+  max-width: calc(100% - 0.75rem);
+  margin: 2rem auto 0;
+  padding: 0.1rem 0.3rem;
+  border-radius: 3px;
+  background: var(--board);
+  font-size: 0.8rem;
+  overflow-wrap: anywhere;
+}
 
 /* A tower that's too low to hold its year has it on the roof. */
 .tower.low b { top: -1.25rem; color: var(--tone-fill) }

@@ -1,4 +1,5 @@
 import test_tabs { BrowserTab, css, open_tab, wait }
+import ../helpers { open_recording, open_shelf, pair }
 
 with test_tabs
 
@@ -66,5 +67,20 @@ test "the ruler and the playhead are drawn at their seconds" {
   label = tab.bounding_box(css(".ruler span", text: "0:30:00"))
   for x in [tab.bounding_box(css(".playhead")).x, label.x + label.width / 2.0] {
     expect ((x - chart.x) / chart.width * 90.0).round() == 30.0
+  }
+}
+
+test "today's line passes behind a tower's name" {
+  tab = open_shelf(pair())
+  tab.resize(1280, each(720, 900))  // The chart's height follows the window's.
+  open_recording(tab, "Tape B")
+  wait(1s)
+  label = css(".tower small", text: "Safety film")
+  (name, line) = (tab.bounding_box(label), tab.bounding_box(css(".today")))
+  expect name.overlaps(line)
+
+  // Pointing fails if something else is in front.
+  for share in [0.1, 0.5, 0.9] {
+    tab.point_at(label, name.width * share, line.y + line.height / 2.0 - name.y)
   }
 }
