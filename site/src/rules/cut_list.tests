@@ -1,6 +1,7 @@
 import ./advice { advise }
 import ./dossier { Dossier, Kind, Matter }
 import ./helpers { day }
+import ./judge { slow_cuts }
 import ./reel { Reel }
 
 // A project, dispute or film over some seconds of old filler.
@@ -45,30 +46,6 @@ test "the recording's end is a mark, so its short last piece goes only if all of
   expect cuts_with(1, []) == [(0, 1)]
   expect cuts_with(359_999, [open_project(0, 359_981)]) == [(359_990, 359_999)]
   expect cuts_with(359_999, [open_project(0, 359_991)]) == []
-}
-
-// Follows README.md's words, second by second: each end of a run goes to the nearest mark that adds
-// no kept second to it, or of two that are as near, to the later.
-fn slow_cuts(may_go: [Bool]) -> List<(Int, Int)> {
-  length = may_go.size
-  marks = List.filled_by(length + 1, at => at).filter(at => at % 10 == 0 or at == length)
-  var found = List<(Int, Int)>()
-  for start in 0..length {
-    if not may_go[start] or (start > 0 and may_go[start - 1]) { continue }
-    var end = start
-    while end < length and may_go[end] { end += 1 }
-
-    starts = marks.filter(mark => mark >= start or may_go[mark..start].all(it => it))
-    ends = marks.filter(mark => mark <= end or may_go[end..mark].all(it => it))
-    (from, to) = (nearest(starts, start), nearest(ends, end))
-    if from < to { found.push((from, to)) }
-  }
-
-  found
-}
-
-fn nearest(marks: [Int], second: Int) -> Int {
-  marks.min_by(mark => ((mark - second).abs(), -mark)) else panic("both ends are marks")
 }
 
 type Place = Int where 0 <= it < 90

@@ -287,6 +287,40 @@ fn may_go(model: Model, today: Date, second: Int) -> Bool {
   reasons_on(model, today, second).all(reason => reason.last_day is some(day) and day < today)
 }
 
+// Follows README.md's words, second by second: each end of a run goes to the nearest mark that adds
+// no kept second to it, or of two that are as near, to the later.
+pub fn slow_cuts(may_go: [Bool]) -> List<(Int, Int)> {
+  length = may_go.size
+  marks = List.filled_by(length + 1, at => at).filter(at => at % 10 == 0 or at == length)
+  var found = List<(Int, Int)>()
+  for start in 0..length {
+    if not may_go[start] or (start > 0 and may_go[start - 1]) { continue }
+    var end = start
+    while end < length and may_go[end] { end += 1 }
+
+    starts = marks.filter(mark => mark >= start or may_go[mark..start].all(it => it))
+    ends = marks.filter(mark => mark <= end or may_go[end..mark].all(it => it))
+    (from, to) = (nearest(starts, start), nearest(ends, end))
+    if from < to { found.push((from, to)) }
+  }
+
+  found
+}
+
+fn nearest(marks: [Int], second: Int) -> Int {
+  marks.min_by(mark => ((mark - second).abs(), -mark)) else panic("both ends are marks")
+}
+
+// Each cut as its row reads, with its number, start, end and length.
+pub fn cuts_due(model: Model, today: Date) -> List<Text> {
+  cuts = slow_cuts(List.filled_by(model.frames.size, second => may_go(model, today, second)))
+  List.filled_by(cuts.size, index => {
+    (from, to) = cuts[index]
+    times = [from, to, to - from].map(seconds => "0:00:{seconds.zero_pad(2)}")
+    "{index + 1} {times.join(" ")}"
+  })
+}
+
 fn seconds_that_may_go(model: Model, today: Date) -> Int {
   List.filled_by(model.frames.size, second => second).count(second => may_go(model, today, second))
 }

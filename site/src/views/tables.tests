@@ -1,7 +1,7 @@
 import json
 import test_tabs { BrowserTab, css, open_tab }
 import time { Date }
-import ../rules/judge { Line, expect_agreement, expect_sheet_agrees }
+import ../rules/judge { Line, cuts_due, expect_agreement, expect_sheet_agrees }
 import ../rules/model { Steps, Twins, twins_after }
 
 with test_tabs
@@ -33,6 +33,7 @@ test "the tables and the download have the model's advice for today, even in a f
   expect not tab.is_disabled("Back to today")
 
   expect_agreement(model, today, lines(tab, "#ranges"), lines(tab, "#films"), "May go now")
+  expect tab.texts(css("#cuts tbody tr")) == cuts_due(model, today)
   tab.click("Download CSV")
   expect_sheet_agrees(model, today, tab.downloads()[0].text())
 }
