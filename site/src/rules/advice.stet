@@ -23,6 +23,11 @@ pub type Verdict = keep | trim | delete
 
 pub data Advice { today: Date, elsewhere: Elsewhere, duties: List<Duty>, ranges: List<Range> }
 
+// Each range begins where the one before it ends.
+pub fn Advice.is_in_order(self) -> Bool {
+  every index in 1..@ranges.size { @ranges[index - 1].span.to == @ranges[index].span.from }
+}
+
 pub fn advise(dossier: Dossier, elsewhere: Elsewhere, today: Date) -> Advice {
   spec calendar = calendar_of(dossier, today)
   spec length = dossier.reel.length()
@@ -35,6 +40,7 @@ pub fn advise(dossier: Dossier, elsewhere: Elsewhere, today: Date) -> Advice {
   }
 
   claim every range in result.ranges { range.span.to <= length }
+  claim result.is_in_order()
   claim result.seconds(:keep) + result.seconds(:hold) + result.seconds(:delete) == length
 
   // A range's reason applies to all of it, and no other reason on any of its seconds lasts longer.

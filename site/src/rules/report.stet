@@ -105,6 +105,13 @@ pub data CutRow { number: Int, from: Text, to: Text, length: Text }
 pub CutRow is fields.Fields
 
 pub fn cut_rows(cuts: [Span]) -> List<CutRow> {
+  claim result.size == cuts.size and every index, cut in cuts {
+    result[index].number == index + 1
+      and result[index].from == timecode.write(cut.from)
+      and result[index].to == timecode.write(cut.to)
+      and result[index].length == timecode.write(cut.to - cut.from)
+  }
+
   List.filled_by(cuts.size, index => CutRow {
     number: index + 1,
     from: timecode.write(cuts[index].from),
@@ -227,12 +234,30 @@ fn Row.cells(self, recording: Advised, item: Str) -> List<Text> {
 }
 
 pub fn cut_sheet(name: Str, today: Date, rows: [CutRow]) -> Text {
+  spec lines = cut_lines(name, today, rows)
+  claim result.starts_with(byte_order_mark)
+    and csv.is_written_table(result.bytes[byte_order_mark.size..], lines, ',', true)
+
   byte_order_mark + written(cut_lines(name, today, rows))
 }
 
-const cut_headings: List<Text> = ["Recording", "As of", "Cut", "From", "To (not included)", "Length"]
+const cut_headings: List<Text> = [
+  "Recording", "As of", "Cut", "From", "To (not included)", "Length",
+]
 
 fn cut_lines(name: Str, today: Date, rows: [CutRow]) -> List<List<Text>> {
+  claim result.size == rows.size + 1 and result[0] == cut_headings
+  claim every line in result { line.size == cut_headings.size }
+  claim every index, cut in rows {
+    line = result[index + 1]
+    line[0] == name
+      and line[1] == wording.day(today)
+      and line[2] == "{cut.number}"
+      and line[3] == cut.from
+      and line[4] == cut.to
+      and line[5] == cut.length
+  }
+
   [cut_headings] + rows.map(cut => cut.cells(name, today))
 }
 

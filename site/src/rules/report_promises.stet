@@ -1,9 +1,14 @@
-// What an archivist can rely on in the rows of the two tables, which are what gets acted on.
+// What an archivist can rely on in the rows of the two tables and the cut list, which are what gets
+// acted on.
 import time { Date }
 import ./advice { advise }
+import ./cut_list { covers, cuts, piece_may_go, says_delete }
 import ./dossier { Dossier, clips_fit }
 import ./elsewhere { Elsewhere }
-import ./outcome { films_get_their_due, is_held, ranges_get_their_due, suits, suits_film }
+import ./outcome {
+  films_get_their_due, is_held, is_kept_from_elsewhere, may_go, ranges_get_their_due, suits,
+  suits_film,
+}
 import ./report { Row, film_rows, range_rows }
 import ./schedule { Range }
 import ./span { Span }
@@ -61,6 +66,26 @@ pub proof fn film_rows_can_be_acted_on(
   if dossier.matters.get(row.id) is some(film) {
     films_get_their_due(dossier, elsewhere, today, row.id, film)
   }
+}
+
+// Cutting can't be undone, so no cut takes a second that has to stay, whatever the marks are.
+pub proof fn cuts_can_be_acted_on(
+  dossier: Dossier,
+  elsewhere: Elsewhere,
+  today: Date,
+  second: Int,
+) {
+  spec advice = advise(dossier, elsewhere, today)
+
+  require covers(cuts(advice, dossier.reel.length()), second)
+
+  claim dossier.whole().has(second) and not is_held(dossier, today, second)
+  claim may_go(dossier, today, second) and not is_kept_from_elsewhere(dossier, elsewhere, second)
+
+  prove dossier.whole().has(second) and piece_may_go(advice, dossier.reel.length(), second)
+  prove says_delete(advice, second)
+  ranges_get_their_due(dossier, elsewhere, today)
+  prove suits(:delete, dossier, elsewhere, today, second)
 }
 
 proof fn shows_its_span(row: Row, span: Span, second: Int) {
