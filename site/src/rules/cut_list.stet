@@ -62,12 +62,10 @@ proof fn piece_is_in_one_run(advice: Advice, length: Int, runs: [Span], second: 
   claim piece_may_go(advice, length, second) == any run in runs { has_piece(run, length, second) }
 
   if piece_may_go(advice, length, second) {
-    prove says_delete(advice, second) and covers(runs, second)
     prove every run in runs {
       if run.has(second) { has_piece(run, length, second) }
     } by {
       prove not covers(runs, run.from - 1) and not covers(runs, run.to)
-      prove not says_delete(advice, run.from - 1) and not says_delete(advice, run.to)
     }
   }
 }

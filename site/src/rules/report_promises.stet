@@ -82,10 +82,8 @@ pub proof fn cuts_can_be_acted_on(
   claim dossier.whole().has(second) and not is_held(dossier, today, second)
   claim may_go(dossier, today, second) and not is_kept_from_elsewhere(dossier, elsewhere, second)
 
-  prove dossier.whole().has(second) and piece_may_go(advice, dossier.reel.length(), second)
   prove says_delete(advice, second)
   ranges_get_their_due(dossier, elsewhere, today)
-  prove suits(:delete, dossier, elsewhere, today, second)
 }
 
 proof fn shows_its_span(row: Row, span: Span, second: Int) {
