@@ -35,12 +35,15 @@ It opens on a sample tape. Change any answer, or press **New recording**.
   today's line may go. Drag across the chart to see every clock on one second, and drag the handles
   on the film strip to move a cut. On both, a hold is drawn at least 6 pixels wide and a kept range
   14, so a short one looks longer than its timecodes say. Holds are drawn over kept ranges, and
-  those over deletable ones.
+  those over deletable ones. Today's line passes behind a tower's name.
 - **Look ahead** moves the board to a later day. It assumes that planned events happen on time. The
-  tables and the CSV always give today's advice, and a forecast is never printed.
+  tables, the cut list and the CSVs always give today's advice, and a forecast is never printed.
 - **The tables** give each range's advice, review date and governing reason, to download or print.
   A range stops just before its second timecode, as the page and the CSV's heading say. The policy
   is under them, and its periods can be changed.
+- **The cut list** is under the table of ranges. It joins the open recording's Delete rows and puts
+  their ends on ten-second marks, so its total can be less than the board's. It's printed with the
+  tables, and has its own CSV.
 
 The browser keeps the shelf, which all its tabs share. Each tab has its own recording open, also
 after a reload, and moves to the first if another tab removes that one. A change is refused, with a
@@ -71,6 +74,9 @@ timed. Each cell has the median and then the worst, in milliseconds.
 
 With 300, the page loads in 0.3 s and keeps 448 KB in the browser. Saving a file, opening it or
 making the CSV takes under 0.2 s, and all 200 steps of Undo bring its memory to 90 MB.
+
+A recording with 2,000 cuts in its cut list loads in about 5 s. One with 18,000, the most there can
+be, takes two minutes, and its cut list then downloads in 0.1 s.
 
 ## The rules
 
@@ -124,7 +130,7 @@ From the owner, for a shelf of recordings:
 16. **Undo covers the whole shelf,** and opens the recording that it changes. Opening one isn't a
     step. No tab erases another's changes. A full browser gets a notice, and loses nothing saved.
 
-From the owner, for the cut list:
+From the owner, for the cut list, where a cut is footage to remove and not the edge of a stretch:
 
 17. **Delete rows that touch make one cut,** whatever their dates and reasons. Cuts are numbered from
     1 in the recording's order, never overlap, and stop just before their ends.
@@ -180,8 +186,8 @@ And on the shelf:
 
 These hold for any answers, any periods in the policy and any day. The claims are in
 site/src/rules/. outcome.stet says what the advice has to be, and promises.stet, revisions.stet,
-report_promises.stet and shelf_promises.stet have the claims about harm. Few of them rule out a
-panic, which would show no advice.
+report_promises.stet and shelf_promises.stet have the claims about harm. cut_list.stet says what the
+cuts have to be. Few of them rule out a panic, which would show no advice.
 
 **The advice**
 
@@ -229,8 +235,17 @@ panic, which would show no advice.
 - Every film has exactly one row, with that film's advice.
 - Each row of either table has the keep-until date and the review date of its governing reason.
 - The next review is the earliest review date in either table.
-- A CSV has one heading, and then a line for each of its recordings' rows and no other, with the
-  recording's name and the row's name, timecodes, advice, dates and reason.
+- A CSV of the advice has one heading, and then a line for each of its recordings' rows and no other,
+  with the recording's name and the row's name, timecodes, advice, dates and reason.
+
+**The cut list**
+
+- No cut takes a second that's held, or that a clock, a held film, an incomplete list or another
+  recording keeps.
+- Every cut starts and ends on a mark. The cuts are in order, and no two overlap or touch.
+- A second is in a cut exactly when all of its ten-second piece is marked for deletion.
+- The rows are numbered from 1, and have their cuts' starts, ends and lengths. The CSV has one
+  heading, and then just those rows, each with the name and day that it's given.
 
 **Changing the answers**
 
@@ -273,6 +288,8 @@ panic, which would show no advice.
   answers that a browser can keep are within the limit.
 - That unreadable answers outlast later saves and download unchanged, and that only the chosen go.
 - That the page passes today's answers to these rules, and draws and downloads the rows unchanged.
+- That the page, the printout and the CSV get the same cuts, for today and the open recording, and
+  the cut list's total and space freed.
 - The rest of what the page shows and does: the board, the chart, Undo, files, picking, a full
   browser and two tabs at once. Page tests compare these with answers that were worked out by hand.
 
@@ -280,7 +297,10 @@ A separate model keeps the answers second by second (model.tests), and judges th
 reason on every row (judge.tests). It's run on generated recordings of up to 16 seconds, with or
 without a date, complete lists and the usual periods. It reads the CSV on the days around each event
 and expiry, and the page's own tables and download on one day. shelf_advice.tests runs it on three
-recordings that share entries, and reads their CSVs and next expiries.
+recordings that share entries, and reads their CSVs and next expiries. The judge also finds each
+cut's nearest safe marks by trying them all, for the page's cut list and for recordings of up to 90
+seconds. That a tower's name hides the line behind it was checked by eye, and a test checks only
+that it's in front.
 
 The space that's freed is an estimate, which takes every second to be the same size.
 
@@ -289,12 +309,13 @@ The space that's freed is an estimate, which takes every second to be the same s
 site/src/rules/ has no vars or views. A `dossier` holds one recording's answers, `duties` applies
 the `policy` to it, `schedule` settles the overlaps, and `advice` gives the result. The `shelf` is
 what's saved. It makes each recording's dossier, and `shelf_advice` works out what the others say
-about its films. site/src/desk.stet has the state, and site/src/views/ draws it. `answer_file`
-writes and reads the files.
+about its films. `cut_list` puts the advice on ten-second marks. site/src/desk.stet has the state,
+and site/src/views/ draws it. `answer_file` writes and reads the files.
 
 The page uses Stet's look, data tables, tabs, dialog, toasts, tooltips, shortcuts, combobox, range
 slider, file button, undo and icons. On a phone, the shelf restyles its table in place of the usual
-cards, which take seven lines each. It leaves out three parts that might have fitted:
+cards, which take seven lines each, and the cut list stays a table. It leaves out three parts that
+might have fitted:
 
 - **MultiSelect,** since a tape has few stretches, and checkboxes show them all with their pictures.
 - **extra/panes,** since a cut is a second on a timeline, and not a width in pixels.
