@@ -136,8 +136,8 @@ From the owner, for the cut list, where a cut is footage to remove and not the e
     1 in the recording's order, never overlap, and stop just before their ends.
 18. **Every cut starts and ends on a mark.** There's one every ten seconds, and one at the
     recording's end. Each end goes to the nearest mark, and halfway to the later, unless the cut
-    would then take a kept or held second (see the question above). Whatever is just outside a cut
-    is kept or held, so an end never moves outward. A cut that's left with no length is dropped.
+    would then take a kept or held second (see the question above). Whatever borders the joined
+    rows is kept or held, so an end never moves outward. A cut that's left with no length is dropped.
 19. **The cut list is always as of today,** and is the same on the page, on paper and in its CSV. It
     gives its own total and space freed. With no cuts, it says so and offers no download. Everything
     else keeps its exact timecodes and totals.
