@@ -184,10 +184,14 @@ And on the shelf:
 
 ## What's proved
 
-These hold for any answers, any periods in the policy and any day. The claims are in
-site/src/rules/. outcome.stet says what the advice has to be, and promises.stet, revisions.stet,
-report_promises.stet and shelf_promises.stet have the claims about harm. cut_list.stet says what the
-cuts have to be. Few of them rule out a panic, which would show no advice.
+These hold for any answers, any periods in the policy and any day. They're about what the rules work
+out. That your answers reach the rules as you gave them, and that the results are worded, drawn,
+printed and downloaded rightly, is only tested. Few of the claims rule out a panic, which would show
+no advice.
+
+The claims are in site/src/rules/. outcome.stet says what the advice has to be, and cut_list.stet
+what the cuts have to be. promises.stet, revisions.stet, report_promises.stet and shelf_promises.stet
+have the claims about harm.
 
 **The advice**
 
@@ -197,18 +201,17 @@ cuts have to be. Few of them rule out a panic, which would show no advice.
   when all three lists are complete, no held film uses it, no other recording keeps it (see below),
   and its subject's clock and those of all its projects, disputes and films have run out, each
   counted from its own event.
-- A second that a held film uses has no keep-until date. The reason that the film gives for it has
-  the names of the film and of a pending dispute on it, and that dispute's review date.
 - So footage isn't marked for deletion while the recording has no date, its project is open, its
   film is in use, its subject is unknown or its own event is still to come.
+- A second that a held film uses has no keep-until date. If the film is held on that recording, one
+  of the second's reasons names the film and a dispute on it, and has that dispute's review date.
 - A range's governing reason is one that the answers give for all of it, and no reason on any of its
   seconds lasts longer.
 - A period's last day is the policy's number of years after its event, or after the recording if
   that's later. It has no last day until that event has happened.
 - A film is on hold exactly when one of its seconds is, on any recording. It's marked for deletion
   exactly when its own clock has run out, and nothing but a film keeps any of its seconds. Its date
-  is the latest of those reasons on all its recordings. This takes every exact range to be inside
-  its recording, which is proved below.
+  is the latest of those reasons on all its recordings.
 - A review falls on the day that the rules above give, which is always after the day of the advice.
 - The verdict is to keep exactly when no range may go, and to delete exactly when all of them may.
 
@@ -217,15 +220,17 @@ cuts have to be. Few of them rule out a panic, which would show no advice.
 - Another recording keeps a film's source exactly when it has a pending dispute on that film, or an
   incomplete list of disputes. That source has no keep-until date, so it isn't marked for deletion.
   Nothing else on another recording keeps a second.
-- A film has the same keep-until date, and so the same advice, on every recording. This takes no
-  recording to list it twice, which is checked on every read and change.
+- A film has the same keep-until date, and so the same advice, on every recording.
 - Each recording is judged by the shelf's one set of periods, and by each entry's one name and date.
 - Adding recordings beside others leaves those, their entries and the periods as they were, and the
-  added ones list none of those entries. Removing one leaves the rest as they were too.
-- The films that stand in the way of removing a recording are none exactly when it shares none.
-  That there are none is checked on every removal, and a removal takes a yes to a question.
-- Changing one recording takes no entry, tick or range from another. A picked entry starts with no
-  tick or range.
+  added ones share no entry with them. That nothing but a lone sample or blank is replaced by what's
+  added is only tested.
+- Remove this recording takes a yes, and leaves the other recordings as they were. That it shares no
+  film is checked on every removal. Replace my shelf and Undo can also take recordings away, and are
+  only tested.
+- Changing one recording takes no entry, tick or range from another. That it leaves alone the names
+  and dates of entries that it doesn't share is only tested.
+- A picked entry starts with no tick or range, so it covers the whole recording.
 - The shelf's lines have their recordings' verdicts and times, and sorting loses or repeats none.
 
 **The rows and the CSV**
@@ -245,29 +250,29 @@ cuts have to be. Few of them rule out a panic, which would show no advice.
 - Every cut starts and ends on a mark. The cuts are in order, and no two overlap or touch.
 - A second is in a cut exactly when all of its ten-second piece is marked for deletion.
 - The rows are numbered from 1, and have their cuts' starts, ends and lengths. The CSV has one
-  heading, and then just those rows, each with the name and day that it's given.
+  heading, and then a line for each of those rows and no other.
 
 **Changing the answers**
 
 - Stretches never overlap or leave a gap, however they're cut, joined or moved.
 - After cutting, joining or lengthening, every held second and film is still held, and nothing may
   go that had to stay before.
-- After a cut is moved, every project, dispute and film still covers all that it did, and every held
-  second and film is still held.
+- After a stretch's end is moved, every project, dispute and film still covers all that it did, and
+  every held second and film is still held. Seconds that get another subject may still become Delete.
 - A project, dispute or film that's added covers the whole recording, whatever ticks there were.
   Removing one doesn't change what the others cover.
-- Answers that are read, from a file or from the browser, have no date before 1900 and no range past
-  the end. A shelf that has neither, and whose entries and recordings fit together, reads back from
-  the browser as it was saved. Clearing an early date loses no recording, dispute, tick, cut or
-  period.
-- Nothing on the page can save answers that have either. That's checked on every change: an early
-  date is cleared, and a change that leaves a range past the end is refused. What's proved is that
-  nothing goes around the check.
 
 **Files and the browser**
 
-- Of the files that are otherwise sound, just those with a tick that names nothing are refused.
-- A file that's saved is within the limit on opening. Leaving out stray ticks changes nothing else.
+- Answers are checked whenever they're read or changed, and nothing that the page saves in the
+  browser goes around that check. It clears a date before 1900, which loses no recording, dispute,
+  tick, stretch or period. It refuses a range past the end, and an entry that a recording lists
+  twice. The proofs about films rely on those two refusals.
+- The text that's saved in the browser reads back as the same shelf. That the browser keeps it isn't
+  proved, and a full or killed browser can lose the latest changes, even a hold.
+- A file is refused if a tick in it names nothing, and otherwise is read just as the browser's
+  answers are. Save answers leaves such ticks out, and that changes nothing else.
+- A file's size is checked on every save, so none is written that's too big to open.
 - Discarding unreadable answers takes a yes to a question.
 
 ## What's only tested
@@ -282,7 +287,7 @@ cuts have to be. Few of them rule out a panic, which would show no advice.
 - That adding or removing a recording leaves every other's rows word for word, apart from telling
   titles apart, and that added recordings have their file's advice.
 - That an edit reaches the shelf as it was made, that old answers become its first recording, and
-  that a lone sample or blank gives way.
+  that a file that's cut short or has an unknown or repeated field is refused.
 - That equal titles are told apart, and the shelf's order, totals, space freed and unfinished marks.
 - That no period changes unasked, that a saved file reads back as the same answers, and that any
   answers that a browser can keep are within the limit.
