@@ -1,7 +1,7 @@
 // What the page tests share. The browser's clock starts on 1 March 2027 in each of them, and the
 // figures that they expect were worked out by hand.
 import json
-import test_tabs { BrowserTab, css, open_tab }
+import test_tabs { BrowserTab, css, open_blank_tab, open_tab }
 import time { Date }
 import ./rules/dossier { Dossier, Kind, Matter }
 import ./rules/reel { Reel }
@@ -12,6 +12,15 @@ import ./rules/span { Span }
 pub fn ranges(tab: BrowserTab) -> List<Text> {
   joined(tab, "#ranges", [".place", ".action", ".until"])
 }
+
+// Returns where each cut in the cut list starts and ends.
+pub fn cut_spans(tab: BrowserTab) -> List<Text> {
+  tab.texts(css("#cuts tbody tr")).map(row => row.words().list()[1..3].join("–"))
+}
+
+pub const sample_cuts: List<Text> = [
+  "0:00:00–0:05:00", "0:22:00–0:27:00", "0:33:00–0:42:00", "0:55:00–1:06:00", "1:22:00–1:30:00",
+]
 
 pub fn films(tab: BrowserTab) -> List<Text> {
   joined(tab, "#films", [".name", ".action", ".until"])
@@ -45,11 +54,23 @@ pub fn enter(tab: BrowserTab, field: Str, text: Str) {
 
 pub fn go_to(tab: BrowserTab, step: Str) { tab.click(css(".step", text: step)) }
 
+pub fn go_to_entry(tab: BrowserTab, step: Str, name: Str) {
+  go_to(tab, step)
+  tab.click(css(".entry b", text: name))
+}
+
 // Opens the page at one stretch, project, dispute or film.
 pub fn open_entry(step: Str, name: Str) -> BrowserTab {
   tab = open_tab("/")
-  go_to(tab, step)
-  tab.click(css(".entry b", text: name))
+  go_to_entry(tab, step, name)
+  tab
+}
+
+pub fn open_phone() -> BrowserTab {
+  tab = open_blank_tab()
+  tab.add_touch_screen()
+  tab.resize(390, 800)
+  tab.visit("/")
   tab
 }
 

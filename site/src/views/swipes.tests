@@ -1,0 +1,50 @@
+import test_tabs { BrowserTab, css }
+import ../helpers { cut_spans, go_to, go_to_entry, open_phone, sample_cuts }
+
+with test_tabs
+
+const slider = ".slider"
+const first_handle = ".cut:nth-child(1 of .cut)"
+
+// Puts a finger on the target, `along` of the way across it, and moves it to each of the points,
+// which are measured from there. Returns how far down the page has scrolled meanwhile.
+fn slide(tab: BrowserTab, selector: Str, along: F64, points: [(F64, F64)]) -> F64 {
+  target = css(selector)
+  size = tab.bounding_box(target)
+  (x, y) = (size.width * along, size.height / 2.0)
+  tab.finger_down(target, x, y)
+  top = tab.bounding_box(target).y
+  for (right, down) in points { tab.finger_move(target, x + right, y + down) }
+  top - tab.bounding_box(target).y
+}
+
+fn swipe(tab: BrowserTab, selector: Str, along: F64, points: [(F64, F64)]) -> F64 {
+  scrolled = slide(tab, selector, along, points)
+  tab.finger_up()
+  scrolled
+}
+
+fn open_dispute() -> BrowserTab {
+  tab = open_phone()
+  go_to_entry(tab, "Disputes", "Slide injury claim")
+  tab
+}
+
+fn hold(tab: BrowserTab) -> Text { "{tab.value("Range 1 from")}–{tab.value("Range 1 to")}" }
+
+test "a swipe up from a range's slider scrolls, and leaves the hold as it was" {
+  set_time_limit(120s)
+  tab = open_dispute()
+  for along in [0.3, 0.55, 0.57, 0.9] {
+    expect swipe(tab, slider, along, [(0.0, -200.0)]) > 150.0
+    expect hold(tab) == "0:48:00–0:55:00" and cut_spans(tab) == sample_cuts
+    expect tab.is_disabled("Undo")
+  }
+}
+
+test "a swipe up from the strip's handle scrolls, and leaves the stretch as it was" {
+  tab = open_phone()
+  go_to(tab, "Stretches")
+  expect swipe(tab, first_handle, 0.5, [(12.0, -200.0)]) > 150.0
+  expect tab.texts(css(".entry small"))[0] == "0:00:00–0:05:00" and tab.is_disabled("Undo")
+}
