@@ -6,12 +6,18 @@ with test_tabs
 const slider = ".slider"
 const first_handle = ".cut:nth-child(1 of .cut)"
 
+// Scrolls this point of the target to the middle of the screen, which leaves room for a swipe.
+fn center(tab: BrowserTab, target: Str, y: F64) {
+  tab.scroll_by(css("html"), 0.0, tab.bounding_box(target).y + y - 400.0)
+}
+
 // Puts a finger on the target, `along` of the way across it, and moves it to each of the points,
 // which are measured from there. Returns how far down the page has scrolled meanwhile.
 fn slide(tab: BrowserTab, selector: Str, along: F64, points: [(F64, F64)]) -> F64 {
   target = css(selector)
   size = tab.bounding_box(target)
   (x, y) = (size.width * along, size.height / 2.0)
+  center(tab, target, y)
   tab.finger_down(target, x, y)
   top = tab.bounding_box(target).y
   for (right, down) in points { tab.finger_move(target, x + right, y + down) }
@@ -47,4 +53,39 @@ test "a swipe up from the strip's handle scrolls, and leaves the stretch as it w
   go_to(tab, "Stretches")
   expect swipe(tab, first_handle, 0.5, [(12.0, -200.0)]) > 150.0
   expect tab.texts(css(".entry small"))[0] == "0:00:00–0:05:00" and tab.is_disabled("Undo")
+}
+
+// What a finger might move: the answers, the day on the board and the playhead.
+fn state(tab: BrowserTab) -> List<Text> {
+  [tab.stored(:local, "dossier") else "nothing saved"]
+    + tab.texts(css("#subject, figcaption"))
+    + [tab.value("Playhead"), tab.value("Look ahead")]
+}
+
+test "a swipe up or down scrolls and changes nothing, whichever control it starts on" {
+  set_time_limit(180s)
+  (step, entry, area) = each(
+    ("Recording", "", "#board"),
+    ("Recording", "", ":is(.sidebar, #policy)"),
+    ("Stretches", "Evacuation drill", "#interview"),
+    ("Films", "Welcome to Northfield", "#interview"),
+  )
+  tab = open_phone()
+  if not entry.is_empty() { go_to_entry(tab, step, entry) }
+  before = state(tab)
+  main = tab.bounding_box(css("main"))
+  controls = css("{area} :is(input, button, [role=img], .cut)")
+  for index, box in tab.bounding_boxes(controls) {
+    (x, y) = (box.x - main.x + box.width * 0.3, box.y - main.y + box.height / 2.0)
+    right = [0.0, 6.0, 50.0][index % 3] * (if x < 195.0 { 1.0 } else { -1.0 })
+    is_at_foot = y > main.height - 500.0
+    down = if index % 2 == 1 or is_at_foot { 60.0 } else { -60.0 }
+    center(tab, css("main"), y)
+    tab.finger_down(css("main"), x, y)
+    top = tab.bounding_box(css("main")).y
+    tab.finger_move(css("main"), x + right, y + down)
+    tab.finger_up()
+    expect state(tab) == before
+    expect (tab.bounding_box(css("main")).y - top) / down > 0.3
+  }
 }
