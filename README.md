@@ -142,6 +142,13 @@ From the owner, for the cut list, where a cut is footage to remove and not the e
     gives its own total and space freed. With no cuts, it says so and offers no download. Everything
     else keeps its exact timecodes and totals.
 
+From the owner, for entering answers:
+
+20. **Scrolling never changes an answer.** A finger's first 16 pixels decide what it does. If they go
+    further sideways than up or down, it drags the slider or handle until it lifts. Otherwise it
+    scrolls, wherever it started, and moves nothing, not even the playhead or Look ahead. A tap
+    still sets a slider, unless it stops a moving page. A drag that's interrupted is put back.
+
 Where they're silent, the page leans toward keeping:
 
 - Nothing may go until the recording has a date, and the lists of projects, disputes and films have

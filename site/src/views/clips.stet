@@ -4,6 +4,7 @@ import widgets/range_slider
 import ../desk
 import ../rules/span { Span }
 import ./fields { TimecodeField }
+import ./swipes { Sideways }
 
 pub view Clips(id: Int, clips: List<Span>) {
   // A new clip takes in everything, so that nothing is let go while its ends are being set.
@@ -55,6 +56,7 @@ view Clip(number: Int, clip: Span, on.change: Span, on.remove) {
 view ClipSlider(number: Int, clip: Span, on.change: Span) {
   live settled = range_slider.Range { low: clip.from, high: clip.to }
   var thumbs = @settled
+  live gesture = swipes.gesture(clip, on.drag: on.change(value))
 
   task follow_clip {
     restart on clip, @thumbs
@@ -67,17 +69,18 @@ view ClipSlider(number: Int, clip: Span, on.change: Span) {
     if @thumbs.low == @thumbs.high {
       @thumbs = @settled
     } else {
-      on.change(Span { from: @thumbs.low, to: @thumbs.high })
+      @gesture.offer(Span { from: @thumbs.low, to: @thumbs.high })
     }
   }
 
-  <range_slider.Slider
-    class="slider"
-    aria-label="Range {number}"
-    low_label="Start of range {number}"
-    high_label="End of range {number}"
-    max={desk.length}
-    value={edit @thumbs}
-    on.input={move()}
-  />
+  <Sideways gesture={@gesture} class="slider">
+    <range_slider.Slider
+      aria-label="Range {number}"
+      low_label="Start of range {number}"
+      high_label="End of range {number}"
+      max={desk.length}
+      value={edit @thumbs}
+      on.input={move()}
+    />
+  </Sideways>
 }

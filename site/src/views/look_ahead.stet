@@ -4,6 +4,7 @@ import ../desk
 import ../rules/chart
 import ../rules/forecast { advise_as_planned, next_expiry }
 import ../rules/wording
+import ./swipes { Sideways }
 
 // The slider reaches the chart's last December, by when every running or planned clock has run out.
 live years =
@@ -16,12 +17,17 @@ live expiry = next_expiry(desk.shelved, desk.index, desk.outlook)
 live months = desk.today.year_month().months_until(desk.outlook.today.year_month())
 
 pub view LookAhead() {
+  live gesture = swipes.gesture(
+    @months,
+    on.drag: desk.look_ahead(if value == 0 { none } else { desk.today.plus_months(value) }),
+  )
+
   <div class="look-ahead">
     <p>
       "Towers rise to their keep-until dates, past any shorter clocks (dotted). "
       <b>"One that ends below the yellow line may go."</b>
     </p>
-    <div class="controls">
+    <Sideways gesture={@gesture} class="controls">
       <label>
         "Look ahead"
         <input
@@ -30,7 +36,7 @@ pub view LookAhead() {
           max={@most_months}
           aria-valuetext={wording.day(desk.outlook.today)}
           value={@months}
-          on.input={desk.look_ahead(if value == 0 { none } else { desk.today.plus_months(value) })}
+          on.input={@gesture.offer(value)}
         />
       </label>
       <button
@@ -51,6 +57,6 @@ pub view LookAhead() {
       >
         <Icon name={icons.skip_forward}/>
       </button>
-    </div>
+    </Sideways>
   </div>
 }

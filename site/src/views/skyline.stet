@@ -4,6 +4,7 @@ import ../desk
 import ../rules/chart
 import ../rules/schedule { Range }
 import ../rules/wording
+import ./swipes { Sideways }
 import ./timeline { Along, second_at }
 
 live years = chart.years_for(desk.outlook, desk.dossier.recorded)
@@ -11,16 +12,18 @@ live line_height = @years.height_of_day(desk.outlook.today)
 
 pub view Skyline() {
   var is_scrubbing = false
+  live gesture = swipes.gesture(desk.playhead, on.drag: desk.seek(value))
 
-  <div
+  <Sideways
+    gesture={@gesture}
     class="skyline"
     role="img"
     aria-label="A chart of the keep-until dates in the table of ranges"
     on.pointerdown={
       @is_scrubbing = event.button == 0
-      if @is_scrubbing { desk.seek(second_at(event)) }
+      if @is_scrubbing { @gesture.offer(second_at(event)) }
     }
-    on.pointermove={if @is_scrubbing { desk.seek(second_at(event)) }}
+    on.pointermove={if @is_scrubbing { @gesture.offer(second_at(event)) }}
     on.pointerup={@is_scrubbing = false}
     on.pointercancel={@is_scrubbing = false}
   >
@@ -42,7 +45,7 @@ pub view Skyline() {
         if desk.is_forecast { "{desk.outlook.today.year}" } else { "Today" }
       </span>
     </div>
-  </div>
+  </Sideways>
 }
 
 view Tower(range: Range) {

@@ -89,3 +89,51 @@ test "a swipe up or down scrolls and changes nothing, whichever control it start
     expect (tab.bounding_box(css("main")).y - top) / down > 0.3
   }
 }
+
+test "a finger that goes sideways first drags the slider to the end, as one step of Undo" {
+  tab = open_dispute()
+  expect swipe(tab, slider, 0.62, [(30.0, -20.0), (60.0, -150.0), (130.0, 0.0)]) == 0.0
+  expect hold(tab) == "0:48:00–1:30:00"
+  tab.click("Undo")
+  expect hold(tab) == "0:48:00–0:55:00" and tab.is_disabled("Undo")
+}
+
+test "a swipe that sets off with a little roll to the side still scrolls" {
+  tab = open_dispute()
+  _ = swipe(tab, each(slider, first_handle), 0.62, [(10.0, 0.0), (10.0, -200.0)])
+  expect cut_spans(tab) == sample_cuts and tab.is_disabled("Undo")
+}
+
+test "after a scroll, the keys and a tap still move the slider" {
+  tab = open_dispute()
+  _ = swipe(tab, slider, 0.9, [(0.0, -100.0)])
+  tab.press_in("End of range 1", "right")
+  expect hold(tab) == "0:48:00–0:55:01"
+  _ = swipe(tab, slider, 0.995, [])
+  expect hold(tab) == "0:48:00–1:30:00"
+}
+
+test "a drag of the slider that's interrupted puts the range back" {
+  tab = open_dispute()
+  _ = slide(tab, slider, 0.62, [(130.0, 0.0)])
+  expect hold(tab) == "0:48:00–1:30:00"
+  tab.cancel_touch()
+  expect hold(tab) == "0:48:00–0:55:00"
+}
+
+test "a finger drags the strip's handle sideways, however short the way" {
+  (minutes, end) = each((2.0, "0:07:00"), (10.0, "0:15:00"))
+  tab = open_phone()
+  go_to(tab, "Stretches")
+  minute = tab.bounding_box(css(".strip")).width / 90.0
+  _ = swipe(tab, first_handle, 0.5, [(minutes * minute, 0.0)])
+  expect tab.texts(css(".entry small"))[0] == "0:00:00–{end}"
+}
+
+test "a finger still drags the playhead, the chart and Look ahead" {
+  (control, moved) =
+    each((".ruler", "Playhead"), (".skyline", "Playhead"), (".controls input", "Look ahead"))
+  tab = open_phone()
+  _ = swipe(tab, control, 0.9, [(40.0, 0.0)])
+  expect tab.value(moved) == tab.attribute(moved, "max")
+}

@@ -5,6 +5,7 @@ import ../rules/dossier { Kind }
 import ../rules/span { Span }
 import ../rules/timecode
 import ./skyline { Skyline }
+import ./swipes { Sideways }
 import ./tracks { Lanes, Strip }
 
 pub view Timeline() {
@@ -18,7 +19,9 @@ pub view Timeline() {
 }
 
 view Ruler() {
-  <div class="ruler">
+  live gesture = swipes.gesture(desk.playhead, on.drag: desk.seek(value))
+
+  <Sideways gesture={@gesture} class="ruler">
     for second in chart.time_ticks(desk.length) {
       across = chart.percent(second, desk.length)
       <span aria-hidden="true" style.left="{across}%" class.at-end={across > 95.0}>
@@ -32,9 +35,9 @@ view Ruler() {
       min="0"
       max={desk.length - 1}
       value={desk.playhead}
-      on.input={desk.seek(value)}
+      on.input={@gesture.offer(value)}
     />
-  </div>
+  </Sideways>
 }
 
 // A box that lies along part of a track. One that's too narrow is widened on both sides, as far as

@@ -38,7 +38,7 @@ button span { min-width: 0; padding-inline: 0.3rem; overflow: hidden; text-overf
   .staying::before { content: ""; position: absolute; inset: 0; background: var(--tone-fill); box-shadow: 1px 0 #000, -1px 0 #000 }
 }
 
-.cut { position: absolute; inset-block: 0; z-index: 2; width: 13px; translate: -50%; cursor: col-resize; touch-action: none }
+.cut { position: absolute; inset-block: 0; z-index: 2; width: 13px; translate: -50%; cursor: col-resize; touch-action: pan-y }
 .cut::before { content: ""; position: absolute; inset: 32% 5px; border-radius: 3px; background: #fff; box-shadow: 0 0 0 1px #000 }
 .cut:is(:hover, .held)::before { inset-block: 0; background: var(--sign) }
 

@@ -10,6 +10,7 @@ import ../rules/schedule { Duty }
 import ../rules/span { Span }
 import ../rules/timecode
 import ./interview
+import ./swipes { Sideways }
 import ./timeline { Along }
 
 pub view Strip() {
@@ -56,6 +57,7 @@ data Grab { client_x: F64, second: Int }
 view CutHandle(index: Int) {
   live span = desk.dossier.reel.span(index)
   var grab: Grab? = none
+  live gesture = swipes.gesture(@span.to, on.drag: move_to(value))
 
   fn move_to(second: Int) {
     desk.seek(@span.from)
@@ -66,10 +68,11 @@ view CutHandle(index: Int) {
     start = @grab else return
     strip = page.rect("#strip") else return
     seconds = (client_x - start.client_x) / strip.width * F64(desk.length)
-    move_to(start.second + seconds.round().to_int_clamped(-desk.length, desk.length))
+    @gesture.offer(start.second + seconds.round().to_int_clamped(-desk.length, desk.length))
   }
 
-  <div
+  <Sideways
+    gesture={@gesture}
     class="cut"
     class.held={@grab is not none}
     aria-hidden="true"
@@ -79,10 +82,10 @@ view CutHandle(index: Int) {
     }
     on.pointermove={drag(event.client_x)}
     on.pointerup={@grab = none}
-    on.pointercancel={if @grab.take() is some(start) { move_to(start.second) }}
+    on.pointercancel={@grab = none}
   >
     <span>{timecode.write(@span.to)}</span>
-  </div>
+  </Sideways>
 }
 
 pub view Lanes(kind: Kind) {
