@@ -1,6 +1,7 @@
+import json
 import test_tabs { BrowserTab, css, open_tab, wait }
 import ../helpers {
-  cut_spans, enter, go_to, go_to_entry, open_entry, open_phone, open_recording, sample_cuts,
+  cut_spans, enter, go_to, go_to_entry, open_entry, open_phone, open_recording, sample_cuts, stored,
 }
 
 with test_tabs
@@ -8,7 +9,7 @@ with test_tabs
 fn notices(tab: BrowserTab) -> Text { tab.texts(css(".toasts")).join(" ") }
 
 fn is_told(tab: BrowserTab, field: Str, time: Str) -> Bool {
-  notices(tab).contains("“{field}”") and notices(tab).contains("It's still {time}.")
+  notices(tab).contains("“{field}”") and notices(tab).contains("still {time}.")
 }
 
 const dispute = "Slide injury claim"
@@ -54,4 +55,87 @@ test "a refused length or end of a stretch is reported on the next question" {
   tab.type("Ends at", "0:04:00:00")
   go_to(tab, "Films")
   expect is_told(tab, "Ends at", "0:05:00")
+}
+
+// `time` is what the archivist has to be told, and `good` is a time that the field would take.
+data TimeField { step: Text, entry: Text, label: Text, time: Text, good: Second }
+
+fn time_fields() -> List<TimeField> {
+  drill = "Evacuation drill"
+  [
+    ("Recording", "", "Length (h:mm:ss)", "1:30:00", 5391),
+    ("Stretches", drill, "Ends at", "1:06:00", 3951),
+    ("Stretches", drill, "Subject changes at", "0:38:00–1:06:00", 3001),
+    ("Disputes", dispute, "Range 1 from", "0:48:00", 2871),
+    ("Disputes", dispute, "Range 1 to", "0:55:00", 3311),
+  ].map(((step, entry, label, time, good)) => TimeField { step, entry, label, time, good })
+}
+
+fn go_to_field(tab: BrowserTab, field: TimeField) {
+  if not field.entry.is_empty() { go_to_entry(tab, field.step, field.entry) }
+  expect tab.count(css("input.timecode")) == time_fields().count(it => it.step == field.step)
+}
+
+fn is_saved(tab: BrowserTab, second: Second) -> Bool {
+  (tab.stored(:local, "dossier") else "").contains(":{second}")
+}
+
+type Way = enter | tab_away | other_question | other_recording | removed_elsewhere | unheard_change
+
+test "a time is either used or reported, in any field and however that's left" {
+  set_time_limit(120s)
+  field = time_fields()[each(0..time_fields().size)]
+  (is_good, way) = (each(true, false), Way.all[each(0..Way.all.size)])
+  tab = open_tab("/")
+  open_one_of_two(tab)
+  go_to_field(tab, field)
+  var theirs = stored(tab) else panic("it has a title")
+  tab.type(field.label, if is_good { timecode.write(field.good) } else { "0:50:00:00" })
+  match way {
+    :enter => tab.press("enter")
+    :tab_away => for _ in 0..2 { tab.press("tab") }
+    :other_question => go_to(tab, "Films")
+    :other_recording => open_recording(tab, "Untitled recording")
+    :removed_elsewhere => {
+      _ = theirs.remove(0)
+      tab.store(:local, "dossier", json.encode(theirs))
+    }
+    :unheard_change => {
+      theirs.policy.set_years(:incident, 11)
+      tab.store(:local, "dossier", json.encode(theirs), is_heard: false)
+      tab.press("enter")
+    }
+  }
+
+  wait(1m)
+  expect is_told(tab, field.label, field.time) != is_saved(tab, field.good)
+}
+
+// A finger on the chart leaves the cursor where it was, so the field hears of no change.
+test "a time is reported when a touch on the chart takes its field away" {
+  field = time_fields()[each(1, 2)]
+  tab = open_phone()
+  go_to_field(tab, field)
+  tab.type(field.label, timecode.write(field.good))
+  tab.finger_down(css(".skyline"), 5.0, 50.0)
+  tab.finger_up()
+  expect tab.value("Name") == "Bars and tone"
+  expect is_told(tab, field.label, field.time) != is_saved(tab, field.good)
+}
+
+test "on a phone, a tap on the next button moves on, and a refusal is in view" {
+  set_time_limit(120s)
+  (field, is_good) = (time_fields()[each(0, 1, 4)], each(true, false))
+  tab = open_phone()
+  go_to_field(tab, field)
+  tab.type(field.label, if is_good { timecode.write(field.good) } else { "0:50:00:00" })
+  tab.tap(css("#interview .primary"))
+  wait(1s)
+  expect tab.count(field.label) == 0 and is_saved(tab, field.good) == is_good
+  expect is_told(tab, field.label, field.time) != is_good
+  if not is_good {
+    box = tab.bounding_box(css(".toasts [data-kind]"))
+    expect box.x >= 0.0 and box.x + box.width <= 390.0
+    expect box.y >= 0.0 and box.y + box.height <= 800.0
+  }
 }
