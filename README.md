@@ -148,6 +148,10 @@ From the owner, for entering answers:
     further sideways than up or down, it drags the slider or handle until it lifts. Otherwise it
     scrolls, wherever it started, and moves nothing, not even the playhead or Look ahead. A tap
     still sets a slider, unless it stops a moving page. A drag that's interrupted is put back.
+21. **A time is either used, or reported.** However its field is left, a notice names the field and
+    the time that it still has, and stays until it's dismissed or that field takes a time. "Subject
+    changes at" is used only by Enter or Cut there, so leaving it in any other way gets the notice.
+    Closing or reloading the page loses a time that's still being typed.
 
 Where they're silent, the page leans toward keeping:
 

@@ -78,6 +78,9 @@ main {
   #board { order: -1 }
 }
 
+/* A notice can appear over a button between the press and the release, and mustn't take the click. */
+main:active ~ * :is(.toasts, .toast) { pointer-events: none }
+
 .pair { display: grid; grid-template-columns: repeat(2, minmax(0, 1fr)); align-items: start; gap: 0.75rem }
 input.timecode { font-family: var(--font-timecode) }
 

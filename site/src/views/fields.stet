@@ -1,5 +1,6 @@
 // Fields for dates and timecodes. Each keeps what's half typed to itself.
 import time { Date }
+import widgets/toasts
 import ../desk
 import ../rules/dates { plausible }
 import ../rules/questions { EventQuestion }
@@ -69,19 +70,77 @@ pub view EventField(question: EventQuestion, date: Date?, on.commit: Date?) {
   </fieldset>
 }
 
+// The page may move on at once, so this notice outlasts its field. It stays until it's dismissed,
+// or until that field takes a time.
+action report(label: Text, detail: Text) {
+  restart if running for label
+
+  text = "Your time for “{label}” wasn't used. {detail}"
+  _ = await toasts.show_with_button(text, "OK", kind: :error, duration: 0s)
+}
+
+// Sees that what's typed in a time field is either used or reported, even if the field is removed.
+// `standing` is a sentence that says what holds without it.
+pub helper typed_time(label: Str, standing: Str) {
+  var is_pending = false
+
+  task watch_for_removal {
+    on_exit(() => abandon())
+    await until false
+  }
+
+  pub fn set_pending(is_pending: Bool) { @is_pending = is_pending }
+
+  pub fn accept() {
+    @is_pending = false
+    report.stop_for(label)
+  }
+
+  pub fn refuse(advice: Str = "") {
+    @is_pending = false
+    report(label, "{standing} {advice}".trim())
+  }
+
+  pub fn abandon() {
+    if @is_pending { refuse() }
+  }
+}
+
 // A time that's refused is put back at once, so the field never shows one that isn't in use.
 pub view TimecodeField(label: Str, seconds: Second, least: Int, most: Int, on.commit: Second) {
+  live written = timecode.write(seconds)
+  var typed = @written
+  var sent: Second? = none
+  live entry = typed_time(label, "It's still {@written}.")
+
+  // Even a good time is refused if another tab has got there first.
+  task follow_time {
+    restart on seconds, @sent
+
+    match @sent.take() {
+      some(second) if second == seconds => @entry.accept()
+      some(_) => @entry.refuse()
+      none => @entry.abandon()
+    }
+
+    @typed = @written
+  }
+
   action complain() {
     restart if running
 
     await sleep(6s)
   }
 
-  fn commit(typed: Str) {
+  fn commit() {
     complain.stop()
-    if timecode.read_between(typed, least, most) is some(second) {
+    if timecode.read_between(@typed, least, most) is some(second) {
+      @entry.set_pending(false)
       on.commit(second)
+      @sent = second
     } else {
+      @entry.refuse(timecode.ask_between(least, most))
+      @typed = @written
       complain()
     }
   }
@@ -92,13 +151,12 @@ pub view TimecodeField(label: Str, seconds: Second, least: Int, most: Int, on.co
       class="timecode"
       aria-label={label}
       autocomplete="off"
-      value={timecode.write(seconds)}
-      on.change={commit(value)}
+      value={edit @typed}
+      on.input={@entry.set_pending(@typed != @written)}
+      on.change={commit()}
     />
     if complain.running {
-      <small role="alert">
-        "{timecode.ask_between(least, most)} It's still {timecode.write(seconds)}."
-      </small>
+      <small role="alert">"{timecode.ask_between(least, most)} It's still {@written}."</small>
     }
   </label>
 }

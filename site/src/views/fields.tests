@@ -139,3 +139,45 @@ test "on a phone, a tap on the next button moves on, and a refusal is in view" {
     expect box.y >= 0.0 and box.y + box.height <= 800.0
   }
 }
+
+test "the notice says what to type, and stays until that field takes a time" {
+  tab = open_entry("Disputes", dispute)
+  enter(tab, "Range 1 to", "1:06:00:00")
+  enter(tab, "Range 1 from", "0:47:00")
+  wait(1h)
+  expect notices(tab).starts_with(
+    "Your time for “Range 1 to” wasn't used. It's still 0:55:00. Give a time from 0:48:01 to 1:30:00."
+  )
+  enter(tab, "Range 1 to", "66:00")
+  wait(1s)
+  expect notices(tab) == "" and tab.value("Range 1 to") == "1:06:00"
+}
+
+test "there's no notice for a cut that's made, or for a field that's left as it was" {
+  tab = open_entry("Stretches", "Evacuation drill")
+  for field in ["Ends at", "Subject changes at"] {
+    before = tab.value(field)
+    for text in ["0:4", before] { tab.type(field, text) }
+  }
+
+  go_to_entry(tab, "Stretches", "Bars and tone")
+  tab.type("Subject changes at", "0:01:00")
+  tab.press("tab")
+  wait(1s)
+  expect tab.is_focused("Cut there") and notices(tab) == ""
+  tab.press("enter")
+  wait(1s)
+  expect notices(tab) == "" and tab.texts(css(".entry small"))[0] == "0:00:00–0:01:00"
+}
+
+test "a notice that appears over a button in the middle of a click doesn't take the click" {
+  tab = open_phone()
+  tab.type("Length (h:mm:ss)", "ninety")
+  tab.scroll_by(css("html"), 0.0, tab.bounding_box("Next").y - 720.0)
+  tab.hover("Next")
+  tab.pointer_down()
+  wait(300ms)
+  expect tab.bounding_box(css(".toast")).overlaps(tab.bounding_box("Next"))
+  tab.pointer_up()
+  expect tab.is_visible("What does each stretch show?")
+}

@@ -5,7 +5,7 @@ import ../rules/footage { Footage, Subject }
 import ../rules/questions { event_question }
 import ../rules/span { Span }
 import ../rules/timecode
-import ./fields { EventField, TimecodeField }
+import ./fields { EventField, TimecodeField, typed_time }
 
 pub view StretchesStep() {
   <hgroup>
@@ -87,28 +87,50 @@ view CutForm(span: Span) {
   live offered = if desk.playhead > span.from { desk.playhead } else { (span.from + span.to) / 2 }
   var typed = timecode.write(@offered)
   var is_refused = false
+  live entry = typed_time("Subject changes at", "The stretch is still {timecode.write_span(span)}.")
 
   task follow_playhead {
     restart on @offered
 
+    @entry.abandon()
     (@typed, @is_refused) = (timecode.write(@offered), false)
+  }
+
+  // The focus may only be on its way to the button.
+  action leave() {
+    restart if running
+
+    await sleep(0s)
+    @entry.abandon()
   }
 
   fn cut() {
     at = timecode.read_between(@typed, span.from + 1, span.to - 1) else {
       @is_refused = true
+      @entry.refuse(timecode.ask_between(span.from + 1, span.to - 1))
       return
     }
 
-    if not desk.change(it => it.reel.cut(at)) { return }
+    if not desk.change(it => it.reel.cut(at)) {
+      @entry.refuse()
+      return
+    }
+
+    @entry.accept()
     desk.seek(at)
     Window.focus("chosen-subject")
   }
 
-  <form class="pair with-button" on.submit={cut()}>
+  <form class="pair with-button" on.submit={cut()} on.focusout={leave()} on.focusin={leave.stop()}>
     <label>
       "Subject changes at"
-      <input class="timecode" aria-invalid={@is_refused} autocomplete="off" value={edit @typed}/>
+      <input
+        class="timecode"
+        aria-invalid={@is_refused}
+        autocomplete="off"
+        value={edit @typed}
+        on.input={@entry.set_pending(@typed != timecode.write(@offered))}
+      />
     </label>
     <button on.click={if event.click_count > 1 { event.prevent_default() }}>
       <Icon name={icons.scissors}/> "Cut there"
