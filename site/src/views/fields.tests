@@ -1,8 +1,11 @@
 import json
 import test_tabs { BrowserTab, css, open_tab, wait }
 import ../helpers {
-  cut_spans, enter, go_to, go_to_entry, open_entry, open_phone, open_recording, sample_cuts, stored,
+  answer, cut_spans, enter, go_to, go_to_entry, old_filler, open_entry, open_phone, open_recording,
+  open_with, ranges, sample_cuts, stored,
 }
+
+import ../rules/dossier { Matter }
 
 with test_tabs
 
@@ -180,4 +183,53 @@ test "a notice that appears over a button in the middle of a click doesn't take 
   expect tab.bounding_box(css(".toast")).overlaps(tab.bounding_box("Next"))
   tab.pointer_up()
   expect tab.is_visible("What does each stretch show?")
+}
+
+// Two tabs on ten minutes of old filler, with a dispute over all of it.
+fn two_tabs_on_dispute() -> (BrowserTab, BrowserTab) {
+  var tape = old_filler(600)
+  tape.matters[1] = Matter { kind: :dispute, name: "Noise", ended: Date.of(2016, 1, 1) }
+  (first, second) = (open_with(tape), open_tab("/"))
+  for tab in [first, second] { go_to_entry(tab, "Disputes", "Noise") }
+  (first, second)
+}
+
+// Types a date as a person does, and leaves the cursor on its month.
+fn key_in(tab: BrowserTab, field: Str, digits: Str) {
+  tab.focus(field)
+  for digit in digits.chars { tab.press("{digit}") }
+  for _ in 0..2 { tab.press("left") }
+}
+
+const all_stays = "KEEP: No, all of it has to stay."
+
+test "a settlement follows another tab while it has the cursor, so a new month keeps that year" {
+  (first, second) = two_tabs_on_dispute()
+  key_in(first, "Settled on", "03152017")
+  expect answer(second) == "DELETE: Yes, all of it may go."
+  key_in(second, "Settled on", "03152029")
+  expect first.value("Settled on") == "2029-03-15" and first.is_focused("Settled on")
+  first.press("4")
+  for tab in [first, second] {
+    expect tab.value("Settled on") == "2029-04-15" and answer(tab) == all_stays
+  }
+}
+
+test "a settlement goes from under the cursor when another tab says that it's pending" {
+  (first, second) = two_tabs_on_dispute()
+  key_in(first, "Settled on", "03152017")
+  second.click("Pending")
+  expect first.value("Settled on") == ""
+  first.press("4")
+  for tab in [first, second] { expect ranges(tab) == ["0:00:00–0:10:00 Hold On hold"] }
+}
+
+test "the day of the recording follows another tab while it has the cursor" {
+  (first, second) = (open_with(old_filler(600)), open_tab("/"))
+  key_in(first, "Recorded on", "03152011")
+  second.type("Recorded on", "2026-12-15")
+  for _ in 0..2 { first.press("1") }
+  for tab in [first, second] {
+    expect tab.value("Recorded on") == "2026-11-15" and answer(tab) == all_stays
+  }
 }
