@@ -233,3 +233,42 @@ test "the day of the recording follows another tab while it has the cursor" {
     expect tab.value("Recorded on") == "2026-11-15" and answer(tab) == all_stays
   }
 }
+
+// Each field that holds an answer, with its step and entry, and a value for each of two tabs.
+fn answer_fields() -> List<(Text, Text, Text, Text, Text)> {
+  (drill, film) = ("Evacuation drill", "First Arrivals")
+  [
+    ("Recording", "", "Title", "Mine", "Theirs"),
+    ("Recording", "", "Recorded on", "2011-03-15", "2026-12-15"),
+    ("Recording", "", "Length (h:mm:ss)", "1:29:00", "1:40:00"),
+    ("Recording", "", "Size in GB, if known", "7", "9"),
+    ("Recording", "", "Years for Milestone", "1", "30"),
+    ("Stretches", drill, "Replaced on", "2017-03-15", "2029-03-15"),
+    ("Stretches", drill, "Name", "Mine", "Theirs"),
+    ("Stretches", drill, "Ends at", "1:00:00", "1:10:00"),
+    ("Films", film, "Name", "Mine", "Theirs"),
+    ("Films", film, "Withdrawn on", "2017-03-15", "2029-03-15"),
+    ("Films", film, "Range 1 from", "0:10:00", "0:05:00"),
+    ("Films", film, "Range 1 to", "0:50:00", "1:00:00"),
+    ("Films", film, "Start of range 1", "600", "300"),
+    ("Films", film, "End of range 1", "3000", "3600"),
+  ]
+}
+
+test "every field follows another tab while it has the cursor, and erases nothing when it's left" {
+  set_time_limit(120s)
+  (step, entry, field, mine, theirs) = answer_fields()[each(0..answer_fields().size)]
+  is_entered = each(true, false)
+  (first, second) = (open_tab("/"), open_tab("/"))
+  if not entry.is_empty() {
+    for tab in [first, second] { go_to_entry(tab, step, entry) }
+  }
+
+  first.type(field, mine)
+  if is_entered { first.press("enter") }
+  enter(second, field, theirs)
+  saved = stored(second)
+  expect first.is_focused(field) and first.value(field) == theirs
+  first.focus("Playhead")
+  expect stored(first) == saved and second.value(field) == theirs
+}
