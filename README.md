@@ -152,6 +152,8 @@ From the owner, for entering answers:
     the time that it still has, and stays until it's dismissed or that field takes a time. "Subject
     changes at" is used only by Enter or Cut there, so leaving it in any other way gets the notice.
     Closing or reloading the page loses a time that's still being typed.
+22. **Every field follows another tab's change,** even while it has the cursor. What was half typed
+    there gives way, with the notice if it was a time.
 
 Where they're silent, the page leans toward keeping:
 

@@ -163,7 +163,6 @@ test "no control changes answers that its tab hasn't shown, or looks as if it ha
     :enter(field, text) => enter(tab, field, text)
   }
 
-  tab.focus("Playhead")  // A date field isn't redrawn while it's being typed in.
   expect stored(tab) == Shelf.of(theirs)
   expect tab.has_text(css(".toasts"), "Another tab has changed these answers, so that wasn't done.")
   expect shown(tab, use) == before and tab.value("Years for Incident") == "11"

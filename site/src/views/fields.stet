@@ -1,4 +1,6 @@
 // Fields for dates and timecodes. Each keeps what's half typed to itself.
+import browser
+import page
 import time { Date }
 import widgets/toasts
 import ../desk
@@ -7,15 +9,37 @@ import ../rules/questions { EventQuestion }
 import ../rules/span { Second }
 import ../rules/timecode
 
+fn new_id() -> HtmlName { "field-{page.uuid()}" }
+
+// A page holds back a new value from a date or a number that's being typed in. What's left in the
+// field would then be saved over another tab's change, so this writes the value in at once. It
+// doesn't ask for `:focus` first, which nothing has in a tab that's behind another.
+fn overwrite(id: Str, text: Str) {
+  if document.get_element_by_id(id)?.as<HTMLInputElement>() is some(field) { field.value = text }
+}
+
+// Keeps the field that has this `id` up to date with a number, even while it has the cursor.
+pub helper followed_number(number: Int?) {
+  pub var id = new_id()
+
+  task follow_number {
+    restart on number
+
+    overwrite(@id, number.map(it => "{it}") else "")
+  }
+}
+
 // A date that's blank or unfinished counts as no date, which never lets footage go.
 pub view DateField(label: Str, date: Date?, hint: Str = "", on.commit: Date?) {
   var typed = date
+  var id = new_id()
 
   // This also puts back a date whose change was refused.
   task follow_date {
     restart on date, @typed
 
     if date == plausible(@typed) { return }
+    overwrite(@id, date.map(day => "{day}") else "")
     await next_draw()  // An impossible day stays in the field unless its value is seen to change.
     @typed = date
   }
@@ -23,6 +47,7 @@ pub view DateField(label: Str, date: Date?, hint: Str = "", on.commit: Date?) {
   <label>
     {label}
     <input
+      id={@id}
       type="date"
       aria-label={label}
       max="9999-12-31"

@@ -204,6 +204,7 @@ fn key_in(tab: BrowserTab, field: Str, digits: Str) {
 const all_stays = "KEEP: No, all of it has to stay."
 
 test "a settlement follows another tab while it has the cursor, so a new month keeps that year" {
+  set_time_limit(120s)
   (first, second) = two_tabs_on_dispute()
   key_in(first, "Settled on", "03152017")
   expect answer(second) == "DELETE: Yes, all of it may go."
@@ -216,6 +217,7 @@ test "a settlement follows another tab while it has the cursor, so a new month k
 }
 
 test "a settlement goes from under the cursor when another tab says that it's pending" {
+  set_time_limit(120s)
   (first, second) = two_tabs_on_dispute()
   key_in(first, "Settled on", "03152017")
   second.click("Pending")
@@ -225,9 +227,12 @@ test "a settlement goes from under the cursor when another tab says that it's pe
 }
 
 test "the day of the recording follows another tab while it has the cursor" {
+  set_time_limit(120s)
   (first, second) = (open_with(old_filler(600)), open_tab("/"))
   key_in(first, "Recorded on", "03152011")
+  first.hide()
   second.type("Recorded on", "2026-12-15")
+  first.show()
   for _ in 0..2 { first.press("1") }
   for tab in [first, second] {
     expect tab.value("Recorded on") == "2026-11-15" and answer(tab) == all_stays

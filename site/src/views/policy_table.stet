@@ -4,6 +4,7 @@ import extra/data_table
 import ../desk
 import ../rules/footage { Subject }
 import ../rules/policy { Policy, Rule, Years }
+import ./fields as field_views { followed_number }
 import ./tables { column }
 
 data RuleRow { rule: Rule, covers: Text, event: Text, years: Years? }
@@ -66,8 +67,11 @@ pub view PolicyTable() {
 }
 
 view YearsField(rule: Rule, years: Years) {
+  live field = followed_number(years)
+
   <span class="years">
     <input
+      id={@field.id}
       inputmode="numeric"
       aria-label="Years for {rule.title}"
       value={years}

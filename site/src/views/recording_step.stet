@@ -1,9 +1,11 @@
 // The first question: which recording this is.
 import ../desk
 import ../rules/span { last_second }
-import ./fields { DateField, TimecodeField }
+import ./fields { DateField, TimecodeField, followed_number }
 
 pub view RecordingStep() {
+  live size = followed_number(desk.dossier.gigabytes)
+
   <hgroup>
     <h2 id="question" tabindex="-1">"Which recording is it?"</h2>
     <p>
@@ -34,6 +36,7 @@ pub view RecordingStep() {
     <label>
       "Size in GB, if known"
       <input
+        id={@size.id}
         inputmode="numeric"
         value={desk.dossier.gigabytes}
         on.change={desk.change(it => it.gigabytes = value)}
