@@ -1,6 +1,7 @@
 import json
 import test_tabs { BrowserTab, css, open_tab }
 import time { Date }
+import ../helpers { cut_spans, go_to, go_to_entry, open_entry, sample_cuts }
 import ../rules/judge { Line, cuts_due, expect_agreement, expect_sheet_agrees }
 import ../rules/model { Steps, Twins, twins_after }
 
@@ -36,4 +37,37 @@ test "the tables and the download have the model's advice for today, even in a f
   expect tab.texts(css("#cuts tbody tr")) == cuts_due(model, today)
   tab.click("Download CSV")
   expect_sheet_agrees(model, today, tab.downloads()[0].text())
+}
+
+// The pixels across portrait A4 and Letter, inside the browser's usual margins.
+const paper_widths = [718, 739]
+
+fn expect_prints_whole(tab: BrowserTab) {
+  tab.set_printing(true)
+  for width in paper_widths {
+    tab.resize(width, 1000)
+    expect not tab.overflows_horizontally(css("html, .report :is(hgroup, div, th, td)"))
+    cells = tab.bounding_boxes(css(".report :is(th, td)"))
+    expect cells.all(cell => cell.x >= 0.0 and cell.x + cell.width <= F64(width))
+
+    // Each of these is on one line.
+    times = tab.bounding_boxes(css("#ranges .place, .report :is(.until, .review), #cuts .figure"))
+    expect times.all(box => box.height < 30.0)
+  }
+}
+
+test "a stretch that's named after its file, or a long film and title, leave the tables on the paper" {
+  set_time_limit(120s)
+  file = "T2_OPENING_CAM_A_20160512_MASTER_PRORES422HQ.mov"
+  (title, film) = each(("Tape", "Welcome"), ("M".repeat(120), "W".repeat(120)))
+  tab = open_entry("Stretches", "Bars and tone")
+  tab.type("Name", file)
+  go_to_entry(tab, "Films", "Welcome to Northfield")
+  tab.type("Name", film)
+  go_to(tab, "Recording")
+  tab.type("Title", title)
+  expect_prints_whole(tab)
+  (ranges, films) = (lines(tab, "#ranges"), lines(tab, "#films"))
+  expect ranges.size == 13 and ranges[0].name == file and ranges[2].cause == film
+  expect films.size == 3 and films[0].name == film and cut_spans(tab) == sample_cuts
 }
