@@ -1,9 +1,11 @@
 import json
 import test_tabs { BrowserTab, css, open_tab }
 import time { Date }
-import ../helpers { cut_spans, go_to, go_to_entry, open_entry, sample_cuts }
+import ../helpers { cut_spans, go_to, go_to_entry, open_entry, open_shelf, sample_cuts, tape_a }
 import ../rules/judge { Line, cuts_due, expect_agreement, expect_sheet_agrees }
 import ../rules/model { Steps, Twins, twins_after }
+import ../rules/sample { sample_dossier }
+import ../rules/shelf { Shelf }
 
 with test_tabs
 
@@ -70,4 +72,42 @@ test "a stretch that's named after its file, or a long film and title, leave the
   (ranges, films) = (lines(tab, "#ranges"), lines(tab, "#films"))
   expect ranges.size == 13 and ranges[0].name == file and ranges[2].cause == film
   expect films.size == 3 and films[0].name == film and cut_spans(tab) == sample_cuts
+}
+
+// The sample, made as long as can be, with a film that's held on another recording. Every
+// recording, stretch and entry has this name.
+fn all_named(name: Str) -> Shelf {
+  var dossier = sample_dossier()
+  dossier.reel.resize(span.last_second)
+  dossier.reel.cut(span.last_second - 1)
+  var shelf = Shelf.of(dossier)
+  _ = shelf.add(Shelf.of(tape_a()))
+  film = shelf.recordings[1].listings.get(1) else panic("that's its film")
+  id = shelf.pick(0, film.entry)
+  edit picked = shelf.recordings[0].listings.get(id) else panic("it was just picked")
+  picked.clips = [span.Span { from: 60, to: 120 }]
+
+  for _, edit entry in shelf.entries { entry.name = name }
+  for edit recording in shelf.recordings {
+    recording.title = name
+    for index in 0..recording.reel.stretches.size {
+      recording.reel.describe(index, it => it.name = name)
+    }
+  }
+
+  shelf
+}
+
+test "every table fits on paper with all its letters, whatever the names and titles are" {
+  set_time_limit(120s)
+  name = each("i", "W", "Reel_", "Tape\u{a0}", "空港", "a b").repeat(200)
+  tab = open_shelf(all_named(name))
+  on_screen = tab.texts(css(".report :is(td, hgroup)"))
+  expect tab.count(css("#ranges .reason small"), showing: "(#2)") > 0
+  expect_prints_whole(tab)
+  expect tab.texts(css(".report :is(td, hgroup)")) == on_screen
+
+  // A long name doesn't squeeze another column down to a letter or two.
+  expect tab.bounding_boxes(css(".report :is(td, th):has(.name, .reason)"))
+    .all(cell => cell.width > 70.0)
 }
