@@ -155,6 +155,11 @@ From the owner, for entering answers:
 22. **Every field follows another tab's change,** even while it has the cursor. What was half typed
     there gives way, with the notice if it was a time.
 
+From the owner, for paper:
+
+23. **Every table prints whole** on portrait A4 and Letter, whatever the names and titles. Long ones
+    wrap and lose no letters, and no timecode is split.
+
 Where they're silent, the page leans toward keeping:
 
 - Nothing may go until the recording has a date, and the lists of projects, disputes and films have

@@ -18,3 +18,11 @@
   text-align: center;
   text-transform: uppercase;
 }
+
+/* Paper can't scroll, so a word that's wider than its column has to break. */
+@media print {
+  .name, .reason { display: block; overflow-wrap: anywhere }
+  .name { min-width: 5.5em }
+  .reason { min-width: 8em }
+  .report :global(tr) { break-inside: avoid }
+}
