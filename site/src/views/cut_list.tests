@@ -2,7 +2,7 @@ import csv
 import test_tabs { BrowserTab, css, open_tab, wait }
 import time { Date }
 import ../helpers {
-  answer, old_filler, open_recording, open_shelf, open_with, pair, ranges, tape_a, totals,
+  answer, old_filler, open_recording, open_shelf, open_with, pair, ranges, stored, tape_a, totals,
 }
 import ../rules/dossier { Dossier, Kind, Matter }
 import ../rules/span { Span }
@@ -140,4 +140,27 @@ test "a long list is shown and printed whole, and fits a phone" {
   shown = listed(tab)
   expect shown.size == 151 and shown[150] == "151 0:50:00 99:59:59 99:09:59"
   expect_everywhere(tab, shown)
+}
+
+test "titles that differ only in their kind of space are numbered wherever they appear" {
+  pasted = "Tape{each("\u{a0}", "\u{202f}", "\u{3000}")}12"
+  tab = open_tab("/")
+  tab.type("Title", "Tape 12")
+  tab.click("Load the sample")
+  tab.type("Title", pasted)
+  expect stored(tab)?.recordings[1].title == pasted
+  tab.click("Download the shelf's CSV")
+  names: List<Text> = ["Tape 12 (#1)", "{pasted} (#2)"]
+  expect Set.of(csv.rows(tab.downloads()[0].text(), ',')[1..].map(line => line[0])).keys() == names
+  for index, name in names {
+    tab.click(css("#shelf tbody tr:nth-child({index + 1}) .name"))
+    for place in ["#shelf [aria-current]", "#cuts hgroup"] {
+      expect tab.has_text(css(place), "12 (#{index + 1})")
+    }
+
+    tab.click("Download cut list")
+    file = tab.downloads()[index + 1]
+    expect file.name == "{name} cut list 2027-03-01.csv"
+    expect csv.rows(file.text(), ',')[1][0] == name
+  }
 }
