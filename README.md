@@ -191,7 +191,9 @@ Where they're silent, the page leans toward keeping:
 And on the shelf:
 
 - Each recording has a number, which shows only after a title that another has too, as in
-  "Tape 12 (#3)". Titles that differ only in capitals or spacing count as equal.
+  "Tape 12 (#3)". Titles that differ only in capitals or spacing count as equal. Whatever Unicode
+  calls white space counts as a space, and titles are saved as typed. Other characters that look
+  alike still differ, such as a Latin and a Cyrillic "a", or a zero-width space between words.
 - If reasons on several recordings keep a film equally long, each recording gives its own, or else
   the one from the recording that was added first.
 - A recording with no review to come is last when sorting by review. The shelf's CSV is in the order

@@ -294,8 +294,11 @@ pub fn Shelf.names(self) -> List<Text> {
   })
 }
 
-// A page draws any run of spaces as one.
-fn likeness(title: Str) -> Text { unicode.name_key(title.words().list().join(" ")) }
+// Any run of white space counts as one space. `unicode.words` would take U+FEFF for a space too.
+fn likeness(title: Str) -> Text {
+  words = unicode.split_where(title, char => char.is_space()).filter(word => not word.is_empty())
+  unicode.name_key(words.join(" "))
+}
 
 // Reads a saved shelf, or the answers for one recording that were saved before there was one.
 pub fn Shelf.read(text: Str) -> Shelf? {
