@@ -14,14 +14,6 @@ advice. The page never opens or deletes any footage.
     stet test           # runs the tests, some of them in Chromium
     stet release        # writes the site to site/dist
 
-## A question for the owner
-
-**Should a cut ever take footage that has to stay?** The cut list was asked for with each end at the
-nearest mark. With a hold on 0:02:07–0:04:13, that would cut 0:00:00–0:02:10 and 0:04:10–0:10:00,
-and destroy six held seconds. Beside a Keep row, it would destroy footage whose clock is still
-running or hasn't started. Rules 1 to 5 and 12 forbid that, so such an end goes to the next mark
-inside the cut, here 0:02:00 and 0:04:20. Up to nine seconds that could go then stay at that end.
-
 ## Using it
 
 It opens on a sample tape. Change any answer, or press **New recording**.
@@ -48,9 +40,7 @@ It opens on a sample tape. Change any answer, or press **New recording**.
 The browser keeps the shelf, which all its tabs share. Each tab has its own recording open, also
 after a reload, and moves to the first if another tab removes that one. A change is refused, with a
 notice, if another tab has saved answers for it that this one hasn't yet shown. Another tab's save
-also ends this one's Undo. **Save answers** puts the shelf in a file, with its periods. A browser
-that's killed may lose its last saves, up to a minute of them, so check the latest answers after a
-crash.
+also ends this one's Undo. **Save answers** puts the shelf in a file, with its periods.
 
 Chromium has room for some 3,400 recordings like the sample. When it's full, a notice stays up, and
 changes are kept in the tab until a save works. If another tab saves meanwhile, this one can't save
@@ -58,6 +48,18 @@ again until it's reloaded, so use Save answers first.
 
 A file of answers can have up to 50 MB, which is more than a browser can keep. Longer answers get a
 notice in place of a file, so whatever is saved opens.
+
+## Limits
+
+- **A time with one colon is minutes and seconds.** `1:06` is 0:01:06, and not an hour and six minutes.
+- **Dragging a handle, or taking a film off one recording, can free footage without asking.** Undo
+  restores it.
+- **A killed or full browser can lose a new hold.** A killed one may lose up to a minute of saves, so
+  check the latest answers after a crash. A full one warns only in that tab, until it's reloaded.
+- **A removed recording's number can be used again,** so an old cut list for "Tape 12 (#2)" may be for
+  another tape than the one that has that name now.
+- **A very long title can stop the browser from writing downloads,** with no notice. That has been
+  seen at 230 letters, or 78 Japanese characters. Shorten the title, and download again.
 
 ## Speed
 
@@ -135,9 +137,9 @@ From the owner, for the cut list, where a cut is footage to remove and not the e
 17. **Delete rows that touch make one cut,** whatever their dates and reasons. Cuts are numbered from
     1 in the recording's order, never overlap, and stop just before their ends.
 18. **Every cut starts and ends on a mark.** There's one every ten seconds, and one at the
-    recording's end. Each end goes to the nearest mark, and halfway to the later, unless the cut
-    would then take a kept or held second (see the question above). Whatever borders the joined
-    rows is kept or held, so an end never moves outward. A cut that's left with no length is dropped.
+    recording's end. A cut never takes a kept or held second, so its ends go inward, each to the
+    nearest mark inside it. Around a hold on 0:02:07–0:04:13, the cuts stop at 0:02:00 and start at
+    0:04:20. A cut that's left with no length is dropped.
 19. **The cut list is always as of today,** and is the same on the page, on paper and in its CSV. It
     gives its own total and space freed. With no cuts, it says so and offers no download. Everything
     else keeps its exact timecodes and totals.
@@ -315,6 +317,12 @@ have the claims about harm.
 - That the page passes today's answers to these rules, and draws and downloads the rows unchanged.
 - That the page, the printout and the CSV get the same cuts, for today and the open recording, and
   the cut list's total and space freed.
+- That scrolling changes no answer, that a time is used or reported, and that a field follows another
+  tab. Page tests swipe from each kind of control, and try each field. Touch is Chromium's emulation,
+  and no real phone was tried. A finger that stops a moving page, and a field in a tab that's really
+  behind another, were checked by hand.
+- That the tables fit on paper. Tests measure the print styles at the widths of A4 and Letter, and an
+  A4 PDF was checked by eye.
 - The rest of what the page shows and does: the board, the chart, Undo, files, picking, a full
   browser and two tabs at once. Page tests compare these with answers that were worked out by hand.
 
@@ -335,7 +343,8 @@ site/src/rules/ has no vars or views. A `dossier` holds one recording's answers,
 the `policy` to it, `schedule` settles the overlaps, and `advice` gives the result. The `shelf` is
 what's saved. It makes each recording's dossier, and `shelf_advice` works out what the others say
 about its films. `cut_list` puts the advice on ten-second marks. site/src/desk.stet has the state,
-and site/src/views/ draws it. `answer_file` writes and reads the files.
+and site/src/views/ draws it. `answer_file` writes and reads the files. Anything that can be dragged
+goes through `swipes`, and any field for a time through `typed_time` in `fields`.
 
 The page uses Stet's look, data tables, tabs, dialog, toasts, tooltips, shortcuts, combobox, range
 slider, file button, undo and icons. On a phone, the shelf restyles its table in place of the usual
