@@ -320,7 +320,7 @@ have the claims about harm.
 - That scrolling changes no answer, that a time is used or reported, and that a field follows another
   tab. Page tests swipe from each kind of control, and try each field. Touch is Chromium's emulation,
   and no real phone was tried. A finger that stops a moving page, and a field in a tab that's really
-  behind another, were checked by hand.
+  behind another, have no test, and were each checked in Chromium.
 - That the tables fit on paper. Tests measure the print styles at the widths of A4 and Letter, and an
   A4 PDF was checked by eye.
 - The rest of what the page shows and does: the board, the chart, Undo, files, picking, a full

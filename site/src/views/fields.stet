@@ -40,7 +40,6 @@ pub view DateField(label: Str, date: Date?, hint: Str = "", on.commit: Date?) {
 
     if date == plausible(@typed) { return }
     overwrite(@id, date.map(day => "{day}") else "")
-    await next_draw()  // An impossible day stays in the field unless its value is seen to change.
     @typed = date
   }
 
@@ -110,7 +109,9 @@ pub helper typed_time(label: Str, standing: Str) {
   var is_pending = false
 
   task watch_for_removal {
-    on_exit(() => abandon())
+    run while @is_pending
+
+    on_exit(() => if @is_pending { report(label, standing) })
     await until false
   }
 
