@@ -303,3 +303,25 @@ test "changes that had no room neither erase another tab's later ones, nor are e
   first.reload()
   expect shelf_names(first) == ["Theirs", "Tape A"]
 }
+
+test "the keys undo and redo too" {
+  tab = open_entry("Disputes", "Slide injury claim")
+  tab.click("Remove this dispute")
+  expect totals(tab)[..3] == ["0:48:00", "0:00:00", "0:42:00"]
+  tab.press("ctrl+z")
+  expect totals(tab)[..3] == ["0:45:00", "0:07:00", "0:38:00"]
+  tab.press("ctrl+shift+z")
+  expect totals(tab)[..3] == ["0:48:00", "0:00:00", "0:42:00"]
+}
+
+test "opening another recording goes back to today, and to its first second" {
+  tab = open_tab("/")
+  tab.type("Title", "Mine")
+  tab.click("Load the sample")
+  tab.click("Skip to the next expiry")
+  tab.type("Playhead", "3000")
+  expect tab.texts(css("#subject, figcaption"))
+    == ["Tape 0417: Terminal 2 opening day, as of 28 Feb 2032", "0:50:00"]
+  open_recording(tab, "Mine")
+  expect tab.texts(css("#subject, figcaption")) == ["Mine, as of 1 Mar 2027", "0:00:00"]
+}

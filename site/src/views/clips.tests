@@ -45,3 +45,11 @@ test "the slider and the fields follow each other, and can't empty a range" {
   expect held(tab) == ["0:50:00–1:00:00 Hold On hold"]
   expect tab.value("Start of range 1") == "3000"
 }
+
+test "a double click removes one range, or adds one" {
+  tab = open_entry("Films", "Welcome to Northfield")
+  tab.double_click("Remove range 1")
+  expect tab.texts(css("#films .place"))[0] == "0:27:00–0:33:00"
+  tab.double_click("Add an exact range")
+  expect tab.texts(css("#films .place"))[0] == "0:00:00–1:30:00, 0:27:00–0:33:00"
+}

@@ -1,6 +1,7 @@
 import test_tabs { BrowserTab, css, open_tab, role }
 import ../helpers {
-  answer, enter, films, go_to, open_entry, open_recording, open_shelf, pair, ranges, tape_a, totals,
+  answer, cut_spans, enter, films, go_to, go_to_entry, open_entry, open_recording, open_shelf, pair,
+  ranges, tape_a, totals,
 }
 import ../rules/shelf { Shelf }
 
@@ -145,4 +146,38 @@ test "an entry with the same name as another's isn't shared" {
   tab.click("Settled")
   tab.type("Settled on", "2015-01-01")
   expect tab.count(css(".shared")) == 0 and films(tab) == ["Safety film Hold On hold"]
+}
+
+test "a double click adds one film" {
+  tab = open_entry("Films", "Welcome to Northfield")
+  tab.double_click("Add a film")
+  expect films(tab)[3..] == ["Unnamed film Hold On hold"]
+}
+
+test "a dispute or a film with a blank name still counts, and is called unnamed" {
+  tab = open_entry("Disputes", "Slide injury claim")
+  tab.type("Name", "   ")
+  go_to_entry(tab, "Films", "Ninety Seconds to Safety")
+  tab.type("Name", "")
+  expect ranges(tab)[8..10] == ["0:42:00–0:48:00 Keep No end date", "0:48:00–0:55:00 Hold On hold"]
+  expect tab.texts(css("#ranges .reason b"))[9] == "Unnamed dispute"
+  expect tab.texts(css("#ranges .reason small"))[8]
+    == "Finished film: “Unnamed film” is on hold for “Unnamed dispute”, so all the footage that it uses is kept."
+}
+
+test "a picked project that closed before this recording counts from the recording" {
+  tab = open_tab("/")
+  tab.type("Title", "Mine")
+  tab.click("New recording")
+  tab.type("Recorded on", "2020-06-01")
+  tab.click("Next")
+  tab.click(role(:radio, "Filler"))
+  tab.click("Next")
+  tab.click(picker)
+  tab.click(css(".offer b", text: "Terminal 2 works"))
+  for button in ["That's all of them", "There are none", "There are none"] { tab.click(button) }
+  expect ranges(tab) == ["0:00:00–1:00:00 Delete 1 Jun 2026"]
+  expect tab.texts(css("#ranges .reason small"))
+    == ["Project: 6 years after the recording on 1 Jun 2020, since the project closed before that."]
+  expect cut_spans(tab) == ["0:00:00–1:00:00"]
 }

@@ -31,3 +31,14 @@ test "no period, however short, ends a hold" {
   enter(tab, "Years for Dispute", "0")
   expect ranges(tab).has("0:48:00–0:55:00 Hold On hold")
 }
+
+test "a period is from 0 to 100 years, and a longer one changes nothing" {
+  tab = open_tab("/")
+  for years in ["100", "101"] {
+    enter(tab, "Years for Filler", years)
+    expect ranges(tab)[0] == "0:00:00–0:05:00 Keep 12 May 2116"
+  }
+
+  enter(tab, "Years for Filler", "0")
+  expect ranges(tab)[0] == "0:00:00–0:05:00 Delete 12 May 2016"
+}

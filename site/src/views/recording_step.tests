@@ -79,3 +79,20 @@ test "nor does the shelf above, when leaving a field changes its totals or its m
     for _ in 0..2 { tab.click("Undo") }
   }
 }
+
+test "a double click on Next stops at the second question" {
+  tab = open_tab("/")
+  tab.double_click("Next")
+  expect tab.texts(css("#question")) == ["What does each stretch show?"]
+}
+
+test "a size is from 1 to 1,000,000 GB, and any other changes nothing" {
+  tab = open_tab("/")
+  for size in ["1000000", "1000001", "0"] {
+    enter(tab, "Size in GB, if known", size)
+    expect totals(tab)[3] == "422,222.2 GB"
+  }
+
+  enter(tab, "Size in GB, if known", "1")
+  expect totals(tab)[3] == "0.4 GB"
+}

@@ -3,8 +3,9 @@ import json
 import test_tabs { BrowserTab, css, open_blank_tab, open_tab, role }
 import time { Date }
 import ../helpers {
-  answer, enter, films, go_to, old_filler, open_entry, open_file, open_recording, open_shelf,
-  open_with, pair, ranges, shelf_lines, shelf_names, shelf_totals, stored, tape_a, totals,
+  answer, cut_spans, enter, films, go_to, old_filler, open_entry, open_file, open_recording,
+  open_shelf, open_with, pair, ranges, shelf_lines, shelf_names, shelf_totals, stored, tape_a,
+  totals,
 }
 import ../rules/dossier { Dossier, Kind, Matter }
 import ../rules/footage { Footage }
@@ -421,4 +422,37 @@ test "a yes doesn't remove a recording whose film another tab has picked since" 
   tab.store(:local, "dossier", json.encode(shelf), is_heard: each(true, false))
   tab.click("Remove it")
   expect stored(tab) == shelf
+}
+
+test "a download is named for its recording, or for the shelf" {
+  tab = open_tab("/")
+  tab.type("Title", "Tape 9")
+  for button in [
+    "Save answers",
+    "Download CSV",
+    "Download the shelf's CSV",
+    "New recording",
+    "Save answers",
+  ] {
+    tab.click(button)
+  }
+
+  expect tab.downloads().map(file => file.name)
+    == ["Tape 9.json", "Tape 9 2027-03-01.csv", "Shelf 2027-03-01.csv", "Shelf.json"]
+}
+
+test "in an old file, the last day of 1899 is no date, and the first of 1900 is one" {
+  file = `{"recorded":"2010-01-01","answered":["project","dispute","film"],`
+    + `"matters":[[1,{"kind":"dispute","ended":"1899-12-31"}]],"reel":{"stretches":[`
+    + `{"end":60,"footage":{"subject":"drill","event":"1899-12-31"}},`
+    + `{"end":120,"footage":{"subject":"filler","matters":[1]}},`
+    + `{"end":180,"footage":{"subject":"drill","event":"1900-01-01"}}]}}`
+  tab = open_tab("/")
+  open_file(tab, file)
+  expect ranges(tab) == [
+    "0:00:00–0:01:00 Keep No end date",
+    "0:01:00–0:02:00 Hold On hold",
+    "0:02:00–0:03:00 Delete 1 Jan 2015",
+  ]
+  expect cut_spans(tab) == ["0:02:00–0:03:00"]
 }
