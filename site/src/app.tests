@@ -1,9 +1,10 @@
 import csv
 import test_tabs { BrowserTab, css, open_tab }
 import time { Date }
-import ./helpers { answer, films, go_to, old_filler, one_held_second, open_with, ranges }
+import ./helpers { answer, films, go_to, open_old_format, ranges }
 import ./rules/dossier { Dossier, Matter }
 import ./rules/span { Span }
+import ./rules/tapes { old_filler, one_held_second }
 
 with test_tabs
 
@@ -77,7 +78,7 @@ test "the spreadsheet has today's advice, even during a forecast" {
 }
 
 test "the spreadsheet says that a range stops before its second timecode" {
-  tab = open_with(one_held_second(1200))
+  tab = open_old_format(one_held_second(1200))
   tab.click("Download CSV")
   expect csv.rows(tab.downloads()[0].text(), ',').map(line => "{line[4]} {line[5]}") == [
     "Timecodes (end not included) Advice",
@@ -175,7 +176,7 @@ fn two_films(settled: Date?) -> Dossier {
 
 test "a held film keeps its source, which holds nothing more and doesn't keep another film" {
   (settled, review) = each((none, "1 Apr 2027"), (Date.of(2027, 3, 15), "15 Mar 2027"))
-  tab = open_with(two_films(settled))
+  tab = open_old_format(two_films(settled))
   expect answer(tab) == "TRIM: Only in part: 6 min may go."
   expect ranges(tab) == [
     "0:00:00–0:01:00 Delete 1 Jan 2011",
@@ -192,7 +193,7 @@ test "a held film keeps its source, which holds nothing more and doesn't keep an
 
 test "the board, the table and the spreadsheet name the held film and its dispute" {
   reason = "“Film A” is on hold for “Noise”, so all the footage that it uses is kept."
-  tab = open_with(two_films(none))
+  tab = open_old_format(two_films(none))
   tab.click("Download CSV")
   lines = csv.rows(tab.downloads()[0].text(), ',')
   for (row, place) in [(1, "0:01:00–0:02:00"), (3, "0:02:04–0:05:00")] {
@@ -205,7 +206,7 @@ test "the board, the table and the spreadsheet name the held film and its disput
 }
 
 test "a settled dispute keeps the film, but only its own seconds of the source" {
-  tab = open_with(two_films(Date.of(2027, 2, 1)))
+  tab = open_old_format(two_films(Date.of(2027, 2, 1)))
   expect answer(tab) == "TRIM: Only in part: 9 min 56 s may go."
   expect ranges(tab).filter(row => not row.contains("Delete"))
     == ["0:02:00–0:02:04 Keep 1 Feb 2029"]
@@ -213,7 +214,7 @@ test "a settled dispute keeps the film, but only its own seconds of the source" 
 }
 
 test "looking ahead lets a held film's source go on the day that its hold ends" {
-  tab = open_with(two_films(Date.of(2027, 3, 15)))
+  tab = open_old_format(two_films(Date.of(2027, 3, 15)))
   tab.click("Skip to the next expiry")
   expect tab.texts(css("#subject"))[0].ends_with("as of 15 Mar 2027")
   expect answer(tab) == "TRIM: Forecast: by then, 9 min 56 s could go."
@@ -227,7 +228,7 @@ test "a film with two holds keeps its source until the later one ends" {
     clips: [Span { from: 60, to: 61 }],
   }
 
-  tab = open_with(dossier)
+  tab = open_old_format(dossier)
   tab.click("Skip to the next expiry")
   expect tab.texts(css("#subject"))[0].ends_with("as of 1 Jun 2028")
   expect answer(tab) == "TRIM: Forecast: by then, 9 min 55 s could go."

@@ -1,9 +1,10 @@
 import json
 import test_tabs { BrowserTab, css, open_tab, role }
 import ./helpers {
-  enter, go_to, old_filler, open_entry, open_file, open_recording, open_shelf, open_with, pair,
-  ranges, shelf_names, stored, tape_a, totals,
+  enter, go_to, go_to_entry, open_entry, open_file, open_old_format, open_recording, open_shelf,
+  ranges, shelf_names, stored, totals,
 }
+import ./rules/tapes { old_filler, pair, tape_a }
 
 with test_tabs
 
@@ -89,8 +90,7 @@ test "a length that would cut off another tab's new hold is refused, and nothing
 
 test "an answer doesn't land on the wrong stretch, when another tab has only just made a cut" {
   other = open_tab("/", browser: "other")
-  go_to(other, "Stretches")
-  other.click(css(".entry b", text: "Bars and tone"))
+  go_to_entry(other, "Stretches", "Bars and tone")
   other.click("Cut there")
 
   tab = open_entry("Stretches", "Apron and arrivals")
@@ -229,7 +229,7 @@ test "answers from before the shelf are read, and are saved as a shelf at the ne
 test "two tabs keep their own recordings open, and both their changes" {
   var old = old_filler(600)
   old.policy.set_years(:filler, 30)
-  first = open_with(old)
+  first = open_old_format(old)
   expect shelf_names(first).size == 1 and ranges(first) == ["0:00:00–0:10:00 Keep 1 Jan 2040"]
   second = open_tab("/")
   second.click("Load the sample")

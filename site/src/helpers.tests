@@ -2,11 +2,8 @@
 // figures that they expect were worked out by hand.
 import json
 import test_tabs { BrowserTab, css, open_blank_tab, open_tab }
-import time { Date }
-import ./rules/dossier { Dossier, Kind, Matter }
-import ./rules/reel { Reel }
+import ./rules/dossier { Dossier }
 import ./rules/shelf { Shelf }
-import ./rules/span { Span }
 
 // Returns each range's timecodes, advice and keep-until date.
 pub fn ranges(tab: BrowserTab) -> List<Text> {
@@ -74,66 +71,20 @@ pub fn open_phone() -> BrowserTab {
   tab
 }
 
-// Filler that was recorded on 1 January 2010, with all three lists complete, so all of it may go.
-pub fn old_filler(seconds: Int) -> Dossier {
-  var dossier = Dossier { reel: Reel(seconds), recorded: Date.of(2010, 1, 1), answered: Kind.all }
-  dossier.reel.describe(0, it => it.set_subject(:filler))
-  dossier
-}
-
-// An hour of old filler, with a pending dispute over this second alone.
-pub fn one_held_second(second: Int) -> Dossier {
-  var dossier = old_filler(3600)
-  dossier.matters[1] = Matter { kind: :dispute, clips: [Span { from: second, to: second + 1 }] }
-  dossier
-}
-
-// Opens the page in a browser that has these answers.
-pub fn open_with(dossier: Dossier) -> BrowserTab {
+// Opens the page, and saves this text as its answers, as another tab would.
+fn open_stored(text: Str) -> BrowserTab {
   tab = open_tab("/")
-  tab.store(:local, "dossier", json.encode(dossier))
+  tab.store(:local, "dossier", text)
   tab
 }
+
+pub fn open_shelf(shelf: Shelf) -> BrowserTab { open_stored(json.encode(shelf)) }
+
+// Opens the page on one recording, as it was saved before there was a shelf. Most tests of one
+// recording start here, so they also check that such answers still open.
+pub fn open_old_format(dossier: Dossier) -> BrowserTab { open_stored(json.encode(dossier)) }
 
 pub fn stored(tab: BrowserTab) -> Shelf? { Shelf.read(try tab.stored(:local, "dossier")) }
-
-pub fn open_shelf(shelf: Shelf) -> BrowserTab {
-  tab = open_tab("/")
-  tab.store(:local, "dossier", json.encode(shelf))
-  tab
-}
-
-pub fn tape_a() -> Dossier {
-  var dossier = Dossier { ..old_filler(600), title: "Tape A", gigabytes: 20 }
-  dossier.matters[1] = Matter {
-    kind: :film,
-    name: "Safety film",
-    ended: Date.of(2018, 1, 1),
-    clips: [Span { from: 60, to: 300 }],
-  }
-
-  dossier.matters[2] = Matter {
-    kind: :dispute,
-    name: "Ankle claim",
-    clips: [Span { from: 120, to: 124 }],
-  }
-
-  dossier
-}
-
-pub fn tape_b() -> Dossier {
-  Dossier { ..old_filler(1200), title: "Tape B", recorded: Date.of(2012, 6, 1), gigabytes: 60 }
-}
-
-// Two tapes that share a film, which a dispute holds on the first.
-pub fn pair(first: Dossier = tape_a()) -> Shelf {
-  var shelf = Shelf.of(first)
-  _ = shelf.add(Shelf.of(tape_b()))
-  id = shelf.pick(1, 1)
-  edit film = shelf.recordings[1].listings.get(id) else panic("it was just picked")
-  film.clips = [Span { from: 600, to: 900 }]
-  shelf
-}
 
 pub fn open_file(tab: BrowserTab, text: Str) {
   tab.add_file("answers.json", "application/json", text.bytes)

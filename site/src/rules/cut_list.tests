@@ -1,15 +1,14 @@
 import ./advice { advise }
-import ./dossier { Dossier, Kind, Matter }
+import ./dossier { Kind, Matter }
 import ./helpers { day }
 import ./judge { slow_cuts }
-import ./reel { Reel }
+import ./tapes { old_filler }
 
 // A project, dispute or film over some seconds of old filler.
 data Cover { kind: Kind, ended: Text?, from: Int, to: Int }
 
 fn cuts_with(length: Int, covers: [Cover]) -> List<(Int, Int)> {
-  var dossier = Dossier { reel: Reel(length), recorded: day("2010-01-01"), answered: Kind.all }
-  dossier.reel.describe(0, footage => footage.set_subject(:filler))
+  var dossier = old_filler(length)
   for id, cover in covers {
     clips: List<Span> = [Span { from: cover.from, to: cover.to }]
     dossier.matters[id] = Matter { kind: cover.kind, ended: cover.ended.map(day), clips }

@@ -5,8 +5,8 @@ import time { Date }
 import ./dossier { Dossier, Kind }
 import ./footage { Subject }
 import ./policy { Rule }
-import ./reel { Reel }
 import ./span { Span }
+import ./tapes { old_filler }
 
 const first_length = 12
 const most_seconds = 16
@@ -101,10 +101,9 @@ pub fn twins_after(steps: [Step]) -> Twins {
   frames = List.filled(first_length, Frame { subject: :filler, event: none, ticks: [] })
   var twins = Twins {
     model: Model { frames, recorded },
-    dossier: Dossier { reel: Reel(first_length), recorded, answered: Kind.all },
+    dossier: old_filler(first_length, recorded: recorded),
   }
 
-  twins.dossier.reel.describe(0, footage => footage.set_subject(:filler))
   for step in steps { twins.take_step(step) }
   twins
 }

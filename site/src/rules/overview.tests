@@ -1,21 +1,13 @@
-import ./dossier { Dossier, Gigabytes, Kind }
+import ./dossier { Dossier, Gigabytes }
 import ./helpers { day }
 import ./reel { Reel }
 import ./shelf { Shelf }
 import ./shelf_advice { advise_all }
+import ./tapes { old_filler }
 
 // Ten minutes of filler.
 fn tape(title: Str, recorded: Str, gigabytes: Gigabytes?) -> Dossier {
-  var dossier = Dossier {
-    title,
-    recorded: day(recorded),
-    gigabytes,
-    reel: Reel(600),
-    answered: Kind.all,
-  }
-
-  dossier.reel.describe(0, it => it.set_subject(:filler))
-  dossier
+  Dossier { ..old_filler(600, recorded: day(recorded)), title, gigabytes }
 }
 
 fn lines_for(dossiers: [Dossier]) -> List<Line> {

@@ -1,8 +1,8 @@
 // Compares the advice with a slow model, which judges one second at a time and has its own copy of
 // the policy. The recordings are tiny, so that things often overlap and tie.
 import ./footage { Footage, Subject }
-import ./reel { Reel }
 import ./span { Span }
+import ./tapes { old_filler }
 
 const length = 12
 const recorded_year = 2010
@@ -19,13 +19,7 @@ type Answer =
 fn midsummer(year: Year?) -> Date? { Date.of(try year, 6, 24) }
 
 fn dossier_from(answers: [Answer]) -> Dossier {
-  var dossier = Dossier {
-    reel: Reel(length),
-    recorded: midsummer(recorded_year),
-    answered: Kind.all,
-  }
-
-  dossier.reel.describe(0, footage => footage.subject = :filler)
+  var dossier = old_filler(length, recorded: midsummer(recorded_year))
   for id, answer in answers {
     match answer {
       :stretch(at, subject, year) => {

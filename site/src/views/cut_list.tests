@@ -1,11 +1,10 @@
 import csv
 import test_tabs { BrowserTab, css, open_tab, wait }
 import time { Date }
-import ../helpers {
-  answer, old_filler, open_recording, open_shelf, open_with, pair, ranges, stored, tape_a, totals,
-}
+import ../helpers { answer, open_recording, open_shelf, open_old_format, ranges, stored, totals }
 import ../rules/dossier { Dossier, Kind, Matter }
 import ../rules/span { Span }
+import ../rules/tapes { old_filler, pair, tape_a }
 
 with test_tabs
 
@@ -63,14 +62,14 @@ test "the sample's six Delete rows make five cuts" {
 
 test "the cuts are on marks and have their own total, while the board stays exact" {
   (end, exact) = each((257, "0:07:46"), (255, "0:07:48"))
-  tab = open_with(tape(:project, [(123, end)]))
+  tab = open_old_format(tape(:project, [(123, end)]))
   expect_everywhere(tab, ["1 0:00:00 0:02:00 0:02:00", "2 0:04:20 0:10:00 0:05:40"])
   expect cut_totals(tab) == ["0:07:40", "46 GB"]
   expect totals(tab)[2] == exact and ranges(tab)[0] == "0:00:00–0:02:03 Delete 1 Jan 2011"
 }
 
 test "the list stops short of a hold or an open project, though the nearest marks are inside it" {
-  tab = open_with(tape(each(Kind.dispute, :project), [(127, 253)]))
+  tab = open_old_format(tape(each(Kind.dispute, :project), [(127, 253)]))
   expect_everywhere(tab, ["1 0:00:00 0:02:00 0:02:00", "2 0:04:20 0:10:00 0:05:40"])
 }
 
@@ -82,13 +81,13 @@ test "rows that touch are one cut to the recording's end, with no space if there
     clips: [Span { from: 184, to: 206 }],
   }
 
-  tab = open_with(dossier)
+  tab = open_old_format(dossier)
   expect ranges(tab).count(row => row.contains("Delete")) == 3
   expect listed(tab) == ["1 0:00:00 0:10:07 0:10:07"] and cut_totals(tab) == ["0:10:07"]
 }
 
 test "there's nothing to cut if no whole piece may go, or in a blank recording" {
-  tab = open_with(tape(:project, [(0, 68), (72, 600)]))
+  tab = open_old_format(tape(:project, [(0, 68), (72, 600)]))
   expect_nothing_to_cut(tab)
   expect answer(tab) == "TRIM: Only in part: 4 s may go."
   expect ranges(tab)[1] == "0:01:08–0:01:12 Delete 1 Jan 2011"
@@ -120,7 +119,7 @@ test "a tab that's left open overnight has the new day's cuts" {
   var dossier = tape(:project, [(120, 240)])
   edit project = dossier.matters.get(1) else panic("the tape has a project")
   project.ended = Date.of(2021, 3, 1)
-  tab = open_with(dossier)
+  tab = open_old_format(dossier)
   expect cut_totals(tab) == ["0:08:00", "48 GB"]
   wait(24h)
   expect downloaded(tab)[1..] == [["The tape", "2 Mar 2027", "1", "0:00:00", "0:10:00", "0:10:00"]]
@@ -132,7 +131,7 @@ test "a long list is shown and printed whole, and fits a phone" {
   var dossier = old_filler(359_999)
   clips = List.filled_by(150, index => Span { from: index * 20 + 10, to: index * 20 + 11 })
   dossier.matters[1] = Matter { kind: :dispute, clips }
-  tab = open_with(dossier)
+  tab = open_old_format(dossier)
   tab.resize(360, 740)
   expect not tab.overflows_horizontally(css("html"))
   expect tab.bounding_box(css("#cuts table")).width <= tab.bounding_box(css("#cuts")).width

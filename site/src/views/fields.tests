@@ -1,11 +1,12 @@
 import json
 import test_tabs { BrowserTab, css, open_tab, wait }
 import ../helpers {
-  answer, cut_spans, enter, go_to, go_to_entry, old_filler, open_entry, open_phone, open_recording,
-  open_with, ranges, sample_cuts, stored,
+  answer, cut_spans, enter, go_to, go_to_entry, open_entry, open_phone, open_recording,
+  open_old_format, ranges, sample_cuts, stored,
 }
 
 import ../rules/dossier { Matter }
+import ../rules/tapes { old_filler }
 
 with test_tabs
 
@@ -189,7 +190,7 @@ test "a notice that appears over a button in the middle of a click doesn't take 
 fn two_tabs_on_dispute() -> (BrowserTab, BrowserTab) {
   var tape = old_filler(600)
   tape.matters[1] = Matter { kind: :dispute, name: "Noise", ended: Date.of(2016, 1, 1) }
-  (first, second) = (open_with(tape), open_tab("/"))
+  (first, second) = (open_old_format(tape), open_tab("/"))
   for tab in [first, second] { go_to_entry(tab, "Disputes", "Noise") }
   (first, second)
 }
@@ -228,7 +229,7 @@ test "a settlement goes from under the cursor when another tab says that it's pe
 
 test "the day of the recording follows another tab while it has the cursor" {
   set_time_limit(120s)
-  (first, second) = (open_with(old_filler(600)), open_tab("/"))
+  (first, second) = (open_old_format(old_filler(600)), open_tab("/"))
   key_in(first, "Recorded on", "03152011")
   first.hide()
   second.type("Recorded on", "2026-12-15")

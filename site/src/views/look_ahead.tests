@@ -1,9 +1,8 @@
-import json
 import test_tabs { css, open_tab }
 import time { Date }
-import ../helpers { answer, films, open_entry, ranges, totals }
-import ../rules/dossier { Dossier, Kind, Matter }
-import ../rules/reel { Reel }
+import ../helpers { answer, films, open_entry, open_old_format, ranges, totals }
+import ../rules/dossier { Matter }
+import ../rules/tapes { old_filler }
 
 with test_tabs
 
@@ -51,11 +50,9 @@ test "the whole board looks ahead together, and the table of films stays behind"
 }
 
 test "looking ahead reaches the end of a clock whose event is only planned" {
-  var dossier = Dossier { reel: Reel(60), recorded: Date.of(2020, 1, 1), answered: Kind.all }
-  dossier.reel.describe(0, it => it.set_subject(:filler))
+  var dossier = old_filler(60, recorded: Date.of(2020, 1, 1))
   dossier.matters[1] = Matter { kind: :project, ended: Date.of(2027, 6, 1) }
-  tab = open_tab("/")
-  tab.store(:local, "dossier", json.encode(dossier))
+  tab = open_old_format(dossier)
   if each("skip", "slide") == "skip" {
     expect tab.is_enabled("Skip to the next expiry")
     tab.click("Skip to the next expiry")

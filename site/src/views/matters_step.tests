@@ -1,9 +1,10 @@
 import test_tabs { BrowserTab, css, open_tab, role }
 import ../helpers {
-  answer, cut_spans, enter, films, go_to, go_to_entry, open_entry, open_recording, open_shelf, pair,
-  ranges, tape_a, totals,
+  answer, cut_spans, enter, films, go_to, go_to_entry, open_entry, open_recording, open_shelf,
+  ranges, totals,
 }
 import ../rules/shelf { Shelf }
+import ../rules/tapes { pair, tape_a }
 
 with test_tabs
 

@@ -1,15 +1,15 @@
 import csv
 import json
-import test_tabs { BrowserTab, css, open_blank_tab, open_tab, role }
+import test_tabs { BrowserTab, css, open_tab, role }
 import time { Date }
 import ../helpers {
-  answer, cut_spans, enter, films, go_to, old_filler, open_entry, open_file, open_recording,
-  open_shelf, open_with, pair, ranges, shelf_lines, shelf_names, shelf_totals, stored, tape_a,
-  totals,
+  answer, cut_spans, enter, films, go_to, go_to_entry, open_entry, open_file, open_old_format,
+  open_recording, open_shelf, ranges, shelf_lines, shelf_names, shelf_totals, stored, totals,
 }
-import ../rules/dossier { Dossier, Kind, Matter }
+import ../rules/dossier { Dossier, Matter }
 import ../rules/footage { Footage }
 import ../rules/reel { Reel }
+import ../rules/tapes { old_filler, pair, tape_a }
 
 with test_tabs
 
@@ -84,7 +84,7 @@ test "no period changes with the recording, unless the archivist chooses a file'
   var current = copy start, file = Dossier { reel: Reel(120) }
   current.policy.set_years(:interview, own)
   file.policy.set_years(:interview, filed)
-  tab = open_with(current)
+  tab = open_old_format(current)
   if way == "Load the sample" and start == sample_dossier() { return }
 
   is_file = way.ends_with("periods")
@@ -216,7 +216,7 @@ test "a file with a tick that names no matter is refused" {
 }
 
 test "answers in the browser with such a tick are still read, and their file opens" {
-  tab = open_with(disputed(1, 11))
+  tab = open_old_format(disputed(1, 11))
   tab.reload()
   expect ranges(tab) == ["0:00:00–0:01:00 Hold On hold", "0:01:00–0:02:00 Delete 1 Jan 2011"]
   tab.click("Save answers")
@@ -226,7 +226,7 @@ test "answers in the browser with such a tick are still read, and their file ope
 }
 
 test "a new dispute holds everything, even if the browser has a tick that names no matter" {
-  tab = open_with(ticked(1, 2))
+  tab = open_old_format(ticked(1, 2))
   go_to(tab, "Disputes")
   tab.click("Add a dispute")
   expect ranges(tab) == ["0:00:00–0:02:00 Hold On hold"]
@@ -234,8 +234,7 @@ test "a new dispute holds everything, even if the browser has a tick that names 
 
 test "a date before 1900 in a file counts as no date, as it does when it's typed" {
   tab = open_tab("/")
-  var dossier = Dossier { reel: Reel(60), recorded: Date.of(1021, 5, 12), answered: Kind.all }
-  dossier.reel.describe(0, it => it.set_subject(:filler))
+  dossier = old_filler(60, recorded: Date.of(1021, 5, 12))
   open_file(tab, json.encode(dossier))
   expect answer(tab) == "KEEP: Not yet. First say when it was recorded."
   expect ranges(tab) == ["0:00:00–0:01:00 Keep No end date"]
@@ -248,8 +247,7 @@ test "a date before 1900 that the browser has kept settles no dispute, and ends 
     if matter.kind is :dispute { matter.ended = Date.of(1021, 5, 12) }
   }
 
-  tab = open_tab("/")
-  tab.store(:local, "dossier", json.encode(dossier))
+  tab = open_old_format(dossier)
   tab.reload()
   expect ranges(tab)[7..10] == [
     "0:38:00–0:48:00 Keep No end date",
@@ -342,8 +340,7 @@ test "a saved shelf can be added to itself, or replace it, each as one step of U
   open_file(tab, file)
   tab.click("Add to my shelf")
   expect tab.texts(css("#shelf [aria-current]")) == ["Tape A (#3)"]
-  go_to(tab, "Disputes")
-  tab.click(css(".entry b", text: "Ankle claim"))
+  go_to_entry(tab, "Disputes", "Ankle claim")
   tab.click("Settled")
   tab.type("Settled on", "2027-02-01")
   open_recording(tab, "Tape B (#4)")
@@ -383,8 +380,7 @@ test "a recording is removed after a yes, but not while it shares a film" {
   )
   expect tab.count(role(:dialog)) == 0 and stored(tab) == pair()
 
-  go_to(tab, "Films")
-  tab.click(css(".entry b", text: "Safety film"))
+  go_to_entry(tab, "Films", "Safety film")
   tab.click("Remove this film")
   open_recording(tab, "Tape B")
   expect films(tab) == ["Safety film Delete 1 Jan 2022"]

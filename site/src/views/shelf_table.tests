@@ -2,12 +2,13 @@ import csv
 import json
 import test_tabs { css }
 import ../helpers {
-  answer, films, go_to, open_recording, open_shelf, pair, ranges, shelf_lines, shelf_names,
-  shelf_totals, stored, tape_a, totals,
+  answer, films, go_to, go_to_entry, open_recording, open_shelf, ranges, shelf_lines, shelf_names,
+  shelf_totals, stored, totals,
 }
 import ../rules/dossier { Dossier }
 import ../rules/sample { sample_dossier }
 import ../rules/shelf { Shelf }
+import ../rules/tapes { pair, tape_a }
 
 with test_tabs
 
@@ -62,8 +63,7 @@ test "the shelf's CSV has every recording's lines under one heading" {
 
 test "looking ahead follows a hold on another tape, while the shelf stays at today" {
   tab = open_shelf(pair())
-  go_to(tab, "Disputes")
-  tab.click(css(".entry b", text: "Ankle claim"))
+  go_to_entry(tab, "Disputes", "Ankle claim")
   tab.click("Settled")
   tab.type("Settled on", "2027-03-15")
   open_recording(tab, "Tape B")

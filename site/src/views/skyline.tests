@@ -1,5 +1,6 @@
 import test_tabs { BrowserTab, css, open_tab, wait }
-import ../helpers { open_recording, open_shelf, pair }
+import ../helpers { open_recording, open_shelf }
+import ../rules/tapes { pair }
 
 with test_tabs
 

@@ -1,5 +1,5 @@
 import test_tabs { BrowserTab, css, role }
-import ../helpers { enter, films, go_to, open_entry, ranges }
+import ../helpers { enter, films, go_to_entry, open_entry, ranges }
 
 with test_tabs
 
@@ -85,8 +85,7 @@ test "a double click makes one cut, and the next subject can be picked from the 
 test "moving a cut doesn't mark a pending dispute's footage for deletion" {
   tab = open_entry("Disputes", "Slide injury claim")
   tab.click(role(:checkbox, "The fire chief's interview"))
-  go_to(tab, "Stretches")
-  tab.click(css(".entry b", text: "The fire chief's interview"))
+  go_to_entry(tab, "Stretches", "The fire chief's interview")
   enter(tab, "Ends at", "1:10:00")
   expect places(tab)[4..] == ["1:06:00–1:10:00", "1:10:00–1:30:00"]
   expect ranges(tab)[11..] == [
@@ -100,8 +99,7 @@ test "moving a cut doesn't mark a held film for deletion" {
   tab = open_entry("Films", "First Arrivals")
   tab.click(role(:checkbox, "Evacuation drill"))
   expect films(tab)[2] == "First Arrivals Hold On hold"
-  go_to(tab, "Stretches")
-  tab.click(css(".entry b", text: "Evacuation drill"))
+  go_to_entry(tab, "Stretches", "Evacuation drill")
   enter(tab, "Ends at", "0:45:00")
   expect films(tab)[2] == "First Arrivals Hold On hold"
 }
@@ -114,8 +112,7 @@ test "a project keeps the seconds that leave its stretch, until that range is re
     "1:10:00–1:22:00 Keep 27 Feb 2032",
     "1:22:00–1:30:00 Delete 12 May 2017",
   ]
-  go_to(tab, "Projects")
-  tab.click(css(".entry b", text: "Oral history"))
+  go_to_entry(tab, "Projects", "Oral history")
   expect (tab.value("Range 1 from"), tab.value("Range 1 to")) == ("1:10:00", "1:22:00")
   tab.click("Remove range 1")
   expect ranges(tab)[12..] == ["1:10:00–1:30:00 Delete 12 May 2017"]

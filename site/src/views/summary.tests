@@ -1,9 +1,8 @@
-import json
 import test_tabs { css, open_tab, wait }
 import time { Date }
-import ../helpers { answer, totals }
-import ../rules/dossier { Dossier, Kind, Matter }
-import ../rules/reel { Reel }
+import ../helpers { answer, open_old_format, totals }
+import ../rules/dossier { Matter }
+import ../rules/tapes { old_filler }
 
 with test_tabs
 
@@ -21,12 +20,10 @@ test "the date moves on at midnight in a tab that's left open" {
 }
 
 test "the next review is a film's, if that comes before any range's" {
-  var dossier = Dossier { reel: Reel(60), recorded: Date.of(2010, 1, 1), answered: Kind.all }
-  dossier.reel.describe(0, it => it.set_subject(:filler))
+  var dossier = old_filler(60)
   dossier.matters[1] = Matter { kind: :film, ended: Date.of(2026, 6, 1) }
   dossier.matters[2] = Matter { kind: :film, ended: Date.of(2023, 6, 1) }
-  tab = open_tab("/")
-  tab.store(:local, "dossier", json.encode(dossier))
+  tab = open_old_format(dossier)
   expect tab.texts(css(".review")) == ["2 Jun 2030", "2 Jun 2030", "2 Jun 2027"]
   expect totals(tab).last() == "2 Jun 2027"
 }

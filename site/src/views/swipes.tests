@@ -30,7 +30,7 @@ fn swipe(tab: BrowserTab, selector: Str, along: F64, points: [(F64, F64)]) -> F6
   scrolled
 }
 
-fn open_dispute() -> BrowserTab {
+fn open_dispute_on_phone() -> BrowserTab {
   tab = open_phone()
   go_to_entry(tab, "Disputes", "Slide injury claim")
   tab
@@ -40,7 +40,7 @@ fn hold(tab: BrowserTab) -> Text { "{tab.value("Range 1 from")}–{tab.value("Ra
 
 test "a swipe up from a range's slider scrolls, and leaves the hold as it was" {
   set_time_limit(120s)
-  tab = open_dispute()
+  tab = open_dispute_on_phone()
   for along in [0.3, 0.55, 0.57, 0.9] {
     expect swipe(tab, slider, along, [(0.0, -200.0)]) > 150.0
     expect hold(tab) == "0:48:00–0:55:00" and cut_spans(tab) == sample_cuts
@@ -91,7 +91,7 @@ test "a swipe up or down scrolls and changes nothing, whichever control it start
 }
 
 test "a finger that goes sideways first drags the slider to the end, as one step of Undo" {
-  tab = open_dispute()
+  tab = open_dispute_on_phone()
   expect swipe(tab, slider, 0.62, [(30.0, -20.0), (60.0, -150.0), (130.0, 0.0)]) == 0.0
   expect hold(tab) == "0:48:00–1:30:00"
   tab.click("Undo")
@@ -99,13 +99,13 @@ test "a finger that goes sideways first drags the slider to the end, as one step
 }
 
 test "a swipe that sets off with a little roll to the side still scrolls" {
-  tab = open_dispute()
+  tab = open_dispute_on_phone()
   _ = swipe(tab, each(slider, first_handle), 0.62, [(10.0, 0.0), (10.0, -200.0)])
   expect cut_spans(tab) == sample_cuts and tab.is_disabled("Undo")
 }
 
 test "after a scroll, the keys and a tap still move the slider" {
-  tab = open_dispute()
+  tab = open_dispute_on_phone()
   _ = swipe(tab, slider, 0.9, [(0.0, -100.0)])
   tab.press_in("End of range 1", "right")
   expect hold(tab) == "0:48:00–0:55:01"
@@ -114,7 +114,7 @@ test "after a scroll, the keys and a tap still move the slider" {
 }
 
 test "a drag of the slider that's interrupted puts the range back" {
-  tab = open_dispute()
+  tab = open_dispute_on_phone()
   _ = slide(tab, slider, 0.62, [(130.0, 0.0)])
   expect hold(tab) == "0:48:00–1:30:00"
   tab.cancel_touch()

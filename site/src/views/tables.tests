@@ -1,11 +1,13 @@
-import json
-import test_tabs { BrowserTab, css, open_tab }
+import test_tabs { BrowserTab, css }
 import time { Date }
-import ../helpers { cut_spans, go_to, go_to_entry, open_entry, open_shelf, sample_cuts, tape_a }
+import ../helpers {
+  cut_spans, go_to, go_to_entry, open_entry, open_old_format, open_shelf, sample_cuts,
+}
 import ../rules/judge { Line, cuts_due, expect_agreement, expect_sheet_agrees }
 import ../rules/model { Steps, Twins, twins_after }
 import ../rules/sample { sample_dossier }
 import ../rules/shelf { Shelf }
+import ../rules/tapes { tape_a }
 
 with test_tabs
 
@@ -30,8 +32,7 @@ test "the tables and the download have the model's advice for today, even in a f
   set_time_limit(120s)
   Twins { model, dossier } = twins_after(steps)
   today = Date.of(2027, 3, 1) else panic("that's a date")
-  tab = open_tab("/")
-  tab.store(:local, "dossier", json.encode(dossier))
+  tab = open_old_format(dossier)
   tab.type("Look ahead", tab.attribute("Look ahead", "max") else "")
   expect not tab.is_disabled("Back to today")
 

@@ -1,13 +1,14 @@
 import test_tabs { BoundingBox, BrowserTab, css }
 import time { Date }
-import ../helpers { old_filler, one_held_second, open_with }
+import ../helpers { open_old_format }
 import ../rules/advice { Action, advise }
 import ../rules/dossier { Dossier, Matter }
+import ../rules/tapes { old_filler, one_held_second }
 
 with test_tabs
 
 test "one held second in an hour is 4 pixels wide or more, on the chart and on the strip" {
-  tab = open_with(one_held_second(1200))
+  tab = open_old_format(one_held_second(1200))
   tab.resize(each(1600, 360), 800)
   for track in [".skyline", ".strip"] {
     expect tab.bounding_box(css("{track} [data-action=hold]")).width >= 4.0
@@ -49,7 +50,7 @@ test "every held or kept range is drawn on its seconds, wide enough, and over wh
   set_time_limit(120s)
   dossier = crowded_hour(each(0..4))
   advice = advise(dossier, Map(), Date.of(2027, 3, 1) else panic("that's a date"))
-  tab = open_with(dossier)
+  tab = open_old_format(dossier)
   for width in [1600, 360] {
     tab.resize(width, 800)
     for (track, part, deletable) in [
@@ -81,7 +82,7 @@ fn expect_plain(box: BoundingBox, span: Span, track: BoundingBox) {
 }
 
 test "a range that's kept only until the foot of the chart still has a tower to see" {
-  var dossier = Dossier { ..old_filler(3600), recorded: Date.of(2027, 3, 1) }
+  var dossier = old_filler(3600, recorded: Date.of(2027, 3, 1))
   dossier.policy.set_years(:filler, 0)
   dossier.matters[1] = Matter {
     kind: :project,
@@ -90,6 +91,6 @@ test "a range that's kept only until the foot of the chart still has a tower to 
   }
 
   dossier.policy.set_years(:project, 100)
-  tab = open_with(dossier)
+  tab = open_old_format(dossier)
   expect boxes(tab, ".tower[data-action=keep]").map(box => box.height >= 4.0) == [true, true]
 }
