@@ -4,6 +4,7 @@ import ./helpers {
   enter, go_to, go_to_entry, open_entry, open_file, open_old_format, open_recording, open_shelf,
   ranges, shelf_names, stored, totals,
 }
+import ./rules/old_format { in_old_format }
 import ./rules/tapes { old_filler, pair, tape_a }
 
 with test_tabs
@@ -155,7 +156,7 @@ test "no control changes answers that its tab hasn't shown, or looks as if it ha
 
   var theirs = sample_dossier()
   theirs.policy.set_years(:incident, 11)
-  tab.store(:local, "dossier", json.encode(theirs), is_heard: false)
+  tab.store(:local, "dossier", in_old_format(theirs), is_heard: false)
   match use {
     :click(target) => tab.click(target)
     :paste(field) => tab.paste(field, "x")
@@ -171,7 +172,7 @@ test "no control changes answers that its tab hasn't shown, or looks as if it ha
 test "a yes to replacing the shelf doesn't replace what another tab has saved since" {
   (first, second) = (open_tab("/"), open_tab("/"))
   first.type("Title", "Old tape")
-  open_file(first, json.encode(tape_a()))
+  open_file(first, in_old_format(tape_a()))
   second.type("Title", "Next tape")
   first.click("Replace my shelf")
   expect second.value("Title") == "Next tape"

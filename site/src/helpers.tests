@@ -3,6 +3,7 @@
 import json
 import test_tabs { BrowserTab, css, open_blank_tab, open_tab }
 import ./rules/dossier { Dossier }
+import ./rules/old_format { in_old_format }
 import ./rules/shelf { Shelf }
 
 // Returns each range's timecodes, advice and keep-until date.
@@ -82,7 +83,7 @@ pub fn open_shelf(shelf: Shelf) -> BrowserTab { open_stored(json.encode(shelf)) 
 
 // Opens the page on one recording, as it was saved before there was a shelf. Most tests of one
 // recording start here, so they also check that such answers still open.
-pub fn open_old_format(dossier: Dossier) -> BrowserTab { open_stored(json.encode(dossier)) }
+pub fn open_old_format(dossier: Dossier) -> BrowserTab { open_stored(in_old_format(dossier)) }
 
 pub fn stored(tab: BrowserTab) -> Shelf? { Shelf.read(try tab.stored(:local, "dossier")) }
 

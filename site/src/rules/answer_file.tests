@@ -2,8 +2,8 @@ import ./dossier { Dossier, Matter }
 import ./reel { Reel }
 
 test "whatever is saved opens, with the same answers" (first: Dossier, second: Dossier?) {
-  var shelf = Shelf.of(first.vetted() else return)
-  if second?.vetted() is some(dossier) { _ = shelf.add(Shelf.of(dossier)) }
+  var shelf = Shelf.of(first).vetted() else return
+  if second is some(dossier) and Shelf.of(dossier).vetted() is some(added) { _ = shelf.add(added) }
   expect read(write(shelf) else panic("those answers are small"))
     == Shelf { ..shelf, recordings: shelf.recordings.map(without_stray_ticks) }
 }

@@ -1,10 +1,8 @@
-// Everything that the archivist has said about one recording.
-import json { Json }
+// Everything that the archivist has said about one recording, as the rules and the interview take
+// it. A dossier is never saved. The shelf is, and makes one for each of its recordings.
 import time { Date }
-import ./dates { plausible }
-import ./footage { Footage }
 import ./policy { Policy, Rule }
-import ./reel { Reel, Stretch }
+import ./reel { Reel }
 import ./span { Second, Span }
 
 pub table Kind | rule: Rule | plural: Str {
@@ -34,69 +32,10 @@ pub data Dossier {
   policy: Policy = Policy {},
 }
 
-pub Dossier is Json
-
-// Reads saved answers. A field that isn't known is refused, since it may be a misspelled hold.
-pub fn Dossier.read(text: Str) -> Dossier? {
-  claim if result is some(dossier) { clips_fit(dossier) and has_no_early_date(dossier) }
-
-  dossier = json.decode_strict<Dossier>(text) catch _ { return none }
-  dossier.vetted()
-}
-
 pub spec fn clips_fit(dossier: Dossier) -> Bool {
   every _, matter in dossier.matters {
     every clip in matter.clips { clip.to <= dossier.reel.length() }
   }
-}
-
-pub spec fn is_early(date: Date?) -> Bool { date is some(day) and day.year < 1900 }
-
-pub spec fn has_no_early_date(dossier: Dossier) -> Bool {
-  not is_early(dossier.recorded)
-    and (every stretch in dossier.reel.stretches { not is_early(stretch.footage.event) })
-    and (every _, matter in dossier.matters { not is_early(matter.ended) })
-}
-
-// Returns the answers as they'd be if they had been typed, so with no date before 1900. A clip past
-// the end can't be mended, since it may hold too little.
-pub fn Dossier.vetted(self) -> Dossier? {
-  claim (result is none) == not clips_fit(self)
-  claim if result is some(vetted) { clips_fit(vetted) and has_no_early_date(vetted) }
-  claim if clips_fit(self) and has_no_early_date(self) { result == self }
-
-  // No project, dispute or film is lost on the way.
-  claim if result is some(vetted) {
-    every id, matter in @matters {
-      vetted.matters.get(id) == Matter { ..matter, ended: plausible(matter.ended) }
-    }
-  }
-
-  // Nor is a period, a cut or a tick, and no list becomes complete.
-  claim if result is some(vetted) {
-    vetted.policy == @policy
-      and vetted.answered == @answered
-      and vetted.recorded == plausible(@recorded)
-      and vetted.reel.stretches.size == @reel.stretches.size
-      and every index, before in @reel.stretches {
-        footage = Footage { ..before.footage, event: plausible(before.footage.event) }
-        vetted.reel.stretches[index] == Stretch { ..before, footage }
-      }
-  }
-
-  if @least_length() > @reel.length() { return none }
-
-  var vetted = copy self
-  vetted.recorded = plausible(@recorded)
-  vetted.reel.forget_early_dates()
-  for _, edit matter in vetted.matters { matter.ended = plausible(matter.ended) }
-  vetted
-}
-
-// A reader that refused everything would meet the claims above.
-pub proof fn saved_answers_read_back(dossier: Dossier) {
-  require clips_fit(dossier) and has_no_early_date(dossier)
-  claim Dossier.read(json.encode(dossier)) == dossier
 }
 
 pub fn Dossier.whole(self) -> Span { Span { from: 0, to: @reel.length() } }

@@ -67,15 +67,3 @@ test "a new matter doesn't take over a tick that names no matter" {
   added = dossier.add_matter(:dispute)
   expect spans(dossier, added) == [(0, 100)]
 }
-
-test "a file reads back as the answers that were saved in it, once they're vetted" (
-  dossier: Dossier,
-) {
-  expect Dossier.read(json.pretty(json.encode(dossier))) == dossier.vetted()
-}
-
-test "the first day of 1900 is a date, and the day before isn't" {
-  first = Dossier { reel: Reel(60), recorded: Date.of(1900, 1, 1) }
-  expect first.vetted() == first
-  expect Dossier { ..first, recorded: Date.of(1899, 12, 31) }.vetted() == Dossier { reel: Reel(60) }
-}

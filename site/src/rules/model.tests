@@ -5,6 +5,7 @@ import time { Date }
 import ./dossier { Dossier, Kind }
 import ./footage { Subject }
 import ./policy { Rule }
+import ./shelf { Shelf }
 import ./span { Span }
 import ./tapes { old_filler }
 
@@ -243,7 +244,8 @@ test "every second has the model's answers, however the recording is revised" (s
   reel = dossier.reel
   expect reel.stretches.map(stretch => Int(stretch.end))
     == model.cuts.sorted() + [model.frames.size]
-  expect dossier.matters.size == model.entries.size and dossier.vetted() == dossier
+  expect dossier.matters.size == model.entries.size
+  expect Shelf.of(dossier).vetted() == Shelf.of(dossier)
   for second, frame in model.frames {
     footage = reel.stretches[reel.index_at(second)].footage
     expect footage.subject == frame.subject and footage.event == frame.event

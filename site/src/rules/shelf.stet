@@ -3,9 +3,10 @@
 import json { Json }
 import time { Date }
 import unicode
-import ./dates { plausible }
-import ./dossier { Dossier, Gigabytes, Kind, Matter, is_early }
+import ./dates { is_early, plausible }
+import ./dossier { Dossier, Gigabytes, Kind, Matter, clips_fit }
 import ./footage { Footage }
+import ./old_format
 import ./policy { Policy }
 import ./reel { Reel, Stretch }
 import ./sample { sample_dossier }
@@ -13,6 +14,10 @@ import ./span { Span }
 
 // A project, a dispute or a film, as it is on every recording that lists it.
 pub data Entry { kind: Kind, name: Text = "", ended: Date? = none }
+
+fn Entry.of(matter: Matter) -> Entry {
+  Entry { kind: matter.kind, name: matter.name, ended: matter.ended }
+}
 
 // An entry's place on one recording. `entry` is its key on the shelf.
 pub data Listing { entry: Int, clips: List<Span> = [] }
@@ -26,6 +31,18 @@ pub data Recording {
   reel: Reel,
   listings: Map<Int, Listing> = Map(),
   answered: List<Kind> = [],
+}
+
+fn Recording.of(number: Int, dossier: Dossier, take listings: Map<Int, Listing>) -> Recording {
+  Recording {
+    number,
+    title: dossier.title,
+    recorded: dossier.recorded,
+    gigabytes: dossier.gigabytes,
+    reel: dossier.reel,
+    listings,
+    answered: dossier.answered,
+  }
 }
 
 fn Recording.name(self) -> Text {
@@ -49,9 +66,25 @@ pub fn blank() -> Dossier { Dossier { reel: Reel(60 * 60) } }
 
 // A shelf with just this recording on it.
 pub fn Shelf.of(dossier: Dossier) -> Shelf {
-  var shelf = Shelf { recordings: [Recording { number: 1, reel: dossier.reel }] }
-  shelf.put(0, dossier)
-  shelf
+  claim result.recordings.size == 1 and result.is_source_of(dossier, result.recordings[0])
+
+  var entries = Map<Int, Entry>(), listings = Map<Int, Listing>()
+  for id, matter in dossier.matters {
+    invariant every key, _ in entries { key <= entries.size }
+    invariant every done, _ in listings { dossier.matters.has(done) }
+    invariant every done, was in dossier.matters {
+      _rest.has(done)
+        or listings.get(done) is some(listing)
+          and listing.clips == was.clips
+          and entries.get(listing.entry) == Entry.of(was)
+    }
+
+    entry: Int = entries.size + 1
+    entries[entry] = Entry.of(matter)
+    listings[id] = Listing { entry, clips: matter.clips }
+  }
+
+  Shelf { policy: dossier.policy, entries, recordings: [Recording.of(1, dossier, listings)] }
 }
 
 pub fn Shelf.matter(self, listing: Listing) -> Matter {
@@ -126,21 +159,12 @@ pub fn Shelf.put(edit self, index: Int, dossier: Dossier) {
   var listings = Map<Int, Listing>()
   for id, matter in dossier.matters {
     entry = @recordings[index].listings.get(id)?.entry else @unused_key()
-    @entries[entry] = Entry { kind: matter.kind, name: matter.name, ended: matter.ended }
+    @entries[entry] = Entry.of(matter)
     listings[id] = Listing { entry, clips: matter.clips }
   }
 
   @policy = dossier.policy
-  @recordings[index] = Recording {
-    number: @recordings[index].number,
-    title: dossier.title,
-    recorded: dossier.recorded,
-    gigabytes: dossier.gigabytes,
-    reel: dossier.reel,
-    listings,
-    answered: dossier.answered,
-  }
-
+  @recordings[index] = Recording.of(@recordings[index].number, dossier, listings)
   @drop_unlisted()
 }
 
@@ -304,7 +328,7 @@ fn likeness(title: Str) -> Text {
 pub fn Shelf.read(text: Str) -> Shelf? {
   claim if result is some(shelf) { shelf.is_sound() }
 
-  shelf = json.decode_strict<Shelf>(text) catch _ { Shelf.of(try Dossier.read(text)) }
+  shelf = json.decode_strict<Shelf>(text) catch _ { Shelf.of(try old_format.read(text)) }
   shelf.vetted()
 }
 
@@ -314,12 +338,16 @@ fn Shelf.hangs_together(self) -> Bool {
   @recordings.size > 0
     and Set.of(@recordings.map(recording => recording.number)).size == @recordings.size
     and @entries.all((key, _) => listed.has(key))
-    and @recordings.all(recording => {
-      Set.of(recording.listings.map((_, listing) => listing.entry)).size == recording.listings.size
-        and recording.listings.all((_, listing) => {
-          @entries.has(listing.entry)
-            and listing.clips.all(clip => clip.to <= recording.reel.length())
-        })
+    and @recordings.all(
+      recording => are_in_place(recording.listings, recording.reel.length(), @entries)
+    )
+}
+
+// No entry is listed twice or missing, and no clip runs past the end.
+fn are_in_place(listings: Map<Int, Listing>, length: Int, entries: Map<Int, Entry>) -> Bool {
+  Set.of(listings.map((_, listing) => listing.entry)).size == listings.size
+    and listings.all((_, listing) => {
+      entries.has(listing.entry) and listing.clips.all(clip => clip.to <= length)
     })
 }
 
@@ -332,8 +360,10 @@ pub spec fn Shelf.is_sound(self) -> Bool {
     }
 }
 
-// Clears any date before 1900, as `Dossier.vetted` does. Nothing else can be mended.
+// Returns the answers as they'd be if they had been typed, so with no date before 1900. Nothing
+// else can be mended. A clip past the end, for one, may hold too little.
 pub fn Shelf.vetted(self) -> Shelf? {
+  claim if @hangs_together() returns is_whole { (result is not none) == is_whole }
   claim if result is some(vetted) { vetted.is_sound() }
   claim if @is_sound() { result == self }
 
@@ -348,7 +378,30 @@ pub fn Shelf.vetted(self) -> Shelf? {
 
   var vetted = Shelf { ..self, recordings: @recordings.map(without_early_dates) }
   for _, edit entry in vetted.entries { entry.ended = plausible(entry.ended) }
+  proof dates_dont_matter(self, vetted)
   if vetted.hangs_together() { vetted } else { none }
+}
+
+// So an early date is never why a shelf is refused, and clearing it never lets a damaged one in.
+proof fn dates_dont_matter(one: Shelf, other: Shelf) {
+  require every key: Int { one.entries.has(key) == other.entries.has(key) }
+  require one.recordings.size == other.recordings.size
+    and every index, recording in one.recordings {
+      twin = other.recordings[index]
+      twin.number == recording.number
+        and identical(twin.listings, recording.listings)
+        and twin.reel.length() == recording.reel.length()
+    }
+
+  claim one.hangs_together() == other.hangs_together()
+
+  prove one.recordings.map(it => it.number) == other.recordings.map(it => it.number)
+  prove every key: Int { one.listed_keys().has(key) == other.listed_keys().has(key) }
+  prove every index, recording in one.recordings {
+    twin = other.recordings[index]
+    are_in_place(recording.listings, recording.reel.length(), one.entries)
+      == are_in_place(twin.listings, twin.reel.length(), other.entries)
+  }
 }
 
 fn without_early_dates(recording: Recording) -> Recording {
@@ -375,4 +428,11 @@ pub proof fn saved_shelves_read_back(shelf: Shelf) {
   claim Shelf.read(json.encode(shelf)) == shelf
 
   maps_go_by_entries()
+}
+
+// The proofs about films require this of a dossier.
+pub proof fn vetted_clips_fit(shelf: Shelf, recording: Recording, dossier: Dossier) {
+  require shelf.is_sound() and shelf.recordings.has(recording)
+  require shelf.is_source_of(dossier, recording)
+  claim clips_fit(dossier)
 }

@@ -6,12 +6,6 @@ fn two_samples() -> Shelf {
   shelf
 }
 
-test "answers from before there was a shelf are its one recording" (dossier: Dossier) {
-  shelf = Shelf.read(json.encode(dossier))
-  expect shelf?.dossier(0) == dossier.vetted()
-  if shelf is some(found) { expect found.recordings.size == 1 }
-}
-
 test "an untouched sample or blank gives way only when it's alone, whatever the periods are" {
   var start = each(sample_dossier(), blank())
   start.policy.set_years(:filler, 30)

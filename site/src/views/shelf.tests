@@ -8,6 +8,7 @@ import ../helpers {
 }
 import ../rules/dossier { Dossier, Matter }
 import ../rules/footage { Footage }
+import ../rules/old_format { in_old_format }
 import ../rules/reel { Reel }
 import ../rules/tapes { old_filler, pair, tape_a }
 
@@ -88,7 +89,7 @@ test "no period changes with the recording, unless the archivist chooses a file'
   if way == "Load the sample" and start == sample_dossier() { return }
 
   is_file = way.ends_with("periods")
-  if is_file { open_file(tab, json.encode(file)) } else { tab.click(way) }
+  if is_file { open_file(tab, in_old_format(file)) } else { tab.click(way) }
   is_own = start.reel.length() == 60
   is_asked = tab.is_visible("Add this file to your shelf?")
   expect is_asked == (is_file and is_own)
@@ -118,7 +119,7 @@ test "no period changes with the recording, unless the archivist chooses a file'
 fn offer_old_file() -> BrowserTab {
   tab = open_tab("/")
   enter(tab, "Years for Filler", "30")
-  open_file(tab, json.encode(old_filler(600)))
+  open_file(tab, in_old_format(old_filler(600)))
   tab
 }
 
@@ -145,7 +146,7 @@ test "every difference is listed, and canceling changes nothing" {
   before = tab.stored(:local, "dossier")
   var file = old_filler(600)
   file.policy.set_years(:film, 9)
-  open_file(tab, json.encode(file))
+  open_file(tab, in_old_format(file))
   expect tab.texts(css("dialog li"))
     == ["Filler from 30 years to 1", "Finished film from 4 years to 9"]
   if each(true, false) { tab.click("Cancel") } else { tab.press("escape") }
@@ -165,7 +166,7 @@ test "neither choice undoes a period that another tab has set since the question
 
 test "a file that's damaged changes nothing" {
   tab = open_tab("/")
-  saved = json.encode(sample_dossier())
+  saved = in_old_format(sample_dossier())
   out_of_order = saved.replace(`"end":300`, `"end":4000`)
   past_the_end = saved.replace(`"to":3300`, `"to":9000`)
   misspelled = saved.replace(`"matters":[[`, `"maters":[[`)
@@ -204,14 +205,14 @@ fn disputed(first: Int, second: Int) -> Dossier {
 test "a file with a tick that names no matter is refused" {
   tab = open_tab("/")
   before = ranges(tab)
-  open_file(tab, json.encode(disputed(1, 11)))
+  open_file(tab, in_old_format(disputed(1, 11)))
   expect tab.has_text(
     css(".toasts"),
     "“answers.json” isn't a file of saved answers, or it's damaged.",
   )
   expect ranges(tab) == before and tab.is_disabled("Undo")
 
-  open_file(tab, json.encode(disputed(1, 1)))
+  open_file(tab, in_old_format(disputed(1, 1)))
   expect totals(tab)[1] == "0:02:00"
 }
 
@@ -235,7 +236,7 @@ test "a new dispute holds everything, even if the browser has a tick that names 
 test "a date before 1900 in a file counts as no date, as it does when it's typed" {
   tab = open_tab("/")
   dossier = old_filler(60, recorded: Date.of(1021, 5, 12))
-  open_file(tab, json.encode(dossier))
+  open_file(tab, in_old_format(dossier))
   expect answer(tab) == "KEEP: Not yet. First say when it was recorded."
   expect ranges(tab) == ["0:00:00–0:01:00 Keep No end date"]
 }
@@ -284,7 +285,7 @@ test "every range is listed, however many there are" {
   var dossier = Dossier { reel: Reel(600) }
   for at in 1..60 { dossier.reel.cut(at * 10) }
   tab = open_tab("/")
-  open_file(tab, json.encode(dossier))
+  open_file(tab, in_old_format(dossier))
   expect ranges(tab).size == 60
 }
 
@@ -314,7 +315,7 @@ test "old files with the same title, dispute and id are told apart, and share no
   for ended in [none, Date.of(2015, 1, 1)] {
     var old = Dossier { ..old_filler(600), title: "Tape 12" }
     old.matters[1] = Matter { kind: :dispute, name: "Claim", ended }
-    open_file(tab, json.encode(old))
+    open_file(tab, in_old_format(old))
     tab.click("Add to my shelf")
   }
 
@@ -361,7 +362,7 @@ test "canceling either question leaves the shelf alone" {
   tab = open_shelf(pair())
   var file = old_filler(600)
   file.policy.set_years(:film, 9)
-  open_file(tab, json.encode(file))
+  open_file(tab, in_old_format(file))
   if each(true, false) {
     tab.double_click("Replace my shelf")
     expect tab.is_visible("This file has other periods")

@@ -1,6 +1,6 @@
-import json
 import test_tabs { BrowserTab, open_blank_tab, open_tab }
 import ../helpers { enter, ranges }
+import ../rules/old_format { in_old_format }
 import ../rules/sample { sample_dossier }
 
 with test_tabs
@@ -25,7 +25,7 @@ fn discard(tab: BrowserTab, button: Str) {
 }
 
 test "unreadable answers are offered exactly as they were, through changes and reloads" {
-  newer = json.encode(sample_dossier()).replace(`"title"`, `"shelf":"é","title"`)
+  newer = in_old_format(sample_dossier()).replace(`"title"`, `"shelf":"é","title"`)
   saved = each("garbled", "", "\u{feff} two\r\nlines ✈ \n", newer)
   tab = open_over(saved)
   expect ranges(tab).size == 13 and downloaded(tab, download) == saved.bytes
@@ -103,7 +103,7 @@ test "the archive's periods outlast answers that can't be read" {
 test "the periods in answers that can be read come before the spare copy's" {
   tab = open_tab("/")
   enter(tab, "Years for Filler", "30")
-  tab.store(:local, "dossier", json.encode(sample_dossier()))
+  tab.store(:local, "dossier", in_old_format(sample_dossier()))
   tab.reload()
   expect tab.value("Years for Filler") == "1"
 }
