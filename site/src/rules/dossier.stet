@@ -44,16 +44,13 @@ pub fn Dossier.ids_of(self, kind: Kind) -> List<Int> {
   @matters.keys().filter(id => @matters.get(id)?.kind == kind)
 }
 
-// Answers that the browser has kept may have a tick that names no matter. Its id is passed over, or
-// the new matter would concern that stretch alone.
 pub fn Dossier.add_matter(edit self, kind: Kind) -> Int {
   claim not (old @matters).has(result) and @matters.get(result) == Matter { kind }
   claim every second in 0..@reel.length() { concerns(self, result, Matter { kind }, second) }
   claim every id, matter in old @matters { @matters.get(id) == matter }
   claim identical(self, Dossier { ..old self, matters: @matters })
 
-  var id = 1
-  while @matters.has(id) or @reel.has_tick(id) { id += 1 }
+  id = @reel.free_id(@matters)
   @matters[id] = Matter { kind }
   id
 }

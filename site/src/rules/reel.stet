@@ -43,6 +43,17 @@ pub fn Reel.has_tick(self, matter: Int) -> Bool {
   @stretches.any(stretch => stretch.footage.matters.has(matter))
 }
 
+// An id for a matter that's to join those that are `listed`. Answers that the browser has kept may
+// have a tick that names no matter. Its id is passed over too, or the new matter would concern that
+// stretch alone.
+pub fn Reel.free_id<T>(self, listed: Map<Int, T>) -> Int {
+  claim not listed.has(result) and not @has_tick(result)
+
+  var id = 1
+  while listed.has(id) or @has_tick(id) { id += 1 }
+  id
+}
+
 // No second has lost a tick or been given another clock, and added time isn't identified. Nor does
 // a matter gain its first tick, which would stop it from covering the whole recording.
 pub spec fn Reel.is_as_careful_as(self, before: Reel) -> Bool {

@@ -178,8 +178,7 @@ pub fn Shelf.pick(edit self, index: Int, entry: Int) -> Int {
   }
 
   edit recording = @recordings[index]
-  var id = 1
-  while recording.listings.has(id) or recording.reel.has_tick(id) { id += 1 }
+  id = recording.reel.free_id(recording.listings)
   recording.listings[id] = Listing { entry }
   id
 }
