@@ -9,6 +9,7 @@ import ./rules/policy { Policy }
 import ./rules/sample { sample_dossier }
 import ./rules/shelf { Shelf }
 import ./rules/shelf_advice { advise_all, advise_on }
+import ./rules/vetting { is_sound, vetted }
 
 // The key is older than the shelf, and may still have the answers for one recording.
 const store_key = "dossier"
@@ -19,7 +20,7 @@ live spare_policy = storage.slot("periods", Policy {}, shows_notice: false)
 live store = storage.slot(
   store_key,
   Shelf.of(Dossier { ..sample_dossier(), policy: @spare_policy.value }),
-  from_text: Shelf.read,
+  from_text: vetting.read,
   shows_notice: false,
   on.outside_change: forget_history(),
 )
@@ -109,7 +110,7 @@ pub fn change_shelf(take shown: Shelf, make_change: fn(edit Shelf) -> Int) -> Bo
 
 // Returns false if there was nothing to save.
 fn commit(draft: Shelf, to: Int, is_new_step: Bool = true) -> Bool {
-  changed = draft.vetted() else panic("the fields keep every range inside the recording")
+  changed = vetted(draft) else panic("the fields keep every range inside the recording")
   if changed == @shelf { return false }
 
   if is_new_step {
@@ -137,9 +138,9 @@ pub fn change_afresh(make_change: fn(edit Dossier)) {
   }, is_ongoing: true)
 }
 
-// Answers that `Shelf.read` would refuse would all be lost at the next reload.
+// Answers that `vetting.read` would refuse would all be lost at the next reload.
 fn save(shelf: Shelf) {
-  proved require shelf.is_sound()
+  proved require is_sound(shelf)
 
   // A tab that was asleep may not have heard of an unreadable text.
   if @store.is_unreadable { @unread = find_unread() }
@@ -201,7 +202,7 @@ fn travel(direction: Direction) {
   }
 
   @last_trip = version.trip
-  save(version.shelf.vetted() else panic("the history has only answers that were in use"))
+  save(vetted(version.shelf) else panic("the history has only answers that were in use"))
 }
 
 // Undoing past another tab's change would erase it, even if it was a new hold.
@@ -214,7 +215,7 @@ fn forget_history() {
 // "dossier.unread", or to "dossier.unread.2" and so on if that's taken.
 fn unread_keys() -> List<Text> {
   copies = Storage.keys(:local).filter(key => key.starts_with("{store_key}.unread"))
-  is_unmoved = Storage.get(:local, store_key) is some(text) and Shelf.read(text) is none
+  is_unmoved = Storage.get(:local, store_key) is some(text) and vetting.read(text) is none
   if is_unmoved { copies + [store_key] } else { copies }
 }
 
@@ -228,7 +229,7 @@ pub fn discard_unread(text: Str) {
   for key in keys { erase(key) }
 
   // Changes that had no room to be saved beside that text would otherwise go with it.
-  if keys.has(store_key) { save(shown.vetted() else panic("those answers were in use")) }
+  if keys.has(store_key) { save(vetted(shown) else panic("those answers were in use")) }
   @unread = find_unread()
 }
 

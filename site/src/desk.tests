@@ -6,6 +6,7 @@ import ./helpers {
 }
 import ./rules/old_format { in_old_format }
 import ./rules/tapes { old_filler, pair, tape_a }
+import ./rules/vetting
 
 with test_tabs
 
@@ -285,7 +286,7 @@ test "a full browser is reported until there's room, and keeps what it had" {
   tab.click("Load the sample")
   expect tab.has_text(css("#unsaved"), "This browser is full") and stored(tab) == pair()
   tab.click("Save answers")
-  expect Shelf.read(tab.downloads()[0].text())?.recordings.size == 3
+  expect vetting.read(tab.downloads()[0].text())?.recordings.size == 3
   tab.set_storage_full(false)
   tab.type("Title", "Saved at last")
   expect tab.count(css("#unsaved")) == 0 and stored(tab)?.recordings.size == 3

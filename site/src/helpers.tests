@@ -5,6 +5,7 @@ import test_tabs { BrowserTab, css, open_blank_tab, open_tab }
 import ./rules/dossier { Dossier }
 import ./rules/old_format { in_old_format }
 import ./rules/shelf { Shelf }
+import ./rules/vetting
 
 // Returns each range's timecodes, advice and keep-until date.
 pub fn ranges(tab: BrowserTab) -> List<Text> {
@@ -85,7 +86,7 @@ pub fn open_shelf(shelf: Shelf) -> BrowserTab { open_stored(json.encode(shelf)) 
 // recording start here, so they also check that such answers still open.
 pub fn open_old_format(dossier: Dossier) -> BrowserTab { open_stored(in_old_format(dossier)) }
 
-pub fn stored(tab: BrowserTab) -> Shelf? { Shelf.read(try tab.stored(:local, "dossier")) }
+pub fn stored(tab: BrowserTab) -> Shelf? { vetting.read(try tab.stored(:local, "dossier")) }
 
 pub fn open_file(tab: BrowserTab, text: Str) {
   tab.add_file("answers.json", "application/json", text.bytes)

@@ -3,6 +3,7 @@ import json
 import ./footage { Footage }
 import ./reel { Stretch }
 import ./shelf { Recording, Shelf }
+import ./vetting
 
 // This stops the recording itself from being read by mistake. It leaves room for any answers that a
 // browser can keep, which are at most some 5 million characters before they're indented.
@@ -19,14 +20,14 @@ spec fn has_no_stray_tick(recording: Recording) -> Bool {
 // A tick that names no matter is refused, since it may be a dispute's, with a mistyped id.
 pub fn read(text: Str) -> Shelf? {
   claim result
-    == if Shelf.read(text) is some(shelf)
+    == if vetting.read(text) is some(shelf)
         and every recording in shelf.recordings { has_no_stray_tick(recording) } {
           some(shelf)
         } else {
           none
         }
 
-  shelf = try Shelf.read(text)
+  shelf = try vetting.read(text)
   is_sound = shelf.recordings.all(recording => {
     recording.reel.stretches.all(
       stretch => stretch.footage.matters.all(id => recording.listings.has(id))

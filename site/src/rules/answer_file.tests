@@ -1,9 +1,10 @@
 import ./dossier { Dossier, Matter }
 import ./reel { Reel }
+import ./vetting { vetted }
 
 test "whatever is saved opens, with the same answers" (first: Dossier, second: Dossier?) {
-  var shelf = Shelf.of(first).vetted() else return
-  if second is some(dossier) and Shelf.of(dossier).vetted() is some(added) { _ = shelf.add(added) }
+  var shelf = vetted(Shelf.of(first)) else return
+  if second is some(dossier) and vetted(Shelf.of(dossier)) is some(added) { _ = shelf.add(added) }
   expect read(write(shelf) else panic("those answers are small"))
     == Shelf { ..shelf, recordings: shelf.recordings.map(without_stray_ticks) }
 }

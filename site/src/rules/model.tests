@@ -8,6 +8,7 @@ import ./policy { Rule }
 import ./shelf { Shelf }
 import ./span { Span }
 import ./tapes { old_filler }
+import ./vetting { vetted }
 
 const first_length = 12
 const most_seconds = 16
@@ -245,7 +246,7 @@ test "every second has the model's answers, however the recording is revised" (s
   expect reel.stretches.map(stretch => Int(stretch.end))
     == model.cuts.sorted() + [model.frames.size]
   expect dossier.matters.size == model.entries.size
-  expect Shelf.of(dossier).vetted() == Shelf.of(dossier)
+  expect vetted(Shelf.of(dossier)) == Shelf.of(dossier)
   for second, frame in model.frames {
     footage = reel.stretches[reel.index_at(second)].footage
     expect footage.subject == frame.subject and footage.event == frame.event

@@ -1,4 +1,5 @@
 import ./shelf { Shelf }
+import ./vetting
 
 // The text that the page would have saved for these answers, before it had a shelf.
 pub fn in_old_format(dossier: Dossier) -> Text {
@@ -25,7 +26,7 @@ test "answers from before there was a shelf are its one recording, once they're 
   dossier: Dossier,
 ) {
   for text in [in_old_format(dossier), json.pretty(in_old_format(dossier))] {
-    shelf = Shelf.read(text)
+    shelf = vetting.read(text)
     expect shelf?.dossier(0) == as_if_typed(dossier)
     if shelf is some(found) { expect found.recordings.size == 1 }
   }
@@ -33,7 +34,7 @@ test "answers from before there was a shelf are its one recording, once they're 
 
 test "the first day of 1900 is a date, and the day before isn't" {
   first = Dossier { reel: Reel(60), recorded: Date.of(1900, 1, 1) }
-  expect Shelf.read(in_old_format(first)) == Shelf.of(first)
-  expect Shelf.read(in_old_format(Dossier { ..first, recorded: Date.of(1899, 12, 31) }))
+  expect vetting.read(in_old_format(first)) == Shelf.of(first)
+  expect vetting.read(in_old_format(Dossier { ..first, recorded: Date.of(1899, 12, 31) }))
     == Shelf.of(Dossier { reel: Reel(60) })
 }

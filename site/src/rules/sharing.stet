@@ -1,12 +1,13 @@
 // Which recordings list which entries.
 import ./dossier { Kind, Matter }
 import ./shelf { Listing, Shelf }
+import ./titles
 
 // An entry that a recording could pick, and the names of the recordings that list it.
 pub data Offer { entry: Int, matter: Matter, recordings: List<Text> }
 
 pub fn offers(shelf: Shelf, index: Int, kind: Kind) -> List<Offer> {
-  names = shelf.names()
+  names = titles.names(shelf.recordings)
   var found = Map<Int, Offer>()
   for other, recording in shelf.recordings {
     for _, listing in recording.listings {

@@ -6,6 +6,7 @@ import ./judge { days_to_try, expect_sheet_agrees, first_day_that_frees_more }
 import ./model { Day, Model, Pick, Place, Step, Twins, twins_after }
 import ./report { film_rows, spreadsheet }
 import ./shelf { Shelf }
+import ./vetting { vetted }
 
 type Tape = Int where 0 <= it < 3
 
@@ -102,7 +103,7 @@ test "every recording has the model's advice, dates and reasons" (
   set_time_limit(120s)
   shelves = shelves_after(moves)
   (shelf, whole) = (shelves.shelf, shelves.model_of(tape))
-  expect shelf.vetted() == shelf
+  expect vetted(shelf) == shelf
   for today in days_to_try(whole, picked.date()) {
     advised = advise_all(shelf.spread(), today)[tape]
     expect_sheet_agrees(whole, today, spreadsheet([advised]))
@@ -154,7 +155,7 @@ test "adding recordings changes nobody's advice, and nor does removing one" (
   today = picked.date()
   expected = sheets(shelf, today) + sheets(Shelf { ..file, policy: shelf.policy }, today)
   _ = shelf.add(file)
-  expect sheets(shelf, today) == expected and shelf.vetted() == shelf
+  expect sheets(shelf, today) == expected and vetted(shelf) == shelf
 
   // Without its films, a recording may still share projects and disputes.
   var first = shelf.dossier(0)
@@ -162,7 +163,7 @@ test "adding recordings changes nobody's advice, and nor does removing one" (
   shelf.put(0, first)
   before = sheets(shelf, today)
   _ = shelf.remove(0)
-  expect sheets(shelf, today) == before[1..] and shelf.vetted() == shelf
+  expect sheets(shelf, today) == before[1..] and vetted(shelf) == shelf
 }
 
 test "a hold or a doubt keeps one film's source, and doesn't pass along a chain of films" {

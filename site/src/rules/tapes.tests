@@ -2,6 +2,7 @@
 import time { Date }
 import ./dossier { Dossier, Kind, Matter }
 import ./reel { Reel }
+import ./sample { sample_dossier }
 import ./shelf { Shelf }
 import ./span { Span }
 
@@ -48,5 +49,11 @@ pub fn pair(first: Dossier = tape_a()) -> Shelf {
   id = shelf.pick(1, 1)
   edit film = shelf.recordings[1].listings.get(id) else panic("it was just picked")
   film.clips = [Span { from: 600, to: 900 }]
+  shelf
+}
+
+pub fn two_samples() -> Shelf {
+  var shelf = Shelf.of(Dossier { ..sample_dossier(), title: "Mine" })
+  _ = shelf.add(Shelf.of(sample_dossier()))
   shelf
 }
