@@ -3,7 +3,8 @@ import time { Date }
 import ./dossier { Dossier }
 import ./duties { calendar_of, duties_of, is_reason }
 import ./elsewhere { Elsewhere }
-import ./period { Period, Until }
+import ./period { Until }
+import ./reason { Reason }
 import ./schedule { Duty, Range, schedule }
 
 pub table Action | label: Str {
@@ -46,9 +47,9 @@ pub fn advise(dossier: Dossier, elsewhere: Elsewhere, today: Date) -> Advice {
   // A range's reason applies to all of it, and no other reason on any of its seconds lasts longer.
   claim every range in result.ranges {
     every second in range.span.from..range.span.to {
-      is_reason(dossier, elsewhere, calendar, range.period, second) and every other: Period {
+      is_reason(dossier, elsewhere, calendar, range.reason, second) and every other: Reason {
         if is_reason(dossier, elsewhere, calendar, other, second) {
-          not other.until.outlasts(range.period.until)
+          not other.until().outlasts(range.reason.until())
         }
       }
     }
@@ -59,9 +60,9 @@ pub fn advise(dossier: Dossier, elsewhere: Elsewhere, today: Date) -> Advice {
 }
 
 pub fn Advice.action(self, range: Range) -> Action {
-  claim (result is :delete) == (range.period.until is :day(last_day) and last_day < @today)
+  claim (result is :delete) == (range.reason.until() is :day(last_day) and last_day < @today)
 
-  action_for(range.period.until, @today)
+  action_for(range.reason.until(), @today)
 }
 
 pub fn Advice.seconds(self, action: Action) -> Int {
@@ -81,15 +82,15 @@ pub fn Advice.range_at(self, second: Int) -> Range {
   @ranges.first_where(range => range.span.has(second)) else panic("that's outside the recording")
 }
 
-// Every period that runs over this second, once each: the governing one, and then the latest first.
-pub fn Advice.periods_at(self, second: Int) -> List<Period> {
-  var periods: List<Period> = [@range_at(second).period]
+// Every reason to keep this second, once each: the governing one, and then the latest first.
+pub fn Advice.reasons_at(self, second: Int) -> List<Reason> {
+  var reasons: List<Reason> = [@range_at(second).reason]
   for duty in @duties {
-    if duty.span.has(second) and not periods.has(duty.period) { periods.push(duty.period) }
+    if duty.span.has(second) and not reasons.has(duty.reason) { reasons.push(duty.reason) }
   }
 
-  periods.sort_with((one, other) => one.until.outlasts(other.until))
-  periods
+  reasons.sort_with((one, other) => one.until().outlasts(other.until()))
+  reasons
 }
 
 pub fn Advice.freed_gigabytes(self, gigabytes: Int) -> F64 {

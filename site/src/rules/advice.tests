@@ -4,7 +4,7 @@ import ./timecode
 
 fn outline(advice: Advice) -> List<Text> {
   advice.ranges.map(range => {
-    "{timecode.write_span(range.span)} {advice.action(range).name} {range.period.about}"
+    "{timecode.write_span(range.span)} {advice.action(range).name} {range.reason.about()}"
   })
 }
 

@@ -14,7 +14,7 @@ pub data Years { first: Int, last: Int } where first < last
 // with a year to spare.
 pub fn years_for(advice: Advice, recorded: Date?) -> Years {
   var days =
-    advice.duties.filter_map(duty => if duty.period.until is :day(day) { day } else { none })
+    advice.duties.filter_map(duty => if duty.reason.until() is :day(day) { day } else { none })
   days += [advice.today, recorded else advice.today]
   years = days.map(day => Int(day.year))
   first = years.min() else panic("today is one of them")

@@ -12,7 +12,7 @@ test "a date's height is in proportion, and below any period that has no end" {
   years = Years { first: 2020, last: 2030 }
   expect years.height(:day(day("2025-01-01"))) == 43.0
   expect years.height(:day(day("2029-12-31"))) < top_of_dates
-  expect years.height(:held) == 100.0 and years.height(:not_started) == 100.0
+  expect years.height(:held) == 100.0 and years.height(:open_ended) == 100.0
 }
 
 test "there are a few ticks at any size" {

@@ -1,9 +1,10 @@
 // Applies the policy to a dossier, to find every reason to keep each part of the recording.
 import time { Date }
 import ./dossier { Dossier, Kind, Matter, concerns }
-import ./elsewhere { Elsewhere, source_periods }
+import ./elsewhere { Elsewhere, reasons_from }
 import ./footage { Footage }
 import ./period { Calendar, Period }
+import ./reason { Reason }
 import ./schedule { Duty, is_covered }
 import ./span { Span, share_a_second }
 
@@ -25,28 +26,17 @@ pub fn matter_period(calendar: Calendar, matter: Matter) -> Period {
   calendar.period(matter.kind.rule, matter.title(), matter.ended)
 }
 
-// What keeps a film's footage while this dispute holds the film.
-pub fn source_period(calendar: Calendar, film: Matter, dispute: Matter) -> Period {
-  spec hold = matter_period(calendar, dispute)
-  claim result.about == film.title() and result.held_by == dispute.title()
-  claim if hold.until is :held {
-    result.review_day(calendar.today) == hold.review_day(calendar.today)
-  }
-
-  matter_period(calendar, dispute).for_source_of(film.title())
-}
-
 // Any second could turn out to be in a project, a dispute or a film that hasn't been listed yet.
 pub fn question_period(calendar: Calendar, kind: Kind) -> Period {
   calendar.period(:unanswered, kind.plural, none)
 }
 
-// The dossier gives this period as a reason to keep this second.
-pub spec fn applies(dossier: Dossier, calendar: Calendar, period: Period, second: Int) -> Bool {
-  comes_from_stretch(dossier, calendar, period, second)
-    or comes_from_matter(dossier, calendar, period, second)
-    or comes_from_held_film(dossier, calendar, period, second)
-    or comes_from_question(dossier, calendar, period, second)
+// The dossier gives this reason to keep this second.
+pub spec fn applies(dossier: Dossier, calendar: Calendar, reason: Reason, second: Int) -> Bool {
+  comes_from_stretch(dossier, calendar, reason, second)
+    or comes_from_matter(dossier, calendar, reason, second)
+    or comes_from_held_film(dossier, calendar, reason, second)
+    or comes_from_question(dossier, calendar, reason, second)
 }
 
 // Either the dossier or the rest of the shelf does.
@@ -54,29 +44,29 @@ pub spec fn is_reason(
   dossier: Dossier,
   elsewhere: Elsewhere,
   calendar: Calendar,
-  period: Period,
+  reason: Reason,
   second: Int,
 ) -> Bool {
-  applies(dossier, calendar, period, second)
-    or comes_from_elsewhere(dossier, elsewhere, period, second)
+  applies(dossier, calendar, reason, second)
+    or comes_from_elsewhere(dossier, elsewhere, reason, second)
 }
 
-pub spec fn lists(duties: [Duty], period: Period, second: Int) -> Bool {
-  any duty in duties { duty.period == period and duty.span.has(second) }
+pub spec fn lists(duties: [Duty], reason: Reason, second: Int) -> Bool {
+  any duty in duties { duty.reason == reason and duty.span.has(second) }
 }
 
 // Lists every reason, and no other. The first listed wins a tie, so a film that keeps its source
 // comes before the matters, which are reviewed less often, and open questions come last.
 pub fn duties_of(dossier: Dossier, elsewhere: Elsewhere, calendar: Calendar) -> List<Duty> {
   claim every second in 0..dossier.reel.length() { is_covered(second, result) }
-  claim every period: Period {
+  claim every reason: Reason {
     every second: Int {
-      lists(result, period, second) == is_reason(dossier, elsewhere, calendar, period, second)
+      lists(result, reason, second) == is_reason(dossier, elsewhere, calendar, reason, second)
     }
   }
 
   stretch_duties(dossier, calendar)
-    + source_duties(dossier, calendar)
+    + held_film_duties(dossier, calendar)
     + elsewhere_duties(dossier, elsewhere)
     + matter_duties(dossier, calendar)
     + question_duties(dossier, calendar)
@@ -85,62 +75,62 @@ pub fn duties_of(dossier: Dossier, elsewhere: Elsewhere, calendar: Calendar) -> 
 spec fn comes_from_stretch(
   dossier: Dossier,
   calendar: Calendar,
-  period: Period,
+  reason: Reason,
   second: Int,
 ) -> Bool {
   any index in 0..dossier.reel.stretches.size {
     dossier.reel.span(index).has(second)
-      and period == footage_period(calendar, dossier.reel.stretches[index].footage)
+      and reason == :clock(footage_period(calendar, dossier.reel.stretches[index].footage))
   }
 }
 
 fn stretch_duties(dossier: Dossier, calendar: Calendar) -> List<Duty> {
   claim every second in 0..dossier.reel.length() { is_covered(second, result) }
-  claim every period: Period {
+  claim every reason: Reason {
     every second: Int {
-      lists(result, period, second) == comes_from_stretch(dossier, calendar, period, second)
+      lists(result, reason, second) == comes_from_stretch(dossier, calendar, reason, second)
     }
   }
 
   reel = dossier.reel
   List.filled_by(reel.stretches.size, index => Duty {
     span: reel.span(index),
-    period: footage_period(calendar, reel.stretches[index].footage),
+    reason: :clock(footage_period(calendar, reel.stretches[index].footage)),
   })
 }
 
 spec fn comes_from_matter(
   dossier: Dossier,
   calendar: Calendar,
-  period: Period,
+  reason: Reason,
   second: Int,
 ) -> Bool {
   any id, matter in dossier.matters {
-    concerns(dossier, id, matter, second) and period == matter_period(calendar, matter)
+    concerns(dossier, id, matter, second) and reason == :clock(matter_period(calendar, matter))
   }
 }
 
 fn matter_duties(dossier: Dossier, calendar: Calendar) -> List<Duty> {
-  claim every period: Period {
+  claim every reason: Reason {
     every second: Int {
-      lists(result, period, second) == comes_from_matter(dossier, calendar, period, second)
+      lists(result, reason, second) == comes_from_matter(dossier, calendar, reason, second)
     }
   }
 
   var duties = List<Duty>()
   for id, matter in dossier.matters {
-    invariant every period: Period {
+    invariant every reason: Reason {
       every second: Int {
-        lists(duties, period, second) == any done, other in dossier.matters {
+        lists(duties, reason, second) == any done, other in dossier.matters {
           not _rest.has(done)
             and concerns(dossier, done, other, second)
-            and period == matter_period(calendar, other)
+            and reason == :clock(matter_period(calendar, other))
         }
       }
     }
 
     duties += dossier.spans_of(id, matter)
-      .map(span => Duty { span, period: matter_period(calendar, matter) })
+      .map(span => Duty { span, reason: :clock(matter_period(calendar, matter)) })
   }
 
   duties
@@ -212,47 +202,49 @@ fn hold_on(
   dossier.matters.keys()[index]
 }
 
-// The matter is a film on hold, and this is the period that keeps all the footage in it.
+// The matter is a film on hold, and this is the reason to keep all the footage in it.
 spec fn keeps_source(
   dossier: Dossier,
   calendar: Calendar,
-  period: Period,
+  reason: Reason,
   id: Int,
   film: Matter,
 ) -> Bool {
   film.kind is :film
     and first_hold(dossier, calendar, id, film) is some(hold)
     and dossier.matters.get(hold) is some(dispute)
-    and period == source_period(calendar, film, dispute)
+    and reason is :held_source(title, period)
+    and title == film.title()
+    and period == matter_period(calendar, dispute)
 }
 
 spec fn comes_from_held_film(
   dossier: Dossier,
   calendar: Calendar,
-  period: Period,
+  reason: Reason,
   second: Int,
 ) -> Bool {
   any id, film in dossier.matters {
-    concerns(dossier, id, film, second) and keeps_source(dossier, calendar, period, id, film)
+    concerns(dossier, id, film, second) and keeps_source(dossier, calendar, reason, id, film)
   }
 }
 
-fn source_duties(dossier: Dossier, calendar: Calendar) -> List<Duty> {
-  claim every period: Period {
+fn held_film_duties(dossier: Dossier, calendar: Calendar) -> List<Duty> {
+  claim every reason: Reason {
     every second: Int {
-      lists(result, period, second) == comes_from_held_film(dossier, calendar, period, second)
+      lists(result, reason, second) == comes_from_held_film(dossier, calendar, reason, second)
     }
   }
 
   held = dossier.matters.keys().map(id => held_spans(dossier, calendar, id))
   var duties = List<Duty>()
   for id, film in dossier.matters {
-    invariant every period: Period {
+    invariant every reason: Reason {
       every second: Int {
-        lists(duties, period, second) == any done, other in dossier.matters {
+        lists(duties, reason, second) == any done, other in dossier.matters {
           not _rest.has(done)
             and concerns(dossier, done, other, second)
-            and keeps_source(dossier, calendar, period, done, other)
+            and keeps_source(dossier, calendar, reason, done, other)
         }
       }
     }
@@ -260,8 +252,8 @@ fn source_duties(dossier: Dossier, calendar: Calendar) -> List<Duty> {
     if film.kind is :film
         and hold_on(dossier, calendar, held, id, film) is some(hold)
         and dossier.matters.get(hold) is some(dispute) {
-      duties += dossier.spans_of(id, film)
-        .map(span => Duty { span, period: source_period(calendar, film, dispute) })
+      source = Reason.held_source(film.title(), matter_period(calendar, dispute))
+      duties += duties_over(dossier, id, film, [source])
     }
   }
 
@@ -271,69 +263,70 @@ fn source_duties(dossier: Dossier, calendar: Calendar) -> List<Duty> {
 pub spec fn comes_from_elsewhere(
   dossier: Dossier,
   elsewhere: Elsewhere,
-  period: Period,
+  reason: Reason,
   second: Int,
 ) -> Bool {
   any id, film in dossier.matters {
-    concerns(dossier, id, film, second) and source_periods(elsewhere, id, film).has(period)
+    concerns(dossier, id, film, second) and reasons_from(elsewhere, id, film).has(reason)
   }
 }
 
 fn elsewhere_duties(dossier: Dossier, elsewhere: Elsewhere) -> List<Duty> {
-  claim every period: Period {
+  claim every reason: Reason {
     every second: Int {
-      lists(result, period, second) == comes_from_elsewhere(dossier, elsewhere, period, second)
+      lists(result, reason, second) == comes_from_elsewhere(dossier, elsewhere, reason, second)
     }
   }
 
   var duties = List<Duty>()
   for id, film in dossier.matters {
-    invariant every period: Period {
+    invariant every reason: Reason {
       every second: Int {
-        lists(duties, period, second) == any done, other in dossier.matters {
+        lists(duties, reason, second) == any done, other in dossier.matters {
           not _rest.has(done)
             and concerns(dossier, done, other, second)
-            and source_periods(elsewhere, done, other).has(period)
+            and reasons_from(elsewhere, done, other).has(reason)
         }
       }
     }
 
-    duties += film_duties(dossier, id, film, source_periods(elsewhere, id, film))
+    duties += duties_over(dossier, id, film, reasons_from(elsewhere, id, film))
   }
 
   // A hold is reviewed sooner than an incomplete list is.
-  duties.filter(duty => not duty.period.awaits_disputes)
-    + duties.filter(duty => duty.period.awaits_disputes)
+  duties.filter(duty => duty.reason is :held_source(_, _))
+    + duties.filter(duty => duty.reason is not :held_source(_, _))
 }
 
-fn film_duties(dossier: Dossier, id: Int, film: Matter, periods: [Period]) -> List<Duty> {
-  claim every period: Period {
+// Each of these reasons keeps all the footage that the film uses.
+fn duties_over(dossier: Dossier, id: Int, film: Matter, reasons: [Reason]) -> List<Duty> {
+  claim every reason: Reason {
     every second: Int {
-      lists(result, period, second) == (periods.has(period) and concerns(dossier, id, film, second))
+      lists(result, reason, second) == (reasons.has(reason) and concerns(dossier, id, film, second))
     }
   }
 
-  periods.flat_map(period => dossier.spans_of(id, film).map(span => Duty { span, period }))
+  reasons.flat_map(reason => dossier.spans_of(id, film).map(span => Duty { span, reason }))
 }
 
 spec fn comes_from_question(
   dossier: Dossier,
   calendar: Calendar,
-  period: Period,
+  reason: Reason,
   second: Int,
 ) -> Bool {
   any kind in dossier.open_questions() {
-    dossier.whole().has(second) and period == question_period(calendar, kind)
+    dossier.whole().has(second) and reason == :clock(question_period(calendar, kind))
   }
 }
 
 fn question_duties(dossier: Dossier, calendar: Calendar) -> List<Duty> {
-  claim every period: Period {
+  claim every reason: Reason {
     every second: Int {
-      lists(result, period, second) == comes_from_question(dossier, calendar, period, second)
+      lists(result, reason, second) == comes_from_question(dossier, calendar, reason, second)
     }
   }
 
   dossier.open_questions()
-    .map(kind => Duty { span: dossier.whole(), period: question_period(calendar, kind) })
+    .map(kind => Duty { span: dossier.whole(), reason: :clock(question_period(calendar, kind)) })
 }

@@ -16,7 +16,7 @@ test "different subjects start different clocks from different events" {
   expect until_of(:drill) == :day(day("2020-06-30"))
   expect until_of(:interview) == :day(day("2022-06-30"))
   expect until_of(:incident) == :day(day("2025-06-30"))
-  expect until_of(:unidentified) == :not_started
+  expect until_of(:unidentified) == :open_ended
 }
 
 test "every stretch, clip and open question is a duty" {
@@ -25,7 +25,7 @@ test "every stretch, clip and open question is a duty" {
   clips: List<Span> = [Span { from: 5, to: 10 }, Span { from: 15, to: 30 }]
   dossier.matters[1] = Matter { kind: :film, name: "Reel one", clips }
   duties = duties_of(dossier, Map(), calendar_of(dossier, day("2027-01-08")))
-  expect duties.map(duty => "{duty.span.from}-{duty.span.to} {duty.period.about}") == [
+  expect duties.map(duty => "{duty.span.from}-{duty.span.to} {duty.reason.about()}") == [
     "0-20 Not identified",
     "20-60 Not identified",
     "5-10 Reel one",

@@ -5,6 +5,7 @@ import ./dossier { Dossier, Matter, concerns }
 import ./duties { applies, calendar_of, lists, matter_period }
 import ./elsewhere { Elsewhere }
 import ./period { Period, Until }
+import ./reason { Reason }
 import ./schedule { Duty, latest }
 import ./span { share_a_second }
 
@@ -27,44 +28,51 @@ pub fn film_period_here(dossier: Dossier, advice: Advice, id: Int, film: Matter)
   // The reason is the film's own, or is one on a second that the film uses.
   claim result == own_period
     or result.rule is not :film and any second: Int {
-      concerns(dossier, id, film, second) and lists(advice.duties, result, second)
+      concerns(dossier, id, film, second) and lists(advice.duties, :clock(result), second)
     }
 
   // No such reason lasts longer.
   claim not own_period.until.outlasts(result.until)
-  claim every other: Period {
+  claim every other: Reason {
     every second: Int {
       if concerns(dossier, id, film, second)
           and lists(advice.duties, other, second)
-          and other.rule is not :film {
-        not other.until.outlasts(result.until)
+          and other.rule() is not :film {
+        not other.until().outlasts(result.until)
       }
     }
   }
 
   spans = dossier.spans_of(id, film)
-  own = Duty { span: spans[0], period: matter_period(calendar_of(dossier, advice.today), film) }
+  own = Duty {
+    span: spans[0],
+    reason: :clock(matter_period(calendar_of(dossier, advice.today), film)),
+  }
+
   inherited = advice.duties.filter(duty => {
-    duty.period.rule is not :film and spans.any(span => span.overlaps(duty.span))
+    duty.reason.rule() is not :film and spans.any(span => span.overlaps(duty.span))
   })
 
   winner = latest([own] + inherited) else panic("a film has a duty of its own")
   spec shared = spans.first_where(span => span.overlaps(winner.span))
-  prove if winner.period != own_period {
+  prove if winner.reason != :clock(own_period) {
     shared is some(span)
       and concerns(dossier, id, film, max(span.from, winner.span.from))
-      and lists(advice.duties, winner.period, max(span.from, winner.span.from))
+      and lists(advice.duties, winner.reason, max(span.from, winner.span.from))
   }
 
-  winner.period
+  :clock(period) = winner.reason else panic("only a clock passes to a film")
+  period
 }
 
 // The latest day on which a hold on the film's footage here is due to end.
 pub fn release_day(dossier: Dossier, advice: Advice, id: Int, film: Matter) -> Date? {
   spans = dossier.spans_of(id, film)
-  holds =
-    advice.duties.filter(duty => duty.period.until is :held and share_a_second([duty.span], spans))
-  holds.filter_map(hold => hold.period.event).max()
+  holds = advice.duties.filter(duty => {
+    duty.reason.until() is :held and share_a_second([duty.span], spans)
+  })
+
+  holds.filter_map(hold => if hold.reason is :clock(period) { period.event } else { none }).max()
 }
 
 // The answers give this as a reason to keep the film: its own clock, or one on a second that it
@@ -74,7 +82,7 @@ pub spec fn is_reason_for_film(period: Period, dossier: Dossier, today: Date, id
   film = dossier.matters.get(id) else return false
   period == matter_period(calendar, film)
     or period.rule is not :film and any second: Int {
-      concerns(dossier, id, film, second) and applies(dossier, calendar, period, second)
+      concerns(dossier, id, film, second) and applies(dossier, calendar, :clock(period), second)
     }
 }
 

@@ -2,10 +2,11 @@
 import time { Date }
 import ./dossier { Matter }
 import ./period { Period }
+import ./reason { Reason }
 
 // How a film stands on its other recordings.
 pub data Standing {
-  // The reason that keeps it longest there, which is a hold if it has one.
+  // The period that keeps it longest there, which is a hold if it has one.
   period: Period,
   // The name of the first of them whose list of disputes is incomplete.
   unsure: Text?,
@@ -21,19 +22,14 @@ pub spec fn keeps_source_from(elsewhere: Elsewhere, id: Int) -> Bool {
     and (standing.period.until is :held or standing.unsure is not none)
 }
 
-// The periods that keep a film's source here, because of its other recordings.
-pub fn source_periods(elsewhere: Elsewhere, id: Int, film: Matter) -> List<Period> {
+// The reasons to keep a film's source here, because of its other recordings.
+pub fn reasons_from(elsewhere: Elsewhere, id: Int, film: Matter) -> List<Reason> {
   claim (result.size > 0) == keeps_source_from(elsewhere, id)
-  claim every period in result {
-    period.rule is :film and period.until is :not_started and period.about == film.title()
-  }
+  claim every reason in result { reason is not :clock(_) and reason.about() == film.title() }
 
   standing = elsewhere.get(id) else return []
-  var periods = List<Period>()
-  if standing.period.until is :held { periods.push(standing.period.for_source_of(film.title())) }
-  if standing.unsure is some(recording) {
-    periods.push(Period.for_unsure_source(film.title(), recording))
-  }
-
-  periods
+  var reasons = List<Reason>()
+  if standing.period.until is :held { reasons.push(:held_source(film.title(), standing.period)) }
+  if standing.unsure is some(recording) { reasons.push(:unsure_source(film.title(), recording)) }
+  reasons
 }

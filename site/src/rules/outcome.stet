@@ -5,13 +5,14 @@ import ./advice { Action, action_for, advise }
 import ./dossier { Dossier, Kind, Matter, clips_fit, concerns }
 import ./duties {
   applies, calendar_of, comes_from_elsewhere, first_hold, footage_period, holds, matter_period,
-  question_period, source_period,
+  question_period,
 }
 import ./edits { film_period }
-import ./elsewhere { Elsewhere, keeps_source_from, source_periods }
+import ./elsewhere { Elsewhere, keeps_source_from, reasons_from }
 import ./footage { Footage }
-import ./period { Period, Until }
+import ./period { Until }
 import ./policy { Rule }
+import ./reason { Reason }
 
 // The rule's years have passed since both the event and the recording.
 spec fn has_run_out(dossier: Dossier, today: Date, rule: Rule, event: Date?) -> Bool {
@@ -144,13 +145,13 @@ pub proof fn ranges_get_their_due(dossier: Dossier, elsewhere: Elsewhere, today:
       suits(advice.action(range), dossier, elsewhere, today, second)
     }
   } by {
-    if applies(dossier, calendar_of(dossier, today), range.period, second) {
-      reason_has_a_cause(dossier, today, range.period, second)
+    if applies(dossier, calendar_of(dossier, today), range.reason, second) {
+      reason_has_a_cause(dossier, today, range.reason, second)
     }
 
     prove every id, film in dossier.matters {
       if concerns(dossier, id, film, second) and keeps_source_from(elsewhere, id) {
-        range.period.until is not :day(_)
+        range.reason.until() is not :day(_)
       }
     } by {
       if concerns(dossier, id, film, second) and keeps_source_from(elsewhere, id) {
@@ -158,7 +159,7 @@ pub proof fn ranges_get_their_due(dossier: Dossier, elsewhere: Elsewhere, today:
       }
     }
 
-    latest_misses_nothing(dossier, today, range.period.until, second, true)
+    latest_misses_nothing(dossier, today, range.reason.until(), second, true)
   }
 }
 
@@ -175,7 +176,7 @@ pub proof fn sources_get_no_end_date(
   require concerns(dossier, id, film, second)
 
   claim every range in advise(dossier, elsewhere, today).ranges {
-    if range.span.has(second) { range.period.until is not :day(_) }
+    if range.span.has(second) { range.reason.until() is not :day(_) }
   }
 
   held_film_keeps_its_source(dossier, today, id, film, second)
@@ -204,7 +205,7 @@ pub proof fn films_get_their_due(
 
   prove every second: Int {
     if concerns(dossier, id, film, second)
-        and applies(dossier, calendar_of(dossier, today), period, second) {
+        and applies(dossier, calendar_of(dossier, today), :clock(period), second) {
       dossier.whole().has(second)
         and (if period.until is :held { is_held(dossier, today, second) })
         and if is_free_but_for_films(dossier, today, second) and period.rule is not :film {
@@ -212,7 +213,7 @@ pub proof fn films_get_their_due(
         }
     }
   } by {
-    reason_has_a_cause(dossier, today, period, second)
+    reason_has_a_cause(dossier, today, :clock(period), second)
   }
 }
 
@@ -228,18 +229,18 @@ pub proof fn source_is_kept_from_elsewhere(
   require dossier.matters.get(id) == film and concerns(dossier, id, film, second)
   require keeps_source_from(elsewhere, id)
   claim every range in advise(dossier, elsewhere, today).ranges {
-    if range.span.has(second) { range.period.until is not :day(_) }
+    if range.span.has(second) { range.reason.until() is not :day(_) }
   }
 
-  prove comes_from_elsewhere(dossier, elsewhere, source_periods(elsewhere, id, film)[0], second)
+  prove comes_from_elsewhere(dossier, elsewhere, reasons_from(elsewhere, id, film)[0], second)
 }
 
-proof fn reason_has_a_cause(dossier: Dossier, today: Date, period: Period, second: Int) {
-  require applies(dossier, calendar_of(dossier, today), period, second)
-  claim if period.until is :held { is_held(dossier, today, second) }
-  claim if may_go(dossier, today, second) { period.until.has_expired(today) }
-  claim if is_free_but_for_films(dossier, today, second) and period.rule is not :film {
-    period.until.has_expired(today)
+proof fn reason_has_a_cause(dossier: Dossier, today: Date, reason: Reason, second: Int) {
+  require applies(dossier, calendar_of(dossier, today), reason, second)
+  claim if reason.until() is :held { is_held(dossier, today, second) }
+  claim if may_go(dossier, today, second) { reason.until().has_expired(today) }
+  claim if is_free_but_for_films(dossier, today, second) and reason.rule() is not :film {
+    reason.until().has_expired(today)
   }
 
   prove every id, film in dossier.matters {
@@ -266,8 +267,8 @@ proof fn held_film_keeps_its_source(
 
   claim is_held_film(dossier, today, id, film) == (film.kind is :film and hold is not none)
   claim if is_held_film(dossier, today, id, film) and concerns(dossier, id, film, second) {
-    any period: Period {
-      period.until is :not_started and applies(dossier, calendar, period, second)
+    any reason: Reason {
+      reason.until() is :open_ended and applies(dossier, calendar, reason, second)
     }
   }
 
@@ -285,7 +286,8 @@ proof fn held_film_keeps_its_source(
       and concerns(dossier, id, film, second)
       and hold is some(found)
       and dossier.matters.get(found) is some(dispute) {
-    prove applies(dossier, calendar, source_period(calendar, film, dispute), second)
+    spec source = Reason.held_source(film.title(), matter_period(calendar, dispute))
+    prove applies(dossier, calendar, source, second)
   }
 }
 
@@ -300,9 +302,9 @@ proof fn latest_misses_nothing(
   spec calendar = calendar_of(dossier, today)
 
   require dossier.whole().has(second)
-  require every other: Period {
-    if applies(dossier, calendar, other, second) and (counts_films or other.rule is not :film) {
-      not other.until.outlasts(until)
+  require every other: Reason {
+    if applies(dossier, calendar, other, second) and (counts_films or other.rule() is not :film) {
+      not other.until().outlasts(until)
     }
   }
 
@@ -311,17 +313,17 @@ proof fn latest_misses_nothing(
   claim if until.has_expired(today) and counts_films { may_go(dossier, today, second) }
 
   prove every kind in dossier.open_questions() {
-    applies(dossier, calendar, question_period(calendar, kind), second)
+    applies(dossier, calendar, :clock(question_period(calendar, kind)), second)
   }
 
   prove every index in 0..dossier.reel.stretches.size {
-    period = footage_period(calendar, dossier.reel.stretches[index].footage)
-    if dossier.reel.span(index).has(second) { applies(dossier, calendar, period, second) }
+    reason = Reason.clock(footage_period(calendar, dossier.reel.stretches[index].footage))
+    if dossier.reel.span(index).has(second) { applies(dossier, calendar, reason, second) }
   }
 
   prove every id, matter in dossier.matters {
     if concerns(dossier, id, matter, second) {
-      applies(dossier, calendar, matter_period(calendar, matter), second)
+      applies(dossier, calendar, :clock(matter_period(calendar, matter)), second)
     }
   }
 

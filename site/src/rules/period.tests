@@ -23,7 +23,7 @@ test "the last day is kept, and the next isn't" {
 }
 
 test "a planned event starts its clock only on the day" {
-  expect calendar("2027-01-07").period(:project, "", day("2027-01-08")).until == :not_started
+  expect calendar("2027-01-07").period(:project, "", day("2027-01-08")).until == :open_ended
   expect calendar("2027-01-07").period(:dispute, "", day("2027-01-08")).until == :held
   expect calendar("2027-01-08").period(:dispute, "", day("2027-01-08")).until
     == :day(day("2029-01-08"))
@@ -36,11 +36,11 @@ test "an event before the recording counts from the recording" {
 
 test "no clock starts while the day of the recording is unknown" {
   undated = Calendar { ..calendar("2027-01-08"), recorded: none }
-  expect undated.period(:project, "", day("2001-01-01")).until == :not_started
+  expect undated.period(:project, "", day("2001-01-01")).until == :open_ended
 }
 
 test "a period that would end past the calendar never does" {
-  expect calendar("9999-12-31").period(:project, "", day("9998-01-01")).until == :not_started
+  expect calendar("9999-12-31").period(:project, "", day("9998-01-01")).until == :open_ended
 }
 
 fn review(rule: Rule, event: Date?, today: Str) -> Date? {

@@ -140,7 +140,7 @@ pub proof fn films_are_safe(
       and concerns(dossier, dispute_id, dispute, second) {
     prove lists(
       advise(dossier, elsewhere, today).duties,
-      matter_period(calendar_of(dossier, today), dispute),
+      :clock(matter_period(calendar_of(dossier, today), dispute)),
       second,
     )
   }
@@ -178,7 +178,7 @@ proof fn is_respected(
   period: Period,
   second: Int,
 ) {
-  require applies(dossier, calendar_of(dossier, today), period, second)
+  require applies(dossier, calendar_of(dossier, today), :clock(period), second)
   claim if not period.until.has_expired(today) {
     not is_marked(dossier, elsewhere, today, second, :delete)
   }

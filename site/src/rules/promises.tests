@@ -107,9 +107,9 @@ test "every second gets the model's date and advice" (answers: List<Answer>, now
   for second in 0..length {
     [range] = advice.ranges.filter(range => range.span.has(second)) else panic("one range has it")
     expected = model_second(dossier, now, second)
-    expect expected == match range.period.until {
+    expect expected == match range.reason.until() {
       :day(last_day) => last_day.year
-      :not_started => open_ended
+      :open_ended => open_ended
       :held => on_hold
     }
 

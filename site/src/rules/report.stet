@@ -5,7 +5,7 @@ import time { Date }
 import ./advice { Action, Advice, action_for }
 import ./dossier { Dossier, Kind }
 import ./edits { film_period }
-import ./period { Period }
+import ./reason { Reason }
 import ./shelf_advice { Advised }
 import ./span { Span }
 import ./timecode
@@ -27,26 +27,26 @@ pub data Row {
 
 pub Row is fields.Fields
 
-// The row's dates and reason are all this period's.
-pub spec fn Row.explains(self, period: Period, today: Date) -> Bool {
-  @until == wording.keep_until(period.until)
-    and @review == period.review_day(today)
-    and @cause == wording.cause(period)
-    and @rule == period.rule.title
-    and @reason == wording.reason(period)
+// The row's dates and words are all this reason's.
+pub spec fn Row.explains(self, reason: Reason, today: Date) -> Bool {
+  @until == wording.keep_until(reason.until())
+    and @review == reason.review_day(today)
+    and @cause == wording.cause(reason)
+    and @rule == reason.rule().title
+    and @reason == wording.explanation(reason)
 }
 
 // A range's id is its first second.
 pub fn range_rows(dossier: Dossier, advice: Advice) -> List<Row> {
   claim result.size == advice.ranges.size and every index, range in advice.ranges {
     result[index].place == timecode.write_span(range.span)
-      and result[index].action == action_for(range.period.until, advice.today)
+      and result[index].action == action_for(range.reason.until(), advice.today)
   }
 
-  claim every index, range in advice.ranges { result[index].explains(range.period, advice.today) }
+  claim every index, range in advice.ranges { result[index].explains(range.reason, advice.today) }
 
   advice.ranges.map(range => {
-    row(range.span.from, shown_in(dossier, range.span), [range.span], range.period, advice.today)
+    row(range.span.from, shown_in(dossier, range.span), [range.span], range.reason, advice.today)
   })
 }
 
@@ -67,22 +67,25 @@ pub fn film_rows(dossier: Dossier, advice: Advice) -> List<Row> {
   claim every line in result {
     dossier.matters.get(line.id) is some(film)
       and line.name == film.title()
-      and line.explains(film_period(dossier, advice, line.id, film), advice.today)
+      and line.explains(:clock(film_period(dossier, advice, line.id, film)), advice.today)
   }
 
   var rows = List<Row>()
   for id, film in dossier.matters {
     if film.kind is not :film { continue }
     spans = dossier.spans_of(id, film).sorted_by(span => span.from)
-    rows.push(row(id, film.title(), spans, film_period(dossier, advice, id, film), advice.today))
+    period = film_period(dossier, advice, id, film)
+    rows.push(row(id, film.title(), spans, :clock(period), advice.today))
   }
 
   rows
 }
 
-fn row(id: Int, name: Str, spans: [Span], period: Period, today: Date) -> Row {
-  claim result.id == id and result.name == name and result.action == action_for(period.until, today)
-  claim result.explains(period, today)
+fn row(id: Int, name: Str, spans: [Span], reason: Reason, today: Date) -> Row {
+  claim result.id == id
+    and result.name == name
+    and result.action == action_for(reason.until(), today)
+  claim result.explains(reason, today)
   claim if spans.size == 1 { result.place == timecode.write_span(spans[0]) }
 
   Row {
@@ -90,12 +93,12 @@ fn row(id: Int, name: Str, spans: [Span], period: Period, today: Date) -> Row {
     name,
     place: spans.map(timecode.write_span).join(", "),
     first_second: spans[0].from,
-    action: action_for(period.until, today),
-    until: wording.keep_until(period.until),
-    review: period.review_day(today),
-    cause: wording.cause(period),
-    rule: period.rule.title,
-    reason: wording.reason(period),
+    action: action_for(reason.until(), today),
+    until: wording.keep_until(reason.until()),
+    review: reason.review_day(today),
+    cause: wording.cause(reason),
+    rule: reason.rule().title,
+    reason: wording.explanation(reason),
   }
 }
 

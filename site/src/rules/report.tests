@@ -15,5 +15,5 @@ test "whatever a file holds can be reported and charted" (dossier: Dossier, toda
 
   years = chart.years_for(advice, dossier.recorded)
   expect years.ticks().size <= 7
-  expect advice.duties.all(duty => 0.0 <= years.height(duty.period.until) <= 100.0)
+  expect advice.duties.all(duty => 0.0 <= years.height(duty.reason.until()) <= 100.0)
 }

@@ -1,12 +1,12 @@
-// Settles overlapping keeping periods into ranges that each have one governing reason.
-import ./period { Period }
+// Settles overlapping duties into ranges that each have one governing reason.
+import ./reason { Reason }
 import ./span { Second, Span }
 
 // A reason to keep part of the recording.
-pub data Duty { span: Span, period: Period }
+pub data Duty { span: Span, reason: Reason }
 
-// A part of the recording, and the period that governs all of it.
-pub data Range { span: Span, period: Period }
+// A part of the recording, and the reason that governs all of it.
+pub data Range { span: Span, reason: Reason }
 
 pub spec fn is_covered(second: Int, duties: [Duty]) -> Bool {
   any duty in duties { duty.span.has(second) }
@@ -15,13 +15,13 @@ pub spec fn is_covered(second: Int, duties: [Duty]) -> Bool {
 // The range's reason is a real duty over all of it, and no duty on any of its seconds lasts longer.
 pub spec fn is_governed(range: Range, duties: [Duty]) -> Bool {
   is_real = any duty in duties {
-    duty.period == range.period
+    duty.reason == range.reason
       and duty.span.from <= range.span.from
       and range.span.to <= duty.span.to
   }
 
   is_latest = every duty in duties {
-    if duty.span.overlaps(range.span) { not duty.period.until.outlasts(range.period.until) }
+    if duty.span.overlaps(range.span) { not duty.reason.until().outlasts(range.reason.until()) }
   }
 
   is_real and is_latest
@@ -58,12 +58,12 @@ fn range_from(from: Second, length: Second, duties: [Duty]) -> Range {
   winner = latest(duties.filter(duty => duty.span.has(from))) else panic("a duty covers it")
   var to: Second = min(winner.span.to, length)
   for duty in duties {
-    if duty.span.from > from and duty.period.until.outlasts(winner.period.until) {
+    if duty.span.from > from and duty.reason.until().outlasts(winner.reason.until()) {
       to = min(to, duty.span.from)
     }
   }
 
-  Range { span: Span { from, to }, period: winner.period }
+  Range { span: Span { from, to }, reason: winner.reason }
 }
 
 // Returns the first duty that no other outlasts.
@@ -71,12 +71,12 @@ pub fn latest(duties: [Duty]) -> Duty? {
   claim (result is none) == duties.is_empty()
   claim if result is some(found) {
     duties.has(found)
-      and every duty in duties { not duty.period.until.outlasts(found.period.until) }
+      and every duty in duties { not duty.reason.until().outlasts(found.reason.until()) }
   }
 
   var winner = try duties.first()
   for duty in duties {
-    if duty.period.until.outlasts(winner.period.until) { winner = duty }
+    if duty.reason.until().outlasts(winner.reason.until()) { winner = duty }
   }
 
   winner

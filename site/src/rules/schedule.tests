@@ -1,17 +1,17 @@
 import ./helpers { day }
-import ./period { Until }
+import ./period { Period, Until }
 
 fn duty(about: Str, from: Second, to: Second, until: Until) -> Duty {
   Duty {
     span: Span { from, to },
-    period: Period { rule: :project, about, event: none, start: none, until },
+    reason: :clock(Period { rule: :project, about, event: none, start: none, until }),
   }
 }
 
 fn in_year(year: Int) -> Until { :day(day("{year}-01-01")) }
 
 fn outline(length: Second, duties: [Duty]) -> List<Text> {
-  schedule(length, duties).map(range => "{range.span.from}-{range.span.to} {range.period.about}")
+  schedule(length, duties).map(range => "{range.span.from}-{range.span.to} {range.reason.about()}")
 }
 
 test "the latest date wins only where the periods overlap" {
@@ -28,7 +28,7 @@ test "the latest date wins only where the periods overlap" {
 test "an unstarted clock beats any date, and a hold of one second beats that" {
   duties = [
     duty("far", 0, 100, in_year(9999)),
-    duty("open", 10, 90, :not_started),
+    duty("open", 10, 90, :open_ended),
     duty("hold", 50, 51, :held),
   ]
   expect outline(100, duties)

@@ -41,7 +41,7 @@ pub proof fn sources_are_safe_on_every_recording(
   spec advice = advise(dossier, elsewhere, today)
   claim every range in advice.ranges {
     if range.span.has(second) {
-      range.period.until is not :day(_) and advice.action(range) is not :delete
+      range.reason.until() is not :day(_) and advice.action(range) is not :delete
     }
   }
 

@@ -2,6 +2,7 @@
 import time { Date }
 import ./period { Period, Until }
 import ./policy { Policy, Rule }
+import ./reason { Reason }
 
 // The month is spelled out, so that nobody can take it for the day.
 pub fn day(date: Date) -> Text {
@@ -11,7 +12,7 @@ pub fn day(date: Date) -> Text {
 pub fn keep_until(until: Until) -> Text {
   match until {
     :day(last_day) => day(last_day)
-    :not_started => "No end date"
+    :open_ended => "No end date"
     :held => "On hold"
   }
 }
@@ -32,35 +33,41 @@ pub fn policy_changes(before: Policy, after: Policy) -> List<Text> {
   })
 }
 
-// Names what a period is about.
-pub fn cause(period: Period) -> Text {
-  if period.rule is :unanswered { "Are there any other {period.about}?" } else { period.about }
+// Names what a reason is about.
+pub fn cause(reason: Reason) -> Text {
+  about = reason.about()
+  if reason.rule() is :unanswered { "Are there any other {about}?" } else { about }
+}
+
+pub fn explanation(reason: Reason) -> Text {
+  match reason {
+    :clock(period) => {
+      origin = period.recording.map(name => " This comes from “{name}”.") else ""
+      "{clock_sentence(period)}{origin}"
+    }
+    :held_source(film, hold) => {
+      place = hold.recording.map(name => " on “{name}”") else ""
+      source_sentence(film, "is on hold for “{hold.about}”{place}")
+    }
+    :unsure_source(film, name) =>
+      source_sentence(film, "may be in a dispute on “{name}”, whose list of disputes is incomplete")
+  }
+}
+
+fn source_sentence(film: Str, obstacle: Str) -> Text {
+  "“{film}” {obstacle}, so all the footage that it uses is kept."
 }
 
 // Says how a period's clock stands.
-pub fn reason(period: Period) -> Text {
-  if period.is_for_source() { return source_reason(period) }
-
-  standing: Text = match period.until {
-    :day(last_day) => running_reason(period, last_day)
+fn clock_sentence(period: Period) -> Text {
+  match period.until {
+    :day(last_day) => running_sentence(period, last_day)
     :held => "The dispute is pending, so nothing that it touches may go."
-    :not_started => waiting_reason(period)
+    :open_ended => waiting_sentence(period)
   }
-
-  if period.recording is some(name) { "{standing} This comes from “{name}”." } else { standing }
 }
 
-fn source_reason(period: Period) -> Text {
-  place = period.recording.map(name => " on “{name}”") else ""
-  obstacle = match period.held_by {
-    some(dispute) => "is on hold for “{dispute}”{place}"
-    none => "may be in a dispute{place}, whose list of disputes is incomplete"
-  }
-
-  "“{period.about}” {obstacle}, so all the footage that it uses is kept."
-}
-
-fn running_reason(period: Period, last_day: Date) -> Text {
+fn running_sentence(period: Period, last_day: Date) -> Text {
   start = period.start else panic("a clock that ends has started")
   years = (last_day.year - start.year).with_noun("year", "years")
   if period.event == start {
@@ -70,7 +77,7 @@ fn running_reason(period: Period, last_day: Date) -> Text {
   }
 }
 
-fn waiting_reason(period: Period) -> Text {
+fn waiting_sentence(period: Period) -> Text {
   if period.rule is :unanswered { return "Nothing may go until this is answered." }
   if period.start is some(due) { return "Its clock isn't due to start until {day(due)}." }
 

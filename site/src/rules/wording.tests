@@ -9,7 +9,7 @@ fn reason_for(rule: Rule, event: Str, recorded: Str = "2016-05-12") -> Text {
     today: helpers.day("2027-01-08"),
   }
 
-  reason(calendar.period(rule, "", Date.parse(event)))
+  explanation(:clock(calendar.period(rule, "", Date.parse(event))))
 }
 
 test "a running clock names its years and its event" {

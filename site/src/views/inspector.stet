@@ -1,8 +1,8 @@
-// Explains the second under the playhead: every clock that runs over it, and which one wins.
+// Explains the second under the playhead: every reason to keep it, and which one wins.
 import icons { Icon }
 import ../desk
 import ../rules/advice { action_for }
-import ../rules/period { Period }
+import ../rules/reason { Reason }
 import ../rules/timecode
 import ../rules/wording
 import ./tables { ActionBadge }
@@ -34,8 +34,8 @@ pub view Inspector() {
         </button>
       </header>
       <ol aria-label="Clocks on this second, starting with the one that governs">
-        for place, period in desk.outlook.periods_at(desk.playhead) key place {
-          <ClockLine period={period} governs={place == 0}/>
+        for place, reason in desk.outlook.reasons_at(desk.playhead) key place {
+          <ReasonLine reason={reason} governs={place == 0}/>
         }
       </ol>
     </div>
@@ -50,11 +50,11 @@ view Monitor() {
   </figure>
 }
 
-view ClockLine(period: Period, governs: Bool) {
-  <li class.governs={governs} data-action={action_for(period.until, desk.outlook.today)}>
-    <span class="until">{wording.keep_until(period.until)}</span>
+view ReasonLine(reason: Reason, governs: Bool) {
+  <li class.governs={governs} data-action={action_for(reason.until(), desk.outlook.today)}>
+    <span class="until">{wording.keep_until(reason.until())}</span>
     <span>
-      <b>{wording.cause(period)}</b> " " <span class="why">{wording.reason(period)}</span>
+      <b>{wording.cause(reason)}</b> " " <span class="why">{wording.explanation(reason)}</span>
     </span>
   </li>
 }

@@ -49,33 +49,33 @@ pub view Skyline() {
 }
 
 view Tower(range: Range) {
-  live height = @years.height(range.period.until)
+  live height = @years.height(range.reason.until())
 
   <Along
     span={range.span}
     least_pixels={chart.least_pixels(desk.outlook.action(range))}
     class="tower"
     data-action={desk.outlook.action(range)}
-    class.endless={range.period.until is not :day(_)}
+    class.endless={range.reason.until() is not :day(_)}
     class.current={range.span.has(desk.playhead)}
     class.low={@height < 12.0}
     style.height="{@height}%"
   >
     <b>
-      match range.period.until {
+      match range.reason.until() {
         :day(last_day) => "{last_day.year}"
-        :not_started => "∞"
+        :open_ended => "∞"
         :held => "Hold"
       }
     </b>
-    if range.period.until is not :day(_) { <small>{wording.cause(range.period)}</small> }
+    if range.reason.until() is not :day(_) { <small>{wording.cause(range.reason)}</small> }
   </Along>
 }
 
 // Every dated period leaves a line where it ends. Those that lost show inside the towers.
 view BeatenClocks() {
   for index, duty in desk.outlook.duties key index {
-    if duty.period.until is :day(last_day) {
+    if duty.reason.until() is :day(last_day) {
       <Along
         span={duty.span}
         class="beaten"

@@ -103,14 +103,14 @@ view Bar(duty: Duty, step: Step) {
   <Along
     span={duty.span}
     class="bar"
-    data-action={action_for(duty.period.until, desk.outlook.today)}
+    data-action={action_for(duty.reason.until(), desk.outlook.today)}
   >
     <button
       class="plain"
-      data-tip="{duty.period.about}, {timecode.write_span(duty.span)}"
+      data-tip="{duty.reason.about()}, {timecode.write_span(duty.span)}"
       on.click={open(step, duty.span)}
     >
-      <span>{duty.period.about}</span>
+      <span>{duty.reason.about()}</span>
     </button>
   </Along>
 }
