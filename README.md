@@ -212,7 +212,7 @@ printed and downloaded rightly, is only tested. Few of the claims rule out a pan
 no advice.
 
 The claims are in site/src/rules/. outcome.stet says what the advice has to be, and cut_list.stet
-what the cuts have to be. promises.stet, revisions.stet, report_promises.stet and shelf_promises.stet
+what the cuts have to be. promises.stet, change_promises.stet, report_promises.stet and shelf_promises.stet
 have the claims about harm.
 
 **The advice**

@@ -75,7 +75,7 @@ test "Undo doesn't erase a hold that another tab has only just saved" {
   expect totals(tab)[1] == "1:30:00"
 }
 
-test "a length that would cut off another tab's new hold is refused, and nothing is lost" {
+test "a length that would end inside another tab's new hold is refused, and nothing is lost" {
   other = open_tab("/", browser: "other")
   go_to(other, "Disputes")
   other.click("Add a dispute")
@@ -90,7 +90,7 @@ test "a length that would cut off another tab's new hold is refused, and nothing
   expect totals(tab)[1] == "1:30:00"
 }
 
-test "an answer doesn't land on the wrong stretch, when another tab has only just made a cut" {
+test "an answer doesn't land on the wrong stretch, when another tab has only just split one" {
   other = open_tab("/", browser: "other")
   go_to_entry(other, "Stretches", "Bars and tone")
   other.click("Cut there")

@@ -34,10 +34,13 @@ pub fn Years.height(self, until: Until) -> F64 {
   if until is :day(last_day) { @height_of_day(last_day) } else { 100.0 }
 }
 
-pub fn Years.ticks(self) -> List<Int> { multiples(@first, @last, [1, 2, 5, 10, 20, 50, 100, 2000]) }
+// The years to label up the side.
+pub fn Years.labeled(self) -> List<Int> {
+  multiples(@first, @last, [1, 2, 5, 10, 20, 50, 100, 2000])
+}
 
 // The seconds to label on a recording of this length.
-pub fn time_ticks(length: Int) -> List<Int> {
+pub fn labeled_seconds(length: Int) -> List<Int> {
   multiples(0, length, [1, 5, 15, 30, 60, 120, 300, 600, 900, 1800, 3600, 7200, 18_000, 72_000])
 }
 
@@ -47,13 +50,13 @@ const most_gaps = 6
 fn multiples(from: Int, to: Int, steps: [Int]) -> List<Int> {
   step =
     steps.first_where(step => to - from <= step * most_gaps) else panic("the last step is enough")
-  var ticks = List<Int>(), tick = from.ceil_div(step) * step
-  while tick <= to {
-    ticks.push(tick)
-    tick += step
+  var found = List<Int>(), next = from.ceil_div(step) * step
+  while next <= to {
+    found.push(next)
+    next += step
   }
 
-  ticks
+  found
 }
 
 pub fn percent(seconds: Int, length: Int) -> F64 { 100.0 * F64(seconds) / F64(length) }

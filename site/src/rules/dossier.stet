@@ -12,7 +12,7 @@ pub table Kind | rule: Rule | plural: Str {
 }
 
 // A project, a dispute or a finished film. `ended` is the day that it closed, was settled or was
-// withdrawn. It concerns its `clips`, and any whole stretches that are linked to it.
+// withdrawn. It concerns its `clips`, and any whole stretches that are ticked for it.
 pub data Matter { kind: Kind, name: Text = "", ended: Date? = none, clips: List<Span> = [] }
 
 pub fn Matter.title(self) -> Text {
@@ -55,7 +55,7 @@ pub fn Dossier.add_matter(edit self, kind: Kind) -> Int {
   id
 }
 
-// The links go too, since a later matter may be given the same id.
+// The ticks go too, since a later matter may be given the same id.
 pub fn Dossier.remove_matter(edit self, id: Int) {
   claim not @matters.has(id)
   claim every other, matter in old @matters {
@@ -66,7 +66,9 @@ pub fn Dossier.remove_matter(edit self, id: Int) {
   }
 
   @matters.retain((other, _) => other != id)
-  for index in 0..@reel.stretches.size { @reel.describe(index, footage => footage.link(id, false)) }
+  for index in 0..@reel.stretches.size {
+    @reel.describe(index, footage => footage.set_tick(id, false))
+  }
 }
 
 // Every matter is still listed as it was, and none has lost a second.
@@ -80,9 +82,9 @@ pub spec fn Dossier.holds_as_much_as(self, before: Dossier) -> Bool {
   }
 }
 
-// Moves the cut at the end of this stretch. Ticks move with it, so a matter is given an exact range
-// for any seconds that it would lose.
-pub fn Dossier.move_cut(edit self, index: Int, to: Int) {
+// Moves the edge at the end of this stretch. Ticks move with it, so a matter is given an exact
+// range for any seconds that it would lose.
+pub fn Dossier.move_edge(edit self, index: Int, to: Int) {
   require 0 <= index < @reel.stretches.size - 1
   claim @holds_as_much_as(old self)
   claim if old @reel.span(index).from < to < old @reel.span(index + 1).to {
@@ -90,7 +92,7 @@ pub fn Dossier.move_cut(edit self, index: Int, to: Int) {
   }
 
   was = @reel.span(index).to
-  @reel.move_cut(index, to)
+  @reel.move_edge(index, to)
   now = @reel.span(index).to
   if now == was { return }
 
@@ -128,10 +130,10 @@ pub fn Dossier.open_questions(self) -> List<Kind> {
   Kind.all.filter(kind => not @answered.has(kind))
 }
 
-// The recording can't be shortened past its last cut, or past the end of a clip.
+// The recording can't be shortened past its last edge, or past the end of a clip.
 pub fn Dossier.least_length(self) -> Second {
   clip_ends = @matters.values().flat_map(matter => matter.clips.map(clip => clip.to))
-  max(@reel.last_cut() + 1, clip_ends.max() else 0)
+  max(@reel.last_edge() + 1, clip_ends.max() else 0)
 }
 
 pub fn Dossier.names_footage(self, id: Int, matter: Matter) -> Bool {

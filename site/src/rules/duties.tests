@@ -21,7 +21,7 @@ test "different subjects start different clocks from different events" {
 
 test "every stretch, clip and open question is a duty" {
   var dossier = Dossier { reel: Reel(60), answered: [:project, :film] }
-  dossier.reel.cut(20)
+  dossier.reel.split(20)
   clips: List<Span> = [Span { from: 5, to: 10 }, Span { from: 15, to: 30 }]
   dossier.matters[1] = Matter { kind: :film, name: "Reel one", clips }
   duties = duties_of(dossier, Map(), calendar_of(dossier, day("2027-01-08")))

@@ -12,7 +12,8 @@ pub table Subject | rule: Rule    | examples: Str {
   unidentified    | :unidentified | "Footage that nobody has watched yet"
 }
 
-// `matters` has the ids of the projects, disputes and films that concern the whole stretch.
+// `matters` has the stretch's ticks: the ids of the projects, disputes and films that concern all
+// of it.
 pub data Footage {
   name: Text = "",
   subject: Subject = :unidentified,
@@ -31,15 +32,15 @@ pub fn Footage.set_subject(edit self, subject: Subject) {
   @event = none
 }
 
-pub fn Footage.link(edit self, matter: Int, is_linked: Bool) {
+pub fn Footage.set_tick(edit self, matter: Int, is_ticked: Bool) {
   claim every id: Int {
-    @matters.has(id) == if id == matter { is_linked } else { (old @matters).has(id) }
+    @matters.has(id) == if id == matter { is_ticked } else { (old @matters).has(id) }
   }
 
   claim identical(self, Footage { ..old self, matters: @matters })
 
   @matters.retain(id => id != matter)
-  if is_linked { @matters.push(matter) }
+  if is_ticked { @matters.push(matter) }
 }
 
 // Every tick is still there, and the subject and its date are either the same or asked for again.

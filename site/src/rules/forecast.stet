@@ -3,7 +3,7 @@ import time { Date }
 import ./advice { Advice }
 import ./dossier { Dossier }
 import ./duties { calendar_of, matter_period }
-import ./edits { release_day }
+import ./films { release_day }
 import ./period { Period }
 import ./schedule { Duty, is_covered, schedule }
 import ./shelf { Shelved }

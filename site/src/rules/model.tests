@@ -43,7 +43,7 @@ fn date(day: Day?) -> Date? { day?.date() }
 // A Place or a Pick wraps around, so that it always names a second or a matter.
 pub type Step =
   | describe(Place, Subject, Day?)
-  | cut(Place, Subject, Day?)
+  | split(Place, Subject, Day?)
   | add(Kind, Day?)
   | add_with_clip(Kind, Day?, Place, Place)
   | add_with_tick(Kind, Day?, Place)
@@ -51,7 +51,7 @@ pub type Step =
   | tick(Pick, Place, Bool)
   | remove(Pick)
   | join(Place)
-  | move_cut(Place, Place)
+  | move_edge(Place, Place)
   | resize(Place)
   | date_recording(Day?)
   | answer(Kind, Bool)
@@ -69,7 +69,7 @@ pub data Model {
   title: Text = "",
   others: List<Model> = [],
   frames: List<Frame>,
-  cuts: List<Int> = [],
+  edges: List<Int> = [],
   entries: List<Entry> = [],
   names_given: Int = 0,
   recorded: Date?,
@@ -82,10 +82,10 @@ pub fn Model.covers(self, entry: Entry, second: Int) -> Bool {
   not is_placed or entry.clipped.has(second) or @frames[second].ticks.has(entry.name)
 }
 
-// The cuts or ends on either side of a second.
+// The edges or ends on either side of a second.
 fn Model.around(self, second: Int) -> (Int, Int) {
-  from = @cuts.filter(cut => cut <= second).max() else 0
-  (from, @cuts.filter(cut => cut > second).min() else @frames.size)
+  from = @edges.filter(edge => edge <= second).max() else 0
+  (from, @edges.filter(edge => edge > second).min() else @frames.size)
 }
 
 fn Model.fill(edit self, from: Int, to: Int, frame: Frame) {
@@ -114,8 +114,8 @@ pub fn Twins.take_step(edit self, step: Step) {
   (length, count) = (@model.frames.size, @model.entries.size)
   match step {
     :describe(at, subject, event) => @describe(at % length, subject, date(event))
-    :cut(at, subject, event) => {
-      @cut(at % length)
+    :split(at, subject, event) => {
+      @split(at % length)
       if subject is not :unidentified { @describe(at % length, subject, date(event)) }
     }
     :add(kind, ended) => @add(kind, date(ended))
@@ -133,7 +133,7 @@ pub fn Twins.take_step(edit self, step: Step) {
       @dossier.remove_matter(@model.entries.remove(pick % count).id)
     }
     :join(at) => @join(at % length)
-    :move_cut(at, to) => @move_cut(at % length, to)
+    :move_edge(at, to) => @move_edge(at % length, to)
     :resize(last) => @resize(last + 1)
     :date_recording(day) => (@model.recorded, @dossier.recorded) = (date(day), date(day))
     :answer(kind, is_complete) => {
@@ -158,11 +158,11 @@ fn Twins.describe(edit self, at: Int, subject: Subject, event: Date?) {
   @model.fill(from, to, Frame { ..@model.frames[at], subject, event })
 }
 
-fn Twins.cut(edit self, at: Int) {
-  @dossier.reel.cut(at)
+fn Twins.split(edit self, at: Int) {
+  @dossier.reel.split(at)
   (from, to) = @model.around(at)
   if at == from { return }
-  @model.cuts.push(at)
+  @model.edges.push(at)
   @model.fill(at, to, unidentified(@model.frames[at].ticks))
 }
 
@@ -184,7 +184,10 @@ fn Twins.clip(edit self, index: Int, one: Int, other: Int) {
 
 fn Twins.tick(edit self, index: Int, at: Int, is_ticked: Bool) {
   entry = copy @model.entries[index]
-  @dossier.reel.describe(@dossier.reel.index_at(at), footage => footage.link(entry.id, is_ticked))
+  @dossier.reel.describe(
+    @dossier.reel.index_at(at),
+    footage => footage.set_tick(entry.id, is_ticked),
+  )
   var ticks = @model.frames[at].ticks.filter(name => name != entry.name)
   if is_ticked { ticks.push(entry.name) }
   (from, to) = @model.around(at)
@@ -192,29 +195,29 @@ fn Twins.tick(edit self, index: Int, at: Int, is_ticked: Bool) {
 }
 
 fn Twins.join(edit self, at: Int) {
-  (from, cut) = @model.around(at)
-  if cut == @model.frames.size { return }
+  (from, edge) = @model.around(at)
+  if edge == @model.frames.size { return }
   @dossier.reel.join(@dossier.reel.index_at(at))
 
-  (first, next) = (copy @model.frames[at], copy @model.frames[cut])
+  (first, next) = (copy @model.frames[at], copy @model.frames[edge])
   ticks = first.ticks + next.ticks
   is_alike = first.subject == next.subject and first.event == next.event
   joined = if is_alike { Frame { ..first, ticks } } else { unidentified(ticks) }
-  @model.fill(from, @model.around(cut).1, joined)
-  @model.cuts.retain(other => other != cut)
+  @model.fill(from, @model.around(edge).1, joined)
+  @model.edges.retain(other => other != edge)
 }
 
-fn Twins.move_cut(edit self, at: Int, wanted: Int) {
-  (from, cut) = @model.around(at)
-  if cut == @model.frames.size { return }
-  @dossier.move_cut(@dossier.reel.index_at(at), wanted)
+fn Twins.move_edge(edit self, at: Int, wanted: Int) {
+  (from, edge) = @model.around(at)
+  if edge == @model.frames.size { return }
+  @dossier.move_edge(@dossier.reel.index_at(at), wanted)
 
-  (first, next, to) = (copy @model.frames[at], copy @model.frames[cut], @model.around(cut).1)
+  (first, next, to) = (copy @model.frames[at], copy @model.frames[edge], @model.around(edge).1)
   moved = min(max(wanted, from + 1), to - 1)
   before = copy @model
   @model.fill(from, moved, first)
   @model.fill(moved, to, next)
-  @model.cuts = @model.cuts.filter(other => other != cut) + [moved]
+  @model.edges = @model.edges.filter(other => other != edge) + [moved]
 
   for edit entry in @model.entries {
     for second in from..to {
@@ -227,24 +230,24 @@ fn Twins.move_cut(edit self, at: Int, wanted: Int) {
 }
 
 fn Twins.resize(edit self, length: Int) {
-  needed = @model.cuts + @model.entries.flat_map(entry => entry.clipped)
+  needed = @model.edges + @model.entries.flat_map(entry => entry.clipped)
   is_refused = needed.any(second => second >= length)
   expect is_refused == (length < @dossier.least_length())
   if is_refused { return }
   @dossier.reel.resize(length)
 
   (before, last) = (@model.frames.size, copy @model.frames[@model.frames.size - 1])
-  if length > before and last.subject is not :unidentified { @model.cuts.push(before) }
+  if length > before and last.subject is not :unidentified { @model.edges.push(before) }
   @model.frames.truncate(length)
   added = if last.subject is :unidentified { copy last } else { unidentified(last.ticks) }
   while @model.frames.size < length { @model.frames.push(added) }
 }
 
-test "every second has the model's answers, however the recording is revised" (steps: Steps) {
+test "every second has the model's answers, however the recording is changed" (steps: Steps) {
   Twins { model, dossier } = twins_after(steps)
   reel = dossier.reel
   expect reel.stretches.map(stretch => Int(stretch.end))
-    == model.cuts.sorted() + [model.frames.size]
+    == model.edges.sorted() + [model.frames.size]
   expect dossier.matters.size == model.entries.size
   expect vetted(Shelf.of(dossier)) == Shelf.of(dossier)
   for second, frame in model.frames {

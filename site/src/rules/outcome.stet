@@ -7,8 +7,8 @@ import ./duties {
   applies, calendar_of, comes_from_elsewhere, first_hold, footage_period, holds, matter_period,
   question_period,
 }
-import ./edits { film_period }
 import ./elsewhere { Elsewhere, keeps_source_from, reasons_from }
+import ./films { film_period }
 import ./footage { Footage }
 import ./period { Until }
 import ./policy { Rule }

@@ -4,8 +4,8 @@ import time { Date }
 import ./advice { Action, action_for, advise }
 import ./dossier { Dossier, Kind, Matter, concerns }
 import ./duties { applies, calendar_of, footage_period, lists, matter_period, question_period }
-import ./edits { film_period }
 import ./elsewhere { Elsewhere }
+import ./films { film_period }
 import ./outcome { is_held, is_held_film, ranges_get_their_due }
 import ./period { Period }
 

@@ -13,7 +13,7 @@ type Year = Int where 2008 <= it <= 2034
 type Answer =
   | stretch(Place, Subject, Year?)
   | clip(Kind, Place, Place, Year?)
-  | linked(Kind, Place, Year?)
+  | ticked(Kind, Place, Year?)
   | unplaced(Kind, Year?)
 
 fn midsummer(year: Year?) -> Date? { Date.of(try year, 6, 24) }
@@ -23,7 +23,7 @@ fn dossier_from(answers: [Answer]) -> Dossier {
   for id, answer in answers {
     match answer {
       :stretch(at, subject, year) => {
-        dossier.reel.cut(at)
+        dossier.reel.split(at)
         dossier.reel.describe(dossier.reel.index_at(at), footage => {
           footage = Footage { ..footage, subject, event: midsummer(year) }
         })
@@ -32,9 +32,9 @@ fn dossier_from(answers: [Answer]) -> Dossier {
         clip = Span { from: min(one, other), to: max(one, other) + 1 }
         dossier.matters[id] = Matter { kind, ended: midsummer(year), clips: [clip] }
       }
-      :linked(kind, at, year) => {
+      :ticked(kind, at, year) => {
         dossier.matters[id] = Matter { kind, ended: midsummer(year) }
-        dossier.reel.describe(dossier.reel.index_at(at), footage => footage.link(id, true))
+        dossier.reel.describe(dossier.reel.index_at(at), footage => footage.set_tick(id, true))
       }
       :unplaced(kind, year) => dossier.matters[id] = Matter { kind, ended: midsummer(year) }
     }

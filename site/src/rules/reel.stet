@@ -1,4 +1,5 @@
-// A recording, cut into stretches that follow each other with no gap or overlap.
+// A recording, split into stretches that follow each other with no gap or overlap. Two stretches
+// meet at an edge.
 import json { Json }
 import ./dates { plausible }
 import ./footage { Footage }
@@ -9,7 +10,7 @@ pub data Stretch { end: Second, footage: Footage }
 
 pub type Reel { pub readonly stretches: List<Stretch> }
   claim @stretches.size > 0 and @stretches[0].end > 0
-  // allow(slow-guard): Stretches are cut by hand, so there are dozens of them at most.
+  // allow(slow-guard): Stretches are split by hand, so there are dozens of them at most.
   claim every later in 0..@stretches.size {
     every earlier in 0..later { @stretches[earlier].end < @stretches[later].end }
   }
@@ -93,22 +94,22 @@ pub fn Reel.keep_only_ticks(edit self, ids: [Int]) {
   for edit stretch in @stretches { stretch.footage.matters.retain(id => ids.has(id)) }
 }
 
-pub fn Reel.can_cut(self, at: Int) -> Bool {
+pub fn Reel.can_split(self, at: Int) -> Bool {
   0 < at < @length() and @stretches.all(stretch => stretch.end != at)
 }
 
-// A cut marks where the footage changes, so what follows it has to be identified afresh. Both
-// halves keep their links.
-pub fn Reel.cut(edit self, at: Second) {
+// An edge marks where the footage changes, so what follows it has to be identified afresh. Both
+// halves keep their ticks.
+pub fn Reel.split(edit self, at: Second) {
   claim @length() == old @length() and @is_as_careful_as(old self)
 
-  if not @can_cut(at) { return }
+  if not @can_split(at) { return }
   index = @index_at(at)
   @stretches.insert(index, Stretch { end: at, footage: @stretches[index].footage })
   @stretches[index + 1].footage = Footage { matters: @stretches[index].footage.matters }
 }
 
-// Takes out the cut at the end of this stretch.
+// Takes out the edge at the end of this stretch.
 pub fn Reel.join(edit self, index: Int) {
   require 0 <= index < @stretches.size - 1
   claim @length() == old @length() and @is_as_careful_as(old self)
@@ -117,16 +118,16 @@ pub fn Reel.join(edit self, index: Int) {
   @stretches[index].footage = first.footage.joined(@stretches[index].footage)
 }
 
-// The first and last places for the cut at the end of this stretch, leaving a second on each side.
-pub fn Reel.room_for_cut(self, index: Int) -> (Second, Second) {
+// The first and last places for the edge at the end of this stretch, leaving a second on each side.
+pub fn Reel.room_for_edge(self, index: Int) -> (Second, Second) {
   require 0 <= index < @stretches.size - 1
 
   (@span(index).from + 1, @stretches[index + 1].end - 1)
 }
 
-// Moves the cut at the end of this stretch as near to `to` as its neighbors allow. It knows
-// nothing of holds, so the page has to go through `Dossier.move_cut`.
-internal fn Reel.move_cut(edit self, index: Int, to: Int) {
+// Moves the edge at the end of this stretch as near to `to` as its neighbors allow. It knows
+// nothing of holds, so the page has to go through `Dossier.move_edge`.
+internal fn Reel.move_edge(edit self, index: Int, to: Int) {
   require 0 <= index < @stretches.size - 1
   claim @length() == old @length()
   claim @stretches.size == old @stretches.size and every other, before in old @stretches {
@@ -134,15 +135,15 @@ internal fn Reel.move_cut(edit self, index: Int, to: Int) {
       and (other == index or @stretches[other].end == before.end)
   }
 
-  (first, last) = @room_for_cut(index)
+  (first, last) = @room_for_edge(index)
   @stretches[index].end = to.clamp(first, last)
 }
 
-pub fn Reel.last_cut(self) -> Second { @span(@stretches.size - 1).from }
+pub fn Reel.last_edge(self) -> Second { @span(@stretches.size - 1).from }
 
 // Nobody has said what added time shows, so it isn't taken to be more of the last subject.
 pub fn Reel.resize(edit self, length: Second) {
-  require length > @last_cut()
+  require length > @last_edge()
   claim @length() == length
   claim if length >= old @length() { @is_as_careful_as(old self) }
 

@@ -4,7 +4,7 @@ import fields
 import time { Date }
 import ./advice { Action, Advice, action_for }
 import ./dossier { Dossier, Kind }
-import ./edits { film_period }
+import ./films { film_period }
 import ./reason { Reason }
 import ./shelf_advice { Advised }
 import ./span { Span }

@@ -2,7 +2,7 @@ import ./advice { advise }
 import ./chart
 import ./sample { sample_dossier }
 
-test "a range that crosses a cut names both stretches, and one that ends there doesn't" {
+test "a range that crosses an edge names both stretches, and one that ends there doesn't" {
   expect shown_in(sample_dossier(), Span { from: 0, to: 300 }) == "Bars and tone"
   expect shown_in(sample_dossier(), Span { from: 299, to: 301 })
     == "Bars and tone, Terminal 2 opening"
@@ -14,6 +14,6 @@ test "whatever a file holds can be reported and charted" (dossier: Dossier, toda
   expect lines.size == 1 + advice.ranges.size + dossier.ids_of(:film).size
 
   years = chart.years_for(advice, dossier.recorded)
-  expect years.ticks().size <= 7
+  expect years.labeled().size <= 7
   expect advice.duties.all(duty => 0.0 <= years.height(duty.reason.until()) <= 100.0)
 }

@@ -48,7 +48,7 @@ fn sample_reel() -> Reel {
 
   var reel = Reel(90 * 60)
   for index, (minute, footage) in stretches {
-    reel.cut(minute * 60)
+    reel.split(minute * 60)
     reel.describe(index, it => it = footage)
   }
 

@@ -40,7 +40,7 @@ test "a tie doesn't split a range" {
   expect outline(100, duties) == ["0-100 outer"]
 }
 
-test "a duty that runs past the end is cut off" {
+test "a duty that runs past the end stops there" {
   duties = [duty("base", 0, 100, in_year(2020)), duty("long", 90, 500, :held)]
   expect outline(100, duties) == ["0-90 base", "90-100 long"]
 }

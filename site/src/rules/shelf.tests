@@ -23,8 +23,8 @@ test "entries with the same names and ids aren't shared" {
 
 test "a picked entry covers the whole recording, even if a tick there names nothing" {
   var stray = Dossier { title: "Mine", reel: Reel(60) }
-  stray.reel.cut(30)
-  stray.reel.describe(0, footage => footage.link(1, true))
+  stray.reel.split(30)
+  stray.reel.describe(0, footage => footage.set_tick(1, true))
   var shelf = Shelf.of(stray)
   _ = shelf.add(Shelf.of(sample_dossier()))
   id = shelf.pick(0, 4)

@@ -1,9 +1,9 @@
-// Advice for a recording on the shelf, whose films may also be cut from other recordings.
+// Advice for a recording on the shelf, whose films may also use other recordings.
 import time { Date }
 import ./advice { Advice, advise }
 import ./dossier { Dossier, Kind }
-import ./edits { film_period_here, is_longest_on_film, keeps_film, release_day }
 import ./elsewhere { Elsewhere, Standing }
+import ./films { film_period_here, is_longest_on_film, keeps_film, release_day }
 import ./period { Period }
 import ./shelf { Shelved }
 
@@ -165,7 +165,7 @@ fn parts_on(shelf: [Shelved], index: Int, today: Date) -> List<Part> {
 
     film = dossier.matters.get(id) else panic("each listing has a matter")
     if film.kind is not :film { continue }
-    proof edits.longest_reason_here(dossier, Elsewhere(), today, id, film)
+    proof films.longest_reason_here(dossier, Elsewhere(), today, id, film)
     standing = Standing {
       period: Period { ..film_period_here(dossier, alone, id, film), recording: name },
       unsure: if dossier.answered.has(:dispute) { none } else { name },

@@ -4,10 +4,10 @@ import time { Date }
 import ./advice { advise }
 import ./dossier { Matter, concerns }
 import ./duties { calendar_of, matter_period }
-import ./edits {
+import ./elsewhere { Elsewhere, keeps_source_from }
+import ./films {
   film_period, is_longest_on_film, is_reason_for_film, keeps_film, longest_reason_here,
 }
-import ./elsewhere { Elsewhere, keeps_source_from }
 import ./outcome { is_held_film }
 import ./period { Until }
 import ./shelf { Shelved }

@@ -157,7 +157,7 @@ test "the notice says what to type, and stays until that field takes a time" {
   expect notices(tab) == "" and tab.value("Range 1 to") == "1:06:00"
 }
 
-test "there's no notice for a cut that's made, or for a field that's left as it was" {
+test "there's no notice for a split that's made, or for a field that's left as it was" {
   tab = open_entry("Stretches", "Evacuation drill")
   for field in ["Ends at", "Subject changes at"] {
     before = tab.value(field)

@@ -182,7 +182,7 @@ view StretchTicks(id: Int) {
           type="checkbox"
           checked={stretch.footage.matters.has(id)}
           on.change={desk.change(
-            it => it.reel.describe(index, footage => footage.link(id, checked))
+            it => it.reel.describe(index, footage => footage.set_tick(id, checked))
           )}
         />
         <span class="still" data-subject={stretch.footage.subject}></span>

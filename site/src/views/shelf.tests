@@ -187,10 +187,10 @@ test "a file that's damaged changes nothing" {
   }
 }
 
-// Two minutes of old filler, cut in half, with one tick on each half.
+// Two minutes of old filler, split in half, with one tick on each half.
 fn ticked(first: Int, second: Int) -> Dossier {
   var dossier = old_filler(120)
-  dossier.reel.cut(60)
+  dossier.reel.split(60)
   dossier.reel.describe(0, it => it = Footage { subject: :filler, matters: [first] })
   dossier.reel.describe(1, it => it = Footage { subject: :filler, matters: [second] })
   dossier
@@ -283,7 +283,7 @@ test "the page says so if what it saved can't be read" {
 
 test "every range is listed, however many there are" {
   var dossier = Dossier { reel: Reel(600) }
-  for at in 1..60 { dossier.reel.cut(at * 10) }
+  for at in 1..60 { dossier.reel.split(at * 10) }
   tab = open_tab("/")
   open_file(tab, in_old_format(dossier))
   expect ranges(tab).size == 60

@@ -28,7 +28,7 @@ pub view Skyline() {
     on.pointercancel={@is_scrubbing = false}
   >
     <div class="sky" style.bottom="{chart.top_of_dates}%"><span>"No end"</span></div>
-    for year in @years.ticks() {
+    for year in @years.labeled() {
       height = @years.height_of_year(F64(year))
       <div
         class="year"

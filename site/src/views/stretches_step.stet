@@ -58,7 +58,7 @@ view StretchEditor(index: Int, span: Span, footage: Footage) {
         )}
       />
     </label>
-    if span.seconds() > 1 { <CutForm span={span}/> }
+    if span.seconds() > 1 { <SplitForm span={span}/> }
     if span.to < desk.length { <Ending index={index} span={span}/> }
   </div>
 }
@@ -82,8 +82,8 @@ view SubjectPicker(chosen: Subject, on.pick: Subject) {
   </fieldset>
 }
 
-// The cut is offered at the playhead, or halfway if that's at the start of the stretch.
-view CutForm(span: Span) {
+// The split is offered at the playhead, or halfway if that's at the start of the stretch.
+view SplitForm(span: Span) {
   live offered = if desk.playhead > span.from { desk.playhead } else { (span.from + span.to) / 2 }
   var typed = timecode.write(@offered)
   var is_refused = false
@@ -104,14 +104,14 @@ view CutForm(span: Span) {
     @entry.abandon()
   }
 
-  fn cut() {
+  fn split() {
     at = timecode.read_between(@typed, span.from + 1, span.to - 1) else {
       @is_refused = true
       @entry.refuse(timecode.ask_between(span.from + 1, span.to - 1))
       return
     }
 
-    if not desk.change(it => it.reel.cut(at)) {
+    if not desk.change(it => it.reel.split(at)) {
       @entry.refuse()
       return
     }
@@ -121,7 +121,12 @@ view CutForm(span: Span) {
     Window.focus("chosen-subject")
   }
 
-  <form class="pair with-button" on.submit={cut()} on.focusout={leave()} on.focusin={leave.stop()}>
+  <form
+    class="pair with-button"
+    on.submit={split()}
+    on.focusout={leave()}
+    on.focusin={leave.stop()}
+  >
     <label>
       "Subject changes at"
       <input
@@ -142,11 +147,11 @@ view CutForm(span: Span) {
 }
 
 view Ending(index: Int, span: Span) {
-  live room = desk.dossier.reel.room_for_cut(index)
+  live room = desk.dossier.reel.room_for_edge(index)
 
   fn move_end(to: Int) {
     desk.seek(span.from)
-    desk.change(it => it.move_cut(index, to))
+    desk.change(it => it.move_edge(index, to))
   }
 
   <div class="pair with-button">

@@ -38,7 +38,7 @@ test "a procedure that's current, or only due to be replaced, keeps its drill" {
   expect tab.texts(css("#ranges .review"))[7] == "1 Jan 2028"
 }
 
-test "a cut opens the new stretch, which is kept until it's identified" {
+test "a split opens the new stretch, which is kept until it's identified" {
   tab = open_stretch("Camera left running")
   expect tab.value("Subject changes at") == "1:26:00"
   enter(tab, "Subject changes at", "1:28:15")
@@ -48,7 +48,7 @@ test "a cut opens the new stretch, which is kept until it's identified" {
   expect tab.texts(css(".entry b"))[5..] == ["Camera left running", "Night landing"]
 }
 
-test "a cut has to be inside its stretch" {
+test "a split has to be inside its stretch" {
   tab = open_stretch("Terminal 2 opening")
   for typed in ["0:05:00", "0:22:00", "0:30:00", "soon"] {
     enter(tab, "Subject changes at", typed)
@@ -74,7 +74,7 @@ test "joining filler to the opening doesn't make the opening deletable, even by 
   expect ranges(tab)[0] == "0:00:00–0:22:00 Keep No end date"
 }
 
-test "a double click makes one cut, and the next subject can be picked from the keyboard" {
+test "a double click makes one split, and the next subject can be picked from the keyboard" {
   tab = open_stretch("Camera left running")
   tab.double_click("Cut there")
   expect places(tab)[5..] == ["1:22:00–1:26:00", "1:26:00–1:30:00"]
@@ -82,7 +82,7 @@ test "a double click makes one cut, and the next subject can be picked from the 
   expect tab.is_focused(role(:radio, "Not identified"))
 }
 
-test "moving a cut doesn't mark a pending dispute's footage for deletion" {
+test "moving an edge doesn't mark a pending dispute's footage for deletion" {
   tab = open_entry("Disputes", "Slide injury claim")
   tab.click(role(:checkbox, "The fire chief's interview"))
   go_to_entry(tab, "Stretches", "The fire chief's interview")
@@ -95,7 +95,7 @@ test "moving a cut doesn't mark a pending dispute's footage for deletion" {
   ]
 }
 
-test "moving a cut doesn't mark a held film for deletion" {
+test "moving an edge doesn't mark a held film for deletion" {
   tab = open_entry("Films", "First Arrivals")
   tab.click(role(:checkbox, "Evacuation drill"))
   expect films(tab)[2] == "First Arrivals Hold On hold"

@@ -4,7 +4,7 @@ import ../helpers { cut_spans, go_to, go_to_entry, open_phone, sample_cuts }
 with test_tabs
 
 const slider = ".slider"
-const first_handle = ".cut:nth-child(1 of .cut)"
+const first_handle = ".edge:nth-child(1 of .edge)"
 
 // Scrolls this point of the target to the middle of the screen, which leaves room for a swipe.
 fn center(tab: BrowserTab, target: Str, y: F64) {
@@ -74,7 +74,7 @@ test "a swipe up or down scrolls and changes nothing, whichever control it start
   if not entry.is_empty() { go_to_entry(tab, step, entry) }
   before = state(tab)
   main = tab.bounding_box(css("main"))
-  controls = css("{area} :is(input, button, [role=img], .cut)")
+  controls = css("{area} :is(input, button, [role=img], .edge)")
   for index, box in tab.bounding_boxes(controls) {
     (x, y) = (box.x - main.x + box.width * 0.3, box.y - main.y + box.height / 2.0)
     right = [0.0, 6.0, 50.0][index % 3] * (if x < 195.0 { 1.0 } else { -1.0 })

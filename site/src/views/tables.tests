@@ -80,7 +80,7 @@ test "a stretch that's named after its file, or a long film and title, leave the
 fn all_named(name: Str) -> Shelf {
   var dossier = sample_dossier()
   dossier.reel.resize(span.last_second)
-  dossier.reel.cut(span.last_second - 1)
+  dossier.reel.split(span.last_second - 1)
   var shelf = Shelf.of(dossier)
   _ = shelf.add(Shelf.of(tape_a()))
   film = shelf.recordings[1].listings.get(1) else panic("that's its film")

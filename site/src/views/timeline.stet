@@ -22,7 +22,7 @@ view Ruler() {
   live gesture = swipes.gesture(desk.playhead, on.drag: desk.seek(value))
 
   <Sideways gesture={@gesture} class="ruler">
-    for second in chart.time_ticks(desk.length) {
+    for second in chart.labeled_seconds(desk.length) {
       across = chart.percent(second, desk.length)
       <span aria-hidden="true" style.left="{across}%" class.at-end={across > 95.0}>
         {timecode.write(second)}

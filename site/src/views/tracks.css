@@ -38,11 +38,11 @@ button span { min-width: 0; padding-inline: 0.3rem; overflow: hidden; text-overf
   .staying::before { content: ""; position: absolute; inset: 0; background: var(--tone-fill); box-shadow: 1px 0 #000, -1px 0 #000 }
 }
 
-.cut { position: absolute; inset-block: 0; z-index: 2; width: 13px; translate: -50%; cursor: col-resize; touch-action: pan-y }
-.cut::before { content: ""; position: absolute; inset: 32% 5px; border-radius: 3px; background: #fff; box-shadow: 0 0 0 1px #000 }
-.cut:is(:hover, .held)::before { inset-block: 0; background: var(--sign) }
+.edge { position: absolute; inset-block: 0; z-index: 2; width: 13px; translate: -50%; cursor: col-resize; touch-action: pan-y }
+.edge::before { content: ""; position: absolute; inset: 32% 5px; border-radius: 3px; background: #fff; box-shadow: 0 0 0 1px #000 }
+.edge:is(:hover, .held)::before { inset-block: 0; background: var(--sign) }
 
-.cut span {
+.edge span {
   display: none;
   position: absolute;
   bottom: 100%;
@@ -55,7 +55,7 @@ button span { min-width: 0; padding-inline: 0.3rem; overflow: hidden; text-overf
   font: 700 0.75rem var(--font-timecode);
 }
 
-.cut:is(:hover, .held) span { display: block }
+.edge:is(:hover, .held) span { display: block }
 
 /* Where there's room for only a letter, the name is left to the tooltip. */
 .stretch, .bar { container-type: inline-size }

@@ -41,7 +41,7 @@ pub view Strip() {
         ></Along>
       }
     }
-    for index in 0..desk.dossier.reel.stretches.size - 1 { <CutHandle index={index}/> }
+    for index in 0..desk.dossier.reel.stretches.size - 1 { <EdgeHandle index={index}/> }
   </div>
 }
 
@@ -50,18 +50,19 @@ fn open(step: Step, span: Span) {
   interview.show(step)
 }
 
-// Where the pointer and the cut were when a drag began.
+// Where the pointer and the edge were when a drag began.
 data Grab { client_x: F64, second: Int }
 
-// Drags the cut at the end of a stretch. The interview's "Ends at" does the same from the keyboard.
-view CutHandle(index: Int) {
+// Drags the edge at the end of a stretch. The interview's "Ends at" does the same from the
+// keyboard.
+view EdgeHandle(index: Int) {
   live span = desk.dossier.reel.span(index)
   var grab: Grab? = none
   live gesture = swipes.gesture(@span.to, on.drag: move_to(value))
 
   fn move_to(second: Int) {
     desk.seek(@span.from)
-    desk.change_afresh(it => it.move_cut(index, second))
+    desk.change_afresh(it => it.move_edge(index, second))
   }
 
   fn drag(client_x: F64) {
@@ -73,7 +74,7 @@ view CutHandle(index: Int) {
 
   <Sideways
     gesture={@gesture}
-    class="cut"
+    class="edge"
     class.held={@grab is not none}
     aria-hidden="true"
     style.left="{chart.percent(@span.to, desk.length)}%"

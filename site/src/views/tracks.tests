@@ -44,7 +44,7 @@ fn across(tab: BrowserTab, minute: F64) -> F64 {
   tab.bounding_box(css(".strip")).width * minute / 90.0
 }
 
-test "a dragged cut takes one project along, leaves the other its seconds, and is one step of Undo" {
+test "a dragged edge takes one project along, leaves the other its seconds, and is one step of Undo" {
   tab = open_tab("/")
   tab.point_at(css(".strip"), across(tab, 66.0), 30.0)
   tab.pointer_down()
@@ -58,7 +58,7 @@ test "a dragged cut takes one project along, leaves the other its seconds, and i
   expect minutes(tab, "[data-kind=project] .bar") == "5-22 22-38 38-66 66-82"
 }
 
-test "a drag that's interrupted puts the cut back" {
+test "a drag that's interrupted puts the edge back" {
   tab = open_blank_tab()
   tab.add_touch_screen()
   tab.visit("/")

@@ -1,4 +1,4 @@
-// Keep-until dates for the finished films that were edited from the recording.
+// Keep-until dates for the finished films that use the recording.
 import time { Date }
 import ./advice { Advice, advise }
 import ./dossier { Dossier, Matter, concerns }

@@ -1,7 +1,9 @@
-// Cutting, joining and lengthening only rearrange the answers, so they must let nothing go.
-// `Reel.cut`, `Reel.join` and `Reel.resize` each claim what these lemmas require of the new reel.
-// Moving a cut gives some seconds another subject, so it may let them go, but never from a
-// project, a dispute or a film. `Dossier.move_cut` claims what the lemmas about that require.
+// What must hold of the archivist's changes to a recording's stretches.
+//
+// Splitting, joining and lengthening only rearrange the answers, so they must let nothing go.
+// `Reel.split`, `Reel.join` and `Reel.resize` each claim what these lemmas require of the new reel.
+// Moving an edge gives some seconds another subject, so it may let them go, but never from a
+// project, a dispute or a film. `Dossier.move_edge` claims what the lemmas about that require.
 import time { Date }
 import ./advice { Action }
 import ./dossier { Dossier, Matter, concerns }
@@ -56,7 +58,7 @@ pub proof fn rearranging_lets_no_film_go(
   }
 }
 
-pub proof fn moving_a_cut_frees_no_held_second(
+pub proof fn moving_an_edge_frees_no_held_second(
   before: Dossier,
   after: Dossier,
   today: Date,
@@ -66,7 +68,7 @@ pub proof fn moving_a_cut_frees_no_held_second(
   claim if is_held(before, today, second) { is_held(after, today, second) }
 }
 
-pub proof fn moving_a_cut_frees_no_held_film(
+pub proof fn moving_an_edge_frees_no_held_film(
   before: Dossier,
   after: Dossier,
   elsewhere: Elsewhere,
