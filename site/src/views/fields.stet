@@ -96,22 +96,22 @@ pub view EventField(question: EventQuestion, date: Date?, on.commit: Date?) {
 
 // The page may move on at once, so this notice outlasts its field. It stays until it's dismissed,
 // or until that field takes a time.
-action report(label: Text, detail: Text) {
+action show_notice(label: Text, detail: Text) {
   restart if running for label
 
   text = "Your time for “{label}” wasn't used. {detail}"
   _ = await toasts.show_with_button(text, "OK", kind: :error, duration: 0s)
 }
 
-// Sees that what's typed in a time field is either used or reported, even if the field is removed.
-// `standing` is a sentence that says what holds without it.
-pub helper typed_time(label: Str, standing: Str) {
+// Sees that what's typed in a time field is either used or gets a notice, even if the field is
+// removed. `still` is a sentence that says what holds without it.
+pub helper typed_time(label: Str, still: Str) {
   var is_pending = false
 
   task watch_for_removal {
     run while @is_pending
 
-    on_exit(() => if @is_pending { report(label, standing) })
+    on_exit(() => if @is_pending { show_notice(label, still) })
     await until false
   }
 
@@ -119,12 +119,12 @@ pub helper typed_time(label: Str, standing: Str) {
 
   pub fn accept() {
     @is_pending = false
-    report.stop_for(label)
+    show_notice.stop_for(label)
   }
 
-  pub fn refuse(advice: Str = "") {
+  pub fn refuse(hint: Str = "") {
     @is_pending = false
-    report(label, "{standing} {advice}".trim())
+    show_notice(label, "{still} {hint}".trim())
   }
 
   pub fn abandon() {
@@ -137,37 +137,43 @@ pub view TimecodeField(label: Str, seconds: Second, least: Int, most: Int, on.co
   live written = timecode.write(seconds)
   var typed = @written
   var sent: Second? = none
-  live entry = typed_time(label, "It's still {@written}.")
+  live typing = typed_time(label, "It's still {@written}.")
 
   // Even a good time is refused if another tab has got there first.
   task follow_time {
     restart on seconds, @sent
 
     match @sent.take() {
-      some(second) if second == seconds => @entry.accept()
-      some(_) => @entry.refuse()
-      none => @entry.abandon()
+      some(second) if second == seconds => @typing.accept()
+      some(_) => @typing.refuse()
+      none => @typing.abandon()
     }
 
     @typed = @written
   }
 
-  action complain() {
+  action show_hint() {
     restart if running
 
     await sleep(6s)
   }
 
+  // The hint is where the archivist is looking, but it's brief, and goes with the field if the page
+  // moves on. So a refusal also gets a notice, which stays.
+  fn refuse() {
+    @typing.refuse(timecode.ask_between(least, most))
+    @typed = @written
+    show_hint()
+  }
+
   fn commit() {
-    complain.stop()
+    show_hint.stop()
     if timecode.read_between(@typed, least, most) is some(second) {
-      @entry.set_pending(false)
+      @typing.set_pending(false)
       on.commit(second)
       @sent = second
     } else {
-      @entry.refuse(timecode.ask_between(least, most))
-      @typed = @written
-      complain()
+      refuse()
     }
   }
 
@@ -178,10 +184,10 @@ pub view TimecodeField(label: Str, seconds: Second, least: Int, most: Int, on.co
       aria-label={label}
       autocomplete="off"
       value={edit @typed}
-      on.input={@entry.set_pending(@typed != @written)}
+      on.input={@typing.set_pending(@typed != @written)}
       on.change={commit()}
     />
-    if complain.running {
+    if show_hint.running {
       <small role="alert">"{timecode.ask_between(least, most)} It's still {@written}."</small>
     }
   </label>

@@ -58,7 +58,7 @@ pub view MattersStep(kind: Kind) {
             on.click={@open_id = if @open_id == id { none } else { id }}
           >
             <b>{matter.title()}</b>
-            <small>{standing(matter)}</small>
+            <small>{status(matter)}</small>
             <Icon name={if @open_id == id { icons.chevron_up } else { icons.chevron_down }}/>
           </button>
           if @open_id == id { <MatterEditor id={id} matter={matter}/> }
@@ -103,7 +103,7 @@ view Picker(kind: Kind, on.pick: Int) {
         view row(offer) {
           <span class="offer">
             <b>{offer.matter.title()}</b>
-            <small>"{standing(offer.matter)}, on {offer.recordings.join(", ")}"</small>
+            <small>"{status(offer.matter)}, on {offer.recordings.join(", ")}"</small>
           </span>
         }
       </combobox.Combobox>
@@ -120,7 +120,7 @@ fn question_for(matter: Matter) -> EventQuestion {
   event_question(matter.kind.rule) else panic("every kind of matter has an end")
 }
 
-fn standing(matter: Matter) -> Text {
+fn status(matter: Matter) -> Text {
   question = question_for(matter)
   match matter.ended {
     none => question.no

@@ -87,12 +87,12 @@ view SplitForm(span: Span) {
   live offered = if desk.playhead > span.from { desk.playhead } else { (span.from + span.to) / 2 }
   var typed = timecode.write(@offered)
   var is_refused = false
-  live entry = typed_time("Subject changes at", "The stretch is still {timecode.write_span(span)}.")
+  live typing = typed_time("Subject changes at", "The stretch is still {timecode.write_span(span)}.")
 
   task follow_playhead {
     restart on @offered
 
-    @entry.abandon()
+    @typing.abandon()
     (@typed, @is_refused) = (timecode.write(@offered), false)
   }
 
@@ -101,22 +101,22 @@ view SplitForm(span: Span) {
     restart if running
 
     await sleep(0s)
-    @entry.abandon()
+    @typing.abandon()
   }
 
   fn split() {
     at = timecode.read_between(@typed, span.from + 1, span.to - 1) else {
       @is_refused = true
-      @entry.refuse(timecode.ask_between(span.from + 1, span.to - 1))
+      @typing.refuse(timecode.ask_between(span.from + 1, span.to - 1))
       return
     }
 
     if not desk.change(it => it.reel.split(at)) {
-      @entry.refuse()
+      @typing.refuse()
       return
     }
 
-    @entry.accept()
+    @typing.accept()
     desk.seek(at)
     Window.focus("chosen-subject")
   }
@@ -134,7 +134,7 @@ view SplitForm(span: Span) {
         aria-invalid={@is_refused}
         autocomplete="off"
         value={edit @typed}
-        on.input={@entry.set_pending(@typed != timecode.write(@offered))}
+        on.input={@typing.set_pending(@typed != timecode.write(@offered))}
       />
     </label>
     <button on.click={if event.click_count > 1 { event.prevent_default() }}>
