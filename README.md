@@ -342,7 +342,7 @@ The space that's freed is an estimate, which takes every second to be the same s
 site/src/rules/ has no vars or views. A `dossier` holds one recording's answers, `duties` applies
 the `policy` to it, `schedule` settles the overlaps, and `advice` gives the result. The `shelf` is
 what's saved. It makes each recording's dossier, and `shelf_advice` works out what the others say
-about its films. `cut_list` puts the advice on ten-second marks. site/src/desk.stet has the state,
+about its films. `cut_list` puts the advice on ten-second marks. site/src/state/ has the state,
 and site/src/views/ draws it. `answer_file` writes and reads the files. Anything that can be dragged
 goes through `swipes`, and any field for a time through `typed_time` in `fields`.
 

@@ -1,8 +1,9 @@
 import widgets/dialog
 import widgets/toasts
 import widgets/tooltips
-import ./desk
 import ./rules/shelf as shelf_rules { Shelf }
+import ./state/desk
+import ./state/outlook
 import ./views/cut_list { CutList }
 import ./views/inspector { Inspector }
 import ./views/interview { Interview }
@@ -50,7 +51,7 @@ view Page() {
 }
 
 view Board() {
-  <section id="board" class="board dark" class.forecast={desk.is_forecast} aria-label="Advice">
+  <section id="board" class="board dark" class.forecast={outlook.is_forecast} aria-label="Advice">
     <Summary/>
     <LookAhead/>
     <Timeline key={desk.number}/>

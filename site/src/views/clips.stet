@@ -1,8 +1,8 @@
 // The exact ranges that a project, a dispute or a film concerns.
 import icons { Icon }
 import widgets/range_slider
-import ../desk
 import ../rules/span { Span }
+import ../state/desk
 import ./fields { TimecodeField }
 import ./swipes { Sideways }
 

@@ -3,11 +3,12 @@
 import browser
 import icons { Icon }
 import extra/data_table { Column, Query }
-import ../desk
 import ../rules/cut_list
 import ../rules/report
 import ../rules/timecode
 import ../rules/wording
+import ../state/desk
+import ../state/today
 import ./shelf_table { gigabytes }
 import ./tables { column, every_row }
 
@@ -20,7 +21,7 @@ pub view CutList() {
       <hgroup>
         <h2 id="cuts-title">"The cut list"</h2>
         <p>
-          "{desk.name}, as of today, {wording.day(desk.today)}. Each end is on the nearest ten-second mark that takes nothing kept or held. A cut stops just before its end."
+          "{desk.name}, as of today, {wording.day(today.date)}. Each end is on the nearest ten-second mark that takes nothing kept or held. A cut stops just before its end."
         </p>
       </hgroup>
       if not @cuts.is_empty() {
@@ -37,8 +38,8 @@ pub view CutList() {
 }
 
 fn download() {
-  sheet = report.cut_sheet(desk.name, desk.today, @rows)
-  Files.download(File([sheet], "{desk.name} cut list {desk.today}.csv"))
+  sheet = report.cut_sheet(desk.name, today.date, @rows)
+  Files.download(File([sheet], "{desk.name} cut list {today.date}.csv"))
 }
 
 const columns: List<Column> = [

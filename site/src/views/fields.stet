@@ -3,11 +3,11 @@ import browser
 import page
 import time { Date }
 import widgets/toasts
-import ../desk
 import ../rules/dates { plausible }
 import ../rules/questions { EventQuestion }
 import ../rules/span { Second }
 import ../rules/timecode
+import ../state/today
 
 fn new_id() -> HtmlName { "field-{page.uuid()}" }
 
@@ -78,7 +78,7 @@ pub view EventField(question: EventQuestion, date: Date?, on.commit: Date?) {
 
   live hint = match date {
     none => "Until it has a date, this counts as “{question.no}”."
-    some(day) if day > desk.today => "Until that day comes, this counts as “{question.no}”."
+    some(day) if day > today.date => "Until that day comes, this counts as “{question.no}”."
     some(_) => ""
   }
 

@@ -1,9 +1,9 @@
 // The questions that the archivist answers, one step at a time and in any order.
 import icons { Icon }
 import widgets/tabs
-import ../desk
 import ../rules/dossier { Kind }
 import ../rules/questions { Step }
+import ../state/desk
 import ./matters_step { MattersStep }
 import ./recording_step { RecordingStep }
 import ./stretches_step { StretchesStep }

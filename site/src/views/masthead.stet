@@ -1,7 +1,7 @@
 // The bar along the top, and its keyboard shortcuts.
 import icons { Icon }
 import widgets/shortcuts { Command }
-import ../desk
+import ../state/desk
 
 type Shortcut = undo | redo
 

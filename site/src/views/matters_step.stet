@@ -2,12 +2,13 @@
 import icons { Icon }
 import text_search
 import widgets/combobox
-import ../desk
 import ../rules/dossier { Kind, Matter }
 import ../rules/questions { EventQuestion, event_question }
 import ../rules/sharing { Offer }
 import ../rules/timecode
 import ../rules/wording
+import ../state/desk
+import ../state/today
 import ./clips { Clips }
 import ./fields { EventField }
 
@@ -124,7 +125,7 @@ fn status(matter: Matter) -> Text {
   question = question_for(matter)
   match matter.ended {
     none => question.no
-    some(day) if day > desk.today => "{question.no} until {wording.day(day)}"
+    some(day) if day > today.date => "{question.no} until {wording.day(day)}"
     some(day) => "{question.yes} {wording.day(day)}"
   }
 }

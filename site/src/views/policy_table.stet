@@ -1,9 +1,9 @@
 // The retention policy, whose periods the archivist can change.
 import fields
 import extra/data_table
-import ../desk
 import ../rules/footage { Subject }
 import ../rules/policy { Policy, Rule, Years }
+import ../state/desk
 import ./fields as field_views { followed_number }
 import ./tables { column }
 

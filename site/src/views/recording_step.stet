@@ -1,6 +1,6 @@
 // The first question: which recording this is.
-import ../desk
 import ../rules/span { last_second }
+import ../state/desk
 import ./fields { DateField, TimecodeField, followed_number }
 
 pub view RecordingStep() {

@@ -4,13 +4,15 @@ import icons { Icon }
 import uploads
 import widgets/dialog
 import widgets/toasts
-import ../desk
 import ../rules/answer_file
 import ../rules/dossier { Dossier }
 import ../rules/policy { Policy }
 import ../rules/sample { sample_dossier }
 import ../rules/shelf { Shelf, blank }
 import ../rules/wording
+import ../state/desk
+import ../state/outlook
+import ../state/playhead
 import ./interview
 import ./unread { UnreadAnswers }
 
@@ -144,8 +146,8 @@ fn add(dossier: Dossier) { start_on(desk.shelf, it => it.add(Shelf.of(dossier)))
 
 fn start_on(take shown: Shelf, make_change: fn(edit Shelf) -> Int) {
   if not desk.change_shelf(shown, make_change) { return }
-  desk.seek(0)
-  desk.look_ahead(none)
+  playhead.seek(0)
+  outlook.look_ahead(none)
   interview.begin(:recording)
 }
 

@@ -3,13 +3,14 @@ import browser
 import icons { Icon }
 import locale
 import extra/data_table { Query }
-import ../desk
 import ../rules/advice { Action }
 import ../rules/chart
 import ../rules/overview { Line, Order }
 import ../rules/report
 import ../rules/timecode
 import ../rules/wording
+import ../state/desk
+import ../state/today
 import ./summary { flap_word }
 import ./tables { column }
 
@@ -27,7 +28,7 @@ pub view ShelfTable() {
       <hgroup>
         <h2 id="shelf-title">"The shelf"</h2>
         <p>
-          "{@lines.size.with_noun("recording", "recordings")}, as of today, {wording.day(desk.today)}"
+          "{@lines.size.with_noun("recording", "recordings")}, as of today, {wording.day(today.date)}"
         </p>
       </hgroup>
       <Totals/>
@@ -54,7 +55,7 @@ fn sort(order: Order) {
 }
 
 fn download() {
-  Files.download(File([report.spreadsheet(desk.advised)], "Shelf {desk.today}.csv"))
+  Files.download(File([report.spreadsheet(desk.advised)], "Shelf {today.date}.csv"))
 }
 
 pub fn gigabytes(size: F64) -> Text { "{locale.number(size, max_decimals: 1)} GB" }

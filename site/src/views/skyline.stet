@@ -1,18 +1,20 @@
 // Each range is a tower, as tall as the date that it's kept until. The day of the advice is a line
 // across them, and whatever is below that line may go.
-import ../desk
 import ../rules/chart
 import ../rules/schedule { Range }
 import ../rules/wording
+import ../state/desk
+import ../state/outlook
+import ../state/playhead
 import ./swipes { Sideways }
 import ./timeline { Along, second_at }
 
-live years = chart.years_for(desk.outlook, desk.dossier.recorded)
-live line_height = @years.height_of_day(desk.outlook.today)
+live years = chart.years_for(outlook.advice, desk.dossier.recorded)
+live line_height = @years.height_of_day(outlook.advice.today)
 
 pub view Skyline() {
   var is_scrubbing = false
-  live gesture = swipes.gesture(desk.playhead, on.drag: desk.seek(value))
+  live gesture = swipes.gesture(playhead.second, on.drag: playhead.seek(value))
 
   <Sideways
     gesture={@gesture}
@@ -39,10 +41,10 @@ pub view Skyline() {
       </div>
     }
     <BeatenClocks/>
-    for range in chart.back_to_front(desk.outlook) key range.span.from { <Tower range={range}/> }
+    for range in chart.back_to_front(outlook.advice) key range.span.from { <Tower range={range}/> }
     <div class="today" style.bottom="{@line_height}%">
       <span>
-        if desk.is_forecast { "{desk.outlook.today.year}" } else { "Today" }
+        if outlook.is_forecast { "{outlook.advice.today.year}" } else { "Today" }
       </span>
     </div>
   </Sideways>
@@ -53,11 +55,11 @@ view Tower(range: Range) {
 
   <Along
     span={range.span}
-    least_pixels={chart.least_pixels(desk.outlook.action(range))}
+    least_pixels={chart.least_pixels(outlook.advice.action(range))}
     class="tower"
-    data-action={desk.outlook.action(range)}
+    data-action={outlook.advice.action(range)}
     class.endless={range.reason.until() is not :day(_)}
-    class.current={range.span.has(desk.playhead)}
+    class.current={range.span.has(playhead.second)}
     class.low={@height < 12.0}
     style.height="{@height}%"
   >
@@ -74,7 +76,7 @@ view Tower(range: Range) {
 
 // Every dated period leaves a line where it ends. Those that lost show inside the towers.
 view BeatenClocks() {
-  for index, duty in desk.outlook.duties key index {
+  for index, duty in outlook.advice.duties key index {
     if duty.reason.until() is :day(last_day) {
       <Along
         span={duty.span}

@@ -1,10 +1,11 @@
 // The second question: what each stretch shows. The stretch under the playhead is the open one.
 import icons { Icon }
-import ../desk
 import ../rules/footage { Footage, Subject }
 import ../rules/questions { event_question }
 import ../rules/span { Span }
 import ../rules/timecode
+import ../state/desk
+import ../state/playhead
 import ./fields { EventField, TimecodeField, typed_time }
 
 pub view StretchesStep() {
@@ -15,9 +16,9 @@ pub view StretchesStep() {
   <ol class="entries">
     for index, stretch in desk.dossier.reel.stretches key index {
       span = desk.dossier.reel.span(index)
-      is_open = span.has(desk.playhead)
+      is_open = span.has(playhead.second)
       <li>
-        <button class="plain entry" aria-expanded={is_open} on.click={desk.seek(span.from)}>
+        <button class="plain entry" aria-expanded={is_open} on.click={playhead.seek(span.from)}>
           <span class="still" data-subject={stretch.footage.subject}></span>
           <b>{stretch.footage.title()}</b>
           <small>{timecode.write_span(span)}</small>
@@ -84,10 +85,16 @@ view SubjectPicker(chosen: Subject, on.pick: Subject) {
 
 // The split is offered at the playhead, or halfway if that's at the start of the stretch.
 view SplitForm(span: Span) {
-  live offered = if desk.playhead > span.from { desk.playhead } else { (span.from + span.to) / 2 }
+  live offered = if playhead.second > span.from {
+    playhead.second
+  } else {
+    (span.from + span.to) / 2
+  }
+
   var typed = timecode.write(@offered)
   var is_refused = false
-  live typing = typed_time("Subject changes at", "The stretch is still {timecode.write_span(span)}.")
+  live typing =
+    typed_time("Subject changes at", "The stretch is still {timecode.write_span(span)}.")
 
   task follow_playhead {
     restart on @offered
@@ -117,7 +124,7 @@ view SplitForm(span: Span) {
     }
 
     @typing.accept()
-    desk.seek(at)
+    playhead.seek(at)
     Window.focus("chosen-subject")
   }
 
@@ -150,7 +157,7 @@ view Ending(index: Int, span: Span) {
   live room = desk.dossier.reel.room_for_edge(index)
 
   fn move_end(to: Int) {
-    desk.seek(span.from)
+    playhead.seek(span.from)
     desk.change(it => it.move_edge(index, to))
   }
 

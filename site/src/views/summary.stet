@@ -1,11 +1,12 @@
 // The short answer, at the top of the board.
 import locale
-import ../desk
 import ../rules/advice { Action, Verdict }
 import ../rules/questions { first_unfinished }
 import ../rules/report
 import ../rules/timecode
 import ../rules/wording
+import ../state/desk
+import ../state/outlook
 
 pub table flap_word(verdict: Verdict) -> Str {
   :keep   => "KEEP"
@@ -13,42 +14,42 @@ pub table flap_word(verdict: Verdict) -> Str {
   :delete => "DELETE"
 }
 
-live freed = timecode.write_length(desk.outlook.seconds(:delete))
-live next_review = report.next_review(desk.dossier, desk.outlook)
+live freed = timecode.write_length(outlook.advice.seconds(:delete))
+live next_review = report.next_review(desk.dossier, outlook.advice)
 
-live answer: Text = match desk.outlook.verdict() {
-  :delete if desk.is_forecast => "Forecast: by then, all of it could go."
+live answer: Text = match outlook.advice.verdict() {
+  :delete if outlook.is_forecast => "Forecast: by then, all of it could go."
   :delete => "Yes, all of it may go."
-  :trim if desk.is_forecast => "Forecast: by then, {@freed} could go."
+  :trim if outlook.is_forecast => "Forecast: by then, {@freed} could go."
   :trim => "Only in part: {@freed} may go."
   :keep => match first_unfinished(desk.dossier) {
     some(step) => "Not yet. First {step.reminder}."
-    none if desk.is_forecast => "Forecast: all of it would still stay."
+    none if outlook.is_forecast => "Forecast: all of it would still stay."
     none => "No, all of it has to stay."
   }
 }
 
 pub view Summary() {
-  live verdict = desk.outlook.verdict()
+  live verdict = outlook.advice.verdict()
 
   <header>
     <Flaps key={@verdict} word={flap_word(@verdict)}/>
     <hgroup>
       <h2 id="answer" aria-live="polite">{@answer}</h2>
-      <p id="subject">"{desk.name}, as of {wording.day(desk.outlook.today)}"</p>
+      <p id="subject">"{desk.name}, as of {wording.day(outlook.advice.today)}"</p>
     </hgroup>
   </header>
   <dl id="totals" class="figures">
     for action in Action.all {
       <div data-action={action}>
         <dt>{action.label}</dt>
-        <dd>{timecode.write(desk.outlook.seconds(action))}</dd>
+        <dd>{timecode.write(outlook.advice.seconds(action))}</dd>
       </div>
     }
     if desk.dossier.gigabytes is some(size) {
       <div>
         <dt>"Frees about"</dt>
-        <dd>"{locale.number(desk.outlook.freed_gigabytes(size), max_decimals: 1)} GB"</dd>
+        <dd>"{locale.number(outlook.advice.freed_gigabytes(size), max_decimals: 1)} GB"</dd>
       </div>
     }
     <div>

@@ -2,11 +2,14 @@
 import browser
 import icons { Icon }
 import extra/data_table { Column, Query }
-import ../desk
 import ../rules/advice { Action }
 import ../rules/report { Row }
 import ../rules/span
 import ../rules/wording
+import ../state/desk
+import ../state/outlook
+import ../state/playhead
+import ../state/today
 
 // There's at most one range for each second, so they all fit on one page.
 pub const every_row = span.last_second
@@ -17,7 +20,7 @@ pub view RangeTable() {
       <hgroup>
         <h2 id="ranges-title">"The recording, range by range"</h2>
         <p>
-          "{desk.name}, as of today, {wording.day(desk.today)}. Every second is in exactly one row. A range stops just before its second timecode."
+          "{desk.name}, as of today, {wording.day(today.date)}. Every second is in exactly one row. A range stops just before its second timecode."
         </p>
       </hgroup>
       <div class="row">
@@ -35,14 +38,14 @@ pub view RangeTable() {
 
 fn download() {
   sheet = report.spreadsheet([desk.advised[desk.index]])
-  Files.download(File([sheet], "{desk.name} {desk.today}.csv"))
+  Files.download(File([sheet], "{desk.name} {today.date}.csv"))
 }
 
 // A forecast on paper could be taken for permission.
 action print() {
   skip if running
 
-  desk.look_ahead(none)
+  outlook.look_ahead(none)
   await next_draw()
   Window.print()
 }
@@ -92,7 +95,7 @@ view AdviceTable(label: Str, rows: List<Row>, leading: List<Column>) {
 }
 
 fn inspect(second: Int) {
-  desk.seek(second)
+  playhead.seek(second)
   Window.scroll_to("board")
 }
 

@@ -1,9 +1,10 @@
 // The recording from left to right, with a playhead that runs through all of its tracks.
-import ../desk
 import ../rules/chart
 import ../rules/dossier { Kind }
 import ../rules/span { Span }
 import ../rules/timecode
+import ../state/desk
+import ../state/playhead
 import ./skyline { Skyline }
 import ./swipes { Sideways }
 import ./tracks { Lanes, Strip }
@@ -14,12 +15,12 @@ pub view Timeline() {
     <Strip/>
     for kind in Kind.all { <Lanes kind={kind}/> }
     <Ruler/>
-    <div class="playhead" style.left="{chart.percent(desk.playhead, desk.length)}%"></div>
+    <div class="playhead" style.left="{chart.percent(playhead.second, desk.length)}%"></div>
   </div>
 }
 
 view Ruler() {
-  live gesture = swipes.gesture(desk.playhead, on.drag: desk.seek(value))
+  live gesture = swipes.gesture(playhead.second, on.drag: playhead.seek(value))
 
   <Sideways gesture={@gesture} class="ruler">
     for second in chart.labeled_seconds(desk.length) {
@@ -31,10 +32,10 @@ view Ruler() {
     <input
       type="range"
       aria-label="Playhead"
-      aria-valuetext={timecode.write(desk.playhead)}
+      aria-valuetext={timecode.write(playhead.second)}
       min="0"
       max={desk.length - 1}
-      value={desk.playhead}
+      value={playhead.second}
       on.input={@gesture.offer(value)}
     />
   </Sideways>

@@ -1,6 +1,5 @@
 // The film strip, and the lanes of projects, disputes and films that run under it.
 import page
-import ../desk
 import ../rules/advice { action_for }
 import ../rules/chart
 import ../rules/dossier { Kind }
@@ -9,6 +8,9 @@ import ../rules/questions { Step }
 import ../rules/schedule { Duty }
 import ../rules/span { Span }
 import ../rules/timecode
+import ../state/desk
+import ../state/outlook
+import ../state/playhead
 import ./interview
 import ./swipes { Sideways }
 import ./timeline { Along }
@@ -28,8 +30,8 @@ pub view Strip() {
         </button>
       </Along>
     }
-    for range in chart.back_to_front(desk.outlook) key range.span.from {
-      action = desk.outlook.action(range)
+    for range in chart.back_to_front(outlook.advice) key range.span.from {
+      action = outlook.advice.action(range)
       if action is :delete {
         <Along span={range.span} class="trimmed"></Along>
       } else {
@@ -46,7 +48,7 @@ pub view Strip() {
 }
 
 fn open(step: Step, span: Span) {
-  desk.seek(span.from)
+  playhead.seek(span.from)
   interview.show(step)
 }
 
@@ -61,7 +63,7 @@ view EdgeHandle(index: Int) {
   live gesture = swipes.gesture(@span.to, on.drag: move_to(value))
 
   fn move_to(second: Int) {
-    desk.seek(@span.from)
+    playhead.seek(@span.from)
     desk.change_afresh(it => it.move_edge(index, second))
   }
 
@@ -92,7 +94,7 @@ view EdgeHandle(index: Int) {
 pub view Lanes(kind: Kind) {
   <div class="track" data-kind={kind}>
     <span class="heading">{kind.plural}</span>
-    for number, lane in lanes_for(desk.outlook, kind) key number {
+    for number, lane in lanes_for(outlook.advice, kind) key number {
       <div class="lane">
         for duty in lane key duty.span.from { <Bar duty={duty} step={Step.asking_about(kind)}/> }
       </div>
@@ -104,7 +106,7 @@ view Bar(duty: Duty, step: Step) {
   <Along
     span={duty.span}
     class="bar"
-    data-action={action_for(duty.reason.until(), desk.outlook.today)}
+    data-action={action_for(duty.reason.until(), outlook.advice.today)}
   >
     <button
       class="plain"

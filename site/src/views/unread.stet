@@ -3,7 +3,7 @@
 import browser
 import icons { Icon }
 import widgets/dialog
-import ../desk
+import ../state/desk
 
 pub view UnreadAnswers() {
   for index, text in desk.unread key text {

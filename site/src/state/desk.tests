@@ -1,12 +1,12 @@
 import json
 import test_tabs { BrowserTab, css, open_tab, role }
-import ./helpers {
+import ../helpers {
   enter, go_to, go_to_entry, open_entry, open_file, open_old_format, open_recording, open_shelf,
   ranges, shelf_names, stored, totals,
 }
-import ./rules/old_format { in_old_format }
-import ./rules/tapes { old_filler, pair, tape_a }
-import ./rules/vetting
+import ../rules/old_format { in_old_format }
+import ../rules/tapes { old_filler, pair, tape_a }
+import ../rules/vetting
 
 with test_tabs
 

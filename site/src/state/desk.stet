@@ -1,15 +1,16 @@
 // The shelf, which is saved in the browser, the recording that's open, and the advice on it.
-import locale
 import storage
-import time { Date }
 import extra/undo { History }
 import widgets/toasts
-import ./rules/dossier { Dossier, Matter }
-import ./rules/policy { Policy }
-import ./rules/sample { sample_dossier }
-import ./rules/shelf { Shelf }
-import ./rules/shelf_advice { advise_all, advise_on }
-import ./rules/vetting { is_sound, vetted }
+import ../rules/dossier { Dossier, Matter }
+import ../rules/policy { Policy }
+import ../rules/sample { sample_dossier }
+import ../rules/shelf { Shelf }
+import ../rules/shelf_advice { advise_all }
+import ../rules/vetting { is_sound, vetted }
+import ./outlook
+import ./playhead
+import ./today
 
 // The key is older than the shelf, and may still have the answers for one recording.
 const store_key = "dossier"
@@ -47,8 +48,6 @@ pub live is_unsaved = @store.has_failed
 pub live can_undo = @history.can_undo()
 pub live can_redo = @history.can_redo()
 
-pub var today = current_day()
-
 pub live shelf = @store.value
 
 // Each tab has its own recording open, which it keeps through a reload.
@@ -58,23 +57,10 @@ pub live index = @shelf.index_of(@chosen.value) else 0
 pub live number = @shelf.recordings[@index].number
 pub live shelved = @shelf.spread()
 pub live dossier = @shelved[@index].dossier
-pub live advised = advise_all(@shelved, @today)
+pub live advised = advise_all(@shelved, today.date)
 pub live name = @shelved[@index].name
 pub live advice = @advised[@index].advice
 pub live length = @dossier.reel.length()
-
-var forecast_day: Date? = none
-
-// The board can look ahead to a later day. The tables and downloads, which someone might act on,
-// always give today's advice.
-pub live outlook = advise_on(@shelved, @index, max(@forecast_day else @today, @today))
-pub live is_forecast = @outlook.today > @today
-
-// This starts inside the sample's hold, where the most clocks overlap.
-var wanted_second = 49 * 60
-
-// The second that's being looked at. It stays inside the recording, even if that gets shorter.
-pub live playhead = @wanted_second.clamp(0, @length - 1)
 
 // Changes that are ongoing, as in typing or dragging, make one step of Undo until `end_step`.
 // Returns false if the change was refused.
@@ -167,8 +153,8 @@ pub fn open(number: Int) {
   if number == @number { return }
   choose(number)
   end_step()
-  seek(0)
-  look_ahead(none)
+  playhead.seek(0)
+  outlook.look_ahead(none)
 }
 
 fn choose(number: Int) { @chosen.set(number) }
@@ -234,17 +220,3 @@ pub fn discard_unread(text: Str) {
 }
 
 fn erase(key: Str) { _ = Storage.set(:local, key, none) }
-
-pub fn look_ahead(day: Date?) { @forecast_day = day }
-
-pub fn seek(second: Int) { @wanted_second = second }
-
-fn current_day() -> Date { locale.local_date(Clock.now()) else time.date(Clock.now()) }
-
-// A tab may be left open overnight, while a period runs out.
-task follow_calendar {
-  loop {
-    await sleep(1m)
-    @today = current_day()
-  }
-}
