@@ -3,7 +3,10 @@ import widgets/toasts
 import widgets/tooltips
 import ./rules/shelf as shelf_rules { Shelf }
 import ./state/desk
+import ./state/history
 import ./state/outlook
+import ./state/store
+import ./state/unread
 import ./views/cut_list { CutList }
 import ./views/inspector { Inspector }
 import ./views/interview { Interview }
@@ -17,10 +20,10 @@ import ./views/tables { FilmTable, RangeTable }
 import ./views/timeline { Timeline }
 
 // No handler can save answers that haven't been vetted.
-claim never uses Storage.set except [desk.save, desk.erase, desk.choose]
+claim never uses Storage.set except [store.save, unread.erase, desk.choose]
 
 // Nor can one erase anything from the browser without a yes.
-claim before desk.erase(_) { dialog.confirm returned true }
+claim before unread.erase(_) { dialog.confirm returned true }
 
 // Nor remove a recording.
 claim before Shelf.remove { dialog.confirm returned true }
@@ -28,8 +31,8 @@ claim before Shelf.remove { dialog.confirm returned true }
 view Page() {
   <div
     on.keydown={masthead.press(event)}
-    on.pointerdown={desk.end_step()}
-    on.focusout={desk.end_step()}
+    on.pointerdown={history.end_step()}
+    on.focusout={history.end_step()}
   >
     <masthead.Masthead/>
     <main>

@@ -2,7 +2,7 @@
 // acted on.
 import time { Date }
 import ./advice { advise }
-import ./cut_list { covers, cuts, piece_may_go, says_delete }
+import ./cut_list { covers, cuts, says_delete }
 import ./dossier { Dossier, clips_fit }
 import ./elsewhere { Elsewhere }
 import ./outcome {

@@ -5,52 +5,10 @@ import ../helpers {
   ranges, shelf_names, stored, totals,
 }
 import ../rules/old_format { in_old_format }
+import ../rules/sample { sample_dossier }
 import ../rules/tapes { old_filler, pair, tape_a }
-import ../rules/vetting
 
 with test_tabs
-
-test "a removed dispute comes back by Undo, and goes again by Redo" {
-  tab = open_entry("Disputes", "Slide injury claim")
-  expect tab.is_disabled("Undo")
-  tab.click("Remove this dispute")
-  expect totals(tab)[1] == "0:00:00"
-  tab.press("ctrl+z")
-  expect totals(tab)[1] == "0:07:00"
-  tab.click("Redo")
-  expect totals(tab)[1] == "0:00:00" and tab.is_disabled("Redo")
-}
-
-test "a visit to a field is one step, and Undo puts the field back" {
-  tab = open_tab("/")
-  for title in ["T", "Ta", "Tape"] { tab.type("Title", title) }
-  for day in ["2019-01-01", "", "2020-01-01"] { tab.type("Recorded on", day) }
-  enter(tab, "Length (h:mm:ss)", "2:00:00")
-  tab.click("Undo")
-  expect tab.value("Length (h:mm:ss)") == "1:30:00" and tab.value("Recorded on") == "2020-01-01"
-  tab.click("Undo")
-  expect tab.value("Recorded on") == "2016-05-12" and tab.value("Title") == "Tape"
-  tab.click("Undo")
-  expect tab.value("Title") == "Tape 0417: Terminal 2 opening day" and tab.is_disabled("Undo")
-}
-
-test "Undo brings back a date that was taken away" {
-  tab = open_entry("Projects", "Oral history")
-  tab.click("Open")
-  tab.click("Undo")
-  expect tab.value("Closed on") == "2026-02-27"
-}
-
-test "two tabs share their answers, and neither can undo the other's hold" {
-  (first, second) = (open_tab("/"), open_tab("/"))
-  first.type("Title", "Shared")
-  go_to(second, "Disputes")
-  second.click("Add a dispute")
-  expect totals(first)[1] == "1:30:00" and first.is_disabled("Undo")
-  first.type("Title", "Shared tape")
-  expect totals(second)[1] == "1:30:00"
-  expect second.texts(css("#subject")) == ["Shared tape, as of 1 Mar 2027"]
-}
 
 test "a hold that another tab has only just saved isn't overwritten" {
   other = open_tab("/", browser: "other")
@@ -60,18 +18,6 @@ test "a hold that another tab has only just saved isn't overwritten" {
   tab = open_tab("/")
   tab.store(:local, "dossier", other.stored(:local, "dossier"), is_heard: false)
   tab.type("Title", "Mine")
-  expect totals(tab)[1] == "1:30:00"
-}
-
-test "Undo doesn't erase a hold that another tab has only just saved" {
-  other = open_tab("/", browser: "other")
-  go_to(other, "Disputes")
-  other.click("Add a dispute")
-
-  tab = open_tab("/")
-  tab.type("Title", "Mine")
-  tab.store(:local, "dossier", other.stored(:local, "dossier"), is_heard: false)
-  tab.click("Undo")
   expect totals(tab)[1] == "1:30:00"
 }
 
@@ -179,55 +125,6 @@ test "a yes to replacing the shelf doesn't replace what another tab has saved si
   expect second.value("Title") == "Next tape"
 }
 
-test "Undo and Redo open the recording that they change, unless it's the periods" {
-  tab = open_shelf(pair())
-  tab.type("Title", "First")
-  open_recording(tab, "Tape B")
-  tab.type("Title", "Second")
-  enter(tab, "Years for Filler", "2")
-  tab.click("New recording")
-  open_recording(tab, "First")
-  for (button, title) in [
-    ("Undo", "Second"), ("Undo", "Second"), ("Undo", "Tape B"), ("Undo", "Tape A"),
-    ("Redo", "First"), ("Redo", "Second"),
-  ] {
-    tab.click(button)
-    expect tab.value("Title") == title
-  }
-
-  open_recording(tab, "First")
-  tab.click("Redo")
-  expect tab.value("Title") == "First" and tab.value("Years for Filler") == "2"
-  tab.click("Redo")
-  expect tab.value("Title") == "" and tab.is_disabled("Redo")
-}
-
-test "answers still add up when the browser can't save them" {
-  tab = open_tab("/")
-  tab.set_storage_full(true)
-  go_to(tab, "Disputes")
-  tab.click("Add a dispute")
-  tab.type("Name", "Noise")
-  go_to(tab, "Recording")
-  tab.type("Title", "Unsaved")
-  expect totals(tab)[1] == "1:30:00" and tab.value("Title") == "Unsaved"
-}
-
-test "answers from before the shelf are read, and are saved as a shelf at the next change" {
-  tab = open_tab("/")
-  tab.store(
-    :local,
-    "dossier",
-    `{"recorded":"2010-01-01","reel":{"stretches":[{"end":600,"footage":{"subject":"filler"}}]},"answered":["project","dispute","film"],"policy":{"changed":[["filler",30]]}}`,
-  )
-  tab.reload()
-  expect ranges(tab) == ["0:00:00–0:10:00 Keep 1 Jan 2040"]
-  tab.type("Title", "Mine")
-  tab.reload()
-  expect ranges(tab) == ["0:00:00–0:10:00 Keep 1 Jan 2040"] and tab.value("Title") == "Mine"
-  expect (tab.stored(:local, "dossier") else "").contains(`"recordings"`)
-}
-
 test "two tabs keep their own recordings open, and both their changes" {
   var old = old_filler(600)
   old.policy.set_years(:filler, 30)
@@ -278,42 +175,6 @@ test "a tab stays on its recording while another removes an earlier one, and und
   expect second.value("Title") == "Tape B"
   first.click("Undo")
   expect second.value("Title") == "Tape B" and first.value("Title") == "Early"
-}
-
-test "a full browser is reported until there's room, and keeps what it had" {
-  tab = open_shelf(pair())
-  tab.set_storage_full(true)
-  tab.click("Load the sample")
-  expect tab.has_text(css("#unsaved"), "This browser is full") and stored(tab) == pair()
-  tab.click("Save answers")
-  expect vetting.read(tab.downloads()[0].text())?.recordings.size == 3
-  tab.set_storage_full(false)
-  tab.type("Title", "Saved at last")
-  expect tab.count(css("#unsaved")) == 0 and stored(tab)?.recordings.size == 3
-}
-
-test "changes that had no room neither erase another tab's later ones, nor are erased by them" {
-  (first, second) = (open_shelf(pair()), open_tab("/"))
-  first.set_storage_full(true)
-  first.type("Title", "Unsaved")
-  first.set_storage_full(false)
-  open_recording(second, "Tape B")
-  second.type("Title", "Theirs")
-  enter(first, "Size in GB, if known", "7")
-  expect first.value("Title") == "Unsaved" and first.is_visible(css("#unsaved"))
-  first.click("Undo")
-  first.reload()
-  expect shelf_names(first) == ["Theirs", "Tape A"]
-}
-
-test "the keys undo and redo too" {
-  tab = open_entry("Disputes", "Slide injury claim")
-  tab.click("Remove this dispute")
-  expect totals(tab)[..3] == ["0:48:00", "0:00:00", "0:42:00"]
-  tab.press("ctrl+z")
-  expect totals(tab)[..3] == ["0:45:00", "0:07:00", "0:38:00"]
-  tab.press("ctrl+shift+z")
-  expect totals(tab)[..3] == ["0:48:00", "0:00:00", "0:42:00"]
 }
 
 test "opening another recording goes back to today, and to its first second" {

@@ -1,7 +1,7 @@
 // The bar along the top, and its keyboard shortcuts.
 import icons { Icon }
 import widgets/shortcuts { Command }
-import ../state/desk
+import ../state/history
 
 type Shortcut = undo | redo
 
@@ -14,8 +14,8 @@ var listener = shortcuts.Listener()
 
 pub fn press(key: KeyEvent) {
   match @listener.press(key, commands) {
-    some(:undo) => desk.undo()
-    some(:redo) => desk.redo()
+    some(:undo) => history.undo()
+    some(:redo) => history.redo()
     none => {}
   }
 }
@@ -27,8 +27,8 @@ pub view Masthead() {
       class="ghost icon"
       aria-label="Undo"
       data-tip="Undo"
-      disabled={not desk.can_undo}
-      on.click={desk.undo()}
+      disabled={not history.can_undo}
+      on.click={history.undo()}
     >
       <Icon name={icons.undo_2}/>
     </button>
@@ -36,8 +36,8 @@ pub view Masthead() {
       class="ghost icon"
       aria-label="Redo"
       data-tip="Redo"
-      disabled={not desk.can_redo}
-      on.click={desk.redo()}
+      disabled={not history.can_redo}
+      on.click={history.redo()}
     >
       <Icon name={icons.redo_2}/>
     </button>

@@ -8,6 +8,7 @@ import ../rules/sharing { Offer }
 import ../rules/timecode
 import ../rules/wording
 import ../state/desk
+import ../state/store
 import ../state/today
 import ./clips { Clips }
 import ./fields { EventField }
@@ -37,7 +38,7 @@ pub view MattersStep(kind: Kind) {
   fn pick(entry: Int) {
     (index, number) = (desk.index, desk.number)
     var picked = 0
-    is_done = desk.change_shelf(desk.shelf, it => {
+    is_done = desk.change_shelf(store.shelf, it => {
       picked = it.pick(index, entry)
       number
     })
@@ -78,7 +79,7 @@ const most_offers = 100
 
 view Picker(kind: Kind, on.pick: Int) {
   var typed = ""
-  live offers = sharing.offers(desk.shelf, desk.index, kind)
+  live offers = sharing.offers(store.shelf, desk.index, kind)
   live matches = @offers.filter(offer => {
     [offer.matter.title(), offer.recordings.join(", ")].any(
       text => text_search.contains(text, @typed)
@@ -162,7 +163,7 @@ view MatterEditor(id: Int, matter: Matter) {
 
 view OtherRecordings(id: Int) {
   live names =
-    sharing.others_with(desk.shelf, desk.index, id).map(other => desk.advised[other].name)
+    sharing.others_with(store.shelf, desk.index, id).map(other => desk.advised[other].name)
 
   if @names.size > 0 {
     <p class="shared">

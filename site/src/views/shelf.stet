@@ -13,6 +13,7 @@ import ../rules/wording
 import ../state/desk
 import ../state/outlook
 import ../state/playhead
+import ../state/store
 import ./interview
 import ./unread { UnreadAnswers }
 
@@ -28,7 +29,7 @@ var opening: Opening? = none
 
 pub view ShelfActions() {
   <section class="shelf" aria-label="Recordings">
-    if desk.is_unreadable {
+    if store.is_unreadable {
       <p class="alert warning" role="alert">
         "The answers that were saved here couldn't be read, so this is the sample."
       </p>
@@ -46,7 +47,7 @@ pub view ShelfActions() {
         <Icon name={icons.file_plus}/> "New recording"
       </button>
       <button
-        disabled={@is_sample and desk.shelf.recordings.size == 1}
+        disabled={@is_sample and store.shelf.recordings.size == 1}
         on.click={if event.click_count < 2 { add(sample_dossier()) }}
       >
         <Icon name={icons.film}/> "Load the sample"
@@ -75,7 +76,7 @@ pub view ShelfActions() {
 
 // This stays in view until a save works.
 pub view Unsaved() {
-  if desk.is_unsaved {
+  if store.is_unsaved {
     <div id="unsaved" class="alert danger" role="alert">
       <p>
         <b>"This browser is full, or couldn't save for another reason."</b>
@@ -142,7 +143,7 @@ fn finish(asked: Opening, way: Way, policy: Policy) {
   })
 }
 
-fn add(dossier: Dossier) { start_on(desk.shelf, it => it.add(Shelf.of(dossier))) }
+fn add(dossier: Dossier) { start_on(store.shelf, it => it.add(Shelf.of(dossier))) }
 
 fn start_on(take shown: Shelf, make_change: fn(edit Shelf) -> Int) {
   if not desk.change_shelf(shown, make_change) { return }
@@ -154,7 +155,7 @@ fn start_on(take shown: Shelf, make_change: fn(edit Shelf) -> Int) {
 action ask_to_remove() {
   skip if running
 
-  (shown, index) = (copy desk.shelf, desk.index)
+  (shown, index) = (copy store.shelf, desk.index)
   films = shown.shared_films(index)
   if films.size > 0 {
     toasts.show(
@@ -174,8 +175,8 @@ action ask_to_remove() {
 }
 
 fn save() {
-  if answer_file.write(desk.shelf) is some(text) {
-    name: Text = if desk.shelf.recordings.size == 1 { desk.name } else { "Shelf" }
+  if answer_file.write(store.shelf) is some(text) {
+    name: Text = if store.shelf.recordings.size == 1 { desk.name } else { "Shelf" }
     Files.download(File([text], "{name}.json"))
   } else {
     toasts.show(
@@ -197,6 +198,6 @@ action open(file: File) {
     return
   }
 
-  asked = Opening { shown: desk.shelf, file: opened, way: none }
-  if desk.shelf.has_own_answers() { @opening = asked } else { go_on(asked, :add) }
+  asked = Opening { shown: store.shelf, file: opened, way: none }
+  if store.shelf.has_own_answers() { @opening = asked } else { go_on(asked, :add) }
 }

@@ -3,11 +3,11 @@
 import browser
 import icons { Icon }
 import widgets/dialog
-import ../state/desk
+import ../state/unread
 
 pub view UnreadAnswers() {
-  for index, text in desk.unread key text {
-    number = if desk.unread.size > 1 { " {index + 1}" } else { "" }
+  for index, text in unread.texts key text {
+    number = if unread.texts.size > 1 { " {index + 1}" } else { "" }
     <div class="unread alert warning">
       <p>"This browser has answers that the page can't read. They may have holds in them."</p>
       <div class="row">
@@ -32,5 +32,5 @@ action ask_to_discard(text: Text) {
     accept: "Discard them",
     is_destructive: true,
   )
-  if is_sure { desk.discard_unread(text) }
+  if is_sure { unread.discard(text) }
 }
