@@ -4,6 +4,7 @@ import widgets/range_slider
 import ../rules/span { Span }
 import ../state/desk
 import ./fields { TimecodeField }
+import ./once_button { OnceButton }
 import ./swipes { Sideways }
 
 pub view Clips(id: Int, clips: List<Span>) {
@@ -21,9 +22,9 @@ pub view Clips(id: Int, clips: List<Span>) {
       on.remove={desk.change_matter(id, it => _ = it.clips.remove(index))}
     />
   }
-  <button class="small" on.click={if event.click_count < 2 { add() }}>
+  <OnceButton class="small" on.press={add()}>
     <Icon name={icons.plus}/> "Add an exact range"
-  </button>
+  </OnceButton>
 }
 
 view Clip(number: Int, clip: Span, on.change: Span, on.remove) {
@@ -42,13 +43,9 @@ view Clip(number: Int, clip: Span, on.change: Span, on.remove) {
       most={desk.length}
       on.commit={on.change(Span { ..clip, to: value })}
     />
-    <button
-      class="ghost icon"
-      aria-label="Remove range {number}"
-      on.click={if event.click_count < 2 { on.remove() }}
-    >
+    <OnceButton class="ghost icon" aria-label="Remove range {number}" on.press={on.remove()}>
       <Icon name={icons.x}/>
-    </button>
+    </OnceButton>
     <ClipSlider number={number} clip={clip} on.change={on.change(value)}/>
   </div>
 }

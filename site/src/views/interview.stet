@@ -5,6 +5,7 @@ import ../rules/dossier { Kind }
 import ../rules/questions { Step }
 import ../state/desk
 import ./matters_step { MattersStep }
+import ./once_button { OnceButton }
 import ./recording_step { RecordingStep }
 import ./stretches_step { StretchesStep }
 
@@ -35,9 +36,9 @@ pub view Interview() {
         if @step.kind is some(kind) {
           <ListAnswers kind={kind}/>
         } else {
-          <button class="primary" on.click={if event.click_count < 2 { advance() }}>
+          <OnceButton class="primary" on.press={advance()}>
             "Next" <Icon name={icons.arrow_right}/>
-          </button>
+          </OnceButton>
         }
       </footer>
     </tabs.Panel>
@@ -54,20 +55,18 @@ view StepLabel(step: Step) {
 
 // An empty list doesn't mean that there's nothing to list, until the archivist says so.
 view ListAnswers(kind: Kind) {
-  fn answer(click: PointerEvent, is_complete: Bool) {
-    // The second half of a double click would answer the next question unread.
-    if click.click_count > 1 { return }
+  fn answer(is_complete: Bool) {
     if desk.change(it => it.set_answered(kind, is_complete)) { advance() }
   }
 
   if not desk.dossier.answered.has(kind) {
     <p class="muted">"Nothing may go until you say that this list is complete."</p>
   }
-  <button class="ghost" on.click={answer(event, false)}>"I'm not sure"</button>
-  <button class="primary" on.click={answer(event, true)}>
+  <OnceButton class="ghost" on.press={answer(false)}>"I'm not sure"</OnceButton>
+  <OnceButton class="primary" on.press={answer(true)}>
     if desk.dossier.ids_of(kind).is_empty() { "There are none" } else { "That's all of them" }
     <Icon name={icons.arrow_right}/>
-  </button>
+  </OnceButton>
 }
 
 // The focus goes to the new question, so that it's read out, and a held key can't answer it.

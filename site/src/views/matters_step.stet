@@ -12,6 +12,7 @@ import ../state/store
 import ../state/today
 import ./clips { Clips }
 import ./fields { EventField }
+import ./once_button { OnceButton }
 
 table heading(kind: Kind) -> Str {
   :project => "When did related projects close?"
@@ -68,9 +69,9 @@ pub view MattersStep(kind: Kind) {
       }
     </ol>
   }
-  <button class="add" on.click={if event.click_count < 2 { add() }}>
+  <OnceButton class="add" on.press={add()}>
     <Icon name={icons.plus}/> "Add a {kind.name}"
-  </button>
+  </OnceButton>
   <Picker kind={kind} on.pick={pick(value)}/>
 }
 
@@ -152,12 +153,9 @@ view MatterEditor(id: Int, matter: Matter) {
     if not desk.dossier.names_footage(id, matter) {
       <p class="alert warning">"Until you choose some footage, this covers the whole recording."</p>
     }
-    <button
-      class="ghost small remove"
-      on.click={if event.click_count < 2 { desk.change(it => it.remove_matter(id)) }}
-    >
+    <OnceButton class="ghost small remove" on.press={desk.change(it => it.remove_matter(id))}>
       <Icon name={icons.trash_2}/> "Remove this {matter.kind.name}"
-    </button>
+    </OnceButton>
   </div>
 }
 

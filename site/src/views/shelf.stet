@@ -15,6 +15,7 @@ import ../state/outlook
 import ../state/playhead
 import ../state/store
 import ./interview
+import ./once_button { OnceButton }
 import ./unread { UnreadAnswers }
 
 live is_sample = shelf.is_sample(desk.dossier)
@@ -43,15 +44,15 @@ pub view ShelfActions() {
     }
     <UnreadAnswers/>
     <div class="buttons">
-      <button on.click={if event.click_count < 2 { add(blank()) }}>
+      <OnceButton on.press={add(blank())}>
         <Icon name={icons.file_plus}/> "New recording"
-      </button>
-      <button
+      </OnceButton>
+      <OnceButton
         disabled={@is_sample and store.shelf.recordings.size == 1}
-        on.click={if event.click_count < 2 { add(sample_dossier()) }}
+        on.press={add(sample_dossier())}
       >
         <Icon name={icons.film}/> "Load the sample"
-      </button>
+      </OnceButton>
       <button on.click={save()}><Icon name={icons.save}/> "Save answers"</button>
       <uploads.FileButton
         accept=".json"
@@ -103,11 +104,6 @@ view WhichWay(opening: Opening) {
 }
 
 view WhichPeriods(opening: Opening, way: Way) {
-  // The second half of a double click on the last question would answer this one unread.
-  fn open_under(click: PointerEvent, policy: Policy) {
-    if click.click_count < 2 { finish(opening, way, policy) }
-  }
-
   <dialog.AlertDialog aria-labelledby="periods-title" class="stack" on.close={@opening = none}>
     <h2 id="periods-title">"This file has other periods"</h2>
     <p>"Using them would change yours, for every recording on the shelf:"</p>
@@ -117,10 +113,12 @@ view WhichPeriods(opening: Opening, way: Way) {
       }
     </ul>
     <footer class="row">
-      <button class="primary" on.click={open_under(event, opening.shown.policy)}>
+      <OnceButton class="primary" on.press={finish(opening, way, opening.shown.policy)}>
         "Keep my periods"
-      </button>
-      <button on.click={open_under(event, opening.file.policy)}>"Use the file's periods"</button>
+      </OnceButton>
+      <OnceButton on.press={finish(opening, way, opening.file.policy)}>
+        "Use the file's periods"
+      </OnceButton>
       <button class="ghost" on.click={@opening = none}>"Cancel"</button>
     </footer>
   </dialog.AlertDialog>

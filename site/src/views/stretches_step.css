@@ -24,5 +24,5 @@
 .subjects label:has(:checked) .still { box-shadow: 0 0 0 2px var(--sign), 0 0 0 3.5px var(--board) }
 .subjects label:has(:focus-visible) { outline: 2px solid var(--ring); outline-offset: 4px }
 
-.with-button button { width: 100%; margin-top: 1.6rem }
+.with-button .beside-field { width: 100%; margin-top: 1.6rem }
 .with-button > small { grid-column: 1 / -1 }

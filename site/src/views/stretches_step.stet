@@ -7,6 +7,7 @@ import ../rules/timecode
 import ../state/desk
 import ../state/playhead
 import ./fields { EventField, TimecodeField, typed_time }
+import ./once_button { OnceButton }
 
 pub view StretchesStep() {
   <hgroup>
@@ -144,9 +145,7 @@ view SplitForm(span: Span) {
         on.input={@typing.set_pending(@typed != timecode.write(@offered))}
       />
     </label>
-    <button on.click={if event.click_count > 1 { event.prevent_default() }}>
-      <Icon name={icons.scissors}/> "Cut there"
-    </button>
+    <OnceButton class="beside-field"><Icon name={icons.scissors}/> "Cut there"</OnceButton>
     if @is_refused {
       <small class="danger" role="alert">{timecode.ask_between(span.from + 1, span.to - 1)}</small>
     }
@@ -169,8 +168,8 @@ view Ending(index: Int, span: Span) {
       most={@room.1}
       on.commit={move_end(value)}
     />
-    <button on.click={if event.click_count < 2 { desk.change(it => it.reel.join(index)) }}>
+    <OnceButton class="beside-field" on.press={desk.change(it => it.reel.join(index))}>
       <Icon name={icons.merge}/> "Join to the next"
-    </button>
+    </OnceButton>
   </div>
 }
