@@ -9,8 +9,8 @@ import ../rules/timecode
 import ../rules/wording
 import ../state/desk
 import ../state/today
-import ./shelf_table { gigabytes }
-import ./tables { column, every_row }
+import ./sizes { gigabytes }
+import ./table_parts { column, every_row }
 
 live cuts = cut_list.cuts(desk.advice, desk.length)
 live rows = report.cut_rows(@cuts)

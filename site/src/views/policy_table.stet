@@ -5,7 +5,7 @@ import ../rules/footage { Subject }
 import ../rules/policy { Policy, Rule, Years }
 import ../state/desk
 import ./fields as field_views { followed_number }
-import ./tables { column }
+import ./table_parts { column }
 
 data RuleRow { rule: Rule, covers: Text, event: Text, years: Years? }
 RuleRow is fields.Fields

@@ -1,7 +1,6 @@
 // Every recording on the shelf, as of today, in the manner of a departure board.
 import browser
 import icons { Icon }
-import locale
 import extra/data_table { Query }
 import ../rules/advice { Action }
 import ../rules/chart
@@ -11,8 +10,9 @@ import ../rules/timecode
 import ../rules/wording
 import ../state/desk
 import ../state/today
+import ./sizes { gigabytes }
 import ./summary { flap_word }
-import ./tables { column }
+import ./table_parts { column }
 
 const usual_page_size = 10
 
@@ -57,8 +57,6 @@ fn sort(order: Order) {
 fn download() {
   Files.download(File([report.spreadsheet(desk.advised)], "Shelf {today.date}.csv"))
 }
-
-pub fn gigabytes(size: F64) -> Text { "{locale.number(size, max_decimals: 1)} GB" }
 
 view Totals() {
   <dl id="shelf-totals" class="figures">

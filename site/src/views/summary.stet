@@ -1,5 +1,4 @@
 // The short answer, at the top of the board.
-import locale
 import ../rules/advice { Action, Verdict }
 import ../rules/questions { first_unfinished }
 import ../rules/report
@@ -7,6 +6,7 @@ import ../rules/timecode
 import ../rules/wording
 import ../state/desk
 import ../state/outlook
+import ./sizes { gigabytes }
 
 pub table flap_word(verdict: Verdict) -> Str {
   :keep   => "KEEP"
@@ -49,7 +49,7 @@ pub view Summary() {
     if desk.dossier.gigabytes is some(size) {
       <div>
         <dt>"Frees about"</dt>
-        <dd>"{locale.number(outlook.advice.freed_gigabytes(size), max_decimals: 1)} GB"</dd>
+        <dd>{gigabytes(outlook.advice.freed_gigabytes(size))}</dd>
       </div>
     }
     <div>

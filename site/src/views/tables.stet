@@ -4,15 +4,12 @@ import icons { Icon }
 import extra/data_table { Column, Query }
 import ../rules/advice { Action }
 import ../rules/report { Row }
-import ../rules/span
 import ../rules/wording
 import ../state/desk
 import ../state/outlook
 import ../state/playhead
 import ../state/today
-
-// There's at most one range for each second, so they all fit on one page.
-pub const every_row = span.last_second
+import ./table_parts { column, every_row }
 
 pub view RangeTable() {
   <section id="ranges" class="report" aria-labelledby="ranges-title">
@@ -65,9 +62,6 @@ pub view FilmTable() {
     />
   </section>
 }
-
-// The rows stay in the recording's order, which shows that none is missing.
-pub fn column(field: Str, label: Str) -> Column { data_table.column(field, label, sortable: false) }
 
 view AdviceTable(label: Str, rows: List<Row>, leading: List<Column>) {
   live columns = leading + [

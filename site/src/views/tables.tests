@@ -7,6 +7,7 @@ import ../rules/judge { Line, cuts_due, expect_agreement, expect_sheet_agrees }
 import ../rules/model { Steps, Twins, twins_after }
 import ../rules/sample { sample_dossier }
 import ../rules/shelf { Shelf }
+import ../rules/span
 import ../rules/tapes { tape_a }
 
 with test_tabs
