@@ -1,6 +1,7 @@
 // A slow model of the archivist's answers, which keeps them second by second and has no stretches.
 // It's written from README.md, and must share no helper with the code. The recordings are tiny, so
-// that things often overlap and tie.
+// that things often overlap and tie. judge.tests works out its advice, and year_model.tests has a
+// second, simpler model.
 import time { Date }
 import ./dossier { Dossier, Kind }
 import ./footage { Subject }

@@ -1,5 +1,10 @@
-// Compares the advice with a slow model, which judges one second at a time and has its own copy of
-// the policy. The recordings are tiny, so that things often overlap and tie.
+// A second slow model, apart from the one in model.tests, and simple enough to check by eye. Every
+// date is a midsummer's day, so it only counts years. It judges one second of one recording at a
+// time, has its own copy of the policy, and must share no helper with the code. The recordings are
+// tiny, so that things often overlap and tie.
+import time { Date }
+import ./advice { advise }
+import ./dossier { Dossier, Kind, Matter }
 import ./footage { Footage, Subject }
 import ./span { Span }
 import ./tapes { old_filler }
