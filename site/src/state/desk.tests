@@ -1,5 +1,6 @@
 import json
 import test_tabs { BrowserTab, css, open_tab, role }
+import ../form_fields { Field, Screen, answer_fields, drill, film, recording }
 import ../helpers {
   enter, go_to, go_to_entry, open_entry, open_file, open_old_format, open_recording, open_shelf,
   ranges, shelf_names, stored, totals,
@@ -49,37 +50,34 @@ test "an answer doesn't land on the wrong stretch, when another tab has only jus
 
 type Use = click(Text) | paste(Text) | nudge(Text) | enter(Text, Text)
 
-// Each control that changes the answers, with the step and the entry that it's under.
-// Each use is one event, since by a second keystroke the tab has caught up.
-fn controls() -> List<(Text, Text, Use)> {
-  (drill, film) = ("Evacuation drill", "First Arrivals")
-  [
-    ("Recording", "", :paste("Title")),
-    ("Recording", "", :nudge("Recorded on")),
-    ("Recording", "", :enter("Length (h:mm:ss)", "1:25:00")),
-    ("Recording", "", :enter("Size in GB, if known", "7")),
-    ("Recording", "", :enter("Years for Milestone", "1")),
-    ("Recording", "", :click("New recording")),
-    ("Stretches", drill, :click(role(:radio, "Filler"))),
-    ("Stretches", drill, :click("Current")),
-    ("Stretches", drill, :nudge("Replaced on")),
-    ("Stretches", drill, :paste("Name")),
-    ("Stretches", drill, :click("Cut there")),
-    ("Stretches", drill, :enter("Ends at", "1:00:00")),
-    ("Stretches", drill, :click("Join to the next")),
-    ("Films", film, :paste("Name")),
-    ("Films", film, :click("In use")),
-    ("Films", film, :nudge("Withdrawn on")),
-    ("Films", film, :click(role(:checkbox, drill))),
-    ("Films", film, :enter("Range 1 from", "0:32:00")),
-    ("Films", film, :enter("Range 1 to", "0:32:00")),
-    ("Films", film, :nudge("End of range 1")),
-    ("Films", film, :click("Remove range 1")),
-    ("Films", film, :click("Add an exact range")),
-    ("Films", film, :click("Remove this film")),
-    ("Films", film, :click("Add a film")),
-    ("Projects", "", :click("I'm not sure")),
+// Each control that changes the answers. Each use is one event, since by a second keystroke the tab
+// has caught up.
+fn controls() -> List<(Screen, Use)> {
+  buttons: List<(Screen, Text)> = [
+    (recording, "New recording"),
+    (drill, role(:radio, "Filler")),
+    (drill, "Current"),
+    (drill, "Cut there"),
+    (drill, "Join to the next"),
+    (film, "In use"),
+    (film, role(:checkbox, "Evacuation drill")),
+    (film, "Remove range 1"),
+    (film, "Add an exact range"),
+    (film, "Remove this film"),
+    (film, "Add a film"),
+    (Screen { step: "Projects" }, "I'm not sure"),
   ]
+
+  answer_fields().map(field => (copy field.screen, use_of(field)))
+    + buttons.map(((screen, button)) => (copy screen, Use.click(button)))
+}
+
+fn use_of(field: Field) -> Use {
+  match field.holds {
+    :text => :paste(field.label)
+    :date | :slider => :nudge(field.label)
+    :number | :time(_) | :time_to_split_at(_) => :enter(field.label, field.mine)
+  }
 }
 
 fn shown(tab: BrowserTab, use: Use) -> List<Text> {
@@ -95,10 +93,9 @@ fn shown(tab: BrowserTab, use: Use) -> List<Text> {
 
 test "no control changes answers that its tab hasn't shown, or looks as if it had" {
   set_time_limit(120s)
-  (step, entry, use) = controls()[each(0..controls().size)]
+  (screen, use) = controls()[each(0..controls().size)]
   tab = open_tab("/")
-  go_to(tab, step)
-  if not entry.is_empty() { tab.click(css(".entry b", text: entry)) }
+  screen.show_in(tab)
   before = shown(tab, use)
 
   var theirs = sample_dossier()

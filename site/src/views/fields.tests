@@ -1,5 +1,6 @@
 import json
 import test_tabs { BrowserTab, css, open_tab, wait }
+import ../form_fields { Field, answer_fields, dispute, drill, field_on, recording, time_fields }
 import ../helpers {
   answer, cut_spans, enter, go_to, go_to_entry, open_entry, open_phone, open_recording,
   open_old_format, ranges, sample_cuts, stored,
@@ -16,7 +17,7 @@ fn is_told(tab: BrowserTab, field: Str, time: Str) -> Bool {
   notices(tab).contains("“{field}”") and notices(tab).contains("still {time}.")
 }
 
-const dispute = "Slide injury claim"
+const dispute_name = "Slide injury claim"
 
 // The sample is open, and there's another recording on the shelf.
 fn open_one_of_two(tab: BrowserTab) {
@@ -29,12 +30,12 @@ test "a refused end of a hold is reported after the page has moved on" {
   (typed, next) = each(
     ("1:06:00:00", "That's all of them"),
     ("1.06.00", css(".step", text: "Films")),
-    ("1:6:00", css(".entry b", text: dispute)),
+    ("1:6:00", css(".entry b", text: dispute_name)),
     ("1:06:00:00", css("#shelf .name", text: "Untitled recording")),
   )
   tab = open_tab("/")
   open_one_of_two(tab)
-  go_to_entry(tab, "Disputes", dispute)
+  go_to_entry(tab, "Disputes", dispute_name)
   tab.type("Range 1 to", typed)
   tab.click(next)
   expect tab.count("Range 1 to") == 0 and is_told(tab, "Range 1 to", "0:55:00")
@@ -43,7 +44,7 @@ test "a refused end of a hold is reported after the page has moved on" {
 }
 
 test "a time that's taken as the page moves on gets no notice" {
-  tab = open_entry("Disputes", dispute)
+  tab = open_entry("Disputes", dispute_name)
   tab.type("Range 1 to", "1:06:00")
   tab.click("That's all of them")
   expect notices(tab) == "" and tab.is_visible("0:48:00–1:06:00")
@@ -61,26 +62,20 @@ test "a refused length or end of a stretch is reported on the next question" {
   expect is_told(tab, "Ends at", "0:05:00")
 }
 
-// `time` is what the archivist has to be told, and `good` is a time that the field would take.
-data TimeField { step: Text, entry: Text, label: Text, time: Text, good: Second }
-
-fn time_fields() -> List<TimeField> {
-  drill = "Evacuation drill"
-  [
-    ("Recording", "", "Length (h:mm:ss)", "1:30:00", 5391),
-    ("Stretches", drill, "Ends at", "1:06:00", 3951),
-    ("Stretches", drill, "Subject changes at", "0:38:00–1:06:00", 3001),
-    ("Disputes", dispute, "Range 1 from", "0:48:00", 2871),
-    ("Disputes", dispute, "Range 1 to", "0:55:00", 3311),
-  ].map(((step, entry, label, time, good)) => TimeField { step, entry, label, time, good })
+fn go_to_field(tab: BrowserTab, field: Field) {
+  field.screen.show_in(tab)
+  expect tab.count(css("input.timecode")) == time_fields().count(it => it.screen == field.screen)
 }
 
-fn go_to_field(tab: BrowserTab, field: TimeField) {
-  if not field.entry.is_empty() { go_to_entry(tab, field.step, field.entry) }
-  expect tab.count(css("input.timecode")) == time_fields().count(it => it.step == field.step)
+fn is_told_of(tab: BrowserTab, field: Field) -> Bool {
+  match field.holds {
+    :time(still) | :time_to_split_at(still) => is_told(tab, field.label, still)
+    else => panic("that field doesn't take a time")
+  }
 }
 
-fn is_saved(tab: BrowserTab, second: Second) -> Bool {
+fn is_saved(tab: BrowserTab, field: Field) -> Bool {
+  second = timecode.read(field.mine) else panic("that field doesn't take a time")
   (tab.stored(:local, "dossier") else "").contains(":{second}")
 }
 
@@ -94,7 +89,7 @@ test "a time is either used or reported, in any field and however that's left" {
   open_one_of_two(tab)
   go_to_field(tab, field)
   var theirs = stored(tab) else panic("it has a title")
-  tab.type(field.label, if is_good { timecode.write(field.good) } else { "0:50:00:00" })
+  tab.type(field.label, if is_good { field.mine } else { "0:50:00:00" })
   match way {
     :enter => tab.press("enter")
     :tab_away => for _ in 0..2 { tab.press("tab") }
@@ -112,31 +107,33 @@ test "a time is either used or reported, in any field and however that's left" {
   }
 
   wait(1m)
-  expect is_told(tab, field.label, field.time) != is_saved(tab, field.good)
+  expect is_told_of(tab, field) != is_saved(tab, field)
 }
 
 // A finger on the chart leaves the cursor where it was, so the field hears of no change.
 test "a time is reported when a touch on the chart takes its field away" {
-  field = time_fields()[each(1, 2)]
+  field = field_on(drill, each("Ends at", "Subject changes at"))
   tab = open_phone()
   go_to_field(tab, field)
-  tab.type(field.label, timecode.write(field.good))
+  tab.type(field.label, field.mine)
   tab.finger_down(css(".skyline"), 5.0, 50.0)
   tab.finger_up()
   expect tab.value("Name") == "Bars and tone"
-  expect is_told(tab, field.label, field.time) != is_saved(tab, field.good)
+  expect is_told_of(tab, field) != is_saved(tab, field)
 }
 
 test "on a phone, a tap on the next button moves on, and a refusal is in view" {
   set_time_limit(120s)
-  (field, is_good) = (time_fields()[each(0, 1, 4)], each(true, false))
+  (screen, label) =
+    each((recording, "Length (h:mm:ss)"), (drill, "Ends at"), (dispute, "Range 1 to"))
+  (field, is_good) = (field_on(screen, label), each(true, false))
   tab = open_phone()
   go_to_field(tab, field)
-  tab.type(field.label, if is_good { timecode.write(field.good) } else { "0:50:00:00" })
+  tab.type(field.label, if is_good { field.mine } else { "0:50:00:00" })
   tab.tap(css("#interview .primary"))
   wait(1s)
-  expect tab.count(field.label) == 0 and is_saved(tab, field.good) == is_good
-  expect is_told(tab, field.label, field.time) != is_good
+  expect tab.count(field.label) == 0 and is_saved(tab, field) == is_good
+  expect is_told_of(tab, field) != is_good
   if not is_good {
     box = tab.bounding_box(css(".toasts [data-kind]"))
     expect box.x >= 0.0 and box.x + box.width <= 390.0
@@ -145,7 +142,7 @@ test "on a phone, a tap on the next button moves on, and a refusal is in view" {
 }
 
 test "the notice says what to type, and stays until that field takes a time" {
-  tab = open_entry("Disputes", dispute)
+  tab = open_entry("Disputes", dispute_name)
   enter(tab, "Range 1 to", "1:06:00:00")
   enter(tab, "Range 1 from", "0:47:00")
   wait(1h)
@@ -240,41 +237,18 @@ test "the day of the recording follows another tab while it has the cursor" {
   }
 }
 
-// Each field that holds an answer, with its step and entry, and a value for each of two tabs.
-fn answer_fields() -> List<(Text, Text, Text, Text, Text)> {
-  (drill, film) = ("Evacuation drill", "First Arrivals")
-  [
-    ("Recording", "", "Title", "Mine", "Theirs"),
-    ("Recording", "", "Recorded on", "2011-03-15", "2026-12-15"),
-    ("Recording", "", "Length (h:mm:ss)", "1:29:00", "1:40:00"),
-    ("Recording", "", "Size in GB, if known", "7", "9"),
-    ("Recording", "", "Years for Milestone", "1", "30"),
-    ("Stretches", drill, "Replaced on", "2017-03-15", "2029-03-15"),
-    ("Stretches", drill, "Name", "Mine", "Theirs"),
-    ("Stretches", drill, "Ends at", "1:00:00", "1:10:00"),
-    ("Films", film, "Name", "Mine", "Theirs"),
-    ("Films", film, "Withdrawn on", "2017-03-15", "2029-03-15"),
-    ("Films", film, "Range 1 from", "0:10:00", "0:05:00"),
-    ("Films", film, "Range 1 to", "0:50:00", "1:00:00"),
-    ("Films", film, "Start of range 1", "600", "300"),
-    ("Films", film, "End of range 1", "3000", "3600"),
-  ]
-}
-
 test "every field follows another tab while it has the cursor, and erases nothing when it's left" {
   set_time_limit(120s)
-  (step, entry, field, mine, theirs) = answer_fields()[each(0..answer_fields().size)]
+  Field { screen, label, mine, theirs, .. } = answer_fields()[each(0..answer_fields().size)]
   is_entered = each(true, false)
   (first, second) = (open_tab("/"), open_tab("/"))
-  if not entry.is_empty() {
-    for tab in [first, second] { go_to_entry(tab, step, entry) }
-  }
+  for tab in [first, second] { screen.show_in(tab) }
 
-  first.type(field, mine)
+  first.type(label, mine)
   if is_entered { first.press("enter") }
-  enter(second, field, theirs)
+  enter(second, label, theirs)
   saved = stored(second)
-  expect first.is_focused(field) and first.value(field) == theirs
+  expect first.is_focused(label) and first.value(label) == theirs
   first.focus("Playhead")
-  expect stored(first) == saved and second.value(field) == theirs
+  expect stored(first) == saved and second.value(label) == theirs
 }
