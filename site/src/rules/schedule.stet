@@ -56,11 +56,10 @@ fn range_from(from: Second, length: Second, duties: [Duty]) -> Range {
   claim is_governed(result, duties)
 
   winner = latest(duties.filter(duty => duty.span.has(from))) else panic("a duty covers it")
+  until = winner.reason.until()
   var to: Second = min(winner.span.to, length)
   for duty in duties {
-    if duty.span.from > from and duty.reason.until().outlasts(winner.reason.until()) {
-      to = min(to, duty.span.from)
-    }
+    if from < duty.span.from < to and duty.reason.until().outlasts(until) { to = duty.span.from }
   }
 
   Range { span: Span { from, to }, reason: winner.reason }
