@@ -60,6 +60,14 @@ notice in place of a file, so whatever is saved opens.
   another tape than the one that has that name now.
 - **A very long title can stop the browser from writing downloads,** with no notice. That has been
   seen at 230 letters, or 78 Japanese characters. Shorten the title, and download again.
+- **A length that was too long can't always be typed back,** since the added time has become a
+  stretch. Undo works.
+- **A refused time's notice keeps its old time** after the slider or Undo moves the range.
+- **When another tab presses Pending, this one's Settled stays pressed,** with no date.
+- **If another tab removes the open recording, there's no notice.**
+- **If answers turn unreadable under an open tab, it keeps its own,** but calls them the sample.
+- **Clicking the edge of a widened hold can select a second outside it.**
+- **A held film's bar goes by its own clock,** so it can look expired.
 
 ## Speed
 
