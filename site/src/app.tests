@@ -1,5 +1,5 @@
 import csv
-import test_tabs { BrowserTab, css, open_tab }
+import test_tabs { BrowserTab, css, open_blank_tab, open_tab, role, wait }
 import time { Date }
 import ./helpers { answer, films, go_to, open_old_format, ranges }
 import ./rules/dossier { Dossier, Matter }
@@ -232,4 +232,50 @@ test "a film with two holds keeps its source until the later one ends" {
   tab.click("Skip to the next expiry")
   expect tab.texts(css("#subject"))[0].ends_with("as of 1 Jun 2028")
   expect answer(tab) == "TRIM: Forecast: by then, 9 min 55 s could go."
+}
+
+test "README.md's example runs as shown, whatever today's date is" {
+  (years, year) = each((0, "2027"), (10, "2037"), (20, "2047"))
+  tab = open_blank_tab()
+  wait(24h * 365 * years)
+  tab.visit("/")
+  expect tab.texts(css("#subject"))[0].ends_with(year)
+  tab.click("New recording")
+  tab.type("Title", "Tape 7")
+  tab.type("Recorded on", "2010-06-01")
+  tab.type("Length (h:mm:ss)", "0:30:00")
+  tab.type("Size in GB, if known", "90")
+  tab.click("Next")
+
+  tab.click(role(:radio, "Filler"))
+  tab.type("Subject changes at", "0:20:00")
+  tab.click("Cut there")
+  tab.click(role(:radio, "General views"))
+  tab.click("Next")
+
+  tab.click("There are none")
+
+  tab.click("Add a dispute")
+  tab.type("Name", "Noise claim")
+  tab.click("Add an exact range")
+  tab.type("Range 1 from", "0:02:07")
+  tab.type("Range 1 to", "0:04:13")
+  tab.click("That's all of them")
+
+  tab.click("Add a film")
+  tab.type("Name", "Welcome")
+  tab.click(role(:checkbox, "General views"))
+  tab.click("That's all of them")
+
+  expect answer(tab) == "TRIM: Only in part: 17 min 54 s may go."
+  expect ranges(tab) == [
+    "0:00:00–0:02:07 Delete 1 Jun 2011",
+    "0:02:07–0:04:13 Hold On hold",
+    "0:04:13–0:20:00 Delete 1 Jun 2011",
+    "0:20:00–0:30:00 Keep No end date",
+  ]
+  expect tab.texts(css("#ranges .reason b")) == ["Filler", "Noise claim", "Filler", "Welcome"]
+  expect tab.texts(css("#cuts tbody tr"))
+    == ["1 0:00:00 0:02:00 0:02:00", "2 0:04:20 0:20:00 0:15:40"]
+  expect tab.texts(css("#cuts dd")) == ["0:17:40", "53 GB"]
 }
