@@ -77,7 +77,10 @@ fn deletable_runs(advice: Advice) -> List<Span> {
   claim every second: Int { covers(result, second) == says_delete(advice, second) }
 
   var runs = List<Span>()
-  for range in advice.ranges {
+  for index, range in advice.ranges {
+    invariant are_apart(runs)
+    invariant every run in runs { index > 0 and run.to <= advice.ranges[index - 1].span.to }
+
     if advice.action(range) is not :delete { continue }
     if runs.last() is some(last) and last.to == range.span.from {
       runs[runs.size - 1] = Span { from: last.from, to: range.span.to }

@@ -62,6 +62,7 @@ pub fn blank() -> Dossier { Dossier { reel: Reel(60 * 60) } }
 // A shelf with just this recording on it.
 pub fn Shelf.of(dossier: Dossier) -> Shelf {
   claim result.recordings.size == 1 and result.is_source_of(dossier, result.recordings[0])
+  claim result.recordings[0].title == dossier.title
 
   var entries = Map<Int, Entry>(), listings = Map<Int, Listing>()
   for id, matter in dossier.matters {
