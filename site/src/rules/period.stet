@@ -2,7 +2,8 @@
 import time { Date }
 import ./policy { Policy, Rule }
 
-// The last day on which something has to be kept, or the reason that there's no such day yet.
+// The last day on which something has to be kept, if there is one yet. It's open-ended while a
+// clock hasn't started, and for a film's source.
 pub type Until = day(Date) | open_ended | held
 
 // The latest date wins. Having no end date beats every date, and a hold beats everything.

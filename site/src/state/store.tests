@@ -31,7 +31,7 @@ test "answers from before the shelf are read, and are saved as a shelf at the ne
   expect (tab.stored(:local, "dossier") else "").contains(`"recordings"`)
 }
 
-test "a full browser is reported until there's room, and keeps what it had" {
+test "a full browser gets a notice until there's room, and keeps what it had" {
   tab = open_shelf(pair())
   tab.set_storage_full(true)
   tab.click("Load the sample")

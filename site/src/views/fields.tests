@@ -26,7 +26,7 @@ fn open_one_of_two(tab: BrowserTab) {
   open_recording(tab, "Mine")
 }
 
-test "a refused end of a hold is reported after the page has moved on" {
+test "a refused end of a hold gets a notice after the page has moved on" {
   (typed, next) = each(
     ("1:06:00:00", "That's all of them"),
     ("1.06.00", css(".step", text: "Films")),
@@ -51,7 +51,7 @@ test "a time that's taken as the page moves on gets no notice" {
   expect cut_spans(tab) == sample_cuts.filter(cut => cut != "0:55:00–1:06:00")
 }
 
-test "a refused length or end of a stretch is reported on the next question" {
+test "a refused length or end of a stretch gets a notice on the next question" {
   tab = open_tab("/")
   tab.type("Length (h:mm:ss)", "2:00:00:00")
   go_to(tab, "Films")
@@ -81,7 +81,7 @@ fn is_saved(tab: BrowserTab, field: Field) -> Bool {
 
 type Way = enter | tab_away | other_question | other_recording | removed_elsewhere | unheard_change
 
-test "a time is either used or reported, in any field and however that's left" {
+test "a time is either used or gets a notice, in any field and however that's left" {
   set_time_limit(120s)
   field = time_fields()[each(0..time_fields().size)]
   (is_good, way) = (each(true, false), Way.all[each(0..Way.all.size)])
@@ -111,7 +111,7 @@ test "a time is either used or reported, in any field and however that's left" {
 }
 
 // A finger on the chart leaves the cursor where it was, so the field hears of no change.
-test "a time is reported when a touch on the chart takes its field away" {
+test "a time gets a notice when a touch on the chart takes its field away" {
   field = field_on(drill, each("Ends at", "Subject changes at"))
   tab = open_phone()
   go_to_field(tab, field)
