@@ -293,7 +293,7 @@ behind another.
 `stet build && python3 slow/time_shelf.py` times changes to a shelf in headless Chromium. On a
 4-core Linux machine, a change takes about 50 ms with 300 samples. With 3,000 it takes about 0.3 s,
 or 0.7 s if they share every entry. A recording with 2,000 cuts loads in about 5 s, and one with
-18,000, the most there can be, takes two minutes.
+18,000, the most there can be, takes a minute or two.
 
 ## The code
 
